@@ -1,0 +1,74 @@
+// The space that the nets compete for.
+
+import graph { Network }
+
+pub data Node {
+  // How many nets may use the node. No net is routed through a node whose capacity is 0.
+  capacity: Size = 1,
+  // What a net pays to use the node when nothing else wants it.
+  cost: Size = 0,
+}
+
+// Joins two nodes, in both directions. A node's number is its position in the graph's list.
+pub data Edge { from: Int, to: Int, cost: Size = 1 }
+
+pub data UnknownEnd { edge: Int, node: Int }
+pub type BadGraph = unknown_end(UnknownEnd) | too_large
+
+BadGraph is Shown {
+  fn text(self) -> Text {
+    match self {
+      :unknown_end(end) => "edge {end.edge} ends at node {end.node}, which isn't in the graph"
+      :too_large => "the graph has too many nodes or edges to index"
+    }
+  }
+}
+
+pub type Graph {
+  pub readonly nodes: List<Node>,
+  pub readonly edges: List<Edge>,
+  internal readonly network: Network,
+}
+
+pub fn Graph.new(take nodes: List<Node>, take edges: List<Edge>) -> Graph fails BadGraph {
+  claim if succeeds { result.nodes == old nodes and result.edges == old edges }
+
+  for index, edge in edges {
+    for node in [edge.from, edge.to] {
+      if not 0 <= node < nodes.size { fail :unknown_end(UnknownEnd { edge: index, node }) }
+    }
+  }
+
+  ends = edges.map(edge => (edge.from, edge.to))
+  network = Network.undirected(nodes.size, ends) else fail :too_large
+  Graph { nodes, edges, network }
+}
+
+pub fn Graph.has_node(self, node: Int) -> Bool {
+  claim result == (0 <= node < @nodes.size)
+
+  0 <= node < @nodes.size
+}
+
+pub fn Graph.has_edge(self, a: Int, b: Int) -> Bool {
+  claim if result { @is_edge(a, b) }
+
+  if not @has_node(a) or not @has_node(b) { return false }
+
+  // Looking from the quieter end keeps this quick beside a hub.
+  at_a = @network.out_edges(a)
+  at_b = @network.out_edges(b)
+  candidates = if at_a.size <= at_b.size { at_a } else { at_b }
+  candidates.any(index => @edges[index].joins(a, b))
+}
+
+fn Edge.joins(self, a: Int, b: Int) -> Bool {
+  (@from == a and @to == b) or (@from == b and @to == a)
+}
+
+// Whether the caller's list has an edge between the two nodes.
+pub spec fn Graph.is_edge(self, a: Int, b: Int) -> Bool {
+  any edge in @edges {
+    (edge.from, edge.to) == (a, b) or (edge.from, edge.to) == (b, a)
+  }
+}
