@@ -3,9 +3,13 @@
 pub module
 
 import ./graphs
+import ./trees
 
 pub type Graph = graphs.Graph
 pub type Node = graphs.Node
 pub type Edge = graphs.Edge
 pub type BadGraph = graphs.BadGraph
 pub type UnknownEnd = graphs.UnknownEnd
+
+pub type Tree = trees.Tree
+pub type Link = trees.Link

@@ -1,0 +1,81 @@
+// The route of one net.
+
+pub data Link { from: Int, to: Int }
+
+// A set of nodes, and links that connect them all without a cycle.
+pub type Tree { pub readonly nodes: List<Int> = [], pub readonly links: List<Link> = [] }
+  // No node is listed twice.
+  claim every i in 0..@nodes.size {
+    every j in 0..i { @nodes[i] != @nodes[j] }
+  }
+
+  // Each node after the first hangs from an earlier one, by a link of its own.
+  claim @links.size == max(@nodes.size - 1, 0)
+  claim every i, link in @links { link.to == @nodes[i + 1] and @nodes[..i + 1].has(link.from) }
+
+pub Tree is Equal
+
+pub fn Tree.empty() -> Tree {
+  claim result.nodes.is_empty()
+
+  Tree {}
+}
+
+pub fn Tree.is_empty(self) -> Bool {
+  claim result == (@nodes.size == 0)
+
+  @nodes.is_empty()
+}
+
+// Returns the tree that visits these nodes in order, or none if a node is repeated.
+pub fn Tree.of_path(nodes: [Int]) -> Tree? {
+  root = nodes.first() else return Tree.empty()
+  Tree.grown(root, List.filled_by(nodes.size - 1, i => Link { from: nodes[i], to: nodes[i + 1] }))
+}
+
+// Returns the tree that has these links, which may be in any order and either direction. It's none
+// if they have a cycle, or don't all connect.
+pub fn Tree.of_links(links: [Link]) -> Tree? {
+  first = links.first() else return Tree.empty()
+  var neighbors = Map<Int, List<Int>>()
+  for link in links {
+    neighbors.get_or_insert(link.from, []).push(link.to)
+    neighbors.get_or_insert(link.to, []).push(link.from)
+  }
+
+  var ordered = List<Link>(), seen = Set.of([first.from]), waiting: List<Int> = [first.from]
+  while waiting.pop() is some(from) {
+    for to in neighbors[from] {
+      if seen.add(to) {
+        ordered.push(Link { from, to })
+        waiting.push(to)
+      }
+    }
+  }
+
+  // A link that the walk didn't need closes a cycle, or is out of its reach.
+  if ordered.size == links.size { Tree.grown(first.from, ordered) } else { none }
+}
+
+// Returns none unless each link leads from a node that the tree has by then to one that it hasn't.
+internal fn Tree.grown(root: Int, take links: List<Link>) -> Tree? {
+  claim if result is some(tree) { tree.links == old links and tree.nodes.first() == root }
+
+  var nodes: List<Int> = [root], seen = Set.of([root])
+  for at, link in links {
+    invariant nodes.size == at + 1 and nodes[0] == root
+    invariant every node: Int { seen.has(node) == nodes.has(node) }
+    invariant every i in 0..nodes.size {
+      every j in 0..i { nodes[i] != nodes[j] }
+    }
+
+    invariant every i in 0..at {
+      links[i].to == nodes[i + 1] and nodes[..i + 1].has(links[i].from)
+    }
+
+    if not seen.has(link.from) or not seen.add(link.to) { return none }
+    nodes.push(link.to)
+  }
+
+  Tree { nodes, links }
+}

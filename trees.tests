@@ -1,0 +1,48 @@
+fn links_of(ends: [(Int, Int)]) -> List<Link> { ends.map(((from, to)) => Link { from, to }) }
+
+test "a path becomes a tree with its nodes in order" {
+  tree = Tree.of_path([4, 2, 7]) else panic("it's a path")
+  expect tree.nodes == [4, 2, 7] and tree.links == links_of([(4, 2), (2, 7)])
+}
+
+expect Tree.of_path([]) == Tree.empty()
+expect Tree.of_path([3])?.nodes == [3]
+expect Tree.of_path([1, 2, 1]) is none
+
+expect Tree.of_links([]) == Tree.empty()
+expect Tree.of_links(links_of([(1, 1)])) is none
+expect Tree.of_links(links_of([(1, 2), (2, 1)])) is none
+expect Tree.of_links(links_of([(1, 2), (3, 4), (4, 5), (5, 3)])) is none
+
+expect Tree.grown(1, links_of([(2, 3), (1, 2)])) is none
+
+// Colors the nodes, and merges two colors for each link.
+fn form_a_tree(links: [Link]) -> Bool {
+  var colors = List.filled_by(5, node => node)
+  for link in links {
+    (kept, lost) = (colors[link.from], colors[link.to])
+    if kept == lost { return false }
+    colors = colors.map(color => if color == lost { kept } else { color })
+  }
+
+  links.all(link => colors[link.from] == colors[links[0].from])
+}
+
+fn undirected(links: [Link]) -> List<(Int, Int)> {
+  links.map(link => (min(link.from, link.to), max(link.from, link.to))).sorted()
+}
+
+test "links in any order make a tree exactly when they connect without a cycle" {
+  for count in 1..=3 {
+    for code in 0..25.pow(count) {
+      links = List.filled_by(count, i => {
+        pair = code / 25.pow(i) % 25
+        Link { from: pair / 5, to: pair % 5 }
+      })
+
+      found = Tree.of_links(links)
+      expect (found is not none) == form_a_tree(links)
+      if found is some(tree) { expect undirected(tree.links) == undirected(links) }
+    }
+  }
+}
