@@ -2,7 +2,9 @@
 
 pub module
 
+import ./crowding
 import ./graphs
+import ./nets
 import ./trees
 
 pub type Graph = graphs.Graph
@@ -13,3 +15,9 @@ pub type UnknownEnd = graphs.UnknownEnd
 
 pub type Tree = trees.Tree
 pub type Link = trees.Link
+
+pub type Net = nets.Net
+pub type BadNet = nets.BadNet
+pub type Fault = nets.Fault
+
+pub type HotSpot = crowding.HotSpot
