@@ -1,0 +1,65 @@
+import ./graphs { Edge, Node }
+import ./nets { Net, owners_of }
+
+fn graph_of(node_count: Size, edges: [(Int, Int, Size)]) -> Graph {
+  Graph(List.filled(node_count, Node {}), edges.map(((from, to, cost)) => Edge { from, to, cost }))
+}
+
+// Routes the first of the nets, and returns its links with their ends in order.
+fn first_net(
+  graph: Graph,
+  terminals: List<List<Int>>,
+  prices: List<F64> = [],
+) -> List<(Int, Int)>? {
+  var search = Search(graph, owners_of(terminals.map(each_net => Net { terminals: each_net })))
+  all_prices = List.filled_by(graph.nodes.size, node => prices.get(node) else 0.0)
+  tree = try search.join(graph, all_prices, terminals[0])
+
+  // Nothing is left over from one search to the next.
+  expect search.join(graph, all_prices, terminals[0]) == tree
+  tree.links.map(link => (min(link.from, link.to), max(link.from, link.to))).sorted()
+}
+
+// Node 0 leads to node 3 cheaply through 1, and dearly through 2.
+fn diamond() -> Graph { graph_of(4, [(0, 1, 1), (1, 3, 1), (0, 2, 3), (2, 3, 3)]) }
+
+test "a net takes the path whose edges and prices add up to least" {
+  expect first_net(diamond(), [[0, 3]], [0.0, 3.0]) == [(0, 1), (1, 3)]
+  expect first_net(diamond(), [[0, 3]], [0.0, 5.0]) == [(0, 2), (2, 3)]
+  expect first_net(diamond(), [[0, 3]], [0.0, F64.infinity(), F64.infinity()]) is none
+}
+
+test "a net goes around another's terminal and a node with no capacity" {
+  expect first_net(diamond(), [[0, 3], [1]]) == [(0, 2), (2, 3)]
+  expect first_net(diamond(), [[0, 3], [1, 2]]) is none
+
+  walled = Graph([Node {}, Node { capacity: 0 }, Node {}, Node {}], copy diamond().edges)
+  expect first_net(walled, [[0, 3]]) == [(0, 2), (2, 3)]
+}
+
+test "a net with less than two different terminals needs no links" {
+  terminals: List<Int> = each([], [2], [2, 2])
+  expect first_net(diamond(), [terminals]) == []
+}
+
+test "a later terminal branches from the middle of the tree" {
+  graph = graph_of(4, [(0, 1, 2), (1, 2, 1), (1, 3, 3), (0, 3, 4)])
+  expect first_net(graph, [[0, 2, 3]]) == [(0, 1), (1, 2), (1, 3)]
+}
+
+test "free edges, loops and doubled edges make no cycle" {
+  graph = graph_of(3, [(0, 0, 0), (0, 1, 0), (1, 0, 0), (1, 1, 0), (1, 2, 0)])
+  expect first_net(graph, [[0, 2, 1]]) == [(0, 1), (1, 2)]
+}
+
+test "a net ends at a shared terminal, and doesn't go on from it" {
+  expect first_net(diamond(), [[1, 0, 3], [1]]) == [(0, 1), (0, 2), (2, 3)]
+  expect first_net(diamond(), [[0, 1], [0, 1]]) == [(0, 1)]
+}
+
+test "a net whose terminals are all shared finds the one place where it can branch" {
+  // Node 3 is the cheap way from 0 to 1, but only node 4 touches all three.
+  edges: List<(Int, Int, Size)> = [(0, 1, 1), (0, 3, 1), (3, 1, 1), (0, 4, 9), (4, 1, 9), (4, 2, 9)]
+  expect first_net(graph_of(5, edges), [[0, 1, 2], [0, 1, 2]]) == [(0, 4), (1, 4), (2, 4)]
+  expect first_net(graph_of(5, edges[..5]), [[0, 1, 2], [0, 1, 2]]) is none
+}
