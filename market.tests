@@ -1,0 +1,20 @@
+import ./graphs { Node }
+
+test "a full node gets dearer each round, and a crowded one stays dearer once it's empty" {
+  var market = Market(Graph([Node { cost: 2 }, Node { cost: 2, capacity: 2 }], []))
+  both = Tree.of_path([0, 1]) else panic("it's a path")
+  expect market.prices == [2.0, 2.0]
+
+  market.occupy(both)
+  expect market.prices[0] > 2.0 and market.prices[1] == 2.0 and market.excess == 0
+
+  market.occupy(both)
+  expect market.is_crowded(0) and not market.is_crowded(1) and market.excess == 1
+  before = copy market.prices
+  market.raise_prices()
+  expect market.prices[0] > before[0] and market.prices[1] > before[1]
+
+  market.vacate(both)
+  market.vacate(both)
+  expect market.prices[0] > 2.0 and market.prices[1] == 2.0 and market.excess == 0
+}
