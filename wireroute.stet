@@ -1,11 +1,15 @@
 // Joins many separate sets of terminals through one graph, without overfilling any node.
+//
+// Each net is routed as a tree. The nets may overlap at first, and then crowded nodes grow more
+// expensive, round after round, until the nets that have another way take it.
 
 pub module
 
-import ./crowding
+import ./crowding { find_hot_spots, load, matches_recount }
 import ./graphs
-import ./nets
-import ./trees
+import ./negotiation { keeps_locks, negotiate }
+import ./nets as rules
+import ./trees as shapes
 
 pub type Graph = graphs.Graph
 pub type Node = graphs.Node
@@ -13,11 +17,71 @@ pub type Edge = graphs.Edge
 pub type BadGraph = graphs.BadGraph
 pub type UnknownEnd = graphs.UnknownEnd
 
-pub type Tree = trees.Tree
-pub type Link = trees.Link
+pub type Tree = shapes.Tree
+pub type Link = shapes.Link
 
-pub type Net = nets.Net
-pub type BadNet = nets.BadNet
-pub type Fault = nets.Fault
+pub type Net = rules.Net
+pub type BadNet = rules.BadNet
+pub type Fault = rules.Fault
 
 pub type HotSpot = crowding.HotSpot
+
+pub type Rounds = Int where it >= 1
+
+// Either way there's one tree for each net, in the order of the nets.
+pub type Outcome = routed(List<Tree>) | stuck(Stuck)
+
+// The least crowded attempt, and what's wrong with it.
+pub data Stuck {
+  trees: List<Tree>,
+  // In order of node.
+  hot_spots: List<HotSpot>,
+  // The nets that can't be joined at any price, lowest first. Their trees are empty.
+  unjoined: List<Int>,
+}
+
+// Routes every net that isn't locked. The first round routes them all, and each later one reroutes
+// those on crowded nodes. The same input always gives the same outcome.
+pub fn route(graph: Graph, nets: [Net], max_rounds: Rounds = 200) -> Outcome fails BadNet {
+  claim if succeeds {
+    match result {
+      :routed(trees) => is_legal(graph, nets, trees, []) and fits(graph, trees)
+      :stuck(stuck) => is_legal(graph, nets, stuck.trees, stuck.unjoined)
+        and matches_recount(graph, stuck.trees, stuck.hot_spots)
+        and stuck.hot_spots.size + stuck.unjoined.size > 0
+    }
+  }
+
+  owners = rules.owners_of(nets)
+  rules.check_nets(graph, nets, owners)
+  trees = negotiate(graph, nets, owners, max_rounds)
+
+  // Nothing is proved of the search, so each tree that it found is checked here.
+  var unjoined = List<Int>()
+  for index, tree in trees {
+    if tree.is_empty() and not nets[index].terminals.is_empty() {
+      unjoined.push(index)
+    } else if rules.find_fault(graph, nets, owners, index, tree) is not none {
+      panic("the search found a tree that breaks a rule")
+    }
+  }
+
+  hot_spots = find_hot_spots(graph, trees)
+  if hot_spots.is_empty() and unjoined.is_empty() { return :routed(trees) }
+  :stuck(Stuck { trees, hot_spots, unjoined })
+}
+
+// No locked route has moved, no net passes through another's terminal, and every net is joined
+// apart from those that are listed, which have no tree at all.
+pub spec fn is_legal(graph: Graph, nets: [Net], trees: [Tree], unjoined: [Int]) -> Bool {
+  keeps_locks(nets, trees) and every index, tree in trees {
+    rules.respects_terminals(nets, index, tree)
+      and rules.is_joined(graph, nets[index], tree) != unjoined.has(index)
+      and if unjoined.has(index) { tree.nodes.size == 0 }
+  }
+}
+
+// No node is over capacity.
+pub spec fn fits(graph: Graph, trees: [Tree]) -> Bool {
+  every number, node in graph.nodes { load(trees, number) <= node.capacity }
+}

@@ -1,0 +1,55 @@
+// Lets the nets overlap, and then reroutes those on crowded nodes while the prices rise.
+
+import ./graphs { Graph }
+import ./market { Market }
+import ./nets { Net, Owners }
+import ./search { Search }
+import ./trees { Tree }
+
+// There's a tree for each net, and a locked net's tree is the one that it came with.
+pub spec fn keeps_locks(nets: [Net], trees: [Tree]) -> Bool {
+  trees.size == nets.size and every index, net in nets {
+    if net.locked is some(locked) { trees[index] == locked }
+  }
+}
+
+// Returns the trees of the least crowded round. A net that can't be joined has an empty one.
+internal fn negotiate(graph: Graph, nets: [Net], owners: Owners, max_rounds: Int) -> List<Tree> {
+  claim keeps_locks(nets, result)
+
+  var market = Market(graph), search = Search(graph, owners)
+  var trees = nets.map(net => net.locked else Tree.empty())
+  for tree in trees { market.occupy(tree) }
+
+  for index, net in nets {
+    if net.locked is not none { continue }
+    trees[index] = search.join(graph, market.prices, net.terminals) else Tree.empty()
+    market.occupy(trees[index])
+  }
+
+  var best = copy trees, least_excess = market.excess
+  for _ in 1..max_rounds {
+    if least_excess == 0 { break }
+    market.raise_prices()
+
+    var has_rerouted = false
+    for index, net in nets {
+      if net.locked is not none or not could_make_room(market, owners, trees[index]) { continue }
+      market.vacate(trees[index])
+      trees[index] = search.join(graph, market.prices, net.terminals)
+        else panic("no price is infinite, so a net that was joined can be joined again")
+      market.occupy(trees[index])
+      has_rerouted = true
+    }
+
+    // What's left is between locked routes, or on terminals, and no price can change that.
+    if not has_rerouted { break }
+    if market.excess < least_excess { (best, least_excess) = (trees, market.excess) }
+  }
+
+  best
+}
+
+fn could_make_room(market: Market, owners: Owners, tree: Tree) -> Bool {
+  tree.nodes.any(node => market.is_crowded(node) and not owners.has(node))
+}
