@@ -1,0 +1,85 @@
+// The spec's rules, written slowly from its words. None of this calls the package's own checks.
+
+import wireroute { Graph, HotSpot, Link, Net, Outcome, Tree }
+
+pub fn trees_of(outcome: Outcome) -> List<Tree> {
+  match outcome {
+    :routed(trees) => trees
+    :stuck(stuck) => stuck.trees
+  }
+}
+
+pub fn nodes_of(links: [Link]) -> Set<Int> { Set.of(links.flat_map(link => [link.from, link.to])) }
+
+fn form_a_tree(links: [Link]) -> Bool {
+  var reached = Set.of([links[0].from])
+  for _ in links {
+    for link in links {
+      if reached.has(link.from) or reached.has(link.to) { reached.extend([link.from, link.to]) }
+    }
+  }
+
+  reached == nodes_of(links) and reached.size == links.size + 1
+}
+
+// Whether the links could be the route of this net, if no other net took up any room.
+pub fn is_route(graph: Graph, nets: [Net], own: Int, links: [Link]) -> Bool {
+  terminals = Set.of(nets[own].terminals)
+  if links.is_empty() { return terminals.size <= 1 }
+
+  nodes = nodes_of(links)
+  if not nodes.has_all(terminals) or not form_a_tree(links) { return false }
+  for other, net in nets {
+    for node in net.terminals {
+      uses = links.count(link => link.from == node or link.to == node)
+      if other != own and uses > Int(terminals.has(node)) { return false }
+    }
+  }
+
+  links.all(link => {
+    graph.edges.any(edge => [edge.from, edge.to].sorted() == [link.from, link.to].sorted())
+  })
+}
+
+fn recount(graph: Graph, trees: [Tree]) -> List<HotSpot> {
+  var spots = List<HotSpot>()
+  for number, node in graph.nodes {
+    nets = List.filled_by(trees.size, net => net).filter(net => trees[net].nodes.has(number))
+    if nets.size > node.capacity {
+      spots.push(HotSpot { node: number, capacity: node.capacity, nets })
+    }
+  }
+
+  spots
+}
+
+pub fn audit(graph: Graph, nets: [Net], outcome: Outcome) {
+  trees = trees_of(outcome)
+  expect trees.size == nets.size
+
+  var unjoined = List<Int>()
+  for index, tree in trees {
+    net = nets[index]
+    if net.locked is some(locked) { expect tree == locked }
+    if tree.nodes.is_empty() and not net.terminals.is_empty() {
+      unjoined.push(index)
+      continue
+    }
+
+    expect is_route(graph, nets, index, tree.links)
+    expect Set.of(tree.nodes) == nodes_of(tree.links).union(Set.of(net.terminals))
+    if net.locked is not none { continue }
+
+    // The package's own routes have no loose ends, and stay off closed nodes.
+    for node in tree.nodes.filter(each_node => not net.terminals.has(each_node)) {
+      expect tree.links.count(link => link.from == node or link.to == node) >= 2
+      expect graph.nodes[node].capacity > 0
+    }
+  }
+
+  spots = recount(graph, trees)
+  expect (outcome is :routed(_)) == (spots.is_empty() and unjoined.is_empty())
+  if outcome is :stuck(stuck) {
+    expect stuck.hot_spots == spots and stuck.unjoined == unjoined
+  }
+}

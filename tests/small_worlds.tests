@@ -1,0 +1,101 @@
+// Compares the router with trying every set of edges, on graphs small enough for that.
+
+import random
+import wireroute { BadNet, Edge, Graph, Link, Net, Node, Tree, route }
+import ./audit { audit, is_route, nodes_of, trees_of }
+
+// The graph may have loops, doubled edges, free edges and closed nodes, and be in pieces. The nets
+// may repeat and share terminals.
+fn world(seed: Int) -> (Graph, List<Net>) {
+  var rng = random.new(seed)
+  size = 4 + rng.below(4)
+  nodes = List.filled_by(size, _ => {
+    Node { capacity: [0, 1, 1, 1, 2, 2, 3, 3][rng.below(8)], cost: rng.below(3) }
+  })
+
+  edges = List.filled_by(9, _ => {
+    Edge { from: rng.below(size), to: rng.below(size), cost: [0, 1, 2, 900][rng.below(4)] }
+  })
+
+  nets = List.filled_by(1 + rng.below(3), _ => {
+    Net { terminals: List.filled_by([0, 1, 2, 2, 2, 3, 3, 4][rng.below(8)], _ => rng.below(size)) }
+  })
+
+  (Graph(nodes, edges), nets)
+}
+
+fn chosen_edges(graph: Graph, choice: Int) -> List<Edge> {
+  var edges = List<Edge>()
+  for index, edge in graph.edges {
+    if (choice >> index) % 2 == 1 { edges.push(edge) }
+  }
+
+  edges
+}
+
+fn links_of(edges: [Edge]) -> List<Link> {
+  edges.map(edge => Link { from: edge.from, to: edge.to })
+}
+
+// Every set of edges that the net could use, if it were the only one that took up room.
+fn all_routes(graph: Graph, nets: [Net], own: Int) -> List<List<Edge>> {
+  List.filled_by(1 << graph.edges.size, choice => chosen_edges(graph, choice)).filter(edges => {
+    links = links_of(edges)
+    is_route(graph, nets, own, links) and nodes_of(links).all(node => {
+      graph.nodes[node].capacity > 0 or nets[own].terminals.has(node)
+    })
+  })
+}
+
+// Whether the nets can each have one of their routes, in the room that's left.
+fn can_all_fit(room: [Int], nets: [Net], routes: [List<List<Edge>>]) -> Bool {
+  if room.any(left => left < 0) { return false }
+  if nets.is_empty() { return true }
+  routes[0].any(edges => {
+    used = nodes_of(links_of(edges)).union(Set.of(nets[0].terminals))
+    left = List.filled_by(room.size, node => room[node] - Int(used.has(node)))
+    can_all_fit(left, nets[1..], routes[1..])
+  })
+}
+
+test "the rules hold after any number of rounds" (seed: Int, rounds: u8) {
+  (graph, nets) = world(seed)
+  audit(graph, nets, route(graph, nets, 1 + Int(rounds) % 20))
+}
+
+test "a net is unjoined exactly when it has no route" (seed: Int) {
+  (graph, nets) = world(seed)
+  outcome = route(graph, nets)
+  for own in 0..nets.size {
+    is_unjoined = outcome is :stuck(stuck) and stuck.unjoined.has(own)
+    expect is_unjoined == all_routes(graph, nets, own).is_empty()
+  }
+}
+
+// Negotiation doesn't promise this, so the worlds are fixed ones.
+test "each of these worlds is routed if it can be" {
+  for seed in 0..300 {
+    (graph, nets) = world(seed)
+    routes = List.filled_by(nets.size, own => all_routes(graph, nets, own))
+    room: List<Int> = graph.nodes.map(node => node.capacity)
+    expect (route(graph, nets) is :routed(_)) == can_all_fit(room, nets, routes)
+  }
+}
+
+test "any tree is either refused as a lock, for a rule that it breaks, or kept" (seed: Int) {
+  (graph, unlocked) = world(seed)
+  for choice in 1..1 << graph.edges.size {
+    links = links_of(chosen_edges(graph, choice))
+    tree = Tree.of_links(links) else continue
+    var nets = copy unlocked
+    own = choice % nets.size
+    nets[own].locked = tree
+    if is_route(graph, nets, own, links) {
+      outcome = route(graph, nets, 5)
+      audit(graph, nets, outcome)
+      expect trees_of(outcome)[own] == tree
+    } else {
+      expect route(graph, nets) fails BadNet { .. }
+    }
+  }
+}
