@@ -1,0 +1,41 @@
+// Makes up circuit boards to route, for the benchmark and the tests.
+
+import random
+import wireroute { Edge, Graph, Net, Node }
+
+// A square grid with two layers. Each layer is cheaper in one direction, and a via costs extra.
+pub fn board(side: Size) -> Graph {
+  var nodes = List<Node>(), edges = List<Edge>()
+  for layer in 0..2 {
+    for y in 0..side {
+      for x in 0..side {
+        from = nodes.size
+        nodes.push(Node {})
+        if x + 1 < side { edges.push(Edge { from, to: from + 1, cost: 2 + layer }) }
+        if y + 1 < side { edges.push(Edge { from, to: from + side, cost: 3 - layer }) }
+        if layer == 0 { edges.push(Edge { from, to: from + side * side, cost: 4 }) }
+      }
+    }
+  }
+
+  Graph(nodes, edges)
+}
+
+// Each net's terminals are scattered over a square that's `spread` wide, on the top layer. They're
+// at even coordinates, so that they can't wall each other in.
+pub data Scatter { nets: Size, terminals: Size, spread: Size }
+
+pub fn scattered_nets(side: Size, scatter: Scatter, seed: Int) -> List<Net> {
+  var rng = random.new(seed), taken = Set<Int>()
+  reach = scatter.spread / 2
+  List.filled_by(scatter.nets, _ => {
+    (left, top) = (rng.between(0, side / 2 - reach), rng.between(0, side / 2 - reach))
+    var terminals = List<Int>()
+    while terminals.size < scatter.terminals {
+      node = 2 * ((top + rng.below(reach)) * side + left + rng.below(reach))
+      if taken.add(node) { terminals.push(node) }
+    }
+
+    Net { terminals }
+  })
+}

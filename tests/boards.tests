@@ -1,0 +1,35 @@
+import wireroute { Outcome, route }
+import ../bench/boards { Scatter, board, scattered_nets }
+import ./audit { audit }
+
+fn excess(outcome: Outcome) -> Int {
+  if outcome is :stuck(stuck) {
+    stuck.hot_spots.sum(spot => spot.nets.size - spot.capacity)
+  } else {
+    0
+  }
+}
+
+test "a busy board that starts with overlaps is routed" {
+  graph = board(24)
+  nets = scattered_nets(24, Scatter { nets: 20, terminals: 3, spread: 12 }, each(0..10))
+  expect excess(route(graph, nets, 1)) > 0
+
+  outcome = route(graph, nets)
+  expect outcome is :routed(_) and outcome == route(graph, nets)
+  audit(graph, nets, outcome)
+}
+
+test "on an overfull board, more rounds never give a more crowded answer" {
+  graph = board(16)
+  nets = scattered_nets(16, Scatter { nets: 20, terminals: 3, spread: 16 }, 1)
+  var least = Int.max_value()
+  for rounds in 1..=30 {
+    outcome = route(graph, nets, rounds)
+    audit(graph, nets, outcome)
+    expect 0 < excess(outcome) <= least
+    least = excess(outcome)
+  }
+
+  expect least < excess(route(graph, nets, 1))
+}
