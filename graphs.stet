@@ -7,6 +7,11 @@ pub data Node {
   capacity: Size = 1,
   // What a net pays to use the node when nothing else wants it.
   cost: Size = 0,
+  // Where the node lies, in any unit. This is optional, and only helps the search to head the right
+  // way.
+  x: Int = 0,
+  y: Int = 0,
+  z: Int = 0,
 }
 
 // Joins two nodes, in both directions. A node's number is its position in the graph's list.

@@ -1,9 +1,10 @@
 // Finds a cheap tree for one net, at the current prices.
 //
 // The tree grows from one terminal, each time by the cheapest path to a terminal that it lacks. A
-// single run of Dijkstra's algorithm finds all of those paths: the nodes that join the tree go back
+// single A* search finds all of those paths: the nodes that join the tree go back
 // into the queue at no cost, and whatever they don't improve on is kept.
 
+import ./compass { Compass, max_targets }
 import ./graphs { Graph }
 import ./nets { Owners }
 import ./trees { Link, Tree }
@@ -25,7 +26,12 @@ type Entry { priority: F64, node: Size }
 fn comes_first(a: Entry, b: Entry) -> Bool { a.priority < b.priority }
 
 // This is kept from one net to the next, so that a search costs only as much as it visits.
-internal type Search { cells: List<Cell>, queue: Heap<Entry> = Heap(), visited: List<Size> = [] }
+internal type Search {
+  cells: List<Cell>,
+  compass: Compass,
+  queue: Heap<Entry> = Heap(),
+  visited: List<Size> = [],
+}
 
 internal fn Search.new(graph: Graph, owners: Owners) -> Search {
   var cells = graph.nodes.map(node => Cell { is_closed: node.capacity == 0 })
@@ -34,7 +40,7 @@ internal fn Search.new(graph: Graph, owners: Owners) -> Search {
     cells[terminal].is_shared = owner is :several
   }
 
-  Search { cells }
+  Search { cells, compass: Compass(graph) }
 }
 
 // Returns a tree that joins the terminals, or none if there's no way to. Entering a node costs its
@@ -48,8 +54,8 @@ internal fn Search.join(edit self, graph: Graph, prices: [F64], terminals: [Int]
   links = if @cells[root].is_shared and ends.size > 2 {
     @grow_from_shared(graph, prices, ends, root)
   } else {
-    @restart(root)
-    @enqueue(root)
+    @restart(graph, root)
+    @enqueue(graph, root)
     @grow(graph, prices, ends, [])
   }
 
@@ -65,11 +71,12 @@ fn Search.grow(
   ends: [Int],
   take links: List<Link>,
 ) -> List<Link>? {
-  for _ in 1..ends.size {
+  for missing in reverse 1..ends.size {
+    if missing <= max_targets { @aim(graph, ends) }
     terminal = try @find_next_terminal(graph, prices)
     for link in @path_to(terminal) {
       @add_to_tree(link.to)
-      if not @cells[link.to].is_shared { @enqueue(link.to) }
+      if not @cells[link.to].is_shared { @enqueue(graph, link.to) }
       links.push(link)
     }
   }
@@ -89,16 +96,26 @@ fn Search.grow_from_shared(
 ) -> List<Link>? {
   var dead_ends = Set.of(ends)
   loop {
-    @restart(root)
+    @restart(graph, root)
     @offer_neighbors(graph, prices, root, exit => not dead_ends.has(exit))
+    if ends.size - 1 <= max_targets { @aim(graph, ends) }
     first = @path_to(try @find_next_terminal(graph, prices))[0]
 
-    @restart(root)
+    @restart(graph, root)
     @add_to_tree(first.to)
-    @enqueue(first.to)
+    @enqueue(graph, first.to)
     if @grow(graph, prices, ends, [first]) is some(links) { return links }
     for node in @visited { dead_ends.add(node) }
   }
+}
+
+// Heads for the terminals that the tree lacks, which changes the order of the queue.
+fn Search.aim(edit self, graph: Graph, ends: [Int]) {
+  @compass.aim(graph, ends.filter(end => not @is_in_tree(end)))
+  var entries = replace(edit @queue, Heap()).into_list()
+  entries.retain(entry => @cells[entry.node].is_waiting)
+  for edit entry in entries { entry.priority = @priority(graph, entry.node) }
+  @queue = Heap.of(entries, comes_first)
 }
 
 // Runs the search until it comes to a terminal that the tree lacks.
@@ -124,14 +141,14 @@ fn Search.offer_neighbors(
     edit cell = @cells[to]
     if (cell.is_closed and not cell.is_own) or not is_wanted(to) { continue }
 
-    // A net can't avoid its own terminals, so their prices would only make it search further.
-    price = if cell.is_own { 0.0 } else { prices[to] }
+    // A net can't avoid its own terminals, so a surcharge would only make it search further.
+    price = if cell.is_own { F64(graph.nodes[to].cost) } else { prices[to] }
     cost = so_far + F64(graph.edges[edges[at]].cost) + price
     if cost < cell.cost {
       if cell.cost == F64.infinity() { @visited.push(to) }
       cell.cost = cost
       cell.came_from = from
-      @enqueue(to)
+      @enqueue(graph, to)
     }
   }
 }
@@ -149,10 +166,11 @@ fn Search.path_to(self, end: Size) -> List<Link> {
 }
 
 // Forgets the last search, and starts a tree that has only its root.
-fn Search.restart(edit self, root: Size) {
+fn Search.restart(edit self, graph: Graph, root: Size) {
   for node in @visited { @cells[node].cost = F64.infinity() }
   @visited.clear()
   @queue.clear()
+  @compass.aim(graph, [])
   @add_to_tree(root)
 }
 
@@ -163,10 +181,15 @@ fn Search.add_to_tree(edit self, node: Size) {
   cell.came_from = node
 }
 
-// Only for a node that this search has reached.
-fn Search.is_in_tree(self, node: Size) -> Bool { @cells[node].came_from == node }
+fn Search.is_in_tree(self, node: Size) -> Bool {
+  @cells[node].cost == 0.0 and @cells[node].came_from == node
+}
 
-fn Search.enqueue(edit self, node: Size) {
+fn Search.priority(self, graph: Graph, node: Size) -> F64 {
+  @cells[node].cost + @compass.estimate(graph.nodes[node])
+}
+
+fn Search.enqueue(edit self, graph: Graph, node: Size) {
   @cells[node].is_waiting = true
-  @queue.push(Entry { priority: @cells[node].cost, node }, comes_first)
+  @queue.push(Entry { priority: @priority(graph, node), node }, comes_first)
 }

@@ -63,3 +63,17 @@ test "a net whose terminals are all shared finds the one place where it can bran
   expect first_net(graph_of(5, edges), [[0, 1, 2], [0, 1, 2]]) == [(0, 4), (1, 4), (2, 4)]
   expect first_net(graph_of(5, edges[..5]), [[0, 1, 2], [0, 1, 2]]) is none
 }
+
+test "with positions, a search across an empty grid stays close to its path" {
+  var nodes = List<Node>(), edges = List<Edge>()
+  for from in 0..40 * 40 {
+    nodes.push(Node { cost: 1, x: from % 40 * 7, y: from / 40 * 7 })
+    if from % 40 > 0 { edges.push(Edge { from, to: from - 1 }) }
+    if from >= 40 { edges.push(Edge { from, to: from - 40 }) }
+  }
+
+  graph = Graph(nodes, edges)
+  var search = Search(graph, Owners())
+  expect search.join(graph, List.filled(40 * 40, 1.0), [0, 40 * 40 - 1])?.links.size == 78
+  expect search.visited.size <= 3 * 78
+}

@@ -10,7 +10,7 @@ pub fn board(side: Size) -> Graph {
     for y in 0..side {
       for x in 0..side {
         from = nodes.size
-        nodes.push(Node {})
+        nodes.push(Node { x, y, z: layer })
         if x + 1 < side { edges.push(Edge { from, to: from + 1, cost: 2 + layer }) }
         if y + 1 < side { edges.push(Edge { from, to: from + side, cost: 3 - layer }) }
         if layer == 0 { edges.push(Edge { from, to: from + side * side, cost: 4 }) }

@@ -10,7 +10,8 @@ fn world(seed: Int) -> (Graph, List<Net>) {
   var rng = random.new(seed)
   size = 4 + rng.below(4)
   nodes = List.filled_by(size, _ => {
-    Node { capacity: [0, 1, 1, 1, 2, 2, 3, 3][rng.below(8)], cost: rng.below(3) }
+    capacity = [0, 1, 1, 1, 2, 2, 3, 3][rng.below(8)]
+    Node { capacity, cost: rng.below(3), x: rng.below(3), y: -rng.below(2), z: rng.below(2) }
   })
 
   edges = List.filled_by(9, _ => {
@@ -98,4 +99,22 @@ test "any tree is either refused as a lock, for a rule that it breaks, or kept" 
       expect route(graph, nets) fails BadNet { .. }
     }
   }
+}
+
+test "a net of two terminals takes a cheapest path, wherever the nodes are said to lie" (
+  seed: Int,
+) {
+  (graph, _) = world(seed)
+  nets = [Net { terminals: [0, 1] }]
+  least = all_routes(graph, nets, 0).map(edges => cost_of(graph, links_of(edges))).min()
+  tree = trees_of(route(graph, nets))[0]
+  expect least == if tree.is_empty() { none } else { cost_of(graph, tree.links) }
+}
+
+fn cost_of(graph: Graph, links: [Link]) -> Int {
+  nodes_of(links).keys().sum(node => graph.nodes[node].cost) + links.sum(link => {
+    edges =
+      graph.edges.filter(edge => [edge.from, edge.to].sorted() == [link.from, link.to].sorted())
+    edges.map(edge => edge.cost).min() else panic("the link follows an edge")
+  })
 }
