@@ -4,9 +4,14 @@
 import ./graphs { Graph }
 import ./trees { Tree }
 
+// These were chosen by how many nearly full boards they route, and with how much wire. Pressure
+// that grows faster ends in fewer rounds, but leaves longer routes and gets stuck more.
 const first_pressure = 0.5
-const pressure_growth = 1.3
-const history_growth = 0.5
+const pressure_growth = 1.1
+const history_growth = 1.2
+
+// On a small graph, this leaves room for one crowded node to grow much dearer than another.
+const headroom = 1000.0
 
 type Stall {
   // How many more nets fit. It's negative if the node is crowded.
@@ -28,10 +33,13 @@ internal type Market {
   unit: F64,
   // The surcharge for each net too many, in units.
   pressure: F64 = first_pressure,
-  max_pressure: F64,
+  // Pressure and history stop here, where each costs more than the whole graph and so more than any
+  // detour. Going on would only round the costs of ordinary steps away.
+  ceiling: F64,
 }
 
 internal fn Market.new(graph: Graph) -> Market {
+  unit = typical_step(graph)
   var total = 0.0
   for edge in graph.edges { total += F64(edge.cost) }
   for node in graph.nodes { total += F64(node.cost) }
@@ -39,13 +47,22 @@ internal fn Market.new(graph: Graph) -> Market {
   var market = Market {
     stalls: graph.nodes.map(node => Stall { room: node.capacity, cost: F64(node.cost) }),
     prices: List.filled(graph.nodes.size, 0.0),
-    unit: if total > 0.0 { total / F64(graph.edges.size + 1) } else { 1.0 },
-    // By then the surcharge is more than the whole graph costs, and so more than any detour.
-    max_pressure: F64(graph.edges.size + 2),
+    unit,
+    ceiling: total / unit + headroom,
   }
 
   for node in 0..graph.nodes.size { market.reprice(node) }
   market
+}
+
+// This is the median and not the mean, since a caller may give a few edges a huge cost to keep nets
+// off them.
+fn typical_step(graph: Graph) -> F64 {
+  var steps = graph.edges.map(edge => edge.cost + graph.nodes[edge.to].cost)
+  steps.retain(step => step > 0)
+  if steps.is_empty() { return 1.0 }
+  steps.sort_by_int(step => step)
+  F64(steps[(steps.size - 1) / 2])
 }
 
 internal fn Market.is_crowded(self, node: Int) -> Bool { @stalls[node].room < 0 }
@@ -68,11 +85,14 @@ internal fn Market.vacate(edit self, tree: Tree) {
 
 // Makes every full node dearer for now, and every crowded one dearer for good.
 internal fn Market.raise_prices(edit self) {
-  @pressure = min(@pressure * pressure_growth, @max_pressure)
+  @pressure = min(@pressure * pressure_growth, @ceiling)
   for node in 0..@stalls.size {
-    room = @stalls[node].room
-    if room < 0 { @stalls[node].history += history_growth * F64(-room) }
-    if room <= 0 { @reprice(node) }
+    edit stall = @stalls[node]
+    if stall.room < 0 {
+      stall.history = min(stall.history * history_growth + F64(-stall.room), @ceiling)
+    }
+
+    if stall.room <= 0 { @reprice(node) }
   }
 }
 

@@ -1,4 +1,4 @@
-import ./graphs { Node }
+import ./graphs { Edge, Node }
 
 test "a full node gets dearer each round, and a crowded one stays dearer once it's empty" {
   var market = Market(Graph([Node { cost: 2 }, Node { cost: 2, capacity: 2 }], []))
@@ -17,4 +17,17 @@ test "a full node gets dearer each round, and a crowded one stays dearer once it
   market.vacate(both)
   market.vacate(both)
   expect market.prices[0] > 2.0 and market.prices[1] == 2.0 and market.excess == 0
+}
+
+test "a few huge costs don't inflate the surcharges, and free edges don't cancel them" {
+  costs: List<Size> = [0, 0, 0, 0, 3, 3, 1 << 50]
+  graph = Graph([Node {}, Node {}], costs.map(cost => Edge { from: 0, to: 1, cost }))
+  expect Market(graph).unit == 3.0
+}
+
+test "prices stay finite however long a fight lasts" {
+  var market = Market(Graph([Node { cost: 1 << 56 }], []))
+  for _ in 0..1000 { market.occupy(Tree.of_path([0]) else panic("it's a path")) }
+  for _ in 0..10_000 { market.raise_prices() }
+  expect market.prices[0].is_finite()
 }
