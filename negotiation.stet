@@ -34,9 +34,11 @@ internal fn negotiate(graph: Graph, nets: [Net], owners: Owners, max_rounds: Int
 
     var has_rerouted = false
     for index, net in nets {
-      if net.locked is not none or not could_make_room(market, owners, trees[index]) { continue }
+      if net.locked is not none { continue }
+      worst = worst_crowding(market, owners, trees[index]) else continue
+      terminals = terminals_from(worst, net, trees[index])
       market.vacate(trees[index])
-      trees[index] = search.join(graph, market.prices, net.terminals)
+      trees[index] = search.join(graph, market.prices, terminals)
         else panic("no price is infinite, so a net that was joined can be joined again")
       market.occupy(trees[index])
       has_rerouted = true
@@ -50,6 +52,16 @@ internal fn negotiate(graph: Graph, nets: [Net], owners: Owners, max_rounds: Int
   best
 }
 
-fn could_make_room(market: Market, owners: Owners, tree: Tree) -> Bool {
-  tree.nodes.any(node => market.is_crowded(node) and not owners.has(node))
+// Returns the dearest of the crowded nodes that the net might get off, which leaves out terminals.
+fn worst_crowding(market: Market, owners: Owners, tree: Tree) -> Int? {
+  crowded = tree.nodes.filter(node => market.is_crowded(node) and not owners.has(node))
+  crowded.max_by(node => market.prices[node])
+}
+
+// A search looks at all that's cheaper before it pays for a crowded node. From a terminal that's
+// hemmed in, that's a few nodes, but toward one it's the whole graph. So a reroute starts from the
+// terminal that's nearest to the crowding.
+fn terminals_from(node: Int, net: Net, tree: Tree) -> List<Int> {
+  hops = tree.hops_from(node)
+  net.terminals.sorted_by(terminal => hops[terminal])
 }

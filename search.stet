@@ -44,14 +44,16 @@ internal fn Search.new(graph: Graph, owners: Owners) -> Search {
 }
 
 // Returns a tree that joins the terminals, or none if there's no way to. Entering a node costs its
-// price, on top of the edge's cost. A node whose price is infinite is never entered.
+// price, on top of the edge's cost. A node whose price is infinite is never entered. The tree grows
+// from the first terminal, or if that's shared, from the first that it can branch at.
 internal fn Search.join(edit self, graph: Graph, prices: [F64], terminals: [Int]) -> Tree? {
   ends = Set.of(terminals).keys()
   if ends.is_empty() { return Tree.empty() }
 
   for end in ends { @cells[end].is_own = true }
-  root = ends.first_where(end => not @cells[end].is_shared) else ends[0]
-  links = if @cells[root].is_shared and ends.size > 2 {
+  has_branches = ends.size > 2
+  root = ends.first_where(end => not (has_branches and @cells[end].is_shared)) else ends[0]
+  links = if has_branches and @cells[root].is_shared {
     @grow_from_shared(graph, prices, ends, root)
   } else {
     @restart(graph, root)

@@ -57,6 +57,22 @@ pub fn Tree.of_links(links: [Link]) -> Tree? {
   if ordered.size == links.size { Tree.grown(first.from, ordered) } else { none }
 }
 
+// Returns how many links lie between `start`, which is in the tree, and each of its nodes.
+internal fn Tree.hops_from(self, start: Int) -> Map<Int, Int> {
+  var hops = Map.of_pairs([(start, 0)])
+
+  // Climb to the first node, and then go down every other branch.
+  for link in reverse @links {
+    if hops.get(link.to) is some(count) { hops[link.from] = count + 1 }
+  }
+
+  for link in @links {
+    if not hops.has(link.to) { hops[link.to] = hops[link.from] + 1 }
+  }
+
+  hops
+}
+
 // Returns none unless each link leads from a node that the tree has by then to one that it hasn't.
 internal fn Tree.grown(root: Int, take links: List<Link>) -> Tree? {
   claim if result is some(tree) { tree.links == old links and tree.nodes.first() == root }

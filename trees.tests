@@ -16,6 +16,11 @@ expect Tree.of_links(links_of([(1, 2), (3, 4), (4, 5), (5, 3)])) is none
 
 expect Tree.grown(1, links_of([(2, 3), (1, 2)])) is none
 
+test "hops are counted up and down the tree" {
+  tree = Tree.grown(0, links_of([(0, 1), (1, 2), (0, 3), (2, 4), (1, 5)])) else panic("it's a tree")
+  expect tree.hops_from(2) == Map.of_pairs([(0, 2), (1, 1), (2, 0), (3, 3), (4, 1), (5, 2)])
+}
+
 // Colors the nodes, and merges two colors for each link.
 fn form_a_tree(links: [Link]) -> Bool {
   var colors = List.filled_by(5, node => node)

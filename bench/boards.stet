@@ -21,6 +21,15 @@ pub fn board(side: Size) -> Graph {
   Graph(nodes, edges)
 }
 
+// Adds a room with one door to the board, and two nets that both have to get into it.
+pub fn add_tight_door(edit graph: Graph, edit nets: List<Net>) {
+  door = graph.nodes.size
+  edges = [1, door + 1, door + 2].map(to => Edge { from: door, to, cost: 4 })
+  nets.push(Net { terminals: [door - 1, door + 1] })
+  nets.push(Net { terminals: [door - 3, door + 2] })
+  graph = Graph(copy graph.nodes + List.filled(3, Node {}), copy graph.edges + edges)
+}
+
 // Each net's terminals are scattered over a square that's `spread` wide, on the top layer. They're
 // at even coordinates, so that they can't wall each other in.
 pub data Scatter { nets: Size, terminals: Size, spread: Size }

@@ -1,13 +1,14 @@
 // Times the router on boards of several kinds. Name some of them to run only those.
 
 import wireroute { Tree, route }
-import ./boards { Scatter, board, scattered_nets }
+import ./boards { Scatter, add_tight_door, board, scattered_nets }
 
 table Case | side: Size | nets: Size | terminals: Size | spread: Size {
   dense    | 100        | 190        | 3               | 24
   overfull | 100        | 400        | 3               | 24
   long     | 500        | 200        | 2               | 500
   wide     | 500        | 4          | 2000            | 500
+  door     | 300        | 700        | 3               | 40
   large    | 1000       | 8000       | 3               | 40
 }
 
@@ -17,9 +18,9 @@ fn main() {
   wanted = Env.args()
   for case in Case.all {
     if not wanted.is_empty() and not wanted.any(name => name == case.name) { continue }
-    graph = board(case.side)
     scatter = Scatter { nets: case.nets, terminals: case.terminals, spread: case.spread }
-    nets = scattered_nets(case.side, scatter, 1)
+    var graph = board(case.side), nets = scattered_nets(case.side, scatter, 1)
+    if case is :door { add_tight_door(edit graph, edit nets) }
 
     start = Clock.monotonic()
     outcome = route(graph, nets)
