@@ -58,13 +58,20 @@ pub fn Graph.has_node(self, node: Int) -> Bool {
 pub fn Graph.has_edge(self, a: Int, b: Int) -> Bool {
   claim if result { @is_edge(a, b) }
 
-  if not @has_node(a) or not @has_node(b) { return false }
+  @has_node(a) and @has_node(b) and @edges_near(a, b).any(index => @edges[index].joins(a, b))
+}
 
-  // Looking from the quieter end keeps this quick beside a hub.
+// Returns the cost of the cheapest edge between two of the graph's nodes.
+internal fn Graph.edge_cost(self, a: Int, b: Int) -> Size? {
+  between = @edges_near(a, b).filter(index => @edges[index].joins(a, b))
+  between.map(index => @edges[index].cost).min()
+}
+
+// Returns the edges of whichever node has fewer, which keeps a lookup quick beside a hub.
+fn Graph.edges_near(self, a: Int, b: Int) -> [u32] {
   at_a = @network.out_edges(a)
   at_b = @network.out_edges(b)
-  candidates = if at_a.size <= at_b.size { at_a } else { at_b }
-  candidates.any(index => @edges[index].joins(a, b))
+  if at_a.size <= at_b.size { at_a } else { at_b }
 }
 
 fn Edge.joins(self, a: Int, b: Int) -> Bool {

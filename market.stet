@@ -36,6 +36,7 @@ internal type Market {
   // Pressure and history stop here, where each costs more than the whole graph and so more than any
   // detour. Going on would only round the costs of ordinary steps away.
   ceiling: F64,
+  is_settled: Bool = false,
 }
 
 internal fn Market.new(graph: Graph) -> Market {
@@ -96,8 +97,20 @@ internal fn Market.raise_prices(edit self) {
   }
 }
 
+// Ends the bidding. From now on a node with room has only its own cost, and a full one can't be
+// had.
+internal fn Market.settle(edit self) {
+  @is_settled = true
+  for node in 0..@stalls.size { @reprice(node) }
+}
+
 fn Market.reprice(edit self, node: Int) {
   stall = @stalls[node]
+  if @is_settled {
+    @prices[node] = if stall.room > 0 { stall.cost } else { F64.infinity() }
+    return
+  }
+
   too_many = F64(max(1 - stall.room, 0))
   surcharge = stall.history + (1.0 + stall.history) * @pressure * too_many
   @prices[node] = stall.cost + @unit * surcharge

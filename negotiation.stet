@@ -49,7 +49,48 @@ internal fn negotiate(graph: Graph, nets: [Net], owners: Owners, max_rounds: Int
     if market.excess < least_excess { (best, least_excess) = (trees, market.excess) }
   }
 
+  if least_excess == 0 { shorten(graph, nets, edit market, edit search, edit best) }
   best
+}
+
+// Takes out the detours around places that were fought over and then left empty. Each net may move
+// to a cheaper tree in the room that the others leave it, until none can.
+fn shorten(
+  graph: Graph,
+  nets: [Net],
+  edit market: Market,
+  edit search: Search,
+  edit trees: [Tree],
+) {
+  claim if keeps_locks(nets, old trees) { keeps_locks(nets, trees) }
+
+  market.settle()
+  var has_moved = true
+  while replace(edit has_moved, false) {
+    for index, net in nets {
+      if net.locked is not none or trees[index].is_empty() { continue }
+      market.vacate(trees[index])
+      tree = search.join(graph, market.prices, net.terminals)
+        else panic("the net's own tree is still open to it")
+
+      if cost_of(graph, tree) < cost_of(graph, trees[index]) {
+        trees[index] = tree
+        has_moved = true
+      }
+
+      market.occupy(trees[index])
+    }
+  }
+}
+
+fn cost_of(graph: Graph, tree: Tree) -> i128 {
+  var total: i128 = 0
+  for node in tree.nodes { total += graph.nodes[node].cost }
+  for link in tree.links {
+    total += graph.edge_cost(link.from, link.to) else panic("the search follows edges")
+  }
+
+  total
 }
 
 // Returns the dearest of the crowded nodes that the net might get off, which leaves out terminals.

@@ -83,3 +83,11 @@ pub fn audit(graph: Graph, nets: [Net], outcome: Outcome) {
     expect stuck.hot_spots == spots and stuck.unjoined == unjoined
   }
 }
+
+pub fn cost_of(graph: Graph, links: [Link]) -> Int {
+  nodes_of(links).keys().sum(node => graph.nodes[node].cost) + links.sum(link => {
+    edges =
+      graph.edges.filter(edge => [edge.from, edge.to].sorted() == [link.from, link.to].sorted())
+    edges.map(edge => edge.cost).min() else panic("the link follows an edge")
+  })
+}

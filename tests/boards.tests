@@ -1,6 +1,6 @@
-import wireroute { Outcome, route }
+import wireroute { Graph, Outcome, route }
 import ../bench/boards { Scatter, board, scattered_nets }
-import ./audit { audit }
+import ./audit { audit, cost_of, trees_of }
 
 fn excess(outcome: Outcome) -> Int {
   if outcome is :stuck(stuck) {
@@ -32,4 +32,21 @@ test "on an overfull board, more rounds never give a more crowded answer" {
   }
 
   expect least < excess(route(graph, nets, 1))
+}
+
+test "once all is routed, no path could be cheaper unless another net moved" {
+  graph = board(24)
+  nets = scattered_nets(24, Scatter { nets: 30, terminals: 2, spread: 16 }, each(0..5))
+  :routed(trees) = route(graph, nets) else panic("there's room")
+  for own, tree in trees {
+    // Close the nodes that the others use, and route this net by itself.
+    var nodes = copy graph.nodes
+    for other in 0..trees.size {
+      if other == own { continue }
+      for node in trees[other].nodes { nodes[node].capacity = 0 }
+    }
+
+    alone = trees_of(route(Graph(nodes, copy graph.edges), [nets[own]]))[0]
+    expect cost_of(graph, tree.links) == cost_of(graph, alone.links)
+  }
 }

@@ -2,7 +2,7 @@
 
 import random
 import wireroute { BadNet, Edge, Graph, Link, Net, Node, Tree, route }
-import ./audit { audit, is_route, nodes_of, trees_of }
+import ./audit { audit, cost_of, is_route, nodes_of, trees_of }
 
 // The graph may have loops, doubled edges, free edges and closed nodes, and be in pieces. The nets
 // may repeat and share terminals.
@@ -109,12 +109,4 @@ test "a net of two terminals takes a cheapest path, wherever the nodes are said 
   least = all_routes(graph, nets, 0).map(edges => cost_of(graph, links_of(edges))).min()
   tree = trees_of(route(graph, nets))[0]
   expect least == if tree.is_empty() { none } else { cost_of(graph, tree.links) }
-}
-
-fn cost_of(graph: Graph, links: [Link]) -> Int {
-  nodes_of(links).keys().sum(node => graph.nodes[node].cost) + links.sum(link => {
-    edges =
-      graph.edges.filter(edge => [edge.from, edge.to].sorted() == [link.from, link.to].sorted())
-    edges.map(edge => edge.cost).min() else panic("the link follows an edge")
-  })
 }
