@@ -23,7 +23,7 @@ internal fn negotiate(graph: Graph, nets: [Net], owners: Owners, max_rounds: Int
 
   for index, net in nets {
     if net.locked is not none { continue }
-    trees[index] = search.join(graph, market.prices, net.terminals) else Tree.empty()
+    trees[index] = search.join(graph, market.prices, quietest_first(graph, net)) else Tree.empty()
     market.occupy(trees[index])
   }
 
@@ -70,7 +70,7 @@ fn shorten(
     for index, net in nets {
       if net.locked is not none or trees[index].is_empty() { continue }
       market.vacate(trees[index])
-      tree = search.join(graph, market.prices, net.terminals)
+      tree = search.join(graph, market.prices, quietest_first(graph, net))
         else panic("the net's own tree is still open to it")
 
       if cost_of(graph, tree) < cost_of(graph, trees[index]) {
@@ -91,6 +91,11 @@ fn cost_of(graph: Graph, tree: Tree) -> i128 {
   }
 
   total
+}
+
+// A search looks at every edge of the terminal that it starts from, so that shouldn't be a hub.
+fn quietest_first(graph: Graph, net: Net) -> List<Int> {
+  net.terminals.sorted_by(terminal => graph.network.successors(terminal).size)
 }
 
 // Returns the dearest of the crowded nodes that the net might get off, which leaves out terminals.
