@@ -1,0 +1,35 @@
+// Problems that are built around an answer, and have no room to spare.
+
+import random
+import wireroute { Edge, Graph, Net, Node, route }
+import ./audit { audit }
+
+// There are as many bridges as nets. Each net can cross a dear one of its own, or two cheap ones
+// that other nets want too, so every bridge has to end up with exactly one net.
+fn bridges(count: Size, seed: Int) -> (Graph, List<Net>) {
+  var rng = random.new(seed), edges = List<Edge>(), nets = List<Net>()
+  for own in 0..count {
+    terminals: List<Int> = [count + 2 * own, count + 2 * own + 1]
+    for bridge in [own, rng.below(count), rng.below(count)] {
+      cost = if bridge == own { 50 } else { 1 + rng.below(5) }
+      for from in terminals { edges.push(Edge { from, to: bridge, cost }) }
+    }
+
+    nets.push(Net { terminals })
+  }
+
+  (Graph(List.filled(3 * count, Node {}), edges), nets)
+}
+
+test "nets find their way onto one bridge each" {
+  (graph, nets) = bridges(each(5, 10, 30), each(0..10))
+  outcome = route(graph, nets)
+  expect outcome is :routed(_)
+  audit(graph, nets, outcome)
+}
+
+// Each round pushes a displaced net only a little further along, so this needs more than usual.
+test "a long negotiation doesn't seize up" {
+  (graph, nets) = bridges(300, each(0..3))
+  expect route(graph, nets, max_rounds: 3000) is :routed(_)
+}
