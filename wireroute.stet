@@ -52,6 +52,11 @@ pub fn route(graph: Graph, nets: [Net], max_rounds: Rounds = 200) -> Outcome fai
     }
   }
 
+  // Only a terminal outside the graph, or a locked route, can be a reason to refuse.
+  claim if nets.all(net => net.locked is none) {
+    fails == nets.any(net => net.terminals.any(node => not 0 <= node < graph.nodes.size))
+  }
+
   owners = rules.owners_of(nets)
   rules.check_nets(graph, nets, owners)
   trees = negotiate(graph, nets, owners, max_rounds)
@@ -74,11 +79,13 @@ pub fn route(graph: Graph, nets: [Net], max_rounds: Rounds = 200) -> Outcome fai
 // No locked route has moved, no net passes through another's terminal, and every net is joined
 // apart from those that are listed, which have no tree at all.
 pub spec fn is_legal(graph: Graph, nets: [Net], trees: [Tree], unjoined: [Int]) -> Bool {
-  keeps_locks(nets, trees) and every index, tree in trees {
-    rules.respects_terminals(nets, index, tree)
-      and rules.is_joined(graph, nets[index], tree) != unjoined.has(index)
-      and if unjoined.has(index) { tree.nodes.size == 0 }
-  }
+  keeps_locks(nets, trees)
+    and (every net in unjoined { 0 <= net < nets.size })
+    and every index, tree in trees {
+      rules.respects_terminals(nets, index, tree)
+        and rules.is_joined(graph, nets[index], tree) != unjoined.has(index)
+        and if unjoined.has(index) { tree.nodes.size == 0 }
+    }
 }
 
 // No node is over capacity.
