@@ -55,11 +55,7 @@ fn users_by_node(node_count: Size, trees: [Tree]) -> List<List<Int>> {
 
   var found = List.filled(node_count, List<Int>())
   for net, tree in trees {
-    invariant found.size == node_count
-    invariant every node in 0..node_count { found[node] == users(trees[..net], node) }
-
     for at, used in tree.nodes {
-      invariant found.size == node_count
       invariant every node in 0..node_count {
         earlier = users(trees[..net], node)
         found[node] == if tree.nodes[..at].has(node) { earlier + [net] } else { earlier }

@@ -38,8 +38,5 @@ proof fn stays_on_one_side(tree: Tree, side: Set<Int>, count: Int) {
     every i in 0..count { side.has(tree.nodes[i]) == side.has(tree.nodes[0]) }
   }
 
-  if count > 1 {
-    stays_on_one_side(tree, side, count - 1)
-    prove tree.nodes[..count - 1].has(tree.links[count - 2].from)
-  }
+  if count > 1 { stays_on_one_side(tree, side, count - 1) }
 }

@@ -81,13 +81,6 @@ internal fn Tree.grown(root: Int, take links: List<Link>) -> Tree? {
   for at, link in links {
     invariant nodes.size == at + 1 and nodes[0] == root
     invariant every node: Int { seen.has(node) == nodes.has(node) }
-    invariant every i in 0..nodes.size {
-      every j in 0..i { nodes[i] != nodes[j] }
-    }
-
-    invariant every i in 0..at {
-      links[i].to == nodes[i + 1] and nodes[..i + 1].has(links[i].from)
-    }
 
     if not seen.has(link.from) or not seen.add(link.to) { return none }
     nodes.push(link.to)
