@@ -46,7 +46,7 @@ It prints `net 0 uses [0, 5, 1]` and `net 1 uses [2, 4, 3]`. Nodes and nets are 
 | `Graph(nodes, edges)` | The space. It fails with `BadGraph` if an edge ends at a node that isn't there. |
 | `Node { capacity, cost, x, y, z }` | Room for 1 net at a cost of 0, unless you say otherwise. A capacity of 0 is an obstacle. Positions are optional, and make the search several times faster. |
 | `Edge { from, to, cost }` | Goes both ways, and costs 1 unless you say otherwise. |
-| `Net { terminals, locked }` | The nodes to join. To keep a route, set `locked` to a tree from an earlier outcome, from `Tree.of_path(nodes)` or from `Tree.of_links(links)`. Those two return none for what isn't a tree, and a net whose `locked` is none is free to move, so check the result. |
+| `Net { terminals, locked }` | The nodes to join. To keep a route, set `locked` to a tree from an earlier outcome, from `Tree.of_path(nodes)` or from `Tree.of_links(links)`. Those two fail with `NotATree` on a cycle or a gap. |
 | `route(graph, nets, max_rounds: 200)` | Returns `:routed(trees)` or `:stuck(stuck)`. It fails with `BadNet` for a terminal that isn't in the graph, or a locked route that leaves the graph, misses a terminal or passes through another net's. |
 | `Tree` | Its `nodes`, and its `links`, each with a `from` and a `to`. |
 | `Stuck` | The `trees` of the least crowded round, their `hot_spots`, and the `unjoined` nets, which can't be joined at any price and have empty trees. |

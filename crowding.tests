@@ -2,7 +2,7 @@ import ./graphs { Node }
 
 fn hot_spots(capacities: List<Size>, paths: List<List<Int>>) -> List<HotSpot> {
   graph = Graph(capacities.map(capacity => Node { capacity }), [])
-  find_hot_spots(graph, paths.map(path => Tree.of_path(path) else panic("it's a path")))
+  find_hot_spots(graph, paths.map(path => Tree.of_path(path)))
 }
 
 expect hot_spots([], []) == []

@@ -2,7 +2,7 @@ import ./graphs { Edge, Node }
 
 test "a full node gets dearer each round, and a crowded one stays dearer once it's empty" {
   var market = Market(Graph([Node { cost: 2 }, Node { cost: 2, capacity: 2 }], []))
-  both = Tree.of_path([0, 1]) else panic("it's a path")
+  both = Tree.of_path([0, 1])
   expect market.prices == [2.0, 2.0]
 
   market.occupy(both)
@@ -27,7 +27,7 @@ test "a few huge costs don't inflate the surcharges, and free edges don't cancel
 
 test "prices stay finite however long a fight lasts" {
   var market = Market(Graph([Node { cost: 1 << 56 }], []))
-  for _ in 0..1000 { market.occupy(Tree.of_path([0]) else panic("it's a path")) }
+  for _ in 0..1000 { market.occupy(Tree.of_path([0])) }
   for _ in 0..10_000 { market.raise_prices() }
   expect market.prices[0].is_finite()
 }

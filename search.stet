@@ -1,8 +1,8 @@
 // Finds a cheap tree for one net, at the current prices.
 //
 // The tree grows from one terminal, each time by the cheapest path to a terminal that it lacks. A
-// single A* search finds all of those paths: the nodes that join the tree go back
-// into the queue at no cost, and whatever they don't improve on is kept.
+// single A* search finds all of those paths: the nodes that join the tree go back into the queue
+// at no cost, and whatever they don't improve on is kept.
 
 import ./compass { Compass, max_targets }
 import ./graphs { Graph }

@@ -15,6 +15,14 @@ pub type Tree { pub readonly nodes: List<Int> = [], pub readonly links: List<Lin
 
 pub Tree is Equal
 
+// This is a failure and not a none, since a none could be stored as a net's locked route, and would
+// quietly leave that net free to move.
+pub data NotATree {}
+
+NotATree is Shown {
+  fn text(self) -> Text { "the route has a cycle, or isn't all in one piece" }
+}
+
 pub fn Tree.empty() -> Tree {
   claim result.nodes.is_empty()
 
@@ -27,15 +35,16 @@ pub fn Tree.is_empty(self) -> Bool {
   @nodes.is_empty()
 }
 
-// Returns the tree that visits these nodes in order, or none if a node is repeated.
-pub fn Tree.of_path(nodes: [Int]) -> Tree? {
+// Returns the tree that visits these nodes in order. It fails if a node is repeated.
+pub fn Tree.of_path(nodes: [Int]) -> Tree fails NotATree {
   root = nodes.first() else return Tree.empty()
-  Tree.grown(root, List.filled_by(nodes.size - 1, i => Link { from: nodes[i], to: nodes[i + 1] }))
+  links = List.filled_by(nodes.size - 1, i => Link { from: nodes[i], to: nodes[i + 1] })
+  Tree.grown(root, links) else fail NotATree {}
 }
 
-// Returns the tree that has these links, which may be in any order and either direction. It's none
+// Returns the tree that has these links, which may be in any order and either direction. It fails
 // if they have a cycle, or don't all connect.
-pub fn Tree.of_links(links: [Link]) -> Tree? {
+pub fn Tree.of_links(links: [Link]) -> Tree fails NotATree {
   first = links.first() else return Tree.empty()
   var neighbors = Map<Int, List<Int>>()
   for link in links {
@@ -54,7 +63,8 @@ pub fn Tree.of_links(links: [Link]) -> Tree? {
   }
 
   // A link that the walk didn't need closes a cycle, or is out of its reach.
-  if ordered.size == links.size { Tree.grown(first.from, ordered) } else { none }
+  if ordered.size != links.size { fail NotATree {} }
+  Tree.grown(first.from, ordered) else panic("the walk visits each node once")
 }
 
 // Returns how many links lie between `start`, which is in the tree, and each of its nodes.

@@ -1,18 +1,18 @@
 fn links_of(ends: [(Int, Int)]) -> List<Link> { ends.map(((from, to)) => Link { from, to }) }
 
 test "a path becomes a tree with its nodes in order" {
-  tree = Tree.of_path([4, 2, 7]) else panic("it's a path")
+  tree = Tree.of_path([4, 2, 7])
   expect tree.nodes == [4, 2, 7] and tree.links == links_of([(4, 2), (2, 7)])
 }
 
 expect Tree.of_path([]) == Tree.empty()
-expect Tree.of_path([3])?.nodes == [3]
-expect Tree.of_path([1, 2, 1]) is none
+expect Tree.of_path([3]).nodes == [3]
+expect Tree.of_path([1, 2, 1]) fails NotATree {}
 
 expect Tree.of_links([]) == Tree.empty()
-expect Tree.of_links(links_of([(1, 1)])) is none
-expect Tree.of_links(links_of([(1, 2), (2, 1)])) is none
-expect Tree.of_links(links_of([(1, 2), (3, 4), (4, 5), (5, 3)])) is none
+expect Tree.of_links(links_of([(1, 1)])) fails NotATree {}
+expect Tree.of_links(links_of([(1, 2), (2, 1)])) fails NotATree {}
+expect Tree.of_links(links_of([(1, 2), (3, 4), (4, 5), (5, 3)])) fails NotATree {}
 
 expect Tree.grown(1, links_of([(2, 3), (1, 2)])) is none
 
@@ -45,9 +45,11 @@ test "links in any order make a tree exactly when they connect without a cycle" 
         Link { from: pair / 5, to: pair % 5 }
       })
 
-      found = Tree.of_links(links)
-      expect (found is not none) == form_a_tree(links)
-      if found is some(tree) { expect undirected(tree.links) == undirected(links) }
+      if form_a_tree(links) {
+        expect undirected(Tree.of_links(links).links) == undirected(links)
+      } else {
+        expect Tree.of_links(links) fails NotATree {}
+      }
     }
   }
 }

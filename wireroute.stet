@@ -19,6 +19,7 @@ pub type UnknownEnd = graphs.UnknownEnd
 
 pub type Tree = shapes.Tree
 pub type Link = shapes.Link
+pub type NotATree = shapes.NotATree
 
 pub type Net = rules.Net
 pub type BadNet = rules.BadNet

@@ -87,7 +87,7 @@ test "any tree is either refused as a lock, for a rule that it breaks, or kept" 
   (graph, unlocked) = world(seed)
   for choice in 1..1 << graph.edges.size {
     links = links_of(chosen_edges(graph, choice))
-    tree = Tree.of_links(links) else continue
+    tree = Tree.of_links(links) catch _ { continue }
     var nets = copy unlocked
     own = choice % nets.size
     nets[own].locked = tree
