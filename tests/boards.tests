@@ -34,6 +34,17 @@ test "on an overfull board, more rounds never give a more crowded answer" {
   expect least < excess(route(graph, nets, 1))
 }
 
+test "a later round is returned only if it's less crowded" {
+  graph = board(16)
+  nets = scattered_nets(16, Scatter { nets: 20, terminals: 3, spread: 16 }, each(1..=3))
+  var earlier = route(graph, nets, 1)
+  for rounds in 2..=20 {
+    later = route(graph, nets, rounds)
+    expect later == earlier or excess(later) < excess(earlier)
+    earlier = later
+  }
+}
+
 test "once all is routed, no path could be cheaper unless another net moved" {
   graph = board(24)
   nets = scattered_nets(24, Scatter { nets: 30, terminals: 2, spread: 16 }, each(0..5))

@@ -72,6 +72,17 @@ test "nets that need the same node are reported with it" {
   expect stuck.unjoined == []
 }
 
+test "of equally crowded rounds, the earliest is returned" {
+  // Three nets move back and forth between bridges 6 and 7, and one of those always has two.
+  var edges = List<(Int, Int, Size)>()
+  for terminal in 0..6 { edges.extend([(terminal, 6, 1), (terminal, 7, 2)]) }
+  graph = graph_of([1, 1, 1, 1, 1, 1, 1, 1], edges)
+  nets = [net([0, 1]), net([2, 3]), net([4, 5])]
+  :stuck(second) = route(graph, nets, 2) else panic("there are only two bridges")
+  expect second.hot_spots.map(spot => spot.nets.size) == [2]
+  expect route(graph, nets, each(3..20)) == :stuck(second)
+}
+
 test "a locked route stays, even when moving it would solve everything" {
   nets = [locked([1, 4, 0]), each(net([2, 3]), locked([2, 4, 3]))]
   :stuck(stuck) = route(bridge(), nets) else panic("the lock is in the way")
