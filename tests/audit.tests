@@ -41,6 +41,42 @@ pub fn is_route(graph: Graph, nets: [Net], own: Int, links: [Link]) -> Bool {
   })
 }
 
+// Whether the net could be joined, if no other net took up any room. This floods the graph from
+// each node that the net may pass through.
+pub fn has_route(graph: Graph, nets: [Net], own: Int) -> Bool {
+  terminals = Set.of(nets[own].terminals)
+  if terminals.size <= 1 { return true }
+
+  var can_pass = List.filled_by(graph.nodes.size, node => {
+    graph.nodes[node].capacity > 0 or terminals.has(node)
+  })
+
+  for other, net in nets {
+    for node in net.terminals {
+      if other != own { can_pass[node] = false }
+    }
+  }
+
+  var neighbors = List.filled(graph.nodes.size, List<Int>())
+  for edge in graph.edges {
+    if Set.of([edge.from, edge.to]) == terminals { return true }
+    neighbors[edge.from].push(edge.to)
+    neighbors[edge.to].push(edge.from)
+  }
+
+  for start in 0..graph.nodes.size {
+    var reached = Set<Int>(), waiting: List<Int> = [start]
+    while waiting.pop() is some(node) {
+      reached.add(node)
+      if replace(edit can_pass[node], false) { waiting.extend(neighbors[node]) }
+    }
+
+    if reached.has_all(terminals) { return true }
+  }
+
+  false
+}
+
 fn recount(graph: Graph, trees: [Tree]) -> List<HotSpot> {
   var spots = List<HotSpot>()
   for number, node in graph.nodes {
@@ -62,6 +98,7 @@ pub fn audit(graph: Graph, nets: [Net], outcome: Outcome) {
     net = nets[index]
     if net.locked is some(locked) { expect tree == locked }
     if tree.nodes.is_empty() and not net.terminals.is_empty() {
+      expect not has_route(graph, nets, index)
       unjoined.push(index)
       continue
     }

@@ -2,7 +2,7 @@
 
 import random
 import wireroute { BadNet, Edge, Graph, Link, Net, Node, Tree, route }
-import ./audit { audit, cost_of, is_route, nodes_of, trees_of }
+import ./audit { audit, cost_of, has_route, is_route, nodes_of, trees_of }
 
 // The graph may have loops, doubled edges, free edges and closed nodes, and be in pieces. The nets
 // may repeat and share terminals.
@@ -70,6 +70,7 @@ test "a net is unjoined exactly when it has no route" (seed: Int) {
   for own in 0..nets.size {
     is_unjoined = outcome is :stuck(stuck) and stuck.unjoined.has(own)
     expect is_unjoined == all_routes(graph, nets, own).is_empty()
+    expect is_unjoined == not has_route(graph, nets, own)
   }
 }
 
