@@ -2,6 +2,9 @@
 
 import graph { Network }
 
+// The `graph` library can index this many nodes, and as many edges.
+pub const max_size = 1 << 30
+
 pub data Node {
   // How many nets may use the node. No net is routed through a node whose capacity is 0.
   capacity: Size = 1,
@@ -34,9 +37,42 @@ pub type Graph {
   pub readonly edges: List<Edge>,
   internal readonly network: Network,
 }
+  claim every edge in @edges { edge.is_within(@nodes.size) }
+  claim @nodes.size <= max_size and @edges.size <= max_size
+  claim @network.graph.node_count == @nodes.size and @network.edge_count == @edges.size
+  claim every node in 0..@nodes.size { is_indexed(@network, @edges, node) }
+
+spec fn Edge.is_within(self, node_count: Int) -> Bool {
+  0 <= @from < node_count and 0 <= @to < node_count
+}
+
+// The network lists all of the node's edges and no others, each beside the node at its far end.
+spec fn is_indexed(network: Network, edges: [Edge], node: Int) -> Bool {
+  opaque
+
+  if not 0 <= node < network.graph.node_count or network.edge_count != edges.size { return false }
+  (neighbors, indexes) = (network.successors(node), network.out_edges(node))
+  neighbors.size == indexes.size
+    and (every at, index in indexes { edges[index].joins(node, neighbors[at]) })
+    and every index, edge in edges {
+      if edge.from == node or edge.to == node {
+        any listed in indexes { Int(listed) == index }
+      }
+    }
+}
 
 pub fn Graph.new(take nodes: List<Node>, take edges: List<Edge>) -> Graph fails BadGraph {
   claim if succeeds { result.nodes == old nodes and result.edges == old edges }
+  claim fails
+    == (max(nodes.size, edges.size) > max_size or edges.any(edge => not edge.is_within(nodes.size)))
+  claim if fails :unknown_end(end) {
+    edges.get(end.edge) is some(edge)
+      and (edge.from == end.node or edge.to == end.node)
+      and not 0 <= end.node < nodes.size
+  }
+
+  claim never panics
+  claim terminates
 
   for index, edge in edges {
     for node in [edge.from, edge.to] {
@@ -56,19 +92,29 @@ pub fn Graph.has_node(self, node: Int) -> Bool {
 }
 
 pub fn Graph.has_edge(self, a: Int, b: Int) -> Bool {
-  claim if result { @is_edge(a, b) }
+  claim result == @is_edge(a, b)
+  claim never panics
 
   @has_node(a) and @has_node(b) and @edges_near(a, b).any(index => @edges[index].joins(a, b))
 }
 
 // Returns the cost of the cheapest edge between two of the graph's nodes.
 internal fn Graph.edge_cost(self, a: Int, b: Int) -> Size? {
+  require @has_node(a), @has_node(b)
+  claim (result is not none) == @is_edge(a, b)
+  claim never panics
+
   between = @edges_near(a, b).filter(index => @edges[index].joins(a, b))
   between.map(index => @edges[index].cost).min()
 }
 
 // Returns the edges of whichever node has fewer, which keeps a lookup quick beside a hub.
 fn Graph.edges_near(self, a: Int, b: Int) -> [u32] {
+  require @has_node(a), @has_node(b)
+  claim every index in result { index < @edges.size }
+  claim @is_edge(a, b) == any index in result { @edges[index].joins(a, b) }
+
+  prove is_indexed(@network, @edges, a) and is_indexed(@network, @edges, b)
   at_a = @network.out_edges(a)
   at_b = @network.out_edges(b)
   if at_a.size <= at_b.size { at_a } else { at_b }
