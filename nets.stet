@@ -53,13 +53,55 @@ pub spec fn links_at(links: [Link], node: Int) -> Int {
   links.count(link => link.from == node or link.to == node)
 }
 
+// The node is a terminal of some net other than the one whose number is `own`.
+pub spec fn is_foreign(nets: [Net], own: Int, node: Int) -> Bool {
+  any other, net in nets { other != own and net.terminals.has(node) }
+}
+
+// The net's terminals are in the graph, and if it has a locked route, that keeps the rules.
+pub spec fn is_acceptable(graph: Graph, nets: [Net], own: Int) -> Bool {
+  0 <= own < nets.size
+    and (every terminal in nets[own].terminals { 0 <= terminal < graph.nodes.size })
+    and if nets[own].locked is some(tree) {
+      is_joined(graph, nets[own], tree) and respects_terminals(nets, own, tree)
+    }
+}
+
+// What the refusal says is true, and it names the first net that has anything wrong with it.
+pub spec fn is_fair_refusal(graph: Graph, nets: [Net], bad: BadNet) -> Bool {
+  0 <= bad.net < nets.size
+    and (every earlier in 0..bad.net { is_acceptable(graph, nets, earlier) })
+    and ((bad.fault is :unknown_node(node)
+        and nets[bad.net].terminals.has(node)
+        and not 0 <= node < graph.nodes.size)
+      or (nets[bad.net].locked is some(tree) and has_fault(graph, nets, bad.net, tree, bad.fault)))
+}
+
+pub spec fn has_fault(graph: Graph, nets: [Net], own: Int, tree: Tree, fault: Fault) -> Bool {
+  0 <= own < nets.size and match fault {
+    :unknown_node(node) => tree.nodes.has(node) and not 0 <= node < graph.nodes.size
+    :no_such_edge(link) => tree.links.has(link) and not graph.is_edge(link.from, link.to)
+    :misses_terminal(node) => nets[own].terminals.has(node) and not tree.nodes.has(node)
+    :passes_terminal(node) => tree.nodes.has(node)
+      and is_foreign(nets, own, node)
+      and (not nets[own].terminals.has(node) or links_at(tree.links, node) > 1)
+  }
+}
+
 // Whose terminal a node is.
 internal type Owner = net(Int) | several
 internal type Owners = Map<Int, Owner>
 
 internal spec fn lists_terminals(owners: Owners, nets: [Net]) -> Bool {
-  every index, net in nets {
+  (every index, net in nets {
     every terminal in net.terminals { is_listed(owners, index, terminal) }
+  }) and every node, owner in owners { is_owner(nets, node, owner) }
+}
+
+spec fn is_owner(nets: [Net], node: Int, owner: Owner) -> Bool {
+  match owner {
+    :net(index) => 0 <= index < nets.size and nets[index].terminals.has(node)
+    :several => any index, net in nets { net.terminals.has(node) and is_foreign(nets, index, node) }
   }
 }
 
@@ -69,6 +111,7 @@ spec fn is_listed(owners: Owners, net: Int, terminal: Int) -> Bool {
 
 internal fn owners_of(nets: [Net]) -> Owners {
   claim lists_terminals(result, nets)
+  claim never panics
 
   var owners = Owners()
   for index, net in nets {
@@ -84,6 +127,11 @@ internal fn owners_of(nets: [Net]) -> Owners {
 // Refuses a terminal that isn't in the graph, and a locked route that breaks a rule. Moving such a
 // route would break its lock.
 internal fn check_nets(graph: Graph, nets: [Net], owners: Owners) fails BadNet {
+  proved require lists_terminals(owners, nets)
+  claim succeeds == every own in 0..nets.size { is_acceptable(graph, nets, own) }
+  claim if fails BadNet(bad) { is_fair_refusal(graph, nets, bad) }
+  claim never panics
+
   for index, net in nets {
     if net.terminals.first_where(node => not graph.has_node(node)) is some(node) {
       fail BadNet { net: index, fault: :unknown_node(node) }
@@ -98,8 +146,11 @@ internal fn check_nets(graph: Graph, nets: [Net], owners: Owners) fails BadNet {
 // Returns a reason why the tree can't be the route of the net whose number is `own`.
 internal fn find_fault(graph: Graph, nets: [Net], owners: Owners, own: Size, tree: Tree) -> Fault? {
   require own < nets.size
-  claim if result is none { is_joined(graph, nets[own], tree) }
-  claim if result is none and lists_terminals(owners, nets) { respects_terminals(nets, own, tree) }
+  proved require lists_terminals(owners, nets)
+  claim (result is none)
+    == (is_joined(graph, nets[own], tree) and respects_terminals(nets, own, tree))
+  claim if result is some(fault) { has_fault(graph, nets, own, tree, fault) }
+  claim never panics
 
   if tree.nodes.first_where(node => not graph.has_node(node)) is some(node) {
     return :unknown_node(node)
@@ -128,6 +179,7 @@ internal fn find_fault(graph: Graph, nets: [Net], owners: Owners, own: Size, tre
 fn degrees_of(tree: Tree) -> Map<Int, Int> {
   claim every node: Int { result.has(node) == tree.nodes.has(node) }
   claim every node in tree.nodes { result.get(node) == links_at(tree.links, node) }
+  claim never panics
 
   var degrees = Map.of(tree.nodes, node => (node, 0))
   for at, link in tree.links {

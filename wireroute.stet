@@ -53,10 +53,9 @@ pub fn route(graph: Graph, nets: [Net], max_rounds: Rounds = 200) -> Outcome fai
     }
   }
 
-  // Only a terminal outside the graph, or a locked route, can be a reason to refuse.
-  claim if nets.all(net => net.locked is none) {
-    fails == nets.any(net => net.terminals.any(node => not 0 <= node < graph.nodes.size))
-  }
+  // Good input is never refused, and a refusal blames the right net for the right thing.
+  claim succeeds == every own in 0..nets.size { rules.is_acceptable(graph, nets, own) }
+  claim if fails BadNet(bad) { rules.is_fair_refusal(graph, nets, bad) }
 
   owners = rules.owners_of(nets)
   rules.check_nets(graph, nets, owners)

@@ -1,4 +1,4 @@
-import wireroute { BadNet, Edge, Graph, HotSpot, Net, Node, Outcome, Tree, route }
+import wireroute { BadNet, Edge, Graph, HotSpot, Link, Net, Node, Outcome, Tree, route }
 
 fn graph_of(capacities: [Size], edges: [(Int, Int, Size)]) -> Graph {
   nodes = capacities.map(capacity => Node { capacity })
@@ -99,6 +99,16 @@ test "a locked route through another's terminal is refused" {
   expect route(bridge(), [net([4, 2]), locked([0, 4, 1])]) fails BadNet {
     net: 1,
     fault: :passes_terminal(4),
+  }
+}
+
+test "a refusal names the first net that's at fault, wherever it is in the list" {
+  own = each(0..6)
+  var nets = List.filled(6, locked([0, 5, 1])) + [net([9])]
+  nets[own] = locked([0, 1])
+  expect route(bridge(), nets) fails BadNet {
+    net: own,
+    fault: :no_such_edge(Link { from: 0, to: 1 }),
   }
 }
 

@@ -97,7 +97,7 @@ test "any tree is either refused as a lock, for a rule that it breaks, or kept" 
       audit(graph, nets, outcome)
       expect trees_of(outcome)[own] == tree
     } else {
-      expect route(graph, nets) fails BadNet { .. }
+      expect route(graph, nets) fails BadNet { net: own, .. }
     }
   }
 }
