@@ -1,5 +1,7 @@
 // The route of one net.
 
+part proofs/trees
+
 pub data Link { from: Int, to: Int }
 
 // A set of nodes, and links that connect them all without a cycle.
@@ -23,6 +25,19 @@ NotATree is Shown {
   fn text(self) -> Text { "the route has a cycle, or isn't all in one piece" }
 }
 
+// The tree's links are exactly these, in some order and in either direction.
+pub spec fn Tree.is_made_of(self, links: [Link]) -> Bool {
+  @links.size == links.size
+    and (every link in links { connects(@links, link.from, link.to) })
+    and every link in @links { connects(links, link.from, link.to) }
+}
+
+pub spec fn connects(links: [Link], a: Int, b: Int) -> Bool {
+  any link in links {
+    (link.from == a and link.to == b) or (link.from == b and link.to == a)
+  }
+}
+
 pub fn Tree.empty() -> Tree {
   claim result.nodes.is_empty()
 
@@ -37,6 +52,15 @@ pub fn Tree.is_empty(self) -> Bool {
 
 // Returns the tree that visits these nodes in order. It fails if a node is repeated.
 pub fn Tree.of_path(nodes: [Int]) -> Tree fails NotATree {
+  claim succeeds == nodes.all_distinct(node => node)
+  claim if succeeds { result.nodes == nodes }
+  claim if succeeds {
+    every i, link in result.links { link.from == nodes[i] and link.to == nodes[i + 1] }
+  }
+
+  claim never panics
+  claim terminates
+
   root = nodes.first() else return Tree.empty()
   links = List.filled_by(nodes.size - 1, i => Link { from: nodes[i], to: nodes[i + 1] })
   Tree.grown(root, links) else fail NotATree {}
@@ -45,26 +69,91 @@ pub fn Tree.of_path(nodes: [Int]) -> Tree fails NotATree {
 // Returns the tree that has these links, which may be in any order and either direction. It fails
 // if they have a cycle, or don't all connect.
 pub fn Tree.of_links(links: [Link]) -> Tree fails NotATree {
+  claim if succeeds { result.is_made_of(links) }
+  claim if succeeds {
+    every node: Int {
+      result.nodes.has(node) == links.any(link => link.from == node or link.to == node)
+    }
+  }
+
+  claim if fails {
+    every tree: Tree { not tree.is_made_of(links) }
+  }
+
+  claim never panics
+  claim terminates
+
   first = links.first() else return Tree.empty()
+  ordered = walk_from(first.from, links)
+
+  // A link that the walk didn't need closes a cycle, or is out of its reach.
+  if ordered.size != links.size {
+    prove every tree: Tree { not tree.is_made_of(links) } by {
+      walk_covers(tree, first.from, ordered, links)
+    }
+
+    fail NotATree {}
+  }
+
+  proof uses_each_link_once(first.from, ordered, links)
+  Tree.grown(first.from, ordered) else panic("the walk visits each node once")
+}
+
+// Returns a link to each node that can be reached from the root, in an order that a tree can grow
+// in.
+fn walk_from(root: Int, links: [Link]) -> List<Link> {
+  proved require any link in links { link.from == root }
+  claim is_walk(root, result, links)
+  claim never panics
+  claim terminates
+
+  neighbors = neighbors_of(links)
+  var ordered = List<Link>(), seen = Set.of([root]), waiting: List<Int> = [root]
+  while waiting.pop() is some(from) {
+    invariant has_walked(root, ordered, seen, links)
+    invariant every node in seen { neighbors.has(node) }
+    invariant every node in waiting { seen.has(node) }
+    invariant every node in seen { waiting.has(node) or seen_around(seen, links, node) }
+    invariant ordered.size <= links.size
+    decreases waiting.size + links.size - ordered.size
+
+    for at, to in neighbors[from] {
+      invariant has_walked(root, ordered, seen, links) and seen.has(from)
+      invariant every i in 0..at { seen.has(neighbors[from][i]) }
+      invariant every node in seen {
+        node == from or waiting.has(node) or seen_around(seen, links, node)
+      }
+
+      if seen.add(to) {
+        ordered.push(Link { from, to })
+        waiting.push(to)
+      }
+    }
+
+    prove seen_around(seen, links, from)
+    proof uses_each_link_once(root, ordered, links)
+  }
+
+  ordered
+}
+
+fn neighbors_of(links: [Link]) -> Map<Int, List<Int>> {
+  claim every link in links { result.has(link.from) and result.has(link.to) }
+  claim every a: Int {
+    every b: Int {
+      connects(links, a, b) == (result.get(a) is some(list) and list.has(b))
+    }
+  }
+
+  claim never panics
+
   var neighbors = Map<Int, List<Int>>()
   for link in links {
     neighbors.get_or_insert(link.from, []).push(link.to)
     neighbors.get_or_insert(link.to, []).push(link.from)
   }
 
-  var ordered = List<Link>(), seen = Set.of([first.from]), waiting: List<Int> = [first.from]
-  while waiting.pop() is some(from) {
-    for to in neighbors[from] {
-      if seen.add(to) {
-        ordered.push(Link { from, to })
-        waiting.push(to)
-      }
-    }
-  }
-
-  // A link that the walk didn't need closes a cycle, or is out of its reach.
-  if ordered.size != links.size { fail NotATree {} }
-  Tree.grown(first.from, ordered) else panic("the walk visits each node once")
+  neighbors
 }
 
 // Returns how many links lie between `start`, which is in the tree, and each of its nodes.
@@ -85,7 +174,9 @@ internal fn Tree.hops_from(self, start: Int) -> Map<Int, Int> {
 
 // Returns none unless each link leads from a node that the tree has by then to one that it hasn't.
 internal fn Tree.grown(root: Int, take links: List<Link>) -> Tree? {
+  claim (result is not none) == can_grow(root, links)
   claim if result is some(tree) { tree.links == old links and tree.nodes.first() == root }
+  claim never panics
 
   var nodes: List<Int> = [root], seen = Set.of([root])
   for at, link in links {
@@ -97,4 +188,16 @@ internal fn Tree.grown(root: Int, take links: List<Link>) -> Tree? {
   }
 
   Tree { nodes, links }
+}
+
+internal spec fn can_grow(root: Int, links: [Link]) -> Bool {
+  every i, link in links {
+    link.to != root
+      and (every j in 0..i { links[j].to != link.to })
+      and (link.from == root or any j in 0..i { links[j].to == link.from })
+  }
+}
+
+internal spec fn reaches(root: Int, links: [Link], node: Int) -> Bool {
+  node == root or any link in links { link.to == node }
 }

@@ -1,3 +1,5 @@
+import random
+
 fn links_of(ends: [(Int, Int)]) -> List<Link> { ends.map(((from, to)) => Link { from, to }) }
 
 test "a path becomes a tree with its nodes in order" {
@@ -52,4 +54,25 @@ test "links in any order make a tree exactly when they connect without a cycle" 
       }
     }
   }
+}
+
+test "a tree of any size keeps its links, and one more would be refused" (seed: Int, count: u8) {
+  var rng = random.new(seed)
+  var links = List.filled_by(Int(count) + 1, i => {
+    (earlier, later) = (rng.below(i + 1), i + 1)
+    if rng.below(2) == 0 {
+      Link { from: earlier, to: later }
+    } else {
+      Link { from: later, to: earlier }
+    }
+  })
+
+  rng.shuffle(edit links)
+  tree = Tree.of_links(links)
+  expect undirected(tree.links) == undirected(links)
+  expect tree.nodes.sorted() == List.filled_by(links.size + 1, node => node)
+
+  cycle = Link { from: rng.below(links.size + 1), to: rng.below(links.size + 1) }
+  links.insert(rng.below(links.size + 1), each(cycle, Link { from: -1, to: -2 }))
+  expect Tree.of_links(links) fails NotATree {}
 }
