@@ -13,22 +13,33 @@ const history_growth = 1.2
 // On a small graph, this leaves room for one crowded node to grow much dearer than another.
 const headroom = 1000.0
 
+// No graph costs 1e27 in all, so this is far dearer than any detour. With no price above it, the
+// cost of a path can't overflow, which would make an open way look closed.
+internal const max_price = 1e40
+
+internal spec fn is_price(price: F64) -> Bool {
+  0.0 <= price <= max_price or price == F64.infinity()
+}
+
+// A capacity less a number of nets, each of which is a Size.
+type Room = Int where -(1 << 56) <= it <= 1 << 56
+
 type Stall {
   // How many more nets fit. It's negative if the node is crowded.
-  room: Int,
+  room: Room,
   cost: F64,
   // Grows in each round that the node ends up crowded, and never falls. Without it, nets that
   // have nowhere free to go would never push a third one aside.
   history: F64 = 0.0,
 }
 
-// Prices are floats so that they can't overflow. They only steer, and no rule depends on them.
+// Prices only steer. The rules depend on nothing about them but whether they're finite.
 internal type Market {
   stalls: List<Stall>,
   // What one more net would pay for each node.
   internal readonly prices: List<F64>,
   // The nets that don't fit, added up over all nodes.
-  internal readonly excess: Int = 0,
+  internal readonly excess: i128 = 0,
   // The cost of a typical step. Surcharges are multiples of it, so the caller's units don't matter.
   unit: F64,
   // The surcharge for each net too many, in units.
@@ -36,14 +47,44 @@ internal type Market {
   // Pressure and history stop here, where each costs more than the whole graph and so more than any
   // detour. Going on would only round the costs of ordinary steps away.
   ceiling: F64,
-  is_settled: Bool = false,
+  internal readonly is_settled: Bool = false,
+}
+  claim @prices.size == @stalls.size and every price in @prices { is_price(price) }
+  claim @excess == @stalls.sum(stall => max(-stall.room, 0))
+  claim 1.0 <= @unit <= 1e18 and 0.0 <= @pressure <= 1e35 and 0.0 <= @ceiling <= 1e35
+  claim every stall in @stalls { 0.0 <= stall.cost <= 1e17 and 0.0 <= stall.history <= 1e35 }
+
+// How many more nets fit at each node.
+internal spec fn Market.rooms(self) -> [Int] { @stalls.map(stall => Int(stall.room)) }
+
+// A node's price is finite unless the bidding has ended and the node is full.
+internal spec fn Market.is_priced(self, node: Int) -> Bool {
+  0 <= node < @stalls.size
+    and (@prices[node] != F64.infinity()) == (not @is_settled or @stalls[node].room > 0)
+}
+
+internal spec fn Market.is_current(self) -> Bool {
+  every node in 0..@stalls.size { @is_priced(node) }
 }
 
 internal fn Market.new(graph: Graph) -> Market {
+  claim result.rooms() == graph.nodes.map(node => Int(node.capacity))
+  claim result.is_current() and not result.is_settled
+  claim never panics
+
   unit = typical_step(graph)
   var total = 0.0
-  for edge in graph.edges { total += F64(edge.cost) }
-  for node in graph.nodes { total += F64(node.cost) }
+  for edge in graph.edges {
+    invariant 0.0 <= total <= 1e34
+
+    total += F64(edge.cost)
+  }
+
+  for node in graph.nodes {
+    invariant 0.0 <= total <= 1e34
+
+    total += F64(node.cost)
+  }
 
   var market = Market {
     stalls: graph.nodes.map(node => Stall { room: node.capacity, cost: F64(node.cost) }),
@@ -59,6 +100,9 @@ internal fn Market.new(graph: Graph) -> Market {
 // This is the median and not the mean, since a caller may give a few edges a huge cost to keep nets
 // off them.
 fn typical_step(graph: Graph) -> F64 {
+  claim 1.0 <= result <= 1e18
+  claim never panics
+
   var steps = graph.edges.map(edge => edge.cost + graph.nodes[edge.to].cost)
   steps.retain(step => step > 0)
   if steps.is_empty() { return 1.0 }
@@ -69,23 +113,44 @@ fn typical_step(graph: Graph) -> F64 {
 internal fn Market.is_crowded(self, node: Int) -> Bool { @stalls[node].room < 0 }
 
 internal fn Market.occupy(edit self, tree: Tree) {
-  for node in tree.nodes {
+  proved require @is_current()
+  claim @is_current() and is_shifted((old self).rooms(), @rooms(), tree.nodes, -1)
+
+  for at, node in tree.nodes {
+    invariant @is_current() and is_shifted((old self).rooms(), @rooms(), tree.nodes[..at], -1)
+
+    if @stalls[node].room <= 0 { @excess += 1 }
     @stalls[node].room -= 1
-    if @is_crowded(node) { @excess += 1 }
     @reprice(node)
   }
 }
 
 internal fn Market.vacate(edit self, tree: Tree) {
-  for node in tree.nodes {
+  proved require @is_current()
+  claim @is_current() and is_shifted((old self).rooms(), @rooms(), tree.nodes, 1)
+
+  for at, node in tree.nodes {
+    invariant @is_current() and is_shifted((old self).rooms(), @rooms(), tree.nodes[..at], 1)
+
     if @is_crowded(node) { @excess -= 1 }
     @stalls[node].room += 1
     @reprice(node)
   }
 }
 
+// The room at each of the nodes has changed by `change`, and nowhere else.
+internal spec fn is_shifted(before: [Int], after: [Int], nodes: [Int], change: Int) -> Bool {
+  after.size == before.size and every node, room in after {
+    room == before[node] + if nodes.has(node) { change } else { 0 }
+  }
+}
+
 // Makes every full node dearer for now, and every crowded one dearer for good.
 internal fn Market.raise_prices(edit self) {
+  proved require @is_current()
+  claim @is_current() and @rooms() == (old self).rooms()
+  claim never panics
+
   @pressure = min(@pressure * pressure_growth, @ceiling)
   for node in 0..@stalls.size {
     edit stall = @stalls[node]
@@ -100,11 +165,18 @@ internal fn Market.raise_prices(edit self) {
 // Ends the bidding. From now on a node with room has only its own cost, and a full one can't be
 // had.
 internal fn Market.settle(edit self) {
+  claim @is_current() and @is_settled and @rooms() == (old self).rooms()
+  claim never panics
+
   @is_settled = true
   for node in 0..@stalls.size { @reprice(node) }
 }
 
 fn Market.reprice(edit self, node: Int) {
+  proved require 0 <= node < @stalls.size
+  claim @is_priced(node) and identical(@prices, (old @prices).with_item_at(node, @prices[node]))
+  claim never panics
+
   stall = @stalls[node]
   if @is_settled {
     @prices[node] = if stall.room > 0 { stall.cost } else { F64.infinity() }
@@ -113,5 +185,7 @@ fn Market.reprice(edit self, node: Int) {
 
   too_many = F64(max(1 - stall.room, 0))
   surcharge = stall.history + (1.0 + stall.history) * @pressure * too_many
-  @prices[node] = stall.cost + @unit * surcharge
+  price = stall.cost + @unit * surcharge
+  prove not price < 0.0
+  @prices[node] = if price < max_price { price } else { max_price }
 }

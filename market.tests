@@ -31,3 +31,11 @@ test "prices stay finite however long a fight lasts" {
   for _ in 0..10_000 { market.raise_prices() }
   expect market.prices[0].is_finite()
 }
+
+test "a price stops at its limit, which is still dearer than every edge together" {
+  costs: List<Size> = List.filled(2000, 1) + List.filled(1999, 1 << 56)
+  var market = Market(Graph([Node {}], costs.map(cost => Edge { from: 0, to: 0, cost })))
+  for _ in 0..2 { market.occupy(Tree.of_path([0])) }
+  for _ in 0..1000 { market.raise_prices() }
+  expect market.prices == [max_price] and max_price > 1999.0 * F64(1 << 56)
+}
