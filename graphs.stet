@@ -130,3 +130,14 @@ pub spec fn Graph.is_edge(self, a: Int, b: Int) -> Bool {
     (edge.from, edge.to) == (a, b) or (edge.from, edge.to) == (b, a)
   }
 }
+
+// A search that goes through a node's successors sees all of its neighbors, and nothing else.
+internal proof fn Graph.lists_neighbors(self, node: Size) {
+  require node < @nodes.size
+  claim @network.successors(node).size == @network.out_edges(node).size
+  claim every other: Int {
+    @is_edge(node, other) == any listed in @network.successors(node) { Int(listed) == other }
+  }
+
+  prove is_indexed(@network, @edges, node)
+}

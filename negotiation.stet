@@ -2,7 +2,7 @@
 
 import ./graphs { Graph }
 import ./market { Market }
-import ./nets { Net, Owners }
+import ./nets { Net, Owners, is_acceptable, lists_terminals }
 import ./search { Search }
 import ./trees { Tree }
 
@@ -13,8 +13,14 @@ pub spec fn keeps_locks(nets: [Net], trees: [Tree]) -> Bool {
   }
 }
 
+// The nets have been checked, and `owners` was made from them.
+internal spec fn is_problem(graph: Graph, nets: [Net], owners: Owners) -> Bool {
+  lists_terminals(owners, nets) and every own in 0..nets.size { is_acceptable(graph, nets, own) }
+}
+
 // Returns the trees of the least crowded round. A net that can't be joined has an empty one.
 internal fn negotiate(graph: Graph, nets: [Net], owners: Owners, max_rounds: Int) -> List<Tree> {
+  proved require is_problem(graph, nets, owners)
   claim keeps_locks(nets, result)
 
   var market = Market(graph), search = Search(graph, owners)
@@ -62,6 +68,8 @@ fn shorten(
   edit search: Search,
   edit trees: [Tree],
 ) {
+  proved require search.is_ready(graph, search.job.owners), market.prices.size == graph.nodes.size
+  proved require every own in 0..nets.size { is_acceptable(graph, nets, own) }
   claim if keeps_locks(nets, old trees) { keeps_locks(nets, trees) }
 
   market.settle()
@@ -95,6 +103,8 @@ fn cost_of(graph: Graph, tree: Tree) -> i128 {
 
 // A search looks at every edge of the terminal that it starts from, so that shouldn't be a hub.
 fn quietest_first(graph: Graph, net: Net) -> List<Int> {
+  claim every node: Int { result.has(node) == net.terminals.has(node) }
+
   net.terminals.sorted_by(terminal => graph.network.successors(terminal).size)
 }
 
@@ -108,6 +118,8 @@ fn worst_crowding(market: Market, owners: Owners, tree: Tree) -> Int? {
 // hemmed in, that's a few nodes, but toward one it's the whole graph. So a reroute starts from the
 // terminal that's nearest to the crowding.
 fn terminals_from(node: Int, net: Net, tree: Tree) -> List<Int> {
+  claim every other: Int { result.has(other) == net.terminals.has(other) }
+
   hops = tree.hops_from(node)
   net.terminals.sorted_by(terminal => hops[terminal])
 }

@@ -6,8 +6,47 @@
 
 import ./compass { Compass, max_targets }
 import ./graphs { Graph }
+import ./market { is_price }
 import ./nets { Owners }
-import ./trees { Link, Tree }
+import ./trees { Link, Tree, can_grow, reaches }
+
+part proofs/search
+
+// What a search is asked to do.
+internal spec data Job { graph: Graph, owners: Owners, prices: [F64], terminals: [Int] }
+
+// The tree would do for the job.
+internal spec fn Job.allows(self, tree: Tree) -> Bool {
+  (every terminal in @terminals { tree.nodes.has(terminal) })
+    and (every node in tree.nodes { @can_enter(node) })
+    and @allows_links(tree.links)
+}
+
+// The links follow edges. In a tree, only the first can lead out of a node that has no other link,
+// so this also says that the tree ends at each shared terminal.
+internal spec fn Job.allows_links(self, links: [Link]) -> Bool {
+  every i, link in links {
+    @graph.is_edge(link.from, link.to) and (i == 0 or not @is_shared(link.from))
+  }
+}
+
+internal spec fn Job.can_enter(self, node: Int) -> Bool {
+  0 <= node < @graph.nodes.size
+    and node < @prices.size
+    and (@terminals.has(node) or (not @is_closed(node) and @prices[node] != F64.infinity()))
+}
+
+internal spec fn Job.is_closed(self, node: Int) -> Bool {
+  0 <= node < @graph.nodes.size and (@graph.nodes[node].capacity == 0 or @owners.has(node))
+}
+
+internal spec fn Job.is_shared(self, node: Int) -> Bool { @owners.get(node) is some(:several) }
+
+internal spec fn Job.is_well_formed(self) -> Bool {
+  @prices.size == @graph.nodes.size
+    and (every price in @prices { is_price(price) })
+    and every terminal in @terminals { 0 <= terminal < @graph.nodes.size }
+}
 
 type Cell {
   // The cheapest way here from the tree so far. A node of the tree comes from itself.
@@ -19,6 +58,8 @@ type Cell {
   is_own: Bool = false,
   is_closed: Bool,
   is_shared: Bool = false,
+  // Tells apart the nodes along a path whose steps are free, to show that it has no cycle.
+  depth: ProofOnly<Depth> = proof_only(Depth { steps: 0 }),
 }
 
 type Entry { priority: F64, node: Size }
@@ -31,38 +72,86 @@ internal type Search {
   compass: Compass,
   queue: Heap<Entry> = Heap(),
   visited: List<Size> = [],
+  internal readonly job: ProofOnly<Job>,
+  // The tree's first node, and the node that it spreads from. Those differ if the root is shared.
+  root: ProofOnly<Int> = proof_only(0),
+  start: ProofOnly<Int> = proof_only(0),
+}
+  claim fits_job(@cells, @job)
+  claim is_tidy(@cells, @visited)
+  claim every entry in @queue.items() { entry.node < @cells.size }
+
+// The search was made for this graph and these owners, and is between nets.
+internal spec fn Search.is_ready(self, graph: Graph, owners: Owners) -> Bool {
+  identical(@job.graph, graph)
+    and identical(@job.owners, owners)
+    and every cell in @cells { not cell.is_own }
 }
 
 internal fn Search.new(graph: Graph, owners: Owners) -> Search {
+  proved require every terminal, _ in owners { graph.has_node(terminal) }
+  claim result.is_ready(graph, owners)
+  claim never panics
+
   var cells = graph.nodes.map(node => Cell { is_closed: node.capacity == 0 })
   for terminal, owner in owners {
+    invariant cells.size == graph.nodes.size and every node, cell in cells {
+      is_done = owners.has(node) and not _rest.has(node)
+      identical(cell, Cell {
+        is_closed: graph.nodes[node].capacity == 0 or is_done,
+        is_shared: is_done and owners.get(node) is some(:several),
+      })
+    }
+
     cells[terminal].is_closed = true
     cells[terminal].is_shared = owner is :several
   }
 
-  Search { cells, compass: Compass(graph) }
+  spec job = Job { graph, owners, prices: [], terminals: [] }
+  Search { cells, compass: Compass(graph), job: proof_only(job) }
 }
 
 // Returns a tree that joins the terminals, or none if there's no way to. Entering a node costs its
 // price, on top of the edge's cost. A node whose price is infinite is never entered. The tree grows
 // from the first terminal, or if that's shared, from the first that it can branch at.
 internal fn Search.join(edit self, graph: Graph, prices: [F64], terminals: [Int]) -> Tree? {
+  spec job = Job { graph, owners: old @job.owners, prices, terminals }
+  proved require @is_ready(graph, @job.owners), Job { ..@job, prices, terminals }.is_well_formed()
+  claim @is_ready(graph, job.owners)
+  claim if result is some(tree) { job.allows(tree) }
+  claim never panics
+
   ends = Set.of(terminals).keys()
   if ends.is_empty() { return Tree.empty() }
 
-  for end in ends { @cells[end].is_own = true }
+  @job = proof_only(job)
+  @set_own(ends, true)
   has_branches = ends.size > 2
   root = ends.first_where(end => not (has_branches and @cells[end].is_shared)) else ends[0]
   links = if has_branches and @cells[root].is_shared {
     @grow_from_shared(graph, prices, ends, root)
   } else {
     @restart(graph, root)
+    @start = proof_only(root)
     @enqueue(graph, root)
+    proof only_root_is_held(self, ends)
     @grow(graph, prices, ends, [])
   }
 
-  for end in ends { @cells[end].is_own = false }
+  @set_own(ends, false)
   Tree.grown(root, try links) else panic("each link adds a new node to the tree")
+}
+
+fn Search.set_own(edit self, ends: [Int], is_own: Bool) {
+  proved require every end in ends { 0 <= end < @cells.size }
+  claim @has_set_own(old @cells, ends, is_own)
+  claim never panics
+
+  for at, end in ends {
+    invariant @has_set_own(old @cells, ends[..at], is_own)
+
+    @cells[end].is_own = is_own
+  }
 }
 
 // Adds to the tree's links until they reach all of `ends`.
@@ -73,17 +162,57 @@ fn Search.grow(
   ends: [Int],
   take links: List<Link>,
 ) -> List<Link>? {
+  proved require @is_on(graph, prices, ends),
+    @is_sound(),
+    @has_tree(links),
+    @count_missing(ends) == ends.size - 1
+  proved require if @job.is_shared(@start) { ends.size <= 2 and links.is_empty() }
+  claim @is_on(graph, prices, ends)
+  claim if result is some(all) { is_answer(@job, @root, all) }
+  claim never panics
+
   for missing in reverse 1..ends.size {
+    invariant @is_on(graph, prices, ends) and @is_sound() and @has_tree(links)
+    invariant @count_missing(ends) == missing - 1
+    invariant if @job.is_shared(@start) { missing == 1 or links.is_empty() }
+
+    spec before = self
     if missing <= max_targets { @aim(graph, ends) }
     terminal = try @find_next_terminal(graph, prices)
-    for link in @path_to(terminal) {
-      @add_to_tree(link.to)
-      if not @cells[link.to].is_shared { @enqueue(graph, link.to) }
-      links.push(link)
-    }
+    @add_path(graph, terminal, edit links)
+    proof count_differs_at(
+      ends,
+      ends.find(terminal) else 0,
+      end => not before.holds(end),
+      end => not @holds(end),
+    )
   }
 
   links
+}
+
+// Adds the path to a terminal that the search has just come to.
+fn Search.add_path(edit self, graph: Graph, terminal: Size, edit links: List<Link>) {
+  proved require identical(@job.graph, graph), @is_sound(), @has_tree(links), @has_found(terminal)
+  proved require if @job.is_shared(@start) { links.is_empty() }
+  claim @is_sound() and @has_tree(links)
+  claim every end in @job.terminals { @holds(end) == (end == terminal or (old self).holds(end)) }
+  claim never panics
+
+  path = @path_to(terminal)
+  for at, link in path {
+    invariant @is_sound() and @has_tree(links) and links == old links + path[..at]
+    invariant every node in 0..@cells.size { @has_reached(node) == (old self).has_reached(node) }
+    invariant every node in 0..@cells.size {
+      @holds(node) == ((old self).holds(node) or any i in 0..at { path[i].to == node })
+    }
+
+    invariant not @cells[terminal].is_waiting or at == path.size
+
+    @add_to_tree(link.to)
+    if not @cells[link.to].is_shared { @enqueue(graph, link.to) }
+    links.push(link)
+  }
 }
 
 // A shared root gets only one link, so everything else has to be reached from that link's far end.
@@ -96,16 +225,27 @@ fn Search.grow_from_shared(
   ends: [Int],
   root: Size,
 ) -> List<Link>? {
+  proved require @is_on(graph, prices, ends), ends.size > 2, ends.has(root)
+  proved require every end in ends { @job.is_shared(end) }
+  claim @is_on(graph, prices, ends)
+  claim if result is some(links) { is_answer(@job, root, links) }
+  claim never panics
+
   var dead_ends = Set.of(ends)
   loop {
+    invariant @is_on(graph, prices, ends)
+    invariant every end in ends { dead_ends.has(end) }
+
     @restart(graph, root)
     @offer_neighbors(graph, prices, root, exit => not dead_ends.has(exit))
     if ends.size - 1 <= max_targets { @aim(graph, ends) }
     first = @path_to(try @find_next_terminal(graph, prices))[0]
 
     @restart(graph, root)
+    @start = proof_only(first.to)
     @add_to_tree(first.to)
     @enqueue(graph, first.to)
+    proof only_root_is_held(self, ends)
     if @grow(graph, prices, ends, [first]) is some(links) { return links }
     for node in @visited { dead_ends.add(node) }
   }
@@ -113,6 +253,9 @@ fn Search.grow_from_shared(
 
 // Heads for the terminals that the tree lacks, which changes the order of the queue.
 fn Search.aim(edit self, graph: Graph, ends: [Int]) {
+  proved require identical(@job.graph, graph), every end in ends { graph.has_node(end) }
+  claim never panics
+
   @compass.aim(graph, ends.filter(end => not @is_in_tree(end)))
   var entries = replace(edit @queue, Heap()).into_list()
   entries.retain(entry => @cells[entry.node].is_waiting)
@@ -122,7 +265,14 @@ fn Search.aim(edit self, graph: Graph, ends: [Int]) {
 
 // Runs the search until it comes to a terminal that the tree lacks.
 fn Search.find_next_terminal(edit self, graph: Graph, prices: [F64]) -> Size? {
+  proved require @works_with(graph, prices), @is_sound()
+  claim @is_sound() and @extends(old self)
+  claim if result is some(terminal) { @has_found(terminal) }
+  claim never panics
+
   loop {
+    invariant @is_sound() and @extends(old self)
+
     node = (try @queue.pop(comes_first)).node
     if not replace(edit @cells[node].is_waiting, false) { continue }
     if @cells[node].is_own and not @is_in_tree(node) { return node }
@@ -137,19 +287,30 @@ fn Search.offer_neighbors(
   from: Size,
   is_wanted: fn(Int) -> Bool,
 ) {
+  proved require @works_with(graph, prices), @is_sound(), @can_lead_on(from)
+  claim @is_sound() and @has_offered(old self, from, is_wanted)
+  claim never panics
+
+  proof graph.lists_neighbors(from)
   so_far = @cells[from].cost
   edges = graph.network.out_edges(from)
   for at, to in graph.network.successors(from) {
+    invariant @is_sound() and @has_offered(old self, from, is_wanted)
+
+    spec before = self
+    spec depth = Depth { steps: @cells[from].depth.steps + 1 }
     edit cell = @cells[to]
     if (cell.is_closed and not cell.is_own) or not is_wanted(to) { continue }
 
     // A net can't avoid its own terminals, so a surcharge would only make it search further.
     price = if cell.is_own { F64(graph.nodes[to].cost) } else { prices[to] }
     cost = so_far + F64(graph.edges[edges[at]].cost) + price
+    proof step_costs(so_far, graph.edges[edges[at]].cost, price)
     if cost < cell.cost {
       if cell.cost == F64.infinity() { @visited.push(to) }
       cell.cost = cost
       cell.came_from = from
+      cell.depth = proof_only(depth)
       @enqueue(graph, to)
     }
   }
@@ -157,8 +318,16 @@ fn Search.offer_neighbors(
 
 // Returns the links that lead from the tree to a node that the search has reached.
 fn Search.path_to(self, end: Size) -> List<Link> {
+  proved require @is_sound(), @has_reached(end), not @holds(end)
+  claim @is_path(result, end)
+  claim never panics
+  claim terminates
+
   var path = List<Link>(), node = end
   while not @is_in_tree(node) {
+    invariant @has_reached(node) and @is_way_back(path, end, node)
+    decreases (rank(@cells[node].cost), @cells[node].depth.steps)
+
     path.push(Link { from: @cells[node].came_from, to: node })
     node = @cells[node].came_from
   }
@@ -169,7 +338,30 @@ fn Search.path_to(self, end: Size) -> List<Link> {
 
 // Forgets the last search, and starts a tree that has only its root.
 fn Search.restart(edit self, graph: Graph, root: Size) {
-  for node in @visited { @cells[node].cost = F64.infinity() }
+  proved require identical(@job.graph, graph), @knows_terminals(), @job.terminals.has(root)
+  claim @is_sound() and @root == root and @start == -1
+  claim every node in 0..@cells.size {
+    @has_reached(node) == (node == root) and not @cells[node].is_waiting
+  }
+
+  claim @holds(root)
+  claim never panics
+
+  for at, node in @visited {
+    invariant @cells.size == old @cells.size and every other, cell in @cells {
+      was = (old @cells)[other]
+      is_done = any i in 0..at { @visited[i] == other }
+      identical(
+        cell,
+        if is_done { Cell { ..was, cost: F64.infinity(), is_waiting: false } } else { was },
+      )
+    }
+
+    @cells[node].cost = F64.infinity()
+    @cells[node].is_waiting = false
+  }
+
+  (@root, @start) = (proof_only(root), proof_only(-1))
   @visited.clear()
   @queue.clear()
   @compass.aim(graph, [])
@@ -177,6 +369,16 @@ fn Search.restart(edit self, graph: Graph, root: Size) {
 }
 
 fn Search.add_to_tree(edit self, node: Size) {
+  proved require @is_sound(), @job.can_enter(node), not (@is_leaf(node) and @cells[node].is_waiting)
+  claim @is_sound()
+  claim identical(@cells, (old @cells).with_item_at(node, Cell {
+    ..old @cells[node],
+    cost: 0.0,
+    came_from: node,
+  }))
+
+  claim never panics
+
   edit cell = @cells[node]
   if cell.cost == F64.infinity() { @visited.push(node) }
   cell.cost = 0.0
@@ -192,6 +394,14 @@ fn Search.priority(self, graph: Graph, node: Size) -> F64 {
 }
 
 fn Search.enqueue(edit self, graph: Graph, node: Size) {
+  proved require identical(@job.graph, graph), @has_reached(node)
+  claim identical(@cells, (old @cells).with_item_at(node, Cell {
+    ..old @cells[node],
+    is_waiting: true,
+  }))
+
+  claim never panics
+
   @cells[node].is_waiting = true
   @queue.push(Entry { priority: @priority(graph, node), node }, comes_first)
 }
