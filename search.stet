@@ -10,7 +10,7 @@ import ./market { is_price }
 import ./nets { Owners }
 import ./trees { Link, Tree, can_grow, reaches }
 
-part proofs/search
+part proofs/search, proofs/dead_ends
 
 // What a search is asked to do.
 internal spec data Job { graph: Graph, owners: Owners, prices: [F64], terminals: [Int] }
@@ -20,6 +20,10 @@ internal spec fn Job.allows(self, tree: Tree) -> Bool {
   (every terminal in @terminals { tree.nodes.has(terminal) })
     and (every node in tree.nodes { @can_enter(node) })
     and @allows_links(tree.links)
+}
+
+internal spec fn Job.is_impossible(self) -> Bool {
+  every tree: Tree { not @allows(tree) }
 }
 
 // The links follow edges. In a tree, only the first can lead out of a node that has no other link,
@@ -118,7 +122,7 @@ internal fn Search.join(edit self, graph: Graph, prices: [F64], terminals: [Int]
   spec job = Job { graph, owners: old @job.owners, prices, terminals }
   proved require @is_ready(graph, @job.owners), Job { ..@job, prices, terminals }.is_well_formed()
   claim @is_ready(graph, job.owners)
-  claim if result is some(tree) { job.allows(tree) }
+  claim if result is some(tree) { job.allows(tree) } else { job.is_impossible() }
   claim never panics
 
   ends = Set.of(terminals).keys()
@@ -164,15 +168,21 @@ fn Search.grow(
 ) -> List<Link>? {
   proved require @is_on(graph, prices, ends),
     @is_sound(),
+    @is_thorough(),
     @has_tree(links),
     @count_missing(ends) == ends.size - 1
   proved require if @job.is_shared(@start) { ends.size <= 2 and links.is_empty() }
   claim @is_on(graph, prices, ends)
-  claim if result is some(all) { is_answer(@job, @root, all) }
+  claim if result is some(all) {
+    is_answer(@job, @root, all)
+  } else {
+    @has_only_dead_ends() and @has_reached(@start)
+  }
+
   claim never panics
 
   for missing in reverse 1..ends.size {
-    invariant @is_on(graph, prices, ends) and @is_sound() and @has_tree(links)
+    invariant @is_on(graph, prices, ends) and @is_sound() and @is_thorough() and @has_tree(links)
     invariant @count_missing(ends) == missing - 1
     invariant if @job.is_shared(@start) { missing == 1 or links.is_empty() }
 
@@ -194,8 +204,8 @@ fn Search.grow(
 // Adds the path to a terminal that the search has just come to.
 fn Search.add_path(edit self, graph: Graph, terminal: Size, edit links: List<Link>) {
   proved require identical(@job.graph, graph), @is_sound(), @has_tree(links), @has_found(terminal)
-  proved require if @job.is_shared(@start) { links.is_empty() }
-  claim @is_sound() and @has_tree(links)
+  proved require @is_thorough_but(terminal), if @job.is_shared(@start) { links.is_empty() }
+  claim @is_sound() and @is_thorough() and @has_tree(links)
   claim every end in @job.terminals { @holds(end) == (end == terminal or (old self).holds(end)) }
   claim never panics
 
@@ -207,7 +217,11 @@ fn Search.add_path(edit self, graph: Graph, terminal: Size, edit links: List<Lin
       @holds(node) == ((old self).holds(node) or any i in 0..at { path[i].to == node })
     }
 
-    invariant not @cells[terminal].is_waiting or at == path.size
+    invariant if at == path.size {
+      @is_thorough()
+    } else {
+      @is_thorough_but(terminal) and not @cells[terminal].is_waiting
+    }
 
     @add_to_tree(link.to)
     if not @cells[link.to].is_shared { @enqueue(graph, link.to) }
@@ -228,18 +242,25 @@ fn Search.grow_from_shared(
   proved require @is_on(graph, prices, ends), ends.size > 2, ends.has(root)
   proved require every end in ends { @job.is_shared(end) }
   claim @is_on(graph, prices, ends)
-  claim if result is some(links) { is_answer(@job, root, links) }
+  claim if result is some(links) { is_answer(@job, root, links) } else { @job.is_impossible() }
   claim never panics
 
   var dead_ends = Set.of(ends)
   loop {
     invariant @is_on(graph, prices, ends)
     invariant every end in ends { dead_ends.has(end) }
+    invariant every node in dead_ends { ends.has(node) or @job.is_dead_end(node) }
 
     @restart(graph, root)
     @offer_neighbors(graph, prices, root, exit => not dead_ends.has(exit))
     if ends.size - 1 <= max_targets { @aim(graph, ends) }
-    first = @path_to(try @find_next_terminal(graph, prices))[0]
+    prove @job.terminals.has(ends[0]) and @job.terminals.has(ends[1])
+    terminal = @find_next_terminal(graph, prices) else {
+      proof no_exit(@job, ends, root)
+      return none
+    }
+
+    first = @path_to(terminal)[0]
 
     @restart(graph, root)
     @start = proof_only(first.to)
@@ -254,6 +275,7 @@ fn Search.grow_from_shared(
 // Heads for the terminals that the tree lacks, which changes the order of the queue.
 fn Search.aim(edit self, graph: Graph, ends: [Int]) {
   proved require identical(@job.graph, graph), every end in ends { graph.has_node(end) }
+  claim if (old self).is_queued() { @is_queued() }
   claim never panics
 
   @compass.aim(graph, ends.filter(end => not @is_in_tree(end)))
@@ -265,14 +287,21 @@ fn Search.aim(edit self, graph: Graph, ends: [Int]) {
 
 // Runs the search until it comes to a terminal that the tree lacks.
 fn Search.find_next_terminal(edit self, graph: Graph, prices: [F64]) -> Size? {
-  proved require @works_with(graph, prices), @is_sound()
+  proved require @works_with(graph, prices), @is_sound(), @is_thorough()
+  proved require any terminal in @job.terminals { not @holds(terminal) }
   claim @is_sound() and @extends(old self)
-  claim if result is some(terminal) { @has_found(terminal) }
+  claim if result is some(terminal) {
+    @has_found(terminal) and @is_thorough_but(terminal)
+  } else {
+    @has_only_dead_ends()
+  }
+
   claim never panics
 
   loop {
-    invariant @is_sound() and @extends(old self)
+    invariant @is_sound() and @is_thorough() and @extends(old self)
 
+    proof if @queue.size == 0 { is_exhausted(self) }
     node = (try @queue.pop(comes_first)).node
     if not replace(edit @cells[node].is_waiting, false) { continue }
     if @cells[node].is_own and not @is_in_tree(node) { return node }
@@ -289,6 +318,11 @@ fn Search.offer_neighbors(
 ) {
   proved require @works_with(graph, prices), @is_sound(), @can_lead_on(from)
   claim @is_sound() and @has_offered(old self, from, is_wanted)
+  claim if (old self).is_queued() { @is_queued() }
+  claim every to: Int {
+    if graph.is_edge(from, to) and @job.can_enter(to) and is_wanted(to) { @has_reached(to) }
+  }
+
   claim never panics
 
   proof graph.lists_neighbors(from)
@@ -296,24 +330,44 @@ fn Search.offer_neighbors(
   edges = graph.network.out_edges(from)
   for at, to in graph.network.successors(from) {
     invariant @is_sound() and @has_offered(old self, from, is_wanted)
+    invariant if (old self).is_queued() { @is_queued() }
+    invariant every i in 0..at {
+      done = graph.network.successors(from)[i]
+      if @job.can_enter(done) and is_wanted(done) { @has_reached(done) }
+    }
 
-    spec before = self
-    spec depth = Depth { steps: @cells[from].depth.steps + 1 }
-    edit cell = @cells[to]
+    cell = @cells[to]
     if (cell.is_closed and not cell.is_own) or not is_wanted(to) { continue }
 
     // A net can't avoid its own terminals, so a surcharge would only make it search further.
     price = if cell.is_own { F64(graph.nodes[to].cost) } else { prices[to] }
     cost = so_far + F64(graph.edges[edges[at]].cost) + price
     proof step_costs(so_far, graph.edges[edges[at]].cost, price)
-    if cost < cell.cost {
-      if cell.cost == F64.infinity() { @visited.push(to) }
-      cell.cost = cost
-      cell.came_from = from
-      cell.depth = proof_only(depth)
-      @enqueue(graph, to)
-    }
+    if cost < cell.cost { @improve(graph, from, to, cost) }
+    prove if @job.can_enter(to) { @has_reached(to) }
   }
+}
+
+// Takes a cheaper way to a node.
+inline fn Search.improve(edit self, graph: Graph, from: Size, to: Size, cost: F64) {
+  proved require identical(@job.graph, graph), @is_sound(), @can_lead_on(from), @job.can_enter(to)
+  proved require graph.is_edge(from, to),
+    @cells[from].cost <= cost < @cells[to].cost,
+    cost <= max_cost
+  claim @is_sound() and if (old self).is_queued() { @is_queued() }
+  claim @has_changed_only(old @cells, to)
+    and @cells[to].cost == cost
+    and @cells[to].came_from == from
+    and @cells[to].is_waiting
+  claim never panics
+
+  spec depth = Depth { steps: @cells[from].depth.steps + 1 }
+  edit cell = @cells[to]
+  if cell.cost == F64.infinity() { @visited.push(to) }
+  cell.cost = cost
+  cell.came_from = from
+  cell.depth = proof_only(depth)
+  @enqueue(graph, to)
 }
 
 // Returns the links that lead from the tree to a node that the search has reached.
@@ -399,6 +453,10 @@ fn Search.enqueue(edit self, graph: Graph, node: Size) {
     ..old @cells[node],
     is_waiting: true,
   }))
+
+  claim @is_in_queue(node) and every other in 0..@cells.size {
+    if (old self).is_in_queue(other) { @is_in_queue(other) }
+  }
 
   claim never panics
 

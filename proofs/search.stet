@@ -32,6 +32,12 @@ spec fn Search.has_set_own(self, before: [Cell], ends: [Int], is_own: Bool) -> B
   }
 }
 
+spec fn Search.has_changed_only(self, before: [Cell], node: Int) -> Bool {
+  0 <= node < before.size
+    and @cells.size == before.size
+    and identical(@cells, before.with_item_at(node, @cells[node]))
+}
+
 spec fn Search.has_reached(self, node: Int) -> Bool {
   0 <= node < @cells.size and @cells[node].cost != F64.infinity()
 }
