@@ -124,12 +124,14 @@ internal fn Search.join(edit self, graph: Graph, prices: [F64], terminals: [Int]
   claim @is_ready(graph, job.owners)
   claim if result is some(tree) { job.allows(tree) } else { job.is_impossible() }
   claim never panics
+  claim terminates
 
   ends = Set.of(terminals).keys()
   if ends.is_empty() { return Tree.empty() }
 
   @job = proof_only(job)
   @set_own(ends, true)
+  prove @is_on(graph, prices, ends) and every end in ends { graph.has_node(end) }
   has_branches = ends.size > 2
   root = ends.first_where(end => not (has_branches and @cells[end].is_shared)) else ends[0]
   links = if has_branches and @cells[root].is_shared {
@@ -172,7 +174,7 @@ fn Search.grow(
     @has_tree(links),
     @count_missing(ends) == ends.size - 1
   proved require if @job.is_shared(@start) { ends.size <= 2 and links.is_empty() }
-  claim @is_on(graph, prices, ends)
+  claim @is_on(graph, prices, ends) and @is_sound()
   claim if result is some(all) {
     is_answer(@job, @root, all)
   } else {
@@ -180,6 +182,7 @@ fn Search.grow(
   }
 
   claim never panics
+  claim terminates
 
   for missing in reverse 1..ends.size {
     invariant @is_on(graph, prices, ends) and @is_sound() and @is_thorough() and @has_tree(links)
@@ -239,36 +242,107 @@ fn Search.grow_from_shared(
   ends: [Int],
   root: Size,
 ) -> List<Link>? {
-  proved require @is_on(graph, prices, ends), ends.size > 2, ends.has(root)
-  proved require every end in ends { @job.is_shared(end) }
+  proved require @is_on(graph, prices, ends), @job.is_all_shared(ends), ends.has(root)
   claim @is_on(graph, prices, ends)
   claim if result is some(links) { is_answer(@job, root, links) } else { @job.is_impossible() }
   claim never panics
+  claim terminates
 
   var dead_ends = Set.of(ends)
   loop {
-    invariant @is_on(graph, prices, ends)
-    invariant every end in ends { dead_ends.has(end) }
-    invariant every node in dead_ends { ends.has(node) or @job.is_dead_end(node) }
+    invariant @is_on(graph, prices, ends) and @job.rules_out(dead_ends)
+    decreases graph.nodes.size - dead_ends.size
 
-    @restart(graph, root)
-    @offer_neighbors(graph, prices, root, exit => not dead_ends.has(exit))
-    if ends.size - 1 <= max_targets { @aim(graph, ends) }
-    prove @job.terminals.has(ends[0]) and @job.terminals.has(ends[1])
-    terminal = @find_next_terminal(graph, prices) else {
-      proof no_exit(@job, ends, root)
-      return none
+    proof pigeonhole_in_range(dead_ends.keys(), node => node, 0, graph.nodes.size)
+    exit = try @find_exit(graph, prices, ends, root, dead_ends)
+    if @grow_through(graph, prices, ends, Link { from: root, to: exit }) is some(links) {
+      return links
     }
 
-    first = @path_to(terminal)[0]
+    @add_visited(edit dead_ends)
+  }
+}
 
-    @restart(graph, root)
-    @start = proof_only(first.to)
-    @add_to_tree(first.to)
-    @enqueue(graph, first.to)
-    proof only_root_is_held(self, ends)
-    if @grow(graph, prices, ends, [first]) is some(links) { return links }
-    for node in @visited { dead_ends.add(node) }
+// Returns the neighbor of a shared root that leads most cheaply to another terminal.
+fn Search.find_exit(
+  edit self,
+  graph: Graph,
+  prices: [F64],
+  ends: [Int],
+  root: Size,
+  dead_ends: Set<Int>,
+) -> Int? {
+  proved require @is_on(graph, prices, ends),
+    @job.is_all_shared(ends),
+    ends.has(root),
+    @job.rules_out(dead_ends)
+  claim @is_on(graph, prices, ends)
+  claim if result is some(exit) {
+    @job.is_exit(root, exit) and not dead_ends.has(exit)
+  } else {
+    @job.is_impossible()
+  }
+
+  claim never panics
+  claim terminates
+
+  @restart(graph, root)
+  @offer_neighbors(graph, prices, root, exit => not dead_ends.has(exit))
+  if ends.size - 1 <= max_targets { @aim(graph, ends) }
+  prove @job.terminals.has(ends[0]) and @job.terminals.has(ends[1])
+  terminal = @find_next_terminal(graph, prices) else {
+    proof no_exit(@job, ends, root)
+    return none
+  }
+
+  @path_to(terminal)[0].to
+}
+
+// Grows a tree from the far end of a shared root's only link.
+fn Search.grow_through(
+  edit self,
+  graph: Graph,
+  prices: [F64],
+  ends: [Int],
+  first: Link,
+) -> List<Link>? {
+  proved require @is_on(graph, prices, ends),
+    @job.is_all_shared(ends),
+    ends.has(first.from),
+    @job.is_exit(first.from, first.to)
+  claim @is_on(graph, prices, ends) and @is_sound() and @start == first.to
+  claim if result is some(links) {
+    is_answer(@job, first.from, links)
+  } else {
+    @has_only_dead_ends() and @has_reached(first.to)
+  }
+
+  claim never panics
+  claim terminates
+
+  @restart(graph, first.from)
+  @start = proof_only(first.to)
+  @add_to_tree(first.to)
+  @enqueue(graph, first.to)
+  proof only_root_is_held(self, ends)
+  @grow(graph, prices, ends, [first])
+}
+
+fn Search.add_visited(self, edit dead_ends: Set<Int>) {
+  proved require @is_sound(), @has_only_dead_ends(), @job.rules_out(dead_ends)
+  claim @job.rules_out(dead_ends)
+  claim if @has_reached(@start) and not (old dead_ends).has(@start) {
+    dead_ends.size > old dead_ends.size
+  }
+
+  claim never panics
+
+  for at, node in @visited {
+    invariant @job.rules_out(dead_ends) and dead_ends.size >= old dead_ends.size
+    invariant dead_ends.size > old dead_ends.size
+      or (identical(dead_ends, old dead_ends) and every i in 0..at { dead_ends.has(@visited[i]) })
+
+    dead_ends.add(node)
   }
 }
 
@@ -297,9 +371,11 @@ fn Search.find_next_terminal(edit self, graph: Graph, prices: [F64]) -> Size? {
   }
 
   claim never panics
+  claim terminates
 
   loop {
     invariant @is_sound() and @is_thorough() and @extends(old self)
+    decreases (total_rank(@cells), @queue.size)
 
     proof if @queue.size == 0 { is_exhausted(self) }
     node = (try @queue.pop(comes_first)).node
@@ -319,6 +395,7 @@ fn Search.offer_neighbors(
   proved require @works_with(graph, prices), @is_sound(), @can_lead_on(from)
   claim @is_sound() and @has_offered(old self, from, is_wanted)
   claim if (old self).is_queued() { @is_queued() }
+  claim @has_paid_for_queue(old self)
   claim every to: Int {
     if graph.is_edge(from, to) and @job.can_enter(to) and is_wanted(to) { @has_reached(to) }
   }
@@ -331,6 +408,7 @@ fn Search.offer_neighbors(
   for at, to in graph.network.successors(from) {
     invariant @is_sound() and @has_offered(old self, from, is_wanted)
     invariant if (old self).is_queued() { @is_queued() }
+    invariant @has_paid_for_queue(old self)
     invariant every i in 0..at {
       done = graph.network.successors(from)[i]
       if @job.can_enter(done) and is_wanted(done) { @has_reached(done) }
@@ -355,12 +433,14 @@ inline fn Search.improve(edit self, graph: Graph, from: Size, to: Size, cost: F6
     @cells[from].cost <= cost < @cells[to].cost,
     cost <= max_cost
   claim @is_sound() and if (old self).is_queued() { @is_queued() }
+  claim total_rank(@cells) < total_rank(old @cells)
   claim @has_changed_only(old @cells, to)
     and @cells[to].cost == cost
     and @cells[to].came_from == from
     and @cells[to].is_waiting
   claim never panics
 
+  proof rank_falls(cost, @cells[to].cost)
   spec depth = Depth { steps: @cells[from].depth.steps + 1 }
   edit cell = @cells[to]
   if cell.cost == F64.infinity() { @visited.push(to) }

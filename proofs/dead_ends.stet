@@ -4,9 +4,27 @@ part of search
 
 // No tree that would do for the job has the node.
 spec fn Job.is_dead_end(self, node: Int) -> Bool {
+  opaque
+
   every tree: Tree {
     if @allows(tree) { not tree.nodes.has(node) }
   }
+}
+
+// The set has the terminals, and otherwise only dead ends.
+spec fn Job.rules_out(self, nodes: Set<Int>) -> Bool {
+  (every terminal in @terminals { nodes.has(terminal) }) and every node in nodes {
+    @graph.has_node(node) and (@terminals.has(node) or @is_dead_end(node))
+  }
+}
+
+// The tree has to branch, and can't at any of its terminals.
+spec fn Job.is_all_shared(self, ends: [Int]) -> Bool {
+  ends.size > 2 and every end in ends { @is_shared(end) }
+}
+
+spec fn Job.is_exit(self, root: Int, exit: Int) -> Bool {
+  @graph.is_edge(root, exit) and @can_enter(exit) and not @terminals.has(exit)
 }
 
 spec fn Search.has_only_dead_ends(self) -> Bool {

@@ -102,6 +102,22 @@ spec fn precedes(a: Cell, b: Cell) -> Bool {
 // Counts the floats below a cost, so that a cost can't fall forever.
 spec fn rank(cost: F64) -> Int { Int(cost.abs().bits()) }
 
+spec fn total_rank(cells: [Cell]) -> Int {
+  claim result >= 0
+
+  cells.sum(cell => rank(cell.cost))
+}
+
+proof fn rank_falls(lower: F64, higher: F64) {
+  require 0.0 <= lower < higher
+  claim rank(lower) < rank(higher)
+}
+
+// Since `before`, the queue has grown only if a cost has fallen.
+spec fn Search.has_paid_for_queue(self, before: Search) -> Bool {
+  (total_rank(@cells), @queue.size) <= (total_rank(before.cells), before.queue.size)
+}
+
 proof fn step_costs(so_far: F64, edge_cost: Size, price: F64) {
   require 0.0 <= so_far <= max_cost, is_price(price)
 
