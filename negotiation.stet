@@ -2,15 +2,31 @@
 
 import ./graphs { Graph }
 import ./market { Market }
-import ./nets { Net, Owners, is_acceptable, lists_terminals }
-import ./search { Search }
+import ./nets {
+  Net, Owners, has_route, is_acceptable, is_foreign, is_route, links_at, lists_terminals,
+}
+import ./search { Job, Search }
 import ./trees { Tree }
+
+part proofs/negotiation
 
 // There's a tree for each net, and a locked net's tree is the one that it came with.
 pub spec fn keeps_locks(nets: [Net], trees: [Tree]) -> Bool {
   trees.size == nets.size and every index, net in nets {
     if net.locked is some(locked) { trees[index] == locked }
   }
+}
+
+// Each net that isn't locked has a route, unless there is none, and then its tree is empty.
+pub spec fn routes_all_it_can(graph: Graph, nets: [Net], trees: [Tree]) -> Bool {
+  trees.size == nets.size and every own, tree in trees { is_best_effort(graph, nets, own, tree) }
+}
+
+pub spec fn is_best_effort(graph: Graph, nets: [Net], own: Int, tree: Tree) -> Bool {
+  0 <= own < nets.size
+    and if nets[own].locked is none {
+      is_route(graph, nets, own, tree) or (tree.nodes.size == 0 and not has_route(graph, nets, own))
+    }
 }
 
 // The nets have been checked, and `owners` was made from them.
@@ -21,15 +37,20 @@ internal spec fn is_problem(graph: Graph, nets: [Net], owners: Owners) -> Bool {
 // Returns the trees of the least crowded round. A net that can't be joined has an empty one.
 internal fn negotiate(graph: Graph, nets: [Net], owners: Owners, max_rounds: Int) -> List<Tree> {
   proved require is_problem(graph, nets, owners)
-  claim keeps_locks(nets, result)
+  claim keeps_locks(nets, result) and routes_all_it_can(graph, nets, result)
 
   var market = Market(graph), search = Search(graph, owners)
   var trees = nets.map(net => net.locked else Tree.empty())
   for tree in trees { market.occupy(tree) }
 
   for index, net in nets {
+    invariant keeps_locks(nets, trees) and is_open(graph, owners, market, search)
+    invariant every own in 0..index { is_best_effort(graph, nets, own, trees[own]) }
+
     if net.locked is not none { continue }
-    trees[index] = search.join(graph, market.prices, quietest_first(graph, net)) else Tree.empty()
+    terminals = quietest_first(graph, net)
+    proof job_matches(Job { graph, owners, prices: market.prices, terminals }, nets, index)
+    trees[index] = search.join(graph, market.prices, terminals) else Tree.empty()
     market.occupy(trees[index])
   }
 
@@ -44,6 +65,7 @@ internal fn negotiate(graph: Graph, nets: [Net], owners: Owners, max_rounds: Int
       worst = worst_crowding(market, owners, trees[index]) else continue
       terminals = terminals_from(worst, net, trees[index])
       market.vacate(trees[index])
+      proof job_matches(Job { graph, owners, prices: market.prices, terminals }, nets, index)
       trees[index] = search.join(graph, market.prices, terminals)
         else panic("no price is infinite, so a net that was joined can be joined again")
       market.occupy(trees[index])
@@ -68,8 +90,10 @@ fn shorten(
   edit search: Search,
   edit trees: [Tree],
 ) {
-  proved require search.is_ready(graph, search.job.owners), market.prices.size == graph.nodes.size
-  proved require every own in 0..nets.size { is_acceptable(graph, nets, own) }
+  proved require is_problem(graph, nets, search.job.owners),
+    search.is_ready(graph, search.job.owners)
+  proved require market.prices.size == graph.nodes.size, routes_all_it_can(graph, nets, trees)
+  claim routes_all_it_can(graph, nets, trees)
   claim if keeps_locks(nets, old trees) { keeps_locks(nets, trees) }
 
   market.settle()
@@ -78,7 +102,9 @@ fn shorten(
     for index, net in nets {
       if net.locked is not none or trees[index].is_empty() { continue }
       market.vacate(trees[index])
-      tree = search.join(graph, market.prices, quietest_first(graph, net))
+      terminals = quietest_first(graph, net)
+      proof job_matches(Job { ..search.job, prices: market.prices, terminals }, nets, index)
+      tree = search.join(graph, market.prices, terminals)
         else panic("the net's own tree is still open to it")
 
       if cost_of(graph, tree) < cost_of(graph, trees[index]) {

@@ -49,6 +49,26 @@ pub spec fn respects_terminals(nets: [Net], own: Int, tree: Tree) -> Bool {
   }
 }
 
+// The tree is on a node of capacity 0 only where it has no choice, which is at its own terminals.
+pub spec fn avoids_obstacles(graph: Graph, net: Net, tree: Tree) -> Bool {
+  every node in tree.nodes {
+    0 <= node < graph.nodes.size and (graph.nodes[node].capacity > 0 or net.terminals.has(node))
+  }
+}
+
+// The tree is a way to join the net whose number is `own`, however much it overlaps the others.
+pub spec fn is_route(graph: Graph, nets: [Net], own: Int, tree: Tree) -> Bool {
+  opaque
+
+  respects_terminals(nets, own, tree)
+    and is_joined(graph, nets[own], tree)
+    and avoids_obstacles(graph, nets[own], tree)
+}
+
+pub spec fn has_route(graph: Graph, nets: [Net], own: Int) -> Bool {
+  any tree: Tree { is_route(graph, nets, own, tree) }
+}
+
 pub spec fn links_at(links: [Link], node: Int) -> Int {
   links.count(link => link.from == node or link.to == node)
 }

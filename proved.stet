@@ -1,7 +1,8 @@
 // Harms that must never happen, worded without the definitions that route's own claims use. This
 // file is only here for its proofs, and the package's users can't import it.
 
-import ./wireroute { Graph, Net, Outcome, Tree, route }
+import ./nets as rules
+import ./wireroute { Graph, Net, Outcome, Stuck, Tree, route }
 
 // After a success, no two nets meet at a node that has room for one, and none is on a closed node.
 pub fn no_short_circuit(graph: Graph, nets: [Net], a: Size, b: Size, node: Size) -> List<Tree>? {
@@ -39,4 +40,38 @@ proof fn stays_on_one_side(tree: Tree, side: Set<Int>, count: Int) {
   }
 
   if count > 1 { stays_on_one_side(tree, side, count - 1) }
+}
+
+// Even when routing gets stuck, a net that was free to move isn't laid across an obstacle.
+pub fn no_wire_in_a_wall(graph: Graph, nets: [Net], own: Size, wall: Size) -> Stuck? {
+  require own < nets.size, wall < graph.nodes.size
+  require graph.nodes[wall].capacity == 0,
+    nets[own].locked is none,
+    not nets[own].terminals.has(wall)
+  claim if succeeds and result is some(stuck) {
+    stuck.trees.size == nets.size and not stuck.trees[own].nodes.has(wall)
+  }
+
+  :stuck(stuck) = route(graph, nets) else return none
+  stuck
+}
+
+// Nobody is told to give up on a net that they could wire by hand, along a path through its
+// terminals that keeps off obstacles and other nets' terminals.
+pub fn no_false_alarm(graph: Graph, nets: [Net], own: Size, path: [Int]) -> Stuck? {
+  require own < nets.size
+  proved require path.all_distinct(node => node), nets[own].terminals.all(node => path.has(node))
+  proved require every i in 1..path.size { graph.has_edge(path[i - 1], path[i]) }
+  proved require every node in path {
+    graph.nodes.get(node) is some(place)
+      and place.capacity > 0
+      and every other, net in nets { other == own or not net.terminals.has(node) }
+  }
+
+  claim if succeeds and result is some(stuck) { not stuck.unjoined.has(own) }
+
+  by_hand = Tree.of_path(path) catch _ { panic("no node is repeated") }
+  prove rules.is_route(graph, nets, own, by_hand)
+  :stuck(stuck) = route(graph, nets) else return none
+  stuck
 }

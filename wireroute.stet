@@ -7,7 +7,7 @@ pub module
 
 import ./crowding { find_hot_spots, load, matches_recount }
 import ./graphs
-import ./negotiation { keeps_locks, negotiate }
+import ./negotiation { is_problem, keeps_locks, negotiate, routes_all_it_can }
 import ./nets as rules
 import ./trees as shapes
 
@@ -60,10 +60,32 @@ pub fn route(graph: Graph, nets: [Net], max_rounds: Rounds = 200) -> Outcome fai
   owners = rules.owners_of(nets)
   rules.check_nets(graph, nets, owners)
   trees = negotiate(graph, nets, owners, max_rounds)
+  unjoined = review_trees(graph, nets, owners, trees)
+  hot_spots = find_hot_spots(graph, trees)
+  if hot_spots.is_empty() and unjoined.is_empty() { return :routed(trees) }
+  :stuck(Stuck { trees, hot_spots, unjoined })
+}
 
-  // Nothing is proved of the search, so each tree that it found is checked here.
+// Returns the nets that have no tree, and checks the others' trees. That check is proved to pass,
+// but it's cheap, and keeps the main rules safe while the search is being changed.
+fn review_trees(graph: Graph, nets: [Net], owners: rules.Owners, trees: [Tree]) -> List<Int> {
+  proved require is_problem(graph, nets, owners),
+    keeps_locks(nets, trees),
+    routes_all_it_can(graph, nets, trees)
+  claim is_legal(graph, nets, trees, result)
+  claim never panics
+
   var unjoined = List<Int>()
   for index, tree in trees {
+    invariant every net in unjoined { 0 <= net < index and not rules.has_route(graph, nets, net) }
+    invariant every i in 1..unjoined.size { unjoined[i - 1] < unjoined[i] }
+    invariant every own in 0..index {
+      rules.respects_terminals(nets, own, trees[own])
+        and rules.is_joined(graph, nets[own], trees[own]) != unjoined.has(own)
+        and if unjoined.has(own) { trees[own].nodes.size == 0 }
+    }
+
+    prove rules.is_acceptable(graph, nets, index)
     if tree.is_empty() and not nets[index].terminals.is_empty() {
       unjoined.push(index)
     } else if rules.find_fault(graph, nets, owners, index, tree) is not none {
@@ -71,16 +93,19 @@ pub fn route(graph: Graph, nets: [Net], max_rounds: Rounds = 200) -> Outcome fai
     }
   }
 
-  hot_spots = find_hot_spots(graph, trees)
-  if hot_spots.is_empty() and unjoined.is_empty() { return :routed(trees) }
-  :stuck(Stuck { trees, hot_spots, unjoined })
+  unjoined
 }
 
-// No locked route has moved, no net passes through another's terminal, and every net is joined
-// apart from those that are listed, which have no tree at all.
+// No locked route has moved, no other route crosses an obstacle, and no net passes through
+// another's terminal. Every net is joined apart from those that are listed, which have no tree at
+// all, because there's no way to join them.
 pub spec fn is_legal(graph: Graph, nets: [Net], trees: [Tree], unjoined: [Int]) -> Bool {
   keeps_locks(nets, trees)
-    and (every net in unjoined { 0 <= net < nets.size })
+    and routes_all_it_can(graph, nets, trees)
+    and (every net in unjoined {
+      0 <= net < nets.size and not rules.has_route(graph, nets, net)
+    })
+    and (every i in 1..unjoined.size { unjoined[i - 1] < unjoined[i] })
     and every index, tree in trees {
       rules.respects_terminals(nets, index, tree)
         and rules.is_joined(graph, nets[index], tree) != unjoined.has(index)
