@@ -37,8 +37,16 @@ pub spec fn is_hot_spot(graph: Graph, trees: [Tree], spot: HotSpot) -> Bool {
     and load(trees, spot.node) > spot.capacity
 }
 
+spec fn are_within(node_count: Int, trees: [Tree]) -> Bool {
+  every tree in trees {
+    every node in tree.nodes { 0 <= node < node_count }
+  }
+}
+
 internal fn find_hot_spots(graph: Graph, trees: [Tree]) -> List<HotSpot> {
+  proved require are_within(graph.nodes.size, trees)
   claim matches_recount(graph, trees, result)
+  claim never panics
 
   var spots = List<HotSpot>()
   for node, nets in users_by_node(graph.nodes.size, trees) {
@@ -50,6 +58,8 @@ internal fn find_hot_spots(graph: Graph, trees: [Tree]) -> List<HotSpot> {
 }
 
 fn users_by_node(node_count: Size, trees: [Tree]) -> List<List<Int>> {
+  proved require are_within(node_count, trees)
+  claim never panics
   claim result.size == node_count
   claim every node in 0..node_count { result[node] == users(trees, node) }
 

@@ -114,11 +114,14 @@ internal fn Market.is_crowded(self, node: Int) -> Bool { @stalls[node].room < 0 
 
 internal fn Market.occupy(edit self, tree: Tree) {
   proved require @is_current()
+  proved require every node in tree.nodes { @rooms().get(node) is some(room) and room > -(1 << 56) }
   claim @is_current() and is_shifted((old self).rooms(), @rooms(), tree.nodes, -1)
+  claim never panics
 
   for at, node in tree.nodes {
     invariant @is_current() and is_shifted((old self).rooms(), @rooms(), tree.nodes[..at], -1)
 
+    proof sum_bounds(@stalls, stall => max(-stall.room, 0), 0, 1 << 56)
     if @stalls[node].room <= 0 { @excess += 1 }
     @stalls[node].room -= 1
     @reprice(node)
@@ -127,7 +130,9 @@ internal fn Market.occupy(edit self, tree: Tree) {
 
 internal fn Market.vacate(edit self, tree: Tree) {
   proved require @is_current()
+  proved require every node in tree.nodes { @rooms().get(node) is some(room) and room < 1 << 56 }
   claim @is_current() and is_shifted((old self).rooms(), @rooms(), tree.nodes, 1)
+  claim never panics
 
   for at, node in tree.nodes {
     invariant @is_current() and is_shifted((old self).rooms(), @rooms(), tree.nodes[..at], 1)
@@ -188,4 +193,11 @@ fn Market.reprice(edit self, node: Int) {
   price = stall.cost + @unit * surcharge
   prove not price < 0.0
   @prices[node] = if price < max_price { price } else { max_price }
+}
+
+// What other modules' proofs need to know of the private fields.
+internal proof fn Market.explain(self) {
+  claim @rooms().size == @prices.size
+  claim @excess == @rooms().sum(room => max(-room, 0))
+  claim (@excess == 0) == every room in @rooms() { room >= 0 }
 }

@@ -1,12 +1,13 @@
 // Lets the nets overlap, and then reroutes those on crowded nodes while the prices rise.
 
+import ./crowding { load }
 import ./graphs { Graph }
-import ./market { Market }
+import ./market { Market, is_shifted }
 import ./nets {
   Net, Owners, has_route, is_acceptable, is_foreign, is_route, links_at, lists_terminals,
 }
 import ./search { Job, Search }
-import ./trees { Tree }
+import ./trees { Link, Tree }
 
 part proofs/negotiation
 
@@ -38,47 +39,99 @@ internal spec fn is_problem(graph: Graph, nets: [Net], owners: Owners) -> Bool {
 internal fn negotiate(graph: Graph, nets: [Net], owners: Owners, max_rounds: Int) -> List<Tree> {
   proved require is_problem(graph, nets, owners)
   claim keeps_locks(nets, result) and routes_all_it_can(graph, nets, result)
+  claim never panics
+  claim terminates
 
   var market = Market(graph), search = Search(graph, owners)
-  var trees = nets.map(net => net.locked else Tree.empty())
-  for tree in trees { market.occupy(tree) }
-
-  for index, net in nets {
-    invariant keeps_locks(nets, trees) and is_open(graph, owners, market, search)
-    invariant every own in 0..index { is_best_effort(graph, nets, own, trees[own]) }
-
-    if net.locked is not none { continue }
-    terminals = quietest_first(graph, net)
-    proof job_matches(Job { graph, owners, prices: market.prices, terminals }, nets, index)
-    trees[index] = search.join(graph, market.prices, terminals) else Tree.empty()
-    market.occupy(trees[index])
-  }
-
+  var trees = first_round(graph, nets, edit market, edit search)
   var best = copy trees, least_excess = market.excess
   for _ in 1..max_rounds {
+    invariant is_round(graph, nets, owners, market, search, trees) and not market.is_settled
+    invariant keeps_locks(nets, best) and routes_all_it_can(graph, nets, best)
+    invariant if least_excess == 0 { best == trees and market.excess == 0 }
+
     if least_excess == 0 { break }
     market.raise_prices()
 
-    var has_rerouted = false
-    for index, net in nets {
-      if net.locked is not none { continue }
-      worst = worst_crowding(market, owners, trees[index]) else continue
-      terminals = terminals_from(worst, net, trees[index])
-      market.vacate(trees[index])
-      proof job_matches(Job { graph, owners, prices: market.prices, terminals }, nets, index)
-      trees[index] = search.join(graph, market.prices, terminals)
-        else panic("no price is infinite, so a net that was joined can be joined again")
-      market.occupy(trees[index])
-      has_rerouted = true
-    }
-
     // What's left is between locked routes, or on terminals, and no price can change that.
-    if not has_rerouted { break }
+    if not reroute_crowded(graph, nets, owners, edit market, edit search, edit trees) { break }
     if market.excess < least_excess { (best, least_excess) = (trees, market.excess) }
   }
 
   if least_excess == 0 { shorten(graph, nets, edit market, edit search, edit best) }
   best
+}
+
+// Lays the locked routes, and then routes each of the other nets in turn.
+fn first_round(graph: Graph, nets: [Net], edit market: Market, edit search: Search) -> List<Tree> {
+  spec owners = old search.job.owners
+  proved require is_problem(graph, nets, search.job.owners),
+    search.is_ready(graph, search.job.owners)
+  proved require counts(graph, market, []), not market.is_settled
+  claim is_round(graph, nets, owners, market, search, result)
+  claim never panics
+  claim terminates
+
+  var trees = nets.map(net => net.locked else Tree.empty())
+  for at, tree in trees {
+    invariant counts(graph, market, trees[..at])
+
+    prove is_acceptable(graph, nets, at)
+    proof can_occupy(graph, market, trees[..at], tree)
+    market.occupy(tree)
+  }
+
+  for index, net in nets {
+    invariant keeps_locks(nets, trees)
+      and search.is_ready(graph, owners)
+      and counts(graph, market, trees)
+    invariant every own in 0..index { is_best_effort(graph, nets, own, trees[own]) }
+    invariant every own in index..nets.size {
+      nets[own].locked is not none or trees[own].nodes.size == 0
+    }
+
+    if net.locked is not none { continue }
+    tree =
+      find_route(graph, nets, index, quietest_first(graph, net), market, edit search) else continue
+    lay(graph, edit market, edit trees, index, tree)
+  }
+
+  trees
+}
+
+// Reroutes each net that's on a crowded node, and returns false if none could get off one.
+fn reroute_crowded(
+  graph: Graph,
+  nets: [Net],
+  owners: Owners,
+  edit market: Market,
+  edit search: Search,
+  edit trees: [Tree],
+) -> Bool {
+  proved require is_round(graph, nets, owners, market, search, trees), not market.is_settled
+  claim is_round(graph, nets, owners, market, search, trees)
+  claim result or (trees == old trees and identical(market, old market))
+  claim never panics
+  claim terminates
+
+  var has_rerouted = false
+  for index, net in nets {
+    invariant is_round(graph, nets, owners, market, search, trees)
+    invariant has_rerouted or (trees == old trees and identical(market, old market))
+
+    if net.locked is not none { continue }
+    prove is_best_effort(graph, nets, index, trees[index])
+    proof market.explain()
+    worst = worst_crowding(market, owners, trees[index]) else continue
+    terminals = terminals_from(worst, net, trees[index])
+    _ = lift(graph, edit market, edit trees, index)
+    tree = find_route(graph, nets, index, terminals, market, edit search)
+      else panic("no price is infinite, so a net that was joined can be joined again")
+    lay(graph, edit market, edit trees, index, tree)
+    has_rerouted = true
+  }
+
+  has_rerouted
 }
 
 // Takes out the detours around places that were fought over and then left empty. Each net may move
@@ -90,37 +143,144 @@ fn shorten(
   edit search: Search,
   edit trees: [Tree],
 ) {
-  proved require is_problem(graph, nets, search.job.owners),
-    search.is_ready(graph, search.job.owners)
-  proved require market.prices.size == graph.nodes.size, routes_all_it_can(graph, nets, trees)
-  claim routes_all_it_can(graph, nets, trees)
-  claim if keeps_locks(nets, old trees) { keeps_locks(nets, trees) }
+  spec owners = old search.job.owners
+  proved require is_round(graph, nets, search.job.owners, market, search, trees), market.excess == 0
+  claim keeps_locks(nets, trees)
+    and routes_all_it_can(graph, nets, trees)
+    and has_room(graph, trees)
+  claim never panics
+  claim terminates
 
+  proof market.explain()
   market.settle()
   var has_moved = true
   while replace(edit has_moved, false) {
-    for index, net in nets {
-      if net.locked is not none or trees[index].is_empty() { continue }
-      market.vacate(trees[index])
-      terminals = quietest_first(graph, net)
-      proof job_matches(Job { ..search.job, prices: market.prices, terminals }, nets, index)
-      tree = search.join(graph, market.prices, terminals)
-        else panic("the net's own tree is still open to it")
+    invariant is_round(graph, nets, owners, market, search, trees) and has_room(graph, trees)
+    decreases total_cost(graph, trees) + Int(has_moved)
 
-      if cost_of(graph, tree) < cost_of(graph, trees[index]) {
-        trees[index] = tree
+    spec cost = total_cost(graph, trees)
+    for index, net in nets {
+      invariant is_round(graph, nets, owners, market, search, trees) and has_room(graph, trees)
+      invariant total_cost(graph, trees) + Int(has_moved) <= cost
+
+      if net.locked is not none or trees[index].is_empty() { continue }
+      if move_if_cheaper(graph, nets, index, edit market, edit search, edit trees) {
         has_moved = true
       }
-
-      market.occupy(trees[index])
     }
   }
 }
 
+fn move_if_cheaper(
+  graph: Graph,
+  nets: [Net],
+  own: Size,
+  edit market: Market,
+  edit search: Search,
+  edit trees: [Tree],
+) -> Bool {
+  proved require is_round(graph, nets, search.job.owners, market, search, trees),
+    has_room(graph, trees),
+    market.is_settled
+  proved require own < nets.size, nets[own].locked is none, trees[own].nodes.size > 0
+  claim is_round(graph, nets, old search.job.owners, market, search, trees)
+    and has_room(graph, trees)
+  claim total_cost(graph, trees) + Int(result) <= total_cost(graph, old trees)
+  claim never panics
+  claim terminates
+
+  prove is_route(graph, nets, own, trees[own])
+  former = lift(graph, edit market, edit trees, own)
+  prove fits_in(market, nets[own], former)
+  found = find_route(graph, nets, own, quietest_first(graph, nets[own]), market, edit search)
+    else panic("the net's own tree is still open to it")
+
+  prove every node in found.nodes { market.rooms()[node] > 0 }
+  is_cheaper = cost_of(graph, found) < cost_of(graph, former)
+  lay(graph, edit market, edit trees, own, if is_cheaper { found } else { former })
+  is_cheaper
+}
+
+// Returns a route for the net whose number is `own`, starting from the first of `terminals`.
+fn find_route(
+  graph: Graph,
+  nets: [Net],
+  own: Size,
+  terminals: [Int],
+  market: Market,
+  edit search: Search,
+) -> Tree? {
+  proved require is_problem(graph, nets, search.job.owners),
+    search.is_ready(graph, search.job.owners)
+  proved require market.is_current(), market.rooms().size == graph.nodes.size
+  proved require own < nets.size,
+    every node: Int { terminals.has(node) == nets[own].terminals.has(node) }
+  claim search.is_ready(graph, old search.job.owners)
+  claim if result is some(tree) {
+    is_route(graph, nets, own, tree) and fits_in(market, nets[own], tree)
+  } else {
+    every tree: Tree {
+      not (is_route(graph, nets, own, tree) and fits_in(market, nets[own], tree))
+    }
+  }
+
+  claim never panics
+  claim terminates
+
+  proof market.explain()
+  prove is_acceptable(graph, nets, own)
+  proof job_matches(Job { ..search.job, prices: market.prices, terminals }, nets, own)
+  search.join(graph, market.prices, terminals)
+}
+
+// Takes a net's tree off the graph, and returns it.
+fn lift(graph: Graph, edit market: Market, edit trees: [Tree], own: Size) -> Tree {
+  proved require counts(graph, market, trees),
+    own < trees.size,
+    every node in trees[own].nodes { graph.has_node(node) }
+  claim counts(graph, market, trees) and result == (old trees)[own]
+  claim trees == (old trees).with_item_at(own, Tree.empty())
+  claim is_shifted((old market).rooms(), market.rooms(), result.nodes, 1)
+  claim never panics
+
+  market.vacate(trees[own])
+  replace(edit trees[own], Tree.empty())
+}
+
+// Gives a tree to a net that has none.
+fn lay(graph: Graph, edit market: Market, edit trees: [Tree], own: Size, take tree: Tree) {
+  proved require counts(graph, market, trees),
+    own < trees.size,
+    trees[own].nodes.size == 0,
+    every node in tree.nodes { graph.has_node(node) }
+  claim counts(graph, market, trees) and trees == (old trees).with_item_at(own, tree)
+  claim is_shifted((old market).rooms(), market.rooms(), tree.nodes, -1)
+  claim never panics
+
+  proof can_occupy(graph, market, trees, tree)
+  market.occupy(tree)
+  trees[own] = tree
+}
+
 fn cost_of(graph: Graph, tree: Tree) -> i128 {
+  proved require every node in tree.nodes { graph.has_node(node) }
+  proved require every link in tree.links { graph.is_edge(link.from, link.to) }
+  claim result == tree_cost(graph, tree)
+  claim never panics
+
   var total: i128 = 0
-  for node in tree.nodes { total += graph.nodes[node].cost }
-  for link in tree.links {
+  for at, node in tree.nodes {
+    invariant total == tree.nodes[..at].sum(done => node_cost(graph, done))
+      and 0 <= total <= at << 56
+
+    total += graph.nodes[node].cost
+  }
+
+  spec of_nodes = total
+  for at, link in tree.links {
+    invariant total == of_nodes + tree.links[..at].sum(done => link_cost(graph, done))
+      and 0 <= total <= of_nodes + (at << 56)
+
     total += graph.edge_cost(link.from, link.to) else panic("the search follows edges")
   }
 
@@ -129,13 +289,19 @@ fn cost_of(graph: Graph, tree: Tree) -> i128 {
 
 // A search looks at every edge of the terminal that it starts from, so that shouldn't be a hub.
 fn quietest_first(graph: Graph, net: Net) -> List<Int> {
+  proved require every terminal in net.terminals { graph.has_node(terminal) }
   claim every node: Int { result.has(node) == net.terminals.has(node) }
+  claim never panics
 
   net.terminals.sorted_by(terminal => graph.network.successors(terminal).size)
 }
 
 // Returns the dearest of the crowded nodes that the net might get off, which leaves out terminals.
 fn worst_crowding(market: Market, owners: Owners, tree: Tree) -> Int? {
+  proved require every node in tree.nodes { 0 <= node < market.prices.size }
+  claim if result is some(node) { tree.nodes.has(node) }
+  claim never panics
+
   crowded = tree.nodes.filter(node => market.is_crowded(node) and not owners.has(node))
   crowded.max_by(node => market.prices[node])
 }
@@ -144,7 +310,9 @@ fn worst_crowding(market: Market, owners: Owners, tree: Tree) -> Int? {
 // hemmed in, that's a few nodes, but toward one it's the whole graph. So a reroute starts from the
 // terminal that's nearest to the crowding.
 fn terminals_from(node: Int, net: Net, tree: Tree) -> List<Int> {
+  proved require tree.nodes.has(node), every terminal in net.terminals { tree.nodes.has(terminal) }
   claim every other: Int { result.has(other) == net.terminals.has(other) }
+  claim never panics
 
   hops = tree.hops_from(node)
   net.terminals.sorted_by(terminal => hops[terminal])

@@ -158,14 +158,24 @@ fn neighbors_of(links: [Link]) -> Map<Int, List<Int>> {
 
 // Returns how many links lie between `start`, which is in the tree, and each of its nodes.
 internal fn Tree.hops_from(self, start: Int) -> Map<Int, Int> {
+  proved require @nodes.has(start)
+  claim every node in @nodes { result.has(node) }
+  claim never panics
+
   var hops = Map.of_pairs([(start, 0)])
 
   // Climb to the first node, and then go down every other branch.
-  for link in reverse @links {
+  for at, link in reverse @links {
+    invariant any i in 0..=at { hops.has(@nodes[i]) }
+    invariant every _, count in hops { count <= @links.size - at }
+
     if hops.get(link.to) is some(count) { hops[link.from] = count + 1 }
   }
 
-  for link in @links {
+  for at, link in @links {
+    invariant every i in 0..=at { hops.has(@nodes[i]) }
+    invariant every _, count in hops { count <= @links.size + at }
+
     if not hops.has(link.to) { hops[link.to] = hops[link.from] + 1 }
   }
 

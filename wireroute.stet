@@ -56,6 +56,8 @@ pub fn route(graph: Graph, nets: [Net], max_rounds: Rounds = 200) -> Outcome fai
   // Good input is never refused, and a refusal blames the right net for the right thing.
   claim succeeds == every own in 0..nets.size { rules.is_acceptable(graph, nets, own) }
   claim if fails BadNet(bad) { rules.is_fair_refusal(graph, nets, bad) }
+  claim never panics
+  claim terminates
 
   owners = rules.owners_of(nets)
   rules.check_nets(graph, nets, owners)

@@ -1,11 +1,72 @@
 part of negotiation
 
-// The bidding is still going on, so every node has a price.
-spec fn is_open(graph: Graph, owners: Owners, market: Market, search: Search) -> Bool {
-  search.is_ready(graph, owners)
-    and market.prices.size == graph.nodes.size
-    and market.is_current()
-    and not market.is_settled
+// What holds between one net's turn and the next.
+spec fn is_round(
+  graph: Graph,
+  nets: [Net],
+  owners: Owners,
+  market: Market,
+  search: Search,
+  trees: [Tree],
+) -> Bool {
+  is_problem(graph, nets, owners)
+    and search.is_ready(graph, owners)
+    and counts(graph, market, trees)
+    and keeps_locks(nets, trees)
+    and routes_all_it_can(graph, nets, trees)
+}
+
+// The market's running totals match a recount of the trees.
+spec fn counts(graph: Graph, market: Market, trees: [Tree]) -> Bool {
+  market.is_current()
+    and market.rooms().size == graph.nodes.size
+    and every number, node in graph.nodes {
+      market.rooms()[number] == node.capacity - load(trees, number)
+    }
+}
+
+spec fn has_room(graph: Graph, trees: [Tree]) -> Bool {
+  every number, node in graph.nodes { load(trees, number) <= node.capacity }
+}
+
+// Until the bidding ends, any tree fits.
+spec fn fits_in(market: Market, net: Net, tree: Tree) -> Bool {
+  if market.is_settled {
+    every node in tree.nodes {
+      net.terminals.has(node) or (market.rooms().get(node) is some(room) and room > 0)
+    }
+  }
+}
+
+proof fn can_occupy(graph: Graph, market: Market, trees: [Tree], tree: Tree) {
+  require counts(graph, market, trees),
+    trees.size < 1 << 56,
+    every node in tree.nodes { graph.has_node(node) }
+  claim every node in tree.nodes { market.rooms().get(node) is some(room) and room > -(1 << 56) }
+}
+
+spec fn total_cost(graph: Graph, trees: [Tree]) -> Int {
+  claim result >= 0
+
+  trees.sum(tree => tree_cost(graph, tree))
+}
+
+spec fn tree_cost(graph: Graph, tree: Tree) -> Int {
+  opaque
+
+  claim result >= 0
+
+  tree.nodes.sum(node => node_cost(graph, node)) + tree.links.sum(link => link_cost(graph, link))
+}
+
+spec fn node_cost(graph: Graph, node: Int) -> Int { graph.nodes.get(node)?.cost else 0 }
+
+spec fn link_cost(graph: Graph, link: Link) -> Int {
+  if graph.has_node(link.from) and graph.has_node(link.to) {
+    graph.edge_cost(link.from, link.to) else 0
+  } else {
+    0
+  }
 }
 
 spec fn is_affordable(job: Job, tree: Tree) -> Bool {
