@@ -30,6 +30,23 @@ pub spec fn is_best_effort(graph: Graph, nets: [Net], own: Int, tree: Tree) -> B
     }
 }
 
+// No round was less crowded than these trees, and each one before them was more so.
+spec fn is_least_crowded(graph: Graph, rounds: [[Tree]], trees: [Tree]) -> Bool {
+  (every round in rounds { excess_of(graph, trees) <= excess_of(graph, round) })
+    and any at, round in rounds {
+      round == trees
+        and every earlier in 0..at { excess_of(graph, trees) < excess_of(graph, rounds[earlier]) }
+    }
+}
+
+// The nets too many, added up over all nodes.
+spec fn excess_of(graph: Graph, trees: [Tree]) -> Int {
+  opaque
+
+  range_list(0, graph.nodes.size)
+    .sum(node => max(load(trees, node) - (graph.nodes.get(node)?.capacity else 0), 0))
+}
+
 // The nets have been checked, and `owners` was made from them.
 internal spec fn is_problem(graph: Graph, nets: [Net], owners: Owners) -> Bool {
   lists_terminals(owners, nets) and every own in 0..nets.size { is_acceptable(graph, nets, own) }
@@ -45,19 +62,28 @@ internal fn negotiate(graph: Graph, nets: [Net], owners: Owners, max_rounds: Int
   var market = Market(graph), search = Search(graph, owners)
   var trees = first_round(graph, nets, edit market, edit search)
   var best = copy trees, least_excess = market.excess
+  spec var rounds: [[Tree]] = [trees]
+  proof excess_matches(graph, market, trees)
   for _ in 1..max_rounds {
     invariant is_round(graph, nets, owners, market, search, trees) and not market.is_settled
     invariant keeps_locks(nets, best) and routes_all_it_can(graph, nets, best)
     invariant if least_excess == 0 { best == trees and market.excess == 0 }
+
+    // This is the rule about which round is returned, so it has to stay.
+    invariant is_least_crowded(graph, rounds, best) and least_excess == excess_of(graph, best)
 
     if least_excess == 0 { break }
     market.raise_prices()
 
     // What's left is between locked routes, or on terminals, and no price can change that.
     if not reroute_crowded(graph, nets, owners, edit market, edit search, edit trees) { break }
+    spec rounds += [trees]
+    proof excess_matches(graph, market, trees)
     if market.excess < least_excess { (best, least_excess) = (trees, market.excess) }
   }
 
+  // So does this, which also covers the ways out of the loop.
+  prove is_least_crowded(graph, rounds, best) and least_excess == excess_of(graph, best)
   if least_excess == 0 { shorten(graph, nets, edit market, edit search, edit best) }
   best
 }

@@ -25,6 +25,15 @@ spec fn counts(graph: Graph, market: Market, trees: [Tree]) -> Bool {
     }
 }
 
+proof fn excess_matches(graph: Graph, market: Market, trees: [Tree]) {
+  require counts(graph, market, trees)
+  claim market.excess == excess_of(graph, trees)
+
+  market.explain()
+  prove market.rooms() == range_list(0, graph.nodes.size)
+    .map(node => (graph.nodes.get(node)?.capacity else 0) - load(trees, node))
+}
+
 spec fn has_room(graph: Graph, trees: [Tree]) -> Bool {
   every number, node in graph.nodes { load(trees, number) <= node.capacity }
 }
