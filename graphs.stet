@@ -114,7 +114,6 @@ fn Graph.edges_near(self, a: Int, b: Int) -> [u32] {
   claim every index in result { index < @edges.size }
   claim @is_edge(a, b) == any index in result { @edges[index].joins(a, b) }
 
-  prove is_indexed(@network, @edges, a) and is_indexed(@network, @edges, b)
   at_a = @network.out_edges(a)
   at_b = @network.out_edges(b)
   if at_a.size <= at_b.size { at_a } else { at_b }
@@ -138,6 +137,4 @@ internal proof fn Graph.lists_neighbors(self, node: Size) {
   claim every other: Int {
     @is_edge(node, other) == any listed in @network.successors(node) { Int(listed) == other }
   }
-
-  prove is_indexed(@network, @edges, node)
 }

@@ -74,11 +74,7 @@ internal fn Market.new(graph: Graph) -> Market {
 
   unit = typical_step(graph)
   var total = 0.0
-  for edge in graph.edges {
-    invariant 0.0 <= total <= 1e34
-
-    total += F64(edge.cost)
-  }
+  for edge in graph.edges { total += F64(edge.cost) }
 
   for node in graph.nodes {
     invariant 0.0 <= total <= 1e34

@@ -63,10 +63,12 @@ internal fn negotiate(graph: Graph, nets: [Net], owners: Owners, max_rounds: Int
   var trees = first_round(graph, nets, edit market, edit search)
   var best = copy trees, least_excess = market.excess
   spec var rounds: [[Tree]] = [trees]
-  proof excess_matches(graph, market, trees)
   for _ in 1..max_rounds {
-    invariant is_round(graph, nets, owners, market, search, trees) and not market.is_settled
-    invariant keeps_locks(nets, best) and routes_all_it_can(graph, nets, best)
+    // Both this round and the best one keep the rules.
+    invariant is_round(graph, nets, owners, market, search, trees)
+      and not market.is_settled
+      and keeps_locks(nets, best)
+      and routes_all_it_can(graph, nets, best)
     invariant if least_excess == 0 { best == trees and market.excess == 0 }
 
     // This is the rule about which round is returned, so it has to stay.
@@ -82,7 +84,7 @@ internal fn negotiate(graph: Graph, nets: [Net], owners: Owners, max_rounds: Int
     if market.excess < least_excess { (best, least_excess) = (trees, market.excess) }
   }
 
-  // So does this, which also covers the ways out of the loop.
+  // That rule holds however the loop ended.
   prove is_least_crowded(graph, rounds, best) and least_excess == excess_of(graph, best)
   if least_excess == 0 { shorten(graph, nets, edit market, edit search, edit best) }
   best
@@ -102,7 +104,6 @@ fn first_round(graph: Graph, nets: [Net], edit market: Market, edit search: Sear
   for at, tree in trees {
     invariant counts(graph, market, trees[..at])
 
-    prove is_acceptable(graph, nets, at)
     proof can_occupy(graph, market, trees[..at], tree)
     market.occupy(tree)
   }
@@ -143,11 +144,9 @@ fn reroute_crowded(
   var has_rerouted = false
   for index, net in nets {
     invariant is_round(graph, nets, owners, market, search, trees)
-    invariant has_rerouted or (trees == old trees and identical(market, old market))
 
     if net.locked is not none { continue }
     prove is_best_effort(graph, nets, index, trees[index])
-    proof market.explain()
     worst = worst_crowding(market, owners, trees[index]) else continue
     terminals = terminals_from(worst, net, trees[index])
     _ = lift(graph, edit market, edit trees, index)
@@ -186,7 +185,6 @@ fn shorten(
 
     spec cost = total_cost(graph, trees)
     for index, net in nets {
-      invariant is_round(graph, nets, owners, market, search, trees) and has_room(graph, trees)
       invariant total_cost(graph, trees) + Int(has_moved) <= cost
 
       if net.locked is not none or trees[index].is_empty() { continue }
@@ -217,7 +215,6 @@ fn move_if_cheaper(
 
   prove is_route(graph, nets, own, trees[own])
   former = lift(graph, edit market, edit trees, own)
-  prove fits_in(market, nets[own], former)
   found = find_route(graph, nets, own, quietest_first(graph, nets[own]), market, edit search)
     else panic("the net's own tree is still open to it")
 
@@ -253,8 +250,6 @@ fn find_route(
   claim never panics
   claim terminates
 
-  proof market.explain()
-  prove is_acceptable(graph, nets, own)
   proof job_matches(Job { ..search.job, prices: market.prices, terminals }, nets, own)
   search.join(graph, market.prices, terminals)
 }
@@ -283,7 +278,6 @@ fn lay(graph: Graph, edit market: Market, edit trees: [Tree], own: Size, take tr
   claim is_shifted((old market).rooms(), market.rooms(), tree.nodes, -1)
   claim never panics
 
-  proof can_occupy(graph, market, trees, tree)
   market.occupy(tree)
   trees[own] = tree
 }
@@ -295,12 +289,7 @@ fn cost_of(graph: Graph, tree: Tree) -> i128 {
   claim never panics
 
   var total: i128 = 0
-  for at, node in tree.nodes {
-    invariant total == tree.nodes[..at].sum(done => node_cost(graph, done))
-      and 0 <= total <= at << 56
-
-    total += graph.nodes[node].cost
-  }
+  for node in tree.nodes { total += graph.nodes[node].cost }
 
   spec of_nodes = total
   for at, link in tree.links {

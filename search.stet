@@ -153,11 +153,7 @@ fn Search.set_own(edit self, ends: [Int], is_own: Bool) {
   claim @has_set_own(old @cells, ends, is_own)
   claim never panics
 
-  for at, end in ends {
-    invariant @has_set_own(old @cells, ends[..at], is_own)
-
-    @cells[end].is_own = is_own
-  }
+  for end in ends { @cells[end].is_own = is_own }
 }
 
 // Adds to the tree's links until they reach all of `ends`.
@@ -338,7 +334,6 @@ fn Search.add_visited(self, edit dead_ends: Set<Int>) {
   claim never panics
 
   for at, node in @visited {
-    invariant @job.rules_out(dead_ends) and dead_ends.size >= old dead_ends.size
     invariant dead_ends.size > old dead_ends.size
       or (identical(dead_ends, old dead_ends) and every i in 0..at { dead_ends.has(@visited[i]) })
 
@@ -421,6 +416,9 @@ fn Search.offer_neighbors(
     price = if cell.is_own { F64(graph.nodes[to].cost) } else { prices[to] }
     cost = so_far + F64(graph.edges[edges[at]].cost) + price
     proof step_costs(so_far, graph.edges[edges[at]].cost, price)
+
+    // So the first way to an open node is always taken.
+    prove @job.can_enter(to) == (cost < F64.infinity()) and cell.cost <= F64.infinity()
     if cost < cell.cost { @improve(graph, from, to, cost) }
     prove if @job.can_enter(to) { @has_reached(to) }
   }
@@ -440,7 +438,6 @@ inline fn Search.improve(edit self, graph: Graph, from: Size, to: Size, cost: F6
     and @cells[to].is_waiting
   claim never panics
 
-  proof rank_falls(cost, @cells[to].cost)
   spec depth = Depth { steps: @cells[from].depth.steps + 1 }
   edit cell = @cells[to]
   if cell.cost == F64.infinity() { @visited.push(to) }

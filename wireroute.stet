@@ -80,14 +80,12 @@ fn review_trees(graph: Graph, nets: [Net], owners: rules.Owners, trees: [Tree]) 
   var unjoined = List<Int>()
   for index, tree in trees {
     invariant every net in unjoined { 0 <= net < index and not rules.has_route(graph, nets, net) }
-    invariant every i in 1..unjoined.size { unjoined[i - 1] < unjoined[i] }
     invariant every own in 0..index {
       rules.respects_terminals(nets, own, trees[own])
         and rules.is_joined(graph, nets[own], trees[own]) != unjoined.has(own)
         and if unjoined.has(own) { trees[own].nodes.size == 0 }
     }
 
-    prove rules.is_acceptable(graph, nets, index)
     if tree.is_empty() and not nets[index].terminals.is_empty() {
       unjoined.push(index)
     } else if rules.find_fault(graph, nets, owners, index, tree) is not none {

@@ -68,6 +68,8 @@ proof fn is_exhausted(search: Search) {
   claim search.has_only_dead_ends()
 
   prove every cell in search.cells { not cell.is_waiting }
+
+  // A terminal that had been reached would be in the tree, or waiting to join it.
   prove any terminal in search.job.terminals { not search.has_reached(terminal) }
   prove every tree: Tree {
     if search.job.allows(tree) {
@@ -98,8 +100,6 @@ proof fn reaches_all_or_none(search: Search, tree: Tree, count: Int) {
   link = tree.links[count - 2]
   prove search.job.graph.is_edge(link.from, link.to)
     and search.job.graph.is_edge(link.to, link.from)
-  prove link.to == tree.nodes[count - 1]
-  prove any k in 0..count - 1 { tree.nodes[k] == link.from }
 }
 
 // A tree with more than two terminals, all shared, leaves each of them for a node that isn't one.
@@ -117,13 +117,8 @@ proof fn no_exit(job: Job, ends: [Int], root: Int) {
   prove every tree: Tree { not job.allows(tree) } by {
     if job.allows(tree) {
       pigeonhole(ends, end => end, tree.nodes)
-      at = tree.nodes.find(root) else 0
-      link = tree.links[max(at - 1, 0)]
-      exit = if at == 0 { link.to } else { link.from }
       prove tree.links[0].from == tree.nodes[0] and tree.links[0].to == tree.nodes[1]
       prove tree.links[1].from == tree.nodes[0] or tree.links[1].from == tree.nodes[1]
-      prove not job.is_shared(exit) and tree.nodes.has(exit)
-      prove job.graph.is_edge(root, exit)
     }
   }
 }

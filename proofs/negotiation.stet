@@ -28,10 +28,6 @@ spec fn counts(graph: Graph, market: Market, trees: [Tree]) -> Bool {
 proof fn excess_matches(graph: Graph, market: Market, trees: [Tree]) {
   require counts(graph, market, trees)
   claim market.excess == excess_of(graph, trees)
-
-  market.explain()
-  prove market.rooms() == range_list(0, graph.nodes.size)
-    .map(node => (graph.nodes.get(node)?.capacity else 0) - load(trees, node))
 }
 
 spec fn has_room(graph: Graph, trees: [Tree]) -> Bool {
@@ -106,10 +102,6 @@ proof fn tree_matches(job: Job, nets: [Net], own: Int, tree: Tree) {
   }
 
   prove every node in tree.nodes {
-    if job.is_shared(node) { is_foreign(nets, own, node) }
-  }
-
-  prove every node in tree.nodes {
     (links_at(tree.links, node) <= 1)
       == every i in 1..tree.links.size { tree.links[i].from != node }
   } by {
@@ -125,23 +117,4 @@ proof fn tip_has_one_link(tree: Tree, node: Int) {
     == every i in 1..tree.links.size { tree.links[i].from != node }
 
   if tree.links.size == 0 { return }
-
-  // The link that brings the node into the tree.
-  first = max((tree.nodes.find(node) else 0) - 1, 0)
-  prove tree.links[0].from == tree.nodes[0]
-  prove tree.links[first].from == node or tree.links[first].to == node
-  others = tree.links.without(first)
-  prove links_at(tree.links, node) == 1 + links_at(others, node)
-  prove every i, link in tree.links {
-    if i != first { link.to != node and (i > 0 or link.from != node) }
-  }
-
-  prove if first > 0 { tree.links[first].from != node }
-  prove every i in 0..tree.links.size {
-    if i != first {
-      others[if i < first { i } else { i - 1 }] == tree.links[i]
-    }
-  }
-
-  count_range(others, link => link.from == node or link.to == node)
 }

@@ -108,11 +108,6 @@ spec fn total_rank(cells: [Cell]) -> Int {
   cells.sum(cell => rank(cell.cost))
 }
 
-proof fn rank_falls(lower: F64, higher: F64) {
-  require 0.0 <= lower < higher
-  claim rank(lower) < rank(higher)
-}
-
 // Since `before`, the queue has grown only if a cost has fallen.
 spec fn Search.has_paid_for_queue(self, before: Search) -> Bool {
   (total_rank(@cells), @queue.size) <= (total_rank(before.cells), before.queue.size)
@@ -123,8 +118,6 @@ proof fn step_costs(so_far: F64, edge_cost: Size, price: F64) {
 
   spec cost = so_far + F64(edge_cost) + price
   claim if price == F64.infinity() { cost == F64.infinity() } else { so_far <= cost <= max_cost }
-
-  prove so_far <= so_far + F64(edge_cost) <= max_cost
 }
 
 // Since `before`, the search has only found cheaper ways from `from` to nodes that are wanted.
@@ -176,8 +169,6 @@ proof fn only_root_is_held(search: Search, ends: [Int]) {
   require ends.all_distinct(end => end), ends.has(search.root)
   require every end in ends { search.holds(end) == (end == search.root) }
   claim search.count_missing(ends) == ends.size - 1
-
-  count_differs_at(ends, ends.find(search.root) else 0, _ => true, end => not search.holds(end))
 }
 
 spec fn is_answer(job: Job, root: Int, links: [Link]) -> Bool {

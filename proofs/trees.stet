@@ -31,14 +31,9 @@ proof fn uses_each_link_once(root: Int, walk: [Link], links: [Link]) {
     every link in links { connects(walk, link.from, link.to) }
   }
 
-  prove walk.all_distinct(link => ends_of(link))
-
   keys = links.map(link => ends_of(link))
   pigeonhole(walk, link => ends_of(link), keys)
   if walk.size < links.size { return }
-  prove every i, link in links { connects(walk, link.from, link.to) } by {
-    prove keys[i] == ends_of(link)
-  }
 }
 
 // A walk along a tree's links reaches each of its nodes once.
@@ -48,11 +43,8 @@ proof fn walk_covers(tree: Tree, root: Int, walk: [Link], links: [Link]) {
 
   if not tree.is_made_of(links) { return }
   visited = [root] + walk.map(link => link.to)
-  prove every node: Int { visited.has(node) == reaches(root, walk, node) }
-  prove every link in tree.links { visited.has(link.from) == visited.has(link.to) }
   is_connected(tree, visited, tree.nodes.size)
   prove tree.nodes.has(root)
-  prove every node in tree.nodes { visited.has(node) }
   prove every node in visited { tree.nodes.has(node) }
   pigeonhole(tree.nodes, node => node, visited)
   pigeonhole(visited, node => node, tree.nodes)
