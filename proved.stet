@@ -69,6 +69,7 @@ pub fn no_false_alarm(graph: Graph, nets: [Net], own: Size, path: [Int]) -> Stuc
   }
 
   claim if succeeds and result is some(stuck) { not stuck.unjoined.has(own) }
+  claim never panics
 
   by_hand = Tree.of_path(path) catch _ { panic("no node is repeated") }
   prove rules.is_route(graph, nets, own, by_hand)

@@ -111,10 +111,9 @@ proof fn tree_matches(job: Job, nets: [Net], own: Int, tree: Tree) {
   prove every link in tree.links { tree.nodes.has(link.from) }
 }
 
+// A node after the first comes with a link of its own, and the first node has the first link.
 proof fn tip_has_one_link(tree: Tree, node: Int) {
   require tree.nodes.has(node)
   claim (links_at(tree.links, node) <= 1)
     == every i in 1..tree.links.size { tree.links[i].from != node }
-
-  if tree.links.size == 0 { return }
 }
