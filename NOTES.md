@@ -12,6 +12,10 @@
 4. No net passes through another net's terminal, whether routing succeeds or not.
 5. If I recount the trees that I get back, I find exactly the hot spots that were reported, with the same nets at each.
 6. A net is called unjoined only if there's no way to join it, however much it might overlap the others.
+7. A route that I didn't lock never crosses a node of capacity 0, except at its own terminals, whether routing succeeds or not.
+8. Good input is never refused, and a refusal names a net that's really at fault.
+9. A tree that I make from a path or from links has just those nodes and links.
+10. Routing always ends, and never panics.
 
 ## Other rules that a user would notice
 - Capacity counts nets. A net counts once at a node, even where it branches, and counts at its own terminals.
@@ -20,10 +24,11 @@
 - A node that locked routes have filled is dear, but not closed. A net with no other way is reported as fighting them there, and not as unjoined.
 - An unjoined net takes up no room, but its terminals are still closed to other nets.
 - A net with no terminals has an empty tree, and counts as joined. A repeated terminal counts once.
+- A locked route that runs into another net's terminal is the fault of the locked net, and not of the terminal's.
 - A locked route may have branches that lead to no terminal.
 - The least crowded round is the one with the fewest nets too many, added up over all nodes, and the earliest if there's a tie.
 - Negotiation stops early once the only crowding left is on terminals or among locked routes.
 - Once no node is crowded, unlocked nets move to cheaper trees in the room that's left. That doesn't count toward `max_rounds`.
 - The same input always gives the same outcome. Positions, and the order of nets, terminals and edges, may change which trees are found.
-- Prices are floats, so paths whose costs differ by less than a part in a billion may be treated as equal.
-- A graph has at most about 2^30 nodes and as many edges, which is what the `graph` library can index.
+- Prices are floats, so paths whose costs differ by less than a part in a billion may be treated as equal. A node's price stops rising at 1e40, which is more than any graph costs.
+- A graph has at most 2^30 nodes and as many edges, which is what the `graph` library can index.

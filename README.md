@@ -56,23 +56,33 @@ Nets may share a terminal that has the capacity, and then each of them ends ther
 demo/main.stet draws the picture above, and also locks a route. Build it with `stet build demo/main.stet -o tmp/demo`, and run `tmp/demo`.
 
 ## What's proved
-These hold for every outcome that `route` returns.
-- Success is reported only when no node carries more nets than its capacity. An outcome is stuck only if it names a hot spot or an unjoined net.
-- A locked route comes back exactly as it was given.
-- The hot spots are exactly the nodes that a recount of the returned trees finds over capacity, each with exactly the nets that use it.
-- Every `Tree` is connected and has no cycle.
-- If no net is locked, the nets are refused only for a terminal that isn't in the graph.
+These hold for every input. The claims are on `route`, `Graph.new` and `Tree`, and the lemmas are in proofs/.
 
-## What's checked on every call
-The search itself isn't proved. Every tree goes through a check before it's returned, and `route` panics if one that it found doesn't pass. That check is proved to ensure two things.
-- Each net's tree reaches all of its terminals along your edges, unless the net is reported as unjoined. So success means that every net is joined.
-- No net passes through another's terminal.
+**Outcomes**
+- Each net's tree reaches all of its terminals along your edges, unless the net is reported as unjoined. Every `Tree` is connected and has no cycle.
+- Success is reported only when every net is joined and no node carries more nets than its capacity. An outcome is stuck only if it names a hot spot or an unjoined net.
+- A locked route comes back exactly as it was given.
+- No net passes through another's terminal. Where nets share a terminal, each of them ends there.
+- A route that wasn't locked is on a node of capacity 0 only at its own terminals, even if the outcome is stuck.
+- A net is called unjoined only if no tree could join it within the rules above, however much it overlapped the others.
+- The hot spots are exactly the nodes that a recount of the returned trees finds over capacity, each with exactly the nets that use it.
+- Of the rounds that it runs, the negotiation keeps the least crowded by a recount, and the earliest if there's a tie. That a stuck outcome then holds that round's trees is only tested.
+
+**Input**
+- The nets are refused exactly when a terminal isn't in the graph or a locked route breaks a rule. The refusal names the first net that's at fault, and a fault that it really has.
+- A graph is refused exactly when an edge ends at a node that isn't there, or it has more than 2^30 nodes or edges.
+- `Tree.of_path` keeps its nodes in order, each linked to the next, and fails exactly when one is repeated. `Tree.of_links` keeps exactly its links, though it may reorder them and turn them around, and fails only if no tree has just those links.
+
+**Ending**
+- `route`, `Graph`, `Tree.of_path` and `Tree.of_links` always end, and never panic. That doesn't limit how long they take, and doesn't cover running out of memory.
+
+The proofs rely on what Stet's standard library and its `graph` package claim. No rule rests on a check at run time. `route` still checks each tree before returning it, and that check is proved to pass.
 
 ## What's only tested
-- That `route` ends without a panic, and finds an answer where there is one. It's compared with an exhaustive search on small graphs, and run on busy boards and on problems built around an answer.
-- That a net is called unjoined only if it has no route, and that a good graph or a good lock is never refused.
-- That `Tree.of_path` and `Tree.of_links` keep the links that they're given.
-- That routes avoid obstacles and have no loose ends, and that after a success no net of two terminals could be cheaper unless another moved.
+- That negotiation finds an answer where there is one. It's compared with an exhaustive search on small graphs, and run on busy boards and on problems built around an answer.
+- That routes have no loose ends, that a lone net of two terminals takes a cheapest path, and that after a success no net of two terminals could be cheaper unless another moved.
+- That negotiation keeps to `max_rounds`, and stops early when no round could help.
+- That the same input gives the same outcome, the wording of the failures, and the time that large inputs take.
 
 ## Speed
 bench/main.stet routes two-layer boards, on one core. These times are from one run, and the largest board took about 500 MB.
