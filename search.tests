@@ -64,16 +64,44 @@ test "a net whose terminals are all shared finds the one place where it can bran
   expect first_net(graph_of(5, edges[..5]), [[0, 1, 2], [0, 1, 2]]) is none
 }
 
-test "with positions, a search across an empty grid stays close to its path" {
+const side = 40
+
+// A square grid on which each step costs 2. The node at (x, y) is numbered `y * side + x`.
+fn grid() -> (List<Node>, List<Edge>) {
   var nodes = List<Node>(), edges = List<Edge>()
-  for from in 0..40 * 40 {
-    nodes.push(Node { cost: 1, x: from % 40 * 7, y: from / 40 * 7 })
-    if from % 40 > 0 { edges.push(Edge { from, to: from - 1 }) }
-    if from >= 40 { edges.push(Edge { from, to: from - 40 }) }
+  for from in 0..side * side {
+    nodes.push(Node { cost: 1, x: from % side * 7, y: from / side * 7 })
+    if from % side > 0 { edges.push(Edge { from, to: from - 1 }) }
+    if from >= side { edges.push(Edge { from, to: from - side }) }
   }
 
-  graph = Graph(nodes, edges)
-  var search = Search(graph, Owners())
-  expect search.join(graph, List.filled(40 * 40, 1.0), [0, 40 * 40 - 1])?.links.size == 78
-  expect search.visited.size <= 3 * 78
+  (nodes, edges)
+}
+
+type Effort { links: Int, visited: Int }
+
+// Routes a net that has the graph to itself.
+fn effort(graph: Graph, terminals: [Int]) -> Effort {
+  var search = Search(graph, owners_of([Net { terminals }]))
+  prices = graph.nodes.map(node => F64(node.cost))
+  tree = search.join(graph, prices, terminals) else panic("nothing is in the way")
+  Effort { links: tree.links.size, visited: search.visited.size }
+}
+
+test "with positions, a search across an empty grid stays close to its path" {
+  (nodes, edges) = grid()
+  across = effort(Graph(nodes, edges), [0, side * side - 1])
+  expect across.links == 78 and across.visited <= 3 * 78
+}
+
+test "a search for a dear terminal stays close to its path" {
+  var (nodes, edges) = grid()
+  nodes[5].cost = 1000
+  expect effort(Graph(nodes, edges), [0, 5]).visited <= 3 * 5
+}
+
+test "a net goes through its own dear terminal, which it pays for anyway" {
+  var (nodes, edges) = grid()
+  nodes[1].cost = 1000
+  expect effort(Graph(nodes, edges), [0, 1, 2]).links == 2
 }
