@@ -1,3 +1,4 @@
+import random
 import ./graphs { Edge, Node }
 import ./nets { Net, owners_of }
 
@@ -104,4 +105,21 @@ test "a net goes through its own dear terminal, which it pays for anyway" {
   var (nodes, edges) = grid()
   nodes[1].cost = 1000
   expect effort(Graph(nodes, edges), [0, 1, 2]).links == 2
+}
+
+test "whatever it costs to get into a net's terminals, its search stays near them" (seed: Int) {
+  var rng = random.new(seed), (nodes, edges) = grid()
+  var places = List.filled_by(16, place => place / 4 * 2 * side + place % 4 * 2)
+  rng.shuffle(edit places)
+  terminals = places[..rng.between(2, 16)]
+
+  if rng.below(2) == 0 { nodes = nodes.map(node => Node { cost: node.cost }) }
+  for terminal in terminals { nodes[terminal].cost = 1 << rng.below(57) }
+  way_in = 1 << rng.below(40)
+  for edit edge in edges {
+    if terminals.has(edge.from) or terminals.has(edge.to) { edge.cost = way_in }
+  }
+
+  // The terminals are all in one corner.
+  expect effort(Graph(nodes, edges), terminals).visited <= side * side / 8
 }
