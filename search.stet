@@ -115,9 +115,9 @@ internal fn Search.new(graph: Graph, owners: Owners) -> Search {
   Search { cells, compass: Compass(graph), job: proof_only(job) }
 }
 
-// Returns a tree that joins the terminals, or none if there's no way to. Entering a node costs its
-// price, on top of the edge's cost. A node whose price is infinite is never entered. The tree grows
-// from the first terminal, or if that's shared, from the first that it can branch at.
+// Returns a tree that joins the terminals, or none if there's no way to. Entering any other node
+// costs its price, on top of the edge's cost, and one whose price is infinite is never entered. The
+// tree grows from the first terminal, or if that's shared, from the first that it can branch at.
 internal fn Search.join(edit self, graph: Graph, prices: [F64], terminals: [Int]) -> Tree? {
   spec job = Job { graph, owners: old @job.owners, prices, terminals }
   proved require @is_ready(graph, @job.owners), Job { ..@job, prices, terminals }.is_well_formed()
@@ -186,7 +186,7 @@ fn Search.grow(
     invariant if @job.is_shared(@start) { missing == 1 or links.is_empty() }
 
     spec before = self
-    if missing <= max_targets { @aim(graph, ends) }
+    if missing == ends.size - 1 or missing <= max_targets { @aim(graph, ends) }
     terminal = try @find_next_terminal(graph, prices)
     @add_path(graph, terminal, edit links)
     proof count_differs_at(
@@ -284,7 +284,7 @@ fn Search.find_exit(
 
   @restart(graph, root)
   @offer_neighbors(graph, prices, root, exit => not dead_ends.has(exit))
-  if ends.size - 1 <= max_targets { @aim(graph, ends) }
+  @aim(graph, ends)
   prove @job.terminals.has(ends[0]) and @job.terminals.has(ends[1])
   terminal = @find_next_terminal(graph, prices) else {
     proof no_exit(@job, ends, root)
@@ -412,8 +412,8 @@ fn Search.offer_neighbors(
     cell = @cells[to]
     if (cell.is_closed and not cell.is_own) or not is_wanted(to) { continue }
 
-    // A net can't avoid its own terminals, so a surcharge would only make it search further.
-    price = if cell.is_own { F64(graph.nodes[to].cost) } else { prices[to] }
+    // A net can't avoid its own terminals, so any price would only make it search further.
+    price = if cell.is_own { 0.0 } else { prices[to] }
     cost = so_far + F64(graph.edges[edges[at]].cost) + price
     proof step_costs(so_far, graph.edges[edges[at]].cost, price)
 
@@ -521,7 +521,9 @@ fn Search.is_in_tree(self, node: Size) -> Bool {
 }
 
 fn Search.priority(self, graph: Graph, node: Size) -> F64 {
-  @cells[node].cost + @compass.estimate(graph.nodes[node])
+  cell = @cells[node]
+  is_target = cell.is_own and not @is_in_tree(node)
+  if is_target { cell.cost } else { cell.cost + @compass.estimate(graph.nodes[node]) }
 }
 
 fn Search.enqueue(edit self, graph: Graph, node: Size) {
