@@ -31,6 +31,35 @@ fn star(capacity: Size) -> Graph {
   Graph(nodes, List.filled_by(size, spoke => Edge { from: 0, to: spoke + 1 }))
 }
 
+fn count_unjoined(graph: Graph, nets: [Net]) -> Int {
+  :stuck(stuck) = route(graph, nets) else panic("some nets are cut off")
+  stuck.unjoined.size
+}
+
+const side = 500
+
+// Each of these nets joins two nodes of the top layer, one on each half of the board.
+fn crossing_nets() -> List<Net> {
+  List.filled_by(2000, net => {
+    left = (net / 20 * 4 + 2) * side + net % 20 * 4 + 2
+    Net { terminals: [left, left + side / 2] }
+  })
+}
+
+// The nodes beside the second terminal of each net.
+fn rings(graph: Graph, nets: [Net]) -> List<Int> {
+  ends = Set.of(nets.map(net => net.terminals[1]))
+  graph.edges.filter_map(edge => {
+    if ends.has(edge.from) { edge.to } else if ends.has(edge.to) { edge.from } else { none }
+  })
+}
+
+fn with_obstacles(graph: Graph, obstacles: [Int]) -> Graph {
+  var nodes = copy graph.nodes
+  for node in obstacles { nodes[node].capacity = 0 }
+  Graph(nodes, copy graph.edges)
+}
+
 fn main() {
   all = List.filled_by(size + 1, node => node)
   check("one long path", () => count_links(line(), [Net { terminals: [0, size] }]) == size)
@@ -50,5 +79,10 @@ fn main() {
   check("a busy board", () => {
     nets = scattered_nets(400, Scatter { nets: 1500, terminals: 3, spread: 40 }, 1)
     count_links(board(400), nets) > 0
+  })
+
+  (open, crossing) = (board(side), crossing_nets())
+  check("many terminals that are walled in", () => {
+    count_unjoined(with_obstacles(open, rings(open, crossing)), crossing) == crossing.size
   })
 }
