@@ -40,8 +40,8 @@ const side = 500
 
 // Each of these nets joins two nodes of the top layer, one on each half of the board.
 fn crossing_nets() -> List<Net> {
-  List.filled_by(2000, net => {
-    left = (net / 20 * 4 + 2) * side + net % 20 * 4 + 2
+  List.filled_by(4000, net => {
+    left = (net / 40 * 4 + 2) * side + net % 40 * 4 + 2
     Net { terminals: [left, left + side / 2] }
   })
 }
@@ -84,5 +84,15 @@ fn main() {
   (open, crossing) = (board(side), crossing_nets())
   check("many terminals that are walled in", () => {
     count_unjoined(with_obstacles(open, rings(open, crossing)), crossing) == crossing.size
+  })
+
+  check("many terminals that are hemmed in by others", () => {
+    others = rings(open, crossing).map(node => Net { terminals: [node] })
+    count_unjoined(open, copy crossing + others) == crossing.size
+  })
+
+  check("a board in two halves", () => {
+    wall = List.filled_by(2 * side, row => row * side + side / 2)
+    count_unjoined(with_obstacles(open, wall), crossing) == crossing.size
   })
 }
