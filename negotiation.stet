@@ -6,6 +6,7 @@ import ./market { Market, is_shifted }
 import ./nets {
   Net, Owners, has_route, is_acceptable, is_foreign, is_route, links_at, lists_terminals,
 }
+import ./regions { Regions }
 import ./search { Job, Search }
 import ./trees { Link, Tree }
 
@@ -60,7 +61,7 @@ internal fn negotiate(graph: Graph, nets: [Net], owners: Owners, max_rounds: Int
   claim terminates
 
   var market = Market(graph), search = Search(graph, owners)
-  var trees = first_round(graph, nets, edit market, edit search)
+  var trees = first_round(graph, nets, owners, edit market, edit search)
   var best = copy trees, least_excess = market.excess
   spec var rounds: [[Tree]] = [trees]
   for _ in 1..max_rounds {
@@ -91,10 +92,14 @@ internal fn negotiate(graph: Graph, nets: [Net], owners: Owners, max_rounds: Int
 }
 
 // Lays the locked routes, and then routes each of the other nets in turn.
-fn first_round(graph: Graph, nets: [Net], edit market: Market, edit search: Search) -> List<Tree> {
-  spec owners = old search.job.owners
-  proved require is_problem(graph, nets, search.job.owners),
-    search.is_ready(graph, search.job.owners)
+fn first_round(
+  graph: Graph,
+  nets: [Net],
+  owners: Owners,
+  edit market: Market,
+  edit search: Search,
+) -> List<Tree> {
+  proved require is_problem(graph, nets, owners), search.is_ready(graph, owners)
   proved require counts(graph, market, []), not market.is_settled
   claim is_round(graph, nets, owners, market, search, result)
   claim never panics
@@ -108,6 +113,7 @@ fn first_round(graph: Graph, nets: [Net], edit market: Market, edit search: Sear
     market.occupy(tree)
   }
 
+  regions = Regions(graph, owners)
   for index, net in nets {
     invariant keeps_locks(nets, trees)
       and search.is_ready(graph, owners)
@@ -117,7 +123,7 @@ fn first_round(graph: Graph, nets: [Net], edit market: Market, edit search: Sear
       nets[own].locked is not none or trees[own].nodes.size == 0
     }
 
-    if net.locked is not none { continue }
+    if net.locked is not none or regions.is_cut_off(graph, nets, owners, index) { continue }
     tree =
       find_route(graph, nets, index, quietest_first(graph, net), market, edit search) else continue
     lay(graph, edit market, edit trees, index, tree)

@@ -99,15 +99,33 @@ pub fn Tree.of_links(links: [Link]) -> Tree fails NotATree {
   Tree.grown(first.from, ordered) else panic("the walk visits each node once")
 }
 
+// Returns the root, and each node that the links connect it to.
+internal fn reached_from(root: Int, links: [Link]) -> Set<Int> {
+  claim result.has(root) and every link in links { result.has(link.from) == result.has(link.to) }
+  claim never panics
+  claim terminates
+
+  walk = walk_from(root, links)
+  var reached = Set.of([root])
+  for at, link in walk {
+    invariant every node: Int { reached.has(node) == reaches(root, walk[..at], node) }
+
+    reached.add(link.to)
+  }
+
+  reached
+}
+
 // Returns a link to each node that can be reached from the root, in an order that a tree can grow
 // in.
 fn walk_from(root: Int, links: [Link]) -> List<Link> {
-  proved require any link in links { link.from == root }
   claim is_walk(root, result, links)
   claim never panics
   claim terminates
 
   neighbors = neighbors_of(links)
+  if not neighbors.has(root) { return [] }
+
   var ordered = List<Link>(), seen = Set.of([root]), waiting: List<Int> = [root]
   while waiting.pop() is some(from) {
     invariant has_walked(root, ordered, seen, links)
