@@ -123,3 +123,11 @@ test "whatever it costs to get into a net's terminals, its search stays near the
   // The terminals are all in one corner.
   expect effort(Graph(nodes, edges), terminals).visited <= side * side / 8
 }
+
+test "where every step is free, a search still goes straight to a terminal that's near" {
+  var (nodes, edges) = grid()
+  for edit node in nodes { node.cost = 0 }
+  for edit edge in edges { edge.cost = 0 }
+  near = effort(Graph(nodes, edges), [20 * side + 20, 17 * side + 23])
+  expect near.links == 6 and near.visited <= 3 * 6
+}
