@@ -131,3 +131,23 @@ test "where every step is free, a search still goes straight to a terminal that'
   near = effort(Graph(nodes, edges), [20 * side + 20, 17 * side + 23])
   expect near.links == 6 and near.visited <= 3 * 6
 }
+
+test "if all steps cost the same, a path takes the fewest, and its search stays near" (seed: Int) {
+  var rng = random.new(seed), (nodes, edges) = grid()
+  costs: List<Size> = [0, 0, 1, 1000, 1 << 56]
+  (node_cost, edge_cost) = (costs[rng.below(5)], costs[rng.below(5)])
+  has_positions = rng.below(2) == 0
+  for edit node in nodes {
+    node = if has_positions { Node { ..node, cost: node_cost } } else { Node { cost: node_cost } }
+  }
+
+  for edit edge in edges { edge.cost = edge_cost }
+
+  (start, across, down) = (20 * side + 20, rng.between(-5, 5), rng.between(1, 5))
+  steps = across.abs() + down
+  found = effort(Graph(nodes, edges), [start, start + down * side + across])
+  expect found.links == steps
+
+  // This is the number of nodes that are no more than one step further away.
+  expect found.visited <= 2 * (steps + 1) * (steps + 2) + 1
+}
