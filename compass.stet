@@ -36,7 +36,7 @@ internal fn Compass.new(graph: Graph) -> Compass {
     (from, to) = (graph.nodes[edge.from], graph.nodes[edge.to])
     length = distance(point_of(from), point_of(to))
     if length > 0.0 {
-      rate = min(rate, F64(edge.cost + min(from.cost, to.cost)) / length)
+      rate = min(rate, (edge.search_cost() + F64(min(from.cost, to.cost))) / length)
     }
   }
 
@@ -52,7 +52,7 @@ fn toll_of(graph: Graph, rate: F64, terminal: Int) -> F64 {
   for at, from in graph.network.successors(terminal) {
     if from == terminal or graph.nodes[from].capacity == 0 { continue }
     length = distance(point_of(graph.nodes[from]), point_of(graph.nodes[terminal]))
-    toll = min(toll, F64(graph.edges[edges[at]].cost) - rate * length)
+    toll = min(toll, graph.edges[edges[at]].search_cost() - rate * length)
   }
 
   if toll.is_finite() { toll } else { 0.0 }

@@ -129,7 +129,10 @@ test "where every step is free, a search still goes straight to a terminal that'
   for edit node in nodes { node.cost = 0 }
   for edit edge in edges { edge.cost = 0 }
   near = effort(Graph(nodes, edges), [20 * side + 20, 17 * side + 23])
-  expect near.links == 6 and near.visited <= 3 * 6
+  expect near.links == 6
+
+  // It sees the start and its 4 neighbors, and at most 3 more from each of the next 5 nodes.
+  expect near.visited <= 5 + 3 * 5
 }
 
 test "if all steps cost the same, a path takes the fewest, and its search stays near" (seed: Int) {
