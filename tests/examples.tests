@@ -128,6 +128,28 @@ test "nets may end at one terminal, up to its capacity" {
   expect stuck.hot_spots == [HotSpot { node: 4, capacity: 2, nets: [0, 1, 2] }]
 }
 
+test "a net whose terminals are all shared goes around a locked route" {
+  // Node 3 is the cheap way from 0 to 1, but leads to 2 only through the lock. Node 7 touches all.
+  graph = graph_of(
+    [2, 2, 2, 1, 1, 1, 1, 1],
+    [
+      (0, 3, 1),
+      (1, 3, 1),
+      (3, 4, 1),
+      (4, 5, 1),
+      (5, 6, 1),
+      (6, 2, 1),
+      (0, 7, 9),
+      (1, 7, 9),
+      (2, 7, 9),
+    ],
+  )
+
+  in_the_way = Net { terminals: [], locked: Tree.of_path([4]) }
+  outcome = route(graph, [net([0, 1, 2]), net([0]), net([1]), net([2]), in_the_way])
+  expect routed(outcome) == [[0, 1, 2, 7], [0], [1], [2], [4]]
+}
+
 test "a terminal with no capacity is a hot spot" {
   :stuck(stuck) = route(bridge(0), [net([0, 4])]) else panic("node 4 has no room")
   expect stuck.hot_spots == [HotSpot { node: 4, capacity: 0, nets: [0] }]
