@@ -38,6 +38,9 @@ internal type Market {
   stalls: List<Stall>,
   // What one more net would pay for each node.
   internal readonly prices: List<F64>,
+  // The same for a net that has to fit. A node with room has only its own cost, and a full one
+  // can't be had.
+  internal readonly prices_to_fit: List<F64>,
   // The nets that don't fit, added up over all nodes.
   internal readonly excess: i128 = 0,
   // The cost of a typical step. Surcharges are multiples of it, so the caller's units don't matter.
@@ -47,9 +50,9 @@ internal type Market {
   // Pressure and history stop here, where each costs more than the whole graph and so more than any
   // detour. Going on would only round the costs of ordinary steps away.
   ceiling: F64,
-  internal readonly is_settled: Bool = false,
 }
-  claim @prices.size == @stalls.size and every price in @prices { is_price(price) }
+  claim @prices.size == @stalls.size and every price in @prices { 0.0 <= price <= max_price }
+  claim @prices_to_fit.size == @stalls.size and every price in @prices_to_fit { is_price(price) }
   claim @excess == @stalls.sum(stall => max(-stall.room, 0))
   claim 1.0 <= @unit <= 1e18 and 0.0 <= @pressure <= 1e35 and 0.0 <= @ceiling <= 1e35
   claim every stall in @stalls { 0.0 <= stall.cost <= 1e17 and 0.0 <= stall.history <= 1e35 }
@@ -57,10 +60,9 @@ internal type Market {
 // How many more nets fit at each node.
 internal spec fn Market.rooms(self) -> [Int] { @stalls.map(stall => Int(stall.room)) }
 
-// A node's price is finite unless the bidding has ended and the node is full.
+// A net that has to fit can have the node only if there's room.
 internal spec fn Market.is_priced(self, node: Int) -> Bool {
-  0 <= node < @stalls.size
-    and (@prices[node] != F64.infinity()) == (not @is_settled or @stalls[node].room > 0)
+  0 <= node < @stalls.size and (@prices_to_fit[node] != F64.infinity()) == (@stalls[node].room > 0)
 }
 
 internal spec fn Market.is_current(self) -> Bool {
@@ -69,7 +71,7 @@ internal spec fn Market.is_current(self) -> Bool {
 
 internal fn Market.new(graph: Graph) -> Market {
   claim result.rooms() == graph.nodes.map(node => Int(node.capacity))
-  claim result.is_current() and not result.is_settled
+  claim result.is_current()
   claim never panics
 
   unit = typical_step(graph)
@@ -85,6 +87,7 @@ internal fn Market.new(graph: Graph) -> Market {
   var market = Market {
     stalls: graph.nodes.map(node => Stall { room: node.capacity, cost: F64(node.cost) }),
     prices: List.filled(graph.nodes.size, 0.0),
+    prices_to_fit: List.filled(graph.nodes.size, 0.0),
     unit,
     ceiling: total / unit + headroom,
   }
@@ -107,6 +110,8 @@ fn typical_step(graph: Graph) -> F64 {
 }
 
 internal fn Market.is_crowded(self, node: Int) -> Bool { @stalls[node].room < 0 }
+
+internal fn Market.has_room(self, node: Int) -> Bool { @stalls[node].room > 0 }
 
 internal fn Market.occupy(edit self, tree: Tree) {
   proved require @is_current()
@@ -163,26 +168,14 @@ internal fn Market.raise_prices(edit self) {
   }
 }
 
-// Ends the bidding. From now on a node with room has only its own cost, and a full one can't be
-// had.
-internal fn Market.settle(edit self) {
-  claim @is_current() and @is_settled and @rooms() == (old self).rooms()
-  claim never panics
-
-  @is_settled = true
-  for node in 0..@stalls.size { @reprice(node) }
-}
-
 fn Market.reprice(edit self, node: Int) {
   proved require 0 <= node < @stalls.size
-  claim @is_priced(node) and identical(@prices, (old @prices).with_item_at(node, @prices[node]))
+  claim @is_priced(node)
+    and identical(@prices_to_fit, (old @prices_to_fit).with_item_at(node, @prices_to_fit[node]))
   claim never panics
 
   stall = @stalls[node]
-  if @is_settled {
-    @prices[node] = if stall.room > 0 { stall.cost } else { F64.infinity() }
-    return
-  }
+  @prices_to_fit[node] = if stall.room > 0 { stall.cost } else { F64.infinity() }
 
   too_many = F64(max(1 - stall.room, 0))
   surcharge = stall.history + (1.0 + stall.history) * @pressure * too_many

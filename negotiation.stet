@@ -67,7 +67,6 @@ internal fn negotiate(graph: Graph, nets: [Net], owners: Owners, max_rounds: Int
   for _ in 1..max_rounds {
     // Both this round and the best one keep the rules.
     invariant is_round(graph, nets, owners, market, search, trees)
-      and not market.is_settled
       and keeps_locks(nets, best)
       and routes_all_it_can(graph, nets, best)
     invariant if least_excess == 0 { best == trees and market.excess == 0 }
@@ -100,7 +99,7 @@ fn first_round(
   edit search: Search,
 ) -> List<Tree> {
   proved require is_problem(graph, nets, owners), search.is_ready(graph, owners)
-  proved require counts(graph, market, []), not market.is_settled
+  proved require counts(graph, market, [])
   claim is_round(graph, nets, owners, market, search, result)
   claim never panics
   claim terminates
@@ -124,8 +123,15 @@ fn first_round(
     }
 
     if net.locked is not none or regions.is_cut_off(graph, nets, owners, index) { continue }
-    tree =
-      find_route(graph, nets, index, quietest_first(graph, net), market, edit search) else continue
+    tree = find_route(
+      graph,
+      nets,
+      index,
+      quietest_first(graph, net),
+      market,
+      :may_overlap,
+      edit search,
+    ) else continue
     lay(graph, edit market, edit trees, index, tree)
   }
 
@@ -141,7 +147,7 @@ fn reroute_crowded(
   edit search: Search,
   edit trees: [Tree],
 ) -> Bool {
-  proved require is_round(graph, nets, owners, market, search, trees), not market.is_settled
+  proved require is_round(graph, nets, owners, market, search, trees)
   claim is_round(graph, nets, owners, market, search, trees)
   claim result or (trees == old trees and identical(market, old market))
   claim never panics
@@ -156,13 +162,46 @@ fn reroute_crowded(
     worst = worst_crowding(market, owners, trees[index]) else continue
     terminals = terminals_from(worst, net, trees[index])
     _ = lift(graph, edit market, edit trees, index)
-    tree = find_route(graph, nets, index, terminals, market, edit search)
-      else panic("no price is infinite, so a net that was joined can be joined again")
+    tree = find_new_route(graph, nets, owners, index, terminals, market, edit search)
     lay(graph, edit market, edit trees, index, tree)
     has_rerouted = true
   }
 
   has_rerouted
+}
+
+// Returns a route at the current prices, for a net that's known to have one.
+fn find_new_route(
+  graph: Graph,
+  nets: [Net],
+  owners: Owners,
+  own: Size,
+  terminals: [Int],
+  market: Market,
+  edit search: Search,
+) -> Tree {
+  proved require is_problem(graph, nets, owners), search.is_ready(graph, owners)
+  proved require market.is_current(), market.rooms().size == graph.nodes.size
+  proved require own < nets.size,
+    has_route(graph, nets, own),
+    every node: Int { terminals.has(node) == nets[own].terminals.has(node) }
+  claim search.is_ready(graph, owners) and is_route(graph, nets, own, result)
+  claim never panics
+  claim terminates
+
+  tree = find_route(graph, nets, own, terminals, market, :may_overlap, edit search)
+    else panic("no price is infinite, so a net that was joined can be joined again")
+
+  // If a net has to branch and can't at any terminal, the search chooses its first link by the way
+  // to just one of the others. That may lead it onto a full node at any price, so it looks again.
+  is_all_shared = terminals.size > 2 and terminals.all(node => owners.get(node) is some(:several))
+  if not is_all_shared or tree.nodes.all(node => market.has_room(node) or owners.has(node)) {
+    return tree
+  }
+
+  fitting = find_route(graph, nets, own, terminals, market, :must_fit, edit search) else return tree
+  is_cheaper = price_of(graph, market, owners, fitting) < price_of(graph, market, owners, tree)
+  if is_cheaper { fitting } else { tree }
 }
 
 // Takes out the detours around places that were fought over and then left empty. Each net may move
@@ -183,7 +222,6 @@ fn shorten(
   claim terminates
 
   proof market.explain()
-  market.settle()
   var has_moved = true
   while replace(edit has_moved, false) {
     invariant is_round(graph, nets, owners, market, search, trees) and has_room(graph, trees)
@@ -210,8 +248,7 @@ fn move_if_cheaper(
   edit trees: [Tree],
 ) -> Bool {
   proved require is_round(graph, nets, search.job.owners, market, search, trees),
-    has_room(graph, trees),
-    market.is_settled
+    has_room(graph, trees)
   proved require own < nets.size, nets[own].locked is none, trees[own].nodes.size > 0
   claim is_round(graph, nets, old search.job.owners, market, search, trees)
     and has_room(graph, trees)
@@ -221,14 +258,23 @@ fn move_if_cheaper(
 
   prove is_route(graph, nets, own, trees[own])
   former = lift(graph, edit market, edit trees, own)
-  found = find_route(graph, nets, own, quietest_first(graph, nets[own]), market, edit search)
-    else panic("the net's own tree is still open to it")
+  found = find_route(
+    graph,
+    nets,
+    own,
+    quietest_first(graph, nets[own]),
+    market,
+    :must_fit,
+    edit search,
+  ) else panic("the net's own tree is still open to it")
 
   prove every node in found.nodes { market.rooms()[node] > 0 }
   is_cheaper = cost_of(graph, found) < cost_of(graph, former)
   lay(graph, edit market, edit trees, own, if is_cheaper { found } else { former })
   is_cheaper
 }
+
+type Terms = may_overlap | must_fit
 
 // Returns a route for the net whose number is `own`, starting from the first of `terminals`.
 fn find_route(
@@ -237,6 +283,7 @@ fn find_route(
   own: Size,
   terminals: [Int],
   market: Market,
+  terms: Terms,
   edit search: Search,
 ) -> Tree? {
   proved require is_problem(graph, nets, search.job.owners),
@@ -246,18 +293,23 @@ fn find_route(
     every node: Int { terminals.has(node) == nets[own].terminals.has(node) }
   claim search.is_ready(graph, old search.job.owners)
   claim if result is some(tree) {
-    is_route(graph, nets, own, tree) and fits_in(market, nets[own], tree)
+    is_route(graph, nets, own, tree) and meets(terms, market, nets[own], tree)
   } else {
     every tree: Tree {
-      not (is_route(graph, nets, own, tree) and fits_in(market, nets[own], tree))
+      not (is_route(graph, nets, own, tree) and meets(terms, market, nets[own], tree))
     }
   }
 
   claim never panics
   claim terminates
 
-  proof job_matches(Job { ..search.job, prices: market.prices, terminals }, nets, own)
-  search.join(graph, market.prices, terminals)
+  prices = match terms {
+    :may_overlap => market.prices[..]
+    :must_fit => market.prices_to_fit[..]
+  }
+
+  proof job_matches(Job { ..search.job, prices, terminals }, nets, own)
+  search.join(graph, prices, terminals)
 }
 
 // Takes a net's tree off the graph, and returns it.
@@ -306,6 +358,20 @@ fn cost_of(graph: Graph, tree: Tree) -> i128 {
   }
 
   total
+}
+
+// The tree's cost and its surcharges, apart from those on terminals, which no route can avoid.
+fn price_of(graph: Graph, market: Market, owners: Owners, tree: Tree) -> F64 {
+  proved require every node in tree.nodes { graph.has_node(node) and node < market.prices.size }
+  proved require every link in tree.links { graph.is_edge(link.from, link.to) }
+  claim never panics
+
+  var price = F64(cost_of(graph, tree))
+  for node in tree.nodes {
+    if not owners.has(node) { price += market.prices[node] - F64(graph.nodes[node].cost) }
+  }
+
+  price
 }
 
 // A search looks at every edge of the terminal that it starts from, so that shouldn't be a hub.

@@ -34,9 +34,8 @@ spec fn has_room(graph: Graph, trees: [Tree]) -> Bool {
   every number, node in graph.nodes { load(trees, number) <= node.capacity }
 }
 
-// Until the bidding ends, any tree fits.
-spec fn fits_in(market: Market, net: Net, tree: Tree) -> Bool {
-  if market.is_settled {
+spec fn meets(terms: Terms, market: Market, net: Net, tree: Tree) -> Bool {
+  if terms is :must_fit {
     every node in tree.nodes {
       net.terminals.has(node) or (market.rooms().get(node) is some(room) and room > 0)
     }
