@@ -120,8 +120,9 @@ test "whatever it costs to get into a net's terminals, its search stays near the
     if terminals.has(edge.from) or terminals.has(edge.to) { edge.cost = way_in }
   }
 
-  // The terminals are all in one corner.
-  expect effort(Graph(nodes, edges), terminals).visited <= side * side / 8
+  // The terminals are in a corner that's 7 nodes wide, and at most 12 steps apart. Without
+  // positions, a search sees one step further than that in every direction.
+  expect effort(Graph(nodes, edges), terminals).visited <= (7 + 13) * (7 + 13)
 }
 
 test "where every step is free, a search still goes straight to a terminal that's near" {
