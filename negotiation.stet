@@ -55,7 +55,7 @@ internal spec fn is_problem(graph: Graph, nets: [Net], owners: Owners) -> Bool {
 
 // Returns the trees of the least crowded round. A net that can't be joined has an empty one.
 internal fn negotiate(graph: Graph, nets: [Net], owners: Owners, max_rounds: Int) -> List<Tree> {
-  proved require is_problem(graph, nets, owners)
+  proved require is_problem(graph, nets, owners), max_rounds >= 1
   claim keeps_locks(nets, result) and routes_all_it_can(graph, nets, result)
   claim never panics
   claim terminates
@@ -64,14 +64,16 @@ internal fn negotiate(graph: Graph, nets: [Net], owners: Owners, max_rounds: Int
   var trees = first_round(graph, nets, owners, edit market, edit search)
   var best = copy trees, least_excess = market.excess
   spec var rounds: [[Tree]] = [trees]
-  for _ in 1..max_rounds {
+  for _done in 1..max_rounds {
     // Both this round and the best one keep the rules.
     invariant is_round(graph, nets, owners, market, search, trees)
       and keeps_locks(nets, best)
       and routes_all_it_can(graph, nets, best)
     invariant if least_excess == 0 { best == trees and market.excess == 0 }
 
-    // This is the rule about which round is returned, so it has to stay.
+    // These are the rules about how many rounds are run and which is returned, so they have to
+    // stay.
+    invariant rounds.size == _done
     invariant is_least_crowded(graph, rounds, best) and least_excess == excess_of(graph, best)
 
     if least_excess == 0 { break }
@@ -84,7 +86,8 @@ internal fn negotiate(graph: Graph, nets: [Net], owners: Owners, max_rounds: Int
     if market.excess < least_excess { (best, least_excess) = (trees, market.excess) }
   }
 
-  // That rule holds however the loop ended.
+  // Those rules hold however the loop ended.
+  prove rounds.size <= max_rounds
   prove is_least_crowded(graph, rounds, best) and least_excess == excess_of(graph, best)
   if least_excess == 0 { shorten(graph, nets, edit market, edit search, edit best) }
   best

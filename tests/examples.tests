@@ -72,12 +72,21 @@ test "nets that need the same node are reported with it" {
   expect stuck.unjoined == []
 }
 
-test "of equally crowded rounds, the earliest is returned" {
-  // Three nets move back and forth between bridges 6 and 7, and one of those always has two.
+// Three nets move back and forth between bridges 6 and 7, and one of those always has two or more.
+fn two_bridges() -> (Graph, List<Net>) {
   var edges = List<(Int, Int, Size)>()
   for terminal in 0..6 { edges.extend([(terminal, 6, 1), (terminal, 7, 2)]) }
-  graph = graph_of([1, 1, 1, 1, 1, 1, 1, 1], edges)
-  nets = [net([0, 1]), net([2, 3]), net([4, 5])]
+  (graph_of([1, 1, 1, 1, 1, 1, 1, 1], edges), [net([0, 1]), net([2, 3]), net([4, 5])])
+}
+
+test "one round is only one, even if a second would help" {
+  (graph, nets) = two_bridges()
+  :stuck(first) = route(graph, nets, 1) else panic("there are only two bridges")
+  expect first.hot_spots.map(spot => spot.nets.size) == [3]
+}
+
+test "of equally crowded rounds, the earliest is returned" {
+  (graph, nets) = two_bridges()
   :stuck(second) = route(graph, nets, 2) else panic("there are only two bridges")
   expect second.hot_spots.map(spot => spot.nets.size) == [2]
   expect route(graph, nets, each(3..20)) == :stuck(second)
