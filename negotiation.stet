@@ -88,7 +88,8 @@ internal fn negotiate(graph: Graph, nets: [Net], owners: Owners, max_rounds: Int
 
   // Those rules hold however the loop ended.
   prove rounds.size <= max_rounds
-  prove is_least_crowded(graph, rounds, best) and least_excess == excess_of(graph, best)
+    and is_least_crowded(graph, rounds, best)
+    and least_excess == excess_of(graph, best)
   if least_excess == 0 { shorten(graph, nets, edit market, edit search, edit best) }
   best
 }

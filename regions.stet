@@ -66,10 +66,7 @@ fn Regions.bridges(self, graph: Graph, owners: Owners, own: Size, terminals: [In
 
   var links = List<Link>()
   for index, terminal in terminals {
-    invariant every i in 0..index { @has_bridges(graph, owners, own, terminals[i], links) }
-
     if is_open(graph, owners, terminal) { continue }
-    proof graph.lists_neighbors(terminal)
     neighbors = graph.network.successors(terminal)
     for at, to in neighbors {
       invariant every i in 0..index { @has_bridges(graph, owners, own, terminals[i], links) }
