@@ -4,6 +4,7 @@
 - **May two nets have the same terminal?** Here they may, as when several connectors end at one box, and each counts against that node's capacity. Since no net may pass through another's terminal, every one of them has to end there, with a single link.
 - **What if a locked route passes through another net's terminal?** It can neither move nor stay, so the input is refused.
 - **What if a net can't be joined at any price?** The spec names only crowding as a way to fall short. Such a net is reported as unjoined, its tree is empty, and the other nets are still routed.
+- **How hard should negotiation try?** The spec doesn't promise an answer where there is one. On small random graphs that needed negotiating, about 1 in 1,000 stayed stuck even after 5,000 rounds. With costs from 1 to 2^56 in one graph, about 1 in 50 needed more than the default 200. An exhaustive search of the nets at the last hot spots could close that gap, but could take very long.
 
 ## Rules that must always hold
 1. When I'm told that routing succeeded, each of my nets is one tree that reaches all of its terminals along edges of my graph.
@@ -23,12 +24,14 @@
 - A terminal or a locked route on a node with no capacity is a hot spot, and so is a node that locked routes overfill. Neither is refused.
 - A node that locked routes have filled is dear, but not closed. A net with no other way is reported as fighting them there, and not as unjoined.
 - An unjoined net takes up no room, but its terminals are still closed to other nets.
-- A net with no terminals has an empty tree, and counts as joined. A repeated terminal counts once.
+- A net with no terminals counts as joined, and has an empty tree unless it's locked. A repeated terminal counts once.
 - A locked route that runs into another net's terminal is the fault of the locked net, and not of the terminal's.
 - A locked route may have branches that lead to no terminal.
+- An unjoined net's empty tree is refused as a lock, since it misses the net's terminals.
 - The least crowded round is the one with the fewest nets too many, added up over all nodes, and the earliest if there's a tie.
 - Negotiation stops early once the only crowding left is on terminals or among locked routes.
 - Once no node is crowded, unlocked nets move to cheaper trees in the room that's left. That doesn't count toward `max_rounds`.
 - The same input always gives the same outcome. Positions, and the order of nets, terminals and edges, may change which trees are found.
+- The cost of a net's own terminals doesn't steer its search, since every tree has them. Where steps are free, a search prefers fewer of them.
 - Prices are floats, so paths whose costs differ by less than a part in a billion may be treated as equal. A node's price stops rising at 1e40, which is more than any graph costs.
 - A graph has at most 2^30 nodes and as many edges, which is what the `graph` library can index.

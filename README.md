@@ -44,12 +44,14 @@ It prints `net 0 uses [0, 5, 1]` and `net 1 uses [2, 4, 3]`. Nodes and nets are 
 | Name | What it is |
 |-|-|
 | `Graph(nodes, edges)` | The space. It fails with `BadGraph` if an edge ends at a node that isn't there. |
-| `Node { capacity, cost, x, y, z }` | Room for 1 net at a cost of 0, unless you say otherwise. A capacity of 0 is an obstacle. Positions are optional, and make the search several times faster. |
+| `Node { capacity, cost, x, y, z }` | Room for 1 net at a cost of 0, unless you say otherwise. A capacity of 0 is an obstacle. Positions are optional, and usually make the search several times faster. |
 | `Edge { from, to, cost }` | Goes both ways, and costs 1 unless you say otherwise. |
 | `Net { terminals, locked }` | The nodes to join. To keep a route, set `locked` to a tree from an earlier outcome, from `Tree.of_path(nodes)` or from `Tree.of_links(links)`. Those two fail with `NotATree` on a cycle or a gap. |
 | `route(graph, nets, max_rounds: 200)` | Returns `:routed(trees)` or `:stuck(stuck)`. It fails with `BadNet` for a terminal that isn't in the graph, or a locked route that leaves the graph, misses a terminal or passes through another net's. |
 | `Tree` | Its `nodes`, and its `links`, each with a `from` and a `to`. |
 | `Stuck` | The `trees` of the least crowded round, their `hot_spots`, and the `unjoined` nets, which can't be joined at any price and have empty trees. |
+
+Costs and capacities go from 0 to 2^56, and `max_rounds` is at least 1. Those limits are in their types, so passing a number outside them panics in your code. Check any that comes from outside, as with `Size.of(n)` or `Rounds.of(n)`.
 
 Nets may share a terminal that has the capacity, and then each of them ends there. Negotiation is a heuristic: hot spots don't show that there's no answer, more rounds sometimes find one, and a tree isn't always the cheapest possible.
 
@@ -66,7 +68,7 @@ These hold for every input. The claims are on `route`, `Graph.new` and `Tree`, a
 - A route that wasn't locked is on a node of capacity 0 only at its own terminals, even if the outcome is stuck.
 - A net is called unjoined only if no tree could join it within the rules above, however much it overlapped the others.
 - The hot spots are exactly the nodes that a recount of the returned trees finds over capacity, each with exactly the nets that use it.
-- Of the rounds that it runs, the negotiation keeps the least crowded by a recount, and the earliest if there's a tie. That a stuck outcome then holds that round's trees is only tested.
+- The negotiation runs at most `max_rounds` rounds. It keeps the least crowded by a recount, and the earliest if there's a tie. That a stuck outcome then holds that round's trees is only tested.
 
 **Input**
 - The nets are refused exactly when a terminal isn't in the graph or a locked route breaks a rule. The refusal names the first net that's at fault, and a fault that it really has.
@@ -79,9 +81,9 @@ These hold for every input. The claims are on `route`, `Graph.new` and `Tree`, a
 The proofs rely on what Stet's standard library and its `graph` package claim. No rule rests on a check at run time. `route` still checks each tree before returning it, and that check is proved to pass.
 
 ## What's only tested
-- That negotiation finds an answer where there is one. It's compared with an exhaustive search on small graphs, and run on busy boards and on problems built around an answer.
+- That negotiation finds an answer where there is one. It's compared with an exhaustive search on small graphs, and run on busy boards and on problems built around an answer. A net that's the only one free to move is compared with a flood of the room that's left.
 - That routes have no loose ends, that a lone net of two terminals takes a cheapest path, and that after a success no net of two terminals could be cheaper unless another moved.
-- That negotiation keeps to `max_rounds`, and stops early when no round could help.
+- That negotiation doesn't give up too soon, and stops early when no round could help.
 - That the same input gives the same outcome, the wording of the failures, and the time that large inputs take.
 
 ## Speed
@@ -97,3 +99,9 @@ bench/main.stet routes two-layer boards, on one core. These times are from one r
 | 20,000 | 400 of 3 terminals, far too many | stuck | 16 s |
 
 A problem with no answer usually takes every round, so pass a smaller `max_rounds` if someone is waiting.
+
+These inputs are slow too:
+- **A dear stretch that many nets can't avoid.** A search looks at everything cheaper first, which may be the whole graph. A cost of 1,000 on the nodes around each terminal took a board of 45,000 nodes from 0.03 s to 12 s. A cost on the terminals themselves is harmless, and so is one on their edges, unless a net has more than 9 terminals and only some are dear.
+- **An edge that's very cheap for its length.** Even one makes positions of little use. Free vias made that board 10 times slower, which you can avoid by giving both layers the same `z`.
+- **Hubs.** Each net that passes through a node looks at all of its edges, and a net of three or more terminals that are all shared may search once for each edge at one of them. With 10,000 such edges, that took up to 3 s, and it grows with their square.
+- **Many nets that are cut off only by shared terminals.** Each takes a search of all that it can reach.
