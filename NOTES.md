@@ -1,10 +1,7 @@
 # Notes
 
 ## Open questions about the spec
-- **May two nets have the same terminal?** Here they may, as when several connectors end at one box, and each counts against that node's capacity. Since no net may pass through another's terminal, every one of them has to end there, with a single link.
-- **What if a locked route passes through another net's terminal?** It can neither move nor stay, so the input is refused.
-- **What if a net can't be joined at any price?** The spec names only crowding as a way to fall short. Such a net is reported as unjoined, its tree is empty, and the other nets are still routed.
-- **How hard should negotiation try?** The spec doesn't promise an answer where there is one. On small random graphs that needed negotiating, about 1 in 1,000 stayed stuck even after 5,000 rounds. With costs from 1 to 2^56 in one graph, about 1 in 50 needed more than the default 200. An exhaustive search of the nets at the last hot spots could close that gap, but could take very long.
+None.
 
 ## Rules that must always hold
 1. When I'm told that routing succeeded, each of my nets is one tree that reaches all of its terminals along edges of my graph.
@@ -19,6 +16,11 @@
 10. Routing always ends, and never panics.
 
 ## Other rules that a user would notice
+- Nets may share a terminal, and each counts against its capacity. Each ends there, with a single link.
+- A locked route through another net's terminal is refused.
+- A net that can't be joined at any price is reported as unjoined, with an empty tree, and the others are still routed.
+- Negotiation is a heuristic. It needn't find every answer, and there's to be no exhaustive search.
+- Numbers outside their limits are ruled out by their types, and have no failure of their own.
 - Capacity counts nets. A net counts once at a node, even where it branches, and counts at its own terminals.
 - Edges have no capacity. To limit one, put a node in the middle of it.
 - A terminal or a locked route on a node with no capacity is a hot spot, and so is a node that locked routes overfill. Neither is refused.
