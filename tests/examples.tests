@@ -85,6 +85,12 @@ test "one round is only one, even if a second would help" {
   expect first.hot_spots.map(spot => spot.nets.size) == [3]
 }
 
+test "the last round that's allowed is run" {
+  (graph, nets) = (bridge(detour: 1000), [net([0, 1]), net([2, 3])])
+  expect route(graph, nets, 24) is :stuck(_)
+  expect routed(route(graph, nets, 25)) == [[0, 1, 5], [2, 3, 4]]
+}
+
 test "of equally crowded rounds, the earliest is returned" {
   (graph, nets) = two_bridges()
   :stuck(second) = route(graph, nets, 2) else panic("there are only two bridges")
