@@ -14,6 +14,7 @@ None.
 8. Good input is never refused, and a refusal names a net that's really at fault.
 9. A tree that I make from a path or from links has just those nodes and links.
 10. Routing always ends, and never panics.
+11. Negotiation stops short of `max_rounds` when no node is crowded, or when the only crowding left is on terminals or among locked routes, and at no other time.
 
 ## Other rules that a user would notice
 - Nets may share a terminal, and each counts against its capacity. Each ends there, with a single link.
@@ -31,7 +32,6 @@ None.
 - A locked route may have branches that lead to no terminal.
 - An unjoined net's empty tree is refused as a lock, since it misses the net's terminals.
 - The least crowded round is the one with the fewest nets too many, added up over all nodes, and the earliest if there's a tie.
-- Negotiation stops early once the only crowding left is on terminals or among locked routes.
 - Once no node is crowded, unlocked nets move to cheaper trees in the room that's left. That doesn't count toward `max_rounds`.
 - The same input always gives the same outcome. Positions, and the order of nets, terminals and edges, may change which trees are found.
 - The cost of a net's own terminals doesn't steer its search, since every tree has them. Where steps are free, a search prefers fewer of them.

@@ -68,7 +68,7 @@ These hold for every input. The claims are on `route`, `Graph.new` and `Tree`, a
 - A route that wasn't locked is on a node of capacity 0 only at its own terminals, even if the outcome is stuck.
 - A net is called unjoined only if no tree could join it within the rules above, however much it overlapped the others.
 - The hot spots are exactly the nodes that a recount of the returned trees finds over capacity, each with exactly the nets that use it.
-- The negotiation runs at most `max_rounds` rounds. It keeps the least crowded by a recount, and the earliest if there's a tie. That a stuck outcome then holds that round's trees is only tested.
+- The negotiation runs at most `max_rounds` rounds, and runs fewer only if no node is crowded, or the only crowding left is on terminals or among locked routes. It keeps the least crowded by a recount, and the earliest if there's a tie. That a stuck outcome then holds that round's trees is only tested.
 
 **Input**
 - The nets are refused exactly when a terminal isn't in the graph or a locked route breaks a rule. The refusal names the first net that's at fault, and a fault that it really has.
@@ -83,7 +83,7 @@ The proofs rely on what Stet's standard library and its `graph` package claim. N
 ## What's only tested
 - That negotiation finds an answer where there is one. It's compared with an exhaustive search on small graphs, and run on busy boards and on problems built around an answer. A net that's the only one free to move is compared with a flood of the room that's left.
 - That routes have no loose ends, that a lone net of two terminals takes a cheapest path, and that after a success no net of two terminals could be cheaper unless another moved.
-- That negotiation doesn't give up too soon, and stops early when no round could help.
+- That negotiation does stop early when no round could help.
 - That the same input gives the same outcome, the wording of the failures, and the time that large inputs take.
 
 ## Speed

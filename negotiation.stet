@@ -40,6 +40,20 @@ spec fn is_least_crowded(graph: Graph, rounds: [[Tree]], trees: [Tree]) -> Bool 
     }
 }
 
+// If any node is crowded, it's a terminal, or only locked routes are on it.
+spec fn is_past_negotiating(graph: Graph, nets: [Net], trees: [Tree]) -> Bool {
+  trees.size == nets.size and every own, net in nets {
+    net.locked is not none or is_crowded_only_at_terminals(graph, nets, trees, trees[own])
+  }
+}
+
+spec fn is_crowded_only_at_terminals(graph: Graph, nets: [Net], trees: [Tree], tree: Tree) -> Bool {
+  every node in tree.nodes {
+    (graph.nodes.get(node) is some(place) and load(trees, node) <= place.capacity)
+      or any net in nets { net.terminals.has(node) }
+  }
+}
+
 // The nets too many, added up over all nodes.
 spec fn excess_of(graph: Graph, trees: [Tree]) -> Int {
   opaque
@@ -73,9 +87,10 @@ internal fn negotiate(graph: Graph, nets: [Net], owners: Owners, max_rounds: Int
 
     // These are the rules about how many rounds are run and which is returned, so they have to
     // stay.
-    invariant rounds.size == _done
+    invariant rounds.size == _done and rounds[_done - 1] == trees
     invariant is_least_crowded(graph, rounds, best) and least_excess == excess_of(graph, best)
 
+    proof market.explain()
     if least_excess == 0 { break }
     market.raise_prices()
 
@@ -88,6 +103,7 @@ internal fn negotiate(graph: Graph, nets: [Net], owners: Owners, max_rounds: Int
 
   // Those rules hold however the loop ended.
   prove rounds.size <= max_rounds
+    and (rounds.size == max_rounds or is_past_negotiating(graph, nets, rounds[rounds.size - 1]))
     and is_least_crowded(graph, rounds, best)
     and least_excess == excess_of(graph, best)
   if least_excess == 0 { shorten(graph, nets, edit market, edit search, edit best) }
@@ -154,12 +170,16 @@ fn reroute_crowded(
   proved require is_round(graph, nets, owners, market, search, trees)
   claim is_round(graph, nets, owners, market, search, trees)
   claim result or (trees == old trees and identical(market, old market))
+  claim result or is_past_negotiating(graph, nets, trees)
   claim never panics
   claim terminates
 
   var has_rerouted = false
   for index, net in nets {
     invariant is_round(graph, nets, owners, market, search, trees)
+    invariant has_rerouted or every own in 0..index {
+      nets[own].locked is not none or is_crowded_only_at_terminals(graph, nets, trees, trees[own])
+    }
 
     if net.locked is not none { continue }
     prove is_best_effort(graph, nets, index, trees[index])
@@ -390,7 +410,12 @@ fn quietest_first(graph: Graph, net: Net) -> List<Int> {
 // Returns the dearest of the crowded nodes that the net might get off, which leaves out terminals.
 fn worst_crowding(market: Market, owners: Owners, tree: Tree) -> Int? {
   proved require every node in tree.nodes { 0 <= node < market.prices.size }
-  claim if result is some(node) { tree.nodes.has(node) }
+  claim if result is some(node) {
+    tree.nodes.has(node)
+  } else {
+    every node in tree.nodes { market.rooms()[node] >= 0 or owners.has(node) }
+  }
+
   claim never panics
 
   crowded = tree.nodes.filter(node => market.is_crowded(node) and not owners.has(node))
