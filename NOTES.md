@@ -20,7 +20,8 @@ None.
 - Nets may share a terminal, and each counts against its capacity. Each ends there, with a single link.
 - A locked route through another net's terminal is refused.
 - A net that can't be joined at any price is reported as unjoined, with an empty tree, and the others are still routed.
-- Negotiation is a heuristic. It needn't find every answer, and there's to be no exhaustive search.
+- Parallel tracks, in order, through a corridor that has room for them all, are routed within the default rounds, in any graph and however they're listed.
+- Negotiation is a heuristic. Apart from those buses, it needn't find every answer, and there's to be no exhaustive search.
 - Numbers outside their limits are ruled out by their types, and have no failure of their own.
 - Capacity counts nets. A net counts once at a node, even where it branches, and counts at its own terminals.
 - Edges have no capacity. To limit one, put a node in the middle of it.

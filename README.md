@@ -55,6 +55,8 @@ Costs and capacities go from 0 to 2^56, and `max_rounds` is at least 1. Those li
 
 Nets may share a terminal that has the capacity, and then each of them ends there. Negotiation is a heuristic: hot spots don't show that there's no answer, more rounds sometimes find one, and a tree isn't always the cheapest possible.
 
+Parallel tracks that go through a corridor in order need no hint that they're a bus. Every 16 rounds, a net that's still crowded is rerouted together with the nets that run beside it, which puts them in the right lanes.
+
 demo/main.stet draws the picture above, and also locks a route. Build it with `stet build demo/main.stet -o tmp/demo`, and run `tmp/demo`.
 
 ## What's proved
@@ -78,10 +80,11 @@ These hold for every input. The claims are on `route`, `Graph.new` and `Tree`, a
 **Ending**
 - `route`, `Graph`, `Tree.of_path` and `Tree.of_links` always end, and never panic. That doesn't limit how long they take, and doesn't cover running out of memory.
 
-The proofs rely on what Stet's standard library and its `graph` package claim. No rule rests on a check at run time. `route` still checks each tree before returning it, and that check is proved to pass.
+The proofs rely on what Stet's standard library and its `graph` package claim. The trees that are proposed for a bus are checked at run time, and the proved search replaces any that breaks a rule. `route` also checks each tree before returning it, and that check is proved to pass.
 
 ## What's only tested
 - That negotiation finds an answer where there is one. It's compared with an exhaustive search on small graphs, and run on busy boards and on problems built around an answer. A net that's the only one free to move is compared with a flood of the room that's left.
+- That a bus which fits is routed. It's compared with a maximum flow where the terminals are on the rim of the board, and run on boards of many other shapes that are built around an answer.
 - That routes have no loose ends, that a lone net of two terminals takes a cheapest path, and that after a success no net of two terminals could be cheaper unless another moved.
 - That negotiation does stop early when no round could help.
 - That the same input gives the same outcome, the wording of the failures, and the time that large inputs take.

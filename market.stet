@@ -111,6 +111,8 @@ fn typical_step(graph: Graph) -> F64 {
 
 internal fn Market.is_crowded(self, node: Int) -> Bool { @stalls[node].room < 0 }
 
+internal fn Market.room_at(self, node: Int) -> Int { @stalls[node].room }
+
 internal fn Market.has_room(self, node: Int) -> Bool { @stalls[node].room > 0 }
 
 internal fn Market.occupy(edit self, tree: Tree) {

@@ -1,16 +1,20 @@
 // Lets the nets overlap, and then reroutes those on crowded nodes while the prices rise.
 
+import random
+import ./bundles { Attempt, Move, Roster, are_in, can_move, propose }
 import ./crowding { load }
 import ./graphs { Graph }
 import ./market { Market, is_shifted }
 import ./nets {
-  Net, Owners, has_route, is_acceptable, is_foreign, is_route, links_at, lists_terminals,
+  Net, Owners, find_fault, has_route, is_acceptable, is_foreign, is_route, links_at,
+  lists_terminals,
 }
 import ./regions { Regions }
 import ./search { Job, Search }
+import ./strands { strands_of }
 import ./trees { Link, Tree }
 
-part proofs/negotiation
+part untangling, proofs/negotiation
 
 // There's a tree for each net, and a locked net's tree is the one that it came with.
 pub spec fn keeps_locks(nets: [Net], trees: [Tree]) -> Bool {
@@ -78,7 +82,7 @@ internal fn negotiate(graph: Graph, nets: [Net], owners: Owners, max_rounds: Int
   var trees = first_round(graph, nets, owners, edit market, edit search)
   var best = copy trees, least_excess = market.excess
   spec var rounds: [[Tree]] = [trees]
-  for _done in 1..max_rounds {
+  for done in 1..max_rounds {
     // Both this round and the best one keep the rules.
     invariant is_round(graph, nets, owners, market, search, trees)
       and keeps_locks(nets, best)
@@ -87,7 +91,7 @@ internal fn negotiate(graph: Graph, nets: [Net], owners: Owners, max_rounds: Int
 
     // These are the rules about how many rounds are run and which is returned, so they have to
     // stay.
-    invariant rounds.size == _done and rounds[_done - 1] == trees
+    invariant rounds.size == done and rounds[done - 1] == trees
     invariant is_least_crowded(graph, rounds, best) and least_excess == excess_of(graph, best)
 
     proof market.explain()
@@ -96,6 +100,10 @@ internal fn negotiate(graph: Graph, nets: [Net], owners: Owners, max_rounds: Int
 
     // What's left is between locked routes, or on terminals, and no price can change that.
     if not reroute_crowded(graph, nets, owners, edit market, edit search, edit trees) { break }
+    if done % rounds_between_untangling == 0 {
+      untangle(graph, nets, owners, done, edit market, edit search, edit trees)
+    }
+
     spec rounds += [trees]
     proof excess_matches(graph, market, trees)
     if market.excess < least_excess { (best, least_excess) = (trees, market.excess) }
