@@ -48,3 +48,34 @@ pub fn scattered_nets(side: Size, scatter: Scatter, seed: Int) -> List<Net> {
     Net { terminals }
   })
 }
+
+// A square grid with two layers, on which a step costs 1 and a via costs 3.
+pub fn plain_board(side: Size) -> Graph {
+  graph = board(side)
+  Graph(copy graph.nodes, graph.edges.map(edge => {
+    Edge { ..edge, cost: if edge.to - edge.from > side { 3 } else { 1 } }
+  }))
+}
+
+// There's a net in each square of the top layer that's 10 wide.
+pub fn pad_nets(side: Size, has_third_pad: Bool) -> List<Net> {
+  places: List<(Int, Int)> = [(2, 2), (7, 6), (2, 7)]
+  across = side / 10
+  List.filled_by(across * across, net => {
+    corner = 10 * (net / across * side + net % across)
+    Net { terminals: places[..2 + Int(has_third_pad)].map(((x, y)) => corner + y * side + x) }
+  })
+}
+
+// Gives a cost to each node that's within `radius` edges of a terminal, and isn't one.
+pub fn with_halos(graph: Graph, nets: [Net], radius: Size, cost: Size) -> Graph {
+  var nodes = copy graph.nodes, inside = Set.of(nets.flat_map(net => net.terminals))
+  for _ in 0..radius {
+    rim = graph.edges.filter(edge => inside.has(edge.from) != inside.has(edge.to))
+    for node in rim.flat_map(edge => [edge.from, edge.to]) {
+      if inside.add(node) { nodes[node].cost = cost }
+    }
+  }
+
+  Graph(nodes, copy graph.edges)
+}

@@ -2,7 +2,7 @@
 // minutes, and is caught by its time.
 
 import wireroute { Edge, Graph, Net, Node, Tree, route }
-import ../bench/boards { Scatter, board, scattered_nets }
+import ../bench/boards { Scatter, board, pad_nets, plain_board, scattered_nets, with_halos }
 
 const size = 200_000
 
@@ -60,7 +60,21 @@ fn with_obstacles(graph: Graph, obstacles: [Int]) -> Graph {
   Graph(nodes, copy graph.edges)
 }
 
+// The nodes around each terminal cost 1,000, and so each net has to pay that for each step out.
+fn check_pads(name: Str, width: Size, has_third_pad: Bool, radius: Size, limit: Duration) {
+  nets = pad_nets(width, has_third_pad)
+  graph = with_halos(plain_board(width), nets, radius, 1000)
+  start = Clock.monotonic()
+  check(name, () => count_links(graph, nets) == nets.size * (9 + Int(has_third_pad)))
+  if Clock.monotonic() - start > limit { panic("dear nodes around terminals took too long") }
+}
+
 fn main() {
+  check_pads("dear nodes beside pads", 150, false, 1, 500ms)
+  check_pads("dear nodes up to three edges from pads", 150, false, 3, 500ms)
+  check_pads("dear nodes beside three pads", 150, true, 1, 500ms)
+  check_pads("dear nodes beside pads on a large board", 500, false, 1, 5s)
+
   all = List.filled_by(size + 1, node => node)
   check("one long path", () => count_links(line(), [Net { terminals: [0, size] }]) == size)
   check("one long lock", () => {
