@@ -67,13 +67,13 @@ test "a net whose terminals are all shared finds the one place where it can bran
 
 const side = 40
 
-// A square grid on which each step costs 2. The node at (x, y) is numbered `y * side + x`.
-fn grid() -> (List<Node>, List<Edge>) {
+// A square grid on which each step costs 2. The node at (x, y) is numbered `y * width + x`.
+fn grid(width: Size = side) -> (List<Node>, List<Edge>) {
   var nodes = List<Node>(), edges = List<Edge>()
-  for from in 0..side * side {
-    nodes.push(Node { cost: 1, x: from % side * 7, y: from / side * 7 })
-    if from % side > 0 { edges.push(Edge { from, to: from - 1 }) }
-    if from >= side { edges.push(Edge { from, to: from - side }) }
+  for from in 0..width * width {
+    nodes.push(Node { cost: 1, x: from % width * 7, y: from / width * 7 })
+    if from % width > 0 { edges.push(Edge { from, to: from - 1 }) }
+    if from >= width { edges.push(Edge { from, to: from - width }) }
   }
 
   (nodes, edges)
@@ -154,4 +154,50 @@ test "if all steps cost the same, a path takes the fewest, and its search stays 
 
   // This is the number of nodes that are no more than one step further away.
   expect found.visited <= 2 * (steps + 1) * (steps + 2) + 1
+}
+
+const wide_side = 200
+
+// The nodes of a wide grid that are from `nearest` to `furthest` edges away from one of them.
+fn halo(center: Int, nearest: Int, furthest: Int) -> List<Int> {
+  var nodes = List<Int>()
+  for down in -furthest..=furthest {
+    for across in -furthest..=furthest {
+      if nearest <= down.abs() + across.abs() <= furthest {
+        nodes.push(center + down * wide_side + across)
+      }
+    }
+  }
+
+  nodes
+}
+
+test "however dear the nodes around a net's terminals are, its search stays near them" {
+  set_time_limit(120s)
+  var rng = random.new(each(0..200)), (nodes, edges) = grid(wide_side)
+  if rng.below(2) == 0 { nodes = nodes.map(node => Node { cost: node.cost }) }
+  if rng.below(8) == 0 { edges = edges.map(edge => Edge { ..edge, cost: 0 }) }
+  terminals = List.filled_by(rng.between(2, 14), _ => {
+    (90 + rng.below(20)) * wide_side + 90 + rng.below(20)
+  })
+
+  // The halos may be hollow, may overlap, and may differ from one terminal to the next.
+  (shared_cost, is_mixed) = (1 << rng.below(57), rng.below(2) == 0)
+  for terminal in terminals {
+    furthest = rng.below(4)
+    cost = if is_mixed { 1 << rng.below(57) } else { shared_cost }
+    for node in halo(terminal, rng.between(0, furthest), furthest) { nodes[node].cost = cost }
+  }
+
+  // The graph has 40,000 nodes.
+  expect effort(Graph(nodes, edges), terminals).visited <= 1000 + 500 * terminals.size
+}
+
+test "with positions, a long search between dear halos still stays close to its path" {
+  var (nodes, edges) = grid(wide_side)
+  terminals = [10 * wide_side + 10, 190 * wide_side + 190]
+  cost = 1 << each(10, 30, 50)
+  for node in terminals.flat_map(terminal => halo(terminal, 1, 2)) { nodes[node].cost = cost }
+  across = effort(Graph(nodes, edges), terminals)
+  expect across.links == 360 and across.visited <= 5 * 360
 }

@@ -1,8 +1,9 @@
 // Boards on which the nodes around each terminal are dear, to keep other nets away from it.
 
-import wireroute { Net, route }
-import ../bench/boards { pad_nets, plain_board, with_halos }
-import ./audit { cost_of }
+import random
+import wireroute { Graph, Net, Node, route }
+import ../bench/boards { board, pad_nets, plain_board, with_halos }
+import ./audit { cost_of, trees_of }
 
 test "each track pays for just one way out of each of its pads" {
   (radius, has_third, links, cost) =
@@ -11,4 +12,36 @@ test "each track pays for just one way out of each of its pads" {
   graph = with_halos(plain_board(30), nets, radius, 1000)
   :routed(trees) = route(graph, nets) else panic("there's room")
   expect trees.all(tree => tree.links.size == links and cost_of(graph, tree.links) == cost)
+}
+
+// Returns what the cheapest path costs, with its ends, by improving on every edge until none can.
+fn least_cost(graph: Graph, start: Int, goal: Int) -> Int {
+  var costs = List.filled(graph.nodes.size, 1 << 60), has_improved = true
+  costs[start] = graph.nodes[start].cost
+  while replace(edit has_improved, false) {
+    for edge in graph.edges {
+      for (from, to) in [(edge.from, edge.to), (edge.to, edge.from)] {
+        cost = costs[from] + edge.cost + graph.nodes[to].cost
+        if cost < costs[to] { (costs[to], has_improved) = (cost, true) }
+      }
+    }
+  }
+
+  costs[goal]
+}
+
+test "among dear nodes, a lone net of two terminals takes a cheapest path" (seed: Int) {
+  var rng = random.new(seed)
+  terminals = List.filled_by(2, layer => layer * 900 + rng.below(900))
+  halos = with_halos(board(30), [Net { terminals }], rng.between(1, 4), 1)
+  (dearest, base, has_positions) = (1 << rng.below(46), rng.below(3), rng.below(2) == 0)
+  nodes = halos.nodes.map(node => {
+    cost = base
+      + if node.cost > 0 or rng.below(50) == 0 { dearest - rng.below(min(dearest, 9)) } else { 0 }
+    if has_positions { Node { ..node, cost } } else { Node { cost } }
+  })
+
+  graph = Graph(nodes, copy halos.edges)
+  tree = trees_of(route(graph, [Net { terminals }]))[0]
+  expect cost_of(graph, tree.links) == least_cost(graph, terminals[0], terminals[1])
 }
