@@ -44,8 +44,11 @@ pub type Graph {
   pub readonly nodes: List<Node>,
   pub readonly edges: List<Edge>,
   internal readonly network: Network,
+  // A search mostly waits for memory, and reads these much faster than it does the edges.
+  internal readonly search_costs: List<F64>,
 }
   claim every edge in @edges { edge.is_within(@nodes.size) }
+  claim @search_costs.size == @edges.size and every cost in @search_costs { 0.0 < cost <= 1e17 }
   claim @nodes.size <= max_size and @edges.size <= max_size
   claim @network.graph.node_count == @nodes.size and @network.edge_count == @edges.size
   claim every node in 0..@nodes.size { is_indexed(@network, @edges, node) }
@@ -90,7 +93,8 @@ pub fn Graph.new(take nodes: List<Node>, take edges: List<Edge>) -> Graph fails 
 
   ends = edges.map(edge => (edge.from, edge.to))
   network = Network.undirected(nodes.size, ends) else fail :too_large
-  Graph { nodes, edges, network }
+  search_costs = edges.map(edge => edge.search_cost())
+  Graph { nodes, edges, network, search_costs }
 }
 
 pub fn Graph.has_node(self, node: Int) -> Bool {

@@ -5,7 +5,7 @@
 // at no cost, and whatever they don't improve on is kept.
 
 import ./compass { Compass, max_targets }
-import ./graphs { Edge, Graph }
+import ./graphs { Graph }
 import ./market { is_price }
 import ./nets { Owners }
 import ./trees { Link, Tree, can_grow, reaches }
@@ -414,8 +414,8 @@ fn Search.offer_neighbors(
 
     // A net can't avoid its own terminals, so any price would only make it search further.
     price = if cell.is_own { 0.0 } else { prices[to] }
-    cost = so_far + graph.edges[edges[at]].search_cost() + price
-    proof step_costs(so_far, graph.edges[edges[at]], price)
+    cost = so_far + graph.search_costs[edges[at]] + price
+    proof step_costs(so_far, graph.search_costs[edges[at]], price)
 
     // So the first way to an open node is always taken.
     prove @job.can_enter(to) == (cost < F64.infinity()) and cell.cost <= F64.infinity()
