@@ -35,6 +35,7 @@ None.
 - The least crowded round is the one with the fewest nets too many, added up over all nodes, and the earliest if there's a tie.
 - Once no node is crowded, unlocked nets move to cheaper trees in the room that's left. That doesn't count toward `max_rounds`.
 - The same input always gives the same outcome. Positions, and the order of nets, terminals and edges, may change which trees are found.
+- Where dear nodes lie within three edges of a terminal, the work for a net doesn't grow with how dear they are, or with the size of the board. A lone net of two terminals still takes a cheapest path.
 - The cost of a net's own terminals doesn't steer its search, since every tree has them. Where steps are free, a search prefers fewer of them.
 - Prices are floats, so paths whose costs differ by less than a part in a billion may be treated as equal. A node's price stops rising at 1e40, which is more than any graph costs.
 - A graph has at most 2^30 nodes and as many edges, which is what the `graph` library can index.

@@ -103,8 +103,10 @@ bench/main.stet routes two-layer boards, on one core. These times are from one r
 
 A problem with no answer usually takes every round, so pass a smaller `max_rounds` if someone is waiting.
 
+Dear terminals are harmless, and so are dear edges and nodes around them. With a cost of 1,000 up to three edges from each terminal, 225 nets on 45,000 nodes take 0.02 s. Such costs can still prolong a negotiation, and above 2^52 they make positions of little use.
+
 These inputs are slow too:
-- **A dear stretch that many nets can't avoid.** A search looks at everything cheaper first, which may be the whole graph. A cost of 1,000 on the nodes around each terminal took a board of 45,000 nodes from 0.03 s to 12 s. A cost on the terminals themselves is harmless, and so is one on their edges, unless a net has more than 9 terminals and only some are dear.
+- **A wide dear stretch that many nets can't avoid.** A search looks at everything cheaper first, which may be all of the graph on its side. That goes for a wall across the board, even one made of other nets' dear pads.
 - **An edge that's very cheap for its length.** Even one makes positions of little use. Free vias made that board 10 times slower, which you can avoid by giving both layers the same `z`.
 - **Hubs.** Each net that passes through a node looks at all of its edges, and a net of three or more terminals that are all shared may search once for each edge at one of them. With 10,000 such edges, that took up to 3 s, and it grows with their square.
 - **Many nets that are cut off only by shared terminals.** Each takes a search of all that it can reach.

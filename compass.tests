@@ -12,15 +12,24 @@ test "no step lowers the estimate by more than it costs" (seed: Int) {
   graph = Graph(nodes, edges)
   count = rng.between(1, max_targets + 4)
   var compass = Compass(graph)
+
+  // Some targets are scouted, and some more than once.
+  for _ in 0..rng.below(2 * count) {
+    compass.scout(graph, rng.below(count), rng.below(100), node => F64(graph.nodes[node].cost))
+  }
+
   compass.aim(graph, List.filled_by(count, node => node))
   for edge in graph.edges {
     for (from, to) in [(edge.from, edge.to), (edge.to, edge.from)] {
       if from < count { continue }
-      next = graph.nodes[to]
-      rest = if to < count { 0.0 } else { F64(next.cost) + compass.estimate(next) }
+      rest = if to < count {
+        -compass.refund(to)
+      } else {
+        F64(graph.nodes[to].cost) + compass.estimate(graph, to)
+      }
 
       // This allows for `tie_break`.
-      expect compass.estimate(graph.nodes[from]) <= edge.search_cost() + rest + 1e-6
+      expect compass.estimate(graph, from) <= edge.search_cost() + rest + 1e-6
     }
   }
 }

@@ -2,11 +2,12 @@
 //
 // The tree grows from one terminal, each time by the cheapest path to a terminal that it lacks. A
 // single A* search finds all of those paths: the nodes that join the tree go back into the queue
-// at no cost, and whatever they don't improve on is kept.
+// at no cost, and whatever they don't improve on is kept. If it spreads far without finding one, it
+// stops to scout the ways into them.
 
 import ./compass { Compass, max_targets }
 import ./graphs { Graph }
-import ./market { is_price }
+import ./market { is_price, max_price }
 import ./nets { Owners }
 import ./trees { Link, Tree, can_grow, reaches }
 
@@ -66,6 +67,10 @@ type Cell {
   depth: ProofOnly<Depth> = proof_only(Depth { steps: 0 }),
 }
 
+// How many nodes a search visits for each terminal that it lacks before it first scouts, and how
+// many nodes and edges each scout may look at. That covers three edges around a pad on two layers.
+const first_budget = 256
+
 type Entry { priority: F64, node: Size }
 
 fn comes_first(a: Entry, b: Entry) -> Bool { a.priority < b.priority }
@@ -76,6 +81,10 @@ internal type Search {
   compass: Compass,
   queue: Heap<Entry> = Heap(),
   visited: List<Size> = [],
+  // The search scouts once it has visited more nodes than this.
+  patience: Int = 0,
+  // This is taken off each cost in the queue, or a large one would round the estimates' ties away.
+  base: F64 = 0.0,
   internal readonly job: ProofOnly<Job>,
   // The tree's first node, and the node that it spreads from. Those differ if the root is shared.
   root: ProofOnly<Int> = proof_only(0),
@@ -83,6 +92,7 @@ internal type Search {
 }
   claim fits_job(@cells, @job)
   claim is_tidy(@cells, @visited)
+  claim @compass.size() == @cells.size
   claim every entry in @queue.items() { entry.node < @cells.size }
 
 // The search was made for this graph and these owners, and is between nets.
@@ -187,7 +197,8 @@ fn Search.grow(
 
     spec before = self
     if missing == ends.size - 1 or missing <= max_targets { @aim(graph, ends) }
-    terminal = try @find_next_terminal(graph, prices)
+    @patience = max(@patience, @visited.size + first_budget * missing)
+    terminal = try @find_next_terminal(graph, prices, ends)
     @add_path(graph, terminal, edit links)
     proof count_differs_at(
       ends,
@@ -285,8 +296,9 @@ fn Search.find_exit(
   @restart(graph, root)
   @offer_neighbors(graph, prices, root, exit => not dead_ends.has(exit))
   @aim(graph, ends)
+  @patience = first_budget * ends.size
   prove @job.terminals.has(ends[0]) and @job.terminals.has(ends[1])
-  terminal = @find_next_terminal(graph, prices) else {
+  terminal = @find_next_terminal(graph, prices, ends) else {
     proof no_exit(@job, ends, root)
     return none
   }
@@ -345,18 +357,48 @@ fn Search.add_visited(self, edit dead_ends: Set<Int>) {
 fn Search.aim(edit self, graph: Graph, ends: [Int]) {
   proved require identical(@job.graph, graph), every end in ends { graph.has_node(end) }
   claim if (old self).is_queued() { @is_queued() }
+  claim @queue.size <= old @queue.size
   claim never panics
 
-  @compass.aim(graph, ends.filter(end => not @is_in_tree(end)))
+  targets = ends.filter(end => not @is_in_tree(end))
+  @compass.aim(graph, targets)
   var entries = replace(edit @queue, Heap()).into_list()
   entries.retain(entry => @cells[entry.node].is_waiting)
+  least = entries.map(entry => @cells[entry.node].cost).min()
+  @base = if targets.size <= max_targets { least else 0.0 } else { 0.0 }
   for edit entry in entries { entry.priority = @priority(graph, entry.node) }
   @queue = Heap.of(entries, comes_first)
 }
 
+// Finds out what it costs to get into the terminals that the tree lacks, and heads for them again.
+// Later scouts go further, in step with the search, so dear nodes hold it up only for a few times
+// as long as it takes to look through them, and a search with none in its way loses little.
+fn Search.scout(edit self, graph: Graph, prices: [F64], ends: [Int]) {
+  proved require @is_on(graph, prices, ends)
+  claim if (old self).is_queued() { @is_queued() }
+  claim @queue.size <= old @queue.size
+  claim never panics
+  claim terminates
+
+  targets = ends.filter(end => not @is_in_tree(end))
+  budget = max(first_budget, @visited.size / max(targets.size, 8))
+  for target in targets {
+    @compass.scout(graph, target, budget, node => price_to_pass(@cells[node], prices[node]))
+  }
+
+  @patience = 4 * @visited.size
+  @aim(graph, ends)
+}
+
+// A net may go on from a terminal of its own once it has joined that, unless it's shared.
+fn price_to_pass(cell: Cell, price: F64) -> F64 {
+  if cell.is_own and not cell.is_shared { return 0.0 }
+  if cell.is_closed { F64.infinity() } else { price }
+}
+
 // Runs the search until it comes to a terminal that the tree lacks.
-fn Search.find_next_terminal(edit self, graph: Graph, prices: [F64]) -> Size? {
-  proved require @works_with(graph, prices), @is_sound(), @is_thorough()
+fn Search.find_next_terminal(edit self, graph: Graph, prices: [F64], ends: [Int]) -> Size? {
+  proved require @is_on(graph, prices, ends), @is_sound(), @is_thorough()
   proved require any terminal in @job.terminals { not @holds(terminal) }
   claim @is_sound() and @extends(old self)
   claim if result is some(terminal) {
@@ -372,6 +414,7 @@ fn Search.find_next_terminal(edit self, graph: Graph, prices: [F64]) -> Size? {
     invariant @is_sound() and @is_thorough() and @extends(old self)
     decreases (total_rank(@cells), @queue.size)
 
+    if @visited.size > @patience { @scout(graph, prices, ends) }
     proof if @queue.size == 0 { is_exhausted(self) }
     node = (try @queue.pop(comes_first)).node
     if not replace(edit @cells[node].is_waiting, false) { continue }
@@ -399,6 +442,9 @@ fn Search.offer_neighbors(
 
   proof graph.lists_neighbors(from)
   so_far = @cells[from].cost
+
+  // If rounding made steps free after a very dear node, the search would wander over the graph.
+  least_step = min(so_far * F64.epsilon(), max_price)
   edges = graph.network.out_edges(from)
   for at, to in graph.network.successors(from) {
     invariant @is_sound() and @has_offered(old self, from, is_wanted)
@@ -414,8 +460,9 @@ fn Search.offer_neighbors(
 
     // A net can't avoid its own terminals, so any price would only make it search further.
     price = if cell.is_own { 0.0 } else { prices[to] }
-    cost = so_far + graph.search_costs[edges[at]] + price
-    proof step_costs(so_far, graph.search_costs[edges[at]], price)
+    step = max(graph.search_costs[edges[at]], least_step)
+    cost = so_far + step + price
+    proof step_costs(so_far, step, price)
 
     // So the first way to an open node is always taken.
     prove @job.can_enter(to) == (cost < F64.infinity()) and cell.cost <= F64.infinity()
@@ -495,7 +542,8 @@ fn Search.restart(edit self, graph: Graph, root: Size) {
   (@root, @start) = (proof_only(root), proof_only(-1))
   @visited.clear()
   @queue.clear()
-  @compass.aim(graph, [])
+  @compass.reset()
+  (@patience, @base) = (0, 0.0)
   @add_to_tree(root)
 }
 
@@ -520,10 +568,11 @@ fn Search.is_in_tree(self, node: Size) -> Bool {
   @cells[node].cost == 0.0 and @cells[node].came_from == node
 }
 
-fn Search.priority(self, graph: Graph, node: Size) -> F64 {
+inline fn Search.priority(self, graph: Graph, node: Size) -> F64 {
   cell = @cells[node]
   is_target = cell.is_own and not @is_in_tree(node)
-  if is_target { cell.cost } else { cell.cost + @compass.estimate(graph.nodes[node]) }
+  rest = if is_target { -@compass.refund(node) } else { @compass.estimate(graph, node) }
+  (cell.cost - @base) + rest
 }
 
 fn Search.enqueue(edit self, graph: Graph, node: Size) {

@@ -114,7 +114,7 @@ spec fn Search.has_paid_for_queue(self, before: Search) -> Bool {
 }
 
 proof fn step_costs(so_far: F64, step: F64, price: F64) {
-  require 0.0 <= so_far <= max_cost, 0.0 < step <= 1e17, is_price(price)
+  require 0.0 <= so_far <= max_cost, 0.0 < step <= max_price, is_price(price)
 
   spec cost = so_far + step + price
   claim if price == F64.infinity() { cost == F64.infinity() } else { so_far <= cost <= max_cost }

@@ -34,7 +34,7 @@ test "among dear nodes, a lone net of two terminals takes a cheapest path" (seed
   var rng = random.new(seed)
   terminals = List.filled_by(2, layer => layer * 900 + rng.below(900))
   halos = with_halos(board(30), [Net { terminals }], rng.between(1, 4), 1)
-  (dearest, base, has_positions) = (1 << rng.below(46), rng.below(3), rng.below(2) == 0)
+  (dearest, base, has_positions) = (1 << rng.below(49), rng.below(3), rng.below(2) == 0)
   nodes = halos.nodes.map(node => {
     cost = base
       + if node.cost > 0 or rng.below(50) == 0 { dearest - rng.below(min(dearest, 9)) } else { 0 }
