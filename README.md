@@ -55,7 +55,7 @@ Costs and capacities go from 0 to 2^56, and `max_rounds` is at least 1. Those li
 
 Nets may share a terminal that has the capacity, and then each of them ends there. Negotiation is a heuristic: hot spots don't show that there's no answer, more rounds sometimes find one, and a tree isn't always the cheapest possible.
 
-Parallel tracks that go through a corridor in order need no hint that they're a bus. Every 16 rounds, a net that's still crowded is rerouted together with the nets that run beside it, which puts them in the right lanes.
+Parallel tracks that go through a corridor in order need no hint that they're a bus. After about 50 rounds, and every 16 from then on, a net that's still crowded is rerouted together with the nets that run beside it, which puts them in the right lanes.
 
 demo/main.stet draws the picture above, and also locks a route. Build it with `stet build demo/main.stet -o tmp/demo`, and run `tmp/demo`.
 

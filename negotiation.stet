@@ -100,7 +100,7 @@ internal fn negotiate(graph: Graph, nets: [Net], owners: Owners, max_rounds: Int
 
     // What's left is between locked routes, or on terminals, and no price can change that.
     if not reroute_crowded(graph, nets, owners, edit market, edit search, edit trees) { break }
-    if done % rounds_between_untangling == 0 {
+    if is_time_to_untangle(done) {
       untangle(graph, nets, owners, done, edit market, edit search, edit trees)
     }
 

@@ -2,11 +2,16 @@
 
 part of negotiation
 
-// Most crowding is gone by then, and this is rare enough to add little to a long negotiation.
+// Where nets can cross, prices have usually done the job by then, and much more cheaply.
+const rounds_before_untangling = 48
 const rounds_between_untangling = 16
 
 // Each attempt takes as long as rerouting many nets, and on an overfull board nearly all fail.
 const max_failed_attempts = 3
+
+fn is_time_to_untangle(round: Int) -> Bool {
+  round >= rounds_before_untangling and round % rounds_between_untangling == 0
+}
 
 fn untangle(
   graph: Graph,
