@@ -71,6 +71,9 @@ type Cell {
 // many nodes and edges each scout may look at. That covers three edges around a pad on two layers.
 const first_budget = 256
 
+// Until a search has visited this many nodes, larger budgets would cost more than they save.
+const short_search = 2048
+
 type Entry { priority: F64, node: Size }
 
 fn comes_first(a: Entry, b: Entry) -> Bool { a.priority < b.priority }
@@ -381,7 +384,7 @@ fn Search.scout(edit self, graph: Graph, prices: [F64], ends: [Int]) {
   claim terminates
 
   targets = ends.filter(end => not @is_in_tree(end))
-  budget = max(first_budget, @visited.size / max(targets.size, 8))
+  budget = max(first_budget, 2 * (@visited.size - short_search) / max(targets.size, 1))
   for target in targets {
     @compass.scout(graph, target, budget, node => price_to_pass(@cells[node], prices[node]))
   }
