@@ -201,3 +201,23 @@ test "with positions, a long search between dear halos still stays close to its 
   across = effort(Graph(nodes, edges), terminals)
   expect across.links == 360 and across.visited <= 5 * 360
 }
+
+test "a gap in a dear halo doesn't widen a search that can't use it" {
+  var (nodes, edges) = grid(wide_side)
+  (start, goal) = (100 * wide_side + 90, 100 * wide_side + 100)
+  for node in halo(goal, 1, 1) { nodes[node].cost = 1000 }
+  nodes[goal + 1].cost = 0
+
+  var prices = nodes.map(node => F64(node.cost))
+  var nets: List<Net> = [Net { terminals: [start, goal] }]
+  if each(true, false) {
+    nets.push(Net { terminals: [goal + 1] })
+  } else {
+    prices[goal + 1] = F64.infinity()
+  }
+
+  graph = Graph(nodes, edges)
+  var search = Search(graph, owners_of(nets))
+  expect search.join(graph, prices, [start, goal]) is some(tree) and tree.links.size == 10
+  expect search.visited.size <= 2 * first_budget
+}

@@ -3,6 +3,7 @@
 import graph { Network }
 import random { Rng }
 import wireroute { Edge, Graph, Net, Node, route }
+import ./audit { audit }
 import ./buses { grid, without_positions }
 
 // Hides what a board is, by changing all that shouldn't matter, and routes it.
@@ -80,6 +81,7 @@ type Twist =
   | dear_pads
   | third_terminals
   | mixed_costs
+  | scattered_pads_and_costs
   | diagonals
   | two_corridors
   | short_neighbors
@@ -102,7 +104,7 @@ test "a bus that can be drawn with two bends at each mouth is routed" {
     insets = List.filled_by(2, _ => match twist {
       :pads_off_the_rim | :dear_pads => 5
       :staggered_pads => 5 + i % 2 * 3
-      :scattered_pads => rng.below(15)
+      :scattered_pads | :scattered_pads_and_costs => rng.below(15)
       else => 0
     })
 
@@ -117,7 +119,7 @@ test "a bus that can be drawn with two bends at each mouth is routed" {
       if pads.has(edge.to) { nodes[edge.from].cost = 1 << 56 }
     }
     :third_terminals => for edit net in nets { net.terminals.push(net.terminals[0] - width + 4) }
-    :mixed_costs => for edit edge in edges { edge.cost = rng.below(10) }
+    :mixed_costs | :scattered_pads_and_costs => for edit edge in edges { edge.cost = rng.below(10) }
     :diagonals => for from, node in nodes {
       if node.x > 0 and node.y > 0 { edges.push(Edge { from, to: from - width - 1 }) }
     }
@@ -138,4 +140,38 @@ test "each of several buses on one board is routed" {
   (nodes, edges) = grid(50, 240, (x, y) => not 15 <= x < 35 or 5 <= y % 15 < 10)
   nets = List.filled_by(80, i => Net { terminals: [(3 * i + 1) * 50, (3 * i + 2) * 50 - 1] })
   expect is_routed(edit rng, nodes, edges, nets)
+}
+
+// These boards are mostly too full to route, so the nets are untangled again and again.
+test "nets that were rerouted together keep the rules, and have no loose ends" {
+  set_time_limit(120s)
+  var rng = random.new(each(0..40))
+  (nodes, edges) = grid(16, 10, (x, y) => not 7 <= x <= 8 or 3 <= y <= 6)
+  graph = Graph(
+    nodes.map(node => Node { ..node, capacity: node.capacity * (1 + rng.below(5) / 4) }),
+    edges,
+  )
+  nets = List.filled_by(5, i => {
+    extras = List.filled_by(rng.below(3), _ => rng.below(160))
+    Net { terminals: [32 * i, 32 * i + 15] + extras }
+  })
+
+  audit(graph, nets, route(graph, nets))
+}
+
+test "a bus that fits isn't blamed for one beside it that doesn't" {
+  set_time_limit(120s)
+
+  // A wall runs along row 24. The corridor above it is a row short.
+  (nodes, edges) =
+    grid(60, 49, (x, y) => y != 24 and (not 20 <= x < 40 or 8 <= y < 15 or 33 <= y < 41))
+  var nets = List.filled_by(16, i => {
+    row = 3 * i + 1 + i / 8
+    Net { terminals: [row * 60, row * 60 + 59] }
+  })
+
+  var rng = random.new(each(0..5))
+  rng.shuffle(edit nets)
+  :stuck(stuck) = route(Graph(nodes, edges), nets) else panic("eight nets have seven rows")
+  expect stuck.hot_spots.all(spot => spot.node / 60 < 24)
 }
