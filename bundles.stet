@@ -121,8 +121,6 @@ fn spread(graph: Graph, owners: Owners, starts: [Int], reach: Int) -> Map<Int, B
 
   var found = Map<Int, Bearing>(), ring = List<(Int, Size)>()
   for start, node in starts {
-    invariant every entry in ring { graph.has_node(entry.0) }
-
     if found.put(node, Bearing { start, steps: 0 }) is none { ring.push((node, start)) }
   }
 

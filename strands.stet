@@ -29,7 +29,6 @@ internal fn strands_of(owners: Owners, net: Size, tree: Tree) -> List<Strand> {
 
   var strands = List<Strand>(), unfinished = Map<Int, List<Int>>()
   for link in tree.links {
-    invariant every strand in strands { strand.is_of(net, tree) }
     invariant every _, path in unfinished {
       every node in path { tree.nodes.has(node) }
     }

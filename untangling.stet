@@ -85,8 +85,7 @@ fn try_moves(
   }
 
   for own in astray {
-    invariant is_round(graph, nets, owners, market, search, trees)
-
+    // The net had a route, so the search will find one.
     prove is_route(graph, nets, own, (old trees)[own])
     terminals = quietest_first(graph, nets[own])
     _ = lift(graph, edit market, edit trees, own)

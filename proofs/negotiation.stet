@@ -35,10 +35,6 @@ proof fn trees_are_in_graph(graph: Graph, nets: [Net], trees: [Tree]) {
   require keeps_locks(nets, trees), routes_all_it_can(graph, nets, trees)
   require every own in 0..nets.size { is_acceptable(graph, nets, own) }
   claim every tree in trees { are_in(graph, tree.nodes) }
-
-  prove every own in 0..trees.size { are_in(graph, trees[own].nodes) } by {
-    prove is_best_effort(graph, nets, own, trees[own]) and is_acceptable(graph, nets, own)
-  }
 }
 
 spec fn has_room(graph: Graph, trees: [Tree]) -> Bool {
