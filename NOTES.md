@@ -1,7 +1,8 @@
 # Notes
 
 ## Open questions about the spec
-None.
+- **Is it still a bus if its terminals are scattered at different depths inside the board?** Here such nets are treated as one, and are nearly always routed. But they can go around each other's terminals, so paths that fit needn't be in order. With diagonal edges, mixed costs or a second corridor as well, about 1 in 20 stayed stuck.
+- **Is a wall of other nets' dear pads "a wide dear stretch"?** Here it is, so a net that has to cross one may search all of its side of the board, though each dear node is near some terminal.
 
 ## Rules that must always hold
 1. When I'm told that routing succeeded, each of my nets is one tree that reaches all of its terminals along edges of my graph.

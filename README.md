@@ -55,7 +55,7 @@ Costs and capacities go from 0 to 2^56, and `max_rounds` is at least 1. Those li
 
 Nets may share a terminal that has the capacity, and then each of them ends there. Negotiation is a heuristic: hot spots don't show that there's no answer, more rounds sometimes find one, and a tree isn't always the cheapest possible.
 
-Parallel tracks that go through a corridor in order need no hint that they're a bus. After about 50 rounds, and every 16 from then on, a net that's still crowded is rerouted together with the nets that run beside it, which puts them in the right lanes.
+Parallel tracks that go through a corridor in order need no hint that they're a bus. After about 50 rounds, and every 16 from then on, a net that's still crowded is rerouted together with the nets that run beside it, which puts them in the right lanes. That can miss if the tracks are free to go around each other's terminals. Of test buses with terminals scattered at different depths, on boards with a second complication such as diagonal edges, about 1 in 20 stayed stuck.
 
 demo/main.stet draws the picture above, and also locks a route. Build it with `stet build demo/main.stet -o tmp/demo`, and run `tmp/demo`.
 
@@ -70,7 +70,7 @@ These hold for every input. The claims are on `route`, `Graph.new` and `Tree`, a
 - A route that wasn't locked is on a node of capacity 0 only at its own terminals, even if the outcome is stuck.
 - A net is called unjoined only if no tree could join it within the rules above, however much it overlapped the others.
 - The hot spots are exactly the nodes that a recount of the returned trees finds over capacity, each with exactly the nets that use it.
-- The negotiation runs at most `max_rounds` rounds, and runs fewer only if no node is crowded, or the only crowding left is on terminals or among locked routes. It keeps the least crowded by a recount, and the earliest if there's a tie. That a stuck outcome then holds that round's trees is only tested.
+- The negotiation runs at most `max_rounds` rounds, and runs fewer only if no node is crowded, or the only crowding left is on terminals or among locked routes. It keeps the least crowded by a recount, and the earliest if there's a tie. That `route` gives it your `max_rounds`, and that a stuck outcome then holds that round's trees, is only tested.
 
 **Input**
 - The nets are refused exactly when a terminal isn't in the graph or a locked route breaks a rule. The refusal names the first net that's at fault, and a fault that it really has.
@@ -90,23 +90,24 @@ The proofs rely on what Stet's standard library and its `graph` package claim. T
 - That the same input gives the same outcome, the wording of the failures, and the time that large inputs take.
 
 ## Speed
-bench/main.stet routes two-layer boards, on one core. These times are from one run, and the largest board took about 500 MB.
+bench/main.stet routes two-layer boards, on one core. These times are from one run, and the largest board took about 520 MB.
 
 | Nodes | Nets | Outcome | Time |
 |-:|-|-|-:|
-| 20,000 | 190 of 3 terminals | routed | 0.05 s |
-| 500,000 | 200 of 2 terminals, far apart | routed | 3 s |
-| 500,000 | 4 of 2,000 terminals | routed | 12 s |
-| 2,000,000 | 8,000 of 3 terminals | routed | 3 s |
+| 20,000 | 190 of 3 terminals | routed | 0.04 s |
+| 500,000 | 200 of 2 terminals, far apart | routed | 1.4 s |
+| 500,000 | 4 of 2,000 terminals | routed | 14 s |
+| 2,000,000 | 8,000 of 3 terminals | routed | 4 s |
 | 180,000 | 702, two of which need the same door | stuck | 2 s |
-| 20,000 | 400 of 3 terminals, far too many | stuck | 16 s |
+| 20,000 | 400 of 3 terminals, far too many | stuck | 8 s |
 
 A problem with no answer usually takes every round, so pass a smaller `max_rounds` if someone is waiting.
 
-Dear terminals are harmless, and so are dear edges and nodes around them. With a cost of 1,000 up to three edges from each terminal, 225 nets on 45,000 nodes take 0.02 s. Such costs can still prolong a negotiation, and above 2^52 they make positions of little use.
+Dear terminals are harmless, and so are dear edges and nodes around them. With a cost of 1,000 up to three edges from each terminal, 225 nets on 45,000 nodes take 0.01 s. Above 2^52, such costs make positions of little use.
 
 These inputs are slow too:
 - **A wide dear stretch that many nets can't avoid.** A search looks at everything cheaper first, which may be all of the graph on its side. That goes for a wall across the board, even one made of other nets' dear pads.
-- **An edge that's very cheap for its length.** Even one makes positions of little use. Free vias made that board 10 times slower, which you can avoid by giving both layers the same `z`.
+- **A crowded board that's mostly dear.** The dearer a way out is, the more rounds it takes to make a net pay for it. With 400 nets of three terminals on 45,000 nodes, a cost of 1,000 beside each terminal took 0.6 s. Up to two edges away it took 7 s, and 20 s at a cost of a million.
+- **An edge that's very cheap for its length.** Even one makes positions of little use. Free vias made a board of that size 5 times slower, which you can avoid by giving both layers the same `z`.
 - **Hubs.** Each net that passes through a node looks at all of its edges, and a net of three or more terminals that are all shared may search once for each edge at one of them. With 10,000 such edges, that took up to 3 s, and it grows with their square.
 - **Many nets that are cut off only by shared terminals.** Each takes a search of all that it can reach.
