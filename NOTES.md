@@ -1,8 +1,7 @@
 # Notes
 
 ## Open questions about the spec
-- **Is it still a bus if its terminals are scattered at different depths inside the board?** Here such nets are treated as one, and are nearly always routed. But they can go around each other's terminals, so paths that fit needn't be in order. With diagonal edges, mixed costs or a second corridor as well, about 1 in 20 stayed stuck.
-- **Is a wall of other nets' dear pads "a wide dear stretch"?** Here it is, so a net that has to cross one may search all of its side of the board, though each dear node is near some terminal.
+- **Does "free room first" apply when no net has an earlier route?** With locked routes and one other net, it would turn some outcomes that are stuck after one round into successes, but such input has to get the outcomes that it always did. Here it applies only if some unlocked net has an earlier route, even an empty one.
 
 ## Rules that must always hold
 1. When I'm told that routing succeeded, each of my nets is one tree that reaches all of its terminals along edges of my graph.
@@ -16,12 +15,14 @@
 9. A tree that I make from a path or from links has just those nodes and links.
 10. Routing always ends, and never panics.
 11. Negotiation stops short of `max_rounds` when no node is crowded, or when the only crowding left is on terminals or among locked routes, and at no other time.
+12. A net is never off its good route while there's room for it there, whether routing succeeds or not.
+13. No earlier route, however stale, gets my input refused, or gets a joinable net called unjoined.
 
 ## Other rules that a user would notice
 - Nets may share a terminal, and each counts against its capacity. Each ends there, with a single link.
 - A locked route through another net's terminal is refused.
 - A net that can't be joined at any price is reported as unjoined, with an empty tree, and the others are still routed.
-- Parallel tracks, in order, through a corridor that has room for them all, are routed within the default rounds, in any graph and however they're listed.
+- Parallel tracks, in order, through a corridor that has room for them all, are routed within the default rounds, in any graph, however they're listed and whatever their earlier routes. A bus whose terminals are scattered at different depths may stay stuck.
 - Negotiation is a heuristic. Apart from those buses, it needn't find every answer, and there's to be no exhaustive search.
 - Numbers outside their limits are ruled out by their types, and have no failure of their own.
 - Capacity counts nets. A net counts once at a node, even where it branches, and counts at its own terminals.
@@ -34,9 +35,13 @@
 - A locked route may have branches that lead to no terminal.
 - An unjoined net's empty tree is refused as a lock, since it misses the net's terminals.
 - The least crowded round is the one with the fewest nets too many, added up over all nodes, and the earliest if there's a tie.
-- Once no node is crowded, unlocked nets move to cheaper trees in the room that's left. That doesn't count toward `max_rounds`.
+- Once no node is crowded, unlocked nets that aren't on their good routes move to cheaper trees in the room that's left. That doesn't count toward `max_rounds`.
 - The same input always gives the same outcome. Positions, and the order of nets, terminals and edges, may change which trees are found.
-- Where dear nodes lie within three edges of a terminal, the work for a net doesn't grow with how dear they are, or with the size of the board. A lone net of two terminals still takes a cheapest path.
+- Where dear nodes lie within three edges of a terminal, the work for a net doesn't grow with how dear they are, or with the size of the board. A lone net of two terminals still takes a cheapest path. A wall of other nets' dear pads is a wide dear stretch, and may be slow to cross.
 - The cost of a net's own terminals doesn't steer its search, since every tree has them. Where steps are free, a search prefers fewer of them.
 - Prices are floats, so paths whose costs differ by less than a part in a billion may be treated as equal. A node's price stops rising at 1e40, which is more than any graph costs.
 - A graph has at most 2^30 nodes and as many edges, which is what the `graph` library can index.
+- A net's good route is its earlier route without the branches that lead to none of its terminals, if that joins the net within rules 4 and 7. A locked net's earlier route is ignored.
+- Nets are put back on their good routes after the least crowded round is chosen. If that ends the crowding, routing has succeeded.
+- If the locked and good routes fit, and at most one net has neither, and it can be joined in the room that's left, one round succeeds and moves no other net.
+- The nodes and links of a net's whole earlier route cost it nothing but their crowding. An edge between two of those nodes that wasn't a link costs what it always does.
