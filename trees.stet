@@ -200,6 +200,43 @@ internal fn Tree.hops_from(self, start: Int) -> Map<Int, Int> {
   hops
 }
 
+// Returns the tree without the branches that lead to none of the terminals. What's left stays in
+// order.
+internal fn Tree.trimmed(self, terminals: [Int]) -> Tree {
+  claim never panics
+  claim terminates
+
+  ends = Set.of(terminals)
+  @without_twigs(ends).without_stem(ends)
+}
+
+// Keeps the nodes that lie between the first one and any of `ends`.
+fn Tree.without_twigs(self, ends: Set<Int>) -> Tree {
+  claim never panics
+
+  var needed = copy ends
+  for _, link in reverse @links {
+    if needed.has(link.to) { needed.add(link.from) }
+  }
+
+  root = @nodes.first() else return Tree.empty()
+  Tree.grown(root, @links.filter(link => needed.has(link.to)))
+    else panic("a node that's needed hangs from another")
+}
+
+// Drops the nodes that come before the first fork, or the first of `ends`.
+fn Tree.without_stem(self, ends: Set<Int>) -> Tree {
+  claim never panics
+
+  var forks = Set<Int>()
+  for at, link in @links {
+    if link.from != @nodes[at] { forks.add(link.from) }
+  }
+
+  start = @nodes.find_where(node => ends.has(node) or forks.has(node)) else return Tree.empty()
+  Tree { nodes: @nodes[start..], links: @links[start..] }
+}
+
 // Returns none unless each link leads from a node that the tree has by then to one that it hasn't.
 internal fn Tree.grown(root: Int, take links: List<Link>) -> Tree? {
   claim (result is not none) == can_grow(root, links)

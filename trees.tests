@@ -76,3 +76,26 @@ test "a tree of any size keeps its links, and one more would be refused" (seed: 
   links.insert(rng.below(links.size + 1), each(cycle, Link { from: -1, to: -2 }))
   expect Tree.of_links(links) fails NotATree {}
 }
+
+test "trimming a tree is the same as plucking loose ends until there are none" (seed: Int) {
+  var rng = random.new(seed), numbers = List.filled_by(12, node => node - 2)
+  rng.shuffle(edit numbers)
+  var links = List.filled_by(rng.below(11), at => {
+    Link { from: numbers[at - rng.below(at + 1) / rng.between(1, 4)], to: numbers[at + 1] }
+  })
+
+  tree = Tree.grown(numbers[0], links) else panic("each link adds a node")
+  terminals = List.filled_by(rng.below(6), _ => numbers[rng.below(12)])
+  var nodes = copy tree.nodes
+  while nodes.find_where(node => {
+    not terminals.has(node) and links.count(link => link.from == node or link.to == node) <= 1
+  }) is some(at) {
+    loose = nodes.remove(at)
+    links.retain(link => link.from != loose and link.to != loose)
+  }
+
+  trimmed = tree.trimmed(terminals)
+  expect trimmed.nodes == nodes and trimmed.links == links
+}
+
+expect Tree.empty().trimmed([1]) == Tree.empty()
