@@ -14,7 +14,7 @@ import ./search { Job, Search }
 import ./strands { strands_of }
 import ./trees { Link, Tree }
 
-part untangling, proofs/negotiation
+part keeping, untangling, proofs/negotiation
 
 // There's a tree for each net, and a locked net's tree is the one that it came with.
 pub spec fn keeps_locks(nets: [Net], trees: [Tree]) -> Bool {
@@ -71,7 +71,8 @@ internal spec fn is_problem(graph: Graph, nets: [Net], owners: Owners) -> Bool {
   lists_terminals(owners, nets) and every own in 0..nets.size { is_acceptable(graph, nets, own) }
 }
 
-// Returns the trees of the least crowded round. A net that can't be joined has an empty one.
+// Returns the trees of the least crowded round, with nets put back on their good routes wherever
+// there's room. A net that can't be joined has an empty one.
 internal fn negotiate(graph: Graph, nets: [Net], owners: Owners, max_rounds: Int) -> List<Tree> {
   proved require is_problem(graph, nets, owners), max_rounds >= 1
   claim keeps_locks(nets, result) and routes_all_it_can(graph, nets, result)
@@ -79,7 +80,8 @@ internal fn negotiate(graph: Graph, nets: [Net], owners: Owners, max_rounds: Int
   claim terminates
 
   var market = Market(graph), search = Search(graph, owners)
-  var trees = first_round(graph, nets, owners, edit market, edit search)
+  good_routes = find_good_routes(graph, nets, owners)
+  var trees = first_round(graph, nets, owners, good_routes, edit market, edit search)
   var best = copy trees, least_excess = market.excess
   spec var rounds: [[Tree]] = [trees]
   for done in 1..max_rounds {
@@ -114,15 +116,21 @@ internal fn negotiate(graph: Graph, nets: [Net], owners: Owners, max_rounds: Int
     and (rounds.size == max_rounds or is_past_negotiating(graph, nets, rounds[rounds.size - 1]))
     and is_least_crowded(graph, rounds, best)
     and least_excess == excess_of(graph, best)
-  if least_excess == 0 { shorten(graph, nets, edit market, edit search, edit best) }
-  best
+  return_to(graph, best, edit market, edit trees)
+  put_back(graph, good_routes, edit market, edit trees)
+  if market.excess == 0 {
+    shorten(graph, nets, good_routes, edit market, edit search, edit trees)
+  }
+
+  trees
 }
 
-// Lays the locked routes, and then routes each of the other nets in turn.
+// Lays the locked and good routes, and then routes each of the other nets in turn.
 fn first_round(
   graph: Graph,
   nets: [Net],
   owners: Owners,
+  good_routes: [Tree?],
   edit market: Market,
   edit search: Search,
 ) -> List<Tree> {
@@ -132,7 +140,8 @@ fn first_round(
   claim never panics
   claim terminates
 
-  var trees = nets.map(net => net.locked else Tree.empty())
+  var trees =
+    List.filled_by(nets.size, own => nets[own].locked else good_routes[own] else Tree.empty())
   for at, tree in trees {
     invariant counts(graph, market, trees[..at])
 
@@ -150,7 +159,8 @@ fn first_round(
       nets[own].locked is not none or trees[own].nodes.size == 0
     }
 
-    if net.locked is not none or regions.is_cut_off(graph, nets, owners, index) { continue }
+    if net.locked is not none or good_routes[index] is not none { continue }
+    if regions.is_cut_off(graph, nets, owners, index) { continue }
     tree = find_route(
       graph,
       nets,
@@ -236,11 +246,13 @@ fn find_new_route(
   if is_cheaper { fitting } else { tree }
 }
 
-// Takes out the detours around places that were fought over and then left empty. Each net may move
-// to a cheaper tree in the room that the others leave it, until none can.
+// Takes out the detours around places that were fought over and then left empty. Each net that
+// isn't on its good route may move to a cheaper tree in the room that the others leave it, until
+// none can.
 fn shorten(
   graph: Graph,
   nets: [Net],
+  good_routes: [Tree?],
   edit market: Market,
   edit search: Search,
   edit trees: [Tree],
@@ -264,10 +276,13 @@ fn shorten(
       invariant total_cost(graph, trees) + Int(has_moved) <= cost
 
       if net.locked is not none or trees[index].is_empty() { continue }
+      if good_routes[index] == trees[index] { continue }
       if move_if_cheaper(graph, nets, index, edit market, edit search, edit trees) {
         has_moved = true
       }
     }
+
+    if has_moved { put_back(graph, good_routes, edit market, edit trees) }
   }
 }
 

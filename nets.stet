@@ -8,6 +8,9 @@ pub data Net {
   terminals: List<Int>,
   // A route that has to be kept as it is. It takes up room like any other.
   locked: Tree? = none,
+  // A route that the net keeps if it can, and otherwise changes as little as it can. It may be any
+  // tree, however stale, and is ignored if the net is locked.
+  earlier: Tree? = none,
 }
 
 pub type Fault =

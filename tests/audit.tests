@@ -77,6 +77,42 @@ pub fn has_route(graph: Graph, nets: [Net], own: Int) -> Bool {
   false
 }
 
+// Returns the links of the net's good route, if it has one.
+pub fn good_links(graph: Graph, nets: [Net], own: Int) -> List<Link>? {
+  (net, earlier) = (nets[own], try nets[own].earlier)
+  if net.locked is not none or not Set.of(earlier.nodes).has_all(Set.of(net.terminals)) {
+    return none
+  }
+
+  var links = copy earlier.links
+  while nodes_of(links).keys().first_where(node => {
+    not net.terminals.has(node) and links.count(link => link.from == node or link.to == node) == 1
+  }) is some(loose) {
+    links.retain(link => link.from != loose and link.to != loose)
+  }
+
+  is_open = nodes_of(links).all(node => {
+    net.terminals.has(node) or (graph.nodes.get(node) is some(place) and place.capacity > 0)
+  })
+
+  if is_open and is_route(graph, nets, own, links) { links } else { none }
+}
+
+// A net is on its good route, unless the others leave it no room there.
+fn audit_keeping(graph: Graph, nets: [Net], trees: [Tree], own: Int) {
+  good = good_links(graph, nets, own) else return
+  has_room = nodes_of(good).all(node => {
+    others = trees.count(tree => tree.nodes.has(node)) - Int(trees[own].nodes.has(node))
+    nets[own].terminals.has(node) or others < graph.nodes[node].capacity
+  })
+
+  if not has_room { return }
+  expect trees[own].links == good
+  if nets[own].earlier is some(earlier) and earlier.links == good and not good.is_empty() {
+    expect trees[own] == earlier
+  }
+}
+
 fn recount(graph: Graph, trees: [Tree]) -> List<HotSpot> {
   var spots = List<HotSpot>()
   for number, node in graph.nodes {
@@ -97,6 +133,7 @@ pub fn audit(graph: Graph, nets: [Net], outcome: Outcome) {
   for index, tree in trees {
     net = nets[index]
     if net.locked is some(locked) { expect tree == locked }
+    audit_keeping(graph, nets, trees, index)
     if tree.nodes.is_empty() and not net.terminals.is_empty() {
       expect not has_route(graph, nets, index)
       unjoined.push(index)

@@ -61,3 +61,20 @@ test "once all is routed, no path could be cheaper unless another net moved" {
     expect cost_of(graph, tree.links) == cost_of(graph, alone.links)
   }
 }
+
+test "where good routes overlap, each net that has room is put back, routed or not" {
+  set_time_limit(120s)
+  side = each(16, 24)
+  graph = board(side)
+  var nets = scattered_nets(side, Scatter { nets: 18, terminals: 3, spread: 16 }, each(0..8))
+  for own, tree in trees_of(route(graph, nets, 1)) { nets[own].earlier = tree }
+  audit(graph, nets, route(graph, nets, each(2, 5, 10, 70)))
+}
+
+test "routing a design again changes nothing" {
+  graph = board(24)
+  var nets = scattered_nets(24, Scatter { nets: 20, terminals: 3, spread: 12 }, each(0..5))
+  outcome = route(graph, nets)
+  for own, tree in trees_of(outcome) { nets[own].earlier = tree }
+  expect outcome is :routed(_) and route(graph, nets, each(1, 200)) == outcome
+}

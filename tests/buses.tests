@@ -31,7 +31,7 @@ fn bus(n: Size, spare: Int) -> (Graph, List<Net>) {
   (Graph(nodes, edges), nets)
 }
 
-fn straight_runs(width: Size, corners: [(Int, Int)]) -> Tree {
+pub fn straight_runs(width: Size, corners: [(Int, Int)]) -> Tree {
   var (x, y) = corners[0], path: List<Int> = [y * width + x]
   for (to_x, to_y) in corners {
     while (x, y) != (to_x, to_y) {

@@ -1,6 +1,6 @@
 // Compares the router with trying every set of edges, on graphs small enough for that.
 
-import random
+import random { Rng }
 import wireroute { BadNet, Edge, Graph, Link, Net, Node, Tree, route }
 import ./audit { audit, cost_of, has_route, is_route, nodes_of, trees_of }
 
@@ -110,4 +110,38 @@ test "a net of two terminals takes a cheapest path, wherever the nodes are said 
   least = all_routes(graph, nets, 0).map(edges => cost_of(graph, links_of(edges))).min()
   tree = trees_of(route(graph, nets))[0]
   expect least == if tree.is_empty() { none } else { cost_of(graph, tree.links) }
+}
+
+// Grows a tree along the graph's edges, and now and then to any node, even one that isn't there.
+fn any_tree(edit rng: Rng, graph: Graph) -> Tree {
+  var nodes: List<Int> = [rng.below(graph.nodes.size)], links = List<Link>()
+  for _ in 0..rng.below(60) {
+    edge = graph.edges[rng.below(graph.edges.size)]
+    var (from, to) = if rng.below(2) == 0 { (edge.from, edge.to) } else { (edge.to, edge.from) }
+    if rng.below(12) == 0 { to = rng.between(-1, graph.nodes.size) }
+    if nodes.has(from) and not nodes.has(to) {
+      nodes.push(to)
+      links.push(Link { from, to })
+    }
+  }
+
+  if links.is_empty() { Tree.of_path(nodes) } else { Tree.of_links(links) }
+}
+
+// The first net has an earlier route, and so do most of the others.
+fn edited_world(seed: Int) -> (Graph, List<Net>) {
+  var (graph, nets) = world(seed), rng = random.new(~seed)
+  for own, edit net in nets {
+    if own == 0 or rng.below(4) > 0 { net.earlier = any_tree(edit rng, graph) }
+  }
+
+  (graph, nets)
+}
+
+test "the rules hold whatever the earlier routes are" {
+  set_time_limit(120s)
+  for seed in 0..5000 {
+    (graph, nets) = edited_world(seed)
+    audit(graph, nets, route(graph, nets, 1 + seed % 20))
+  }
 }

@@ -1,0 +1,98 @@
+// Small designs that are edited, and routed again from their earlier routes.
+
+import wireroute { Edge, Graph, HotSpot, Link, Net, Node, Tree, route }
+import ./audit { audit }
+import ./buses { grid, straight_runs }
+
+fn open_grid(width: Size, height: Size) -> Graph {
+  (nodes, edges) = grid(width, height, (_, _) => true)
+  Graph(nodes, edges)
+}
+
+// Nodes 0 to 3 touch node 4. The first detour is node 5, from 0 to 1, and the second is node 6,
+// from 2 to 3.
+fn star(detours: Size) -> Graph {
+  var edges = List.filled_by(4, from => Edge { from, to: 4 })
+  for from in 0..2 * detours {
+    edges.push(Edge { from, to: 5 + from / 2, cost: [10, 1000][from / 2] })
+  }
+
+  Graph(List.filled(5 + detours, Node {}), edges)
+}
+
+fn routed(graph: Graph, nets: [Net], rounds: Int = 200) -> List<Tree> {
+  outcome = route(graph, nets, rounds)
+  audit(graph, nets, outcome)
+  :routed(trees) = outcome else panic("there's room")
+  trees
+}
+
+// On a grid that's 5 wide, this takes 8 links where 4 would do.
+fn bow() -> Tree { straight_runs(5, [(0, 0), (0, 2), (4, 2), (4, 0)]) }
+
+test "a net keeps its earlier route, though a cheaper one is free" {
+  nets = [Net { terminals: each([0, 4], [4, 0]), earlier: bow() }]
+  expect routed(open_grid(5, 5), nets, each(1, 200)) == [bow()]
+}
+
+test "a branch that leads to no terminal is dropped" {
+  earlier = Tree.of_links(copy bow().links + [Link { from: 12, to: 7 }])
+  trees = routed(open_grid(5, 5), [Net { terminals: [0, 4], earlier }], each(1, 200))
+  expect Set.of(trees[0].links) == Set.of(bow().links)
+}
+
+test "a net whose terminal has moved along its route stops there" {
+  earlier = straight_runs(9, [(0, 0), (0, 4), (8, 4), (8, 0)])
+  trees = routed(open_grid(9, 5), [Net { terminals: [0, 4 * 9 + 3], earlier }])
+  expect trees[0].links == earlier.links[..7]
+}
+
+test "a locked net's earlier route is ignored" {
+  locked = straight_runs(5, [(0, 0), (4, 0)])
+  nets = [Net { terminals: [0, 4], locked, earlier: bow() }]
+  expect routed(open_grid(5, 5), nets, each(1, 200)) == [locked]
+}
+
+test "a net gives up its good route for one that has no other way" {
+  other: Tree? = each(none, Tree.of_path([2, 4, 3]))
+  trees = routed(star(1), [
+    Net { terminals: [0, 1], earlier: Tree.of_path([0, 4, 1]) },
+    Net { terminals: [2, 3], earlier: other },
+  ])
+
+  expect trees[0].nodes.has(5) and trees[1].nodes.has(4)
+}
+
+test "a stale route is no reason to refuse a net" {
+  path: List<Int> = each([], [-1, 900], [0, 1], [0, Int.min_value(), Int.max_value(), 1])
+  trees = routed(star(1), [Net { terminals: [0, 1], earlier: Tree.of_path(path) }])
+  expect trees[0].nodes == [0, 4, 1]
+}
+
+test "a route is still good if only a loose end leaves the graph" {
+  trees = routed(star(1), [Net { terminals: [0, 1], earlier: Tree.of_path([0, 5, 1, 900]) }])
+  expect trees[0].nodes == [0, 5, 1]
+}
+
+test "a net keeps its good route when others are stuck" {
+  nets = [
+    Net { terminals: [0, 4], earlier: bow() },
+    Net { terminals: [20, 22] },
+    Net { terminals: [22, 24] },
+  ]
+
+  :stuck(stuck) = route(open_grid(5, 5), nets) else panic("a terminal is overfull")
+  expect stuck.hot_spots == [HotSpot { node: 22, capacity: 1, nets: [1, 2] }]
+  expect stuck.trees[0] == bow()
+}
+
+test "good routes that overlap, and can't do otherwise, come back as they were" {
+  trees = [Tree.of_path([0, 4, 1]), Tree.of_path([2, 4, 3])]
+  nets = [
+    Net { terminals: [0, 1], earlier: trees[0] },
+    Net { terminals: [2, 3], earlier: trees[1] },
+  ]
+  :stuck(stuck) = route(star(0), nets) else panic("both need node 4")
+  expect stuck.trees == trees
+    and stuck.hot_spots == [HotSpot { node: 4, capacity: 1, nets: [0, 1] }]
+}
