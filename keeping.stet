@@ -14,6 +14,24 @@ fn find_good_route(graph: Graph, nets: [Net], owners: Owners, own: Size) -> Tree
   if can_take(graph, nets, owners, own, tree) { tree } else { none }
 }
 
+// If the net is crowded, moves it to the room that's left, however long its way round. Then no
+// other net has to give way to it.
+fn move_to_free_room(
+  graph: Graph,
+  nets: [Net],
+  owners: Owners,
+  own: Size,
+  edit market: Market,
+  edit search: Search,
+  edit trees: [Tree],
+) {
+  worst = worst_crowding(market, owners, trees[own]) else return
+  terminals = terminals_from(worst, nets[own], trees[own])
+  former = lift(graph, edit market, edit trees, own)
+  fitting = find_route(graph, nets, own, terminals, market, :must_fit, edit search)
+  lay(graph, edit market, edit trees, own, fitting else former)
+}
+
 // Moves nets back to their good routes until there's room for no more, since each may make room for
 // another. No node ends up more crowded than it was.
 fn put_back(graph: Graph, good_routes: [Tree?], edit market: Market, edit trees: [Tree]) {

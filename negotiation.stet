@@ -150,6 +150,7 @@ fn first_round(
   }
 
   regions = Regions(graph, owners)
+  is_edit = nets.any(net => net.locked is none and net.earlier is not none)
   for index, net in nets {
     invariant keeps_locks(nets, trees)
       and search.is_ready(graph, owners)
@@ -171,6 +172,9 @@ fn first_round(
       edit search,
     ) else continue
     lay(graph, edit market, edit trees, index, tree)
+    if is_edit {
+      move_to_free_room(graph, nets, owners, index, edit market, edit search, edit trees)
+    }
   }
 
   trees

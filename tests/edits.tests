@@ -63,6 +63,21 @@ test "a net gives up its good route for one that has no other way" {
   expect trees[0].nodes.has(5) and trees[1].nodes.has(4)
 }
 
+test "a new net goes the long way round, if that spares a good route" {
+  earlier = Tree.of_path([0, 4, 1])
+  nets = [Net { terminals: [0, 1], earlier }, Net { terminals: [2, 3] }]
+  trees = routed(star(2), nets, each(1, 200))
+  expect trees[0] == earlier and trees[1].nodes.has(6)
+}
+
+test "an earlier route on a locked net doesn't change how the others are routed" {
+  locked = Tree.of_path([0, 4, 1])
+  var nets = [Net { terminals: [0, 1], locked }, Net { terminals: [2, 3] }]
+  without = route(star(2), nets, 1)
+  nets[0].earlier = Tree.of_path([0, 5, 1])
+  expect without is :stuck(_) and route(star(2), nets, 1) == without
+}
+
 test "a stale route is no reason to refuse a net" {
   path: List<Int> = each([], [-1, 900], [0, 1], [0, Int.min_value(), Int.max_value(), 1])
   trees = routed(star(1), [Net { terminals: [0, 1], earlier: Tree.of_path(path) }])
