@@ -8,7 +8,11 @@
 // always known, and is added to the estimate. Scouting a target finds the toll of the nodes around
 // it too, and from then on that's refunded: the target counts as that much nearer. A net pays all
 // of its tolls in the end, and this way its search needn't change course as each one is paid.
+//
+// A net's earlier route carries it any distance for nothing. So no node counts as further from a
+// target than that route is.
 
+import ./discounts { Discount }
 import ./graphs { Graph, Node }
 
 // Each estimate looks at every target, so with more than this many it ignores where they lie.
@@ -28,12 +32,20 @@ fn distance_to(graph: Graph, node: Size, point: Point) -> F64 {
   distance(point_of(graph.nodes[node]), point)
 }
 
-type Target { point: Point, toll: F64 }
+type Target { point: Point, horizon: F64, toll: F64 }
+
+inline fn Target.distance_from(self, graph: Graph, node: Size) -> F64 {
+  length = distance_to(graph, node, @point)
+  if length < @horizon { length } else { @horizon }
+}
 
 internal type Compass {
   // The least that any step costs for each unit of distance that it covers.
   rate: F64,
   targets: List<Target> = [],
+  internal readonly discount: Discount = Discount(none),
+  // How far each terminal is from the earlier route. One that isn't listed counts as on it.
+  horizons: Map<Int, F64> = Map(),
   // The estimate while there are no targets, or too many to list.
   least_toll: F64 = 0.0,
   // The toll of a last step is worked out once, since many nets may end at one hub.
@@ -83,6 +95,29 @@ fn toll_of(graph: Graph, rate: F64, terminal: Int) -> F64 {
   if toll.is_finite() { toll } else { 0.0 }
 }
 
+// Gets ready for a net's searches.
+internal fn Compass.start_net(edit self, graph: Graph, terminals: [Int], take discount: Discount) {
+  claim @size() == (old self).size()
+  claim never panics
+
+  @discount = discount
+  if @discount.is_empty() { return }
+  @horizons = Map()
+  strays = terminals.filter(terminal => not @discount.has_node(terminal))
+  if strays.size > max_targets + 1 { return }
+  route = @discount.nodes().filter(node => graph.has_node(node))
+  for terminal in strays {
+    point = point_of(graph.nodes[terminal])
+    @horizons[terminal] =
+      route.map(node => distance_to(graph, node, point)).min() else F64.infinity()
+  }
+}
+
+fn Compass.target_at(self, graph: Graph, terminal: Int, toll: F64) -> Target {
+  horizon = if @discount.is_empty() { F64.infinity() } else { @horizons.get(terminal) else 0.0 }
+  Target { point: point_of(graph.nodes[terminal]), horizon, toll }
+}
+
 // Forgets the targets, and what scouts found at the last search's prices.
 internal fn Compass.reset(edit self) {
   claim @size() == (old self).size()
@@ -101,7 +136,7 @@ internal fn Compass.aim(edit self, graph: Graph, terminals: [Int]) {
   @targets.clear()
   for terminal in terminals {
     toll = if @refunds.has(terminal) { 0.0 } else { @step_toll(graph, terminal) }
-    @targets.push(Target { point: point_of(graph.nodes[terminal]), toll })
+    @targets.push(@target_at(graph, terminal, toll))
   }
 
   @least_toll = @targets.min_by(target => target.toll)?.toll else 0.0
@@ -109,6 +144,7 @@ internal fn Compass.aim(edit self, graph: Graph, terminals: [Int]) {
 }
 
 fn Compass.step_toll(edit self, graph: Graph, terminal: Int) -> F64 {
+  if @discount.has_node(terminal) { return 0.0 }
   toll = @tolls.get(terminal) else toll_of(graph, @rate, terminal)
   @tolls[terminal] = toll
   toll
@@ -120,7 +156,7 @@ internal fn Compass.refund(self, target: Int) -> F64 { @refunds.get(target) else
 internal inline fn Compass.estimate(self, graph: Graph, node: Size) -> F64 {
   var least = if @targets.is_empty() { @least_toll } else { F64.infinity() }
   for target in @targets {
-    cost = distance_to(graph, node, target.point) * @rate + target.toll
+    cost = target.distance_from(graph, node) * @rate + target.toll
     if cost < least { least = cost }
   }
 
@@ -145,8 +181,8 @@ internal fn Compass.scout(
   proved require target < graph.nodes.size, @size() == graph.nodes.size
   claim @size() == graph.nodes.size
 
-  goal = point_of(graph.nodes[target])
   var toll = @step_toll(graph, target)
+  goal = @target_at(graph, target, toll)
   var left: Int = budget
   var queue = Heap<Lead>()
   var seen: List<Size> = [target]
@@ -157,18 +193,23 @@ internal fn Compass.scout(
     invariant left >= 0 and every next in queue.items() { next.node < @costs.size }
     decreases (left, queue.size)
 
-    price = if lead.node == target { 0.0 } else { price_to_pass(lead.node) }
+    price = if lead.node == target {
+      0.0
+    } else {
+      @discount.node_price(graph, lead.node, price_to_pass(lead.node))
+    }
+
     toll = max(toll, lead.toll)
     if lead.cost > @costs[lead.node] or price == F64.infinity() { continue }
     edges = graph.network.out_edges(lead.node)
     if edges.size >= left { break }
     left -= edges.size + 1
     for at, node in graph.network.successors(lead.node) {
-      cost = lead.cost + price + graph.search_costs[edges[at]]
+      cost = lead.cost + price + @discount.search_cost(graph, lead.node, node, edges[at])
       if cost >= @costs[node] { continue }
       if replace(edit @costs[node], cost) == F64.infinity() { seen.push(node) }
       queue.push(
-        Lead { toll: cost - distance_to(graph, node, goal) * @rate, cost, node },
+        Lead { toll: cost - goal.distance_from(graph, node) * @rate, cost, node },
         comes_first,
       )
     }
@@ -178,7 +219,7 @@ internal fn Compass.scout(
   @refunds[target] = refund
   for node in seen {
     estimate = replace(edit @costs[node], F64.infinity()) - refund
-    if estimate < min(distance_to(graph, node, goal) * @rate, @near_estimates[node]) {
+    if estimate < min(goal.distance_from(graph, node) * @rate, @near_estimates[node]) {
       @near_estimates[node] = estimate
       @scouted.push(node)
     }

@@ -22,7 +22,7 @@ pub data Edge { from: Int, to: Int, cost: Size = 1 }
 
 // If edges were quite free to a search, it would wander among paths that tie. A path's free edges
 // add up to less than 1 at this cost, so they never make it look dearer than one that really is.
-const least_cost = 0.5 / F64(max_size)
+internal const least_cost = 0.5 / F64(max_size)
 
 internal fn Edge.search_cost(self) -> F64 {
   if @cost == 0 { least_cost } else { F64(@cost) }

@@ -3,6 +3,7 @@
 import random
 import ./bundles { Attempt, Move, Roster, are_in, can_move, propose }
 import ./crowding { load }
+import ./discounts { Discount }
 import ./graphs { Graph }
 import ./market { Market, is_shifted }
 import ./nets {
@@ -246,7 +247,8 @@ fn find_new_route(
   }
 
   fitting = find_route(graph, nets, own, terminals, market, :must_fit, edit search) else return tree
-  is_cheaper = price_of(graph, market, owners, fitting) < price_of(graph, market, owners, tree)
+  is_cheaper = price_of(graph, market, owners, nets[own], fitting)
+    < price_of(graph, market, owners, nets[own], tree)
   if is_cheaper { fitting } else { tree }
 }
 
@@ -320,7 +322,7 @@ fn move_if_cheaper(
   ) else panic("the net's own tree is still open to it")
 
   prove every node in found.nodes { market.rooms()[node] > 0 }
-  is_cheaper = cost_of(graph, found) < cost_of(graph, former)
+  is_cheaper = cost_of(graph, nets[own], found) < cost_of(graph, nets[own], former)
   lay(graph, edit market, edit trees, own, if is_cheaper { found } else { former })
   is_cheaper
 }
@@ -360,7 +362,7 @@ fn find_route(
   }
 
   proof job_matches(Job { ..search.job, prices, terminals }, nets, own)
-  search.join(graph, prices, terminals)
+  search.join(graph, prices, terminals, Discount(nets[own].earlier))
 }
 
 // Takes a net's tree off the graph, and returns it.
@@ -391,20 +393,25 @@ fn lay(graph: Graph, edit market: Market, edit trees: [Tree], own: Size, take tr
   trees[own] = tree
 }
 
-fn cost_of(graph: Graph, tree: Tree) -> i128 {
+// What the nodes and links cost that aren't in the net's earlier route.
+fn cost_of(graph: Graph, net: Net, tree: Tree) -> i128 {
   proved require every node in tree.nodes { graph.has_node(node) }
   proved require every link in tree.links { graph.is_edge(link.from, link.to) }
   claim result == tree_cost(graph, tree)
   claim never panics
 
   var total: i128 = 0
-  for node in tree.nodes { total += graph.nodes[node].cost }
+  discount = Discount(net.earlier)
+  for node in tree.nodes {
+    if not discount.has_node(node) { total += graph.nodes[node].cost }
+  }
 
   spec of_nodes = total
   for at, link in tree.links {
     invariant total == of_nodes + tree.links[..at].sum(done => link_cost(graph, done))
       and 0 <= total <= of_nodes + (at << 56)
 
+    if discount.has_link(link.from, link.to) { continue }
     total += graph.edge_cost(link.from, link.to) else panic("the search follows edges")
   }
 
@@ -412,12 +419,12 @@ fn cost_of(graph: Graph, tree: Tree) -> i128 {
 }
 
 // The tree's cost and its surcharges, apart from those on terminals, which no route can avoid.
-fn price_of(graph: Graph, market: Market, owners: Owners, tree: Tree) -> F64 {
+fn price_of(graph: Graph, market: Market, owners: Owners, net: Net, tree: Tree) -> F64 {
   proved require every node in tree.nodes { graph.has_node(node) and node < market.prices.size }
   proved require every link in tree.links { graph.is_edge(link.from, link.to) }
   claim never panics
 
-  var price = F64(cost_of(graph, tree))
+  var price = F64(cost_of(graph, net, tree))
   for node in tree.nodes {
     if not owners.has(node) { price += market.prices[node] - F64(graph.nodes[node].cost) }
   }

@@ -6,6 +6,7 @@
 // stops to scout the ways into them.
 
 import ./compass { Compass, max_targets }
+import ./discounts { Discount }
 import ./graphs { Graph }
 import ./market { is_price, max_price }
 import ./nets { Owners }
@@ -131,7 +132,13 @@ internal fn Search.new(graph: Graph, owners: Owners) -> Search {
 // Returns a tree that joins the terminals, or none if there's no way to. Entering any other node
 // costs its price, on top of the edge's cost, and one whose price is infinite is never entered. The
 // tree grows from the first terminal, or if that's shared, from the first that it can branch at.
-internal fn Search.join(edit self, graph: Graph, prices: [F64], terminals: [Int]) -> Tree? {
+internal fn Search.join(
+  edit self,
+  graph: Graph,
+  prices: [F64],
+  terminals: [Int],
+  take discount: Discount = Discount(none),
+) -> Tree? {
   spec job = Job { graph, owners: old @job.owners, prices, terminals }
   proved require @is_ready(graph, @job.owners), Job { ..@job, prices, terminals }.is_well_formed()
   claim @is_ready(graph, job.owners)
@@ -143,6 +150,7 @@ internal fn Search.join(edit self, graph: Graph, prices: [F64], terminals: [Int]
   if ends.is_empty() { return Tree.empty() }
 
   @job = proof_only(job)
+  @compass.start_net(graph, ends, discount)
   @set_own(ends, true)
   prove @is_on(graph, prices, ends) and every end in ends { graph.has_node(end) }
   has_branches = ends.size > 2
@@ -462,8 +470,8 @@ fn Search.offer_neighbors(
     if (cell.is_closed and not cell.is_own) or not is_wanted(to) { continue }
 
     // A net can't avoid its own terminals, so any price would only make it search further.
-    price = if cell.is_own { 0.0 } else { prices[to] }
-    step = max(graph.search_costs[edges[at]], least_step)
+    price = if cell.is_own { 0.0 } else { @compass.discount.node_price(graph, to, prices[to]) }
+    step = max(@compass.discount.search_cost(graph, from, to, edges[at]), least_step)
     cost = so_far + step + price
     proof step_costs(so_far, step, price)
 

@@ -165,3 +165,18 @@ pub fn cost_of(graph: Graph, links: [Link]) -> Int {
     edges.map(edge => edge.cost).min() else panic("the link follows an edge")
   })
 }
+
+// Returns the graph as a net sees it, with the nodes and links of its earlier route at no cost.
+pub fn discounted(graph: Graph, earlier: Tree) -> Graph {
+  var nodes = copy graph.nodes, edges = copy graph.edges
+  for node in earlier.nodes {
+    if graph.has_node(node) { nodes[node].cost = 0 }
+  }
+
+  linked = Set.of(earlier.links.flat_map(link => [(link.from, link.to), (link.to, link.from)]))
+  for edit edge in edges {
+    if linked.has((edge.from, edge.to)) { edge.cost = 0 }
+  }
+
+  Graph(nodes, edges)
+}

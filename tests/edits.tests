@@ -111,3 +111,52 @@ test "good routes that overlap, and can't do otherwise, come back as they were" 
   expect stuck.trees == trees
     and stuck.hot_spots == [HotSpot { node: 4, capacity: 1, nets: [0, 1] }]
 }
+
+fn ends_of(links: [Link]) -> Set<(Int, Int)> {
+  Set.of(links.map(link => (min(link.from, link.to), max(link.from, link.to))))
+}
+
+// On a grid that's 21 wide, this runs along row 2.
+fn long_net() -> Net {
+  Net { terminals: [42, 62], earlier: straight_runs(21, [(0, 2), (20, 2)]) }
+}
+
+test "a route steps around a new net or an obstacle, and keeps the rest" {
+  is_net = each(true, false)
+  (nodes, edges) = grid(21, 5, (x, y) => is_net or x != 10 or not 2 <= y <= 3)
+  var nets: List<Net> = [long_net()]
+  if is_net { nets.push(Net { terminals: [2 * 21 + 10, 3 * 21 + 10] }) }
+  around = straight_runs(21, [(0, 2), (9, 2), (9, 1), (11, 1), (11, 2), (20, 2)])
+  expect ends_of(routed(Graph(nodes, edges), nets)[0].links) == ends_of(around.links)
+}
+
+test "a net whose earlier route is cut by a wall is unjoined" {
+  (nodes, edges) = grid(21, 5, (x, _) => x != 10)
+  :stuck(stuck) = route(Graph(nodes, edges), [long_net()]) else panic("there's no way through")
+  expect stuck.unjoined == [0] and stuck.trees == [Tree.empty()] and stuck.hot_spots == []
+}
+
+test "a new terminal is joined to the earlier route" {
+  earlier = straight_runs(9, [(0, 0), (0, 4), (8, 4), (8, 0)])
+  terminals: List<Int> = each([0, 8, 31], [31, 8, 0])
+  trees = routed(open_grid(9, 5), [Net { terminals, earlier }])
+  expect ends_of(trees[0].links) == ends_of(copy earlier.links + [Link { from: 40, to: 31 }])
+}
+
+test "a terminal that has moved is reached from the nearest part of the earlier route" {
+  earlier = straight_runs(9, [(0, 0), (0, 4), (8, 4), (8, 0)])
+  trees = routed(open_grid(9, 5), [Net { terminals: each([0, 16], [16, 0]), earlier }])
+  repaired = straight_runs(9, [(0, 0), (0, 4), (8, 4), (8, 1), (7, 1)])
+  expect ends_of(trees[0].links) == ends_of(repaired.links)
+}
+
+test "crowding makes an earlier route dear, however much its nodes would have cost" {
+  var nodes = copy star(1).nodes
+  nodes[4].cost = each(1, 1 << 56)
+  trees = routed(Graph(nodes, copy star(1).edges), [
+    Net { terminals: [0, 1], earlier: Tree.of_path([0, 4, 1]) },
+    Net { terminals: [2, 3] },
+  ])
+
+  expect trees[0].nodes.has(5)
+}

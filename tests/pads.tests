@@ -3,7 +3,8 @@
 import random
 import wireroute { Graph, Net, Node, route }
 import ../bench/boards { board, pad_nets, plain_board, with_halos }
-import ./audit { cost_of, trees_of }
+import ./audit { cost_of, discounted, trees_of }
+import ./buses { straight_runs }
 
 test "each track pays for just one way out of each of its pads" {
   (radius, has_third, links, cost) =
@@ -44,4 +45,25 @@ test "among dear nodes, a lone net of two terminals takes a cheapest path" (seed
   graph = Graph(nodes, copy halos.edges)
   tree = trees_of(route(graph, [Net { terminals }]))[0]
   expect cost_of(graph, tree.links) == least_cost(graph, terminals[0], terminals[1])
+}
+
+test "among dear nodes, a repair takes a path whose new nodes and links cost least" (seed: Int) {
+  var rng = random.new(seed)
+  (left, right, top, bottom) = (rng.below(15), rng.between(15, 29), rng.below(30), rng.below(30))
+  earlier = straight_runs(30, [(left, rng.below(30)), (left, top), (right, top), (right, bottom)])
+  terminals = [earlier.nodes[0], earlier.nodes[earlier.nodes.size - 1]].map(end => {
+    if rng.below(2) == 0 { end } else { 900 + rng.below(900) }
+  })
+
+  // Some of the route's edges have gone.
+  halos = with_halos(board(30), [Net { terminals }], rng.below(4), 1 << rng.below(30))
+  gaps = List.filled_by(rng.below(4), _ => earlier.nodes[rng.below(earlier.nodes.size)])
+  edges = halos.edges.filter(edge => not (gaps.has(edge.from) and earlier.nodes.has(edge.to)))
+  base = rng.below(4)
+  graph = Graph(halos.nodes.map(node => Node { ..node, cost: node.cost + base }), edges)
+
+  tree = trees_of(route(graph, [Net { terminals, earlier }]))[0]
+  as_seen = discounted(graph, earlier)
+  expect terminals[0] == terminals[1]
+    or cost_of(as_seen, tree.links) == least_cost(as_seen, terminals[0], terminals[1])
 }

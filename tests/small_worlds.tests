@@ -2,7 +2,7 @@
 
 import random { Rng }
 import wireroute { BadNet, Edge, Graph, Link, Net, Node, Tree, route }
-import ./audit { audit, cost_of, has_route, is_route, nodes_of, trees_of }
+import ./audit { audit, cost_of, discounted, has_route, is_route, nodes_of, trees_of }
 
 // The graph may have loops, doubled edges, free edges and closed nodes, and be in pieces. The nets
 // may repeat and share terminals.
@@ -144,4 +144,13 @@ test "the rules hold whatever the earlier routes are" {
     (graph, nets) = edited_world(seed)
     audit(graph, nets, route(graph, nets, 1 + seed % 20))
   }
+}
+
+test "a net of two terminals takes a path whose new nodes and links cost least" (seed: Int) {
+  var (graph, _) = world(seed), rng = random.new(~seed)
+  earlier = any_tree(edit rng, graph)
+  (nets, as_seen) = ([Net { terminals: [0, 1], earlier }], discounted(graph, earlier))
+  least = all_routes(graph, nets, 0).map(edges => cost_of(as_seen, links_of(edges))).min()
+  tree = trees_of(route(graph, nets))[0]
+  expect least == if tree.is_empty() { none } else { cost_of(as_seen, tree.links) }
 }
