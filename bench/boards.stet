@@ -1,7 +1,7 @@
 // Makes up circuit boards to route, for the benchmark and the tests.
 
 import random
-import wireroute { Edge, Graph, Net, Node }
+import wireroute { Edge, Graph, Net, Node, Tree }
 
 // A square grid with two layers. Each layer is cheaper in one direction, and a via costs extra.
 pub fn board(side: Size) -> Graph {
@@ -78,4 +78,37 @@ pub fn with_halos(graph: Graph, nets: [Net], radius: Size, cost: Size) -> Graph 
   }
 
   Graph(nodes, copy graph.edges)
+}
+
+// Each net has three terminals in a square of the top layer that's `spread` wide. No terminal is
+// next to another net's, even diagonally.
+pub fn spaced_nets(side: Size, count: Size, spread: Size, seed: Int) -> List<Net> {
+  var rng = random.new(seed), taken = Set<(Int, Int)>(), nets = List<Net>()
+  while nets.size < count {
+    (left, top) = (rng.between(0, side - spread), rng.between(0, side - spread))
+    drawn = List.filled_by(60, _ => (left + rng.below(spread), top + rng.below(spread)))
+    free = Set.of(drawn).difference(taken).keys()
+    if free.size < 3 { continue }
+    nets.push(Net { terminals: free[..3].map(((x, y)) => y * side + x) })
+    for (x, y) in free[..3] {
+      for near in 0..9 { taken.add((x + near % 3 - 1, y + near / 3 - 1)) }
+    }
+  }
+
+  nets
+}
+
+// Gives the first of the nets these trees as their earlier routes.
+pub fn with_earlier(take nets: List<Net>, trees: [Tree]) -> List<Net> {
+  for own, tree in trees { nets[own].earlier = tree }
+  nets
+}
+
+pub fn count_moved(nets: [Net], trees: [Tree]) -> Int {
+  var moved = 0
+  for own, net in nets {
+    moved += Int(net.earlier is some(earlier) and earlier != trees[own])
+  }
+
+  moved
 }

@@ -1,5 +1,7 @@
 import wireroute { Graph, Outcome, route }
-import ../bench/boards { Scatter, board, scattered_nets }
+import ../bench/boards {
+  Scatter, board, count_moved, plain_board, scattered_nets, spaced_nets, with_earlier,
+}
 import ./audit { audit, cost_of, trees_of }
 
 fn excess(outcome: Outcome) -> Int {
@@ -67,7 +69,7 @@ test "where good routes overlap, each net that has room is put back, routed or n
   side = each(16, 24)
   graph = board(side)
   var nets = scattered_nets(side, Scatter { nets: 18, terminals: 3, spread: 16 }, each(0..8))
-  for own, tree in trees_of(route(graph, nets, 1)) { nets[own].earlier = tree }
+  nets = with_earlier(nets, trees_of(route(graph, nets, 1)))
   audit(graph, nets, route(graph, nets, each(2, 5, 10, 70)))
 }
 
@@ -75,6 +77,23 @@ test "routing a design again changes nothing" {
   graph = board(24)
   var nets = scattered_nets(24, Scatter { nets: 20, terminals: 3, spread: 12 }, each(0..5))
   outcome = route(graph, nets)
-  for own, tree in trees_of(outcome) { nets[own].earlier = tree }
+  nets = with_earlier(nets, trees_of(outcome))
   expect outcome is :routed(_) and route(graph, nets, each(1, 200)) == outcome
+}
+
+test "adding a net to a board of 85 moves few of them" {
+  set_time_limit(120s)
+  graph = plain_board(60)
+  var moved = List<Int>()
+  for seed in 0..20 {
+    nets = spaced_nets(60, 86, 20, seed)
+    expect route(graph, nets) is :routed(_)
+    :routed(before) = route(graph, nets[..85]) else panic("there's room")
+    edited = with_earlier(nets, before)
+    outcome = route(graph, edited)
+    expect outcome is :routed(_)
+    moved.push(count_moved(edited, trees_of(outcome)))
+  }
+
+  expect moved.sorted()[10] <= 3
 }

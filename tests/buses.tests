@@ -2,7 +2,8 @@
 
 import random
 import wireroute { Edge, Graph, Net, Node, Tree, route }
-import ./audit { audit }
+import ../bench/boards { with_earlier }
+import ./audit { audit, trees_of }
 
 // The node at (x, y) is numbered `y * width + x`.
 pub fn grid(width: Size, height: Size, is_open: fn(Int, Int) -> Bool) -> (List<Node>, List<Edge>) {
@@ -104,4 +105,18 @@ test "a bus that doesn't fit is crowded all along its corridor" {
   for column in 15..35 {
     expect stuck.hot_spots.any(spot => graph.nodes[spot.node].x == column)
   }
+}
+
+test "a bus is routed when any one of its tracks is added last" {
+  set_time_limit(120s)
+  n = each(4, 8, 16)
+  last = each(0..n)
+  var (graph, nets) = bus(n, 0)
+  left_out = nets.remove(last)
+  :routed(trees) = route(graph, nets) else panic("there's a row to spare")
+  nets = with_earlier(nets, trees)
+  nets.insert(last, left_out)
+  outcome = route(graph, nets)
+  expect outcome is :routed(_)
+  if n < 16 { audit(graph, nets, outcome) }
 }

@@ -2,8 +2,9 @@
 
 import graph { Network }
 import random { Rng }
-import wireroute { Edge, Graph, Net, Node, route }
-import ./audit { audit }
+import wireroute { Edge, Graph, Net, Node, Tree, route }
+import ../bench/boards { with_earlier }
+import ./audit { audit, trees_of }
 import ./buses { grid, without_positions }
 
 // Hides what a board is, by changing all that shouldn't matter, and routes it.
@@ -174,4 +175,47 @@ test "a bus that fits isn't blamed for one beside it that doesn't" {
   rng.shuffle(edit nets)
   :stuck(stuck) = route(Graph(nodes, edges), nets) else panic("eight nets have seven rows")
   expect stuck.hot_spots.all(spot => spot.node / 60 < 24)
+}
+
+type Past = half_the_nets | still_tangled | other_nets | no_wall | wandering
+
+fn earlier_routes(edit rng: Rng, past: Past, graph: Graph, nets: [Net]) -> List<Tree> {
+  match past {
+    :half_the_nets => trees_of(route(graph, nets[..nets.size / 2]))
+    :still_tangled => trees_of(route(graph, nets, rng.between(1, 40)))
+    :other_nets => trees_of(route(graph, nets)).reversed()
+    :no_wall => {
+      open = graph.nodes.map(node => Node { ..node, capacity: 1 })
+      trees_of(route(Graph(open, copy graph.edges), nets))
+    }
+    :wandering => nets.flat_map(net => {
+      edges = graph.edges.map(edge => Edge { ..edge, cost: 1 << rng.below(30) })
+      trees_of(route(Graph(copy graph.nodes, edges), [net]))
+    })
+  }
+}
+
+test "a bus that fits is routed, whatever its earlier routes" {
+  set_time_limit(120s)
+  (past, count) = (each(Past.all), each(3..=10))
+  width = 2 * count + 20
+  (nodes, edges) =
+    grid(width, 3 * count, (x, y) => { not count + 5 <= x < count + 15 or count <= y < 2 * count })
+
+  var nets =
+    List.filled_by(count, i => Net { terminals: [(3 * i + 1) * width, (3 * i + 2) * width - 1] })
+  var rng = random.new(count)
+  rng.shuffle(edit nets)
+  graph = Graph(nodes, edges)
+  expect route(graph, with_earlier(nets, earlier_routes(edit rng, past, graph, nets))) is :routed(_)
+}
+
+test "adding a track to one bus leaves the others on the board as they were" {
+  set_time_limit(120s)
+  (nodes, edges) = grid(50, 60, (x, y) => not 15 <= x < 35 or 5 <= y % 15 < 10)
+  graph = Graph(nodes, edges)
+  var nets = List.filled_by(20, i => Net { terminals: [(3 * i + 1) * 50, (3 * i + 2) * 50 - 1] })
+  nets.swap(each(15..20), 19)
+  :routed(before) = route(graph, nets[..19]) else panic("there's room")
+  expect route(graph, with_earlier(nets, before)) is :routed(after) and after[..15] == before[..15]
 }
