@@ -152,15 +152,16 @@ fn first_round(
 
   regions = Regions(graph, owners)
   is_edit = nets.any(net => net.locked is none and net.earlier is not none)
-  for index, net in nets {
+
+  // Repairs go first, or a new net might take the part of an earlier route that's still of use.
+  order = List.filled_by(nets.size, own => own).sorted_by(own => nets[own].earlier is none)
+  for at, index in order {
     invariant keeps_locks(nets, trees)
       and search.is_ready(graph, owners)
       and counts(graph, market, trees)
-    invariant every own in 0..index { is_best_effort(graph, nets, own, trees[own]) }
-    invariant every own in index..nets.size {
-      nets[own].locked is not none or trees[own].nodes.size == 0
-    }
+    invariant every own in order[..at] { is_best_effort(graph, nets, own, trees[own]) }
 
+    net = nets[index]
     if net.locked is not none or good_routes[index] is not none { continue }
     if regions.is_cut_off(graph, nets, owners, index) { continue }
     tree = find_route(

@@ -160,3 +160,13 @@ test "crowding makes an earlier route dear, however much its nodes would have co
 
   expect trees[0].nodes.has(5)
 }
+
+test "a new net doesn't take what's left of a broken route, whichever is listed first" {
+  // The new net's shortest way is along row 2, past two obstacles that reach down from row 0.
+  (nodes, edges) = grid(21, 5, (x, y) => not (x is 4 | 7 and y < 2) and (x, y) != (15, 2))
+  graph = Graph(nodes, edges + [Edge { from: 3, to: 8, cost: 50 }])
+  var nets = [long_net(), Net { terminals: [3, 8] }]
+  broken = each(0, 1)
+  nets.swap(0, broken)
+  expect routed(graph, nets, 1)[broken].links.size == 22
+}
