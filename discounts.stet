@@ -17,6 +17,8 @@ internal fn Discount.new(earlier: Tree?) -> Discount {
 
 internal fn Discount.is_empty(self) -> Bool { @parents.is_empty() }
 
+internal fn Discount.size(self) -> Size { @parents.size }
+
 // Some may not be in the graph.
 internal fn Discount.nodes(self) -> List<Int> { @parents.keys() }
 

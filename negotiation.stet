@@ -434,12 +434,17 @@ fn price_of(graph: Graph, market: Market, owners: Owners, net: Net, tree: Tree) 
 }
 
 // A search looks at every edge of the terminal that it starts from, so that shouldn't be a hub.
+// Nor can the compass lead it to an earlier route, so it starts on that if it can.
 fn quietest_first(graph: Graph, net: Net) -> List<Int> {
   proved require every terminal in net.terminals { graph.has_node(terminal) }
   claim every node: Int { result.has(node) == net.terminals.has(node) }
   claim never panics
 
-  net.terminals.sorted_by(terminal => graph.network.successors(terminal).size)
+  discount = Discount(net.earlier)
+  net.terminals.sorted_by(terminal => {
+    edges = graph.network.successors(terminal).size
+    if discount.has_node(terminal) { edges - discount.size() } else { edges }
+  })
 }
 
 // Returns the dearest of the crowded nodes that the net might get off, which leaves out terminals.

@@ -82,10 +82,11 @@ fn grid(width: Size = side) -> (List<Node>, List<Edge>) {
 type Effort { links: Int, visited: Int }
 
 // Routes a net that has the graph to itself.
-fn effort(graph: Graph, terminals: [Int]) -> Effort {
+fn effort(graph: Graph, terminals: [Int], earlier: Tree? = none) -> Effort {
   var search = Search(graph, owners_of([Net { terminals }]))
   prices = graph.nodes.map(node => F64(node.cost))
-  tree = search.join(graph, prices, terminals) else panic("nothing is in the way")
+  tree =
+    search.join(graph, prices, terminals, Discount(earlier)) else panic("nothing is in the way")
   Effort { links: tree.links.size, visited: search.visited.size }
 }
 
@@ -220,4 +221,36 @@ test "a gap in a dear halo doesn't widen a search that can't use it" {
   var search = Search(graph, owners_of(nets))
   expect search.join(graph, prices, [start, goal]) is some(tree) and tree.links.size == 10
   expect search.visited.size <= 2 * first_budget
+}
+
+// Runs 20 steps to the right, on a wide grid.
+fn track_from(start: Int) -> Tree { Tree.of_path(List.filled_by(21, step => start + step)) }
+
+test "with positions, a search from an earlier route to a distant terminal stays close to its path" {
+  (nodes, edges) = grid(wide_side)
+  (start, goal) = (10 * wide_side + 10, 190 * wide_side + 190)
+  across = effort(Graph(nodes, edges), [start, goal], track_from(start))
+  expect across.links == 360 and across.visited <= 5 * 360
+}
+
+test "however dear the nodes around its terminals are, a repair stays near them" {
+  set_time_limit(120s)
+  var rng = random.new(each(0..60)), (nodes, edges) = grid(wide_side)
+  start = 100 * wide_side + 90
+  var terminals = List.filled_by(rng.between(2, 5), _ => {
+    (90 + rng.below(20)) * wide_side + 90 + rng.below(20)
+  })
+
+  for end in 0..2 {
+    if rng.below(2) == 0 { terminals[end] = start + 20 * end }
+  }
+
+  cost = 1 << rng.below(57)
+  for node in terminals.flat_map(terminal => halo(terminal, 1, rng.below(4))) {
+    nodes[node].cost = cost
+  }
+
+  nodes[start + rng.below(30)].capacity = 0
+  repair = effort(Graph(nodes, edges), terminals, track_from(start))
+  expect repair.visited <= 1000 + 500 * terminals.size
 }

@@ -2,7 +2,9 @@
 // minutes, and is caught by its time.
 
 import wireroute { Edge, Graph, Net, Node, Tree, route }
-import ../bench/boards { Scatter, board, pad_nets, plain_board, scattered_nets, with_halos }
+import ../bench/boards {
+  Scatter, board, pad_nets, plain_board, scattered_nets, spaced_nets, with_earlier, with_halos,
+}
 
 const size = 200_000
 
@@ -69,7 +71,42 @@ fn check_pads(name: Str, width: Size, has_third_pad: Bool, radius: Size, limit: 
   if Clock.monotonic() - start > limit { panic("dear nodes around terminals took too long") }
 }
 
+// Routes a board without its last net, and then adds that.
+fn check_edit(name: Str, graph: Graph, nets: [Net]) {
+  start = Clock.monotonic()
+  :routed(trees) = route(graph, nets[..nets.size - 1]) else panic("there's room for every net")
+  afresh = Clock.monotonic() - start
+  edited = with_earlier(nets, trees)
+  restart = Clock.monotonic()
+  check(name, () => route(graph, edited) is :routed(_))
+  if Clock.monotonic() - restart > afresh / 5 { panic("a small edit took too long") }
+}
+
+fn check_earlier_routes() {
+  check_edit("one more net on a large board", plain_board(side), spaced_nets(side, 3000, 30, 1))
+
+  all = List.filled_by(size + 1, node => node)
+  (whole, half) = (Tree.of_path(all), Tree.of_path(all[..size / 2]))
+  check("a long route that's mostly dropped", () => {
+    count_links(line(), [Net { terminals: [size / 2, size / 2 + 1], earlier: whole }]) == 1
+  })
+
+  check("a long route that's half there", () => {
+    count_links(line(), [Net { terminals: [0, size], earlier: half }]) == size
+  })
+
+  check("many terminals that an earlier route misses", () => {
+    count_links(line(), [Net { terminals: all, earlier: half }]) == size
+  })
+
+  check("many repairs that end at a hub", () => {
+    nets = all[1..].map(node => Net { terminals: [0, node], earlier: Tree.of_path([0, node + 1]) })
+    count_links(star(size), nets) == size
+  })
+}
+
 fn main() {
+  check_earlier_routes()
   check_pads("dear nodes beside pads", 150, false, 1, 500ms)
   check_pads("dear nodes up to three edges from pads", 150, false, 3, 500ms)
   check_pads("dear nodes beside three pads", 150, true, 1, 500ms)
