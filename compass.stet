@@ -46,8 +46,8 @@ internal type Compass {
   internal readonly discount: Discount = Discount(none),
   // How far each terminal is from the earlier route. One that isn't listed counts as on it.
   horizons: Map<Int, F64> = Map(),
-  // The estimate while there are no targets, or too many to list.
-  least_toll: F64 = 0.0,
+  // No estimate is higher. They're all this unless the targets are listed.
+  ceiling: F64 = 0.0,
   // The toll of a last step is worked out once, since many nets may end at one hub.
   tolls: Map<Int, F64> = Map(),
   // What scouts have found since the last reset: refunds for some targets, and estimates for the
@@ -126,7 +126,7 @@ internal fn Compass.reset(edit self) {
   for node in @scouted { @near_estimates[node] = F64.infinity() }
   @scouted.clear()
   @targets.clear()
-  @least_toll = 0.0
+  @ceiling = 0.0
   if not @refunds.is_empty() { @refunds = Map() }
 }
 
@@ -139,8 +139,15 @@ internal fn Compass.aim(edit self, graph: Graph, terminals: [Int]) {
     @targets.push(@target_at(graph, terminal, toll))
   }
 
-  @least_toll = @targets.min_by(target => target.toll)?.toll else 0.0
-  if @targets.size > max_targets { @targets.clear() }
+  if not 0 < @targets.size <= max_targets or @rate == 0.0 {
+    @ceiling = @targets.min_by(target => target.toll)?.toll else 0.0
+    @targets.clear()
+  } else {
+    @ceiling = F64.infinity()
+    for target in @targets {
+      @ceiling = min(@ceiling, target.horizon * @rate + target.toll)
+    }
+  }
 }
 
 fn Compass.step_toll(edit self, graph: Graph, terminal: Int) -> F64 {
@@ -154,9 +161,9 @@ internal fn Compass.refund(self, target: Int) -> F64 { @refunds.get(target) else
 
 // The node isn't one of the targets.
 internal inline fn Compass.estimate(self, graph: Graph, node: Size) -> F64 {
-  var least = if @targets.is_empty() { @least_toll } else { F64.infinity() }
+  var least = @ceiling
   for target in @targets {
-    cost = target.distance_from(graph, node) * @rate + target.toll
+    cost = distance_to(graph, node, target.point) * @rate + target.toll
     if cost < least { least = cost }
   }
 

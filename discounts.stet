@@ -22,7 +22,7 @@ internal fn Discount.size(self) -> Size { @parents.size }
 // Some may not be in the graph.
 internal fn Discount.nodes(self) -> List<Int> { @parents.keys() }
 
-// The first test keeps a search as quick as ever for a net that has no earlier route.
+// The first test keeps this quick for a net that has no earlier route.
 internal inline fn Discount.has_node(self, node: Int) -> Bool {
   not @is_empty() and @parents.has(node)
 }

@@ -116,8 +116,13 @@ internal fn Graph.edge_cost(self, a: Int, b: Int) -> Size? {
   claim (result is not none) == @is_edge(a, b)
   claim never panics
 
-  between = @edges_near(a, b).filter(index => @edges[index].joins(a, b))
-  between.map(index => @edges[index].cost).min()
+  var least: Size? = none
+  for index in @edges_near(a, b) {
+    edge = @edges[index]
+    if edge.joins(a, b) { least = min(edge.cost, least else edge.cost) }
+  }
+
+  least
 }
 
 // Returns the edges of whichever node has fewer, which keeps a lookup quick beside a hub.

@@ -117,7 +117,7 @@ internal fn negotiate(graph: Graph, nets: [Net], owners: Owners, max_rounds: Int
     and (rounds.size == max_rounds or is_past_negotiating(graph, nets, rounds[rounds.size - 1]))
     and is_least_crowded(graph, rounds, best)
     and least_excess == excess_of(graph, best)
-  return_to(graph, best, edit market, edit trees)
+  if least_excess > 0 { return_to(graph, best, edit market, edit trees) }
   put_back(graph, good_routes, edit market, edit trees)
   if market.excess == 0 {
     shorten(graph, nets, good_routes, edit market, edit search, edit trees)
@@ -154,7 +154,8 @@ fn first_round(
   is_edit = nets.any(net => net.locked is none and net.earlier is not none)
 
   // Repairs go first, or a new net might take the part of an earlier route that's still of use.
-  order = List.filled_by(nets.size, own => own).sorted_by(own => nets[own].earlier is none)
+  var order = List.filled_by(nets.size, own => own)
+  if is_edit { order.sort_by(own => nets[own].earlier is none) }
   for at, index in order {
     invariant keeps_locks(nets, trees)
       and search.is_ready(graph, owners)

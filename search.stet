@@ -456,6 +456,7 @@ fn Search.offer_neighbors(
 
   // If rounding made steps free after a very dear node, the search would wander over the graph.
   least_step = min(so_far * F64.epsilon(), max_price)
+  is_repair = not @compass.discount.is_empty()
   edges = graph.network.out_edges(from)
   for at, to in graph.network.successors(from) {
     invariant @is_sound() and @has_offered(old self, from, is_wanted)
@@ -468,10 +469,16 @@ fn Search.offer_neighbors(
 
     cell = @cells[to]
     if (cell.is_closed and not cell.is_own) or not is_wanted(to) { continue }
+    if cell.cost <= so_far { continue }
 
     // A net can't avoid its own terminals, so any price would only make it search further.
-    price = if cell.is_own { 0.0 } else { @compass.discount.node_price(graph, to, prices[to]) }
-    step = max(@compass.discount.search_cost(graph, from, to, edges[at]), least_step)
+    var price = if cell.is_own { 0.0 } else { prices[to] }, step = graph.search_costs[edges[at]]
+    if is_repair {
+      price = @compass.discount.node_price(graph, to, price)
+      step = @compass.discount.search_cost(graph, from, to, edges[at])
+    }
+
+    step = max(step, least_step)
     cost = so_far + step + price
     proof step_costs(so_far, step, price)
 
