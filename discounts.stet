@@ -1,6 +1,7 @@
 // What one net gets for nothing: the nodes and links of its earlier route.
 
 import ./graphs { Graph, least_cost }
+import ./market { is_price }
 import ./trees { Tree }
 
 // Maps each node to the one that it hangs from. The first hangs from itself.
@@ -33,9 +34,18 @@ internal inline fn Discount.has_link(self, a: Int, b: Int) -> Bool {
 
 // Takes the node's own cost off its price, which leaves what crowding has added.
 internal inline fn Discount.node_price(self, graph: Graph, node: Size, price: F64) -> F64 {
-  if @has_node(node) { max(price - F64(graph.nodes[node].cost), 0.0) } else { price }
+  require node < graph.nodes.size
+  claim if is_price(price) {
+    is_price(result) and (result == F64.infinity()) == (price == F64.infinity())
+  }
+
+  if not @has_node(node) or price == F64.infinity() { return price }
+  max(price - F64(graph.nodes[node].cost), 0.0)
 }
 
 internal inline fn Discount.search_cost(self, graph: Graph, from: Int, to: Int, edge: Size) -> F64 {
+  require edge < graph.edges.size
+  claim 0.0 < result <= 1e17
+
   if @has_link(from, to) { least_cost } else { graph.search_costs[edge] }
 }

@@ -117,7 +117,10 @@ internal fn Graph.edge_cost(self, a: Int, b: Int) -> Size? {
   claim never panics
 
   var least: Size? = none
-  for index in @edges_near(a, b) {
+  near = @edges_near(a, b)
+  for at, index in near {
+    invariant (least is not none) == any i in 0..at { @edges[near[i]].joins(a, b) }
+
     edge = @edges[index]
     if edge.joins(a, b) { least = min(edge.cost, least else edge.cost) }
   }

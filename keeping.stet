@@ -2,12 +2,39 @@
 
 part of negotiation
 
-// Returns each net's good route, which is what it needs of its earlier one, if that still joins it.
+// Each net that has a good route is on it, unless the other nets leave it no room there.
+pub spec fn keeps_good_routes(graph: Graph, nets: [Net], trees: [Tree]) -> Bool {
+  every own in 0..nets.size { is_kept_if_room(graph, nets, trees, own) }
+}
+
+pub spec fn is_kept_if_room(graph: Graph, nets: [Net], trees: [Tree], own: Int) -> Bool {
+  0 <= own < nets.size
+    and own < trees.size
+    and if good_route(graph, nets, own) is some(good) {
+      trees[own] == good or any node in good.nodes {
+        others = load(trees, node) - Int(trees[own].nodes.has(node))
+        not nets[own].terminals.has(node)
+          and graph.nodes.get(node) is some(place)
+          and others >= place.capacity
+      }
+    }
+}
+
 fn find_good_routes(graph: Graph, nets: [Net], owners: Owners) -> List<Tree?> {
+  proved require lists_terminals(owners, nets)
+  claim lists_good_routes(graph, nets, result)
+  claim never panics
+  claim terminates
+
   List.filled_by(nets.size, own => find_good_route(graph, nets, owners, own))
 }
 
 fn find_good_route(graph: Graph, nets: [Net], owners: Owners, own: Size) -> Tree? {
+  proved require lists_terminals(owners, nets), own < nets.size
+  claim result == good_route(graph, nets, own)
+  claim never panics
+  claim terminates
+
   net = nets[own]
   if net.locked is not none { return none }
   tree = (try net.earlier).trimmed(net.terminals)
@@ -25,6 +52,16 @@ fn move_to_free_room(
   edit search: Search,
   edit trees: [Tree],
 ) {
+  proved require is_problem(graph, nets, owners),
+    search.is_ready(graph, owners),
+    counts(graph, market, trees)
+  proved require own < nets.size, own < trees.size, is_route(graph, nets, own, trees[own])
+  claim search.is_ready(graph, owners) and counts(graph, market, trees)
+  claim trees == (old trees).with_item_at(own, trees[own])
+    and is_route(graph, nets, own, trees[own])
+  claim never panics
+  claim terminates
+
   worst = worst_crowding(market, owners, trees[own]) else return
   terminals = terminals_from(worst, nets[own], trees[own])
   former = lift(graph, edit market, edit trees, own)
@@ -34,12 +71,44 @@ fn move_to_free_room(
 
 // Moves nets back to their good routes until there's room for no more, since each may make room for
 // another. No node ends up more crowded than it was.
-fn put_back(graph: Graph, good_routes: [Tree?], edit market: Market, edit trees: [Tree]) {
+fn put_back(
+  graph: Graph,
+  nets: [Net],
+  good_routes: [Tree?],
+  edit market: Market,
+  edit trees: [Tree],
+) {
+  proved require lists_good_routes(graph, nets, good_routes), is_layout(graph, nets, market, trees)
+  claim is_layout(graph, nets, market, trees) and keeps_good_routes(graph, nets, trees)
+  claim is_no_more_crowded(graph, trees, old trees)
+  claim trees == old trees
+    or count_displaced(good_routes, trees) < count_displaced(good_routes, old trees)
+  claim never panics
+  claim terminates
+
   var has_moved = true
   while replace(edit has_moved, false) {
-    for own in 0..trees.size {
+    invariant is_layout(graph, nets, market, trees) and is_no_more_crowded(graph, trees, old trees)
+    invariant has_moved or keeps_good_routes(graph, nets, trees)
+    invariant trees == old trees
+      or count_displaced(good_routes, trees) < count_displaced(good_routes, old trees)
+    decreases count_displaced(good_routes, trees) + Int(has_moved)
+
+    spec before = trees
+    for own in 0..nets.size {
+      invariant is_layout(graph, nets, market, trees)
+        and is_no_more_crowded(graph, trees, old trees)
+      invariant if has_moved {
+        count_displaced(good_routes, trees) < count_displaced(good_routes, before)
+      } else {
+        trees == before and every done in 0..own { is_kept_if_room(graph, nets, trees, done) }
+      }
+
       good = good_routes[own] else continue
+      prove is_best_effort(graph, nets, own, trees[own]) and is_route(graph, nets, own, good)
+      prove is_route(graph, nets, own, trees[own])
       if trees[own] == good or not has_room_to_move(market, trees[own], good) { continue }
+      proof one_net_moves(good_routes, trees, own, good)
       replace_tree(graph, edit market, edit trees, own, good)
       has_moved = true
     }
@@ -47,13 +116,28 @@ fn put_back(graph: Graph, good_routes: [Tree?], edit market: Market, edit trees:
 }
 
 fn has_room_to_move(market: Market, from: Tree, to: Tree) -> Bool {
+  proved require every node in to.nodes { 0 <= node < market.rooms().size }
+  claim result == every node in to.nodes { market.rooms()[node] > 0 or from.nodes.has(node) }
+  claim never panics
+
   held = Set.of(from.nodes)
   to.nodes.all(node => market.has_room(node) or held.has(node))
 }
 
 // Goes back to the trees of an earlier round.
 fn return_to(graph: Graph, round: [Tree], edit market: Market, edit trees: [Tree]) {
+  proved require counts(graph, market, trees), round.size == trees.size
+  proved require every tree in trees { are_in(graph, tree.nodes) }
+  proved require every tree in round { are_in(graph, tree.nodes) }
+  claim counts(graph, market, trees) and trees == round
+  claim never panics
+
   for own, tree in round {
+    invariant counts(graph, market, trees) and trees.size == round.size
+    invariant every i in 0..round.size {
+      trees[i] == if i < own { round[i] } else { (old trees)[i] }
+    }
+
     if trees[own] != tree { replace_tree(graph, edit market, edit trees, own, tree) }
   }
 }

@@ -7,7 +7,7 @@ import ./discounts { Discount }
 import ./graphs { Graph }
 import ./market { Market, is_shifted }
 import ./nets {
-  Net, Owners, find_fault, has_route, is_acceptable, is_foreign, is_route, links_at,
+  Net, Owners, find_fault, good_route, has_route, is_acceptable, is_foreign, is_route, links_at,
   lists_terminals,
 }
 import ./regions { Regions }
@@ -15,7 +15,7 @@ import ./search { Job, Search }
 import ./strands { strands_of }
 import ./trees { Link, Tree }
 
-part keeping, untangling, proofs/negotiation
+part keeping, untangling, proofs/keeping, proofs/negotiation
 
 // There's a tree for each net, and a locked net's tree is the one that it came with.
 pub spec fn keeps_locks(nets: [Net], trees: [Tree]) -> Bool {
@@ -77,6 +77,7 @@ internal spec fn is_problem(graph: Graph, nets: [Net], owners: Owners) -> Bool {
 internal fn negotiate(graph: Graph, nets: [Net], owners: Owners, max_rounds: Int) -> List<Tree> {
   proved require is_problem(graph, nets, owners), max_rounds >= 1
   claim keeps_locks(nets, result) and routes_all_it_can(graph, nets, result)
+  claim keeps_good_routes(graph, nets, result)
   claim never panics
   claim terminates
 
@@ -117,8 +118,10 @@ internal fn negotiate(graph: Graph, nets: [Net], owners: Owners, max_rounds: Int
     and (rounds.size == max_rounds or is_past_negotiating(graph, nets, rounds[rounds.size - 1]))
     and is_least_crowded(graph, rounds, best)
     and least_excess == excess_of(graph, best)
-  if least_excess > 0 { return_to(graph, best, edit market, edit trees) }
-  put_back(graph, good_routes, edit market, edit trees)
+  proof trees_are_in_graph(graph, nets, trees)
+  proof trees_are_in_graph(graph, nets, best)
+  if least_excess != 0 { return_to(graph, best, edit market, edit trees) }
+  put_back(graph, nets, good_routes, edit market, edit trees)
   if market.excess == 0 {
     shorten(graph, nets, good_routes, edit market, edit search, edit trees)
   }
@@ -136,7 +139,7 @@ fn first_round(
   edit search: Search,
 ) -> List<Tree> {
   proved require is_problem(graph, nets, owners), search.is_ready(graph, owners)
-  proved require counts(graph, market, [])
+  proved require counts(graph, market, []), lists_good_routes(graph, nets, good_routes)
   claim is_round(graph, nets, owners, market, search, result)
   claim never panics
   claim terminates
@@ -160,10 +163,13 @@ fn first_round(
     invariant keeps_locks(nets, trees)
       and search.is_ready(graph, owners)
       and counts(graph, market, trees)
-    invariant every own in order[..at] { is_best_effort(graph, nets, own, trees[own]) }
+    invariant every own in 0..nets.size {
+      is_best_effort(graph, nets, own, trees[own])
+        or (trees[own].nodes.size == 0 and not order[..at].has(own))
+    }
 
     net = nets[index]
-    if net.locked is not none or good_routes[index] is not none { continue }
+    if net.locked is not none or not trees[index].is_empty() { continue }
     if regions.is_cut_off(graph, nets, owners, index) { continue }
     tree = find_route(
       graph,
@@ -267,6 +273,8 @@ fn shorten(
 ) {
   spec owners = old search.job.owners
   proved require is_round(graph, nets, search.job.owners, market, search, trees), market.excess == 0
+  proved require lists_good_routes(graph, nets, good_routes), keeps_good_routes(graph, nets, trees)
+  claim keeps_good_routes(graph, nets, trees)
   claim keeps_locks(nets, trees)
     and routes_all_it_can(graph, nets, trees)
     and has_room(graph, trees)
@@ -277,20 +285,26 @@ fn shorten(
   var has_moved = true
   while replace(edit has_moved, false) {
     invariant is_round(graph, nets, owners, market, search, trees) and has_room(graph, trees)
-    decreases total_cost(graph, trees) + Int(has_moved)
+    invariant keeps_good_routes(graph, nets, trees)
+    decreases (count_displaced(good_routes, trees), total_cost(graph, nets, trees) + Int(has_moved))
 
-    spec cost = total_cost(graph, trees)
+    spec before = trees
     for index, net in nets {
-      invariant total_cost(graph, trees) + Int(has_moved) <= cost
+      invariant total_cost(graph, nets, trees) + Int(has_moved) <= total_cost(graph, nets, before)
+      invariant count_displaced(good_routes, trees) <= count_displaced(good_routes, before)
+      invariant has_moved or trees == before
 
       if net.locked is not none or trees[index].is_empty() { continue }
       if good_routes[index] == trees[index] { continue }
+      spec former = trees
       if move_if_cheaper(graph, nets, index, edit market, edit search, edit trees) {
         has_moved = true
       }
+
+      proof one_net_moves(good_routes, former, index, trees[index])
     }
 
-    if has_moved { put_back(graph, good_routes, edit market, edit trees) }
+    if has_moved { put_back(graph, nets, good_routes, edit market, edit trees) }
   }
 }
 
@@ -307,7 +321,8 @@ fn move_if_cheaper(
   proved require own < nets.size, nets[own].locked is none, trees[own].nodes.size > 0
   claim is_round(graph, nets, old search.job.owners, market, search, trees)
     and has_room(graph, trees)
-  claim total_cost(graph, trees) + Int(result) <= total_cost(graph, old trees)
+  claim trees == (old trees).with_item_at(own, trees[own]) and (result or trees == old trees)
+  claim total_cost(graph, nets, trees) + Int(result) <= total_cost(graph, nets, old trees)
   claim never panics
   claim terminates
 
@@ -326,6 +341,7 @@ fn move_if_cheaper(
   prove every node in found.nodes { market.rooms()[node] > 0 }
   is_cheaper = cost_of(graph, nets[own], found) < cost_of(graph, nets[own], former)
   lay(graph, edit market, edit trees, own, if is_cheaper { found } else { former })
+  proof one_cost_changes(graph, nets, old trees, own, trees[own])
   is_cheaper
 }
 
@@ -399,7 +415,7 @@ fn lay(graph: Graph, edit market: Market, edit trees: [Tree], own: Size, take tr
 fn cost_of(graph: Graph, net: Net, tree: Tree) -> i128 {
   proved require every node in tree.nodes { graph.has_node(node) }
   proved require every link in tree.links { graph.is_edge(link.from, link.to) }
-  claim result == tree_cost(graph, tree)
+  claim result == tree_cost(graph, net, tree)
   claim never panics
 
   var total: i128 = 0
@@ -410,7 +426,7 @@ fn cost_of(graph: Graph, net: Net, tree: Tree) -> i128 {
 
   spec of_nodes = total
   for at, link in tree.links {
-    invariant total == of_nodes + tree.links[..at].sum(done => link_cost(graph, done))
+    invariant total == of_nodes + tree.links[..at].sum(done => link_cost(graph, discount, done))
       and 0 <= total <= of_nodes + (at << 56)
 
     if discount.has_link(link.from, link.to) { continue }

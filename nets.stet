@@ -72,6 +72,19 @@ pub spec fn has_route(graph: Graph, nets: [Net], own: Int) -> Bool {
   any tree: Tree { is_route(graph, nets, own, tree) }
 }
 
+// What the net needs of its earlier route, if that's still a way to join it.
+pub spec fn good_route(graph: Graph, nets: [Net], own: Int) -> Tree? {
+  opaque
+
+  claim if result is some(tree) {
+    0 <= own < nets.size and nets[own].locked is none and is_route(graph, nets, own, tree)
+  }
+
+  net = try nets.get(own)
+  tree = (try net.earlier).trimmed(net.terminals)
+  if net.locked is none and is_route(graph, nets, own, tree) { tree } else { none }
+}
+
 pub spec fn links_at(links: [Link], node: Int) -> Int {
   links.count(link => link.from == node or link.to == node)
 }

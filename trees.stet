@@ -32,6 +32,19 @@ pub spec fn Tree.is_made_of(self, links: [Link]) -> Bool {
     and every link in @links { connects(links, link.from, link.to) }
 }
 
+internal spec fn Tree.is_part_of(self, whole: Tree) -> Bool {
+  (every node in @nodes { whole.nodes.has(node) })
+    and every link in @links { whole.links.has(link) }
+}
+
+// Each node is a terminal, or has two links or more. Only the first link can lead out of a node
+// that has no other.
+internal spec fn Tree.has_no_loose_ends(self, terminals: [Int]) -> Bool {
+  every node in @nodes {
+    terminals.has(node) or any i in 1..@links.size { @links[i].from == node }
+  }
+}
+
 pub spec fn connects(links: [Link], a: Int, b: Int) -> Bool {
   any link in links {
     (link.from == a and link.to == b) or (link.from == b and link.to == a)
@@ -203,6 +216,9 @@ internal fn Tree.hops_from(self, start: Int) -> Map<Int, Int> {
 // Returns the tree without the branches that lead to none of the terminals. What's left stays in
 // order.
 internal fn Tree.trimmed(self, terminals: [Int]) -> Tree {
+  claim result.is_part_of(self)
+  claim every terminal in terminals { result.nodes.has(terminal) == @nodes.has(terminal) }
+  claim result.has_no_loose_ends(terminals) and if @has_no_loose_ends(terminals) { result == self }
   claim never panics
   claim terminates
 
@@ -212,29 +228,81 @@ internal fn Tree.trimmed(self, terminals: [Int]) -> Tree {
 
 // Keeps the nodes that lie between the first one and any of `ends`.
 fn Tree.without_twigs(self, ends: Set<Int>) -> Tree {
+  claim result.has_no_twigs(ends) and if @has_no_twigs(ends) { result == self }
+  claim result.is_part_of(self) and every end in ends { result.nodes.has(end) == @nodes.has(end) }
   claim never panics
 
   var needed = copy ends
-  for _, link in reverse @links {
+  for at, link in reverse @links {
+    invariant every end in ends { needed.has(end) }
+    invariant every node in needed {
+      ends.has(node) or any next in @links { next.from == node and needed.has(next.to) }
+    }
+
+    invariant if @has_no_twigs(ends) {
+      every i in at..@links.size { needed.has(@links[i].to) }
+    }
+
+    invariant every i in at..@links.size {
+      if needed.has(@links[i].to) { needed.has(@links[i].from) }
+    }
+
     if needed.has(link.to) { needed.add(link.from) }
   }
 
   root = @nodes.first() else return Tree.empty()
-  Tree.grown(root, @links.filter(link => needed.has(link.to)))
-    else panic("a node that's needed hangs from another")
+  var nodes: List<Int> = [root], links = List<Link>()
+  for at, link in @links {
+    invariant every node: Int {
+      nodes.has(node) == (@nodes[..at + 1].has(node) and (node == root or needed.has(node)))
+    }
+
+    invariant every i in 0..at {
+      if needed.has(@links[i].to) { links.has(@links[i]) }
+    }
+
+    invariant if @has_no_twigs(ends) { nodes == @nodes[..at + 1] and links == @links[..at] }
+    invariant nodes.all_distinct(node => node) and links.size == nodes.size - 1
+    invariant every i, kept in links {
+      kept.to == nodes[i + 1]
+        and nodes[..i + 1].has(kept.from)
+        and @links.has(kept)
+        and needed.has(kept.to)
+    }
+
+    if not needed.has(link.to) { continue }
+    nodes.push(link.to)
+    links.push(link)
+  }
+
+  Tree { nodes, links }
 }
 
 // Drops the nodes that come before the first fork, or the first of `ends`.
 fn Tree.without_stem(self, ends: Set<Int>) -> Tree {
+  proved require @has_no_twigs(ends)
+  claim result.has_no_loose_ends(ends.keys())
+    and if @has_no_loose_ends(ends.keys()) { result == self }
+  claim result.is_part_of(self) and every end in ends { result.nodes.has(end) == @nodes.has(end) }
   claim never panics
 
   var forks = Set<Int>()
   for at, link in @links {
+    invariant every node: Int {
+      forks.has(node) == any i in 0..at { @links[i].from == node and node != @nodes[i] }
+    }
+
     if link.from != @nodes[at] { forks.add(link.from) }
   }
 
   start = @nodes.find_where(node => ends.has(node) or forks.has(node)) else return Tree.empty()
-  Tree { nodes: @nodes[start..], links: @links[start..] }
+  prove every i in start..@links.size {
+    any j in start..=i { @nodes[j] == @links[i].from }
+  }
+
+  rest = Tree { nodes: @nodes[start..], links: @links[start..] }
+  proof stem_is_only_loose_end(self, ends, start, rest)
+  rest
 }
 
 // Returns none unless each link leads from a node that the tree has by then to one that it hasn't.

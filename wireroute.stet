@@ -7,7 +7,7 @@ pub module
 
 import ./crowding { find_hot_spots, load, matches_recount }
 import ./graphs
-import ./negotiation { is_problem, keeps_locks, negotiate, routes_all_it_can }
+import ./negotiation { is_problem, keeps_good_routes, keeps_locks, negotiate, routes_all_it_can }
 import ./nets as rules
 import ./trees as shapes
 
@@ -50,6 +50,14 @@ pub fn route(graph: Graph, nets: [Net], max_rounds: Rounds = 200) -> Outcome fai
       :stuck(stuck) => is_legal(graph, nets, stuck.trees, stuck.unjoined)
         and matches_recount(graph, stuck.trees, stuck.hot_spots)
         and stuck.hot_spots.size + stuck.unjoined.size > 0
+    }
+  }
+
+  // No net is off its good route while there's room for it there.
+  claim if succeeds {
+    match result {
+      :routed(trees) => keeps_good_routes(graph, nets, trees)
+      :stuck(stuck) => keeps_good_routes(graph, nets, stuck.trees)
     }
   }
 

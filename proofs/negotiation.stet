@@ -11,7 +11,11 @@ spec fn is_round(
 ) -> Bool {
   is_problem(graph, nets, owners)
     and search.is_ready(graph, owners)
-    and counts(graph, market, trees)
+    and is_layout(graph, nets, market, trees)
+}
+
+spec fn is_layout(graph: Graph, nets: [Net], market: Market, trees: [Tree]) -> Bool {
+  counts(graph, market, trees)
     and keeps_locks(nets, trees)
     and routes_all_it_can(graph, nets, trees)
 }
@@ -56,24 +60,44 @@ proof fn can_occupy(graph: Graph, market: Market, trees: [Tree], tree: Tree) {
   claim every node in tree.nodes { market.rooms().get(node) is some(room) and room > -(1 << 56) }
 }
 
-spec fn total_cost(graph: Graph, trees: [Tree]) -> Int {
-  claim result >= 0
-
-  trees.sum(tree => tree_cost(graph, tree))
-}
-
-spec fn tree_cost(graph: Graph, tree: Tree) -> Int {
+spec fn total_cost(graph: Graph, nets: [Net], trees: [Tree]) -> Int {
   opaque
 
   claim result >= 0
 
-  tree.nodes.sum(node => node_cost(graph, node)) + tree.links.sum(link => link_cost(graph, link))
+  last = trees.last() else return 0
+  total_cost(graph, nets, trees[..trees.size - 1])
+    + if nets.get(trees.size - 1) is some(net) { tree_cost(graph, net, last) } else { 0 }
 }
 
-spec fn node_cost(graph: Graph, node: Int) -> Int { graph.nodes.get(node)?.cost else 0 }
+proof fn one_cost_changes(graph: Graph, nets: [Net], trees: [Tree], own: Int, tree: Tree) {
+  require 0 <= own < trees.size <= nets.size
+  claim total_cost(graph, nets, trees.with_item_at(own, tree)) - tree_cost(graph, nets[own], tree)
+    == total_cost(graph, nets, trees) - tree_cost(graph, nets[own], trees[own])
 
-spec fn link_cost(graph: Graph, link: Link) -> Int {
-  if graph.has_node(link.from) and graph.has_node(link.to) {
+  if own < trees.size - 1 {
+    one_cost_changes(graph, nets, trees[..trees.size - 1], own, tree)
+  }
+}
+
+spec fn tree_cost(graph: Graph, net: Net, tree: Tree) -> Int {
+  opaque
+
+  claim result >= 0
+
+  discount = Discount(net.earlier)
+  tree.nodes.sum(node => node_cost(graph, discount, node))
+    + tree.links.sum(link => link_cost(graph, discount, link))
+}
+
+spec fn node_cost(graph: Graph, discount: Discount, node: Int) -> Int {
+  if discount.has_node(node) { 0 } else { graph.nodes.get(node)?.cost else 0 }
+}
+
+spec fn link_cost(graph: Graph, discount: Discount, link: Link) -> Int {
+  if graph.has_node(link.from)
+      and graph.has_node(link.to)
+      and not discount.has_link(link.from, link.to) {
     graph.edge_cost(link.from, link.to) else 0
   } else {
     0

@@ -57,3 +57,34 @@ proof fn is_connected(tree: Tree, side: [Int], count: Int) {
 
   if count > 1 { is_connected(tree, side, count - 1) }
 }
+
+spec fn Tree.has_no_twigs(self, ends: Set<Int>) -> Bool {
+  every link in @links {
+    ends.has(link.to) or any next in @links { next.from == link.to }
+  }
+}
+
+spec fn Tree.forks_at(self, node: Int) -> Bool {
+  any i, link in @links { link.from == node and node != @nodes[i] }
+}
+
+proof fn stem_is_only_loose_end(tree: Tree, ends: Set<Int>, start: Int, rest: Tree) {
+  require tree.has_no_twigs(ends), 0 <= start < tree.nodes.size
+  require ends.has(tree.nodes[start]) or tree.forks_at(tree.nodes[start])
+  require start == 0 or not (ends.has(tree.nodes[0]) or tree.forks_at(tree.nodes[0]))
+  require rest.nodes == tree.nodes[start..], rest.links == tree.links[start..]
+  claim rest.has_no_loose_ends(ends.keys())
+  claim if tree.has_no_loose_ends(ends.keys()) { start == 0 }
+
+  prove every i, link in tree.links {
+    every j in i + 1..tree.nodes.size { link.from != tree.nodes[j] }
+  }
+
+  prove every j in start + 1..tree.nodes.size { tree.links[j - 1].to == tree.nodes[j] }
+  prove every j in start..tree.nodes.size {
+    ends.has(tree.nodes[j])
+      or any i in start + 1..tree.links.size { tree.links[i].from == tree.nodes[j] }
+  }
+
+  prove every i in start..tree.links.size { tree.links[i] == rest.links[i - start] }
+}
