@@ -20,6 +20,49 @@ pub spec fn is_kept_if_room(graph: Graph, nets: [Net], trees: [Tree], own: Int) 
     }
 }
 
+pub spec fn are_on_good_routes(graph: Graph, nets: [Net], trees: [Tree]) -> Bool {
+  every own, tree in trees {
+    if good_route(graph, nets, own) is some(good) { tree == good }
+  }
+}
+
+// The locked and good routes fit together. If a net has neither, it's the only one, the design has
+// been edited, and the net can be joined in the room that's left.
+pub spec fn has_free_room(graph: Graph, nets: [Net]) -> Bool {
+  opaque
+
+  kept = kept_routes(graph, nets)
+  has_room(graph, kept) and every own in 0..nets.size {
+    if needs_route(graph, nets, own) {
+      (every other in 0..nets.size { other == own or not needs_route(graph, nets, other) })
+        and (any net in nets { net.locked is none and net.earlier is not none })
+        and can_fit_beside(graph, nets, own, kept)
+    }
+  }
+}
+
+// Each net's locked or good route, or an empty tree if it has neither.
+spec fn kept_routes(graph: Graph, nets: [Net]) -> [Tree] {
+  range_list(0, nets.size)
+    .map(own => nets.get(own)?.locked else good_route(graph, nets, own) else Tree.empty())
+}
+
+spec fn needs_route(graph: Graph, nets: [Net], own: Int) -> Bool {
+  0 <= own < nets.size and nets[own].locked is none and good_route(graph, nets, own) is none
+}
+
+spec fn can_fit_beside(graph: Graph, nets: [Net], own: Int, others: [Tree]) -> Bool {
+  any tree: Tree {
+    is_route(graph, nets, own, tree) and fits_beside(graph, others, tree)
+  }
+}
+
+spec fn fits_beside(graph: Graph, others: [Tree], tree: Tree) -> Bool {
+  every node in tree.nodes {
+    graph.nodes.get(node) is some(place) and load(others, node) < place.capacity
+  }
+}
+
 fn find_good_routes(graph: Graph, nets: [Net], owners: Owners) -> List<Tree?> {
   proved require lists_terminals(owners, nets)
   claim lists_good_routes(graph, nets, result)
@@ -59,13 +102,31 @@ fn move_to_free_room(
   claim search.is_ready(graph, owners) and counts(graph, market, trees)
   claim trees == (old trees).with_item_at(own, trees[own])
     and is_route(graph, nets, own, trees[own])
+
+  spec others = (old trees).with_item_at(own, Tree.empty())
+  claim if has_room(graph, others) and can_fit_beside(graph, nets, own, others) {
+    has_room(graph, trees)
+  }
+
   claim never panics
   claim terminates
 
   worst = worst_crowding(market, owners, trees[own]) else return
   terminals = terminals_from(worst, nets[own], trees[own])
   former = lift(graph, edit market, edit trees, own)
+  prove every tree: Tree {
+    if fits_beside(graph, others, tree) { meets(:must_fit, market, nets[own], tree) }
+  }
+
+  prove if can_fit_beside(graph, nets, own, others) {
+    every terminal in nets[own].terminals { market.rooms()[terminal] > 0 }
+  }
+
   fitting = find_route(graph, nets, own, terminals, market, :must_fit, edit search)
+  prove if can_fit_beside(graph, nets, own, others) {
+    fitting is some(tree) and every node in tree.nodes { market.rooms()[node] > 0 }
+  }
+
   lay(graph, edit market, edit trees, own, fitting else former)
 }
 
@@ -81,6 +142,7 @@ fn put_back(
   proved require lists_good_routes(graph, nets, good_routes), is_layout(graph, nets, market, trees)
   claim is_layout(graph, nets, market, trees) and keeps_good_routes(graph, nets, trees)
   claim is_no_more_crowded(graph, trees, old trees)
+  claim if are_on_good_routes(graph, nets, old trees) { trees == old trees }
   claim trees == old trees
     or count_displaced(good_routes, trees) < count_displaced(good_routes, old trees)
   claim never panics
@@ -92,12 +154,14 @@ fn put_back(
     invariant has_moved or keeps_good_routes(graph, nets, trees)
     invariant trees == old trees
       or count_displaced(good_routes, trees) < count_displaced(good_routes, old trees)
+    invariant if are_on_good_routes(graph, nets, old trees) { trees == old trees }
     decreases count_displaced(good_routes, trees) + Int(has_moved)
 
     spec before = trees
     for own in 0..nets.size {
       invariant is_layout(graph, nets, market, trees)
         and is_no_more_crowded(graph, trees, old trees)
+      invariant if are_on_good_routes(graph, nets, old trees) { not has_moved }
       invariant if has_moved {
         count_displaced(good_routes, trees) < count_displaced(good_routes, before)
       } else {

@@ -78,6 +78,10 @@ internal fn negotiate(graph: Graph, nets: [Net], owners: Owners, max_rounds: Int
   proved require is_problem(graph, nets, owners), max_rounds >= 1
   claim keeps_locks(nets, result) and routes_all_it_can(graph, nets, result)
   claim keeps_good_routes(graph, nets, result)
+  claim if has_free_room(graph, nets) {
+    has_room(graph, result) and are_on_good_routes(graph, nets, result)
+  }
+
   claim never panics
   claim terminates
 
@@ -85,6 +89,7 @@ internal fn negotiate(graph: Graph, nets: [Net], owners: Owners, max_rounds: Int
   good_routes = find_good_routes(graph, nets, owners)
   var trees = first_round(graph, nets, owners, good_routes, edit market, edit search)
   var best = copy trees, least_excess = market.excess
+  proof market.explain()
   spec var rounds: [[Tree]] = [trees]
   for done in 1..max_rounds {
     // Both this round and the best one keep the rules.
@@ -92,6 +97,9 @@ internal fn negotiate(graph: Graph, nets: [Net], owners: Owners, max_rounds: Int
       and keeps_locks(nets, best)
       and routes_all_it_can(graph, nets, best)
     invariant if least_excess == 0 { best == trees and market.excess == 0 }
+    invariant if has_free_room(graph, nets) {
+      least_excess == 0 and are_on_good_routes(graph, nets, trees)
+    }
 
     // These are the rules about how many rounds are run and which is returned, so they have to
     // stay.
@@ -141,6 +149,8 @@ fn first_round(
   proved require is_problem(graph, nets, owners), search.is_ready(graph, owners)
   proved require counts(graph, market, []), lists_good_routes(graph, nets, good_routes)
   claim is_round(graph, nets, owners, market, search, result)
+  claim are_on_good_routes(graph, nets, result)
+  claim if has_free_room(graph, nets) { has_room(graph, result) }
   claim never panics
   claim terminates
 
@@ -153,12 +163,15 @@ fn first_round(
     market.occupy(tree)
   }
 
+  spec kept = trees
+  prove kept == kept_routes(graph, nets)
   regions = Regions(graph, owners)
   is_edit = nets.any(net => net.locked is none and net.earlier is not none)
 
   // Repairs go first, or a new net might take the part of an earlier route that's still of use.
   var order = List.filled_by(nets.size, own => own)
   if is_edit { order.sort_by(own => nets[own].earlier is none) }
+  prove order.all_distinct(own => own)
   for at, index in order {
     invariant keeps_locks(nets, trees)
       and search.is_ready(graph, owners)
@@ -168,8 +181,19 @@ fn first_round(
         or (trees[own].nodes.size == 0 and not order[..at].has(own))
     }
 
+    invariant every own in 0..nets.size {
+      trees[own] == kept[own] or (needs_route(graph, nets, own) and order[..at].has(own))
+    }
+
+    invariant if has_free_room(graph, nets) { has_room(graph, trees) }
+
     net = nets[index]
-    if net.locked is not none or not trees[index].is_empty() { continue }
+    if net.locked is not none or good_routes[index] is not none { continue }
+    prove needs_route(graph, nets, index) and not order[..at].has(index)
+    prove if has_free_room(graph, nets) {
+      trees == kept and is_edit and can_fit_beside(graph, nets, index, kept)
+    }
+
     if regions.is_cut_off(graph, nets, owners, index) { continue }
     tree = find_route(
       graph,
@@ -275,6 +299,7 @@ fn shorten(
   proved require is_round(graph, nets, search.job.owners, market, search, trees), market.excess == 0
   proved require lists_good_routes(graph, nets, good_routes), keeps_good_routes(graph, nets, trees)
   claim keeps_good_routes(graph, nets, trees)
+  claim if are_on_good_routes(graph, nets, old trees) { are_on_good_routes(graph, nets, trees) }
   claim keeps_locks(nets, trees)
     and routes_all_it_can(graph, nets, trees)
     and has_room(graph, trees)
@@ -286,6 +311,10 @@ fn shorten(
   while replace(edit has_moved, false) {
     invariant is_round(graph, nets, owners, market, search, trees) and has_room(graph, trees)
     invariant keeps_good_routes(graph, nets, trees)
+    invariant if are_on_good_routes(graph, nets, old trees) {
+      are_on_good_routes(graph, nets, trees)
+    }
+
     decreases (count_displaced(good_routes, trees), total_cost(graph, nets, trees) + Int(has_moved))
 
     spec before = trees
@@ -293,6 +322,9 @@ fn shorten(
       invariant total_cost(graph, nets, trees) + Int(has_moved) <= total_cost(graph, nets, before)
       invariant count_displaced(good_routes, trees) <= count_displaced(good_routes, before)
       invariant has_moved or trees == before
+      invariant if are_on_good_routes(graph, nets, before) {
+        are_on_good_routes(graph, nets, trees)
+      }
 
       if net.locked is not none or trees[index].is_empty() { continue }
       if good_routes[index] == trees[index] { continue }

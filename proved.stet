@@ -76,3 +76,25 @@ pub fn no_false_alarm(graph: Graph, nets: [Net], own: Size, path: [Int]) -> Stuc
   :stuck(stuck) = route(graph, nets) else return none
   stuck
 }
+
+// Nobody has to check a net again if its route is still sound and no other net has come near it,
+// even when routing gets stuck elsewhere. `trimmed` returns unless memory runs out.
+pub fn no_needless_move(graph: Graph, nets: [Net], own: Size, checked: Tree) -> List<Tree> {
+  require own < nets.size, nets[own].locked is none, nets[own].earlier == checked
+  proved require rules.is_route(graph, nets, own, checked),
+    checked.has_no_loose_ends(nets[own].terminals)
+  claim if succeeds and checked.trimmed(nets[own].terminals) returns _ {
+    result.get(own) == checked or any other, tree in result {
+      other != own and tree.nodes.any(node => checked.nodes.has(node))
+    }
+  }
+
+  prove if checked.trimmed(nets[own].terminals) returns _ {
+    rules.good_route(graph, nets, own) == checked
+  }
+
+  match route(graph, nets) {
+    :routed(trees) => trees
+    :stuck(stuck) => stuck.trees
+  }
+}

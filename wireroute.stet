@@ -7,7 +7,10 @@ pub module
 
 import ./crowding { find_hot_spots, load, matches_recount }
 import ./graphs
-import ./negotiation { is_problem, keeps_good_routes, keeps_locks, negotiate, routes_all_it_can }
+import ./negotiation {
+  are_on_good_routes, has_free_room, is_problem, keeps_good_routes, keeps_locks, negotiate,
+  routes_all_it_can,
+}
 import ./nets as rules
 import ./trees as shapes
 
@@ -59,6 +62,11 @@ pub fn route(graph: Graph, nets: [Net], max_rounds: Rounds = 200) -> Outcome fai
       :routed(trees) => keeps_good_routes(graph, nets, trees)
       :stuck(stuck) => keeps_good_routes(graph, nets, stuck.trees)
     }
+  }
+
+  // If there's free room for an edit, it's routed in any number of rounds, and no other net moves.
+  claim if succeeds and has_free_room(graph, nets) {
+    result is :routed(trees) and are_on_good_routes(graph, nets, trees)
   }
 
   // Good input is never refused, and a refusal blames the right net for the right thing.
