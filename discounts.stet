@@ -2,12 +2,22 @@
 
 import ./graphs { Graph, least_cost }
 import ./market { is_price }
-import ./trees { Tree }
+import ./trees { Tree, connects }
 
 // Maps each node to the one that it hangs from. The first hangs from itself.
 internal type Discount { parents: Map<Int, Int> = Map() }
 
 internal fn Discount.new(earlier: Tree?) -> Discount {
+  claim every node: Int {
+    result.has_node(node) == (earlier is some(tree) and tree.nodes.has(node))
+  }
+
+  claim every a: Int {
+    every b: Int {
+      a == b or result.has_link(a, b) == (earlier is some(tree) and connects(tree.links, a, b))
+    }
+  }
+
   claim never panics
 
   tree = earlier else return Discount {}

@@ -13,7 +13,7 @@ import ./nets {
 import ./regions { Regions }
 import ./search { Job, Search }
 import ./strands { strands_of }
-import ./trees { Link, Tree }
+import ./trees { Link, Tree, connects }
 
 part keeping, untangling, proofs/keeping, proofs/negotiation
 
@@ -458,7 +458,7 @@ fn cost_of(graph: Graph, net: Net, tree: Tree) -> i128 {
 
   spec of_nodes = total
   for at, link in tree.links {
-    invariant total == of_nodes + tree.links[..at].sum(done => link_cost(graph, discount, done))
+    invariant total == of_nodes + tree.links[..at].sum(done => link_cost(graph, net, done))
       and 0 <= total <= of_nodes + (at << 56)
 
     if discount.has_link(link.from, link.to) { continue }

@@ -85,19 +85,22 @@ spec fn tree_cost(graph: Graph, net: Net, tree: Tree) -> Int {
 
   claim result >= 0
 
-  discount = Discount(net.earlier)
-  tree.nodes.sum(node => node_cost(graph, discount, node))
-    + tree.links.sum(link => link_cost(graph, discount, link))
+  tree.nodes.sum(node => node_cost(graph, net, node))
+    + tree.links.sum(link => link_cost(graph, net, link))
 }
 
-spec fn node_cost(graph: Graph, discount: Discount, node: Int) -> Int {
-  if discount.has_node(node) { 0 } else { graph.nodes.get(node)?.cost else 0 }
+spec fn node_cost(graph: Graph, net: Net, node: Int) -> Int {
+  if net.earlier is some(earlier) and earlier.nodes.has(node) {
+    0
+  } else {
+    graph.nodes.get(node)?.cost else 0
+  }
 }
 
-spec fn link_cost(graph: Graph, discount: Discount, link: Link) -> Int {
+spec fn link_cost(graph: Graph, net: Net, link: Link) -> Int {
   if graph.has_node(link.from)
       and graph.has_node(link.to)
-      and not discount.has_link(link.from, link.to) {
+      and not (net.earlier is some(earlier) and connects(earlier.links, link.from, link.to)) {
     graph.edge_cost(link.from, link.to) else 0
   } else {
     0
