@@ -2,7 +2,7 @@ import wireroute { Graph, Outcome, route }
 import ../bench/boards {
   Scatter, board, count_moved, plain_board, scattered_nets, spaced_nets, with_earlier,
 }
-import ./audit { audit, cost_of, trees_of }
+import ./audit { audit, cost_of, discounted, trees_of }
 
 fn excess(outcome: Outcome) -> Int {
   if outcome is :stuck(stuck) {
@@ -96,4 +96,22 @@ test "adding a net to a board of 85 moves few of them" {
   }
 
   expect moved.sorted()[10] <= 3
+}
+
+test "once an edit is routed, no path's new parts could cost less unless another net moved" {
+  set_time_limit(120s)
+  graph = board(24)
+  nets = scattered_nets(24, Scatter { nets: 30, terminals: 2, spread: 16 }, each(0..5))
+  earlier = trees_of(route(graph, nets, 1))
+  :routed(trees) = route(graph, with_earlier(nets, earlier)) else panic("there's room")
+  for own, tree in trees {
+    as_seen = discounted(graph, earlier[own])
+    var nodes = copy as_seen.nodes
+    for node in trees.flat_map(other => other.nodes) {
+      nodes[node].capacity = Int(tree.nodes.has(node))
+    }
+
+    alone = trees_of(route(Graph(nodes, copy as_seen.edges), [nets[own]]))[0]
+    expect cost_of(as_seen, tree.links) == cost_of(as_seen, alone.links)
+  }
 }
