@@ -2,6 +2,7 @@
 
 ## Open questions about the spec
 - **Does "free room first" apply when no net has an earlier route?** With locked routes and one other net, it would turn some outcomes that are stuck after one round into successes, but such input has to get the outcomes that it always did. Here it applies only if some unlocked net has an earlier route, even an empty one.
+- **Does any of your programs take a `Net` apart with a pattern that lists every field?** The earlier route is a field of `Net`, beside `locked`, so that it stays with its net when others are added or removed. Code that builds or reads nets builds as it is, but the pattern `Net { terminals, locked }` needs a `..` at its end.
 
 ## Rules that must always hold
 1. When I'm told that routing succeeded, each of my nets is one tree that reaches all of its terminals along edges of my graph.
@@ -45,3 +46,6 @@
 - Nets are put back on their good routes after the least crowded round is chosen. If that ends the crowding, routing has succeeded.
 - If the locked and good routes fit, and at most one net has neither, and it can be joined in the room that's left, one round succeeds and moves no other net.
 - The nodes and links of a net's whole earlier route cost it nothing but their crowding. An edge between two of those nodes that wasn't a link costs what it always does.
+- After an edit, each net with no good route tries the free room first, however many of them there are. Those with earlier routes go before those with none.
+- A net also goes back to its good route if the only full nodes on that are ones that it's on anyway.
+- A net with no terminals has the empty tree as its good route, whatever its earlier route is.

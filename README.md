@@ -46,10 +46,10 @@ It prints `net 0 uses [0, 5, 1]` and `net 1 uses [2, 4, 3]`. Nodes and nets are 
 | `Graph(nodes, edges)` | The space. It fails with `BadGraph` if an edge ends at a node that isn't there. |
 | `Node { capacity, cost, x, y, z }` | Room for 1 net at a cost of 0, unless you say otherwise. A capacity of 0 is an obstacle. Positions are optional, and usually make the search several times faster. |
 | `Edge { from, to, cost }` | Goes both ways, and costs 1 unless you say otherwise. |
-| `Net { terminals, locked }` | The nodes to join. To keep a route, set `locked` to a tree from an earlier outcome, from `Tree.of_path(nodes)` or from `Tree.of_links(links)`. Those two fail with `NotATree` on a cycle or a gap. |
+| `Net { terminals, locked, earlier }` | The nodes to join. A `locked` route is always kept, and an `earlier` one if it can be. Each is optional, and is a tree from an outcome, from `Tree.of_path(nodes)` or from `Tree.of_links(links)`. Those two fail with `NotATree` on a cycle or a gap. |
 | `route(graph, nets, max_rounds: 200)` | Returns `:routed(trees)` or `:stuck(stuck)`. It fails with `BadNet` for a terminal that isn't in the graph, or a locked route that leaves the graph, misses a terminal or passes through another net's. |
 | `Tree` | Its `nodes`, and its `links`, each with a `from` and a `to`. |
-| `Stuck` | The `trees` of the least crowded round, their `hot_spots`, and the `unjoined` nets, which can't be joined at any price and have empty trees. |
+| `Stuck` | The `trees` of the least crowded round, with nets put back on their good routes wherever there's room, those trees' `hot_spots`, and the `unjoined` nets, which can't be joined at any price and have empty trees. |
 
 Costs and capacities go from 0 to 2^56, and `max_rounds` is at least 1. Those limits are in their types, so passing a number outside them panics in your code. Check any that comes from outside, as with `Size.of(n)` or `Rounds.of(n)`.
 
@@ -58,6 +58,42 @@ Nets may share a terminal that has the capacity, and then each of them ends ther
 Parallel tracks that go through a corridor in order need no hint that they're a bus. After about 50 rounds, and every 16 from then on, a net that's still crowded is rerouted together with the nets that run beside it, which puts them in the right lanes. That can miss if the tracks are free to go around each other's terminals. Of test buses with terminals scattered at different depths, on boards with a second complication such as diagonal edges, about 1 in 20 stayed stuck.
 
 demo/main.stet draws the picture above, and also locks a route. Build it with `stet build demo/main.stet -o tmp/demo`, and run `tmp/demo`.
+
+## Routing again after an edit
+Give each net its old tree as `earlier`, and it keeps that if it can, and moves if it must.
+
+```stet
+import local/wireroute { Edge, Graph, Net, Node, route }
+
+fn main() {
+  // A grid of 7 by 7, on which the node at (x, y) is number 7 * y + x.
+  var nodes = List<Node>(), edges = List<Edge>()
+  for from in 0..49 {
+    nodes.push(Node { x: from % 7, y: from / 7 })
+    if from % 7 > 0 { edges.push(Edge { from, to: from - 1 }) }
+    if from >= 7 { edges.push(Edge { from, to: from - 7 }) }
+  }
+
+  graph = Graph(nodes, edges)
+  var nets: List<Net> = [Net { terminals: [7, 13] }, Net { terminals: [35, 41] }]
+  :routed(before) = route(graph, nets) else return Console.print("the design is stuck")
+
+  // Remember the routes, and then add a net. One of its terminals lands on net 0's route.
+  for net, tree in before { nets[net].earlier = tree }
+  nets.push(Net { terminals: [10, 17] })
+
+  :routed(after) = route(graph, nets) else return Console.print("the edit is stuck")
+  for net, tree in after {
+    if nets[net].earlier != tree { Console.print("check net {net}: {tree.nodes}") }
+  }
+}
+```
+It prints `check net 0: [7, 8, 9, 2, 3, 4, 11, 12, 13]` and `check net 2: [10, 17]`. Net 0 has stepped around the new terminal, and net 1 is as it was.
+
+The graph may have changed too. Nodes are matched by number, and no earlier route is ever refused. A locked net's is ignored. To have a net drawn afresh, give it none.
+- **Good routes.** Branches that lead to none of the net's terminals are dropped. What's left is its *good route*, if that joins it along today's edges, and keeps the rules about other nets' terminals and obstacles. The net gets that back, even if a cheaper one is free or routing is stuck, unless the other trees leave it no room.
+- **Free room first.** A net with no good route first looks for a way through the room that the others leave, however long. If there's none, or good routes overlap, the nets negotiate as usual. This applies once any unlocked net has an earlier route, even an empty one.
+- **Repairs.** A net pays nothing for the nodes and links of its own earlier route, apart from crowding, so one that has to change keeps what it can.
 
 ## What's proved
 These hold for every input. The claims are on `route`, `Graph.new` and `Tree`, and the lemmas are in proofs/.
@@ -70,7 +106,13 @@ These hold for every input. The claims are on `route`, `Graph.new` and `Tree`, a
 - A route that wasn't locked is on a node of capacity 0 only at its own terminals, even if the outcome is stuck.
 - A net is called unjoined only if no tree could join it within the rules above, however much it overlapped the others.
 - The hot spots are exactly the nodes that a recount of the returned trees finds over capacity, each with exactly the nets that use it.
-- The negotiation runs at most `max_rounds` rounds, and runs fewer only if no node is crowded, or the only crowding left is on terminals or among locked routes. It keeps the least crowded by a recount, and the earliest if there's a tie. That `route` gives it your `max_rounds`, and that a stuck outcome then holds that round's trees, is only tested.
+- The negotiation runs at most `max_rounds` rounds, and runs fewer only if no node is crowded, or the only crowding left is on terminals or among locked routes. It keeps the least crowded by a recount, and the earliest if there's a tie. That `route` gives it your `max_rounds`, and that a stuck outcome then starts from that round's trees, is only tested.
+
+**Earlier routes**
+- Everything else in this list holds whatever the earlier routes are. So none gets your input refused, or a joinable net called unjoined.
+- A net is on its good route, routed or stuck, unless the other returned trees fill a node of it that isn't one of its terminals.
+- Dropping branches leaves a part of your tree that has all of the terminals that it had, and no loose end. If it had no loose end, it's the very tree that you gave.
+- If the locked and good routes fit together and every net has one, routing succeeds with those trees. If just one net has neither, it can be joined in the room that's left, and some unlocked net has an earlier route, routing succeeds and no other net moves. Both hold for any `max_rounds`.
 
 **Input**
 - The nets are refused exactly when a terminal isn't in the graph or a locked route breaks a rule. The refusal names the first net that's at fault, and a fault that it really has.
@@ -86,6 +128,8 @@ The proofs rely on what Stet's standard library and its `graph` package claim. T
 - That negotiation finds an answer where there is one. It's compared with an exhaustive search on small graphs, and run on busy boards and on problems built around an answer. A net that's the only one free to move is compared with a flood of the room that's left.
 - That a bus which fits is routed. It's compared with a maximum flow where the terminals are on the rim of the board, and run on boards of many other shapes that are built around an answer.
 - That routes have no loose ends, that a lone net of two terminals takes a cheapest path, and that after a success no net of two terminals could be cheaper unless another moved.
+- That a repair keeps what it can: a lone net of two terminals takes a path whose new nodes and links cost least, and after a success no such net's could cost less unless another moved.
+- That an edit moves few nets, and that a bus which fits is routed whatever its earlier routes. Adding a net to a board of 85 typically moves one of them.
 - That negotiation does stop early when no round could help.
 - That the same input gives the same outcome, the wording of the failures, and the time that large inputs take.
 
@@ -101,6 +145,8 @@ bench/main.stet routes two-layer boards, on one core. These times are from one r
 | 180,000 | 702, two of which need the same door | stuck | 2 s |
 | 20,000 | 400 of 3 terminals, far too many | stuck | 8 s |
 
+An edit takes a pass over the graph and the earlier routes, and searches only for the nets that change. On 500,000 nodes, 3,000 nets took 2.7 s afresh, and adding one more took 0.06 s.
+
 A problem with no answer usually takes every round, so pass a smaller `max_rounds` if someone is waiting.
 
 Dear terminals are harmless, and so are dear edges and nodes around them. With a cost of 1,000 up to three edges from each terminal, 225 nets on 45,000 nodes take 0.01 s. Above 2^52, such costs make positions of little use.
@@ -109,5 +155,6 @@ These inputs are slow too:
 - **A wide dear stretch that many nets can't avoid.** A search looks at everything cheaper first, which may be all of the graph on its side. That goes for a wall across the board, even one made of other nets' dear pads.
 - **A crowded board that's mostly dear.** The dearer a way out is, the more rounds it takes to make a net pay for it. With 400 nets of three terminals on 45,000 nodes, a cost of 1,000 beside each terminal took 0.6 s. Up to two edges away it took 7 s, and 20 s at a cost of a million.
 - **An edge that's very cheap for its length.** Even one makes positions of little use. Free vias made a board of that size 5 times slower, which you can avoid by giving both layers the same `z`.
+- **Earlier routes that are of no use.** A route is free to its net, so positions are of little help in a repair. The 200 long nets above took 7 times as long when each was given another's route. If you renumber the nodes, route afresh.
 - **Hubs.** Each net that passes through a node looks at all of its edges, and a net of three or more terminals that are all shared may search once for each edge at one of them. With 10,000 such edges, that took up to 3 s, and it grows with their square.
 - **Many nets that are cut off only by shared terminals.** Each takes a search of all that it can reach.
