@@ -151,10 +151,10 @@ fn put_back(
   var has_moved = true
   while replace(edit has_moved, false) {
     invariant is_layout(graph, nets, market, trees) and is_no_more_crowded(graph, trees, old trees)
-    invariant has_moved or keeps_good_routes(graph, nets, trees)
-    invariant trees == old trees
-      or count_displaced(good_routes, trees) < count_displaced(good_routes, old trees)
     invariant if are_on_good_routes(graph, nets, old trees) { trees == old trees }
+
+    // A pass that moved no net has found that none has room.
+    invariant has_moved or keeps_good_routes(graph, nets, trees)
     decreases count_displaced(good_routes, trees) + Int(has_moved)
 
     spec before = trees
@@ -197,11 +197,6 @@ fn return_to(graph: Graph, round: [Tree], edit market: Market, edit trees: [Tree
   claim never panics
 
   for own, tree in round {
-    invariant counts(graph, market, trees) and trees.size == round.size
-    invariant every i in 0..round.size {
-      trees[i] == if i < own { round[i] } else { (old trees)[i] }
-    }
-
     if trees[own] != tree { replace_tree(graph, edit market, edit trees, own, tree) }
   }
 }

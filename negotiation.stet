@@ -185,6 +185,7 @@ fn first_round(
       trees[own] == kept[own] or (needs_route(graph, nets, own) and order[..at].has(own))
     }
 
+    // The one net that needs a route finds the free room, so nothing is ever crowded.
     invariant if has_free_room(graph, nets) { has_room(graph, trees) }
 
     net = nets[index]

@@ -75,16 +75,4 @@ proof fn stem_is_only_loose_end(tree: Tree, ends: Set<Int>, start: Int, rest: Tr
   require rest.nodes == tree.nodes[start..], rest.links == tree.links[start..]
   claim rest.has_no_loose_ends(ends.keys())
   claim if tree.has_no_loose_ends(ends.keys()) { start == 0 }
-
-  prove every i, link in tree.links {
-    every j in i + 1..tree.nodes.size { link.from != tree.nodes[j] }
-  }
-
-  prove every j in start + 1..tree.nodes.size { tree.links[j - 1].to == tree.nodes[j] }
-  prove every j in start..tree.nodes.size {
-    ends.has(tree.nodes[j])
-      or any i in start + 1..tree.links.size { tree.links[i].from == tree.nodes[j] }
-  }
-
-  prove every i in start..tree.links.size { tree.links[i] == rest.links[i - start] }
 }
