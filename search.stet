@@ -305,7 +305,7 @@ fn Search.find_exit(
   claim terminates
 
   @restart(graph, root)
-  @offer_neighbors(graph, prices, root, exit => not dead_ends.has(exit))
+  @offer_neighbors(graph, prices, root, @is_repair(), exit => not dead_ends.has(exit))
   @aim(graph, ends)
   @patience = first_budget * ends.size
   prove @job.terminals.has(ends[0]) and @job.terminals.has(ends[1])
@@ -430,15 +430,22 @@ fn Search.find_next_terminal(edit self, graph: Graph, prices: [F64], ends: [Int]
     node = (try @queue.pop(comes_first)).node
     if not replace(edit @cells[node].is_waiting, false) { continue }
     if @cells[node].is_own and not @is_in_tree(node) { return node }
-    @offer_neighbors(graph, prices, node, _ => true)
+
+    // Each call gets its own copy of the loop, so a net with no earlier route isn't slowed down.
+    if @is_repair() {
+      @offer_neighbors(graph, prices, node, true, _ => true)
+    } else {
+      @offer_neighbors(graph, prices, node, false, _ => true)
+    }
   }
 }
 
-fn Search.offer_neighbors(
+inline fn Search.offer_neighbors(
   edit self,
   graph: Graph,
   prices: [F64],
   from: Size,
+  is_repair: Bool,
   is_wanted: fn(Int) -> Bool,
 ) {
   proved require @works_with(graph, prices), @is_sound(), @can_lead_on(from)
@@ -456,7 +463,6 @@ fn Search.offer_neighbors(
 
   // If rounding made steps free after a very dear node, the search would wander over the graph.
   least_step = min(so_far * F64.epsilon(), max_price)
-  is_repair = not @compass.discount.is_empty()
   edges = graph.network.out_edges(from)
   for at, to in graph.network.successors(from) {
     invariant @is_sound() and @has_offered(old self, from, is_wanted)
@@ -469,7 +475,6 @@ fn Search.offer_neighbors(
 
     cell = @cells[to]
     if (cell.is_closed and not cell.is_own) or not is_wanted(to) { continue }
-    if cell.cost <= so_far { continue }
 
     // A net can't avoid its own terminals, so any price would only make it search further.
     var price = if cell.is_own { 0.0 } else { prices[to] }, step = graph.search_costs[edges[at]]
@@ -581,6 +586,8 @@ fn Search.add_to_tree(edit self, node: Size) {
   cell.cost = 0.0
   cell.came_from = node
 }
+
+fn Search.is_repair(self) -> Bool { not @compass.discount.is_empty() }
 
 fn Search.is_in_tree(self, node: Size) -> Bool {
   @cells[node].cost == 0.0 and @cells[node].came_from == node
