@@ -1,8 +1,7 @@
 # Notes
 
 ## Open questions about the spec
-- **Does "free room first" apply when no net has an earlier route?** With locked routes and one other net, it would turn some outcomes that are stuck after one round into successes, but such input has to get the outcomes that it always did. Here it applies only if some unlocked net has an earlier route, even an empty one.
-- **Does any of your programs take a `Net` apart with a pattern that lists every field?** The earlier route is a field of `Net`, beside `locked`, so that it stays with its net when others are added or removed. Code that builds or reads nets builds as it is, but the pattern `Net { terminals, locked }` needs a `..` at its end.
+- **What should happen to a locked route that's on a node barred to its own net?** It can't come back as it was given (rule 3) and keep off that node (rule 14). Here it's refused, as a lock through another net's terminal is, naming the net and the node. The fault is a new case, `:passes_barred(node)`, so a `match` of yours that lists every `Fault` needs one more arm.
 
 ## Rules that must always hold
 1. When I'm told that routing succeeded, each of my nets is one tree that reaches all of its terminals along edges of my graph.
@@ -10,7 +9,7 @@
 3. A route that I locked comes back exactly as I gave it, whether routing succeeds or not.
 4. No net passes through another net's terminal, whether routing succeeds or not.
 5. If I recount the trees that I get back, I find exactly the hot spots that were reported, with the same nets at each.
-6. A net is called unjoined only if there's no way to join it, however much it might overlap the others.
+6. A net is called unjoined only if there's no way to join it that it's allowed, however much it might overlap the others.
 7. A route that I didn't lock never crosses a node of capacity 0, except at its own terminals, whether routing succeeds or not.
 8. Good input is never refused, and a refusal names a net that's really at fault.
 9. A tree that I make from a path or from links has just those nodes and links.
@@ -18,12 +17,14 @@
 11. Negotiation stops short of `max_rounds` when no node is crowded, or when the only crowding left is on terminals or among locked routes, and at no other time.
 12. A net is never off its good route while there's room for it there, whether routing succeeds or not.
 13. No earlier route, however stale, gets my input refused, or gets a joinable net called unjoined.
+14. A net is never on a node that's barred to it, apart from its own terminals, whether routing succeeds or not.
+15. Barring a node to one net never closes it to another.
 
 ## Other rules that a user would notice
 - Nets may share a terminal, and each counts against its capacity. Each ends there, with a single link.
 - A locked route through another net's terminal is refused.
 - A net that can't be joined at any price is reported as unjoined, with an empty tree, and the others are still routed.
-- Parallel tracks, in order, through a corridor that has room for them all, are routed within the default rounds, in any graph, however they're listed and whatever their earlier routes. A bus whose terminals are scattered at different depths may stay stuck.
+- Parallel tracks, in order, through a corridor that has room for them all, are routed within the default rounds, in any graph, however they're listed and whatever their earlier routes. A bus may stay stuck if its terminals are scattered at different depths, or if any of its nets has barred nodes.
 - Negotiation is a heuristic. Apart from those buses, it needn't find every answer, and there's to be no exhaustive search.
 - Numbers outside their limits are ruled out by their types, and have no failure of their own.
 - Capacity counts nets. A net counts once at a node, even where it branches, and counts at its own terminals.
@@ -42,10 +43,13 @@
 - The cost of a net's own terminals doesn't steer its search, since every tree has them. Where steps are free, a search prefers fewer of them.
 - Prices are floats, so paths whose costs differ by less than a part in a billion may be treated as equal. A node's price stops rising at 1e40, which is more than any graph costs.
 - A graph has at most 2^30 nodes and as many edges, which is what the `graph` library can index.
-- A net's good route is its earlier route without the branches that lead to none of its terminals, if that joins the net within rules 4 and 7. A locked net's earlier route is ignored.
+- A net's good route is its earlier route without the branches that lead to none of its terminals, if that joins the net within rules 4, 7 and 14. A locked net's earlier route is ignored.
 - Nets are put back on their good routes after the least crowded round is chosen. If that ends the crowding, routing has succeeded.
-- If the locked and good routes fit, and at most one net has neither, and it can be joined in the room that's left, one round succeeds and moves no other net.
+- If the locked and good routes fit, and at most one net has neither, and it can be joined in the room that's left, one round succeeds and moves no other net. For a net that has neither, that applies only once some unlocked net has an earlier route, even an empty one.
 - The nodes and links of a net's whole earlier route cost it nothing but their crowding. An edge between two of those nodes that wasn't a link costs what it always does.
 - After an edit, each net with no good route tries the free room first, however many of them there are. Those with earlier routes go before those with none.
 - A net also goes back to its good route if the only full nodes on that are ones that it's on anyway.
 - A net with no terminals has the empty tree as its good route, whatever its earlier route is.
+- A barred node that isn't in the graph is refused, even if the net is locked or has no terminals. If a net has several, the lowest is named, so that the list's order doesn't matter.
+- An earlier route that needs a barred node is repaired, and one that has it only on a branch that's dropped is still good. A locked route is refused for one on any branch.
+- A lone net of two terminals takes a cheapest path of those that it's allowed.
