@@ -11,6 +11,9 @@ pub data Net {
   // A route that the net keeps if it can, and otherwise changes as little as it can. It may be any
   // tree, however stale, and is ignored if the net is locked.
   earlier: Tree? = none,
+  // Nodes that this net has to keep off, though others may use them. Its own terminals don't count,
+  // and nor do order and repeats.
+  barred: List<Int> = [],
 }
 
 pub type Fault =
@@ -94,10 +97,11 @@ pub spec fn is_foreign(nets: [Net], own: Int, node: Int) -> Bool {
   any other, net in nets { other != own and net.terminals.has(node) }
 }
 
-// The net's terminals are in the graph, and if it has a locked route, that keeps the rules.
+// The net names only nodes of the graph, and if it has a locked route, that keeps the rules.
 pub spec fn is_acceptable(graph: Graph, nets: [Net], own: Int) -> Bool {
   0 <= own < nets.size
     and (every terminal in nets[own].terminals { 0 <= terminal < graph.nodes.size })
+    and (every node in nets[own].barred { 0 <= node < graph.nodes.size })
     and if nets[own].locked is some(tree) {
       is_joined(graph, nets[own], tree) and respects_terminals(nets, own, tree)
     }
@@ -108,7 +112,7 @@ pub spec fn is_fair_refusal(graph: Graph, nets: [Net], bad: BadNet) -> Bool {
   0 <= bad.net < nets.size
     and (every earlier in 0..bad.net { is_acceptable(graph, nets, earlier) })
     and ((bad.fault is :unknown_node(node)
-        and nets[bad.net].terminals.has(node)
+        and (nets[bad.net].terminals.has(node) or nets[bad.net].barred.has(node))
         and not 0 <= node < graph.nodes.size)
       or (nets[bad.net].locked is some(tree) and has_fault(graph, nets, bad.net, tree, bad.fault)))
 }
@@ -160,8 +164,8 @@ internal fn owners_of(nets: [Net]) -> Owners {
   owners
 }
 
-// Refuses a terminal that isn't in the graph, and a locked route that breaks a rule. Moving such a
-// route would break its lock.
+// Refuses a terminal or a barred node that isn't in the graph, and a locked route that breaks a
+// rule. Moving such a route would break its lock.
 internal fn check_nets(graph: Graph, nets: [Net], owners: Owners) fails BadNet {
   proved require lists_terminals(owners, nets)
   claim succeeds == every own in 0..nets.size { is_acceptable(graph, nets, own) }
@@ -170,6 +174,11 @@ internal fn check_nets(graph: Graph, nets: [Net], owners: Owners) fails BadNet {
 
   for index, net in nets {
     if net.terminals.first_where(node => not graph.has_node(node)) is some(node) {
+      fail BadNet { net: index, fault: :unknown_node(node) }
+    }
+
+    // This names the lowest, so that the list's order doesn't matter.
+    if net.barred.filter(node => not graph.has_node(node)).min() is some(node) {
       fail BadNet { net: index, fault: :unknown_node(node) }
     }
 

@@ -22,6 +22,21 @@ test "a terminal has to be in the graph" {
   }
 }
 
+test "a barred node has to be in the graph, whatever else the net has" {
+  node = each(-1, 5, Int.min_value(), Int.max_value())
+  var net = each(Net { terminals: [] }, Net { terminals: [1, 2] }, locked([1, 2], [1, 2]))
+  net.barred = [4, node]
+  expect check([Net { terminals: [0], barred: [0, 4] }, net]) fails BadNet {
+    net: 1,
+    fault: :unknown_node(node),
+  }
+}
+
+test "the order of the barred nodes doesn't change which is refused" {
+  barred: List<Int> = each([7, 5, 9], [9, 7, 5, 9])
+  expect check([Net { terminals: [0], barred }]) fails BadNet { net: 0, fault: :unknown_node(5) }
+}
+
 test "a locked route may run in either direction, and past its terminals" {
   check([locked([0, 2], [0, 1, 2]), Net { terminals: [3, 4] }])
   check([locked([0, 2, 2], [3, 2, 1, 0])])

@@ -4,14 +4,14 @@ import wireroute { Edge, Graph, HotSpot, Link, Net, Node, Tree, route }
 import ./audit { audit }
 import ./buses { grid, straight_runs }
 
-fn open_grid(width: Size, height: Size) -> Graph {
+pub fn open_grid(width: Size, height: Size) -> Graph {
   (nodes, edges) = grid(width, height, (_, _) => true)
   Graph(nodes, edges)
 }
 
 // Nodes 0 to 3 touch node 4. The first detour is node 5, from 0 to 1, and the second is node 6,
 // from 2 to 3.
-fn star(detours: Size) -> Graph {
+pub fn star(detours: Size) -> Graph {
   var edges = List.filled_by(4, from => Edge { from, to: 4 })
   for from in 0..2 * detours {
     edges.push(Edge { from, to: 5 + from / 2, cost: [10, 1000][from / 2] })
@@ -20,7 +20,7 @@ fn star(detours: Size) -> Graph {
   Graph(List.filled(5 + detours, Node {}), edges)
 }
 
-fn routed(graph: Graph, nets: [Net], rounds: Int = 200) -> List<Tree> {
+pub fn routed(graph: Graph, nets: [Net], rounds: Int = 200) -> List<Tree> {
   outcome = route(graph, nets, rounds)
   audit(graph, nets, outcome)
   :routed(trees) = outcome else panic("there's room")
