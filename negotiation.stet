@@ -412,8 +412,8 @@ fn find_route(
     :must_fit => market.prices_to_fit[..]
   }
 
-  proof job_matches(Job { ..search.job, prices, terminals }, nets, own)
-  search.join(graph, prices, terminals, Discount(nets[own].earlier))
+  proof job_matches(Job { ..search.job, prices, terminals, barred: nets[own].barred }, nets, own)
+  search.join(graph, prices, terminals, Discount(nets[own].earlier), nets[own].barred)
 }
 
 // Takes a net's tree off the graph, and returns it.

@@ -15,7 +15,13 @@ import ./trees { Link, Tree, can_grow, reaches }
 part proofs/search, proofs/dead_ends
 
 // What a search is asked to do.
-internal spec data Job { graph: Graph, owners: Owners, prices: [F64], terminals: [Int] }
+internal spec data Job {
+  graph: Graph,
+  owners: Owners,
+  prices: [F64],
+  terminals: [Int],
+  barred: [Int],
+}
 
 // The tree would do for the job.
 internal spec fn Job.allows(self, tree: Tree) -> Bool {
@@ -39,7 +45,8 @@ internal spec fn Job.allows_links(self, links: [Link]) -> Bool {
 internal spec fn Job.can_enter(self, node: Int) -> Bool {
   0 <= node < @graph.nodes.size
     and node < @prices.size
-    and (@terminals.has(node) or (not @is_closed(node) and @prices[node] != F64.infinity()))
+    and (@terminals.has(node)
+      or (not @is_closed(node) and not @barred.has(node) and @prices[node] != F64.infinity()))
 }
 
 internal spec fn Job.is_closed(self, node: Int) -> Bool {
@@ -51,7 +58,8 @@ internal spec fn Job.is_shared(self, node: Int) -> Bool { @owners.get(node) is s
 internal spec fn Job.is_well_formed(self) -> Bool {
   @prices.size == @graph.nodes.size
     and (every price in @prices { is_price(price) })
-    and every terminal in @terminals { 0 <= terminal < @graph.nodes.size }
+    and (every terminal in @terminals { 0 <= terminal < @graph.nodes.size })
+    and every node in @barred { 0 <= node < @graph.nodes.size }
 }
 
 type Cell {
@@ -62,6 +70,8 @@ type Cell {
   is_waiting: Bool = false,
   // Whether it's a terminal of the net that's being routed, which may enter it even if it's closed.
   is_own: Bool = false,
+  // Whether it's barred to that net, which finds it closed.
+  is_barred: Bool = false,
   is_closed: Bool,
   is_shared: Bool = false,
   // Tells apart the nodes along a path whose steps are free, to show that it has no cycle.
@@ -103,7 +113,7 @@ internal type Search {
 internal spec fn Search.is_ready(self, graph: Graph, owners: Owners) -> Bool {
   identical(@job.graph, graph)
     and identical(@job.owners, owners)
-    and every cell in @cells { not cell.is_own }
+    and every cell in @cells { not cell.is_own and not cell.is_barred }
 }
 
 internal fn Search.new(graph: Graph, owners: Owners) -> Search {
@@ -125,22 +135,25 @@ internal fn Search.new(graph: Graph, owners: Owners) -> Search {
     cells[terminal].is_shared = owner is :several
   }
 
-  spec job = Job { graph, owners, prices: [], terminals: [] }
+  spec job = Job { graph, owners, prices: [], terminals: [], barred: [] }
   Search { cells, compass: Compass(graph), job: proof_only(job) }
 }
 
 // Returns a tree that joins the terminals, or none if there's no way to. Entering any other node
-// costs its price, on top of the edge's cost, and one whose price is infinite is never entered. The
-// tree grows from the first terminal, or if that's shared, from the first that it can branch at.
+// costs its price, on top of the edge's cost, and one that's barred or has an infinite price is
+// never entered. The tree grows from the first terminal, or if that's shared, from the first that
+// it can branch at.
 internal fn Search.join(
   edit self,
   graph: Graph,
   prices: [F64],
   terminals: [Int],
   take discount: Discount = Discount(none),
+  barred: [Int] = [],
 ) -> Tree? {
-  spec job = Job { graph, owners: old @job.owners, prices, terminals }
-  proved require @is_ready(graph, @job.owners), Job { ..@job, prices, terminals }.is_well_formed()
+  spec job = Job { graph, owners: old @job.owners, prices, terminals, barred }
+  proved require @is_ready(graph, @job.owners),
+    Job { ..@job, prices, terminals, barred }.is_well_formed()
   claim @is_ready(graph, job.owners)
   claim if result is some(tree) { job.allows(tree) } else { job.is_impossible() }
   claim never panics
@@ -152,6 +165,7 @@ internal fn Search.join(
   @job = proof_only(job)
   @compass.start_net(graph, ends, discount)
   @set_own(ends, true)
+  @set_barred(barred, true)
   prove @is_on(graph, prices, ends) and every end in ends { graph.has_node(end) }
   has_branches = ends.size > 2
   root = ends.first_where(end => not (has_branches and @cells[end].is_shared)) else ends[0]
@@ -166,6 +180,7 @@ internal fn Search.join(
   }
 
   @set_own(ends, false)
+  @set_barred(barred, false)
   Tree.grown(root, try links) else panic("each link adds a new node to the tree")
 }
 
@@ -175,6 +190,14 @@ fn Search.set_own(edit self, ends: [Int], is_own: Bool) {
   claim never panics
 
   for end in ends { @cells[end].is_own = is_own }
+}
+
+fn Search.set_barred(edit self, nodes: [Int], is_barred: Bool) {
+  proved require every node in nodes { 0 <= node < @cells.size }
+  claim @has_set_barred(old @cells, nodes, is_barred)
+  claim never panics
+
+  for node in nodes { @cells[node].is_barred = is_barred }
 }
 
 // Adds to the tree's links until they reach all of `ends`.
@@ -404,7 +427,7 @@ fn Search.scout(edit self, graph: Graph, prices: [F64], ends: [Int]) {
 // A net may go on from a terminal of its own once it has joined that, unless it's shared.
 fn price_to_pass(cell: Cell, price: F64) -> F64 {
   if cell.is_own and not cell.is_shared { return 0.0 }
-  if cell.is_closed { F64.infinity() } else { price }
+  if cell.is_closed or cell.is_barred { F64.infinity() } else { price }
 }
 
 // Runs the search until it comes to a terminal that the tree lacks.
@@ -474,7 +497,7 @@ inline fn Search.offer_neighbors(
     }
 
     cell = @cells[to]
-    if (cell.is_closed and not cell.is_own) or not is_wanted(to) { continue }
+    if ((cell.is_closed or cell.is_barred) and not cell.is_own) or not is_wanted(to) { continue }
 
     // A net can't avoid its own terminals, so any price would only make it search further.
     var price = if cell.is_own { 0.0 } else { prices[to] }, step = graph.search_costs[edges[at]]

@@ -38,6 +38,16 @@ test "a net goes around another's terminal and a node with no capacity" {
   expect first_net(walled, [[0, 3]]) == [(0, 2), (2, 3)]
 }
 
+test "a search keeps off barred nodes, and the next finds every node as it was" {
+  (graph, prices) = (diamond(), List.filled(4, 0.0))
+  var search = Search(graph, owners_of([Net { terminals: [0, 3] }]))
+  expect search.join(graph, prices, [0, 3], barred: [0, 1, 3])?.nodes == [0, 2, 3]
+  expect search.join(graph, prices, [0, 3])?.nodes == [0, 1, 3]
+  expect search.join(graph, prices, [0, 3], barred: [2, 1]) is none
+  expect search.join(graph, prices, [], barred: [1]) == Tree.empty()
+  expect search.join(graph, prices, [0, 3])?.nodes == [0, 1, 3]
+}
+
 test "a net with less than two different terminals needs no links" {
   terminals: List<Int> = each([], [2], [2, 2])
   expect first_net(diamond(), [terminals]) == []
@@ -203,6 +213,8 @@ test "with positions, a long search between dear halos still stays close to its 
   expect across.links == 360 and across.visited <= 5 * 360
 }
 
+type Blockage = terminal | price | bar
+
 test "a gap in a dear halo doesn't widen a search that can't use it" {
   var (nodes, edges) = grid(wide_side)
   (start, goal) = (100 * wide_side + 90, 100 * wide_side + 100)
@@ -211,15 +223,17 @@ test "a gap in a dear halo doesn't widen a search that can't use it" {
 
   var prices = nodes.map(node => F64(node.cost))
   var nets: List<Net> = [Net { terminals: [start, goal] }]
-  if each(true, false) {
-    nets.push(Net { terminals: [goal + 1] })
-  } else {
-    prices[goal + 1] = F64.infinity()
+  var barred = List<Int>()
+  match each(Blockage.all) {
+    :terminal => nets.push(Net { terminals: [goal + 1] })
+    :price => prices[goal + 1] = F64.infinity()
+    :bar => barred.push(goal + 1)
   }
 
   graph = Graph(nodes, edges)
   var search = Search(graph, owners_of(nets))
-  expect search.join(graph, prices, [start, goal]) is some(tree) and tree.links.size == 10
+  expect search.join(graph, prices, [start, goal], barred: barred) is some(tree)
+    and tree.links.size == 10
   expect search.visited.size <= 2 * first_budget
 }
 

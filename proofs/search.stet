@@ -32,6 +32,12 @@ spec fn Search.has_set_own(self, before: [Cell], ends: [Int], is_own: Bool) -> B
   }
 }
 
+spec fn Search.has_set_barred(self, before: [Cell], nodes: [Int], is_barred: Bool) -> Bool {
+  @cells.size == before.size and every node, cell in @cells {
+    identical(cell, if nodes.has(node) { Cell { ..before[node], is_barred } } else { before[node] })
+  }
+}
+
 spec fn Search.has_changed_only(self, before: [Cell], node: Int) -> Bool {
   0 <= node < before.size
     and @cells.size == before.size
@@ -64,7 +70,9 @@ spec fn Search.works_with(self, graph: Graph, prices: [F64]) -> Bool {
 }
 
 spec fn Search.knows_terminals(self) -> Bool {
-  @job.is_well_formed() and every node, cell in @cells { cell.is_own == @job.terminals.has(node) }
+  @job.is_well_formed() and every node, cell in @cells {
+    cell.is_own == @job.terminals.has(node) and cell.is_barred == @job.barred.has(node)
+  }
 }
 
 // The search has been set up for this job, and `ends` lists each of its terminals once.

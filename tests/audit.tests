@@ -29,6 +29,7 @@ pub fn is_route(graph: Graph, nets: [Net], own: Int, links: [Link]) -> Bool {
 
   nodes = nodes_of(links)
   if not nodes.has_all(terminals) or not form_a_tree(links) { return false }
+  if nets[own].barred.any(node => nodes.has(node) and not terminals.has(node)) { return false }
   for other, net in nets {
     for node in net.terminals {
       uses = links.count(link => link.from == node or link.to == node)
@@ -48,7 +49,7 @@ pub fn has_route(graph: Graph, nets: [Net], own: Int) -> Bool {
   if terminals.size <= 1 { return true }
 
   var can_pass = List.filled_by(graph.nodes.size, node => {
-    graph.nodes[node].capacity > 0 or terminals.has(node)
+    (graph.nodes[node].capacity > 0 and not nets[own].barred.has(node)) or terminals.has(node)
   })
 
   for other, net in nets {

@@ -1,10 +1,78 @@
 // Nets that have to keep off nodes that the others may use.
 
-import wireroute { BadNet, Net, route }
-import ./edits { star }
+import wireroute { BadNet, Graph, HotSpot, Net, Stuck, Tree, route }
+import ../bench/boards { plain_board }
+import ./audit { audit, cost_of }
+import ./edits { open_grid, routed, star }
+
+fn stuck(graph: Graph, nets: [Net], rounds: Int = 200) -> Stuck {
+  outcome = route(graph, nets, rounds)
+  audit(graph, nets, outcome)
+  :stuck(report) = outcome else panic("there's no answer")
+  report
+}
 
 test "a barred node that isn't in the graph is refused" {
   node = each(6, -1)
   nets = [Net { terminals: [0, 1] }, Net { terminals: [2, 3], barred: [node] }]
   expect route(star(1), nets) fails BadNet { net: 1, fault: :unknown_node(node) }
+}
+
+test "a net takes the way that isn't barred, however dear" {
+  (barred, way) = each((4, 5), (5, 4))
+  expect routed(star(1), [Net { terminals: [0, 1], barred: [barred] }])[0].nodes == [0, way, 1]
+}
+
+test "a net whose every way is barred is unjoined" {
+  expect stuck(star(1), [Net { terminals: [0, 1], barred: [5, 4, 5] }])
+    == Stuck { trees: [Tree.empty()], hot_spots: [], unjoined: [0] }
+}
+
+test "a node that's barred to one net is left for another" {
+  nets = [Net { terminals: [0, 1], barred: [4] }, Net { terminals: [2, 3] }]
+  expect routed(star(1), nets, 1).map(tree => tree.nodes) == [[0, 5, 1], [2, 4, 3]]
+}
+
+test "no crowding drives a net onto a barred node" {
+  nets = [Net { terminals: [0, 1], barred: [5] }, Net { terminals: [2, 3] }]
+  report = stuck(star(1), nets, each(200, 2000))
+  expect report.unjoined == []
+  expect report.hot_spots == [HotSpot { node: 4, capacity: 1, nets: [0, 1] }]
+}
+
+test "the others are still routed when barring cuts a net off" {
+  report = stuck(star(1), [Net { terminals: [0, 1] }, Net { terminals: [2, 3], barred: [4] }])
+  expect report.hot_spots == [] and report.unjoined == [1] and report.trees[0].nodes == [0, 4, 1]
+}
+
+test "a net goes around a barred wall that another goes through" {
+  trees = routed(open_grid(7, 5), [
+    Net { terminals: [2 * 7, 2 * 7 + 6], barred: [3, 7 + 3, 2 * 7 + 3] },
+    Net { terminals: [7 + 2, 7 + 4] },
+  ])
+
+  expect trees[0].links.size == 8 and trees[0].nodes.has(3 * 7 + 3)
+  expect trees[1].links.size == 2 and trees[1].nodes.has(7 + 3)
+}
+
+test "barring a net's own terminals has no effect" {
+  graph = open_grid(3, 1)
+  expect routed(graph, [Net { terminals: [0, 1, 2], barred: [0, 1, 2] }])[0].links.size == 2
+  expect stuck(graph, [Net { terminals: [0, 2], barred: [0, 1, 2] }]).unjoined == [0]
+}
+
+test "a net leaves a layer that's barred to it, and comes back only at its terminal" {
+  graph = plain_board(5)
+  tree = routed(graph, [Net { terminals: [0, 4], barred: List.filled_by(25, node => node) }])[0]
+  expect tree.nodes == [0, 25, 26, 27, 28, 29, 4] and cost_of(graph, tree.links) == 10
+}
+
+test "barring a terminal to one net doesn't open it to the next" {
+  nets = [
+    Net { terminals: [4, 2], barred: [4] },
+    Net { terminals: [0, 1], barred: [4] },
+    Net { terminals: [0, 1] },
+  ]
+
+  expect stuck(star(1), nets, 1).trees[2].nodes == [0, 5, 1]
 }
