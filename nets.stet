@@ -21,6 +21,7 @@ pub type Fault =
   | no_such_edge(Link)
   | misses_terminal(Int)
   | passes_terminal(Int)
+  | passes_barred(Int)
 
 // A net's number is its position in the list of nets.
 pub data BadNet { net: Int, fault: Fault }
@@ -33,6 +34,7 @@ BadNet is Shown {
       :no_such_edge(link) => "{lock} goes from node {link.from} to {link.to}, where no edge does"
       :misses_terminal(node) => "{lock} doesn't reach its terminal at node {node}"
       :passes_terminal(node) => "{lock} runs into another net's terminal at node {node}"
+      :passes_barred(node) => "{lock} runs into node {node}, which is barred to it"
     }
   }
 }
@@ -62,6 +64,11 @@ pub spec fn avoids_obstacles(graph: Graph, net: Net, tree: Tree) -> Bool {
   }
 }
 
+// The tree is on a node that's barred to the net only if that's one of the net's terminals.
+pub spec fn avoids_barred(net: Net, tree: Tree) -> Bool {
+  every node in tree.nodes { not net.barred.has(node) or net.terminals.has(node) }
+}
+
 // The tree is a way to join the net whose number is `own`, however much it overlaps the others.
 pub spec fn is_route(graph: Graph, nets: [Net], own: Int, tree: Tree) -> Bool {
   opaque
@@ -69,6 +76,7 @@ pub spec fn is_route(graph: Graph, nets: [Net], own: Int, tree: Tree) -> Bool {
   respects_terminals(nets, own, tree)
     and is_joined(graph, nets[own], tree)
     and avoids_obstacles(graph, nets[own], tree)
+    and avoids_barred(nets[own], tree)
 }
 
 pub spec fn has_route(graph: Graph, nets: [Net], own: Int) -> Bool {
@@ -103,7 +111,9 @@ pub spec fn is_acceptable(graph: Graph, nets: [Net], own: Int) -> Bool {
     and (every terminal in nets[own].terminals { 0 <= terminal < graph.nodes.size })
     and (every node in nets[own].barred { 0 <= node < graph.nodes.size })
     and if nets[own].locked is some(tree) {
-      is_joined(graph, nets[own], tree) and respects_terminals(nets, own, tree)
+      is_joined(graph, nets[own], tree)
+        and respects_terminals(nets, own, tree)
+        and avoids_barred(nets[own], tree)
     }
 }
 
@@ -125,6 +135,8 @@ pub spec fn has_fault(graph: Graph, nets: [Net], own: Int, tree: Tree, fault: Fa
     :passes_terminal(node) => tree.nodes.has(node)
       and is_foreign(nets, own, node)
       and (not nets[own].terminals.has(node) or links_at(tree.links, node) > 1)
+    :passes_barred(node) =>
+      tree.nodes.has(node) and nets[own].barred.has(node) and not nets[own].terminals.has(node)
   }
 }
 
@@ -193,7 +205,9 @@ internal fn find_fault(graph: Graph, nets: [Net], owners: Owners, own: Size, tre
   require own < nets.size
   proved require lists_terminals(owners, nets)
   claim (result is none)
-    == (is_joined(graph, nets[own], tree) and respects_terminals(nets, own, tree))
+    == (is_joined(graph, nets[own], tree)
+      and respects_terminals(nets, own, tree)
+      and avoids_barred(nets[own], tree))
   claim if result is some(fault) { has_fault(graph, nets, own, tree, fault) }
   claim never panics
 
@@ -217,7 +231,8 @@ internal fn find_fault(graph: Graph, nets: [Net], owners: Owners, own: Size, tre
     if owner != :net(own) and not ends_here { return :passes_terminal(node) }
   }
 
-  none
+  trespasses = nets[own].barred.filter(node => degrees.has(node) and not terminals.has(node))
+  :passes_barred(try trespasses.min())
 }
 
 // Returns the number of links at each of the tree's nodes.

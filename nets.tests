@@ -79,6 +79,19 @@ test "a locked route can't end at a terminal that only other nets share" {
   ]) fails BadNet { net: 0, fault: :passes_terminal(1) }
 }
 
+test "a locked route can't touch a node that's barred to its net, even on a loose end" {
+  node = each(1, 3)
+  net = Net { ..locked([0, 2], [0, 1, 2, 3]), barred: [4, 3, node] }
+  expect check([net]) fails BadNet { net: 0, fault: :passes_barred(node) }
+}
+
+test "a locked route may be on its own barred terminals, and on what's barred to another net" {
+  check([
+    Net { ..locked([0, 2], [0, 1, 2]), barred: [0, 2, 3] },
+    Net { terminals: [3, 4], barred: [1] },
+  ])
+}
+
 test "a repeated terminal isn't a shared one" { check([locked([0, 1, 1, 2], [0, 1, 2])]) }
 
 test "a refusal names the net and the place" {
@@ -87,6 +100,7 @@ test "a refusal names the net and the place" {
     :no_such_edge(Link { from: 0, to: 2 }),
     :misses_terminal(4),
     :passes_terminal(1),
+    :passes_barred(2),
   ]
 
   expect faults.map(fault => "{BadNet { net: 3, fault }}") == [
@@ -94,5 +108,6 @@ test "a refusal names the net and the place" {
     "the locked route of net 3 goes from node 0 to 2, where no edge does",
     "the locked route of net 3 doesn't reach its terminal at node 4",
     "the locked route of net 3 runs into another net's terminal at node 1",
+    "the locked route of net 3 runs into node 2, which is barred to it",
   ]
 }

@@ -98,6 +98,7 @@ fn review_trees(graph: Graph, nets: [Net], owners: rules.Owners, trees: [Tree]) 
     invariant every net in unjoined { 0 <= net < index and not rules.has_route(graph, nets, net) }
     invariant every own in 0..index {
       rules.respects_terminals(nets, own, trees[own])
+        and rules.avoids_barred(nets[own], trees[own])
         and rules.is_joined(graph, nets[own], trees[own]) != unjoined.has(own)
         and if unjoined.has(own) { trees[own].nodes.size == 0 }
     }
@@ -113,8 +114,8 @@ fn review_trees(graph: Graph, nets: [Net], owners: rules.Owners, trees: [Tree]) 
 }
 
 // No locked route has moved, no other route crosses an obstacle, and no net passes through
-// another's terminal. Every net is joined apart from those that are listed, which have no tree at
-// all, because there's no way to join them.
+// another's terminal or a node that's barred to it. Every net is joined apart from those that are
+// listed, which have no tree at all, because there's no way to join them.
 pub spec fn is_legal(graph: Graph, nets: [Net], trees: [Tree], unjoined: [Int]) -> Bool {
   keeps_locks(nets, trees)
     and routes_all_it_can(graph, nets, trees)
@@ -124,6 +125,7 @@ pub spec fn is_legal(graph: Graph, nets: [Net], trees: [Tree], unjoined: [Int]) 
     and (every i in 1..unjoined.size { unjoined[i - 1] < unjoined[i] })
     and every index, tree in trees {
       rules.respects_terminals(nets, index, tree)
+        and rules.avoids_barred(nets[index], tree)
         and rules.is_joined(graph, nets[index], tree) != unjoined.has(index)
         and if unjoined.has(index) { tree.nodes.size == 0 }
     }

@@ -117,6 +117,7 @@ spec fn is_affordable(job: Job, tree: Tree) -> Bool {
 proof fn job_matches(job: Job, nets: [Net], own: Int) {
   require 0 <= own < nets.size, lists_terminals(job.owners, nets), job.is_well_formed()
   require every node: Int { job.terminals.has(node) == nets[own].terminals.has(node) }
+  require job.barred == nets[own].barred
   claim every tree: Tree {
     job.allows(tree) == (is_route(job.graph, nets, own, tree) and is_affordable(job, tree))
   } by {
@@ -127,6 +128,7 @@ proof fn job_matches(job: Job, nets: [Net], own: Int) {
 proof fn tree_matches(job: Job, nets: [Net], own: Int, tree: Tree) {
   require 0 <= own < nets.size, lists_terminals(job.owners, nets), job.is_well_formed()
   require every node: Int { job.terminals.has(node) == nets[own].terminals.has(node) }
+  require job.barred == nets[own].barred
   claim job.allows(tree) == (is_route(job.graph, nets, own, tree) and is_affordable(job, tree))
 
   prove every node in tree.nodes {

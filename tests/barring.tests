@@ -3,6 +3,7 @@
 import wireroute { BadNet, Graph, HotSpot, Net, Stuck, Tree, route }
 import ../bench/boards { plain_board }
 import ./audit { audit, cost_of }
+import ./buses { bus, straight_runs }
 import ./edits { open_grid, routed, star }
 
 fn stuck(graph: Graph, nets: [Net], rounds: Int = 200) -> Stuck {
@@ -75,4 +76,29 @@ test "barring a terminal to one net doesn't open it to the next" {
   ]
 
   expect stuck(star(1), nets, 1).trees[2].nodes == [0, 5, 1]
+}
+
+test "a locked route through a node that's barred to its net is refused" {
+  nets = [Net { terminals: [0, 1], locked: Tree.of_path([0, 4, 1]), barred: [4] }]
+  expect route(star(1), nets) fails BadNet { net: 0, fault: :passes_barred(4) }
+}
+
+test "an earlier route steps around a node that's now barred, and keeps the rest" {
+  earlier = straight_runs(9, [(0, 0), (0, 4), (8, 4), (8, 0)])
+  nets = [Net { terminals: [0, 8], earlier, barred: [4 * 9 + 4] }]
+  around = straight_runs(9, [(0, 0), (0, 4), (3, 4), (3, 3), (5, 3), (5, 4), (8, 4), (8, 0)])
+  expect routed(open_grid(9, 5), nets, each(1, 200)) == [around]
+}
+
+test "an earlier route is still good if only its terminals and a loose end are barred" {
+  nets = [Net { terminals: [0, 1], earlier: Tree.of_path([0, 5, 1, 4]), barred: [0, 1, 4] }]
+  expect routed(star(1), nets)[0].nodes == [0, 5, 1]
+}
+
+test "a track isn't given a lane that's barred to it, even if that leaves its bus stuck" {
+  var (graph, nets) = bus(8, 0)
+  lane = 8 * 62 + 26
+  nets[0].barred = [lane]
+  report = stuck(graph, nets)
+  expect report.unjoined == [] and not report.trees[0].nodes.has(lane)
 }

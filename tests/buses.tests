@@ -23,7 +23,7 @@ pub fn without_positions(nodes: [Node]) -> List<Node> {
 }
 
 // The corridor is 20 long, and has a row for each of the `n` nets and `spare` more.
-fn bus(n: Size, spare: Int) -> (Graph, List<Net>) {
+pub fn bus(n: Size, spare: Int) -> (Graph, List<Net>) {
   width = 4 * n + 30
   (nodes, edges) =
     grid(width, 3 * n, (x, y) => { not 2 * n + 5 <= x <= 2 * n + 24 or n <= y < 2 * n + spare })
