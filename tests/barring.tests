@@ -102,3 +102,13 @@ test "a track isn't given a lane that's barred to it, even if that leaves its bu
   report = stuck(graph, nets)
   expect report.unjoined == [] and not report.trees[0].nodes.has(lane)
 }
+
+test "a bus is still routed if its whole board is barred to some other net" {
+  var (graph, nets) = bus(8, 0)
+  nets.insert(0, Net {
+    terminals: [20, 19],
+    barred: List.filled_by(graph.nodes.size, node => node),
+  })
+
+  expect routed(graph, nets)[0].links.size == 1
+}

@@ -1,3 +1,4 @@
+import random
 import wireroute { Graph, Outcome, route }
 import ../bench/boards {
   Scatter, board, count_moved, plain_board, scattered_nets, spaced_nets, with_earlier,
@@ -114,4 +115,18 @@ test "once an edit is routed, no path's new parts could cost less unless another
     alone = trees_of(route(Graph(nodes, copy as_seen.edges), [nets[own]]))[0]
     expect cost_of(as_seen, tree.links) == cost_of(as_seen, alone.links)
   }
+}
+
+test "on a busy or overfull board, no net strays onto its barred nodes in any round" {
+  set_time_limit(120s)
+  (side, seed) = (each(16, 24), each(0..4))
+  graph = board(side)
+  var nets = scattered_nets(side, Scatter { nets: 18, terminals: 3, spread: 16 }, seed)
+  if each(false, true) { nets = with_earlier(nets, trees_of(route(graph, nets, 5))) }
+  var rng = random.new(seed)
+  for edit net in nets {
+    net.barred = List.filled_by(50, _ => rng.below(graph.nodes.size))
+  }
+
+  audit(graph, nets, route(graph, nets, each(1, 70)))
 }

@@ -15,9 +15,11 @@ test "each track pays for just one way out of each of its pads" {
   expect trees.all(tree => tree.links.size == links and cost_of(graph, tree.links) == cost)
 }
 
+const no_path = 1 << 60
+
 // Returns what the cheapest path costs, with its ends, by improving on every edge until none can.
 fn least_cost(graph: Graph, start: Int, goal: Int) -> Int {
-  var costs = List.filled(graph.nodes.size, 1 << 60), has_improved = true
+  var costs = List.filled(graph.nodes.size, no_path), has_improved = true
   costs[start] = graph.nodes[start].cost
   while replace(edit has_improved, false) {
     for edge in graph.edges {
@@ -66,4 +68,18 @@ test "among dear nodes, a repair takes a path whose new nodes and links cost lea
   as_seen = discounted(graph, earlier)
   expect terminals[0] == terminals[1]
     or cost_of(as_seen, tree.links) == least_cost(as_seen, terminals[0], terminals[1])
+}
+
+test "among dear and barred nodes, a lone net takes a cheapest path that it's allowed" (seed: Int) {
+  var rng = random.new(seed)
+  terminals = List.filled_by(2, layer => layer * 900 + rng.below(900))
+  graph = with_halos(board(30), [Net { terminals }], rng.between(1, 4), 1 << rng.below(30))
+  barred = Set.of(List.filled_by(rng.below(900), _ => rng.below(1800)))
+  tree = trees_of(route(graph, [Net { terminals, barred: barred.keys() }]))[0]
+
+  closed = barred.difference(Set.of(terminals))
+  edges = graph.edges.filter(edge => not closed.has(edge.from) and not closed.has(edge.to))
+  allowed = Graph(copy graph.nodes, edges)
+  cost = if tree.is_empty() { no_path } else { cost_of(allowed, tree.links) }
+  expect cost == least_cost(allowed, terminals[0], terminals[1])
 }

@@ -84,8 +84,7 @@ test "each of these worlds is routed if it can be" {
   }
 }
 
-test "any tree is either refused as a lock, for a rule that it breaks, or kept" (seed: Int) {
-  (graph, unlocked) = world(seed)
+fn try_every_lock(graph: Graph, unlocked: [Net]) {
   for choice in 1..1 << graph.edges.size {
     links = links_of(chosen_edges(graph, choice))
     tree = Tree.of_links(links) catch _ { continue }
@@ -100,6 +99,11 @@ test "any tree is either refused as a lock, for a rule that it breaks, or kept" 
       expect route(graph, nets) fails BadNet { net: own, .. }
     }
   }
+}
+
+test "any tree is either refused as a lock, for a rule that it breaks, or kept" (seed: Int) {
+  (graph, nets) = world(seed)
+  try_every_lock(graph, nets)
 }
 
 test "a net of two terminals takes a cheapest path, wherever the nodes are said to lie" (
@@ -153,4 +157,48 @@ test "a net of two terminals takes a path whose new nodes and links cost least" 
   least = all_routes(graph, nets, 0).map(edges => cost_of(as_seen, links_of(edges))).min()
   tree = trees_of(route(graph, nets))[0]
   expect least == if tree.is_empty() { none } else { cost_of(as_seen, tree.links) }
+}
+
+// Each net has up to three barred nodes. Half of these worlds have earlier routes too.
+fn barred_world(seed: Int) -> (Graph, List<Net>) {
+  var rng = random.new(seed ^ 0x5555)
+  var (graph, nets) = if rng.below(2) == 0 { world(seed) } else { edited_world(seed) }
+  for edit net in nets {
+    net.barred = List.filled_by(rng.below(4), _ => rng.below(graph.nodes.size))
+  }
+
+  (graph, nets)
+}
+
+test "the rules hold whatever is barred" {
+  set_time_limit(120s)
+  for seed in 0..5000 {
+    (graph, nets) = barred_world(seed)
+    audit(graph, nets, route(graph, nets, 1 + seed % 20))
+  }
+}
+
+test "with barred nodes, any tree is still either refused as a lock or kept" (seed: Int) {
+  (graph, nets) = barred_world(seed)
+  try_every_lock(graph, nets)
+}
+
+test "the order of barred nodes, repeats and a net's own terminals change nothing" (seed: Int) {
+  (graph, nets) = barred_world(seed)
+  padded =
+    nets.map(net => Net { ..net, barred: net.barred.reversed() + net.terminals + net.barred })
+  expect route(graph, padded) == route(graph, nets)
+}
+
+test "with room for all, each net takes the cheapest path that its own barred nodes allow" {
+  set_time_limit(120s)
+  for seed in 0..200 {
+    (tight, barred) = barred_world(seed)
+    graph = Graph(tight.nodes.map(node => Node { ..node, capacity: 3 }), copy tight.edges)
+    nets = barred.map(net => Net { terminals: [0, 1], barred: net.barred })
+    for own, tree in trees_of(route(graph, nets)) {
+      least = all_routes(graph, [nets[own]], 0).map(edges => cost_of(graph, links_of(edges))).min()
+      expect least == if tree.is_empty() { none } else { cost_of(graph, tree.links) }
+    }
+  }
 }
