@@ -105,8 +105,36 @@ fn check_earlier_routes() {
   })
 }
 
+fn check_barred_nodes() {
+  all = List.filled_by(size + 1, node => node)
+  check("every node a terminal, locked and barred", () => {
+    count_links(line(), [Net { terminals: all, locked: Tree.of_path(all), barred: all }]) == size
+  })
+
+  check("a long earlier route that's all barred", () => {
+    nets = [Net { terminals: [0, size], earlier: Tree.of_path(all), barred: all }]
+    count_unjoined(line(), nets) == 1
+  })
+
+  check("many nets with a few barred nodes each", () => {
+    nets = all[1..].map(node => Net { terminals: [0, node], barred: [0, node - 1] })
+    count_links(star(size), nets) == size
+  })
+
+  // Each net goes down, across half of the board, and up.
+  top_layer = List.filled_by(side * side, node => node)
+  nets = List.filled_by(100, net => {
+    Net { terminals: [4 * net * side, 4 * net * side + side / 2], barred: top_layer }
+  })
+
+  check("a layer that's barred to many nets", () => {
+    count_links(plain_board(side), nets) == nets.size * (side / 2 + 2)
+  })
+}
+
 fn main() {
   check_earlier_routes()
+  check_barred_nodes()
   check_pads("dear nodes beside pads", 150, false, 1, 500ms)
   check_pads("dear nodes up to three edges from pads", 150, false, 3, 500ms)
   check_pads("dear nodes beside three pads", 150, true, 1, 500ms)
