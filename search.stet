@@ -70,9 +70,9 @@ type Cell {
   is_waiting: Bool = false,
   // Whether it's a terminal of the net that's being routed, which may enter it even if it's closed.
   is_own: Bool = false,
-  // Whether it's barred to that net, which finds it closed.
-  is_barred: Bool = false,
+  // Whether it's closed to all nets or barred to that one. One flag keeps the inner loop short.
   is_closed: Bool,
+  is_closed_to_all: Bool,
   is_shared: Bool = false,
   // Tells apart the nodes along a path whose steps are free, to show that it has no cycle.
   depth: ProofOnly<Depth> = proof_only(Depth { steps: 0 }),
@@ -113,7 +113,7 @@ internal type Search {
 internal spec fn Search.is_ready(self, graph: Graph, owners: Owners) -> Bool {
   identical(@job.graph, graph)
     and identical(@job.owners, owners)
-    and every cell in @cells { not cell.is_own and not cell.is_barred }
+    and every cell in @cells { not cell.is_own and cell.is_closed == cell.is_closed_to_all }
 }
 
 internal fn Search.new(graph: Graph, owners: Owners) -> Search {
@@ -121,17 +121,22 @@ internal fn Search.new(graph: Graph, owners: Owners) -> Search {
   claim result.is_ready(graph, owners)
   claim never panics
 
-  var cells = graph.nodes.map(node => Cell { is_closed: node.capacity == 0 })
+  var cells = graph.nodes.map(node => {
+    Cell { is_closed: node.capacity == 0, is_closed_to_all: node.capacity == 0 }
+  })
+
   for terminal, owner in owners {
     invariant cells.size == graph.nodes.size and every node, cell in cells {
       is_done = owners.has(node) and not _rest.has(node)
       identical(cell, Cell {
         is_closed: graph.nodes[node].capacity == 0 or is_done,
+        is_closed_to_all: graph.nodes[node].capacity == 0 or is_done,
         is_shared: is_done and owners.get(node) is some(:several),
       })
     }
 
     cells[terminal].is_closed = true
+    cells[terminal].is_closed_to_all = true
     cells[terminal].is_shared = owner is :several
   }
 
@@ -197,7 +202,9 @@ fn Search.set_barred(edit self, nodes: [Int], is_barred: Bool) {
   claim @has_set_barred(old @cells, nodes, is_barred)
   claim never panics
 
-  for node in nodes { @cells[node].is_barred = is_barred }
+  for node in nodes {
+    @cells[node].is_closed = is_barred or @cells[node].is_closed_to_all
+  }
 }
 
 // Adds to the tree's links until they reach all of `ends`.
@@ -427,7 +434,7 @@ fn Search.scout(edit self, graph: Graph, prices: [F64], ends: [Int]) {
 // A net may go on from a terminal of its own once it has joined that, unless it's shared.
 fn price_to_pass(cell: Cell, price: F64) -> F64 {
   if cell.is_own and not cell.is_shared { return 0.0 }
-  if cell.is_closed or cell.is_barred { F64.infinity() } else { price }
+  if cell.is_closed { F64.infinity() } else { price }
 }
 
 // Runs the search until it comes to a terminal that the tree lacks.
@@ -497,7 +504,7 @@ inline fn Search.offer_neighbors(
     }
 
     cell = @cells[to]
-    if ((cell.is_closed or cell.is_barred) and not cell.is_own) or not is_wanted(to) { continue }
+    if (cell.is_closed and not cell.is_own) or not is_wanted(to) { continue }
 
     // A net can't avoid its own terminals, so any price would only make it search further.
     var price = if cell.is_own { 0.0 } else { prices[to] }, step = graph.search_costs[edges[at]]

@@ -9,7 +9,7 @@ spec data Depth { steps: Int }
 
 spec fn fits_job(cells: [Cell], job: Job) -> Bool {
   cells.size == job.graph.nodes.size and every node, cell in cells {
-    cell.is_closed == job.is_closed(node) and cell.is_shared == job.is_shared(node)
+    cell.is_closed_to_all == job.is_closed(node) and cell.is_shared == job.is_shared(node)
   }
 }
 
@@ -34,7 +34,8 @@ spec fn Search.has_set_own(self, before: [Cell], ends: [Int], is_own: Bool) -> B
 
 spec fn Search.has_set_barred(self, before: [Cell], nodes: [Int], is_barred: Bool) -> Bool {
   @cells.size == before.size and every node, cell in @cells {
-    identical(cell, if nodes.has(node) { Cell { ..before[node], is_barred } } else { before[node] })
+    is_closed = is_barred or before[node].is_closed_to_all
+    identical(cell, if nodes.has(node) { Cell { ..before[node], is_closed } } else { before[node] })
   }
 }
 
@@ -71,7 +72,8 @@ spec fn Search.works_with(self, graph: Graph, prices: [F64]) -> Bool {
 
 spec fn Search.knows_terminals(self) -> Bool {
   @job.is_well_formed() and every node, cell in @cells {
-    cell.is_own == @job.terminals.has(node) and cell.is_barred == @job.barred.has(node)
+    cell.is_own == @job.terminals.has(node)
+      and cell.is_closed == (cell.is_closed_to_all or @job.barred.has(node))
   }
 }
 
