@@ -2,7 +2,7 @@
 // file is only here for its proofs, and the package's users can't import it.
 
 import ./nets as rules
-import ./wireroute { Graph, Net, Outcome, Stuck, Tree, route }
+import ./wireroute { Graph, Net, Outcome, Rounds, Stuck, Tree, route }
 
 // After a success, no two nets meet at a node that has room for one, and none is on a closed node.
 pub fn no_short_circuit(graph: Graph, nets: [Net], a: Size, b: Size, node: Size) -> List<Tree>? {
@@ -56,8 +56,23 @@ pub fn no_wire_in_a_wall(graph: Graph, nets: [Net], own: Size, wall: Size) -> St
   stuck
 }
 
+// No clock track ends up under the antenna, whether it was locked, kept or routed, and even when
+// routing gets stuck.
+pub fn no_trespass(graph: Graph, nets: [Net], own: Size, place: Int, rounds: Rounds) -> List<Tree> {
+  require own < nets.size, nets[own].barred.has(place), not nets[own].terminals.has(place)
+  claim if succeeds {
+    result.size == nets.size and not result[own].nodes.has(place)
+  }
+
+  match route(graph, nets, rounds) {
+    :routed(trees) => trees
+    :stuck(stuck) => stuck.trees
+  }
+}
+
 // Nobody is told to give up on a net that they could wire by hand, along a path through its
-// terminals that keeps off obstacles and other nets' terminals.
+// terminals that keeps off obstacles, other nets' terminals and its own barred nodes. What's barred
+// to the other nets doesn't come into it.
 pub fn no_false_alarm(graph: Graph, nets: [Net], own: Size, path: [Int]) -> Stuck? {
   require own < nets.size
   proved require path.all_distinct(node => node), nets[own].terminals.all(node => path.has(node))
@@ -65,6 +80,7 @@ pub fn no_false_alarm(graph: Graph, nets: [Net], own: Size, path: [Int]) -> Stuc
   proved require every node in path {
     graph.nodes.get(node) is some(place)
       and place.capacity > 0
+      and (nets[own].terminals.has(node) or not nets[own].barred.has(node))
       and every other, net in nets { other == own or not net.terminals.has(node) }
   }
 

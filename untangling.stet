@@ -36,6 +36,7 @@ fn untangle(
     invariant is_round(graph, nets, owners, market, search, trees)
 
     if nets[own].locked is not none { continue }
+    proof trees_are_in_graph(graph, nets, trees)
     worst = worst_crowding(market, owners, trees[own]) else continue
     strands = strands_of(owners, own, trees[own])
     leader = strands.first_where(strand => strand.nodes.has(worst)) else continue
@@ -45,9 +46,9 @@ fn untangle(
       ignores_costs: round % (2 * rounds_between_untangling) == 0,
     }
 
-    proof trees_are_in_graph(graph, nets, trees)
     moves = propose(graph, owners, roster, market, trees, attempt)
     try_moves(graph, nets, owners, moves, edit market, edit search, edit trees)
+    proof trees_are_in_graph(graph, nets, trees)
     if worst_crowding(market, owners, trees[own]) is not none { failures += 1 }
     if failures == max_failed_attempts { break }
   }
