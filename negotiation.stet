@@ -89,7 +89,6 @@ internal fn negotiate(graph: Graph, nets: [Net], owners: Owners, max_rounds: Int
   good_routes = find_good_routes(graph, nets, owners)
   var trees = first_round(graph, nets, owners, good_routes, edit market, edit search)
   var best = copy trees, least_excess = market.excess
-  proof market.explain()
   spec var rounds: [[Tree]] = [trees]
   for done in 1..max_rounds {
     // Both this round and the best one keep the rules.

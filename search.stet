@@ -234,6 +234,8 @@ fn Search.grow(
   for missing in reverse 1..ends.size {
     invariant @is_on(graph, prices, ends) and @is_sound() and @is_thorough() and @has_tree(links)
     invariant @count_missing(ends) == missing - 1
+
+    // A tree that starts at a shared terminal has only one path to find.
     invariant if @job.is_shared(@start) { missing == 1 or links.is_empty() }
 
     spec before = self

@@ -33,6 +33,7 @@ fn untangle(
 
   roster = Roster(nets)
   for own in order {
+    // Each attempt leaves trees that keep the rules, whether it helps or not.
     invariant is_round(graph, nets, owners, market, search, trees)
 
     if nets[own].locked is not none { continue }

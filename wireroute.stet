@@ -96,6 +96,8 @@ fn review_trees(graph: Graph, nets: [Net], owners: rules.Owners, trees: [Tree]) 
   var unjoined = List<Int>()
   for index, tree in trees {
     invariant every net in unjoined { 0 <= net < index and not rules.has_route(graph, nets, net) }
+
+    // The trees so far keep the rules.
     invariant every own in 0..index {
       rules.respects_terminals(nets, own, trees[own])
         and rules.avoids_barred(nets[own], trees[own])

@@ -67,8 +67,6 @@ proof fn is_exhausted(search: Search) {
   require any terminal in search.job.terminals { not search.holds(terminal) }
   claim search.has_only_dead_ends()
 
-  prove every cell in search.cells { not cell.is_waiting }
-
   // A terminal that had been reached would be in the tree, or waiting to join it.
   prove any terminal in search.job.terminals { not search.has_reached(terminal) }
   prove every tree: Tree {
@@ -118,7 +116,6 @@ proof fn no_exit(job: Job, ends: [Int], root: Int) {
     if job.allows(tree) {
       pigeonhole(ends, end => end, tree.nodes)
       prove tree.links[0].from == tree.nodes[0] and tree.links[0].to == tree.nodes[1]
-      prove tree.links[1].from == tree.nodes[0] or tree.links[1].from == tree.nodes[1]
     }
   }
 }
