@@ -46,8 +46,8 @@ It prints `net 0 uses [0, 5, 1]` and `net 1 uses [2, 4, 3]`. Nodes and nets are 
 | `Graph(nodes, edges)` | The space. It fails with `BadGraph` if an edge ends at a node that isn't there. |
 | `Node { capacity, cost, x, y, z }` | Room for 1 net at a cost of 0, unless you say otherwise. A capacity of 0 is an obstacle. Positions are optional, and usually make the search several times faster. |
 | `Edge { from, to, cost }` | Goes both ways, and costs 1 unless you say otherwise. |
-| `Net { terminals, locked, earlier }` | The nodes to join. A `locked` route is always kept, and an `earlier` one if it can be. Each is optional, and is a tree from an outcome, from `Tree.of_path(nodes)` or from `Tree.of_links(links)`. Those two fail with `NotATree` on a cycle or a gap. |
-| `route(graph, nets, max_rounds: 200)` | Returns `:routed(trees)` or `:stuck(stuck)`. It fails with `BadNet` for a terminal that isn't in the graph, or a locked route that leaves the graph, misses a terminal or passes through another net's. |
+| `Net { terminals, locked, earlier, barred }` | The nodes to join, and any `barred` nodes to keep off. A `locked` route is always kept, and an `earlier` one if it can be. Each is optional, and is a tree from an outcome, from `Tree.of_path(nodes)` or from `Tree.of_links(links)`. Those two fail with `NotATree` on a cycle or a gap. |
+| `route(graph, nets, max_rounds: 200)` | Returns `:routed(trees)` or `:stuck(stuck)`. It fails with `BadNet` for a terminal or a barred node that isn't in the graph, or a locked route that leaves the graph, misses a terminal, passes through another net's or is on a node that's barred to its net. |
 | `Tree` | Its `nodes`, and its `links`, each with a `from` and a `to`. |
 | `Stuck` | The `trees` of the least crowded round, with nets put back on their good routes wherever there's room, those trees' `hot_spots`, and the `unjoined` nets, which can't be joined at any price and have empty trees. |
 
@@ -58,6 +58,32 @@ Nets may share a terminal that has the capacity, and then each of them ends ther
 Parallel tracks that go through a corridor in order need no hint that they're a bus. After about 50 rounds, and every 16 from then on, a net that's still crowded is rerouted together with the nets that run beside it, which puts them in the right lanes. That can miss if the tracks are free to go around each other's terminals. Of test buses with terminals scattered at different depths, on boards with a second complication such as diagonal edges, about 1 in 20 stayed stuck.
 
 demo/main.stet draws the picture above, and also locks a route. Build it with `stet build demo/main.stet -o tmp/demo`, and run `tmp/demo`.
+
+## Keeping one net out of a place
+List the nodes as `barred`, and that net never passes through them, however crowded or dear the other ways are. To every other net they're as they were.
+
+```stet
+import local/wireroute { Edge, Graph, Net, Node, route }
+
+fn main() {
+  // As in the first example, but now node 4 has room for both nets.
+  graph = Graph(List.filled(6, Node { capacity: 2 }), [
+    Edge { from: 0, to: 4 }, Edge { from: 1, to: 4 },
+    Edge { from: 2, to: 4 }, Edge { from: 3, to: 4 },
+    Edge { from: 0, to: 5, cost: 10 }, Edge { from: 5, to: 1, cost: 10 },
+  ])
+
+  nets = [Net { terminals: [0, 1], barred: [4] }, Net { terminals: [2, 3] }]
+  :routed(trees) = route(graph, nets) else return Console.print("the design is stuck")
+  for net, tree in trees { Console.print("net {net} uses {tree.nodes}") }
+}
+```
+It prints `net 0 uses [0, 5, 1]` and `net 1 uses [2, 4, 3]`.
+
+- The list's order doesn't matter, and nor do repeats. Barring the net's own terminals has no effect, so you can bar a whole area or layer that they lie in.
+- If every way to join the net is barred, it's unjoined, and the others are still routed.
+- An earlier route that needs a barred node is repaired. A locked route that's on one is refused, with the fault `:passes_barred(node)`.
+- **A bus may stay stuck if any of its nets has barred nodes,** even if it would fit.
 
 ## Routing again after an edit
 Give each net its old tree as `earlier`, and it keeps that if it can, and moves if it must.
@@ -91,7 +117,7 @@ fn main() {
 It prints `check net 0: [7, 8, 9, 2, 3, 4, 11, 12, 13]` and `check net 2: [10, 17]`. Net 0 has stepped around the new terminal, and net 1 is as it was.
 
 The graph may have changed too. Nodes are matched by number, and no earlier route is ever refused. A locked net's is ignored. To have a net drawn afresh, give it none.
-- **Good routes.** Branches that lead to none of the net's terminals are dropped. What's left is its *good route*, if that joins it along today's edges, and keeps the rules about other nets' terminals and obstacles. The net gets that back, even if a cheaper one is free or routing is stuck, unless the other trees leave it no room.
+- **Good routes.** Branches that lead to none of the net's terminals are dropped. What's left is its *good route*, if that joins it along today's edges, and keeps the rules about other nets' terminals, obstacles and barred nodes. The net gets that back, even if a cheaper one is free or routing is stuck, unless the other trees leave it no room.
 - **Free room first.** A net with no good route first looks for a way through the room that the others leave, however long. If there's none, or good routes overlap, the nets negotiate as usual. This applies once any unlocked net has an earlier route, even an empty one.
 - **Repairs.** A net pays nothing for the nodes and links of its own earlier route, apart from crowding, so one that has to change keeps what it can.
 
@@ -104,7 +130,8 @@ These hold for every input. The claims are on `route`, `Graph.new` and `Tree`, a
 - A locked route comes back exactly as it was given.
 - No net passes through another's terminal. Where nets share a terminal, each of them ends there.
 - A route that wasn't locked is on a node of capacity 0 only at its own terminals, even if the outcome is stuck.
-- A net is called unjoined only if no tree could join it within the rules above, however much it overlapped the others.
+- No net is on a node that's barred to it, apart from its own terminals, even if it's locked or the outcome is stuck.
+- A net is called unjoined only if no tree could join it within the rules above, however much it overlapped the others. So what's barred to other nets never cuts it off. Nor does that take away from the free room below.
 - The hot spots are exactly the nodes that a recount of the returned trees finds over capacity, each with exactly the nets that use it.
 - The negotiation runs at most `max_rounds` rounds, and runs fewer only if no node is crowded, or the only crowding left is on terminals or among locked routes. It keeps the least crowded by a recount, and the earliest if there's a tie. That `route` gives it your `max_rounds`, and that a stuck outcome then starts from that round's trees, is only tested.
 
@@ -115,7 +142,7 @@ These hold for every input. The claims are on `route`, `Graph.new` and `Tree`, a
 - If the locked and good routes fit together and every net has one, routing succeeds with those trees. If just one net has neither, it can be joined in the room that's left, and some unlocked net has an earlier route, routing succeeds and no other net moves. Both hold for any `max_rounds`.
 
 **Input**
-- The nets are refused exactly when a terminal isn't in the graph or a locked route breaks a rule. The refusal names the first net that's at fault, and a fault that it really has.
+- The nets are refused exactly when a terminal or a barred node isn't in the graph, or a locked route breaks a rule. The refusal names the first net that's at fault, and a fault that it really has.
 - A graph is refused exactly when an edge ends at a node that isn't there, or it has more than 2^30 nodes or edges.
 - `Tree.of_path` keeps its nodes in order, each linked to the next, and fails exactly when one is repeated. `Tree.of_links` keeps exactly its links, though it may reorder them and turn them around, and fails only if no tree has just those links.
 
@@ -130,6 +157,7 @@ The proofs rely on what Stet's standard library and its `graph` package claim. T
 - That routes have no loose ends, that a lone net of two terminals takes a cheapest path, and that after a success no net of two terminals could be cheaper unless another moved.
 - That a repair keeps what it can: a lone net of two terminals takes a path whose new nodes and links cost least, and after a success no such net's could cost less unless another moved.
 - That an edit moves few nets, and that a bus which fits is routed whatever its earlier routes. Adding a net to a board of 85 typically moves one of them.
+- That a lone net of two terminals takes a cheapest path of those that it's allowed, that a node costs a net no more for being barred to another, and that the order of barred nodes, repeats and a net's own terminals among them don't change the outcome.
 - That negotiation does stop early when no round could help.
 - That the same input gives the same outcome, the wording of the failures, and the time that large inputs take.
 
@@ -157,4 +185,5 @@ These inputs are slow too:
 - **An edge that's very cheap for its length.** Even one makes positions of little use. Free vias made a board of that size 5 times slower, which you can avoid by giving both layers the same `z`.
 - **Earlier routes that are of no use.** A route is free to its net, so positions are of little help in a repair. The 200 long nets above took 7 times as long when each was given another's route. If you renumber the nodes, route afresh.
 - **Hubs.** Each net that passes through a node looks at all of its edges, and a net of three or more terminals that are all shared may search once for each edge at one of them. With 10,000 such edges, that took up to 3 s, and it grows with their square.
-- **Many nets that are cut off only by shared terminals.** Each takes a search of all that it can reach.
+- **Many nets that are cut off only by shared terminals or barred nodes.** Each takes a search of all that it can reach, which was 0.1 s on 500,000 nodes.
+- **Long lists of barred nodes on many nets.** Each search for a net goes through its whole list. On 500,000 nodes, 1,000 nets that each had a whole layer barred took 22 s to end up stuck, and the lists took 2 GB.
