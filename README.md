@@ -131,7 +131,7 @@ These hold for every input. The claims are on `route`, `Graph.new` and `Tree`, a
 - No net passes through another's terminal. Where nets share a terminal, each of them ends there.
 - A route that wasn't locked is on a node of capacity 0 only at its own terminals, even if the outcome is stuck.
 - No net is on a node that's barred to it, apart from its own terminals, even if it's locked or the outcome is stuck.
-- A net is called unjoined only if no tree could join it within the rules above, however much it overlapped the others. So what's barred to other nets never cuts it off. Nor does that take away from the free room below.
+- A net is called unjoined only if no tree could join it within the rules above, however much it overlapped the others. So what's barred to other nets never cuts it off.
 - The hot spots are exactly the nodes that a recount of the returned trees finds over capacity, each with exactly the nets that use it.
 - The negotiation runs at most `max_rounds` rounds, and runs fewer only if no node is crowded, or the only crowding left is on terminals or among locked routes. It keeps the least crowded by a recount, and the earliest if there's a tie. That `route` gives it your `max_rounds`, and that a stuck outcome then starts from that round's trees, is only tested.
 
@@ -139,7 +139,7 @@ These hold for every input. The claims are on `route`, `Graph.new` and `Tree`, a
 - Everything else in this list holds whatever the earlier routes are. So none gets your input refused, or a joinable net called unjoined.
 - A net is on its good route, routed or stuck, unless the other returned trees fill a node of it that isn't one of its terminals.
 - Dropping branches leaves a part of your tree that has all of the terminals that it had, and no loose end. If it had no loose end, it's the very tree that you gave.
-- If the locked and good routes fit together and every net has one, routing succeeds with those trees. If just one net has neither, it can be joined in the room that's left, and some unlocked net has an earlier route, routing succeeds and no other net moves. Both hold for any `max_rounds`.
+- If the locked and good routes fit together and every net has one, routing succeeds with those trees. If just one net has neither, it can be joined in the room that's left, and some unlocked net has an earlier route, routing succeeds and no other net moves. Both hold for any `max_rounds`, and a node that's barred only to other nets counts as room.
 
 **Input**
 - The nets are refused exactly when a terminal or a barred node isn't in the graph, or a locked route breaks a rule. The refusal names the first net that's at fault, and a fault that it really has.
@@ -186,4 +186,4 @@ These inputs are slow too:
 - **Earlier routes that are of no use.** A route is free to its net, so positions are of little help in a repair. The 200 long nets above took 7 times as long when each was given another's route. If you renumber the nodes, route afresh.
 - **Hubs.** Each net that passes through a node looks at all of its edges, and a net of three or more terminals that are all shared may search once for each edge at one of them. With 10,000 such edges, that took up to 3 s, and it grows with their square.
 - **Many nets that are cut off only by shared terminals or barred nodes.** Each takes a search of all that it can reach, which was 0.1 s on 500,000 nodes.
-- **Long lists of barred nodes on many nets.** Each search for a net goes through its whole list. On 500,000 nodes, 1,000 nets that each had a whole layer barred took 22 s to end up stuck, and the lists took 2 GB.
+- **Long lists of barred nodes on many nets.** Each search for a net goes through its whole list. With a layer of 250,000 nodes barred to each, 100 nets took 0.5 s, and the lists for 1,000 nets took 2 GB.
