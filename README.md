@@ -122,7 +122,7 @@ The graph may have changed too. Nodes are matched by number, and no earlier rout
 - **Repairs.** A net pays nothing for the nodes and links of its own earlier route, apart from crowding, so one that has to change keeps what it can.
 
 ## What's proved
-These hold for every input. The claims are on `route`, `Graph.new` and `Tree`, and the lemmas are in proofs/.
+These hold for every input, whatever its earlier routes. Apart from the two cases of free room below, they don't promise that an answer is found where there is one. Most of the claims are on `route`, `Graph.new` and `Tree`, and the lemmas are in proofs/.
 
 **Outcomes**
 - Each net's tree reaches all of its terminals along your edges, unless the net is reported as unjoined. Every `Tree` is connected and has no cycle.
@@ -133,16 +133,19 @@ These hold for every input. The claims are on `route`, `Graph.new` and `Tree`, a
 - No net is on a node that's barred to it, apart from its own terminals, even if it's locked or the outcome is stuck.
 - A net is called unjoined only if no tree could join it within the rules above, however much it overlapped the others. So what's barred to other nets never cuts it off.
 - The hot spots are exactly the nodes that a recount of the returned trees finds over capacity, each with exactly the nets that use it.
-- The negotiation runs at most `max_rounds` rounds, and runs fewer only if no node is crowded, or the only crowding left is on terminals or among locked routes. It keeps the least crowded by a recount, and the earliest if there's a tie. That `route` gives it your `max_rounds`, and that a stuck outcome then starts from that round's trees, is only tested.
+- The negotiation runs at most `max_rounds` rounds. It runs fewer only if no node is crowded, or the only crowding left is on terminals or among locked routes.
+- The negotiation remembers its least crowded round, and the earliest if there's a tie. For this rule and the one before, the loop of rounds is proved. It's only tested that the loop is given your `max_rounds`, and that a stuck outcome is made from the round that it remembered.
 
 **Earlier routes**
-- Everything else in this list holds whatever the earlier routes are. So none gets your input refused, or a joinable net called unjoined.
+- No earlier route gets your input refused, or a joinable net called unjoined.
 - A net is on its good route, routed or stuck, unless the other returned trees fill a node of it that isn't one of its terminals.
 - Dropping branches leaves a part of your tree that has all of the terminals that it had, and no loose end. If it had no loose end, it's the very tree that you gave.
-- If the locked and good routes fit together and every net has one, routing succeeds with those trees. If just one net has neither, it can be joined in the room that's left, and some unlocked net has an earlier route, routing succeeds and no other net moves. Both hold for any `max_rounds`, and a node that's barred only to other nets counts as room.
+- If the locked and good routes fit together, and every net has one, routing succeeds with those trees, even in one round.
+- If they fit, and the only net that has neither can be joined in the free room, routing succeeds and no other net moves, even in one round. This applies once some unlocked net has an earlier route. A node that's barred only to other nets counts as room.
 
 **Input**
-- The nets are refused exactly when a terminal or a barred node isn't in the graph, or a locked route breaks a rule. The refusal names the first net that's at fault, and a fault that it really has.
+- The nets are refused exactly when a terminal or a barred node isn't in the graph, or a locked route is bad. A bad one leaves the graph's nodes or edges, misses a terminal, passes through another net's, or is on a node that's barred to its net. One that crosses an obstacle or overfills a node isn't refused, and gives a hot spot.
+- A refusal names the first net that's at fault, and a fault that it really has.
 - A graph is refused exactly when an edge ends at a node that isn't there, or it has more than 2^30 nodes or edges.
 - `Tree.of_path` keeps its nodes in order, each linked to the next, and fails exactly when one is repeated. `Tree.of_links` keeps exactly its links, though it may reorder them and turn them around, and fails only if no tree has just those links.
 
