@@ -1,0 +1,52 @@
+// Small designs, and ways to put them together.
+
+import wireroute { Edge, Graph, HotSpot, Net, Node, Outcome, route }
+import ./buses { bus }
+
+pub data Design { nodes: List<Node>, edges: List<Edge>, nets: List<Net> }
+
+pub fn Design.graph(self) -> Graph { Graph(copy @nodes, copy @edges) }
+
+pub fn Design.outcome(self) -> Outcome { route(@graph(), @nets) }
+
+pub fn Design.hot_spots(self) -> List<HotSpot> {
+  if @outcome() is :stuck(stuck) { stuck.hot_spots } else { [] }
+}
+
+// Lists the other design after this one, with no edge between them. It has no routes yet.
+pub fn Design.beside(take self, other: Design) -> Design {
+  first = @nodes.size
+  @nodes.extend(other.nodes)
+  @edges.extend(other.edges.map(edge => Edge { ..edge, from: first + edge.from, to: first + edge.to }))
+  for net in other.nets {
+    terminals = net.terminals.map(node => first + node)
+    @nets.push(Net { terminals, barred: net.barred.map(node => first + node) })
+  }
+
+  self
+}
+
+// Two nets both need node 4.
+pub fn crossing() -> Design {
+  Design {
+    nodes: List.filled(5, Node {}),
+    edges: List.filled_by(4, from => Edge { from, to: 4 }),
+    nets: [Net { terminals: [0, 1] }, Net { terminals: [2, 3] }],
+  }
+}
+
+// A crossing whose first net has a long way round, by node 5.
+pub fn star() -> Design {
+  var design = crossing()
+  design.nodes.push(Node {})
+  design.edges.extend([Edge { from: 0, to: 5, cost: 1000 }, Edge { from: 5, to: 1, cost: 1000 }])
+  design
+}
+
+pub fn bus_design(n: Size, spare: Int = 0) -> Design {
+  (graph, nets) = bus(n, spare)
+  Design { nodes: graph.nodes, edges: graph.edges, nets }
+}
+
+// A bus whose corridor has room for half of its nets.
+pub fn half_bus(n: Size) -> Design { bus_design(n, -n / 2) }
