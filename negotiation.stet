@@ -15,7 +15,7 @@ import ./search { Job, Search }
 import ./strands { strands_of }
 import ./trees { Link, Tree, connects }
 
-part keeping, untangling, proofs/keeping, proofs/negotiation
+part keeping, settling, untangling, proofs/keeping, proofs/negotiation
 
 // There's a tree for each net, and a locked net's tree is the one that it came with.
 pub spec fn keeps_locks(nets: [Net], trees: [Tree]) -> Bool {

@@ -8,8 +8,8 @@ pub module
 import ./crowding { find_hot_spots, load, matches_recount }
 import ./graphs
 import ./negotiation {
-  are_on_good_routes, has_free_room, is_problem, keeps_good_routes, keeps_locks, negotiate,
-  routes_all_it_can,
+  are_on_good_routes, has_free_room, is_problem, keeps_good_routes, keeps_locks,
+  leaves_no_easy_hot_spot, negotiate, routes_all_it_can,
 }
 import ./nets as rules
 import ./trees as shapes
@@ -62,6 +62,11 @@ pub fn route(graph: Graph, nets: [Net], max_rounds: Rounds = 200) -> Outcome fai
       :routed(trees) => keeps_good_routes(graph, nets, trees)
       :stuck(stuck) => keeps_good_routes(graph, nets, stuck.trees)
     }
+  }
+
+  // With the default rounds or more, no net is left on a hot spot that it has a free way around.
+  claim if succeeds and max_rounds >= 200 and result is :stuck(stuck) {
+    leaves_no_easy_hot_spot(graph, nets, stuck.trees)
   }
 
   // If there's free room for an edit, it's routed in any number of rounds, and no other net moves.

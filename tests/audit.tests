@@ -159,6 +159,25 @@ pub fn audit(graph: Graph, nets: [Net], outcome: Outcome) {
   }
 }
 
+// No unlocked net is on a hot spot, other than its own terminals, if the other trees leave it a
+// way.
+pub fn audit_blame(graph: Graph, nets: [Net], outcome: Outcome) {
+  :stuck(stuck) = outcome else return
+  for own, net in nets {
+    is_blamed = stuck.hot_spots.any(spot => spot.nets.has(own) and not net.terminals.has(spot.node))
+    if net.locked is not none or not is_blamed { continue }
+
+    var nodes = copy graph.nodes
+    for other, tree in stuck.trees {
+      for node in tree.nodes {
+        if other != own and nodes[node].capacity > 0 { nodes[node].capacity -= 1 }
+      }
+    }
+
+    expect not has_route(Graph(nodes, copy graph.edges), nets, own)
+  }
+}
+
 pub fn cost_of(graph: Graph, links: [Link]) -> Int {
   nodes_of(links).keys().sum(node => graph.nodes[node].cost) + links.sum(link => {
     edges =

@@ -1,8 +1,10 @@
 // When one part of a design is stuck, the hot spots are there and nowhere else.
 
-import wireroute { Edge, HotSpot, Tree, route }
-import ./audit { audit, trees_of }
-import ./designs { half_bus, star }
+import random { Rng }
+import wireroute { Edge, HotSpot, Net, Node, Tree, route }
+import ../bench/boards { Scatter, board, scattered_nets, with_earlier }
+import ./audit { audit, audit_blame, trees_of }
+import ./designs { Design, half_bus, star }
 
 type Variation = apart | joined | with_earlier_routes
 
@@ -42,4 +44,42 @@ test "a net that's locked, or barred from the long way round, stays on its hot s
 test "one round shows where nets would overlap, even if there's a way round" {
   :stuck(stuck) = route(star().graph(), star().nets, 1) else panic("it's too soon")
   expect stuck.hot_spots == [HotSpot { node: 4, capacity: 1, nets: [0, 1] }]
+}
+
+// Some of its ways are very dear, and its nets may share terminals and have barred nodes.
+fn small_part(edit rng: Rng) -> Design {
+  nodes = List.filled_by(14, _ => Node { capacity: 1 + rng.below(6) / 5 })
+  edges = List.filled_by(26, _ => {
+    Edge { from: rng.below(14), to: rng.below(14), cost: 1 << (rng.below(3) * rng.below(28)) }
+  })
+
+  nets = List.filled_by(3, _ => {
+    terminals = List.filled_by(rng.between(2, 3), _ => rng.below(14))
+    Net { terminals, barred: List.filled_by(rng.below(2), _ => rng.below(14)) }
+  })
+
+  Design { nodes, edges, nets }
+}
+
+test "in a design of many parts, a net is on a hot spot only if it has no free way" {
+  set_time_limit(120s)
+  var rng = random.new(each(0..8)), design = half_bus(6)
+  for _ in 0..60 { design = design.beside(small_part(edit rng)) }
+  if each(false, true) {
+    design.nets = with_earlier(design.nets, trees_of(route(design.graph(), design.nets, 1)))
+  }
+
+  outcome = design.outcome()
+  audit(design.graph(), design.nets, outcome)
+  audit_blame(design.graph(), design.nets, outcome)
+}
+
+test "on an overfull board, a net is on a hot spot only if it has no free way" {
+  set_time_limit(120s)
+  graph = board(16)
+  var nets = scattered_nets(16, Scatter { nets: 20, terminals: 3, spread: 16 }, each(0..6))
+  if each(false, true) { nets = with_earlier(nets, trees_of(route(graph, nets, 1))) }
+  outcome = route(graph, nets, each(200, 230))
+  audit(graph, nets, outcome)
+  audit_blame(graph, nets, outcome)
 }

@@ -17,7 +17,12 @@ pub fn Design.hot_spots(self) -> List<HotSpot> {
 pub fn Design.beside(take self, other: Design) -> Design {
   first = @nodes.size
   @nodes.extend(other.nodes)
-  @edges.extend(other.edges.map(edge => Edge { ..edge, from: first + edge.from, to: first + edge.to }))
+  @edges.extend(other.edges.map(edge => Edge {
+    ..edge,
+    from: first + edge.from,
+    to: first + edge.to,
+  }))
+
   for net in other.nets {
     terminals = net.terminals.map(node => first + node)
     @nets.push(Net { terminals, barred: net.barred.map(node => first + node) })
