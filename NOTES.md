@@ -1,7 +1,7 @@
 # Notes
 
 ## Open questions about the spec
-- **What should happen to a locked route that's on a node barred to its own net?** It can't come back as it was given (rule 3) and keep off that node (rule 14). Here it's refused, as a lock through another net's terminal is, naming the net and the node. The fault is a new case, `:passes_barred(node)`, so a `match` of yours that lists every `Fault` needs one more arm.
+None.
 
 ## Rules that must always hold
 1. When I'm told that routing succeeded, each of my nets is one tree that reaches all of its terminals along edges of my graph.
@@ -19,10 +19,12 @@
 13. No earlier route, however stale, gets my input refused, or gets a joinable net called unjoined.
 14. A net is never on a node that's barred to it, apart from its own terminals, whether routing succeeds or not.
 15. Barring a node to one net never closes it to another.
+16. With the default rounds or more, an unlocked net is left on a hot spot, other than its own terminals, only if it can't be joined in the room that the other returned trees leave.
+17. A stuck outcome is never more crowded than its least crowded round.
 
 ## Other rules that a user would notice
 - Nets may share a terminal, and each counts against its capacity. Each ends there, with a single link.
-- A locked route through another net's terminal is refused.
+- A locked route is refused if it's through another net's terminal, or on a node that's barred to its own net.
 - A net that can't be joined at any price is reported as unjoined, with an empty tree, and the others are still routed.
 - Parallel tracks, in order, through a corridor that has room for them all, are routed within the default rounds, in any graph, however they're listed and whatever their earlier routes. A bus may stay stuck if its terminals are scattered at different depths, or if any of its nets has barred nodes.
 - Negotiation is a heuristic. Apart from those buses, it needn't find every answer, and there's to be no exhaustive search.
@@ -37,6 +39,7 @@
 - A locked route may have branches that lead to no terminal.
 - An unjoined net's empty tree is refused as a lock, since it misses the net's terminals.
 - The least crowded round is the one with the fewest nets too many, added up over all nodes, and the earliest if there's a tie.
+- With the default rounds or more, crowded nets then move to any free room, however far round. If that ends the crowding, routing has succeeded. With fewer rounds they don't, so one round shows where nets would overlap.
 - Once no node is crowded, unlocked nets that aren't on their good routes move to cheaper trees in the room that's left. That doesn't count toward `max_rounds`.
 - The same input always gives the same outcome. Positions, and the order of nets, terminals and edges, may change which trees are found.
 - Where dear nodes lie within three edges of a terminal, the work for a net doesn't grow with how dear they are, or with the size of the board. A lone net of two terminals still takes a cheapest path. A wall of other nets' dear pads is a wide dear stretch, and may be slow to cross.

@@ -108,10 +108,15 @@ fn move_to_free_room(
     has_room(graph, trees)
   }
 
+  claim market.excess < old market.excess
+    or (market.excess == old market.excess
+      and trees == old trees
+      and is_clear_if_room(graph, nets, trees, own))
   claim never panics
   claim terminates
 
   worst = worst_crowding(market, owners, trees[own]) else return
+  prove market.rooms()[worst] < 0 and not nets[own].terminals.has(worst)
   terminals = terminals_from(worst, nets[own], trees[own])
   former = lift(graph, edit market, edit trees, own)
   prove every tree: Tree {
@@ -127,7 +132,18 @@ fn move_to_free_room(
     fitting is some(tree) and every node in tree.nodes { market.rooms()[node] > 0 }
   }
 
+  spec has_moved = fitting is not none
+  prove if fitting is some(tree) { not tree.nodes.has(worst) }
   lay(graph, edit market, edit trees, own, fitting else former)
+  prove if has_moved {
+    graph.nodes.get(worst) is some(place)
+      and load(trees, worst) < load(old trees, worst)
+      and place.capacity < load(old trees, worst)
+  }
+
+  proof excess_matches(graph, old market, old trees)
+  proof excess_matches(graph, market, trees)
+  proof excess_falls(graph, trees, old trees, worst)
 }
 
 // Moves nets back to their good routes until there's room for no more, since each may make room for
@@ -141,7 +157,7 @@ fn put_back(
 ) {
   proved require lists_good_routes(graph, nets, good_routes), is_layout(graph, nets, market, trees)
   claim is_layout(graph, nets, market, trees) and keeps_good_routes(graph, nets, trees)
-  claim is_no_more_crowded(graph, trees, old trees)
+  claim is_no_more_crowded(graph, trees, old trees) and market.excess <= old market.excess
   claim if are_on_good_routes(graph, nets, old trees) { trees == old trees }
   claim trees == old trees
     or count_displaced(good_routes, trees) < count_displaced(good_routes, old trees)
@@ -177,6 +193,10 @@ fn put_back(
       has_moved = true
     }
   }
+
+  proof excess_matches(graph, old market, old trees)
+  proof excess_matches(graph, market, trees)
+  proof excess_falls(graph, trees, old trees, 0)
 }
 
 fn has_room_to_move(market: Market, from: Tree, to: Tree) -> Bool {

@@ -17,6 +17,9 @@ import ./trees { Link, Tree, connects }
 
 part keeping, settling, untangling, proofs/keeping, proofs/negotiation
 
+// With fewer rounds than this, a caller wants a quick answer, or to see where nets would overlap.
+internal const default_rounds = 200
+
 // There's a tree for each net, and a locked net's tree is the one that it came with.
 pub spec fn keeps_locks(nets: [Net], trees: [Tree]) -> Bool {
   trees.size == nets.size and every index, net in nets {
@@ -73,11 +76,13 @@ internal spec fn is_problem(graph: Graph, nets: [Net], owners: Owners) -> Bool {
 }
 
 // Returns the trees of the least crowded round, with nets put back on their good routes wherever
-// there's room. A net that can't be joined has an empty one.
+// there's room. With the default rounds or more, it clears what it can of the crowding that's left.
+// A net that can't be joined has an empty tree.
 internal fn negotiate(graph: Graph, nets: [Net], owners: Owners, max_rounds: Int) -> List<Tree> {
   proved require is_problem(graph, nets, owners), max_rounds >= 1
   claim keeps_locks(nets, result) and routes_all_it_can(graph, nets, result)
   claim keeps_good_routes(graph, nets, result)
+  claim if max_rounds >= default_rounds { leaves_no_easy_hot_spot(graph, nets, result) }
   claim if has_free_room(graph, nets) {
     has_room(graph, result) and are_on_good_routes(graph, nets, result)
   }
@@ -128,7 +133,15 @@ internal fn negotiate(graph: Graph, nets: [Net], owners: Owners, max_rounds: Int
   proof trees_are_in_graph(graph, nets, trees)
   proof trees_are_in_graph(graph, nets, best)
   if least_excess != 0 { return_to(graph, best, edit market, edit trees) }
+  proof excess_matches(graph, market, trees)
   put_back(graph, nets, good_routes, edit market, edit trees)
+  if market.excess != 0 and max_rounds >= default_rounds {
+    settle(graph, nets, owners, good_routes, edit market, edit search, edit trees)
+  }
+
+  // This is the rule that an outcome is never more crowded than that round, so it has to stay.
+  proof excess_matches(graph, market, trees)
+  prove excess_of(graph, trees) <= excess_of(graph, best)
   if market.excess == 0 {
     shorten(graph, nets, good_routes, edit market, edit search, edit trees)
   }
@@ -500,7 +513,7 @@ fn quietest_first(graph: Graph, net: Net) -> List<Int> {
 fn worst_crowding(market: Market, owners: Owners, tree: Tree) -> Int? {
   proved require every node in tree.nodes { 0 <= node < market.prices.size }
   claim if result is some(node) {
-    tree.nodes.has(node)
+    tree.nodes.has(node) and market.rooms()[node] < 0 and not owners.has(node)
   } else {
     every node in tree.nodes { market.rooms()[node] >= 0 or owners.has(node) }
   }

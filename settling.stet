@@ -25,3 +25,45 @@ pub spec fn is_clear(graph: Graph, net: Net, trees: [Tree], current: Tree, tree:
     net.terminals.has(node) or (graph.nodes.get(node) is some(place) and others < place.capacity)
   }
 }
+
+// The least crowded round of the whole design may be an early one for some of its parts, where a
+// net has yet to take the long way round. Each move may make room for another, or for a good route.
+fn settle(
+  graph: Graph,
+  nets: [Net],
+  owners: Owners,
+  good_routes: [Tree?],
+  edit market: Market,
+  edit search: Search,
+  edit trees: [Tree],
+) {
+  proved require is_round(graph, nets, owners, market, search, trees)
+  proved require lists_good_routes(graph, nets, good_routes), keeps_good_routes(graph, nets, trees)
+  claim is_round(graph, nets, owners, market, search, trees) and market.excess <= old market.excess
+  claim keeps_good_routes(graph, nets, trees) and leaves_no_easy_hot_spot(graph, nets, trees)
+  claim never panics
+  claim terminates
+
+  loop {
+    invariant is_round(graph, nets, owners, market, search, trees)
+    invariant keeps_good_routes(graph, nets, trees) and market.excess <= old market.excess
+    decreases market.excess
+
+    former_excess = market.excess
+    spec before = trees
+    for own, net in nets {
+      invariant is_round(graph, nets, owners, market, search, trees)
+      invariant market.excess < former_excess
+        or (market.excess == former_excess
+          and trees == before
+          and every done in 0..own { is_clear_if_room(graph, nets, trees, done) })
+
+      if net.locked is not none or trees[own].is_empty() { continue }
+      prove is_best_effort(graph, nets, own, trees[own])
+      move_to_free_room(graph, nets, owners, own, edit market, edit search, edit trees)
+    }
+
+    if market.excess == former_excess { return }
+    put_back(graph, nets, good_routes, edit market, edit trees)
+  }
+}

@@ -8,7 +8,7 @@ pub module
 import ./crowding { find_hot_spots, load, matches_recount }
 import ./graphs
 import ./negotiation {
-  are_on_good_routes, has_free_room, is_problem, keeps_good_routes, keeps_locks,
+  are_on_good_routes, default_rounds, has_free_room, is_problem, keeps_good_routes, keeps_locks,
   leaves_no_easy_hot_spot, negotiate, routes_all_it_can,
 }
 import ./nets as rules
@@ -35,7 +35,7 @@ pub type Rounds = Int where it >= 1
 // Either way there's one tree for each net, in the order of the nets.
 pub type Outcome = routed(List<Tree>) | stuck(Stuck)
 
-// The least crowded attempt, and what's wrong with it.
+// An attempt that's no more crowded than any round was, and what's wrong with it.
 pub data Stuck {
   trees: List<Tree>,
   // In order of node.
@@ -46,7 +46,8 @@ pub data Stuck {
 
 // Routes every net that isn't locked. The first round routes them all, and each later one reroutes
 // those on crowded nodes. The same input always gives the same outcome.
-pub fn route(graph: Graph, nets: [Net], max_rounds: Rounds = 200) -> Outcome fails BadNet {
+pub fn route(graph: Graph, nets: [Net], max_rounds: Rounds = default_rounds) -> Outcome
+    fails BadNet {
   claim if succeeds {
     match result {
       :routed(trees) => is_legal(graph, nets, trees, []) and fits(graph, trees)

@@ -11,6 +11,16 @@ spec fn is_no_more_crowded(graph: Graph, trees: [Tree], before: [Tree]) -> Bool 
   }
 }
 
+// If no node is more crowded, then nor is the whole, and it's less so if some node is.
+proof fn excess_falls(graph: Graph, trees: [Tree], before: [Tree], node: Int) {
+  require is_no_more_crowded(graph, trees, before)
+  claim excess_of(graph, trees) <= excess_of(graph, before)
+  claim if graph.nodes.get(node) is some(place)
+      and max(load(trees, node), place.capacity) < load(before, node) {
+    excess_of(graph, trees) < excess_of(graph, before)
+  }
+}
+
 // Counts the nets that aren't on a good route.
 spec fn count_displaced(good_routes: [Tree?], trees: [Tree]) -> Int {
   opaque
