@@ -72,19 +72,24 @@ test "each of these buses can be drawn by hand" {
   expect route(graph, nets) is :routed(_)
 }
 
-type Order = as_laid | reversed | shuffled
+pub type Order = as_laid | reversed | shuffled
 
-test "a bus that fits is routed, in whatever order its nets are listed" {
-  set_time_limit(120s)
-  (n, spare) = (each(2..=16), each(0..=2))
-  var (graph, nets) = bus(n, spare), rng = random.new(3 * n + spare)
-  match each(Order.all) {
+pub fn in_order(order: Order, take nets: List<Net>, seed: Int) -> List<Net> {
+  var rng = random.new(seed)
+  match order {
     :as_laid => {}
     :reversed => nets.reverse()
     :shuffled => rng.shuffle(edit nets)
   }
 
-  expect route(graph, nets) is :routed(_)
+  nets
+}
+
+test "a bus that fits is routed, in whatever order its nets are listed" {
+  set_time_limit(120s)
+  (n, spare) = (each(2..=16), each(0..=2))
+  (graph, nets) = bus(n, spare)
+  expect route(graph, in_order(each(Order.all), nets, 3 * n + spare)) is :routed(_)
 }
 
 test "a bus is routed around a track that's locked" {
@@ -119,4 +124,21 @@ test "a bus is routed when any one of its tracks is added last" {
   outcome = route(graph, nets)
   expect outcome is :routed(_)
   if n < 16 { audit(graph, nets, outcome) }
+}
+
+test "three tracks that start far apart go through a door for three, in any order" {
+  set_time_limit(120s)
+  (nodes, edges) = grid(81, 338, (x, y) => x != 40 or y >= 335)
+  var rows: List<Int> = [0, 37, 315]
+  rows.swap(0, each(0..3))
+  rows.swap(1, each(1..3))
+  nets = rows.map(y => Net { terminals: [81 * y, 81 * y + 80] })
+  expect route(Graph(nodes, edges), nets) is :routed(_)
+}
+
+test "twelve tracks that are 60 rows apart go through a corridor for twelve" {
+  set_time_limit(120s)
+  (nodes, edges) = grid(78, 661, (x, y) => not 29 <= x <= 48 or 330 <= y <= 341)
+  nets = List.filled_by(12, i => Net { terminals: [78 * 60 * i, 78 * 60 * i + 77] })
+  expect route(Graph(nodes, edges), in_order(each(:as_laid, :reversed), nets, 0)) is :routed(_)
 }
