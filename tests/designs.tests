@@ -1,7 +1,8 @@
 // Small designs, and ways to put them together.
 
+import random { Rng }
 import wireroute { Edge, Graph, HotSpot, Net, Node, Outcome, route }
-import ./buses { bus }
+import ./buses { bus, grid }
 
 pub data Design { nodes: List<Node>, edges: List<Edge>, nets: List<Net> }
 
@@ -55,3 +56,32 @@ pub fn bus_design(n: Size, spare: Int = 0) -> Design {
 
 // A bus whose corridor has room for half of its nets.
 pub fn half_bus(n: Size) -> Design { bus_design(n, -n / 2) }
+
+// Draws tracks that go in order from each of several columns of terminals to the next, through a
+// corridor that has just a row for each. They fit, since each has a column to turn in on both sides
+// of each wall. A column's terminals are on odd rows, anywhere in the board's height.
+pub fn drawn_bus(edit rng: Rng, tracks: Size, stops: Size, height: Size) -> Design {
+  (margin, length) = (2 * tracks + rng.below(8), rng.between(1, 12))
+  period = 2 * margin + length - 1
+  width = period * (stops - 1) + 1
+  tops = List.filled_by(stops - 1, _ => rng.below(height - tracks + 1))
+  (nodes, edges) = grid(width, height, (x, y) => {
+    not margin <= x % period < margin + length or 0 <= y - tops[x / period] < tracks
+  })
+
+  var nets = List.filled(tracks, Net { terminals: [] })
+  var rows = List.filled_by(height / 2, at => 2 * at + 1)
+  for stop in 0..stops {
+    if stop == 0 or rng.below(2) == 0 { rng.shuffle(edit rows) }
+    for i, y in rows[..tracks].sorted() { nets[i].terminals.push(y * width + stop * period) }
+  }
+
+  Design { nodes, edges, nets }
+}
+
+// Lists the nets, and each one's terminals, in any order.
+pub fn Design.shuffled(take self, edit rng: Rng) -> Design {
+  rng.shuffle(edit @nets)
+  for edit net in @nets { rng.shuffle(edit net.terminals) }
+  self
+}
