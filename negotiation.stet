@@ -1,11 +1,12 @@
 // Lets the nets overlap, and then reroutes those on crowded nodes while the prices rise.
 
 import random
-import ./bundles { Attempt, Move, Roster, are_in, can_move, propose }
+import ./bundles { Attempt, Move, propose }
 import ./crowding { load }
 import ./discounts { Discount }
 import ./graphs { Graph }
 import ./market { Market, is_shifted }
+import ./narrows { Roster, Site, are_in, can_move }
 import ./nets {
   Net, Owners, find_fault, good_route, has_route, is_acceptable, is_foreign, is_route, links_at,
   lists_terminals,

@@ -13,6 +13,11 @@ internal fn Strand.first(self) -> Int { @nodes[0] }
 
 internal fn Strand.last(self) -> Int { @nodes[@nodes.size - 1] }
 
+// Tells a net's strands apart, whichever way they run.
+internal type StrandId = (Size, Int, Int)
+
+internal fn Strand.id(self) -> StrandId { (@net, min(@first(), @last()), max(@first(), @last())) }
+
 internal fn Strand.links(self) -> List<Link> {
   List.filled_by(@nodes.size - 1, at => Link { from: @nodes[at], to: @nodes[at + 1] })
 }

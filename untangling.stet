@@ -31,24 +31,21 @@ fn untangle(
   var order = List.filled_by(nets.size, own => own), rng = random.new(round), failures = 0
   rng.shuffle(edit order)
 
-  roster = Roster(nets)
+  var roster = Roster(nets, owners, trees)
   for own in order {
     // Each attempt leaves trees that keep the rules, whether it helps or not.
-    invariant is_round(graph, nets, owners, market, search, trees)
+    invariant is_round(graph, nets, owners, market, search, trees) and identical(roster.nets, nets)
 
     if nets[own].locked is not none { continue }
     proof trees_are_in_graph(graph, nets, trees)
     worst = worst_crowding(market, owners, trees[own]) else continue
     strands = strands_of(owners, own, trees[own])
     leader = strands.first_where(strand => strand.nodes.has(worst)) else continue
-    attempt = Attempt {
-      leader,
-      extra_reach: min(round, graph.nodes.size),
-      ignores_costs: round % (2 * rounds_between_untangling) == 0,
-    }
+    attempt = Attempt { leader, ignores_costs: round % (2 * rounds_between_untangling) == 0 }
 
-    moves = propose(graph, owners, roster, market, trees, attempt)
+    moves = propose(Site { graph, owners, roster, trees }, market, attempt)
     try_moves(graph, nets, owners, moves, edit market, edit search, edit trees)
+    for move in moves { roster.add(owners, move.net, trees[move.net]) }
     proof trees_are_in_graph(graph, nets, trees)
     if worst_crowding(market, owners, trees[own]) is not none { failures += 1 }
     if failures == max_failed_attempts { break }

@@ -1,0 +1,192 @@
+// Finds the strands that go through the same narrow place, wherever they come from.
+//
+// A node's level says how far along it is from one end of the leading strand to the other. Any way
+// between those ends passes each level in turn. So the level that has the most nets for its width
+// is the corridor or the door, and the strands that pass it are the bundle.
+
+import ./graphs { Graph }
+import ./nets { Net, Owners }
+import ./strands { Strand, strands_of }
+import ./trees { Tree }
+
+internal type Roster {
+  // The nets that aren't locked, by the nodes that they pass through, or once did.
+  by_node: Map<Int, List<Size>>,
+  internal readonly nets: ProofOnly<[Net]>,
+}
+  claim lists_unlocked(@by_node, @nets)
+
+internal spec fn is_unlocked(nets: [Net], own: Int) -> Bool {
+  0 <= own < nets.size and nets[own].locked is none
+}
+
+spec fn lists_unlocked(by_node: Map<Int, List<Size>>, nets: [Net]) -> Bool {
+  every _, listed in by_node {
+    every own in listed { is_unlocked(nets, own) }
+  }
+}
+
+internal spec fn can_move(nets: [Net], trees: [Tree], own: Int) -> Bool {
+  is_unlocked(nets, own) and own < trees.size and trees[own].nodes.size > 0
+}
+
+internal spec fn are_in(graph: Graph, nodes: [Int]) -> Bool {
+  every node in nodes { 0 <= node < graph.nodes.size }
+}
+
+internal fn Roster.new(nets: [Net], owners: Owners, trees: [Tree]) -> Roster {
+  proved require trees.size == nets.size
+  claim identical(result.nets, nets)
+  claim never panics
+
+  var roster = Roster { by_node: Map(), nets: proof_only(nets) }
+  for own, net in nets {
+    if net.locked is none { roster.add(owners, own, trees[own]) }
+  }
+
+  roster
+}
+
+internal fn Roster.add(edit self, owners: Owners, own: Size, tree: Tree) {
+  proved require is_unlocked(@nets, own)
+  claim identical(@nets, old @nets)
+  claim never panics
+
+  for node in tree.nodes {
+    if not owners.has(node) { @by_node.get_or_insert(node, []).push(own) }
+  }
+}
+
+internal fn Roster.nets_on(self, nodes: [Int]) -> List<Size> {
+  claim every own in result { is_unlocked(@nets, own) }
+  claim never panics
+
+  var found = Set<Size>()
+  for node in nodes {
+    invariant every own in found { is_unlocked(@nets, own) }
+
+    if @by_node.get(node) is some(listed) { found.extend(listed) }
+  }
+
+  found.keys()
+}
+
+// The routes as they stand, and the space that they're in.
+internal data Site { graph: read Graph, owners: read Owners, roster: read Roster, trees: [Tree] }
+
+internal spec fn Site.is_sound(self) -> Bool {
+  @trees.size == @roster.nets.size and every tree in @trees { are_in(@graph, tree.nodes) }
+}
+
+internal spec fn Site.has(self, strand: Strand) -> Bool {
+  can_move(@roster.nets, @trees, strand.net) and are_in(@graph, strand.nodes)
+}
+
+// Returns every strand of the nets that pass through these nodes.
+internal fn Site.strands_near(self, nodes: [Int]) -> List<Strand> {
+  proved require @is_sound()
+  claim every strand in result { @has(strand) }
+  claim never panics
+
+  var found = List<Strand>()
+  for own in @roster.nets_on(nodes) {
+    invariant every strand in found { @has(strand) }
+
+    for strand in strands_of(@owners, own, @trees[own]) {
+      invariant every listed in found { @has(listed) }
+
+      prove @trees[own].nodes.has(strand.nodes[0])
+      found.push(strand)
+    }
+  }
+
+  found
+}
+
+// Returns the nodes that are within `reach` steps of the starts, nearest first, with their steps.
+internal fn Site.spread(self, starts: [Int], reach: Int) -> Map<Int, Size> {
+  proved require are_in(@graph, starts)
+  claim every node in starts { result.has(node) }
+  claim every node, _ in result { @graph.has_node(node) }
+  claim never panics
+
+  var found = Map<Int, Size>(), ring = List<Int>()
+  for node in starts {
+    if found.put(node, 0) is none { ring.push(node) }
+  }
+
+  for steps in 1..=min(reach, @graph.nodes.size) {
+    for from in replace(edit ring, []) {
+      for to in @graph.network.successors(from) {
+        invariant are_in(@graph, ring)
+
+        if found.has(to) { continue }
+        is_terminal = @owners.has(to)
+        if @graph.nodes[to].capacity == 0 and not is_terminal { continue }
+        found[to] = steps
+        if not is_terminal { ring.push(to) }
+      }
+    }
+  }
+
+  found
+}
+
+// Gives levels to the nodes around the leader. No step changes the level by more than one.
+fn Site.levels_along(self, leader: Strand) -> Map<Int, Int> {
+  proved require @has(leader)
+  claim every node, _ in result { @graph.has_node(node) }
+  claim never panics
+
+  reach = 2 * leader.nodes.size + 8
+  from_last = @spread([leader.last()], reach)
+  var levels = Map<Int, Int>()
+  for node, steps in @spread([leader.first()], reach) {
+    if from_last.get(node) is some(left) { levels[node] = (steps - left).floor_div(2) }
+  }
+
+  levels
+}
+
+// Returns the levels that the strand gets past, and whether it runs the same way as the leader.
+fn course_of(levels: Map<Int, Int>, strand: Strand) -> (Set<Int>, Bool) {
+  along = strand.nodes.filter_map(node => levels.get(node))
+  (first, last) = (along.first() else 0, along.last() else 0)
+  (Set.of(along.filter(level => min(first, last) < level < max(first, last))), first < last)
+}
+
+// Returns the strands that pass the leader's narrows, all turned to run the same way.
+internal fn Site.bundle_of(self, leader: Strand) -> List<Strand> {
+  proved require @is_sound(), @has(leader)
+  claim every strand in result { @has(strand) }
+  claim never panics
+
+  levels = @levels_along(leader)
+  near = @strands_near(levels.keys())
+  courses = near.map(strand => course_of(levels, strand))
+  var widths = Map<Int, F64>(), traffic = Map<Int, Set<Size>>()
+  for node, level in levels {
+    widths.get_or_insert(level, 0.0) += F64(@graph.nodes[node].capacity)
+  }
+
+  for at, (passed, _) in courses {
+    for level in passed { traffic.get_or_insert(level, Set()).add(near[at].net) }
+  }
+
+  // The count is squared, or one net would fill the way out of its own terminal as well as any bus.
+  scores =
+    traffic.map((level, nets) => (level, F64(nets.size).powi(2) / (widths.get(level) else 0.0)))
+  (narrows, _) = scores.max_by(((_, score)) => score) else return []
+
+  var bundle = List<Strand>()
+  for at, (passed, is_forward) in courses {
+    invariant every strand in bundle { @has(strand) }
+
+    if not passed.has(narrows) { continue }
+    bundle.push(
+      if is_forward { near[at] } else { Strand { ..near[at], nodes: near[at].nodes.reversed() } }
+    )
+  }
+
+  bundle
+}
