@@ -85,3 +85,11 @@ pub fn Design.shuffled(take self, edit rng: Rng) -> Design {
   for edit net in @nets { rng.shuffle(edit net.terminals) }
   self
 }
+
+// Opens the obstacles, and bars them to every net instead.
+pub fn Design.with_walls_barred(take self) -> Design {
+  walls = List.filled_by(@nodes.size, node => node).filter(node => @nodes[node].capacity == 0)
+  for node in walls { @nodes[node].capacity = 1 }
+  for edit net in @nets { net.barred.extend(walls) }
+  self
+}
