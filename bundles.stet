@@ -107,7 +107,7 @@ fn arcs_of(
     markup = 1.0 + markup_near_ends * (1.0 - F64(steps_to_end) / F64(clearance))
     if steps_to_end > 0 {
       room = F64(market.room_at(node)) + (vacated.get(node) else 0.0)
-      if site.owners.has(node) or room <= 0.0 { continue }
+      if not site.can_pass(node) or room <= 0.0 { continue }
       cost = if ignores_costs { 0.0 } else { F64(site.graph.nodes[node].cost) }
       arcs.push(Arc { from: entrance(at), to: exit(at), room, cost: cost * markup })
     }

@@ -71,8 +71,15 @@ internal fn Roster.nets_on(self, nodes: [Int]) -> List<Size> {
   found.keys()
 }
 
-// The routes as they stand, and the space that they're in.
-internal data Site { graph: read Graph, owners: read Owners, roster: read Roster, trees: [Tree] }
+// The routes as they stand, and the space that they're in, as one net sees it.
+internal data Site {
+  graph: read Graph,
+  owners: read Owners,
+  roster: read Roster,
+  trees: [Tree],
+  // What's barred to that net is an obstacle to all that are rerouted with it.
+  barred: Set<Int>,
+}
 
 internal spec fn Site.is_sound(self) -> Bool {
   @trees.size == @roster.nets.size and every tree in @trees { are_in(@graph, tree.nodes) }
@@ -80,6 +87,12 @@ internal spec fn Site.is_sound(self) -> Bool {
 
 internal spec fn Site.has(self, strand: Strand) -> Bool {
   can_move(@roster.nets, @trees, strand.net) and are_in(@graph, strand.nodes)
+}
+
+internal fn Site.can_pass(self, node: Int) -> Bool {
+  proved require @graph.has_node(node)
+
+  @graph.nodes[node].capacity > 0 and not @owners.has(node) and not @barred.has(node)
 }
 
 // Returns every strand of the nets that pass through these nodes.
@@ -121,10 +134,8 @@ internal fn Site.spread(self, starts: [Int], reach: Int) -> Map<Int, Size> {
         invariant are_in(@graph, ring)
 
         if found.has(to) { continue }
-        is_terminal = @owners.has(to)
-        if @graph.nodes[to].capacity == 0 and not is_terminal { continue }
+        if @can_pass(to) { ring.push(to) } else if not @owners.has(to) { continue }
         found[to] = steps
-        if not is_terminal { ring.push(to) }
       }
     }
   }

@@ -43,7 +43,8 @@ fn untangle(
     leader = strands.first_where(strand => strand.nodes.has(worst)) else continue
     attempt = Attempt { leader, ignores_costs: round % (2 * rounds_between_untangling) == 0 }
 
-    moves = propose(Site { graph, owners, roster, trees }, market, attempt)
+    site = Site { graph, owners, roster, trees, barred: Set.of(nets[own].barred) }
+    moves = propose(site, market, attempt)
     try_moves(graph, nets, owners, moves, edit market, edit search, edit trees)
     for move in moves { roster.add(owners, move.net, trees[move.net]) }
     proof trees_are_in_graph(graph, nets, trees)
