@@ -93,3 +93,15 @@ pub fn Design.with_walls_barred(take self) -> Design {
   for edit net in @nets { net.barred.extend(walls) }
   self
 }
+
+// Makes a net of each two terminals that are listed one after the other.
+pub fn Design.split(take self) -> Design {
+  for net in replace(edit @nets, []) {
+    for at in 1..net.terminals.size {
+      @nets.push(Net { ..net, terminals: net.terminals[at - 1..at + 1] })
+      if at > 1 { @nodes[net.terminals[at - 1]].capacity = 2 }
+    }
+  }
+
+  self
+}
