@@ -1,7 +1,8 @@
 // Buses that are drawn at random, and are known to fit.
 
 import random
-import ./designs { drawn_bus }
+import wireroute { Edge }
+import ./designs { Design, drawn_bus }
 
 test "a bus is routed however far apart its terminals are" {
   set_time_limit(120s)
@@ -25,4 +26,42 @@ test "a bus is routed whether its walls are obstacles or are barred to all of it
   }
 
   expect barred.outcome() is :routed(_)
+}
+
+type Stops = passed_through | shared | between_barred_walls | on_pins
+
+// Moves each terminal to a new node, whose only edge leads to where it was.
+fn on_pins(take design: Design) -> Design {
+  for edit net in design.nets {
+    for edit terminal in net.terminals {
+      design.edges.push(Edge { from: terminal, to: design.nodes.size })
+      design.nodes.push(design.nodes[terminal])
+      terminal = design.nodes.size - 1
+    }
+  }
+
+  design
+}
+
+test "a bus is routed however many rows of terminals it stops at" {
+  set_time_limit(120s)
+  stops = each(Stops.all)
+  var rng = random.new(each(0..12))
+  tracks = rng.between(3, 9)
+  plain = drawn_bus(edit rng, tracks, rng.between(3, 5), tracks * rng.between(2, 8))
+  design = match stops {
+    :passed_through => plain
+    :shared => plain.split()
+    :between_barred_walls => plain.with_walls_barred()
+    :on_pins => on_pins(plain)
+  }
+
+  expect design.shuffled(edit rng).outcome() is :routed(_)
+}
+
+test "a bus is routed when it stops at a third row and its terminals are far apart" {
+  set_time_limit(120s)
+  var rng = random.new(each(0..16))
+  (tracks, height) = (rng.between(3, 6), rng.between(100, 400))
+  expect drawn_bus(edit rng, tracks, 3, height).shuffled(edit rng).outcome() is :routed(_)
 }
