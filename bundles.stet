@@ -4,53 +4,125 @@
 // sides of it. No price mends that, since no net can do better until the others move too. So this
 // forgets which end belongs to which, and finds paths that fit from the ends on one side to those
 // on the other. Paths that can't cross come out in order, so each joins the ends of one net.
+//
+// A bus that stops at a row of terminals has a bundle on each side, and either may have strayed
+// into the other's room. So a bundle is drawn right over such strands, and then they're drawn
+// again.
 
 import ./flows { Arc, Flow }
 import ./market { Market }
 import ./narrows { Site, are_in, can_move }
-import ./strands { Strand }
+import ./strands { Strand, StrandId }
 import ./trees { Link, Tree }
 
-// One try at finding a bundle and rerouting it.
-internal data Attempt {
-  // The bundle is the strands that go through the same narrows as this one.
-  leader: Strand,
+internal data Tactics {
   // The cheapest paths may go around each other's ends, where the shortest wouldn't.
   ignores_costs: Bool,
+  // Whether a bundle may be drawn over any unlocked net, or only over its own nets' other strands.
+  displaces_others: Bool,
 }
 
-// A net that has to move. It has no tree if its path came out at the wrong end.
+// A net that has to move. If its paths came out wrong, it has no tree, or one that isn't a route.
 internal data Move { net: Size, tree: Tree? }
 
+type Draft {
+  // The new path for each strand that has been drawn. It's empty if there was no room for one.
+  paths: Map<StrandId, List<Int>> = Map(),
+  // The nets that may be drawn over.
+  lifted: Set<Size> = Set(),
+  // The room that lifting those has made at each node, less what the new paths take.
+  freed: Map<Int, F64> = Map(),
+}
+
+spec fn Draft.is_for(self, site: Site) -> Bool {
+  every id, _ in @paths { can_move(site.roster.nets, site.trees, id.0) }
+}
+
 // Nothing is claimed of the trees that this proposes, so the caller has to check them.
-internal fn propose(site: Site, market: Market, attempt: Attempt) -> List<Move> {
-  proved require site.is_sound(), site.has(attempt.leader)
-  proved require market.rooms().size == site.graph.nodes.size
+internal fn propose(site: Site, market: Market, first: [Strand], tactics: Tactics) -> List<Move> {
+  proved require site.is_sound(), market.rooms().size == site.graph.nodes.size
+  proved require every strand in first { site.has(strand) }
   claim every move in result { can_move(site.roster.nets, site.trees, move.net) }
   claim never panics
   claim terminates
 
-  bundle = site.bundle_of(attempt.leader)
-  if bundle.size < 2 { return [] }
-  members = Set.of(bundle.map(strand => strand.id()))
-  others = site.strands_near(bundle.flat_map(strand => strand.nodes))
-    .filter(strand => not members.has(strand.id()))
-  paths = paths_of(site, market, bundle, attempt.ignores_costs)
-  moves_of(bundle, paths, others)
+  var draft = Draft {}, bundle = copy first, displaced = List<Strand>()
+  for _ in site.graph.nodes {
+    invariant draft.is_for(site) and every strand in bundle { site.has(strand) }
+    invariant every strand in displaced { site.has(strand) }
+
+    paths = draft.paths_for(site, market, bundle, tactics)
+    displaced.append(draft.draw(site, bundle, paths))
+    displaced.retain(strand => not draft.paths.has(strand.id()))
+    if count_astray(bundle, paths) > 0 { break }
+    leader = displaced.pop() else break
+    bundle = site.bundle_of(leader).strands.filter(strand => not draft.paths.has(strand.id()))
+  }
+
+  _ = draft.draw(site, displaced, [])
+  draft.moves(site)
+}
+
+// Counts the strands that have no path, or one that came out at the wrong end.
+fn count_astray(bundle: [Strand], paths: [List<Int>]) -> Int {
+  List.filled_by(bundle.size, at => at).count(at => paths.get(at)?.last() != bundle[at].last())
+}
+
+fn Draft.lift(edit self, site: Site, nets: [Size]) {
+  proved require every own in nets { own < site.trees.size }
+  claim never panics
+
+  for own in nets {
+    if not @lifted.add(own) { continue }
+    for node in site.trees[own].nodes { @freed.get_or_insert(node, 0.0) += 1.0 }
+  }
+}
+
+// Puts the paths in place of the first strands, and returns the strands that they were drawn over.
+fn Draft.draw(edit self, site: Site, bundle: [Strand], paths: [List<Int>]) -> List<Strand> {
+  proved require site.is_sound(), @is_for(site), every strand in bundle { site.has(strand) }
+  claim @is_for(site) and every strand in result { site.has(strand) }
+  claim never panics
+
+  var taken = Set<Int>()
+  for at, strand in bundle {
+    invariant @is_for(site)
+
+    path = paths.get(at) else []
+    @paths[strand.id()] = path
+    for step in 1..path.size - 1 {
+      @freed.get_or_insert(path[step], 0.0) -= 1.0
+      taken.add(path[step])
+    }
+  }
+
+  site.strands_near(taken.keys()).filter(strand => {
+    @lifted.has(strand.net) and strand.nodes.any(node => taken.has(node))
+  })
 }
 
 // Returns a way on from the first node of each strand in turn, until one doesn't fit in the room
 // that other routes leave. Each ends at the last node of one of the strands.
-fn paths_of(site: Site, market: Market, bundle: [Strand], ignores_costs: Bool) -> List<List<Int>> {
-  proved require market.rooms().size == site.graph.nodes.size
-  proved require every strand in bundle { are_in(site.graph, strand.nodes) }
-  claim result.size <= bundle.size
+fn Draft.paths_for(
+  edit self,
+  site: Site,
+  market: Market,
+  bundle: [Strand],
+  tactics: Tactics,
+) -> List<List<Int>> {
+  proved require site.is_sound(), market.rooms().size == site.graph.nodes.size
+  proved require every strand in bundle { site.has(strand) }
+  claim identical(@paths, old @paths)
   claim never panics
   claim terminates
 
   // A strand may have to make way for all of the others, which takes two steps each at a corner.
-  area = site.spread(bundle.flat_map(strand => strand.nodes), 2 * bundle.size)
-  arcs = arcs_of(site, market, bundle, area, ignores_costs)
+  area = site.spread(bundle.flat_map(strand => strand.nodes), 2 * bundle.size + elbow_room)
+  nodes = area.keys()
+  @lift(site, bundle.map(strand => strand.net))
+  if tactics.displaces_others { @lift(site, site.roster.nets_on(nodes)) }
+
+  arcs = @arcs_of(site, market, bundle, area, tactics.ignores_costs)
   var flow = Flow.of(2 * area.size, arcs) else return []
   var starts = List<Size>()
   for strand in bundle {
@@ -61,14 +133,16 @@ fn paths_of(site: Site, market: Market, bundle: [Strand], ignores_costs: Bool) -
   }
 
   var paths = List<List<Int>>()
-  nodes = area.keys()
   for start in starts {
     entered = flow.take_path(start).filter(point => point == entrance(point / 2))
-    paths.push(entered.map(point => nodes[point / 2]))
+    paths.push([nodes[start / 2]] + entered.map(point => nodes[point / 2]))
   }
 
   paths
 }
+
+// A strand that goes by way of a fork may be this many steps from its best path.
+const elbow_room = 16
 
 // The node at each position of the area is two points of the flow, with its room between them.
 fn entrance(position: Size) -> Int { 2 * position }
@@ -79,7 +153,8 @@ fn exit(position: Size) -> Int { 2 * position + 1 }
 // steps this much dearer near them, it gets clear of them first.
 const markup_near_ends = 0.01
 
-fn arcs_of(
+fn Draft.arcs_of(
+  self,
   site: Site,
   market: Market,
   bundle: [Strand],
@@ -91,11 +166,6 @@ fn arcs_of(
   proved require every node, _ in area { site.graph.has_node(node) }
   claim never panics
 
-  var vacated = Map<Int, F64>()
-  for strand in bundle {
-    for node in strand.nodes { vacated.get_or_insert(node, 0.0) += 1.0 }
-  }
-
   clearance = 2 * bundle.size
   ends = bundle.flat_map(strand => [strand.first(), strand.last()])
   near_ends = site.spread(ends, clearance)
@@ -106,7 +176,7 @@ fn arcs_of(
     steps_to_end = near_ends.get(node) else clearance
     markup = 1.0 + markup_near_ends * (1.0 - F64(steps_to_end) / F64(clearance))
     if steps_to_end > 0 {
-      room = F64(market.room_at(node)) + (vacated.get(node) else 0.0)
+      room = F64(market.room_at(node)) + (@freed.get(node) else 0.0)
       if not site.can_pass(node) or room <= 0.0 { continue }
       cost = if ignores_costs { 0.0 } else { F64(site.graph.nodes[node].cost) }
       arcs.push(Arc { from: entrance(at), to: exit(at), room, cost: cost * markup })
@@ -123,29 +193,33 @@ fn arcs_of(
   arcs
 }
 
-// Puts the trees together again, with the paths in place of the first strands of the bundle.
-fn moves_of(bundle: [Strand], paths: [List<Int>], others: [Strand]) -> List<Move> {
-  proved require paths.size <= bundle.size
-  claim every move in result {
-    any strand in bundle { strand.net == move.net }
-  }
-
+// Puts the trees together again, with the new paths in place of their strands.
+fn Draft.moves(self, site: Site) -> List<Move> {
+  proved require site.is_sound(), @is_for(site)
+  claim every move in result { can_move(site.roster.nets, site.trees, move.net) }
   claim never panics
   claim terminates
 
-  var links = Map<Size, List<Link>>(), astray = Set<Size>()
-  for at, path in paths {
-    strand = Strand { net: bundle[at].net, nodes: [bundle[at].first()] + path }
-    links.get_or_insert(strand.net, []).append(strand.links())
-    if strand.last() != bundle[at].last() { astray.add(strand.net) }
-  }
-
-  for strand in bundle[paths.size..] + others {
-    if edit links.get(strand.net) is some(kept) { kept.append(strand.links()) }
-  }
-
-  links.map((net, all) => {
-    tree = Tree.of_links(all) catch _ { return Move { net, tree: none } }
-    Move { net, tree: if astray.has(net) { none } else { tree } }
+  nets = Set.of(@paths.keys().map(id => id.0)).keys()
+  prove every net in nets { can_move(site.roster.nets, site.trees, net) }
+  nets.map(net => {
+    paths = site.strands(net).map(strand => @paths.get(strand.id()) else strand.nodes)
+    Move { net, tree: tree_of(site, paths) }
   })
+}
+
+// The paths may overlap, and one that went astray may have a loose end.
+fn tree_of(site: Site, paths: [List<Int>]) -> Tree? {
+  claim never panics
+  claim terminates
+
+  var links = Set<Link>()
+  for path in paths {
+    for at in 1..path.size {
+      links.add(Link { from: min(path[at - 1], path[at]), to: max(path[at - 1], path[at]) })
+    }
+  }
+
+  tree = Tree.of_links(links.keys()) catch _ { return none }
+  tree.trimmed(tree.nodes.filter(node => site.owners.has(node)))
 }

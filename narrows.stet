@@ -76,6 +76,8 @@ internal data Site {
   graph: read Graph,
   owners: read Owners,
   roster: read Roster,
+  // The tight places that earlier bundles went through.
+  narrows: read Set<Int>,
   trees: [Tree],
   // What's barred to that net is an obstacle to all that are rerouted with it.
   barred: Set<Int>,
@@ -95,6 +97,16 @@ internal fn Site.can_pass(self, node: Int) -> Bool {
   @graph.nodes[node].capacity > 0 and not @owners.has(node) and not @barred.has(node)
 }
 
+internal fn Site.strands(self, own: Size) -> List<Strand> {
+  proved require @is_sound(), is_unlocked(@roster.nets, own)
+  claim every strand in result { @has(strand) and strand.net == own }
+  claim never panics
+
+  strands = strands_of(@graph, @owners, @narrows, own, @trees[own])
+  prove every strand in strands { @trees[own].nodes.has(strand.nodes[0]) }
+  strands
+}
+
 // Returns every strand of the nets that pass through these nodes.
 internal fn Site.strands_near(self, nodes: [Int]) -> List<Strand> {
   proved require @is_sound()
@@ -102,17 +114,7 @@ internal fn Site.strands_near(self, nodes: [Int]) -> List<Strand> {
   claim never panics
 
   var found = List<Strand>()
-  for own in @roster.nets_on(nodes) {
-    invariant every strand in found { @has(strand) }
-
-    for strand in strands_of(@owners, own, @trees[own]) {
-      invariant every listed in found { @has(listed) }
-
-      prove @trees[own].nodes.has(strand.nodes[0])
-      found.push(strand)
-    }
-  }
-
+  for own in @roster.nets_on(nodes) { found.append(@strands(own)) }
   found
 }
 
@@ -166,10 +168,19 @@ fn course_of(levels: Map<Int, Int>, strand: Strand) -> (Set<Int>, Bool) {
   (Set.of(along.filter(level => min(first, last) < level < max(first, last))), first < last)
 }
 
-// Returns the strands that pass the leader's narrows, all turned to run the same way.
-internal fn Site.bundle_of(self, leader: Strand) -> List<Strand> {
+// How many nets pass a level, and how many could.
+type Cut { level: Int, nets: F64, width: F64 }
+
+internal data Bundle {
+  // They're all turned to run the same way.
+  strands: List<Strand> = [],
+  // The nodes of the level that they pass, if they fill most of it.
+  narrows: List<Int> = [],
+}
+
+internal fn Site.bundle_of(self, leader: Strand) -> Bundle {
   proved require @is_sound(), @has(leader)
-  claim every strand in result { @has(strand) }
+  claim every strand in result.strands { @has(strand) }
   claim never panics
 
   levels = @levels_along(leader)
@@ -185,19 +196,27 @@ internal fn Site.bundle_of(self, leader: Strand) -> List<Strand> {
   }
 
   // The count is squared, or one net would fill the way out of its own terminal as well as any bus.
-  scores =
-    traffic.map((level, nets) => (level, F64(nets.size).powi(2) / (widths.get(level) else 0.0)))
-  (narrows, _) = scores.max_by(((_, score)) => score) else return []
+  cuts = traffic.map((level, nets) => Cut {
+    level,
+    nets: F64(nets.size),
+    width: widths.get(level) else 0.0,
+  })
 
-  var bundle = List<Strand>()
+  narrowest = cuts.max_by(cut => cut.nets * cut.nets / cut.width) else return Bundle {}
+
+  var strands = List<Strand>()
   for at, (passed, is_forward) in courses {
-    invariant every strand in bundle { @has(strand) }
+    invariant every strand in strands { @has(strand) }
 
-    if not passed.has(narrows) { continue }
-    bundle.push(
+    if not passed.has(narrowest.level) { continue }
+    strands.push(
       if is_forward { near[at] } else { Strand { ..near[at], nodes: near[at].nodes.reversed() } }
     )
   }
 
-  bundle
+  is_tight = 2.0 * narrowest.nets > narrowest.width
+  Bundle {
+    strands,
+    narrows: levels.filter((_, level) => is_tight and level == narrowest.level).keys(),
+  }
 }

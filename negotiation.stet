@@ -1,7 +1,7 @@
 // Lets the nets overlap, and then reroutes those on crowded nodes while the prices rise.
 
 import random
-import ./bundles { Attempt, Move, propose }
+import ./bundles { Move, Tactics, propose }
 import ./crowding { load }
 import ./discounts { Discount }
 import ./graphs { Graph }
@@ -13,7 +13,6 @@ import ./nets {
 }
 import ./regions { Regions }
 import ./search { Job, Search }
-import ./strands { strands_of }
 import ./trees { Link, Tree, connects }
 
 part keeping, settling, untangling, proofs/keeping, proofs/negotiation
@@ -94,7 +93,7 @@ internal fn negotiate(graph: Graph, nets: [Net], owners: Owners, max_rounds: Int
   var market = Market(graph), search = Search(graph, owners)
   good_routes = find_good_routes(graph, nets, owners)
   var trees = first_round(graph, nets, owners, good_routes, edit market, edit search)
-  var best = copy trees, least_excess = market.excess
+  var best = copy trees, least_excess = market.excess, narrows = Set<Int>()
   spec var rounds: [[Tree]] = [trees]
   for done in 1..max_rounds {
     // Both this round and the best one keep the rules.
@@ -118,7 +117,7 @@ internal fn negotiate(graph: Graph, nets: [Net], owners: Owners, max_rounds: Int
     // What's left is between locked routes, or on terminals, and no price can change that.
     if not reroute_crowded(graph, nets, owners, edit market, edit search, edit trees) { break }
     if is_time_to_untangle(done) {
-      untangle(graph, nets, owners, done, edit market, edit search, edit trees)
+      untangle(graph, nets, owners, done, edit narrows, edit market, edit search, edit trees)
     }
 
     spec rounds += [trees]

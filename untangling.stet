@@ -13,11 +13,18 @@ fn is_time_to_untangle(round: Int) -> Bool {
   round >= rounds_before_untangling and round % rounds_between_untangling == 0
 }
 
+// Any four untanglings in a row try all of the tactics.
+fn tactics_for(round: Int) -> Tactics {
+  turn = round / rounds_between_untangling
+  Tactics { ignores_costs: turn % 2 == 0, displaces_others: turn % 4 < 2 }
+}
+
 fn untangle(
   graph: Graph,
   nets: [Net],
   owners: Owners,
   round: Int,
+  edit narrows: Set<Int>,
   edit market: Market,
   edit search: Search,
   edit trees: [Tree],
@@ -39,12 +46,17 @@ fn untangle(
     if nets[own].locked is not none { continue }
     proof trees_are_in_graph(graph, nets, trees)
     worst = worst_crowding(market, owners, trees[own]) else continue
-    strands = strands_of(owners, own, trees[own])
+    site = Site { graph, owners, roster, narrows, trees, barred: Set.of(nets[own].barred) }
+    strands = site.strands(own)
     leader = strands.first_where(strand => strand.nodes.has(worst)) else continue
-    attempt = Attempt { leader, ignores_costs: round % (2 * rounds_between_untangling) == 0 }
+    bundle = site.bundle_of(leader)
+    moves = if bundle.strands.size < 2 {
+      []
+    } else {
+      propose(site, market, bundle.strands, tactics_for(round))
+    }
 
-    site = Site { graph, owners, roster, trees, barred: Set.of(nets[own].barred) }
-    moves = propose(site, market, attempt)
+    narrows.extend(bundle.narrows)
     try_moves(graph, nets, owners, moves, edit market, edit search, edit trees)
     for move in moves { roster.add(owners, move.net, trees[move.net]) }
     proof trees_are_in_graph(graph, nets, trees)
