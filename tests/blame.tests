@@ -4,7 +4,8 @@ import random { Rng }
 import wireroute { Edge, HotSpot, Net, Node, Tree, route }
 import ../bench/boards { Scatter, board, scattered_nets, with_earlier }
 import ./audit { audit, audit_blame, trees_of }
-import ./designs { Design, half_bus, star }
+import ./buses { Order, in_order }
+import ./designs { Design, bus_design, crossing, half_bus, star }
 
 type Variation = apart | joined | with_earlier_routes
 
@@ -82,4 +83,29 @@ test "on an overfull board, a net is on a hot spot only if it has no free way" {
   outcome = route(graph, nets, each(200, 230))
   audit(graph, nets, outcome)
   audit_blame(graph, nets, outcome)
+}
+
+test "a bus that fits isn't blamed for crossings that have no answer" {
+  set_time_limit(120s)
+  count = each(14, 50)
+  var design = bus_design(4)
+  first = design.nodes.size
+  for _ in 0..count { design = design.beside(crossing()) }
+  design.nets = in_order(each(Order.all), design.nets, each(0..3))
+  expect design.hot_spots().map(spot => spot.node)
+    == List.filled_by(count, at => first + 5 * at + 4)
+}
+
+test "a bus that fits isn't blamed for one that's overfull" {
+  set_time_limit(120s)
+  (n, is_joined) = each((10, false), (16, false), (10, true))
+  first = bus_design(4).nodes.size
+  var design = bus_design(4).beside(half_bus(n))
+  if is_joined { design.edges.push(Edge { from: 0, to: first, cost: 1000 }) }
+
+  spots = design.hot_spots()
+  expect spots.all(spot => spot.node >= first)
+  for column in 2 * n + 5..=2 * n + 24 {
+    expect spots.any(spot => design.nodes[spot.node].x == column)
+  }
 }
