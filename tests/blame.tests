@@ -5,7 +5,7 @@ import wireroute { Edge, HotSpot, Net, Node, Tree, route }
 import ../bench/boards { Scatter, board, scattered_nets, with_earlier }
 import ./audit { audit, audit_blame, trees_of }
 import ./buses { Order, in_order }
-import ./designs { Design, bus_design, crossing, half_bus, star }
+import ./designs { Design, bus_design, crossing, drawn_bus, half_bus, star }
 
 type Variation = apart | joined | with_earlier_routes
 
@@ -108,4 +108,60 @@ test "a bus that fits isn't blamed for one that's overfull" {
   for column in 2 * n + 5..=2 * n + 24 {
     expect spots.any(spot => design.nodes[spot.node].x == column)
   }
+}
+
+type Trouble = crossings | overfull_bus | overfull_board | small_parts
+
+fn troubled(edit rng: Rng, trouble: Trouble) -> Design {
+  var design = Design { nodes: [], edges: [], nets: [] }
+  match trouble {
+    :crossings => for _ in 0..300 { design = design.beside(crossing()) }
+    :overfull_bus => design = half_bus(2 * rng.between(3, 5))
+    :overfull_board => {
+      graph = board(16)
+      nets = scattered_nets(16, Scatter { nets: 24, terminals: 3, spread: 16 }, rng.below(100))
+      design = Design { nodes: graph.nodes, edges: graph.edges, nets }
+    }
+    :small_parts => for _ in 0..60 { design = design.beside(small_part(edit rng)) }
+  }
+
+  design
+}
+
+test "a bus that fits has no hot spot, whatever else is stuck" {
+  set_time_limit(120s)
+  trouble = each(Trouble.all)
+  var rng = random.new(each(0..10))
+  tracks = rng.between(3, 8)
+  var bus = drawn_bus(edit rng, tracks, rng.between(2, 3), tracks * rng.between(2, 8))
+  if rng.below(2) == 0 { bus = bus.with_walls_barred() }
+  first = bus.nodes.size
+  var design = bus.beside(troubled(edit rng, trouble)).shuffled(edit rng)
+
+  // One edge leads no net through the bus.
+  if rng.below(2) == 0 { design.edges.push(Edge { from: 0, to: first }) }
+  expect design.outcome() is :stuck(stuck) and stuck.hot_spots.all(spot => spot.node >= first)
+}
+
+test "nets that give way in a late round aren't blamed for an overfull bus beside them" {
+  set_time_limit(120s)
+  var rng = random.new(each(0..6))
+  length = rng.between(2, 5)
+
+  // The last net has only one bridge, so each of the others has to push the one before it aside.
+  var chain = Design { nodes: List.filled(3 * length + 3, Node {}), edges: [], nets: [] }
+  for net in 0..=length {
+    terminals = [3 * net + 1, 3 * net + 2]
+    chain.nets.push(Net { terminals })
+    for from in terminals {
+      chain.edges.push(Edge { from, to: 3 * min(net + 1, length) })
+      if net < length {
+        chain.edges.push(Edge { from, to: 3 * net, cost: 1 << rng.between(10, 20) })
+      }
+    }
+  }
+
+  expect chain.outcome() is :routed(_)
+  first = chain.nodes.size
+  expect chain.beside(half_bus(10)).hot_spots().all(spot => spot.node >= first)
 }
