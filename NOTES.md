@@ -40,7 +40,7 @@ None.
 - A locked route may have branches that lead to no terminal.
 - An unjoined net's empty tree is refused as a lock, since it misses the net's terminals.
 - The least crowded round is the one with the fewest nets too many, added up over all nodes, and the earliest if there's a tie.
-- With the default rounds or more, crowded nets then move to any free room, however far round. If that ends the crowding, routing has succeeded. With fewer rounds they don't, so one round shows where nets would overlap.
+- With the default rounds or more, any part of the design that was less crowded in the last round is taken from there, and then crowded nets move to any free room, however far round. If that ends the crowding, routing has succeeded. With fewer rounds they don't, so one round shows where nets would overlap.
 - Once no node is crowded, unlocked nets that aren't on their good routes move to cheaper trees in the room that's left. That doesn't count toward `max_rounds`.
 - The same input always gives the same outcome. Positions, and the order of nets, terminals and edges, may change which trees are found.
 - Where dear nodes lie within three edges of a terminal, the work for a net doesn't grow with how dear they are, or with the size of the board. A lone net of two terminals still takes a cheapest path. A wall of other nets' dear pads is a wide dear stretch, and may be slow to cross.

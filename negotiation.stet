@@ -1,10 +1,11 @@
 // Lets the nets overlap, and then reroutes those on crowded nodes while the prices rise.
 
+import graph { UnionFind }
 import random
 import ./bundles { Move, Tactics, propose }
 import ./crowding { load }
 import ./discounts { Discount }
-import ./graphs { Graph }
+import ./graphs { Graph, max_size }
 import ./market { Market, is_shifted }
 import ./narrows { Roster, Site, are_in, can_move }
 import ./nets {
@@ -132,8 +133,15 @@ internal fn negotiate(graph: Graph, nets: [Net], owners: Owners, max_rounds: Int
     and least_excess == excess_of(graph, best)
   proof trees_are_in_graph(graph, nets, trees)
   proof trees_are_in_graph(graph, nets, best)
-  if least_excess != 0 { return_to(graph, best, edit market, edit trees) }
-  proof excess_matches(graph, market, trees)
+  if least_excess != 0 {
+    last_round = copy trees
+    return_to(graph, best, edit market, edit trees)
+    proof excess_matches(graph, market, trees)
+    if max_rounds >= default_rounds {
+      catch_up(graph, nets, owners, last_round, edit market, edit search, edit trees)
+    }
+  }
+
   put_back(graph, nets, good_routes, edit market, edit trees)
   if market.excess != 0 and max_rounds >= default_rounds {
     settle(graph, nets, owners, good_routes, edit market, edit search, edit trees)

@@ -1,4 +1,7 @@
-// Takes each net off its hot spots, if the others leave it a way.
+// Clears the hot spots that a stuck design needn't have.
+//
+// The least crowded round of the whole design may be an early one for some of its parts, in which
+// a bus is still tangled, or a net has yet to take the long way round.
 
 part of negotiation
 
@@ -26,8 +29,31 @@ pub spec fn is_clear(graph: Graph, net: Net, trees: [Tree], current: Tree, tree:
   }
 }
 
-// The least crowded round of the whole design may be an early one for some of its parts, where a
-// net has yet to take the long way round. Each move may make room for another, or for a good route.
+// Takes the parts of the design that were less crowded in the last round from there.
+fn catch_up(
+  graph: Graph,
+  nets: [Net],
+  owners: Owners,
+  last_round: [Tree],
+  edit market: Market,
+  edit search: Search,
+  edit trees: [Tree],
+) {
+  proved require is_round(graph, nets, owners, market, search, trees), last_round.size == nets.size
+  claim is_round(graph, nets, owners, market, search, trees) and market.excess <= old market.excess
+  claim never panics
+  claim terminates
+
+  var moves = List<Move>()
+  for net, tree in last_round {
+    if nets[net].locked is not none or trees[net].is_empty() { continue }
+    if tree != trees[net] { moves.push(Move { net, tree }) }
+  }
+
+  try_apart(graph, nets, owners, moves, edit market, edit search, edit trees)
+}
+
+// Moves crowded nets to free room. Each move may make room for another, or for a good route.
 fn settle(
   graph: Graph,
   nets: [Net],

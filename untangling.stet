@@ -57,7 +57,8 @@ fn untangle(
     }
 
     narrows.extend(bundle.narrows)
-    try_moves(graph, nets, owners, moves, edit market, edit search, edit trees)
+    prove every move in moves { is_best_effort(graph, nets, move.net, trees[move.net]) }
+    try_apart(graph, nets, owners, moves, edit market, edit search, edit trees)
     for move in moves { roster.add(owners, move.net, trees[move.net]) }
     proof trees_are_in_graph(graph, nets, trees)
     if worst_crowding(market, owners, trees[own]) is not none { failures += 1 }
@@ -65,8 +66,56 @@ fn untangle(
   }
 }
 
-// Makes the moves, and takes them back unless they leave less crowding. A net that wasn't given a
-// route is rerouted in the usual way, once the others are in place.
+// Tries each group of the moves by itself, so that trouble in one doesn't hold the others back.
+fn try_apart(
+  graph: Graph,
+  nets: [Net],
+  owners: Owners,
+  moves: [Move],
+  edit market: Market,
+  edit search: Search,
+  edit trees: [Tree],
+) {
+  proved require is_round(graph, nets, owners, market, search, trees)
+  proved require every move in moves { has_choice(graph, nets, move.net) }
+  claim is_round(graph, nets, owners, market, search, trees) and market.excess <= old market.excess
+  claim never panics
+  claim terminates
+
+  for group in groups_of(owners, trees, moves) {
+    invariant is_round(graph, nets, owners, market, search, trees)
+      and market.excess <= old market.excess
+
+    try_moves(graph, nets, owners, group, edit market, edit search, edit trees)
+  }
+}
+
+// Two moves are in the same group if their nets meet, before or after they move.
+fn groups_of(owners: Owners, trees: [Tree], moves: [Move]) -> List<List<Move>> {
+  proved require every move in moves { move.net < trees.size }
+  claim every group in result {
+    every move in group { moves.has(move) }
+  }
+
+  claim never panics
+  claim terminates
+
+  if moves.size > max_size { return [moves] }  // That's too many to index.
+  var sets = UnionFind(), first_at = Map<Int, Size>()
+  for at, move in moves {
+    for node in copy trees[move.net].nodes + (move.tree?.nodes else []) {
+      invariant every _, first in first_at { first < moves.size }
+
+      if not owners.has(node) { _ = sets.union(at, first_at.get_or_insert(node, at)) }
+    }
+  }
+
+  var groups = Map<Size, List<Move>>()
+  for at, move in moves { groups.get_or_insert(sets.find(at), []).push(move) }
+  groups.values()
+}
+
+// Makes the moves, and takes them back unless they leave less crowding.
 fn try_moves(
   graph: Graph,
   nets: [Net],
@@ -77,17 +126,53 @@ fn try_moves(
   edit trees: [Tree],
 ) {
   proved require is_round(graph, nets, owners, market, search, trees)
-  proved require every move in moves { can_move(nets, trees, move.net) }
-  claim is_round(graph, nets, owners, market, search, trees)
+  proved require every move in moves { has_choice(graph, nets, move.net) }
+  claim is_round(graph, nets, owners, market, search, trees) and market.excess <= old market.excess
   claim never panics
   claim terminates
 
   former = moves.map(move => trees[move.net])
   former_excess = market.excess
+  proof trees_are_in_graph(graph, nets, trees)
+  make_moves(graph, nets, owners, moves, edit market, edit search, edit trees)
+  if market.excess < former_excess { return }
+  proof trees_are_in_graph(graph, nets, trees)
+  for at, move in moves {
+    invariant counts(graph, market, trees) and trees.size == nets.size
+    invariant every tree in trees { are_in(graph, tree.nodes) }
+    invariant differ_only_by(moves[at..], trees, old trees)
+
+    prove former[at] == (old trees)[move.net]
+    replace_tree(graph, edit market, edit trees, move.net, former[at])
+  }
+
+  prove trees == old trees
+  proof excess_matches(graph, old market, old trees)
+  proof excess_matches(graph, market, trees)
+}
+
+// A net that wasn't given a route is rerouted in the usual way, once the others are in place.
+fn make_moves(
+  graph: Graph,
+  nets: [Net],
+  owners: Owners,
+  moves: [Move],
+  edit market: Market,
+  edit search: Search,
+  edit trees: [Tree],
+) {
+  proved require is_round(graph, nets, owners, market, search, trees)
+  proved require every move in moves { has_choice(graph, nets, move.net) }
+  claim is_round(graph, nets, owners, market, search, trees)
+    and differ_only_by(moves, trees, old trees)
+  claim never panics
+  claim terminates
+
   var astray = List<Size>()
   for move in moves {
     invariant is_round(graph, nets, owners, market, search, trees)
-    invariant every own in astray { can_move(nets, old trees, own) }
+    invariant differ_only_by(moves, trees, old trees)
+    invariant every own in astray { has_choice(graph, nets, own) and is_moved(moves, own) }
 
     if move.tree is some(tree) and can_take(graph, nets, owners, move.net, tree) {
       replace_tree(graph, edit market, edit trees, move.net, tree)
@@ -97,19 +182,12 @@ fn try_moves(
   }
 
   for own in astray {
-    // The net had a route, so the search will find one.
-    prove is_route(graph, nets, own, (old trees)[own])
+    invariant differ_only_by(moves, trees, old trees)
+
     terminals = quietest_first(graph, nets[own])
     _ = lift(graph, edit market, edit trees, own)
     tree = find_new_route(graph, nets, owners, own, terminals, market, edit search)
     lay(graph, edit market, edit trees, own, tree)
-  }
-
-  if market.excess < former_excess { return }
-  for at, move in moves {
-    invariant is_round(graph, nets, owners, market, search, trees)
-
-    replace_tree(graph, edit market, edit trees, move.net, former[at])
   }
 }
 

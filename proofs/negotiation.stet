@@ -41,6 +41,20 @@ proof fn trees_are_in_graph(graph: Graph, nets: [Net], trees: [Tree]) {
   claim every tree in trees { are_in(graph, tree.nodes) }
 }
 
+// The net isn't locked, and a search will find it a route.
+spec fn has_choice(graph: Graph, nets: [Net], own: Int) -> Bool {
+  0 <= own < nets.size and nets[own].locked is none and has_route(graph, nets, own)
+}
+
+spec fn is_moved(moves: [Move], own: Int) -> Bool {
+  any move in moves { move.net == own }
+}
+
+spec fn differ_only_by(moves: [Move], trees: [Tree], before: [Tree]) -> Bool {
+  trees.size == before.size
+    and every own, tree in trees { tree == before[own] or is_moved(moves, own) }
+}
+
 spec fn has_room(graph: Graph, trees: [Tree]) -> Bool {
   every number, node in graph.nodes { load(trees, number) <= node.capacity }
 }
