@@ -38,6 +38,9 @@ spec fn Draft.is_for(self, site: Site) -> Bool {
   every id, _ in @paths { can_move(site.roster.nets, site.trees, id.0) }
 }
 
+// A strand that goes by way of a fork may be this many steps from its best path.
+const elbow_room = 16
+
 // Nothing is claimed of the trees that this proposes, so the caller has to check them.
 internal fn propose(site: Site, market: Market, first: [Strand], tactics: Tactics) -> List<Move> {
   proved require site.is_sound(), market.rooms().size == site.graph.nodes.size
@@ -46,12 +49,15 @@ internal fn propose(site: Site, market: Market, first: [Strand], tactics: Tactic
   claim never panics
   claim terminates
 
+  if first.size < 2 or not might_be_bus(site, market, first, tactics) { return [] }
+
+  // Each pass draws a bundle, and a strand is drawn only once.
   var draft = Draft {}, bundle = copy first, displaced = List<Strand>()
   for _ in site.graph.nodes {
     invariant draft.is_for(site) and every strand in bundle { site.has(strand) }
     invariant every strand in displaced { site.has(strand) }
 
-    paths = draft.paths_for(site, market, bundle, tactics)
+    paths = draft.paths_for(site, market, bundle, tactics, elbow_room)
     displaced.append(draft.draw(site, bundle, paths))
     displaced.retain(strand => not draft.paths.has(strand.id()))
     if count_astray(bundle, paths) > 0 { break }
@@ -61,6 +67,26 @@ internal fn propose(site: Site, market: Market, first: [Strand], tactics: Tactic
 
   _ = draft.draw(site, displaced, [])
   draft.moves(site)
+}
+
+const sample_size = 5
+
+// A bundle of up to this many strands is cheap enough to draw whole.
+const small_bundle = 16
+
+// On an overfull board, many strands pass any level, and nearly all would go astray. Drawing a few
+// of them shows that cheaply.
+fn might_be_bus(site: Site, market: Market, bundle: [Strand], tactics: Tactics) -> Bool {
+  proved require site.is_sound(), market.rooms().size == site.graph.nodes.size
+  proved require every strand in bundle { site.has(strand) }
+  claim never panics
+  claim terminates
+
+  if bundle.size <= small_bundle { return true }
+  var draft = Draft {}
+  draft.lift(site, bundle.map(strand => strand.net))
+  sample = bundle[..sample_size]
+  count_astray(sample, draft.paths_for(site, market, sample, tactics, 0)) == 0
 }
 
 // Counts the strands that have no path, or one that came out at the wrong end.
@@ -109,6 +135,7 @@ fn Draft.paths_for(
   market: Market,
   bundle: [Strand],
   tactics: Tactics,
+  extra_reach: Size,
 ) -> List<List<Int>> {
   proved require site.is_sound(), market.rooms().size == site.graph.nodes.size
   proved require every strand in bundle { site.has(strand) }
@@ -117,7 +144,7 @@ fn Draft.paths_for(
   claim terminates
 
   // A strand may have to make way for all of the others, which takes two steps each at a corner.
-  area = site.spread(bundle.flat_map(strand => strand.nodes), 2 * bundle.size + elbow_room)
+  area = site.spread(bundle.flat_map(strand => strand.nodes), 2 * bundle.size + extra_reach)
   nodes = area.keys()
   @lift(site, bundle.map(strand => strand.net))
   if tactics.displaces_others { @lift(site, site.roster.nets_on(nodes)) }
@@ -140,9 +167,6 @@ fn Draft.paths_for(
 
   paths
 }
-
-// A strand that goes by way of a fork may be this many steps from its best path.
-const elbow_room = 16
 
 // The node at each position of the area is two points of the flow, with its room between them.
 fn entrance(position: Size) -> Int { 2 * position }

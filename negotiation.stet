@@ -14,6 +14,7 @@ import ./nets {
 }
 import ./regions { Regions }
 import ./search { Job, Search }
+import ./strands { StrandId }
 import ./trees { Link, Tree, connects }
 
 part keeping, settling, untangling, proofs/keeping, proofs/negotiation
@@ -118,7 +119,8 @@ internal fn negotiate(graph: Graph, nets: [Net], owners: Owners, max_rounds: Int
     // What's left is between locked routes, or on terminals, and no price can change that.
     if not reroute_crowded(graph, nets, owners, edit market, edit search, edit trees) { break }
     if is_time_to_untangle(done) {
-      untangle(graph, nets, owners, done, edit narrows, edit market, edit search, edit trees)
+      turn = done / rounds_between_untangling
+      untangle(graph, nets, owners, turn, edit narrows, edit market, edit search, edit trees)
     }
 
     spec rounds += [trees]
@@ -138,7 +140,7 @@ internal fn negotiate(graph: Graph, nets: [Net], owners: Owners, max_rounds: Int
     return_to(graph, best, edit market, edit trees)
     proof excess_matches(graph, market, trees)
     if max_rounds >= default_rounds {
-      catch_up(graph, nets, owners, last_round, edit market, edit search, edit trees)
+      catch_up(graph, nets, owners, last_round, edit narrows, edit market, edit search, edit trees)
     }
   }
 

@@ -29,12 +29,14 @@ pub spec fn is_clear(graph: Graph, net: Net, trees: [Tree], current: Tree, tree:
   }
 }
 
-// Takes the parts of the design that were less crowded in the last round from there.
+// Takes the parts of the design that were less crowded in the last round from there. Other nets may
+// have pushed into a bus in both rounds, so it also untangles with the tactics that displace them.
 fn catch_up(
   graph: Graph,
   nets: [Net],
   owners: Owners,
   last_round: [Tree],
+  edit narrows: Set<Int>,
   edit market: Market,
   edit search: Search,
   edit trees: [Tree],
@@ -51,6 +53,9 @@ fn catch_up(
   }
 
   try_apart(graph, nets, owners, moves, edit market, edit search, edit trees)
+  for turn in 0..2 {
+    untangle(graph, nets, owners, turn, edit narrows, edit market, edit search, edit trees)
+  }
 }
 
 // Moves crowded nets to free room. Each move may make room for another, or for a good route.

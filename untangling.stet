@@ -6,63 +6,62 @@ part of negotiation
 const rounds_before_untangling = 48
 const rounds_between_untangling = 16
 
-// Each attempt takes as long as rerouting many nets, and on an overfull board nearly all fail.
-const max_failed_attempts = 3
-
 fn is_time_to_untangle(round: Int) -> Bool {
   round >= rounds_before_untangling and round % rounds_between_untangling == 0
 }
 
-// Any four untanglings in a row try all of the tactics.
-fn tactics_for(round: Int) -> Tactics {
-  turn = round / rounds_between_untangling
+// Any four turns in a row try all of the tactics.
+fn tactics_for(turn: Int) -> Tactics {
   Tactics { ignores_costs: turn % 2 == 0, displaces_others: turn % 4 < 2 }
 }
 
+// Gives each crowded strand one try, so what's stuck elsewhere makes no difference to it.
 fn untangle(
   graph: Graph,
   nets: [Net],
   owners: Owners,
-  round: Int,
+  turn: Int,
   edit narrows: Set<Int>,
   edit market: Market,
   edit search: Search,
   edit trees: [Tree],
 ) {
-  proved require is_round(graph, nets, owners, market, search, trees), round >= 0
-  claim is_round(graph, nets, owners, market, search, trees)
+  proved require is_round(graph, nets, owners, market, search, trees), turn >= 0
+  claim is_round(graph, nets, owners, market, search, trees) and market.excess <= old market.excess
   claim never panics
   claim terminates
 
-  // The order differs each time, so that nets which can't be helped don't use up every attempt.
-  var order = List.filled_by(nets.size, own => own), rng = random.new(round), failures = 0
+  // The order differs each time, so that a bundle isn't always found from the same leader.
+  var order = List.filled_by(nets.size, own => own), rng = random.new(turn)
   rng.shuffle(edit order)
 
-  var roster = Roster(nets, owners, trees)
+  var roster = Roster(nets, owners, trees), tried = Set<StrandId>()
   for own in order {
-    // Each attempt leaves trees that keep the rules, whether it helps or not.
-    invariant is_round(graph, nets, owners, market, search, trees) and identical(roster.nets, nets)
-
     if nets[own].locked is not none { continue }
-    proof trees_are_in_graph(graph, nets, trees)
-    worst = worst_crowding(market, owners, trees[own]) else continue
-    site = Site { graph, owners, roster, narrows, trees, barred: Set.of(nets[own].barred) }
-    strands = site.strands(own)
-    leader = strands.first_where(strand => strand.nodes.has(worst)) else continue
-    bundle = site.bundle_of(leader)
-    moves = if bundle.strands.size < 2 {
-      []
-    } else {
-      propose(site, market, bundle.strands, tactics_for(round))
-    }
 
-    narrows.extend(bundle.narrows)
-    prove every move in moves { is_best_effort(graph, nets, move.net, trees[move.net]) }
-    try_apart(graph, nets, owners, moves, edit market, edit search, edit trees)
-    for move in moves { roster.add(owners, move.net, trees[move.net]) }
-    proof trees_are_in_graph(graph, nets, trees)
-    if worst_crowding(market, owners, trees[own]) is not none { failures += 1 }
-    if failures == max_failed_attempts { break }
+    // A net has fewer strands than it has nodes.
+    for _ in 0..trees[own].nodes.size {
+      // Each try leaves trees that keep the rules, whether it helps or not.
+      invariant is_round(graph, nets, owners, market, search, trees)
+      invariant identical(roster.nets, nets) and market.excess <= old market.excess
+
+      proof trees_are_in_graph(graph, nets, trees)
+      if worst_crowding(market, owners, trees[own]) is none { break }
+      site = Site { graph, owners, roster, narrows, trees, barred: Set.of(nets[own].barred) }
+      strands = site.strands(own)
+      leader = strands.first_where(strand => {
+        not tried.has(strand.id())
+          and strand.nodes.any(node => market.is_crowded(node) and not owners.has(node))
+      }) else break
+
+      bundle = site.bundle_of(leader)
+      tried.extend([leader.id()] + bundle.strands.map(strand => strand.id()))
+      moves = propose(site, market, bundle.strands, tactics_for(turn))
+      narrows.extend(bundle.narrows)
+      prove every move in moves { is_best_effort(graph, nets, move.net, trees[move.net]) }
+      try_apart(graph, nets, owners, moves, edit market, edit search, edit trees)
+      for move in moves { roster.add(owners, move.net, trees[move.net]) }
+    }
   }
 }
 

@@ -118,8 +118,8 @@ fn troubled(edit rng: Rng, trouble: Trouble) -> Design {
     :crossings => for _ in 0..300 { design = design.beside(crossing()) }
     :overfull_bus => design = half_bus(2 * rng.between(3, 5))
     :overfull_board => {
-      graph = board(16)
-      nets = scattered_nets(16, Scatter { nets: 24, terminals: 3, spread: 16 }, rng.below(100))
+      graph = board(20)
+      nets = scattered_nets(20, Scatter { nets: 32, terminals: 3, spread: 20 }, rng.below(100))
       design = Design { nodes: graph.nodes, edges: graph.edges, nets }
     }
     :small_parts => for _ in 0..60 { design = design.beside(small_part(edit rng)) }
