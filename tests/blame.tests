@@ -4,7 +4,7 @@ import random { Rng }
 import wireroute { Edge, HotSpot, Net, Node, Tree, route }
 import ../bench/boards { Scatter, board, scattered_nets, with_earlier }
 import ./audit { audit, audit_blame, trees_of }
-import ./buses { Order, in_order }
+import ./buses { Order, grid, in_order }
 import ./designs { Design, bus_design, crossing, drawn_bus, half_bus, star }
 
 type Variation = apart | joined | with_earlier_routes
@@ -164,4 +164,27 @@ test "nets that give way in a late round aren't blamed for an overfull bus besid
   expect chain.outcome() is :routed(_)
   first = chain.nodes.size
   expect chain.beside(half_bus(10)).hot_spots().all(spot => spot.node >= first)
+}
+
+test "a bus isn't blamed for an overfull one that runs beside it, and is barred from its room" {
+  set_time_limit(120s)
+  var rng = random.new(each(0..8))
+  (tracks, spare) = (8, each(0..=2))
+  (nodes, edges) = grid(105, 17, (x, y) => not 17 <= x % 52 < 36 or 1 <= y <= tracks + spare)
+  nets = List.filled_by(tracks, i => {
+    Net { terminals: List.filled_by(3, stop => (2 * i + 1) * 105 + stop * 52) }
+  })
+
+  bus = Design { nodes, edges, nets }
+  first = bus.nodes.size
+  var design = bus.beside(half_bus(6))
+  for edit net in design.nets[tracks..] { net.barred = List.filled_by(first, node => node) }
+
+  // The boards touch at both ends.
+  for x in 0..4 {
+    design.edges.push(Edge { from: first - 105 + x, to: first + x })
+    design.edges.push(Edge { from: first - 1 - x, to: first + 53 - x })
+  }
+
+  expect design.shuffled(edit rng).hot_spots().all(spot => spot.node >= first)
 }
