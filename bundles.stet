@@ -20,6 +20,8 @@ internal data Tactics {
   ignores_costs: Bool,
   // Whether a bundle may be drawn over any unlocked net, or only over its own nets' other strands.
   displaces_others: Bool,
+  // Whether a bundle is only the strands in one corridor.
+  is_local: Bool,
 }
 
 // A net that has to move. If its paths came out wrong, it has no tree, or one that isn't a route.
@@ -62,7 +64,8 @@ internal fn propose(site: Site, market: Market, first: [Strand], tactics: Tactic
     displaced.retain(strand => not draft.paths.has(strand.id()))
     if count_astray(bundle, paths) > 0 { break }
     leader = displaced.pop() else break
-    bundle = site.bundle_of(leader).strands.filter(strand => not draft.paths.has(strand.id()))
+    bundle = site.bundle_of(leader, tactics.is_local).strands
+    bundle.retain(strand => not draft.paths.has(strand.id()))
   }
 
   _ = draft.draw(site, displaced, [])

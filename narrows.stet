@@ -178,12 +178,25 @@ internal data Bundle {
   narrows: List<Int> = [],
 }
 
-internal fn Site.bundle_of(self, leader: Strand) -> Bundle {
+// A level may cut through several corridors. A bus may need them all, or the others may be overfull
+// and spoil it. So `is_local` looks again, at just the nodes that are close to the leader.
+internal fn Site.bundle_of(self, leader: Strand, is_local: Bool) -> Bundle {
   proved require @is_sound(), @has(leader)
   claim every strand in result.strands { @has(strand) }
   claim never panics
 
   levels = @levels_along(leader)
+  whole = @narrowest_bundle(levels)
+  if not is_local { return whole }
+  beside = @spread(leader.nodes, whole.strands.size)
+  @narrowest_bundle(levels.filter((node, _) => beside.has(node)))
+}
+
+fn Site.narrowest_bundle(self, levels: Map<Int, Int>) -> Bundle {
+  proved require @is_sound(), every node, _ in levels { @graph.has_node(node) }
+  claim every strand in result.strands { @has(strand) }
+  claim never panics
+
   near = @strands_near(levels.keys())
   courses = near.map(strand => course_of(levels, strand))
   var widths = Map<Int, F64>(), traffic = Map<Int, Set<Size>>()

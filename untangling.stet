@@ -10,9 +10,9 @@ fn is_time_to_untangle(round: Int) -> Bool {
   round >= rounds_before_untangling and round % rounds_between_untangling == 0
 }
 
-// Any four turns in a row try all of the tactics.
+// Any twelve turns in a row try every mix of tactics. The default rounds have turns 3 to 12.
 fn tactics_for(turn: Int) -> Tactics {
-  Tactics { ignores_costs: turn % 2 == 0, displaces_others: turn % 4 < 2 }
+  Tactics { ignores_costs: turn % 2 == 0, displaces_others: turn % 4 < 2, is_local: turn % 3 == 2 }
 }
 
 // Gives each crowded strand one try, so what's stuck elsewhere makes no difference to it.
@@ -35,6 +35,7 @@ fn untangle(
   var order = List.filled_by(nets.size, own => own), rng = random.new(turn)
   rng.shuffle(edit order)
 
+  tactics = tactics_for(turn)
   var roster = Roster(nets, owners, trees), tried = Set<StrandId>()
   for own in order {
     if nets[own].locked is not none { continue }
@@ -54,9 +55,9 @@ fn untangle(
           and strand.nodes.any(node => market.is_crowded(node) and not owners.has(node))
       }) else break
 
-      bundle = site.bundle_of(leader)
+      bundle = site.bundle_of(leader, tactics.is_local)
       tried.extend([leader.id()] + bundle.strands.map(strand => strand.id()))
-      moves = propose(site, market, bundle.strands, tactics_for(turn))
+      moves = propose(site, market, bundle.strands, tactics)
       narrows.extend(bundle.narrows)
       prove every move in moves { is_best_effort(graph, nets, move.net, trees[move.net]) }
       try_apart(graph, nets, owners, moves, edit market, edit search, edit trees)
