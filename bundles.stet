@@ -60,9 +60,13 @@ internal fn propose(site: Site, market: Market, first: [Strand], tactics: Tactic
     invariant every strand in displaced { site.has(strand) }
 
     paths = draft.paths_for(site, market, bundle, tactics, elbow_room)
+    astray = count_astray(bundle, paths)
+
+    // Each net that's astray takes a search, which is wasted if most of them are.
+    if 2 * astray > bundle.size and draft.paths.is_empty() { return [] }
     displaced.append(draft.draw(site, bundle, paths))
     displaced.retain(strand => not draft.paths.has(strand.id()))
-    if count_astray(bundle, paths) > 0 { break }
+    if astray > 0 { break }
     leader = displaced.pop() else break
     bundle = site.bundle_of(leader, tactics.is_local).strands
     bundle.retain(strand => not draft.paths.has(strand.id()))
@@ -72,10 +76,7 @@ internal fn propose(site: Site, market: Market, first: [Strand], tactics: Tactic
   draft.moves(site)
 }
 
-const sample_size = 5
-
-// A bundle of up to this many strands is cheap enough to draw whole.
-const small_bundle = 16
+const sample_sizes = [4, 10]
 
 // On an overfull board, many strands pass any level, and nearly all would go astray. Drawing a few
 // of them shows that cheaply.
@@ -85,11 +86,15 @@ fn might_be_bus(site: Site, market: Market, bundle: [Strand], tactics: Tactics) 
   claim never panics
   claim terminates
 
-  if bundle.size <= small_bundle { return true }
   var draft = Draft {}
   draft.lift(site, bundle.map(strand => strand.net))
-  sample = bundle[..sample_size]
-  count_astray(sample, draft.paths_for(site, market, sample, tactics, 0)) == 0
+  for size in sample_sizes {
+    if bundle.size <= 2 * size { break }
+    paths = draft.paths_for(site, market, bundle[..size], tactics, 0)
+    if count_astray(bundle[..size], paths) > 0 { return false }
+  }
+
+  true
 }
 
 // Counts the strands that have no path, or one that came out at the wrong end.

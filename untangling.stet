@@ -51,8 +51,7 @@ fn untangle(
       site = Site { graph, owners, roster, narrows, trees, barred: Set.of(nets[own].barred) }
       strands = site.strands(own)
       leader = strands.first_where(strand => {
-        not tried.has(strand.id())
-          and strand.nodes.any(node => market.is_crowded(node) and not owners.has(node))
+        not tried.has(strand.id()) and strand.nodes.any(node => may_be_tangle(site, market, node))
       }) else break
 
       bundle = site.bundle_of(leader, tactics.is_local)
@@ -64,6 +63,17 @@ fn untangle(
       for move in moves { roster.add(owners, move.net, trees[move.net]) }
     }
   }
+}
+
+// Nets meet at a hub from all sides and not as a bus, and each try would look at all of them.
+const max_edges_at_tangle = 64
+
+fn may_be_tangle(site: Site, market: Market, node: Int) -> Bool {
+  proved require site.graph.has_node(node), market.rooms().size == site.graph.nodes.size
+
+  market.is_crowded(node)
+    and not site.owners.has(node)
+    and site.graph.network.successors(node).size <= max_edges_at_tangle
 }
 
 // Tries each group of the moves by itself, so that trouble in one doesn't hold the others back.

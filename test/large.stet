@@ -132,7 +132,58 @@ fn check_barred_nodes() {
   })
 }
 
+fn count_hot_spots(graph: Graph, nets: [Net]) -> Int {
+  if route(graph, nets) is :stuck(stuck) { stuck.hot_spots.size } else { 0 }
+}
+
+// Each track stops on its row in every `period`th column, and there's a wall halfway between those.
+// Its door has a row for each track, at the bottom of the board.
+fn count_bus_hot_spots(rows: [Int], height: Size, period: Size, stops: Size) -> Int {
+  width = period * (stops - 1) + 1
+  var nodes = List<Node>(), edges = List<Edge>()
+  for from in 0..width * height {
+    (x, y) = (from % width, from / width)
+    nodes.push(Node { x, y, capacity: Int(x % period != period / 2 or y >= height - rows.size) })
+    if x > 0 { edges.push(Edge { from, to: from - 1 }) }
+    if y > 0 { edges.push(Edge { from, to: from - width }) }
+  }
+
+  nets = rows.map(y => Net { terminals: List.filled_by(stops, stop => y * width + stop * period) })
+  count_hot_spots(Graph(nodes, edges), nets)
+}
+
+fn check_crowding() {
+  check("a bus whose terminals are thousands of rows apart", () => {
+    count_bus_hot_spots([0, 37, 2980], 3000, 40, 2) == 0
+  })
+
+  check("a wide bus that stops at a third row", () => {
+    count_bus_hot_spots(List.filled_by(24, i => 3 * i), 72, 100, 3) == 0
+  })
+
+  check(
+    "a bus that stops at many rows",
+    () => count_bus_hot_spots([0, 3, 6, 9, 12], 15, 30, 40) == 0,
+  )
+
+  check("many crossings that have no answer", () => {
+    edges = List.filled_by(40_000, at => Edge { from: at / 4 * 5 + at % 4, to: at / 4 * 5 + 4 })
+    nets =
+      List.filled_by(20_000, at => Net { terminals: [edges[2 * at].from, edges[2 * at + 1].from] })
+    count_hot_spots(Graph(List.filled(50_000, Node {}), edges), nets) == 10_000
+  })
+
+  check("one net too many through a hub", () => {
+    var nodes = List.filled(6001, Node {})
+    nodes[0].capacity = 2999
+    edges = List.filled_by(6000, spoke => Edge { from: 0, to: spoke + 1 })
+    nets = List.filled_by(3000, at => Net { terminals: [2 * at + 1, 2 * at + 2] })
+    count_hot_spots(Graph(nodes, edges), nets) == 1
+  })
+}
+
 fn main() {
+  check_crowding()
   check_earlier_routes()
   check_barred_nodes()
   check_pads("dear nodes beside pads", 150, false, 1, 500ms)
