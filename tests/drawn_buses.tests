@@ -1,7 +1,8 @@
 // Buses that are drawn at random, and are known to fit.
 
 import random
-import wireroute { Edge }
+import wireroute { Edge, Net }
+import ./buses { grid, straight_runs }
 import ./designs { Design, drawn_bus }
 
 test "a bus is routed however far apart its terminals are" {
@@ -64,4 +65,18 @@ test "a bus is routed when it stops at a third row and its terminals are far apa
   var rng = random.new(each(0..16))
   (tracks, height) = (rng.between(3, 6), rng.between(100, 400))
   expect drawn_bus(edit rng, tracks, 3, height).shuffled(edit rng).outcome() is :routed(_)
+}
+
+test "a bus whose terminals are far apart is routed when its wall is a locked route" {
+  set_time_limit(120s)
+  var rng = random.new(each(0..16))
+  (tracks, height) = (rng.between(3, 6), rng.between(200, 500))
+  (nodes, edges) = grid(31, height, (_, _) => true)
+  var rows = List.filled_by(height / 2, at => 2 * at)
+  rng.shuffle(edit rows)
+  var nets = rows[..tracks].map(y => Net { terminals: [31 * y, 31 * y + 30] })
+
+  // It leaves a row for each track at the bottom.
+  nets.push(Net { terminals: [], locked: straight_runs(31, [(15, 0), (15, height - tracks - 1)]) })
+  expect Design { nodes, edges, nets }.outcome() is :routed(_)
 }
