@@ -5,13 +5,15 @@
 // is the corridor or the door, and the strands that pass it are the bundle.
 
 import ./graphs { Graph }
-import ./nets { Net, Owners }
+import ./nets { Net, Owners, is_acceptable }
 import ./strands { Strand, strands_of }
 import ./trees { Tree }
 
 internal type Roster {
   // The nets that aren't locked, by the nodes that they pass through, or once did.
   by_node: Map<Int, List<Size>>,
+  // The nodes where locked routes leave no room.
+  filled: Set<Int>,
   internal readonly nets: ProofOnly<[Net]>,
 }
   claim lists_unlocked(@by_node, @nets)
@@ -34,12 +36,35 @@ internal spec fn are_in(graph: Graph, nodes: [Int]) -> Bool {
   every node in nodes { 0 <= node < graph.nodes.size }
 }
 
-internal fn Roster.new(nets: [Net], owners: Owners, trees: [Tree]) -> Roster {
-  proved require trees.size == nets.size
+internal fn filled_by_locks(graph: Graph, nets: [Net]) -> Set<Int> {
+  proved require every own in 0..nets.size { is_acceptable(graph, nets, own) }
+  claim every node in result { graph.has_node(node) }
+  claim never panics
+
+  var rooms = Map<Int, Size>(), filled = Set<Int>()
+  for net in nets {
+    tree = net.locked else continue
+    for node in tree.nodes {
+      edit room = rooms.get_or_insert(node, graph.nodes[node].capacity)
+      if room > 1 { room -= 1 } else { filled.add(node) }
+    }
+  }
+
+  filled
+}
+
+internal fn Roster.new(graph: Graph, nets: [Net], owners: Owners, trees: [Tree]) -> Roster {
+  proved require trees.size == nets.size,
+    every own in 0..nets.size { is_acceptable(graph, nets, own) }
   claim identical(result.nets, nets)
   claim never panics
 
-  var roster = Roster { by_node: Map(), nets: proof_only(nets) }
+  var roster = Roster {
+    by_node: Map(),
+    filled: filled_by_locks(graph, nets),
+    nets: proof_only(nets),
+  }
+
   for own, net in nets {
     if net.locked is none { roster.add(owners, own, trees[own]) }
   }
@@ -94,7 +119,10 @@ internal spec fn Site.has(self, strand: Strand) -> Bool {
 internal fn Site.can_pass(self, node: Int) -> Bool {
   proved require @graph.has_node(node)
 
-  @graph.nodes[node].capacity > 0 and not @owners.has(node) and not @barred.has(node)
+  @graph.nodes[node].capacity > 0
+    and not @owners.has(node)
+    and not @barred.has(node)
+    and not @roster.filled.has(node)
 }
 
 internal fn Site.strands(self, own: Size) -> List<Strand> {

@@ -7,7 +7,7 @@ import ./crowding { load }
 import ./discounts { Discount }
 import ./graphs { Graph, max_size }
 import ./market { Market, is_shifted }
-import ./narrows { Roster, Site, are_in, can_move }
+import ./narrows { Roster, Site, are_in, can_move, filled_by_locks }
 import ./nets {
   Net, Owners, find_fault, good_route, has_route, is_acceptable, is_foreign, is_route, links_at,
   lists_terminals,
@@ -119,6 +119,7 @@ internal fn negotiate(graph: Graph, nets: [Net], owners: Owners, max_rounds: Int
     // What's left is between locked routes, or on terminals, and no price can change that.
     if not reroute_crowded(graph, nets, owners, edit market, edit search, edit trees) { break }
     if is_time_to_untangle(done) {
+      steer_off_locks(graph, nets, owners, edit market, edit search, edit trees)
       turn = done / rounds_between_untangling
       untangle(graph, nets, owners, turn, edit narrows, edit market, edit search, edit trees)
     }

@@ -15,6 +15,36 @@ fn tactics_for(turn: Int) -> Tactics {
   Tactics { ignores_costs: turn % 2 == 0, displaces_others: turn % 4 < 2, is_local: turn % 3 == 2 }
 }
 
+// A net may find it cheaper to cross a locked route than to go a long way round into a tangle, but
+// only the tangle can be mended. So this sends it round, however crowded that is.
+fn steer_off_locks(
+  graph: Graph,
+  nets: [Net],
+  owners: Owners,
+  edit market: Market,
+  edit search: Search,
+  edit trees: [Tree],
+) {
+  proved require is_round(graph, nets, owners, market, search, trees)
+  claim is_round(graph, nets, owners, market, search, trees)
+  claim never panics
+  claim terminates
+
+  filled = filled_by_locks(graph, nets)
+  for own, net in nets {
+    invariant is_round(graph, nets, owners, market, search, trees)
+
+    is_on_lock = trees[own].nodes.any(node => filled.has(node) and not owners.has(node))
+    if net.locked is not none or not is_on_lock { continue }
+    proof trees_are_in_graph(graph, nets, trees)
+    (terminals, barred) = (quietest_first(graph, net), filled.keys() + net.barred)
+    tree = search.join(graph, market.prices, terminals, Discount(net.earlier), barred) else continue
+    if can_take(graph, nets, owners, own, tree) {
+      replace_tree(graph, edit market, edit trees, own, tree)
+    }
+  }
+}
+
 // Gives each crowded strand one try, so what's stuck elsewhere makes no difference to it.
 fn untangle(
   graph: Graph,
@@ -36,7 +66,7 @@ fn untangle(
   rng.shuffle(edit order)
 
   tactics = tactics_for(turn)
-  var roster = Roster(nets, owners, trees), tried = Set<StrandId>()
+  var roster = Roster(graph, nets, owners, trees), tried = Set<StrandId>()
   for own in order {
     if nets[own].locked is not none { continue }
 
