@@ -1,6 +1,8 @@
 // Harms that must never happen, worded without the definitions that route's own claims use. This
 // file is only here for its proofs, and the package's users can't import it.
 
+import ./crowding { load }
+import ./negotiation { is_clear, is_clear_if_room }
 import ./nets as rules
 import ./wireroute { Graph, Net, Outcome, Rounds, Stuck, Tree, route }
 
@@ -90,6 +92,36 @@ pub fn no_false_alarm(graph: Graph, nets: [Net], own: Size, path: [Int]) -> Stuc
   by_hand = Tree.of_path(path) catch _ { panic("no node is repeated") }
   prove rules.is_route(graph, nets, own, by_hand)
   :stuck(stuck) = route(graph, nets) else return none
+  stuck
+}
+
+// Nobody is told that a net is fighting over a node when they could move it by hand, to a sound
+// route that no other net touches.
+pub fn no_needless_fight(graph: Graph, nets: [Net], own: Size, by_hand: Tree) -> Stuck? {
+  require own < nets.size, nets[own].locked is none
+  proved require rules.is_route(graph, nets, own, by_hand)
+  claim if succeeds and result is some(stuck) {
+    (every spot in stuck.hot_spots {
+      if stuck.trees[own].nodes.has(spot.node) { nets[own].terminals.has(spot.node) }
+    })
+      or any other, tree in stuck.trees {
+        other != own and tree.nodes.any(node => by_hand.nodes.has(node))
+      }
+  }
+
+  :stuck(stuck) = route(graph, nets) else return none
+  spec trees = stuck.trees
+  spec is_free = every other, tree in trees {
+    other == own or every node in tree.nodes { not by_hand.nodes.has(node) }
+  }
+
+  prove is_clear_if_room(graph, nets, trees, own)
+  prove if is_free {
+    every node in by_hand.nodes { load(trees, node) == Int(trees[own].nodes.has(node)) }
+  }
+
+  prove if is_free { is_clear(graph, nets[own], trees, trees[own], by_hand) }
+  prove if is_free { is_clear(graph, nets[own], trees, trees[own], trees[own]) }
   stuck
 }
 
