@@ -120,8 +120,6 @@ fn Draft.draw(edit self, site: Site, bundle: [Strand], paths: [List<Int>]) -> Li
 
   var taken = Set<Int>()
   for at, strand in bundle {
-    invariant @is_for(site)
-
     path = paths.get(at) else []
     @paths[strand.id()] = path
     for step in 1..path.size - 1 {

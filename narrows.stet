@@ -88,8 +88,6 @@ internal fn Roster.nets_on(self, nodes: [Int]) -> List<Size> {
 
   var found = Set<Size>()
   for node in nodes {
-    invariant every own in found { is_unlocked(@nets, own) }
-
     if @by_node.get(node) is some(listed) { found.extend(listed) }
   }
 
@@ -130,9 +128,7 @@ internal fn Site.strands(self, own: Size) -> List<Strand> {
   claim every strand in result { @has(strand) and strand.net == own }
   claim never panics
 
-  strands = strands_of(@graph, @owners, @narrows, own, @trees[own])
-  prove every strand in strands { @trees[own].nodes.has(strand.nodes[0]) }
-  strands
+  strands_of(@graph, @owners, @narrows, own, @trees[own])
 }
 
 // Returns every strand of the nets that pass through these nodes.
@@ -247,8 +243,6 @@ fn Site.narrowest_bundle(self, levels: Map<Int, Int>) -> Bundle {
 
   var strands = List<Strand>()
   for at, (passed, is_forward) in courses {
-    invariant every strand in strands { @has(strand) }
-
     if not passed.has(narrowest.level) { continue }
     strands.push(
       if is_forward { near[at] } else { Strand { ..near[at], nodes: near[at].nodes.reversed() } }

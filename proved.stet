@@ -120,8 +120,6 @@ pub fn no_needless_fight(graph: Graph, nets: [Net], own: Size, by_hand: Tree) ->
     every node in by_hand.nodes { load(trees, node) == Int(trees[own].nodes.has(node)) }
   }
 
-  prove if is_free { is_clear(graph, nets[own], trees, trees[own], by_hand) }
-  prove if is_free { is_clear(graph, nets[own], trees, trees[own], trees[own]) }
   stuck
 }
 

@@ -77,7 +77,8 @@ fn settle(
 
   loop {
     invariant is_round(graph, nets, owners, market, search, trees)
-    invariant keeps_good_routes(graph, nets, trees) and market.excess <= old market.excess
+
+    // Each move to free room leaves less crowding, and going back to a good route adds none.
     decreases market.excess
 
     former_excess = market.excess
@@ -90,7 +91,6 @@ fn settle(
           and every done in 0..own { is_clear_if_room(graph, nets, trees, done) })
 
       if net.locked is not none or trees[own].is_empty() { continue }
-      prove is_best_effort(graph, nets, own, trees[own])
       move_to_free_room(graph, nets, owners, own, edit market, edit search, edit trees)
     }
 

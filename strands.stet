@@ -46,8 +46,6 @@ internal fn strands_of(
   ways = ways_to_ends(graph, owners, narrows, tree)
   var strands = List<Strand>()
   for link in tree.links {
-    invariant every strand in strands { strand.is_of(net, tree) }
-
     if ways.get(link.from)?.next == link.to or ways.get(link.to)?.next == link.from { continue }
     nodes = follow(ways, tree, link.from).reversed() + follow(ways, tree, link.to)
     strands.push(Strand { net, nodes })

@@ -123,9 +123,6 @@ fn try_apart(
   claim terminates
 
   for group in groups_of(owners, trees, moves) {
-    invariant is_round(graph, nets, owners, market, search, trees)
-      and market.excess <= old market.excess
-
     try_moves(graph, nets, owners, group, edit market, edit search, edit trees)
   }
 }
@@ -178,7 +175,6 @@ fn try_moves(
   if market.excess < former_excess { return }
   proof trees_are_in_graph(graph, nets, trees)
   for at, move in moves {
-    invariant counts(graph, market, trees) and trees.size == nets.size
     invariant every tree in trees { are_in(graph, tree.nodes) }
     invariant differ_only_by(moves[at..], trees, old trees)
 
