@@ -1,7 +1,7 @@
 # Notes
 
 ## Open questions about the spec
-None.
+- **Is a rare miss acceptable for a bus that stops at a third row?** The ticket's limits don't include it, but a track that keeps visiting its terminals in the wrong order can leave such a bus stuck. README.md says how often. Here it's accepted, since there's to be no exhaustive search.
 
 ## Rules that must always hold
 1. When I'm told that routing succeeded, each of my nets is one tree that reaches all of its terminals along edges of my graph.
@@ -44,7 +44,7 @@ None.
 - With the default rounds or more, any part of the design that was less crowded in the last round is taken from there, and then crowded nets move to any free room, however far round. If that ends the crowding, routing has succeeded. With fewer rounds they don't, so one round shows where nets would overlap.
 - Once no node is crowded, unlocked nets that aren't on their good routes move to cheaper trees in the room that's left. That doesn't count toward `max_rounds`.
 - The same input always gives the same outcome. Positions, and the order of nets, terminals and edges, may change which trees are found.
-- Where dear nodes lie within three edges of a terminal, the work for a net doesn't grow with how dear they are, or with the size of the board. A lone net of two terminals still takes a cheapest path. A wall of other nets' dear pads is a wide dear stretch, and may be slow to cross.
+- Where dear nodes lie within three edges of a terminal, the work for a net doesn't grow with how dear they are, or with the size of the board. But they may slow a net down when another route has taken its cheap way out. A lone net of two terminals still takes a cheapest path. A wall of other nets' dear pads is a wide dear stretch, and may be slow to cross.
 - The cost of a net's own terminals doesn't steer its search, since every tree has them. Where steps are free, a search prefers fewer of them.
 - Prices are floats, so paths whose costs differ by less than a part in a billion may be treated as equal. A node's price stops rising at 1e40, which is more than any graph costs.
 - A graph has at most 2^30 nodes and as many edges, which is what the `graph` library can index.

@@ -49,15 +49,26 @@ It prints `net 0 uses [0, 5, 1]` and `net 1 uses [2, 4, 3]`. Nodes and nets are 
 | `Net { terminals, locked, earlier, barred }` | The nodes to join, and any `barred` nodes to keep off. A `locked` route is always kept, and an `earlier` one if it can be. Each is optional, and is a tree from an outcome, from `Tree.of_path(nodes)` or from `Tree.of_links(links)`. Those two fail with `NotATree` on a cycle or a gap. |
 | `route(graph, nets, max_rounds: 200)` | Returns `:routed(trees)` or `:stuck(stuck)`. It fails with `BadNet` for a terminal or a barred node that isn't in the graph, or a locked route that leaves the graph, misses a terminal, passes through another net's or is on a node that's barred to its net. |
 | `Tree` | Its `nodes`, and its `links`, each with a `from` and a `to`. |
-| `Stuck` | The `trees` of the least crowded round, with nets put back on their good routes wherever there's room, those trees' `hot_spots`, and the `unjoined` nets, which can't be joined at any price and have empty trees. |
+| `Stuck` | Some `trees` that are no more crowded than any round was, their `hot_spots`, and the `unjoined` nets, which can't be joined at any price and have empty trees. |
 
 Costs and capacities go from 0 to 2^56, and `max_rounds` is at least 1. Those limits are in their types, so passing a number outside them panics in your code. Check any that comes from outside, as with `Size.of(n)` or `Rounds.of(n)`.
 
 Nets may share a terminal that has the capacity, and then each of them ends there. Negotiation is a heuristic: hot spots don't show that there's no answer, more rounds sometimes find one, and a tree isn't always the cheapest possible.
 
-Parallel tracks that go through a corridor in order need no hint that they're a bus. After about 50 rounds, and every 16 from then on, a net that's still crowded is rerouted together with the nets that run beside it, which puts them in the right lanes. That can miss if the tracks are free to go around each other's terminals. Of test buses with terminals scattered at different depths, on boards with a second complication such as diagonal edges, about 1 in 20 stayed stuck.
+With the default rounds or more, an unlocked net is left on a hot spot, other than its own terminals, only if it can't be joined in the room that the other trees leave, however far round. With fewer, you get the least crowded round, with nets put back on their good routes wherever there's room. So one round shows where nets would overlap.
 
 demo/main.stet draws the picture above, and also locks a route. Build it with `stet build demo/main.stet -o tmp/demo`, and run `tmp/demo`.
+
+## Buses
+Parallel tracks that go through a corridor in order need no hint that they're a bus, and may be listed in any order. After about 50 rounds, and every 16 from then on, a net that's still crowded is rerouted together with the nets that pass the same narrow place, which puts them in the right lanes. With the default rounds or more, that covers these too:
+- Tracks whose terminals are far apart.
+- Tracks that stop at rows of terminals on their way, as one net each or as nets that share those terminals.
+- Walls that are barred to all of the bus's nets, or are filled by locked routes.
+- A design that's stuck somewhere else, so long as no other net needs the bus's room.
+
+It's still a heuristic, with these limits:
+- **A bus may stay stuck if its nets have different barred nodes, or its terminals are at different depths,** even where no track can go around one.
+- A bus that stops at a third row is very occasionally missed, when a track keeps visiting its terminals in the wrong order. That was about 1 in 3,000 random boards. It was about 1 in 75 where each row's terminals were also hundreds of nodes apart, on boards with another complication such as diagonal edges or dear pads.
 
 ## Keeping one net out of a place
 List the nodes as `barred`, and that net never passes through them, however crowded or dear the other ways are. To every other net they're as they were.
@@ -83,7 +94,7 @@ It prints `net 0 uses [0, 5, 1]` and `net 1 uses [2, 4, 3]`.
 - The list's order doesn't matter, and nor do repeats. Barring the net's own terminals has no effect, so you can bar a whole area or layer that they lie in.
 - If every way to join the net is barred, it's unjoined, and the others are still routed.
 - An earlier route that needs a barred node is repaired. A locked route that's on one is refused, with the fault `:passes_barred(node)`.
-- **A bus may stay stuck if any of its nets has barred nodes,** even if it would fit.
+- To keep a whole bus out of an area, bar the same nodes to all of its nets. If their lists differ, it may stay stuck even if it would fit.
 
 ## Routing again after an edit
 Give each net its old tree as `earlier`, and it keeps that if it can, and moves if it must.
@@ -122,7 +133,7 @@ The graph may have changed too. Nodes are matched by number, and no earlier rout
 - **Repairs.** A net pays nothing for the nodes and links of its own earlier route, apart from crowding, so one that has to change keeps what it can.
 
 ## What's proved
-These hold for every input, whatever its earlier routes. Apart from the two cases of free room below, they don't promise that an answer is found where there is one. Most of the claims are on `route`, `Graph.new` and `Tree`, and the lemmas are in proofs/.
+These hold for every input, whatever its earlier routes. Apart from the cases of free room below, they don't promise that an answer is found where there is one. Most of the claims are on `route`, `Graph.new` and `Tree`, and the lemmas are in proofs/.
 
 **Outcomes**
 - Each net's tree reaches all of its terminals along your edges, unless the net is reported as unjoined. Every `Tree` is connected and has no cycle.
@@ -133,8 +144,9 @@ These hold for every input, whatever its earlier routes. Apart from the two case
 - No net is on a node that's barred to it, apart from its own terminals, even if it's locked or the outcome is stuck.
 - A net is called unjoined only if no tree could join it within the rules above, however much it overlapped the others. So what's barred to other nets never cuts it off.
 - The hot spots are exactly the nodes that a recount of the returned trees finds over capacity, each with exactly the nets that use it.
+- With the default rounds or more, an unlocked net is on a hot spot, other than its own terminals, only if no route for it fits in the room that the other returned trees leave.
 - The negotiation runs at most `max_rounds` rounds. It runs fewer only if no node is crowded, or the only crowding left is on terminals or among locked routes.
-- The negotiation remembers its least crowded round, and the earliest if there's a tie. For this rule and the one before, the loop of rounds is proved. It's only tested that the loop is given your `max_rounds`, and that a stuck outcome is made from the round that it remembered.
+- The negotiation remembers its least crowded round, and the earliest if there's a tie, and ends with trees that are no more crowded than that. For this rule and the one before, the negotiation is proved. It's only tested that it's given your `max_rounds`, that a stuck outcome has its trees, and that with fewer than the default rounds those are the round that it remembered.
 
 **Earlier routes**
 - No earlier route gets your input refused, or a joinable net called unjoined.
@@ -156,7 +168,7 @@ The proofs rely on what Stet's standard library and its `graph` package claim. T
 
 ## What's only tested
 - That negotiation finds an answer where there is one. It's compared with an exhaustive search on small graphs, and run on busy boards and on problems built around an answer. A net that's the only one free to move is compared with a flood of the room that's left.
-- That a bus which fits is routed. It's compared with a maximum flow where the terminals are on the rim of the board, and run on boards of many other shapes that are built around an answer.
+- That a bus which fits is routed. It's compared with a maximum flow where the terminals are on the rim of the board, and run on boards of many other shapes that are built around an answer. Those include each kind that's listed under Buses, and buses beside several kinds of stuck design.
 - That routes have no loose ends, that a lone net of two terminals takes a cheapest path, and that after a success no net of two terminals could be cheaper unless another moved.
 - That a repair keeps what it can: a lone net of two terminals takes a path whose new nodes and links cost least, and after a success no such net's could cost less unless another moved.
 - That an edit moves few nets, and that a bus which fits is routed whatever its earlier routes. Adding a net to a board of 85 typically moves one of them.
@@ -174,16 +186,18 @@ bench/main.stet routes two-layer boards, on one core. These times are from one r
 | 500,000 | 4 of 2,000 terminals | routed | 14 s |
 | 2,000,000 | 8,000 of 3 terminals | routed | 4 s |
 | 180,000 | 702, two of which need the same door | stuck | 2 s |
-| 20,000 | 400 of 3 terminals, far too many | stuck | 8 s |
+| 20,000 | 400 of 3 terminals, far too many | stuck | 11 s |
 
 An edit takes a pass over the graph and the earlier routes, and searches only for the nets that change. On 500,000 nodes, 3,000 nets took 2.7 s afresh, and adding one more took 0.06 s.
 
 A problem with no answer usually takes every round, so pass a smaller `max_rounds` if someone is waiting.
 
-Dear terminals are harmless, and so are dear edges and nodes around them. With a cost of 1,000 up to three edges from each terminal, 225 nets on 45,000 nodes take 0.01 s. Above 2^52, such costs make positions of little use.
+Dear terminals are harmless, and so, as a rule, are dear edges and nodes around them. With a cost of 1,000 up to three edges from each terminal, 225 nets on 45,000 nodes take 0.01 s. Above 2^52, such costs make positions of little use.
 
 These inputs are slow too:
 - **A wide dear stretch that many nets can't avoid.** A search looks at everything cheaper first, which may be all of the graph on its side. That goes for a wall across the board, even one made of other nets' dear pads.
+- **Dear nodes around a terminal whose cheap way out is taken.** If another route has that way, the dear nodes may slow the net down. With 64 nets of 12 terminals on 320,000 nodes, a cost of 1,000 took 2.4 s in place of 0.12 s.
+- **A bus that's very long or wide.** It takes about 50 rounds before it's put in order. Three tracks that were 10,000 rows apart took 14 s, and 64 tracks took 7 s.
 - **A crowded board that's mostly dear.** The dearer a way out is, the more rounds it takes to make a net pay for it. With 400 nets of three terminals on 45,000 nodes, a cost of 1,000 beside each terminal took 0.6 s. Up to two edges away it took 7 s, and 20 s at a cost of a million.
 - **An edge that's very cheap for its length.** Even one makes positions of little use. Free vias made a board of that size 5 times slower, which you can avoid by giving both layers the same `z`.
 - **Earlier routes that are of no use.** A route is free to its net, so positions are of little help in a repair. The 200 long nets above took 7 times as long when each was given another's route. If you renumber the nodes, route afresh.
