@@ -155,6 +155,7 @@ internal fn negotiate(graph: Graph, nets: [Net], owners: Owners, max_rounds: Int
   prove excess_of(graph, trees) <= excess_of(graph, best)
   if market.excess == 0 {
     shorten(graph, nets, good_routes, edit market, edit search, edit trees)
+    proof room_leaves_no_hot_spot(graph, nets, trees)
   }
 
   trees

@@ -59,6 +59,12 @@ spec fn has_room(graph: Graph, trees: [Tree]) -> Bool {
   every number, node in graph.nodes { load(trees, number) <= node.capacity }
 }
 
+// The prover only finds this by itself in a long search.
+proof fn room_leaves_no_hot_spot(graph: Graph, nets: [Net], trees: [Tree]) {
+  require has_room(graph, trees), keeps_locks(nets, trees), routes_all_it_can(graph, nets, trees)
+  claim leaves_no_easy_hot_spot(graph, nets, trees)
+}
+
 spec fn meets(terms: Terms, market: Market, net: Net, tree: Tree) -> Bool {
   if terms is :must_fit {
     every node in tree.nodes {
