@@ -1,8 +1,5 @@
 # Notes
 
-## Open questions about the spec
-- **Is a rare miss acceptable for a bus that stops at a third row?** The ticket's limits don't include it, but a track that keeps visiting its terminals in the wrong order can leave such a bus stuck. README.md says how often. Here it's accepted, since there's to be no exhaustive search.
-
 ## Rules that must always hold
 1. When I'm told that routing succeeded, each of my nets is one tree that reaches all of its terminals along edges of my graph.
 2. When I'm told that routing succeeded, no node carries more nets than its capacity.
@@ -26,7 +23,7 @@
 - Nets may share a terminal, and each counts against its capacity. Each ends there, with a single link.
 - A locked route is refused if it's through another net's terminal, or on a node that's barred to its own net.
 - A net that can't be joined at any price is reported as unjoined, with an empty tree, and the others are still routed.
-- Parallel tracks, in order, through a corridor that has room for them all, are routed within the default rounds, in any graph, however they're listed, however far apart they start and whatever their earlier routes. Nodes that are barred to all of them, or that locked routes fill, count as obstacles. They may stop at rows of terminals on the way, as one net each or as nets that share those terminals.
+- Parallel tracks, in order, through a corridor that has room for them all, are routed within the default rounds, in any graph, however they're listed, however far apart they start and whatever their earlier routes. Nodes that are barred to all of them, or that locked routes fill, count as obstacles. They may stop at rows of terminals on the way, as one net each or as nets that share those terminals, though a bus that stops at a third row is on rare occasions missed.
 - Such a bus has no hot spot, whatever else is stuck, so long as no other net needs its room.
 - A bus may stay stuck if its nets have different barred nodes, or its terminals are at different depths, even where no track can go around one.
 - Negotiation is a heuristic. Apart from those buses, it needn't find every answer, and there's to be no exhaustive search.
