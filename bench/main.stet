@@ -1,7 +1,7 @@
 // Times the router on boards of several kinds. Name some of them to run only those.
 
 import wireroute { Tree, route }
-import ./boards { Scatter, add_tight_door, board, scattered_nets }
+import ../samples/boards { Scatter, add_tight_door, board, scattered_nets }
 
 table Case | side: Size | nets: Size | terminals: Size | spread: Size {
   dense    | 100        | 190        | 3               | 24

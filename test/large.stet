@@ -2,7 +2,7 @@
 // minutes, and is caught by its time.
 
 import wireroute { Edge, Graph, Net, Node, Tree, route }
-import ../bench/boards {
+import ../samples/boards {
   Scatter, board, pad_nets, plain_board, scattered_nets, spaced_nets, with_earlier, with_halos,
 }
 

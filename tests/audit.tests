@@ -1,6 +1,6 @@
 // The spec's rules, written slowly from its words. None of this calls the package's own checks.
 
-import wireroute { Graph, HotSpot, Link, Net, Outcome, Tree }
+import wireroute { Graph, HotSpot, Link, Net, Outcome, Stuck, Tree, route }
 
 pub fn trees_of(outcome: Outcome) -> List<Tree> {
   match outcome {
@@ -199,4 +199,18 @@ pub fn discounted(graph: Graph, earlier: Tree) -> Graph {
   }
 
   Graph(nodes, edges)
+}
+
+pub fn routed(graph: Graph, nets: [Net], rounds: Int = 200) -> List<Tree> {
+  outcome = route(graph, nets, rounds)
+  audit(graph, nets, outcome)
+  :routed(trees) = outcome else panic("there's room")
+  trees
+}
+
+pub fn stuck(graph: Graph, nets: [Net], rounds: Int = 200) -> Stuck {
+  outcome = route(graph, nets, rounds)
+  audit(graph, nets, outcome)
+  :stuck(report) = outcome else panic("there's no answer")
+  report
 }

@@ -1,9 +1,9 @@
 // Buses whose corridors are made by barring.
 
 import wireroute { Net }
+import ../samples/buses { bus_design }
+import ../samples/designs { Order, in_order }
 import ./audit { audit }
-import ./buses { Order, in_order }
-import ./designs { bus_design }
 
 test "a bus whose walls are barred is routed, in whatever order its nets are listed" {
   set_time_limit(120s)

@@ -1,17 +1,11 @@
 // Nets that have to keep off nodes that the others may use.
 
 import wireroute { BadNet, Graph, HotSpot, Net, Stuck, Tree, route }
-import ../bench/boards { plain_board }
-import ./audit { audit, cost_of }
-import ./buses { bus, straight_runs }
-import ./edits { open_grid, routed, star }
-
-fn stuck(graph: Graph, nets: [Net], rounds: Int = 200) -> Stuck {
-  outcome = route(graph, nets, rounds)
-  audit(graph, nets, outcome)
-  :stuck(report) = outcome else panic("there's no answer")
-  report
-}
+import ../samples/boards { plain_board }
+import ../samples/buses { bus }
+import ../samples/designs { open_grid, straight_runs }
+import ./audit { cost_of, routed, stuck }
+import ./edits { star }
 
 test "a barred node that isn't in the graph is refused" {
   node = each(6, -1)

@@ -2,10 +2,10 @@
 
 import random { Rng }
 import wireroute { Edge, HotSpot, Net, Node, Tree, route }
-import ../bench/boards { Scatter, board, scattered_nets, with_earlier }
+import ../samples/boards { Scatter, board, scattered_nets, with_earlier }
+import ../samples/buses { bus_design, drawn_bus, half_bus }
+import ../samples/designs { Design, Order, crossing, grid, in_order, star }
 import ./audit { audit, audit_blame, trees_of }
-import ./buses { Order, grid, in_order }
-import ./designs { Design, bus_design, crossing, drawn_bus, half_bus, star }
 
 type Variation = apart | joined | with_earlier_routes
 

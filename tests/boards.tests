@@ -1,6 +1,6 @@
 import random
 import wireroute { Graph, Outcome, route }
-import ../bench/boards {
+import ../samples/boards {
   Scatter, board, count_moved, plain_board, scattered_nets, spaced_nets, with_earlier,
 }
 import ./audit { audit, cost_of, discounted, trees_of }

@@ -2,47 +2,10 @@
 
 import random
 import wireroute { Edge, Graph, Net, Node, Tree, route }
-import ../bench/boards { with_earlier }
+import ../samples/boards { with_earlier }
+import ../samples/buses { bus }
+import ../samples/designs { Order, grid, in_order, straight_runs, without_positions }
 import ./audit { audit, trees_of }
-
-// The node at (x, y) is numbered `y * width + x`.
-pub fn grid(width: Size, height: Size, is_open: fn(Int, Int) -> Bool) -> (List<Node>, List<Edge>) {
-  var nodes = List<Node>(), edges = List<Edge>()
-  for from in 0..width * height {
-    (x, y) = (from % width, from / width)
-    nodes.push(Node { capacity: Int(is_open(x, y)), x, y })
-    if x > 0 { edges.push(Edge { from, to: from - 1 }) }
-    if y > 0 { edges.push(Edge { from, to: from - width }) }
-  }
-
-  (nodes, edges)
-}
-
-pub fn without_positions(nodes: [Node]) -> List<Node> {
-  nodes.map(node => Node { capacity: node.capacity, cost: node.cost })
-}
-
-// The corridor is 20 long, and has a row for each of the `n` nets and `spare` more.
-pub fn bus(n: Size, spare: Int) -> (Graph, List<Net>) {
-  width = 4 * n + 30
-  (nodes, edges) =
-    grid(width, 3 * n, (x, y) => { not 2 * n + 5 <= x <= 2 * n + 24 or n <= y < 2 * n + spare })
-
-  nets = List.filled_by(n, i => Net { terminals: [(3 * i + 1) * width, (3 * i + 2) * width - 1] })
-  (Graph(nodes, edges), nets)
-}
-
-pub fn straight_runs(width: Size, corners: [(Int, Int)]) -> Tree {
-  var (x, y) = corners[0], path: List<Int> = [y * width + x]
-  for (to_x, to_y) in corners {
-    while (x, y) != (to_x, to_y) {
-      (x, y) = (x + (to_x - x).sign(), y + (to_y - y).sign())
-      path.push(y * width + x)
-    }
-  }
-
-  Tree.of_path(path)
-}
 
 test "four tracks go through a corridor that's four wide, with positions or without" {
   (placed, nets) = bus(4, 0)
@@ -70,19 +33,6 @@ test "each of these buses can be drawn by hand" {
   }
 
   expect route(graph, nets) is :routed(_)
-}
-
-pub type Order = as_laid | reversed | shuffled
-
-pub fn in_order(order: Order, take nets: List<Net>, seed: Int) -> List<Net> {
-  var rng = random.new(seed)
-  match order {
-    :as_laid => {}
-    :reversed => nets.reverse()
-    :shuffled => rng.shuffle(edit nets)
-  }
-
-  nets
 }
 
 test "a bus that fits is routed, in whatever order its nets are listed" {

@@ -3,9 +3,9 @@
 import graph { Network }
 import random { Rng }
 import wireroute { Edge, Graph, Net, Node, Tree, route }
-import ../bench/boards { with_earlier }
+import ../samples/boards { with_earlier }
+import ../samples/designs { grid, without_positions }
 import ./audit { audit, trees_of }
-import ./buses { grid, without_positions }
 
 // Hides what a board is, by changing all that shouldn't matter, and routes it.
 fn is_routed(edit rng: Rng, nodes: [Node], edges: [Edge], nets: [Net]) -> Bool {

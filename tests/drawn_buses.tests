@@ -2,8 +2,8 @@
 
 import random
 import wireroute { Edge, Net }
-import ./buses { grid, straight_runs }
-import ./designs { Design, drawn_bus }
+import ../samples/buses { drawn_bus }
+import ../samples/designs { Design, grid, straight_runs }
 
 test "a bus is routed however far apart its terminals are" {
   set_time_limit(120s)

@@ -1,13 +1,8 @@
 // Small designs that are edited, and routed again from their earlier routes.
 
 import wireroute { Edge, Graph, HotSpot, Link, Net, Node, Tree, route }
-import ./audit { audit }
-import ./buses { grid, straight_runs }
-
-pub fn open_grid(width: Size, height: Size) -> Graph {
-  (nodes, edges) = grid(width, height, (_, _) => true)
-  Graph(nodes, edges)
-}
+import ../samples/designs { grid, open_grid, straight_runs }
+import ./audit { routed }
 
 // Nodes 0 to 3 touch node 4. The first detour is node 5, from 0 to 1, and the second is node 6,
 // from 2 to 3.
@@ -18,13 +13,6 @@ pub fn star(detours: Size) -> Graph {
   }
 
   Graph(List.filled(5 + detours, Node {}), edges)
-}
-
-pub fn routed(graph: Graph, nets: [Net], rounds: Int = 200) -> List<Tree> {
-  outcome = route(graph, nets, rounds)
-  audit(graph, nets, outcome)
-  :routed(trees) = outcome else panic("there's room")
-  trees
 }
 
 // On a grid that's 5 wide, this takes 8 links where 4 would do.

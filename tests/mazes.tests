@@ -2,7 +2,7 @@
 
 import random
 import wireroute { Graph, Net, Node, route }
-import ../bench/boards { board }
+import ../samples/boards { board }
 import ./audit { audit, trees_of }
 
 type Sharing = no_terminals | some_terminals | all_terminals

@@ -2,9 +2,9 @@
 
 import random
 import wireroute { Graph, Net, Node, route }
-import ../bench/boards { board, pad_nets, plain_board, with_halos }
+import ../samples/boards { board, pad_nets, plain_board, with_halos }
+import ../samples/designs { straight_runs }
 import ./audit { cost_of, discounted, trees_of }
-import ./buses { straight_runs }
 
 test "each track pays for just one way out of each of its pads" {
   (radius, has_third, links, cost) =

@@ -1,9 +1,8 @@
 // Buses that stop at a third row of terminals on their way.
 
 import wireroute { Net }
+import ../samples/designs { Design, Order, grid, in_order, straight_runs }
 import ./audit { audit }
-import ./buses { Order, grid, in_order, straight_runs }
-import ./designs { Design }
 
 // Two buses in a row, where the last column of one is the first of the other.
 fn double_bus(n: Size) -> Design {

@@ -1,8 +1,7 @@
-// Small designs, and ways to put them together.
+// Designs for the tests and the benchmark to route, and ways to change and combine them.
 
 import random { Rng }
-import wireroute { Edge, Graph, HotSpot, Net, Node, Outcome, route }
-import ./buses { bus, grid }
+import wireroute { Edge, Graph, HotSpot, Net, Node, Outcome, Tree, route }
 
 pub data Design { nodes: List<Node>, edges: List<Edge>, nets: List<Net> }
 
@@ -32,6 +31,40 @@ pub fn Design.beside(take self, other: Design) -> Design {
   self
 }
 
+// The node at (x, y) is numbered `y * width + x`.
+pub fn grid(width: Size, height: Size, is_open: fn(Int, Int) -> Bool) -> (List<Node>, List<Edge>) {
+  var nodes = List<Node>(), edges = List<Edge>()
+  for from in 0..width * height {
+    (x, y) = (from % width, from / width)
+    nodes.push(Node { capacity: Int(is_open(x, y)), x, y })
+    if x > 0 { edges.push(Edge { from, to: from - 1 }) }
+    if y > 0 { edges.push(Edge { from, to: from - width }) }
+  }
+
+  (nodes, edges)
+}
+
+pub fn open_grid(width: Size, height: Size) -> Graph {
+  (nodes, edges) = grid(width, height, (_, _) => true)
+  Graph(nodes, edges)
+}
+
+pub fn straight_runs(width: Size, corners: [(Int, Int)]) -> Tree {
+  var (x, y) = corners[0], path: List<Int> = [y * width + x]
+  for (to_x, to_y) in corners {
+    while (x, y) != (to_x, to_y) {
+      (x, y) = (x + (to_x - x).sign(), y + (to_y - y).sign())
+      path.push(y * width + x)
+    }
+  }
+
+  Tree.of_path(path)
+}
+
+pub fn without_positions(nodes: [Node]) -> List<Node> {
+  nodes.map(node => Node { capacity: node.capacity, cost: node.cost })
+}
+
 // Two nets both need node 4.
 pub fn crossing() -> Design {
   Design {
@@ -49,34 +82,17 @@ pub fn star() -> Design {
   design
 }
 
-pub fn bus_design(n: Size, spare: Int = 0) -> Design {
-  (graph, nets) = bus(n, spare)
-  Design { nodes: graph.nodes, edges: graph.edges, nets }
-}
+pub type Order = as_laid | reversed | shuffled
 
-// A bus whose corridor has room for half of its nets.
-pub fn half_bus(n: Size) -> Design { bus_design(n, -n / 2) }
-
-// Draws tracks that go in order from each of several columns of terminals to the next, through a
-// corridor that has just a row for each. They fit, since each has a column to turn in on both sides
-// of each wall. A column's terminals are on odd rows, anywhere in the board's height.
-pub fn drawn_bus(edit rng: Rng, tracks: Size, stops: Size, height: Size) -> Design {
-  (margin, length) = (2 * tracks + rng.below(8), rng.between(1, 12))
-  period = 2 * margin + length - 1
-  width = period * (stops - 1) + 1
-  tops = List.filled_by(stops - 1, _ => rng.below(height - tracks + 1))
-  (nodes, edges) = grid(width, height, (x, y) => {
-    not margin <= x % period < margin + length or 0 <= y - tops[x / period] < tracks
-  })
-
-  var nets = List.filled(tracks, Net { terminals: [] })
-  var rows = List.filled_by(height / 2, at => 2 * at + 1)
-  for stop in 0..stops {
-    if stop == 0 or rng.below(2) == 0 { rng.shuffle(edit rows) }
-    for i, y in rows[..tracks].sorted() { nets[i].terminals.push(y * width + stop * period) }
+pub fn in_order(order: Order, take nets: List<Net>, seed: Int) -> List<Net> {
+  var rng = random.new(seed)
+  match order {
+    :as_laid => {}
+    :reversed => nets.reverse()
+    :shuffled => rng.shuffle(edit nets)
   }
 
-  Design { nodes, edges, nets }
+  nets
 }
 
 // Lists the nets, and each one's terminals, in any order.
