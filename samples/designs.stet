@@ -1,13 +1,16 @@
 // Designs for the tests and the benchmark to route, and ways to change and combine them.
 
 import random { Rng }
-import wireroute { Edge, Graph, HotSpot, Net, Node, Outcome, Tree, route }
+import wireroute { Edge, Graph, HotSpot, Net, Node, Outcome, Rounds, Tree, route }
 
-pub data Design { nodes: List<Node>, edges: List<Edge>, nets: List<Net> }
+pub data Design { nodes: List<Node> = [], edges: List<Edge> = [], nets: List<Net> = [] }
 
 pub fn Design.graph(self) -> Graph { Graph(copy @nodes, copy @edges) }
 
-pub fn Design.outcome(self) -> Outcome { route(@graph(), @nets) }
+// Unless it's given a number of rounds, this leaves that to the package's own default.
+pub fn Design.outcome(self, rounds: Rounds? = none) -> Outcome {
+  if rounds is some(limit) { route(@graph(), @nets, limit) } else { route(@graph(), @nets) }
+}
 
 pub fn Design.hot_spots(self) -> List<HotSpot> {
   if @outcome() is :stuck(stuck) { stuck.hot_spots } else { [] }
@@ -31,24 +34,22 @@ pub fn Design.beside(take self, other: Design) -> Design {
   self
 }
 
-// The node at (x, y) is numbered `y * width + x`.
-pub fn grid(width: Size, height: Size, is_open: fn(Int, Int) -> Bool) -> (List<Node>, List<Edge>) {
-  var nodes = List<Node>(), edges = List<Edge>()
+// The node at (x, y) is numbered `y * width + x`, and is an obstacle unless it's open.
+pub fn grid(width: Size, height: Size, is_open: fn(Int, Int) -> Bool) -> Design {
+  var design = Design {}
   for from in 0..width * height {
     (x, y) = (from % width, from / width)
-    nodes.push(Node { capacity: Int(is_open(x, y)), x, y })
-    if x > 0 { edges.push(Edge { from, to: from - 1 }) }
-    if y > 0 { edges.push(Edge { from, to: from - width }) }
+    design.nodes.push(Node { capacity: Int(is_open(x, y)), x, y })
+    if x > 0 { design.edges.push(Edge { from, to: from - 1 }) }
+    if y > 0 { design.edges.push(Edge { from, to: from - width }) }
   }
 
-  (nodes, edges)
+  design
 }
 
-pub fn open_grid(width: Size, height: Size) -> Graph {
-  (nodes, edges) = grid(width, height, (_, _) => true)
-  Graph(nodes, edges)
-}
+pub fn open_grid(width: Size, height: Size) -> Design { grid(width, height, (_, _) => true) }
 
+// Returns a path on a grid, from each of the corners to the next.
 pub fn straight_runs(width: Size, corners: [(Int, Int)]) -> Tree {
   var (x, y) = corners[0], path: List<Int> = [y * width + x]
   for (to_x, to_y) in corners {
@@ -61,8 +62,14 @@ pub fn straight_runs(width: Size, corners: [(Int, Int)]) -> Tree {
   Tree.of_path(path)
 }
 
-pub fn without_positions(nodes: [Node]) -> List<Node> {
-  nodes.map(node => Node { capacity: node.capacity, cost: node.cost })
+pub fn Design.with_nets(take self, take nets: List<Net>) -> Design {
+  @nets = nets
+  self
+}
+
+pub fn Design.without_positions(take self) -> Design {
+  @nodes = @nodes.map(node => Node { capacity: node.capacity, cost: node.cost })
+  self
 }
 
 // Two nets both need node 4.
@@ -84,15 +91,16 @@ pub fn star() -> Design {
 
 pub type Order = as_laid | reversed | shuffled
 
-pub fn in_order(order: Order, take nets: List<Net>, seed: Int) -> List<Net> {
+// Lists the nets in this order.
+pub fn Design.in_order(take self, order: Order, seed: Int) -> Design {
   var rng = random.new(seed)
   match order {
     :as_laid => {}
-    :reversed => nets.reverse()
-    :shuffled => rng.shuffle(edit nets)
+    :reversed => @nets.reverse()
+    :shuffled => rng.shuffle(edit @nets)
   }
 
-  nets
+  self
 }
 
 // Lists the nets, and each one's terminals, in any order.

@@ -5,6 +5,7 @@ import wireroute { Edge, Graph, Net, Node, Tree, route }
 import ../samples/boards {
   Scatter, board, pad_nets, plain_board, scattered_nets, spaced_nets, with_earlier, with_halos,
 }
+import ../samples/buses { Plan }
 
 const size = 200_000
 
@@ -139,17 +140,9 @@ fn count_hot_spots(graph: Graph, nets: [Net]) -> Int {
 // Each track stops on its row in every `period`th column, and there's a wall halfway between those.
 // Its door has a row for each track, at the bottom of the board.
 fn count_bus_hot_spots(rows: [Int], height: Size, period: Size, stops: Size) -> Int {
-  width = period * (stops - 1) + 1
-  var nodes = List<Node>(), edges = List<Edge>()
-  for from in 0..width * height {
-    (x, y) = (from % width, from / width)
-    nodes.push(Node { x, y, capacity: Int(x % period != period / 2 or y >= height - rows.size) })
-    if x > 0 { edges.push(Edge { from, to: from - 1 }) }
-    if y > 0 { edges.push(Edge { from, to: from - width }) }
-  }
-
-  nets = rows.map(y => Net { terminals: List.filled_by(stops, stop => y * width + stop * period) })
-  count_hot_spots(Graph(nodes, edges), nets)
+  tops = List.filled(stops - 1, height - rows.size)
+  plan = Plan { height, margin: period / 2, length: 1, lanes: rows.size, tops }
+  plan.with_tracks(rows).hot_spots().size
 }
 
 fn check_crowding() {

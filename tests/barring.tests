@@ -41,7 +41,7 @@ test "the others are still routed when barring cuts a net off" {
 }
 
 test "a net goes around a barred wall that another goes through" {
-  trees = routed(open_grid(7, 5), [
+  trees = routed(open_grid(7, 5).graph(), [
     Net { terminals: [2 * 7, 2 * 7 + 6], barred: [3, 7 + 3, 2 * 7 + 3] },
     Net { terminals: [7 + 2, 7 + 4] },
   ])
@@ -51,7 +51,7 @@ test "a net goes around a barred wall that another goes through" {
 }
 
 test "barring a net's own terminals has no effect" {
-  graph = open_grid(3, 1)
+  graph = open_grid(3, 1).graph()
   expect routed(graph, [Net { terminals: [0, 1, 2], barred: [0, 1, 2] }])[0].links.size == 2
   expect stuck(graph, [Net { terminals: [0, 2], barred: [0, 1, 2] }]).unjoined == [0]
 }
@@ -81,7 +81,7 @@ test "an earlier route steps around a node that's now barred, and keeps the rest
   earlier = straight_runs(9, [(0, 0), (0, 4), (8, 4), (8, 0)])
   nets = [Net { terminals: [0, 8], earlier, barred: [4 * 9 + 4] }]
   around = straight_runs(9, [(0, 0), (0, 4), (3, 4), (3, 3), (5, 3), (5, 4), (8, 4), (8, 0)])
-  expect routed(open_grid(9, 5), nets, each(1, 200)) == [around]
+  expect routed(open_grid(9, 5).graph(), nets, each(1, 200)) == [around]
 }
 
 test "an earlier route is still good if only its terminals and a loose end are barred" {
@@ -90,7 +90,7 @@ test "an earlier route is still good if only its terminals and a loose end are b
 }
 
 test "a track isn't given a lane that's barred to it, even if that leaves its bus stuck" {
-  var (graph, nets) = bus(8, 0)
+  var graph = bus(8).graph(), nets = bus(8).nets
   lane = 8 * 62 + 26
   nets[0].barred = [lane]
   report = stuck(graph, nets)
@@ -98,7 +98,7 @@ test "a track isn't given a lane that's barred to it, even if that leaves its bu
 }
 
 test "a bus is still routed if its whole board is barred to some other net" {
-  var (graph, nets) = bus(8, 0)
+  var graph = bus(8).graph(), nets = bus(8).nets
   nets.insert(0, Net {
     terminals: [20, 19],
     barred: List.filled_by(graph.nodes.size, node => node),

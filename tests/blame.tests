@@ -3,8 +3,8 @@
 import random { Rng }
 import wireroute { Edge, HotSpot, Net, Node, Tree, route }
 import ../samples/boards { Scatter, board, scattered_nets, with_earlier }
-import ../samples/buses { bus_design, drawn_bus, half_bus }
-import ../samples/designs { Design, Order, crossing, grid, in_order, star }
+import ../samples/buses { Plan, bus, drawn_bus, half_bus }
+import ../samples/designs { Design, Order, crossing, star }
 import ./audit { audit, audit_blame, trees_of }
 
 type Variation = apart | joined | with_earlier_routes
@@ -88,10 +88,10 @@ test "on an overfull board, a net is on a hot spot only if it has no free way" {
 test "a bus that fits isn't blamed for crossings that have no answer" {
   set_time_limit(120s)
   count = each(14, 50)
-  var design = bus_design(4)
+  var design = bus(4)
   first = design.nodes.size
   for _ in 0..count { design = design.beside(crossing()) }
-  design.nets = in_order(each(Order.all), design.nets, each(0..3))
+  design = design.in_order(each(Order.all), each(0..3))
   expect design.hot_spots().map(spot => spot.node)
     == List.filled_by(count, at => first + 5 * at + 4)
 }
@@ -99,8 +99,8 @@ test "a bus that fits isn't blamed for crossings that have no answer" {
 test "a bus that fits isn't blamed for one that's overfull" {
   set_time_limit(120s)
   (n, is_joined) = each((10, false), (16, false), (10, true))
-  first = bus_design(4).nodes.size
-  var design = bus_design(4).beside(half_bus(n))
+  first = bus(4).nodes.size
+  var design = bus(4).beside(half_bus(n))
   if is_joined { design.edges.push(Edge { from: 0, to: first, cost: 1000 }) }
 
   spots = design.hot_spots()
@@ -113,7 +113,7 @@ test "a bus that fits isn't blamed for one that's overfull" {
 type Trouble = crossings | overfull_bus | overfull_board | small_parts
 
 fn troubled(edit rng: Rng, trouble: Trouble) -> Design {
-  var design = Design { nodes: [], edges: [], nets: [] }
+  var design = Design {}
   match trouble {
     :crossings => for _ in 0..300 { design = design.beside(crossing()) }
     :overfull_bus => design = half_bus(2 * rng.between(3, 5))
@@ -133,10 +133,10 @@ test "a bus that fits has no hot spot, whatever else is stuck" {
   trouble = each(Trouble.all)
   var rng = random.new(each(0..10))
   tracks = rng.between(3, 8)
-  var bus = drawn_bus(edit rng, tracks, rng.between(2, 3), tracks * rng.between(2, 8))
-  if rng.below(2) == 0 { bus = bus.with_walls_barred() }
-  first = bus.nodes.size
-  var design = bus.beside(troubled(edit rng, trouble)).shuffled(edit rng)
+  var fitting = drawn_bus(edit rng, tracks, rng.between(2, 3), tracks * rng.between(2, 8))
+  if rng.below(2) == 0 { fitting = fitting.with_walls_barred() }
+  first = fitting.nodes.size
+  var design = fitting.beside(troubled(edit rng, trouble)).shuffled(edit rng)
 
   // One edge leads no net through the bus.
   if rng.below(2) == 0 { design.edges.push(Edge { from: 0, to: first }) }
@@ -149,7 +149,7 @@ test "nets that give way in a late round aren't blamed for an overfull bus besid
   length = rng.between(2, 5)
 
   // The last net has only one bridge, so each of the others has to push the one before it aside.
-  var chain = Design { nodes: List.filled(3 * length + 3, Node {}), edges: [], nets: [] }
+  var chain = Design { nodes: List.filled(3 * length + 3, Node {}) }
   for net in 0..=length {
     terminals = [3 * net + 1, 3 * net + 2]
     chain.nets.push(Net { terminals })
@@ -170,19 +170,15 @@ test "a bus isn't blamed for an overfull one that runs beside it, and is barred 
   set_time_limit(120s)
   var rng = random.new(each(0..8))
   (tracks, spare) = (8, each(0..=2))
-  (nodes, edges) = grid(105, 17, (x, y) => not 17 <= x % 52 < 36 or 1 <= y <= tracks + spare)
-  nets = List.filled_by(tracks, i => {
-    Net { terminals: List.filled_by(3, stop => (2 * i + 1) * 105 + stop * 52) }
-  })
-
-  bus = Design { nodes, edges, nets }
-  first = bus.nodes.size
-  var design = bus.beside(half_bus(6))
+  plan = Plan { height: 17, margin: 17, length: 19, lanes: tracks + spare, tops: [1, 1] }
+  fitting = plan.with_tracks(List.filled_by(tracks, i => 2 * i + 1))
+  first = fitting.nodes.size
+  var design = fitting.beside(half_bus(6))
   for edit net in design.nets[tracks..] { net.barred = List.filled_by(first, node => node) }
 
   // The boards touch at both ends.
   for x in 0..4 {
-    design.edges.push(Edge { from: first - 105 + x, to: first + x })
+    design.edges.push(Edge { from: first - plan.width() + x, to: first + x })
     design.edges.push(Edge { from: first - 1 - x, to: first + 53 - x })
   }
 

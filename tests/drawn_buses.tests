@@ -2,8 +2,8 @@
 
 import random
 import wireroute { Edge, Net }
-import ../samples/buses { drawn_bus }
-import ../samples/designs { Design, grid, straight_runs }
+import ../samples/buses { drawn_bus, tracks_on }
+import ../samples/designs { Design, open_grid, straight_runs }
 
 test "a bus is routed however far apart its terminals are" {
   set_time_limit(120s)
@@ -71,12 +71,11 @@ test "a bus whose terminals are far apart is routed when its wall is a locked ro
   set_time_limit(120s)
   var rng = random.new(each(0..16))
   (tracks, height) = (rng.between(3, 6), rng.between(200, 500))
-  (nodes, edges) = grid(31, height, (_, _) => true)
   var rows = List.filled_by(height / 2, at => 2 * at)
   rng.shuffle(edit rows)
-  var nets = rows[..tracks].map(y => Net { terminals: [31 * y, 31 * y + 30] })
+  var nets = tracks_on(rows[..tracks], 31)
 
   // It leaves a row for each track at the bottom.
   nets.push(Net { terminals: [], locked: straight_runs(31, [(15, 0), (15, height - tracks - 1)]) })
-  expect Design { nodes, edges, nets }.outcome() is :routed(_)
+  expect open_grid(31, height).with_nets(nets).outcome() is :routed(_)
 }

@@ -20,25 +20,25 @@ fn bow() -> Tree { straight_runs(5, [(0, 0), (0, 2), (4, 2), (4, 0)]) }
 
 test "a net keeps its earlier route, though a cheaper one is free" {
   nets = [Net { terminals: each([0, 4], [4, 0]), earlier: bow() }]
-  expect routed(open_grid(5, 5), nets, each(1, 200)) == [bow()]
+  expect routed(open_grid(5, 5).graph(), nets, each(1, 200)) == [bow()]
 }
 
 test "a branch that leads to no terminal is dropped" {
   earlier = Tree.of_links(copy bow().links + [Link { from: 12, to: 7 }])
-  trees = routed(open_grid(5, 5), [Net { terminals: [0, 4], earlier }], each(1, 200))
+  trees = routed(open_grid(5, 5).graph(), [Net { terminals: [0, 4], earlier }], each(1, 200))
   expect Set.of(trees[0].links) == Set.of(bow().links)
 }
 
 test "a net whose terminal has moved along its route stops there" {
   earlier = straight_runs(9, [(0, 0), (0, 4), (8, 4), (8, 0)])
-  trees = routed(open_grid(9, 5), [Net { terminals: [0, 4 * 9 + 3], earlier }])
+  trees = routed(open_grid(9, 5).graph(), [Net { terminals: [0, 4 * 9 + 3], earlier }])
   expect trees[0].links == earlier.links[..7]
 }
 
 test "a locked net's earlier route is ignored" {
   locked = straight_runs(5, [(0, 0), (4, 0)])
   nets = [Net { terminals: [0, 4], locked, earlier: bow() }]
-  expect routed(open_grid(5, 5), nets, each(1, 200)) == [locked]
+  expect routed(open_grid(5, 5).graph(), nets, each(1, 200)) == [locked]
 }
 
 test "a net gives up its good route for one that has no other way" {
@@ -84,7 +84,7 @@ test "a net keeps its good route when others are stuck" {
     Net { terminals: [22, 24] },
   ]
 
-  :stuck(stuck) = route(open_grid(5, 5), nets) else panic("a terminal is overfull")
+  :stuck(stuck) = route(open_grid(5, 5).graph(), nets) else panic("a terminal is overfull")
   expect stuck.hot_spots == [HotSpot { node: 22, capacity: 1, nets: [1, 2] }]
   expect stuck.trees[0] == bow()
 }
@@ -111,29 +111,29 @@ fn long_net() -> Net {
 
 test "a route steps around a new net or an obstacle, and keeps the rest" {
   is_net = each(true, false)
-  (nodes, edges) = grid(21, 5, (x, y) => is_net or x != 10 or not 2 <= y <= 3)
+  board = grid(21, 5, (x, y) => is_net or x != 10 or not 2 <= y <= 3)
   var nets: List<Net> = [long_net()]
   if is_net { nets.push(Net { terminals: [2 * 21 + 10, 3 * 21 + 10] }) }
   around = straight_runs(21, [(0, 2), (9, 2), (9, 1), (11, 1), (11, 2), (20, 2)])
-  expect ends_of(routed(Graph(nodes, edges), nets)[0].links) == ends_of(around.links)
+  expect ends_of(routed(board.graph(), nets)[0].links) == ends_of(around.links)
 }
 
 test "a net whose earlier route is cut by a wall is unjoined" {
-  (nodes, edges) = grid(21, 5, (x, _) => x != 10)
-  :stuck(stuck) = route(Graph(nodes, edges), [long_net()]) else panic("there's no way through")
+  board = grid(21, 5, (x, _) => x != 10)
+  :stuck(stuck) = route(board.graph(), [long_net()]) else panic("there's no way through")
   expect stuck.unjoined == [0] and stuck.trees == [Tree.empty()] and stuck.hot_spots == []
 }
 
 test "a new terminal is joined to the earlier route" {
   earlier = straight_runs(9, [(0, 0), (0, 4), (8, 4), (8, 0)])
   terminals: List<Int> = each([0, 8, 31], [31, 8, 0])
-  trees = routed(open_grid(9, 5), [Net { terminals, earlier }])
+  trees = routed(open_grid(9, 5).graph(), [Net { terminals, earlier }])
   expect ends_of(trees[0].links) == ends_of(copy earlier.links + [Link { from: 40, to: 31 }])
 }
 
 test "a terminal that has moved is reached from the nearest part of the earlier route" {
   earlier = straight_runs(9, [(0, 0), (0, 4), (8, 4), (8, 0)])
-  trees = routed(open_grid(9, 5), [Net { terminals: each([0, 16], [16, 0]), earlier }])
+  trees = routed(open_grid(9, 5).graph(), [Net { terminals: each([0, 16], [16, 0]), earlier }])
   repaired = straight_runs(9, [(0, 0), (0, 4), (8, 4), (8, 1), (7, 1)])
   expect ends_of(trees[0].links) == ends_of(repaired.links)
 }
@@ -151,8 +151,8 @@ test "crowding makes an earlier route dear, however much its nodes would have co
 
 test "a new net doesn't take what's left of a broken route, whichever is listed first" {
   // The new net's shortest way is along row 2, past two obstacles that reach down from row 0.
-  (nodes, edges) = grid(21, 5, (x, y) => not (x is 4 | 7 and y < 2) and (x, y) != (15, 2))
-  graph = Graph(nodes, edges + [Edge { from: 3, to: 8, cost: 50 }])
+  board = grid(21, 5, (x, y) => not (x is 4 | 7 and y < 2) and (x, y) != (15, 2))
+  graph = Graph(copy board.nodes, copy board.edges + [Edge { from: 3, to: 8, cost: 50 }])
   var nets = [long_net(), Net { terminals: [3, 8] }]
   broken = each(0, 1)
   nets.swap(0, broken)
