@@ -34,6 +34,22 @@ pub fn Design.beside(take self, other: Design) -> Design {
   self
 }
 
+// Each edge is given by its two ends and its cost.
+pub fn sketch(capacities: [Size], edges: [(Int, Int, Size)]) -> Design {
+  Design {
+    nodes: capacities.map(capacity => Node { capacity }),
+    edges: edges.map(((from, to, cost)) => Edge { from, to, cost }),
+  }
+}
+
+// Nodes 0 to 3 all touch node 4. One net joins 0 and 1, another joins 2 and 3, and both need it.
+pub fn crossing() -> Design {
+  sketch(List.filled(5, 1), List.filled_by(4, from => (from, 4, 1))).joining([[0, 1], [2, 3]])
+}
+
+// README.md's first example, which is a crossing whose first net has a long way round, by node 5.
+pub fn star(detour: Size = 10) -> Design { crossing().with_detour(0, 1, detour) }
+
 // The node at (x, y) is numbered `y * width + x`, and is an obstacle unless it's open.
 pub fn grid(width: Size, height: Size, is_open: fn(Int, Int) -> Bool) -> Design {
   var design = Design {}
@@ -67,26 +83,26 @@ pub fn Design.with_nets(take self, take nets: List<Net>) -> Design {
   self
 }
 
-pub fn Design.without_positions(take self) -> Design {
-  @nodes = @nodes.map(node => Node { capacity: node.capacity, cost: node.cost })
+// Replaces the nets with ones that have these terminals, and nothing else.
+pub fn Design.joining(take self, nets: List<List<Int>>) -> Design {
+  @with_nets(nets.map(terminals => Net { terminals }))
+}
+
+pub fn Design.with_capacity(take self, node: Int, capacity: Size) -> Design {
+  @nodes[node].capacity = capacity
   self
 }
 
-// Two nets both need node 4.
-pub fn crossing() -> Design {
-  Design {
-    nodes: List.filled(5, Node {}),
-    edges: List.filled_by(4, from => Edge { from, to: 4 }),
-    nets: [Net { terminals: [0, 1] }, Net { terminals: [2, 3] }],
-  }
+// Adds a node that has an edge of this cost to each of two others.
+pub fn Design.with_detour(take self, from: Int, to: Int, cost: Size) -> Design {
+  @edges.extend([Edge { from, to: @nodes.size, cost }, Edge { from: @nodes.size, to, cost }])
+  @nodes.push(Node {})
+  self
 }
 
-// A crossing whose first net has a long way round, by node 5.
-pub fn star() -> Design {
-  var design = crossing()
-  design.nodes.push(Node {})
-  design.edges.extend([Edge { from: 0, to: 5, cost: 1000 }, Edge { from: 5, to: 1, cost: 1000 }])
-  design
+pub fn Design.without_positions(take self) -> Design {
+  @nodes = @nodes.map(node => Node { capacity: node.capacity, cost: node.cost })
+  self
 }
 
 pub type Order = as_laid | reversed | shuffled

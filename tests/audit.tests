@@ -1,6 +1,7 @@
 // The spec's rules, written slowly from its words. None of this calls the package's own checks.
 
-import wireroute { Graph, HotSpot, Link, Net, Outcome, Stuck, Tree, route }
+import wireroute { Graph, HotSpot, Link, Net, Outcome, Rounds, Stuck, Tree }
+import ../samples/designs { Design }
 
 pub fn trees_of(outcome: Outcome) -> List<Tree> {
   match outcome {
@@ -201,16 +202,18 @@ pub fn discounted(graph: Graph, earlier: Tree) -> Graph {
   Graph(nodes, edges)
 }
 
-pub fn routed(graph: Graph, nets: [Net], rounds: Int = 200) -> List<Tree> {
-  outcome = route(graph, nets, rounds)
-  audit(graph, nets, outcome)
-  :routed(trees) = outcome else panic("there's room")
+// Routes a design that has an answer, and returns its trees once they've passed the audit.
+pub fn routed(design: Design, rounds: Rounds? = none) -> List<Tree> {
+  outcome = design.outcome(rounds)
+  audit(design.graph(), design.nets, outcome)
+  :routed(trees) = outcome else panic("the design should be routed")
   trees
 }
 
-pub fn stuck(graph: Graph, nets: [Net], rounds: Int = 200) -> Stuck {
-  outcome = route(graph, nets, rounds)
-  audit(graph, nets, outcome)
-  :stuck(report) = outcome else panic("there's no answer")
+// Routes a design that gets stuck, and returns the report once it has passed the audit.
+pub fn stuck(design: Design, rounds: Rounds? = none) -> Stuck {
+  outcome = design.outcome(rounds)
+  audit(design.graph(), design.nets, outcome)
+  :stuck(report) = outcome else panic("the design should be stuck")
   report
 }

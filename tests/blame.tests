@@ -11,7 +11,7 @@ type Variation = apart | joined | with_earlier_routes
 
 test "beside an overfull bus, a net still takes the long way round" {
   set_time_limit(120s)
-  var design = half_bus(10).beside(star())
+  var design = half_bus(10).beside(star(1000))
   first = design.nodes.size - 6
   match each(Variation.all) {
     :apart => {}
@@ -31,7 +31,7 @@ test "beside an overfull bus, a net still takes the long way round" {
 
 test "a net that's locked, or barred from the long way round, stays on its hot spot" {
   set_time_limit(120s)
-  var design = half_bus(10).beside(star())
+  var design = half_bus(10).beside(star(1000))
   first = design.nodes.size - 6
   direct = Tree.of_path([first, first + 4, first + 1])
   is_locked = each(true, false)
@@ -43,7 +43,7 @@ test "a net that's locked, or barred from the long way round, stays on its hot s
 }
 
 test "one round shows where nets would overlap, even if there's a way round" {
-  :stuck(stuck) = route(star().graph(), star().nets, 1) else panic("it's too soon")
+  :stuck(stuck) = star(1000).outcome(1) else panic("it's too soon")
   expect stuck.hot_spots == [HotSpot { node: 4, capacity: 1, nets: [0, 1] }]
 }
 
