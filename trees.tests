@@ -16,6 +16,12 @@ expect Tree.of_links(links_of([(1, 1)])) fails NotATree {}
 expect Tree.of_links(links_of([(1, 2), (2, 1)])) fails NotATree {}
 expect Tree.of_links(links_of([(1, 2), (3, 4), (4, 5), (5, 3)])) fails NotATree {}
 
+test "a cycle and a gap are both explained" {
+  message = "the route has a cycle, or isn't all in one piece"
+  expect Tree.of_path([1, 2, 1]) fails e and "{e}" == message
+  expect Tree.of_links(links_of([(0, 1), (2, 3)])) fails e and "{e}" == message
+}
+
 expect Tree.grown(1, links_of([(2, 3), (1, 2)])) is none
 
 test "hops are counted up and down the tree" {

@@ -48,6 +48,19 @@ test "a new net goes the long way round, if that spares a good route" {
   expect trees[0] == design.nets[0].earlier and trees[1].nodes.has(6)
 }
 
+test "even an empty earlier route makes the nets look for free room first" {
+  var design = star_with_two_detours()
+  expect stuck(design, 1).hot_spots == [HotSpot { node: 4, capacity: 1, nets: [0, 1] }]
+  design.nets[0].earlier = Tree.empty()
+  expect routed(design, 1) == [Tree.of_path([0, 4, 1]), Tree.of_path([2, 6, 3])]
+}
+
+test "a net that has lost its terminals gives up its whole earlier route" {
+  var design = star()
+  design.nets[0] = Net { terminals: [], earlier: Tree.of_path([0, 4, 1]) }
+  expect routed(design, 1) == [Tree.empty(), Tree.of_path([2, 4, 3])]
+}
+
 test "an earlier route on a locked net doesn't change how the others are routed" {
   var design = star_with_two_detours()
   design.nets[0].locked = Tree.of_path([0, 4, 1])

@@ -1,6 +1,6 @@
 // The rules of routing afresh, each on a design that's small enough to work out by hand.
 
-import wireroute { BadNet, HotSpot, Link, Net, Tree }
+import wireroute { BadNet, HotSpot, Link, Net, Node, Tree }
 import ../samples/designs { Design, sketch, star }
 import ./audit { routed, stuck }
 
@@ -23,6 +23,16 @@ test "no detour is too dear to take" {
 
 test "nets share a node that has room for both" {
   expect sorted_nodes(routed(star().with_capacity(4, 2))) == [[0, 1, 4], [2, 3, 4]]
+}
+
+test "an edge has no capacity, unless a node is put in the middle of it" {
+  edges: List<(Int, Int, Size)> = [(0, 4, 1), (2, 4, 1), (4, 5, 1), (5, 1, 1), (5, 3, 1)]
+  var design = sketch([1, 1, 1, 1, 2, 2], edges).joining([[0, 1], [2, 3]])
+  expect routed(design) == [Tree.of_path([0, 4, 5, 1]), Tree.of_path([2, 4, 5, 3])]
+
+  _ = design.edges.remove(2)
+  report = stuck(design.with_detour(4, 5, 1))
+  expect report.hot_spots == [HotSpot { node: 6, capacity: 1, nets: [0, 1] }]
 }
 
 test "the first round allows overlaps" {
@@ -84,6 +94,19 @@ test "a locked route stays, even when moving it would solve everything" {
   expect report.hot_spots == [HotSpot { node: 4, capacity: 1, nets: [0, 1] }]
 }
 
+test "a locked route across an obstacle isn't refused, and doesn't open it to other nets" {
+  report = stuck(star().with_capacity(4, 0).with_nets([locked([0, 4, 1]), net([2, 3])]))
+  expect report.trees == [Tree.of_path([0, 4, 1]), Tree.empty()]
+  expect report.hot_spots == [HotSpot { node: 4, capacity: 0, nets: [0] }]
+  expect report.unjoined == [1]
+}
+
+test "a locked route takes up room even if its net has no terminals" {
+  lock = Tree.of_path([4])
+  design = star().with_nets([Net { terminals: [], locked: lock }, net([0, 1])])
+  expect design.outcome() == :routed([lock, Tree.of_path([0, 5, 1])])
+}
+
 test "a net goes around a locked route, and a locked detour isn't shortened" {
   around = routed(star().with_nets([net([0, 1]), locked([2, 4, 3])]))
   expect sorted_nodes(around) == [[0, 1, 5], [2, 3, 4]]
@@ -106,6 +129,14 @@ test "a net that's cut off by another's terminal is unjoined, and the rest are r
   report = stuck(star().with_capacity(4, 9).joining([[2, 3], [4], [0, 1]]))
   expect report.unjoined == [0] and report.hot_spots == []
   expect sorted_nodes(report.trees) == [[], [4], [0, 1, 5]]
+}
+
+test "an unjoined net's terminals are still closed to the others" {
+  var design = star().with_capacity(4, 3).joining([[4, 6], [0, 1], [2, 3]])
+  design.nodes.push(Node {})
+  report = stuck(design)
+  expect report.hot_spots == [] and report.unjoined == [0, 2]
+  expect sorted_nodes(report.trees) == [[], [0, 1, 5], []]
 }
 
 test "nets may end at one terminal, up to its capacity" {
