@@ -1,20 +1,21 @@
 import random
 import ./graphs { Edge, Node }
 import ./nets { owners_of }
+import ./samples/designs { Design }
 import ./tests/audit
 
 test "a net is found to be cut off whenever it is, unless terminals are shared" (seed: Int) {
   var rng = random.new(seed)
   nodes = List.filled_by(12, _ => Node { capacity: rng.below(4) })
   edges = List.filled_by(18, _ => Edge { from: rng.below(12), to: rng.below(12) })
-  graph = Graph(nodes, edges)
   nets = List.filled_by(3, _ => Net { terminals: List.filled_by(rng.below(4), _ => rng.below(12)) })
+  design = Design { nodes, edges, nets }
 
-  owners = owners_of(nets)
+  (graph, owners) = (design.graph(), owners_of(nets))
   regions = Regions(graph, owners)
   for own in 0..nets.size {
     is_cut_off = regions.is_cut_off(graph, nets, owners, own)
-    if audit.has_route(graph, nets, own) {
+    if audit.has_route(design, own) {
       expect not is_cut_off
     } else {
       expect is_cut_off or owners.any((_, owner) => owner is :several)

@@ -1,7 +1,8 @@
 // Times the router on boards of several kinds. Name some of them to run only those.
 
-import wireroute { Tree, route }
-import ../samples/boards { Scatter, add_tight_door, board, scattered_nets }
+import wireroute { Graph, Tree, route }
+import ../samples/boards { Scatter, scattered_board, with_tight_door }
+import ../samples/designs { Design }
 
 table Case | side: Size | nets: Size | terminals: Size | spread: Size {
   dense    | 100        | 190        | 3               | 24
@@ -19,8 +20,12 @@ fn main() {
   for case in Case.all {
     if not wanted.is_empty() and not wanted.any(name => name == case.name) { continue }
     scatter = Scatter { nets: case.nets, terminals: case.terminals, spread: case.spread }
-    var graph = board(case.side), nets = scattered_nets(case.side, scatter, 1)
-    if case is :door { add_tight_door(edit graph, edit nets) }
+    var design = scattered_board(case.side, scatter, 1)
+    if case is :door { design = with_tight_door(design) }
+
+    // Making the graph isn't timed, and a copy of it would count against the memory.
+    Design { nodes, edges, nets } = take design
+    graph = Graph(nodes, edges)
 
     start = Clock.monotonic()
     outcome = route(graph, nets)

@@ -1,10 +1,11 @@
 // Makes up circuit boards to route, for the benchmark and the tests.
 
 import random
-import wireroute { Edge, Graph, Net, Node, Tree }
+import wireroute { Edge, Net, Node, Tree }
+import ./designs { Design }
 
 // A square grid with two layers. Each layer is cheaper in one direction, and a via costs extra.
-pub fn board(side: Size) -> Graph {
+pub fn board(side: Size) -> Design {
   var nodes = List<Node>(), edges = List<Edge>()
   for layer in 0..2 {
     for y in 0..side {
@@ -18,26 +19,27 @@ pub fn board(side: Size) -> Graph {
     }
   }
 
-  Graph(nodes, edges)
+  Design { nodes, edges }
 }
 
 // Adds a room with one door to the board, and two nets that both have to get into it.
-pub fn add_tight_door(edit graph: Graph, edit nets: List<Net>) {
-  door = graph.nodes.size
-  edges = [1, door + 1, door + 2].map(to => Edge { from: door, to, cost: 4 })
-  nets.push(Net { terminals: [door - 1, door + 1] })
-  nets.push(Net { terminals: [door - 3, door + 2] })
-  graph = Graph(copy graph.nodes + List.filled(3, Node {}), copy graph.edges + edges)
+pub fn with_tight_door(take design: Design) -> Design {
+  door = design.nodes.size
+  design.nodes.grow_by(3, Node {})
+  design.edges.extend([1, door + 1, door + 2].map(to => Edge { from: door, to, cost: 4 }))
+  design.nets.push(Net { terminals: [door - 1, door + 1] })
+  design.nets.push(Net { terminals: [door - 3, door + 2] })
+  design
 }
 
 // Each net's terminals are scattered over a square that's `spread` wide, on the top layer. They're
 // at even coordinates, so that they can't wall each other in.
 pub data Scatter { nets: Size, terminals: Size, spread: Size }
 
-pub fn scattered_nets(side: Size, scatter: Scatter, seed: Int) -> List<Net> {
+pub fn scattered_board(side: Size, scatter: Scatter, seed: Int) -> Design {
   var rng = random.new(seed), taken = Set<Int>()
   reach = scatter.spread / 2
-  List.filled_by(scatter.nets, _ => {
+  nets = List.filled_by(scatter.nets, _ => {
     (left, top) = (rng.between(0, side / 2 - reach), rng.between(0, side / 2 - reach))
     var terminals = List<Int>()
     while terminals.size < scatter.terminals {
@@ -47,42 +49,48 @@ pub fn scattered_nets(side: Size, scatter: Scatter, seed: Int) -> List<Net> {
 
     Net { terminals }
   })
+
+  board(side).with_nets(nets)
 }
 
 // A square grid with two layers, on which a step costs 1 and a via costs 3.
-pub fn plain_board(side: Size) -> Graph {
-  graph = board(side)
-  Graph(copy graph.nodes, graph.edges.map(edge => {
-    Edge { ..edge, cost: if edge.to - edge.from > side { 3 } else { 1 } }
-  }))
+pub fn plain_board(side: Size) -> Design {
+  var design = board(side)
+  for edit edge in design.edges {
+    edge.cost = if edge.to - edge.from > side { 3 } else { 1 }
+  }
+
+  design
 }
 
-// There's a net in each square of the top layer that's 10 wide.
-pub fn pad_nets(side: Size, has_third_pad: Bool) -> List<Net> {
+// A plain board that has a net in each square of the top layer that's 10 wide.
+pub fn pad_board(side: Size, has_third_pad: Bool) -> Design {
   places: List<(Int, Int)> = [(2, 2), (7, 6), (2, 7)]
   across = side / 10
-  List.filled_by(across * across, net => {
+  nets = List.filled_by(across * across, net => {
     corner = 10 * (net / across * side + net % across)
     Net { terminals: places[..2 + Int(has_third_pad)].map(((x, y)) => corner + y * side + x) }
   })
+
+  plain_board(side).with_nets(nets)
 }
 
 // Gives a cost to each node that's within `radius` edges of a terminal, and isn't one.
-pub fn with_halos(graph: Graph, nets: [Net], radius: Size, cost: Size) -> Graph {
-  var nodes = copy graph.nodes, inside = Set.of(nets.flat_map(net => net.terminals))
+pub fn with_halos(take design: Design, radius: Size, cost: Size) -> Design {
+  var inside = Set.of(design.nets.flat_map(net => net.terminals))
   for _ in 0..radius {
-    rim = graph.edges.filter(edge => inside.has(edge.from) != inside.has(edge.to))
+    rim = design.edges.filter(edge => inside.has(edge.from) != inside.has(edge.to))
     for node in rim.flat_map(edge => [edge.from, edge.to]) {
-      if inside.add(node) { nodes[node].cost = cost }
+      if inside.add(node) { design.nodes[node].cost = cost }
     }
   }
 
-  Graph(nodes, copy graph.edges)
+  design
 }
 
-// Each net has three terminals in a square of the top layer that's `spread` wide. No terminal is
-// next to another net's, even diagonally.
-pub fn spaced_nets(side: Size, count: Size, spread: Size, seed: Int) -> List<Net> {
+// On a plain board, each net has three terminals in a square of the top layer that's `spread` wide.
+// No terminal is next to another net's, even diagonally.
+pub fn spaced_board(side: Size, count: Size, spread: Size, seed: Int) -> Design {
   var rng = random.new(seed), taken = Set<(Int, Int)>(), nets = List<Net>()
   while nets.size < count {
     (left, top) = (rng.between(0, side - spread), rng.between(0, side - spread))
@@ -95,13 +103,7 @@ pub fn spaced_nets(side: Size, count: Size, spread: Size, seed: Int) -> List<Net
     }
   }
 
-  nets
-}
-
-// Gives the first of the nets these trees as their earlier routes.
-pub fn with_earlier(take nets: List<Net>, trees: [Tree]) -> List<Net> {
-  for own, tree in trees { nets[own].earlier = tree }
-  nets
+  plain_board(side).with_nets(nets)
 }
 
 pub fn count_moved(nets: [Net], trees: [Tree]) -> Int {

@@ -12,6 +12,15 @@ pub fn Design.outcome(self, rounds: Rounds? = none) -> Outcome {
   if rounds is some(limit) { route(@graph(), @nets, limit) } else { route(@graph(), @nets) }
 }
 
+pub fn trees_of(outcome: Outcome) -> List<Tree> {
+  match outcome {
+    :routed(trees) => trees
+    :stuck(stuck) => stuck.trees
+  }
+}
+
+pub fn Design.trees(self, rounds: Rounds? = none) -> List<Tree> { trees_of(@outcome(rounds)) }
+
 pub fn Design.hot_spots(self) -> List<HotSpot> {
   if @outcome() is :stuck(stuck) { stuck.hot_spots } else { [] }
 }
@@ -86,6 +95,12 @@ pub fn Design.with_nets(take self, take nets: List<Net>) -> Design {
 // Replaces the nets with ones that have these terminals, and nothing else.
 pub fn Design.joining(take self, nets: List<List<Int>>) -> Design {
   @with_nets(nets.map(terminals => Net { terminals }))
+}
+
+// Gives the first of the nets these trees as their earlier routes.
+pub fn Design.with_earlier(take self, trees: [Tree]) -> Design {
+  for own, tree in trees { @nets[own].earlier = tree }
+  self
 }
 
 pub fn Design.with_capacity(take self, node: Int, capacity: Size) -> Design {

@@ -1,16 +1,17 @@
 // Routes inputs that are large in different ways. Work that's quadratic in any of them would take
 // minutes, and is caught by its time.
 
-import wireroute { Edge, Graph, Net, Node, Tree, route }
+import wireroute { Edge, Net, Node, Tree, route }
 import ../samples/boards {
-  Scatter, board, pad_nets, plain_board, scattered_nets, spaced_nets, with_earlier, with_halos,
+  Scatter, board, pad_board, plain_board, scattered_board, spaced_board, with_halos,
 }
 import ../samples/buses { Plan }
+import ../samples/designs { Design }
 
 const size = 200_000
 
-fn count_links(graph: Graph, nets: [Net]) -> Int {
-  :routed(trees) = route(graph, nets) else panic("there's room for every net")
+fn count_links(design: Design) -> Int {
+  :routed(trees) = design.outcome() else panic("there's room for every net")
   trees.sum(tree => tree.links.size)
 }
 
@@ -22,20 +23,19 @@ fn check<E>(name: Str, is_right: fn() -> Bool fails E) fails E {
   if elapsed > 60s { panic("a large input took far too long") }
 }
 
-fn line() -> Graph {
+fn line() -> Design {
   edges = List.filled_by(size, from => Edge { from, to: from + 1 })
-  Graph(List.filled(size + 1, Node {}), edges)
+  Design { nodes: List.filled(size + 1, Node {}), edges }
 }
 
-// Node 0 is the hub.
-fn star(capacity: Size) -> Graph {
-  var nodes = List.filled(size + 1, Node {})
-  nodes[0].capacity = capacity
-  Graph(nodes, List.filled_by(size, spoke => Edge { from: 0, to: spoke + 1 }))
+// Node 0 has an edge to each of the others.
+fn hub(capacity: Size, spokes: Size = size) -> Design {
+  edges = List.filled_by(spokes, spoke => Edge { from: 0, to: spoke + 1 })
+  Design { nodes: List.filled(spokes + 1, Node {}), edges }.with_capacity(0, capacity)
 }
 
-fn count_unjoined(graph: Graph, nets: [Net]) -> Int {
-  :stuck(stuck) = route(graph, nets) else panic("some nets are cut off")
+fn count_unjoined(design: Design) -> Int {
+  :stuck(stuck) = design.outcome() else panic("some nets are cut off")
   stuck.unjoined.size
 }
 
@@ -50,76 +50,77 @@ fn crossing_nets() -> List<Net> {
 }
 
 // The nodes beside the second terminal of each net.
-fn rings(graph: Graph, nets: [Net]) -> List<Int> {
-  ends = Set.of(nets.map(net => net.terminals[1]))
-  graph.edges.filter_map(edge => {
+fn rings(design: Design) -> List<Int> {
+  ends = Set.of(design.nets.map(net => net.terminals[1]))
+  design.edges.filter_map(edge => {
     if ends.has(edge.from) { edge.to } else if ends.has(edge.to) { edge.from } else { none }
   })
 }
 
-fn with_obstacles(graph: Graph, obstacles: [Int]) -> Graph {
-  var nodes = copy graph.nodes
-  for node in obstacles { nodes[node].capacity = 0 }
-  Graph(nodes, copy graph.edges)
+fn with_obstacles(take design: Design, obstacles: [Int]) -> Design {
+  for node in obstacles { design.nodes[node].capacity = 0 }
+  design
 }
 
 // The nodes around each terminal cost 1,000, and so each net has to pay that for each step out.
 fn check_pads(name: Str, width: Size, has_third_pad: Bool, radius: Size, limit: Duration) {
-  nets = pad_nets(width, has_third_pad)
-  graph = with_halos(plain_board(width), nets, radius, 1000)
+  design = with_halos(pad_board(width, has_third_pad), radius, 1000)
   start = Clock.monotonic()
-  check(name, () => count_links(graph, nets) == nets.size * (9 + Int(has_third_pad)))
+  check(name, () => count_links(design) == design.nets.size * (9 + Int(has_third_pad)))
   if Clock.monotonic() - start > limit { panic("dear nodes around terminals took too long") }
 }
 
-// Routes a board without its last net, and then adds that.
-fn check_edit(name: Str, graph: Graph, nets: [Net]) {
+// Routes a board without its last net, and then adds that. Making the graph isn't timed.
+fn check_edit(name: Str, design: Design) {
+  (graph, last) = (design.graph(), design.nets.size - 1)
   start = Clock.monotonic()
-  :routed(trees) = route(graph, nets[..nets.size - 1]) else panic("there's room for every net")
+  :routed(trees) = route(graph, design.nets[..last]) else panic("there's room for every net")
   afresh = Clock.monotonic() - start
-  edited = with_earlier(nets, trees)
+  edited = design.with_earlier(trees)
   restart = Clock.monotonic()
-  check(name, () => route(graph, edited) is :routed(_))
+  check(name, () => route(graph, edited.nets) is :routed(_))
   if Clock.monotonic() - restart > afresh / 5 { panic("a small edit took too long") }
 }
 
 fn check_earlier_routes() {
-  check_edit("one more net on a large board", plain_board(side), spaced_nets(side, 3000, 30, 1))
+  check_edit("one more net on a large board", spaced_board(side, 3000, 30, 1))
 
   all = List.filled_by(size + 1, node => node)
   (whole, half) = (Tree.of_path(all), Tree.of_path(all[..size / 2]))
   check("a long route that's mostly dropped", () => {
-    count_links(line(), [Net { terminals: [size / 2, size / 2 + 1], earlier: whole }]) == 1
+    count_links(line().with_nets([Net { terminals: [size / 2, size / 2 + 1], earlier: whole }]))
+      == 1
   })
 
   check("a long route that's half there", () => {
-    count_links(line(), [Net { terminals: [0, size], earlier: half }]) == size
+    count_links(line().with_nets([Net { terminals: [0, size], earlier: half }])) == size
   })
 
   check("many terminals that an earlier route misses", () => {
-    count_links(line(), [Net { terminals: all, earlier: half }]) == size
+    count_links(line().with_nets([Net { terminals: all, earlier: half }])) == size
   })
 
   check("many repairs that end at a hub", () => {
     nets = all[1..].map(node => Net { terminals: [0, node], earlier: Tree.of_path([0, node + 1]) })
-    count_links(star(size), nets) == size
+    count_links(hub(size).with_nets(nets)) == size
   })
 }
 
 fn check_barred_nodes() {
   all = List.filled_by(size + 1, node => node)
   check("every node a terminal, locked and barred", () => {
-    count_links(line(), [Net { terminals: all, locked: Tree.of_path(all), barred: all }]) == size
+    count_links(line().with_nets([Net { terminals: all, locked: Tree.of_path(all), barred: all }]))
+      == size
   })
 
   check("a long earlier route that's all barred", () => {
     nets = [Net { terminals: [0, size], earlier: Tree.of_path(all), barred: all }]
-    count_unjoined(line(), nets) == 1
+    count_unjoined(line().with_nets(nets)) == 1
   })
 
   check("many nets with a few barred nodes each", () => {
     nets = all[1..].map(node => Net { terminals: [0, node], barred: [0, node - 1] })
-    count_links(star(size), nets) == size
+    count_links(hub(size).with_nets(nets)) == size
   })
 
   // Each net goes down, across half of the board, and up.
@@ -129,12 +130,8 @@ fn check_barred_nodes() {
   })
 
   check("a layer that's barred to many nets", () => {
-    count_links(plain_board(side), nets) == nets.size * (side / 2 + 2)
+    count_links(plain_board(side).with_nets(nets)) == nets.size * (side / 2 + 2)
   })
-}
-
-fn count_hot_spots(graph: Graph, nets: [Net]) -> Int {
-  if route(graph, nets) is :stuck(stuck) { stuck.hot_spots.size } else { 0 }
 }
 
 // Each track stops on its row in every `period`th column, and there's a wall halfway between those.
@@ -163,15 +160,12 @@ fn check_crowding() {
     edges = List.filled_by(40_000, at => Edge { from: at / 4 * 5 + at % 4, to: at / 4 * 5 + 4 })
     nets =
       List.filled_by(20_000, at => Net { terminals: [edges[2 * at].from, edges[2 * at + 1].from] })
-    count_hot_spots(Graph(List.filled(50_000, Node {}), edges), nets) == 10_000
+    Design { nodes: List.filled(50_000, Node {}), edges, nets }.hot_spots().size == 10_000
   })
 
   check("one net too many through a hub", () => {
-    var nodes = List.filled(6001, Node {})
-    nodes[0].capacity = 2999
-    edges = List.filled_by(6000, spoke => Edge { from: 0, to: spoke + 1 })
     nets = List.filled_by(3000, at => Net { terminals: [2 * at + 1, 2 * at + 2] })
-    count_hot_spots(Graph(nodes, edges), nets) == 1
+    hub(2999, spokes: 6000).with_nets(nets).hot_spots().size == 1
   })
 }
 
@@ -185,37 +179,36 @@ fn main() {
   check_pads("dear nodes beside pads on a large board", 500, false, 1, 5s)
 
   all = List.filled_by(size + 1, node => node)
-  check("one long path", () => count_links(line(), [Net { terminals: [0, size] }]) == size)
+  check("one long path", () => count_links(line().joining([[0, size]])) == size)
   check("one long lock", () => {
-    count_links(line(), [Net { terminals: [0, size], locked: Tree.of_path(all) }]) == size
+    count_links(line().with_nets([Net { terminals: [0, size], locked: Tree.of_path(all) }])) == size
   })
 
-  check("every node a terminal", () => count_links(line(), [Net { terminals: all }]) == size)
-  check("one net around a hub", () => count_links(star(1), [Net { terminals: all[1..] }]) == size)
+  check("every node a terminal", () => count_links(line().joining([all])) == size)
+  check("one net around a hub", () => count_links(hub(1).joining([all[1..]])) == size)
 
   spokes = all[1..].map(node => Net { terminals: [0, node] })
-  check("many nets ending at a hub", () => count_links(star(size), spokes) == size)
+  check("many nets ending at a hub", () => count_links(hub(size).with_nets(spokes)) == size)
   check("one net too many at a hub", () => {
-    route(star(size - 1), spokes) is :stuck(stuck) and stuck.hot_spots[0].nets.size == size
+    hub(size - 1).with_nets(spokes).hot_spots()[0].nets.size == size
   })
 
   check("a busy board", () => {
-    nets = scattered_nets(400, Scatter { nets: 1500, terminals: 3, spread: 40 }, 1)
-    count_links(board(400), nets) > 0
+    count_links(scattered_board(400, Scatter { nets: 1500, terminals: 3, spread: 40 }, 1)) > 0
   })
 
-  (open, crossing) = (board(side), crossing_nets())
+  open = board(side).with_nets(crossing_nets())
   check("many terminals that are walled in", () => {
-    count_unjoined(with_obstacles(open, rings(open, crossing)), crossing) == crossing.size
+    count_unjoined(with_obstacles(open, rings(open))) == open.nets.size
   })
 
   check("many terminals that are hemmed in by others", () => {
-    others = rings(open, crossing).map(node => Net { terminals: [node] })
-    count_unjoined(open, copy crossing + others) == crossing.size
+    others = rings(open).map(node => Net { terminals: [node] })
+    count_unjoined(open.with_nets(copy open.nets + others)) == open.nets.size
   })
 
   check("a board in two halves", () => {
     wall = List.filled_by(2 * side, row => row * side + side / 2)
-    count_unjoined(with_obstacles(open, wall), crossing) == crossing.size
+    count_unjoined(with_obstacles(open, wall)) == open.nets.size
   })
 }

@@ -1,14 +1,7 @@
 // The spec's rules, written slowly from its words. None of this calls the package's own checks.
 
-import wireroute { Graph, HotSpot, Link, Net, Outcome, Rounds, Stuck, Tree }
-import ../samples/designs { Design }
-
-pub fn trees_of(outcome: Outcome) -> List<Tree> {
-  match outcome {
-    :routed(trees) => trees
-    :stuck(stuck) => stuck.trees
-  }
-}
+import wireroute { HotSpot, Link, Outcome, Rounds, Stuck, Tree }
+import ../samples/designs { Design, trees_of }
 
 pub fn nodes_of(links: [Link]) -> Set<Int> { Set.of(links.flat_map(link => [link.from, link.to])) }
 
@@ -24,14 +17,17 @@ fn form_a_tree(links: [Link]) -> Bool {
 }
 
 // Whether the links could be the route of this net, if no other net took up any room.
-pub fn is_route(graph: Graph, nets: [Net], own: Int, links: [Link]) -> Bool {
-  terminals = Set.of(nets[own].terminals)
+pub fn is_route(design: Design, own: Int, links: [Link]) -> Bool {
+  terminals = Set.of(design.nets[own].terminals)
   if links.is_empty() { return terminals.size <= 1 }
 
   nodes = nodes_of(links)
   if not nodes.has_all(terminals) or not form_a_tree(links) { return false }
-  if nets[own].barred.any(node => nodes.has(node) and not terminals.has(node)) { return false }
-  for other, net in nets {
+  if design.nets[own].barred.any(node => nodes.has(node) and not terminals.has(node)) {
+    return false
+  }
+
+  for other, net in design.nets {
     for node in net.terminals {
       uses = links.count(link => link.from == node or link.to == node)
       if other != own and uses > Int(terminals.has(node)) { return false }
@@ -39,34 +35,35 @@ pub fn is_route(graph: Graph, nets: [Net], own: Int, links: [Link]) -> Bool {
   }
 
   links.all(link => {
-    graph.edges.any(edge => [edge.from, edge.to].sorted() == [link.from, link.to].sorted())
+    design.edges.any(edge => [edge.from, edge.to].sorted() == [link.from, link.to].sorted())
   })
 }
 
 // Whether the net could be joined, if no other net took up any room. This floods the graph from
 // each node that the net may pass through.
-pub fn has_route(graph: Graph, nets: [Net], own: Int) -> Bool {
-  terminals = Set.of(nets[own].terminals)
+pub fn has_route(design: Design, own: Int) -> Bool {
+  terminals = Set.of(design.nets[own].terminals)
   if terminals.size <= 1 { return true }
 
-  var can_pass = List.filled_by(graph.nodes.size, node => {
-    (graph.nodes[node].capacity > 0 and not nets[own].barred.has(node)) or terminals.has(node)
+  var can_pass = List.filled_by(design.nodes.size, node => {
+    (design.nodes[node].capacity > 0 and not design.nets[own].barred.has(node))
+      or terminals.has(node)
   })
 
-  for other, net in nets {
+  for other, net in design.nets {
     for node in net.terminals {
       if other != own { can_pass[node] = false }
     }
   }
 
-  var neighbors = List.filled(graph.nodes.size, List<Int>())
-  for edge in graph.edges {
+  var neighbors = List.filled(design.nodes.size, List<Int>())
+  for edge in design.edges {
     if Set.of([edge.from, edge.to]) == terminals { return true }
     neighbors[edge.from].push(edge.to)
     neighbors[edge.to].push(edge.from)
   }
 
-  for start in 0..graph.nodes.size {
+  for start in 0..design.nodes.size {
     var reached = Set<Int>(), waiting: List<Int> = [start]
     while waiting.pop() is some(node) {
       reached.add(node)
@@ -80,8 +77,8 @@ pub fn has_route(graph: Graph, nets: [Net], own: Int) -> Bool {
 }
 
 // Returns the links of the net's good route, if it has one.
-pub fn good_links(graph: Graph, nets: [Net], own: Int) -> List<Link>? {
-  (net, earlier) = (nets[own], try nets[own].earlier)
+pub fn good_links(design: Design, own: Int) -> List<Link>? {
+  (net, earlier) = (design.nets[own], try design.nets[own].earlier)
   if net.locked is not none or not Set.of(earlier.nodes).has_all(Set.of(net.terminals)) {
     return none
   }
@@ -94,30 +91,30 @@ pub fn good_links(graph: Graph, nets: [Net], own: Int) -> List<Link>? {
   }
 
   is_open = nodes_of(links).all(node => {
-    net.terminals.has(node) or (graph.nodes.get(node) is some(place) and place.capacity > 0)
+    net.terminals.has(node) or (design.nodes.get(node) is some(place) and place.capacity > 0)
   })
 
-  if is_open and is_route(graph, nets, own, links) { links } else { none }
+  if is_open and is_route(design, own, links) { links } else { none }
 }
 
 // A net is on its good route, unless the others leave it no room there.
-fn audit_keeping(graph: Graph, nets: [Net], trees: [Tree], own: Int) {
-  good = good_links(graph, nets, own) else return
-  has_room = nodes_of(good).all(node => {
+fn audit_keeping(design: Design, trees: [Tree], own: Int) {
+  good = good_links(design, own) else return
+  is_free = nodes_of(good).all(node => {
     others = trees.count(tree => tree.nodes.has(node)) - Int(trees[own].nodes.has(node))
-    nets[own].terminals.has(node) or others < graph.nodes[node].capacity
+    design.nets[own].terminals.has(node) or others < design.nodes[node].capacity
   })
 
-  if not has_room { return }
+  if not is_free { return }
   expect trees[own].links == good
-  if nets[own].earlier is some(earlier) and earlier.links == good and not good.is_empty() {
+  if design.nets[own].earlier is some(earlier) and earlier.links == good and not good.is_empty() {
     expect trees[own] == earlier
   }
 }
 
-fn recount(graph: Graph, trees: [Tree]) -> List<HotSpot> {
+fn recount(design: Design, trees: [Tree]) -> List<HotSpot> {
   var spots = List<HotSpot>()
-  for number, node in graph.nodes {
+  for number, node in design.nodes {
     nets = List.filled_by(trees.size, net => net).filter(net => trees[net].nodes.has(number))
     if nets.size > node.capacity {
       spots.push(HotSpot { node: number, capacity: node.capacity, nets })
@@ -127,33 +124,33 @@ fn recount(graph: Graph, trees: [Tree]) -> List<HotSpot> {
   spots
 }
 
-pub fn audit(graph: Graph, nets: [Net], outcome: Outcome) {
+pub fn audit(design: Design, outcome: Outcome) {
   trees = trees_of(outcome)
-  expect trees.size == nets.size
+  expect trees.size == design.nets.size
 
   var unjoined = List<Int>()
   for index, tree in trees {
-    net = nets[index]
+    net = design.nets[index]
     if net.locked is some(locked) { expect tree == locked }
-    audit_keeping(graph, nets, trees, index)
+    audit_keeping(design, trees, index)
     if tree.nodes.is_empty() and not net.terminals.is_empty() {
-      expect not has_route(graph, nets, index)
+      expect not has_route(design, index)
       unjoined.push(index)
       continue
     }
 
-    expect is_route(graph, nets, index, tree.links)
+    expect is_route(design, index, tree.links)
     expect Set.of(tree.nodes) == nodes_of(tree.links).union(Set.of(net.terminals))
     if net.locked is not none { continue }
 
     // The package's own routes have no loose ends, and stay off closed nodes.
     for node in tree.nodes.filter(each_node => not net.terminals.has(each_node)) {
       expect tree.links.count(link => link.from == node or link.to == node) >= 2
-      expect graph.nodes[node].capacity > 0
+      expect design.nodes[node].capacity > 0
     }
   }
 
-  spots = recount(graph, trees)
+  spots = recount(design, trees)
   expect (outcome is :routed(_)) == (spots.is_empty() and unjoined.is_empty())
   if outcome is :stuck(stuck) {
     expect stuck.hot_spots == spots and stuck.unjoined == unjoined
@@ -162,36 +159,36 @@ pub fn audit(graph: Graph, nets: [Net], outcome: Outcome) {
 
 // No unlocked net is on a hot spot, other than its own terminals, if the other trees leave it a
 // way.
-pub fn audit_blame(graph: Graph, nets: [Net], outcome: Outcome) {
+pub fn audit_blame(design: Design, outcome: Outcome) {
   :stuck(stuck) = outcome else return
-  for own, net in nets {
+  for own, net in design.nets {
     is_blamed = stuck.hot_spots.any(spot => spot.nets.has(own) and not net.terminals.has(spot.node))
     if net.locked is not none or not is_blamed { continue }
 
-    var nodes = copy graph.nodes
+    var nodes = copy design.nodes
     for other, tree in stuck.trees {
       for node in tree.nodes {
         if other != own and nodes[node].capacity > 0 { nodes[node].capacity -= 1 }
       }
     }
 
-    expect not has_route(Graph(nodes, copy graph.edges), nets, own)
+    expect not has_route(Design { ..design, nodes }, own)
   }
 }
 
-pub fn cost_of(graph: Graph, links: [Link]) -> Int {
-  nodes_of(links).keys().sum(node => graph.nodes[node].cost) + links.sum(link => {
+pub fn cost_of(design: Design, links: [Link]) -> Int {
+  nodes_of(links).keys().sum(node => design.nodes[node].cost) + links.sum(link => {
     edges =
-      graph.edges.filter(edge => [edge.from, edge.to].sorted() == [link.from, link.to].sorted())
+      design.edges.filter(edge => [edge.from, edge.to].sorted() == [link.from, link.to].sorted())
     edges.map(edge => edge.cost).min() else panic("the link follows an edge")
   })
 }
 
-// Returns the graph as a net sees it, with the nodes and links of its earlier route at no cost.
-pub fn discounted(graph: Graph, earlier: Tree) -> Graph {
-  var nodes = copy graph.nodes, edges = copy graph.edges
+// Returns the design as a net sees it, with the nodes and links of its earlier route at no cost.
+pub fn discounted(design: Design, earlier: Tree) -> Design {
+  var nodes = copy design.nodes, edges = copy design.edges
   for node in earlier.nodes {
-    if graph.has_node(node) { nodes[node].cost = 0 }
+    if 0 <= node < nodes.size { nodes[node].cost = 0 }
   }
 
   linked = Set.of(earlier.links.flat_map(link => [(link.from, link.to), (link.to, link.from)]))
@@ -199,13 +196,13 @@ pub fn discounted(graph: Graph, earlier: Tree) -> Graph {
     if linked.has((edge.from, edge.to)) { edge.cost = 0 }
   }
 
-  Graph(nodes, edges)
+  Design { ..design, nodes, edges }
 }
 
 // Routes a design that has an answer, and returns its trees once they've passed the audit.
 pub fn routed(design: Design, rounds: Rounds? = none) -> List<Tree> {
   outcome = design.outcome(rounds)
-  audit(design.graph(), design.nets, outcome)
+  audit(design, outcome)
   :routed(trees) = outcome else panic("the design should be routed")
   trees
 }
@@ -213,7 +210,7 @@ pub fn routed(design: Design, rounds: Rounds? = none) -> List<Tree> {
 // Routes a design that gets stuck, and returns the report once it has passed the audit.
 pub fn stuck(design: Design, rounds: Rounds? = none) -> Stuck {
   outcome = design.outcome(rounds)
-  audit(design.graph(), design.nets, outcome)
+  audit(design, outcome)
   :stuck(report) = outcome else panic("the design should be stuck")
   report
 }

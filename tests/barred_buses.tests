@@ -28,7 +28,7 @@ test "a bus that's barred from a row it needs is crowded all along its corridor"
   }
 
   outcome = design.outcome()
-  audit(design.graph(), design.nets, outcome)
+  audit(design, outcome)
   :stuck(stuck) = outcome else panic("there are five nets and four rows")
   expect stuck.unjoined == []
   for column in 15..35 { expect stuck.hot_spots.any(spot => spot.node % 50 == column) }

@@ -3,7 +3,7 @@
 import wireroute { BadNet, HotSpot, Net, Stuck, Tree }
 import ../samples/boards { plain_board }
 import ../samples/buses { bus }
-import ../samples/designs { Design, open_grid, star, straight_runs }
+import ../samples/designs { open_grid, star, straight_runs }
 import ./audit { cost_of, routed, stuck }
 
 test "a barred node that isn't in the graph is refused" {
@@ -59,10 +59,10 @@ test "barring a net's own terminals has no effect" {
 }
 
 test "a net leaves a layer that's barred to it, and comes back only at its terminal" {
-  graph = plain_board(5)
-  nets: List<Net> = [Net { terminals: [0, 4], barred: List.filled_by(25, node => node) }]
-  tree = routed(Design { nodes: graph.nodes, edges: graph.edges, nets })[0]
-  expect tree.nodes == [0, 25, 26, 27, 28, 29, 4] and cost_of(graph, tree.links) == 10
+  net = Net { terminals: [0, 4], barred: List.filled_by(25, node => node) }
+  design = plain_board(5).with_nets([net])
+  tree = routed(design)[0]
+  expect tree.nodes == [0, 25, 26, 27, 28, 29, 4] and cost_of(design, tree.links) == 10
 }
 
 test "barring a terminal to one net doesn't open it to the next" {

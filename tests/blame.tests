@@ -1,11 +1,11 @@
 // When one part of a design is stuck, the hot spots are there and nowhere else.
 
 import random { Rng }
-import wireroute { Edge, HotSpot, Net, Node, Tree, route }
-import ../samples/boards { Scatter, board, scattered_nets, with_earlier }
+import wireroute { Edge, HotSpot, Net, Node, Tree }
+import ../samples/boards { Scatter, scattered_board }
 import ../samples/buses { Plan, bus, drawn_bus, half_bus }
-import ../samples/designs { Design, Order, crossing, star }
-import ./audit { audit, audit_blame, trees_of }
+import ../samples/designs { Design, Order, crossing, star, trees_of }
+import ./audit { audit, audit_blame }
 
 type Variation = apart | joined | with_earlier_routes
 
@@ -23,7 +23,7 @@ test "beside an overfull bus, a net still takes the long way round" {
   }
 
   outcome = design.outcome()
-  audit(design.graph(), design.nets, outcome)
+  audit(design, outcome)
   expect outcome is :stuck(stuck) and stuck.hot_spots.all(spot => spot.node < first)
   trees = trees_of(outcome)
   expect trees[10].nodes.has(first + 5) and trees[11].nodes.has(first + 4)
@@ -66,23 +66,20 @@ test "in a design of many parts, a net is on a hot spot only if it has no free w
   set_time_limit(120s)
   var rng = random.new(each(0..8)), design = half_bus(6)
   for _ in 0..60 { design = design.beside(small_part(edit rng)) }
-  if each(false, true) {
-    design.nets = with_earlier(design.nets, trees_of(route(design.graph(), design.nets, 1)))
-  }
+  if each(false, true) { design = design.with_earlier(design.trees(1)) }
 
   outcome = design.outcome()
-  audit(design.graph(), design.nets, outcome)
-  audit_blame(design.graph(), design.nets, outcome)
+  audit(design, outcome)
+  audit_blame(design, outcome)
 }
 
 test "on an overfull board, a net is on a hot spot only if it has no free way" {
   set_time_limit(120s)
-  graph = board(16)
-  var nets = scattered_nets(16, Scatter { nets: 20, terminals: 3, spread: 16 }, each(0..6))
-  if each(false, true) { nets = with_earlier(nets, trees_of(route(graph, nets, 1))) }
-  outcome = route(graph, nets, each(200, 230))
-  audit(graph, nets, outcome)
-  audit_blame(graph, nets, outcome)
+  var design = scattered_board(16, Scatter { nets: 20, terminals: 3, spread: 16 }, each(0..6))
+  if each(false, true) { design = design.with_earlier(design.trees(1)) }
+  outcome = design.outcome(each(200, 230))
+  audit(design, outcome)
+  audit_blame(design, outcome)
 }
 
 test "a bus that fits isn't blamed for crossings that have no answer" {
@@ -118,9 +115,8 @@ fn troubled(edit rng: Rng, trouble: Trouble) -> Design {
     :crossings => for _ in 0..300 { design = design.beside(crossing()) }
     :overfull_bus => design = half_bus(2 * rng.between(3, 5))
     :overfull_board => {
-      graph = board(20)
-      nets = scattered_nets(20, Scatter { nets: 32, terminals: 3, spread: 20 }, rng.below(100))
-      design = Design { nodes: graph.nodes, edges: graph.edges, nets }
+      scatter = Scatter { nets: 32, terminals: 3, spread: 20 }
+      design = scattered_board(20, scatter, rng.below(100))
     }
     :small_parts => for _ in 0..60 { design = design.beside(small_part(edit rng)) }
   }

@@ -1,6 +1,5 @@
 // Parallel tracks that go through a corridor, in order.
 
-import ../samples/boards { with_earlier }
 import ../samples/buses { Plan, bus }
 import ../samples/designs { Order, straight_runs }
 import ./audit { audit }
@@ -9,7 +8,7 @@ test "four tracks go through a corridor that's four wide, with positions or with
   design = each(bus(4), bus(4).without_positions())
   outcome = design.outcome()
   expect outcome is :routed(trees) and trees.sum(tree => tree.links.size) == 196
-  audit(design.graph(), design.nets, outcome)
+  audit(design, outcome)
 }
 
 test "each of these buses can be drawn by hand" {
@@ -44,13 +43,13 @@ test "a bus is routed around a track that's locked" {
   design.nets[1].locked = track
   outcome = design.outcome()
   expect outcome is :routed(trees) and trees[1] == track
-  audit(design.graph(), design.nets, outcome)
+  audit(design, outcome)
 }
 
 test "a bus that doesn't fit is crowded all along its corridor" {
   design = bus(5, -1)
   outcome = design.outcome()
-  audit(design.graph(), design.nets, outcome)
+  audit(design, outcome)
   :stuck(stuck) = outcome else panic("there are five nets and four rows")
   expect stuck.unjoined == []
   for column in 15..35 {
@@ -65,11 +64,11 @@ test "a bus is routed when any one of its tracks is added last" {
   var design = bus(n)
   left_out = design.nets.remove(last)
   :routed(trees) = design.outcome() else panic("there's a row to spare")
-  design.nets = with_earlier(design.nets, trees)
+  design = design.with_earlier(trees)
   design.nets.insert(last, left_out)
   outcome = design.outcome()
   expect outcome is :routed(_)
-  if n < 16 { audit(design.graph(), design.nets, outcome) }
+  if n < 16 { audit(design, outcome) }
 }
 
 test "three tracks that start far apart go through a door for three, in any order" {

@@ -3,10 +3,9 @@
 import graph { Network }
 import random { Rng }
 import wireroute { Edge, Net, Tree }
-import ../samples/boards { with_earlier }
 import ../samples/buses { Corridor, Plan, corridor_grid, every_third_row, stacked_buses, tracks_on }
 import ../samples/designs { Design }
-import ./audit { audit, trees_of }
+import ./audit { audit }
 
 // Hides what a design is, by changing all that shouldn't matter, and routes it.
 fn is_routed(edit rng: Rng, design: Design) -> Bool {
@@ -163,7 +162,7 @@ test "nets that were rerouted together keep the rules, and have no loose ends" {
     net.terminals.extend(List.filled_by(rng.below(3), _ => rng.below(160)))
   }
 
-  audit(design.graph(), design.nets, design.outcome())
+  audit(design, design.outcome())
 }
 
 test "a bus that fits isn't blamed for one beside it that doesn't" {
@@ -186,17 +185,17 @@ type Past = half_the_nets | still_tangled | other_nets | no_wall | wandering
 
 fn earlier_routes(edit rng: Rng, past: Past, design: Design) -> List<Tree> {
   match past {
-    :half_the_nets => trees_of(design.with_nets(design.nets[..design.nets.size / 2]).outcome())
-    :still_tangled => trees_of(design.outcome(rng.between(1, 40)))
-    :other_nets => trees_of(design.outcome()).reversed()
+    :half_the_nets => design.with_nets(design.nets[..design.nets.size / 2]).trees()
+    :still_tangled => design.trees(rng.between(1, 40))
+    :other_nets => design.trees().reversed()
     :no_wall => {
       var open = copy design
       for edit node in open.nodes { node.capacity = 1 }
-      trees_of(open.outcome())
+      open.trees()
     }
     :wandering => design.nets.flat_map(net => {
       edges = design.edges.map(edge => Edge { ..edge, cost: 1 << rng.below(30) })
-      trees_of(Design { ..design, edges, nets: [net] }.outcome())
+      Design { ..design, edges, nets: [net] }.trees()
     })
   }
 }
@@ -207,9 +206,7 @@ test "a bus that fits is routed, whatever its earlier routes" {
   plan = Plan { height: 3 * count, margin: count + 5, length: 10, lanes: count, tops: [count] }
   var design = plan.with_tracks(every_third_row(count)), rng = random.new(count)
   rng.shuffle(edit design.nets)
-  earlier = earlier_routes(edit rng, past, design)
-  design.nets = with_earlier(design.nets, earlier)
-  expect design.outcome() is :routed(_)
+  expect design.with_earlier(earlier_routes(edit rng, past, design)).outcome() is :routed(_)
 }
 
 test "adding a track to one bus leaves the others on the board as they were" {
@@ -217,6 +214,5 @@ test "adding a track to one bus leaves the others on the board as they were" {
   var design = stacked_buses(4)
   design.nets.swap(each(15..20), 19)
   :routed(before) = design.with_nets(design.nets[..19]).outcome() else panic("there's room")
-  design.nets = with_earlier(design.nets, before)
-  expect design.outcome() is :routed(after) and after[..15] == before[..15]
+  expect design.with_earlier(before).outcome() is :routed(after) and after[..15] == before[..15]
 }

@@ -94,9 +94,7 @@ test "a net keeps its good route when others are stuck" {
 
 test "good routes that overlap, and can't do otherwise, come back as they were" {
   trees = [Tree.of_path([0, 4, 1]), Tree.of_path([2, 4, 3])]
-  var design = crossing()
-  for own, tree in trees { design.nets[own].earlier = tree }
-  report = stuck(design)
+  report = stuck(crossing().with_earlier(trees))
   expect report.trees == trees
     and report.hot_spots == [HotSpot { node: 4, capacity: 1, nets: [0, 1] }]
 }

@@ -1,19 +1,18 @@
 // Nets of every size, on boards that have enough obstacles to cut some of them off.
 
 import random
-import wireroute { Graph, Net, Node, route }
 import ../samples/boards { board }
-import ./audit { audit, trees_of }
+import ../samples/designs { Design, trees_of }
+import ./audit { audit }
 
 type Sharing = no_terminals | some_terminals | all_terminals
 
 // Net 0 has `count` terminals, and net 1 has a few of its own and any that they share.
-fn maze(count: Size, sharing: Sharing, obstacle_percent: Int, seed: Int) -> (Graph, List<Net>) {
-  var rng = random.new(seed)
-  open = board(14)
-  nodes = open.nodes.map(node => {
-    Node { ..node, capacity: if rng.below(100) < obstacle_percent { 0 } else { 1 } }
-  })
+fn maze(count: Size, sharing: Sharing, obstacle_percent: Int, seed: Int) -> Design {
+  var rng = random.new(seed), design = board(14)
+  for edit node in design.nodes {
+    if rng.below(100) < obstacle_percent { node.capacity = 0 }
+  }
 
   // The terminals are on the top layer, so that they can't wall each other in.
   var places = List.filled_by(14 * 14, node => node)
@@ -24,21 +23,16 @@ fn maze(count: Size, sharing: Sharing, obstacle_percent: Int, seed: Int) -> (Gra
     :all_terminals => count
   }
 
-  nets: List<Net> = [
-    Net { terminals: places[..count] },
-    Net { terminals: places[count - shared..count + 3] },
-  ]
-
-  (Graph(nodes, copy open.edges), nets)
+  design.joining([places[..count], places[count - shared..count + 3]])
 }
 
 test "a net of any size is joined on an open board" {
   set_time_limit(120s)
   for count in 1..=130 {
-    (graph, nets) = maze(count, Sharing.all[count % 3], 0, count)
-    outcome = route(graph, nets, 3)
+    design = maze(count, Sharing.all[count % 3], 0, count)
+    outcome = design.outcome(3)
     expect not trees_of(outcome)[0].is_empty()
-    audit(graph, nets, outcome)
+    audit(design, outcome)
   }
 }
 
@@ -47,9 +41,9 @@ test "among obstacles, a net is unjoined only if a flood can't join it either" {
   sharing = each(Sharing.all)
   var joined = 0
   for seed in 0..30 {
-    (graph, nets) = maze(3 + seed, sharing, 30, seed)
-    outcome = route(graph, nets, 3)
-    audit(graph, nets, outcome)
+    design = maze(3 + seed, sharing, 30, seed)
+    outcome = design.outcome(3)
+    audit(design, outcome)
     joined += Int(not trees_of(outcome)[0].is_empty())
   }
 

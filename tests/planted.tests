@@ -1,12 +1,13 @@
 // Problems that are built around an answer, and have no room to spare.
 
 import random
-import wireroute { Edge, Graph, Net, Node, route }
+import wireroute { Edge, Net, Node }
+import ../samples/designs { Design }
 import ./audit { audit }
 
 // There are as many bridges as nets. Each net can cross a dear one of its own, or two cheap ones
 // that other nets want too, so every bridge has to end up with exactly one net.
-fn bridges(count: Size, seed: Int) -> (Graph, List<Net>) {
+fn bridges(count: Size, seed: Int) -> Design {
   var rng = random.new(seed), edges = List<Edge>(), nets = List<Net>()
   for own in 0..count {
     terminals: List<Int> = [count + 2 * own, count + 2 * own + 1]
@@ -18,18 +19,18 @@ fn bridges(count: Size, seed: Int) -> (Graph, List<Net>) {
     nets.push(Net { terminals })
   }
 
-  (Graph(List.filled(3 * count, Node {}), edges), nets)
+  Design { nodes: List.filled(3 * count, Node {}), edges, nets }
 }
 
 test "nets find their way onto one bridge each" {
-  (graph, nets) = bridges(each(5, 10, 30), each(0..10))
-  outcome = route(graph, nets)
+  design = bridges(each(5, 10, 30), each(0..10))
+  outcome = design.outcome()
   expect outcome is :routed(_)
-  audit(graph, nets, outcome)
+  audit(design, outcome)
 }
 
 // Each round pushes a displaced net only a little further along, so this needs more than usual.
 test "a long negotiation doesn't seize up" {
-  (graph, nets) = bridges(300, each(0..3))
-  expect route(graph, nets, max_rounds: 3000) is :routed(_)
+  design = bridges(300, each(0..3))
+  expect design.outcome(3000) is :routed(_)
 }

@@ -1,12 +1,13 @@
 // Compares the router with trying every set of edges, on graphs small enough for that.
 
 import random { Rng }
-import wireroute { BadNet, Edge, Graph, Link, Net, Node, Tree, route }
-import ./audit { audit, cost_of, discounted, has_route, is_route, nodes_of, trees_of }
+import wireroute { BadNet, Edge, Link, Net, Node, Tree }
+import ../samples/designs { Design, trees_of }
+import ./audit { audit, cost_of, discounted, has_route, is_route, nodes_of }
 
 // The graph may have loops, doubled edges, free edges and closed nodes, and be in pieces. The nets
 // may repeat and share terminals.
-fn world(seed: Int) -> (Graph, List<Net>) {
+fn world(seed: Int) -> Design {
   var rng = random.new(seed)
   size = 4 + rng.below(4)
   nodes = List.filled_by(size, _ => {
@@ -22,12 +23,12 @@ fn world(seed: Int) -> (Graph, List<Net>) {
     Net { terminals: List.filled_by([0, 1, 2, 2, 2, 3, 3, 4][rng.below(8)], _ => rng.below(size)) }
   })
 
-  (Graph(nodes, edges), nets)
+  Design { nodes, edges, nets }
 }
 
-fn chosen_edges(graph: Graph, choice: Int) -> List<Edge> {
+fn chosen_edges(design: Design, choice: Int) -> List<Edge> {
   var edges = List<Edge>()
-  for index, edge in graph.edges {
+  for index, edge in design.edges {
     if (choice >> index) % 2 == 1 { edges.push(edge) }
   }
 
@@ -39,11 +40,11 @@ fn links_of(edges: [Edge]) -> List<Link> {
 }
 
 // Every set of edges that the net could use, if it were the only one that took up room.
-fn all_routes(graph: Graph, nets: [Net], own: Int) -> List<List<Edge>> {
-  List.filled_by(1 << graph.edges.size, choice => chosen_edges(graph, choice)).filter(edges => {
+fn all_routes(design: Design, own: Int) -> List<List<Edge>> {
+  List.filled_by(1 << design.edges.size, choice => chosen_edges(design, choice)).filter(edges => {
     links = links_of(edges)
-    is_route(graph, nets, own, links) and nodes_of(links).all(node => {
-      graph.nodes[node].capacity > 0 or nets[own].terminals.has(node)
+    is_route(design, own, links) and nodes_of(links).all(node => {
+      design.nodes[node].capacity > 0 or design.nets[own].terminals.has(node)
     })
   })
 }
@@ -60,69 +61,68 @@ fn can_all_fit(room: [Int], nets: [Net], routes: [List<List<Edge>>]) -> Bool {
 }
 
 test "the rules hold after any number of rounds" (seed: Int, rounds: u8) {
-  (graph, nets) = world(seed)
-  audit(graph, nets, route(graph, nets, 1 + Int(rounds) % 20))
+  design = world(seed)
+  audit(design, design.outcome(1 + Int(rounds) % 20))
 }
 
 test "a net is unjoined exactly when it has no route" (seed: Int) {
-  (graph, nets) = world(seed)
-  outcome = route(graph, nets)
-  for own in 0..nets.size {
+  design = world(seed)
+  outcome = design.outcome()
+  for own in 0..design.nets.size {
     is_unjoined = outcome is :stuck(stuck) and stuck.unjoined.has(own)
-    expect is_unjoined == all_routes(graph, nets, own).is_empty()
-    expect is_unjoined == not has_route(graph, nets, own)
+    expect is_unjoined == all_routes(design, own).is_empty()
+    expect is_unjoined == not has_route(design, own)
   }
 }
 
 // Negotiation doesn't promise this, so the worlds are fixed ones.
 test "each of these worlds is routed if it can be" {
   for seed in 0..300 {
-    (graph, nets) = world(seed)
-    routes = List.filled_by(nets.size, own => all_routes(graph, nets, own))
-    room: List<Int> = graph.nodes.map(node => node.capacity)
-    expect (route(graph, nets) is :routed(_)) == can_all_fit(room, nets, routes)
+    design = world(seed)
+    routes = List.filled_by(design.nets.size, own => all_routes(design, own))
+    room: List<Int> = design.nodes.map(node => node.capacity)
+    expect (design.outcome() is :routed(_)) == can_all_fit(room, design.nets, routes)
   }
 }
 
-fn try_every_lock(graph: Graph, unlocked: [Net]) {
-  for choice in 1..1 << graph.edges.size {
-    links = links_of(chosen_edges(graph, choice))
+fn try_every_lock(unlocked: Design) {
+  for choice in 1..1 << unlocked.edges.size {
+    links = links_of(chosen_edges(unlocked, choice))
     tree = Tree.of_links(links) catch _ { continue }
-    var nets = copy unlocked
-    own = choice % nets.size
-    nets[own].locked = tree
-    if is_route(graph, nets, own, links) {
-      outcome = route(graph, nets, 5)
-      audit(graph, nets, outcome)
+    var design = copy unlocked
+    own = choice % design.nets.size
+    design.nets[own].locked = tree
+    if is_route(design, own, links) {
+      outcome = design.outcome(5)
+      audit(design, outcome)
       expect trees_of(outcome)[own] == tree
     } else {
-      expect route(graph, nets) fails BadNet { net: own, .. }
+      expect design.outcome() fails BadNet { net: own, .. }
     }
   }
 }
 
 test "any tree is either refused as a lock, for a rule that it breaks, or kept" (seed: Int) {
-  (graph, nets) = world(seed)
-  try_every_lock(graph, nets)
+  design = world(seed)
+  try_every_lock(design)
 }
 
 test "a net of two terminals takes a cheapest path, wherever the nodes are said to lie" (
   seed: Int,
 ) {
-  (graph, _) = world(seed)
-  nets = [Net { terminals: [0, 1] }]
-  least = all_routes(graph, nets, 0).map(edges => cost_of(graph, links_of(edges))).min()
-  tree = trees_of(route(graph, nets))[0]
-  expect least == if tree.is_empty() { none } else { cost_of(graph, tree.links) }
+  design = world(seed).joining([[0, 1]])
+  least = all_routes(design, 0).map(edges => cost_of(design, links_of(edges))).min()
+  tree = design.trees()[0]
+  expect least == if tree.is_empty() { none } else { cost_of(design, tree.links) }
 }
 
 // Grows a tree along the graph's edges, and now and then to any node, even one that isn't there.
-fn any_tree(edit rng: Rng, graph: Graph) -> Tree {
-  var nodes: List<Int> = [rng.below(graph.nodes.size)], links = List<Link>()
+fn any_tree(edit rng: Rng, design: Design) -> Tree {
+  var nodes: List<Int> = [rng.below(design.nodes.size)], links = List<Link>()
   for _ in 0..rng.below(60) {
-    edge = graph.edges[rng.below(graph.edges.size)]
+    edge = design.edges[rng.below(design.edges.size)]
     var (from, to) = if rng.below(2) == 0 { (edge.from, edge.to) } else { (edge.to, edge.from) }
-    if rng.below(12) == 0 { to = rng.between(-1, graph.nodes.size) }
+    if rng.below(12) == 0 { to = rng.between(-1, design.nodes.size) }
     if nodes.has(from) and not nodes.has(to) {
       nodes.push(to)
       links.push(Link { from, to })
@@ -133,72 +133,77 @@ fn any_tree(edit rng: Rng, graph: Graph) -> Tree {
 }
 
 // The first net has an earlier route, and so do most of the others.
-fn edited_world(seed: Int) -> (Graph, List<Net>) {
-  var (graph, nets) = world(seed), rng = random.new(~seed)
-  for own, edit net in nets {
-    if own == 0 or rng.below(4) > 0 { net.earlier = any_tree(edit rng, graph) }
+fn edited_world(seed: Int) -> Design {
+  var design = world(seed), rng = random.new(~seed)
+  for own in 0..design.nets.size {
+    if own == 0 or rng.below(4) > 0 { design.nets[own].earlier = any_tree(edit rng, design) }
   }
 
-  (graph, nets)
+  design
 }
 
 test "the rules hold whatever the earlier routes are" {
   set_time_limit(120s)
   for seed in 0..5000 {
-    (graph, nets) = edited_world(seed)
-    audit(graph, nets, route(graph, nets, 1 + seed % 20))
+    design = edited_world(seed)
+    audit(design, design.outcome(1 + seed % 20))
   }
 }
 
 test "a net of two terminals takes a path whose new nodes and links cost least" (seed: Int) {
-  var (graph, _) = world(seed), rng = random.new(~seed)
-  earlier = any_tree(edit rng, graph)
-  (nets, as_seen) = ([Net { terminals: [0, 1], earlier }], discounted(graph, earlier))
-  least = all_routes(graph, nets, 0).map(edges => cost_of(as_seen, links_of(edges))).min()
-  tree = trees_of(route(graph, nets))[0]
+  var design = world(seed), rng = random.new(~seed)
+  earlier = any_tree(edit rng, design)
+  design.nets = [Net { terminals: [0, 1], earlier }]
+  as_seen = discounted(design, earlier)
+  least = all_routes(design, 0).map(edges => cost_of(as_seen, links_of(edges))).min()
+  tree = design.trees()[0]
   expect least == if tree.is_empty() { none } else { cost_of(as_seen, tree.links) }
 }
 
 // Each net has up to three barred nodes. Half of these worlds have earlier routes too.
-fn barred_world(seed: Int) -> (Graph, List<Net>) {
+fn barred_world(seed: Int) -> Design {
   var rng = random.new(seed ^ 0x5555)
-  var (graph, nets) = if rng.below(2) == 0 { world(seed) } else { edited_world(seed) }
-  for edit net in nets {
-    net.barred = List.filled_by(rng.below(4), _ => rng.below(graph.nodes.size))
+  var design = if rng.below(2) == 0 { world(seed) } else { edited_world(seed) }
+  for edit net in design.nets {
+    net.barred = List.filled_by(rng.below(4), _ => rng.below(design.nodes.size))
   }
 
-  (graph, nets)
+  design
 }
 
 test "the rules hold whatever is barred" {
   set_time_limit(120s)
   for seed in 0..5000 {
-    (graph, nets) = barred_world(seed)
-    audit(graph, nets, route(graph, nets, 1 + seed % 20))
+    design = barred_world(seed)
+    audit(design, design.outcome(1 + seed % 20))
   }
 }
 
 test "with barred nodes, any tree is still either refused as a lock or kept" (seed: Int) {
-  (graph, nets) = barred_world(seed)
-  try_every_lock(graph, nets)
+  design = barred_world(seed)
+  try_every_lock(design)
 }
 
 test "the order of barred nodes, repeats and a net's own terminals change nothing" (seed: Int) {
-  (graph, nets) = barred_world(seed)
-  padded =
-    nets.map(net => Net { ..net, barred: net.barred.reversed() + net.terminals + net.barred })
-  expect route(graph, padded) == route(graph, nets)
+  design = barred_world(seed)
+  padded = design.nets.map(net => Net {
+    ..net,
+    barred: net.barred.reversed() + net.terminals + net.barred,
+  })
+
+  expect design.with_nets(padded).outcome() == design.outcome()
 }
 
 test "with room for all, each net takes the cheapest path that its own barred nodes allow" {
   set_time_limit(120s)
   for seed in 0..200 {
-    (tight, barred) = barred_world(seed)
-    graph = Graph(tight.nodes.map(node => Node { ..node, capacity: 3 }), copy tight.edges)
-    nets = barred.map(net => Net { terminals: [0, 1], barred: net.barred })
-    for own, tree in trees_of(route(graph, nets)) {
-      least = all_routes(graph, [nets[own]], 0).map(edges => cost_of(graph, links_of(edges))).min()
-      expect least == if tree.is_empty() { none } else { cost_of(graph, tree.links) }
+    var design = barred_world(seed)
+    for edit node in design.nodes { node.capacity = 3 }
+    design.nets = design.nets.map(net => Net { terminals: [0, 1], barred: net.barred })
+    for own, tree in design.trees() {
+      alone = design.with_nets([design.nets[own]])
+      least = all_routes(alone, 0).map(edges => cost_of(design, links_of(edges))).min()
+      expect least == if tree.is_empty() { none } else { cost_of(design, tree.links) }
     }
   }
 }

@@ -25,7 +25,7 @@ test "a bus that stops at a third row is routed, in whatever order its nets are 
   design = bus(n, stops: 3).in_order(each(Order.all), n)
   outcome = design.outcome()
   expect outcome is :routed(_)
-  if n <= 6 { audit(design.graph(), design.nets, outcome) }
+  if n <= 6 { audit(design, outcome) }
 }
 
 test "separate nets that share the middle row are routed, in whatever order they're listed" {
