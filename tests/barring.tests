@@ -2,7 +2,6 @@
 
 import wireroute { BadNet, HotSpot, Net, Stuck, Tree }
 import ../samples/boards { plain_board }
-import ../samples/buses { bus }
 import ../samples/designs { open_grid, star, straight_runs }
 import ./audit { cost_of, routed, stuck }
 
@@ -90,22 +89,4 @@ test "an earlier route steps around a node that's now barred, and keeps the rest
 test "an earlier route is still good if only its terminals and a loose end are barred" {
   nets = [Net { terminals: [0, 1], earlier: Tree.of_path([0, 5, 1, 4]), barred: [0, 1, 4] }]
   expect routed(star().with_nets(nets))[0].nodes == [0, 5, 1]
-}
-
-test "a track isn't given a lane that's barred to it, even if that leaves its bus stuck" {
-  var design = bus(8)
-  lane = 8 * 62 + 26
-  design.nets[0].barred = [lane]
-  report = stuck(design)
-  expect report.unjoined == [] and not report.trees[0].nodes.has(lane)
-}
-
-test "a bus is still routed if its whole board is barred to some other net" {
-  var design = bus(8)
-  design.nets.insert(0, Net {
-    terminals: [20, 19],
-    barred: List.filled_by(design.nodes.size, node => node),
-  })
-
-  expect routed(design)[0].links.size == 1
 }

@@ -3,7 +3,7 @@
 import random { Rng }
 import wireroute { Edge, HotSpot, Net, Node, Tree }
 import ../samples/boards { Scatter, scattered_board }
-import ../samples/buses { Plan, bus, drawn_bus, half_bus }
+import ../samples/buses { Corridor, Plan, bus, corridor_grid, drawn_bus, half_bus, tracks_on }
 import ../samples/designs { Design, Order, crossing, star, trees_of }
 import ./audit { audit, audit_blame }
 
@@ -105,6 +105,22 @@ test "a bus that fits isn't blamed for one that's overfull" {
   for column in 2 * n + 5..=2 * n + 24 {
     expect spots.any(spot => design.nodes[spot.node].x == column)
   }
+}
+
+test "a bus that fits isn't blamed for one beside it that doesn't" {
+  set_time_limit(120s)
+
+  // A wall runs along row 24. The corridor above it is a row short.
+  var design = corridor_grid(60, 49, [
+    Corridor { left: 20, length: 20, top: 8, lanes: 7 },
+    Corridor { left: 20, length: 20, top: 33, lanes: 8 },
+  ])
+
+  for x in 0..60 { design.nodes[24 * 60 + x].capacity = 0 }
+  design.nets = tracks_on(List.filled_by(16, i => 3 * i + 1 + i / 8), 60)
+  outcome = design.in_order(:shuffled, each(0..5)).outcome()
+  :stuck(stuck) = outcome else panic("eight nets have seven rows")
+  expect stuck.hot_spots.all(spot => spot.node / 60 < 24)
 }
 
 type Trouble = crossings | overfull_bus | overfull_board | small_parts

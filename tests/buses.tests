@@ -1,8 +1,12 @@
-// Parallel tracks that go through a corridor, in order.
+// Buses whose shape is given: plain ones, then those with barred walls, with a third row of
+// terminals, and with earlier routes. Those whose shape is drawn at random are in
+// random_buses.tests, and those that are beside something stuck are in blame.tests.
 
-import ../samples/buses { Plan, bus }
-import ../samples/designs { Order, straight_runs }
-import ./audit { audit }
+import random { Rng }
+import wireroute { Edge, Net, Tree }
+import ../samples/buses { Plan, bus, every_third_row, stacked_buses }
+import ../samples/designs { Design, Order, straight_runs }
+import ./audit { audit, routed, stuck }
 
 test "four tracks go through a corridor that's four wide, with positions or without" {
   design = each(bus(4), bus(4).without_positions())
@@ -57,20 +61,6 @@ test "a bus that doesn't fit is crowded all along its corridor" {
   }
 }
 
-test "a bus is routed when any one of its tracks is added last" {
-  set_time_limit(120s)
-  n = each(4, 8, 16)
-  last = each(0..n)
-  var design = bus(n)
-  left_out = design.nets.remove(last)
-  :routed(trees) = design.outcome() else panic("there's a row to spare")
-  design = design.with_earlier(trees)
-  design.nets.insert(last, left_out)
-  outcome = design.outcome()
-  expect outcome is :routed(_)
-  if n < 16 { audit(design, outcome) }
-}
-
 test "three tracks that start far apart go through a door for three, in any order" {
   set_time_limit(120s)
   plan = Plan { height: 338, margin: 40, length: 1, lanes: 3, tops: [335] }
@@ -85,4 +75,132 @@ test "twelve tracks that are 60 rows apart go through a corridor for twelve" {
   plan = Plan { height: 661, margin: 29, length: 20, lanes: 12, tops: [330] }
   design = plan.with_tracks(List.filled_by(12, i => 60 * i))
   expect design.in_order(each(:as_laid, :reversed), 0).outcome() is :routed(_)
+}
+
+test "a bus whose walls are barred is routed, in whatever order its nets are listed" {
+  set_time_limit(120s)
+  n = each(2..=16)
+  design = bus(n).with_walls_barred().in_order(each(Order.all), n)
+  expect design.outcome() is :routed(_)
+}
+
+test "another net goes straight through the walls that are barred to a bus" {
+  set_time_limit(120s)
+  n = each(2..=16)
+  var design = bus(n).with_walls_barred().in_order(each(Order.all), n)
+  design.nets.push(Net { terminals: [2 * n + 5, 2 * n + 24] })
+  expect design.outcome() is :routed(trees) and trees[n].links.size == 19
+}
+
+test "a bus that's barred from a row it needs is crowded all along its corridor" {
+  set_time_limit(120s)
+  var design = bus(5).with_walls_barred()
+  for edit net in design.nets {
+    net.barred.extend(List.filled_by(20, at => 9 * 50 + 15 + at))
+  }
+
+  outcome = design.outcome()
+  audit(design, outcome)
+  :stuck(stuck) = outcome else panic("there are five nets and four rows")
+  expect stuck.unjoined == []
+  for column in 15..35 { expect stuck.hot_spots.any(spot => spot.node % 50 == column) }
+}
+
+test "a track isn't given a lane that's barred to it, even if that leaves its bus stuck" {
+  var design = bus(8)
+  lane = 8 * 62 + 26
+  design.nets[0].barred = [lane]
+  report = stuck(design)
+  expect report.unjoined == [] and not report.trees[0].nodes.has(lane)
+}
+
+test "a bus is still routed if its whole board is barred to some other net" {
+  var design = bus(8)
+  design.nets.insert(0, Net {
+    terminals: [20, 19],
+    barred: List.filled_by(design.nodes.size, node => node),
+  })
+
+  expect routed(design)[0].links.size == 1
+}
+
+test "each of these buses that stop at a third row can be drawn by hand" {
+  n = each(2..=16)
+  var design = bus(n, stops: 3)
+  period = 4 * n + 29
+  for i, edit net in design.nets {
+    (row, lane, bend) = (3 * i + 1, n + i, 1 + min(i, n - 1 - i))
+    (left, right) = (2 * n + 5 - bend, 2 * n + 24 + bend)
+    half: List<(Int, Int)> = [(0, row), (left, row), (left, lane), (right, lane), (right, row)]
+    corners = copy half + half.map(((x, y)) => (x + period, y)) + [(2 * period, row)]
+    net.locked = straight_runs(2 * period + 1, corners)
+  }
+
+  expect design.outcome() is :routed(_)
+}
+
+test "a bus that stops at a third row is routed, in whatever order its nets are listed" {
+  set_time_limit(120s)
+  n = each(2..=16)
+  design = bus(n, stops: 3).in_order(each(Order.all), n)
+  outcome = design.outcome()
+  expect outcome is :routed(_)
+  if n <= 6 { audit(design, outcome) }
+}
+
+test "separate nets that share the middle row are routed, in whatever order they're listed" {
+  set_time_limit(120s)
+  n = each(2..=16)
+  design = bus(n, stops: 3).split().in_order(each(Order.all), n)
+  expect design.outcome() is :routed(_)
+}
+
+test "a bus is routed when any one of its tracks is added last" {
+  set_time_limit(120s)
+  n = each(4, 8, 16)
+  last = each(0..n)
+  var design = bus(n)
+  left_out = design.nets.remove(last)
+  :routed(trees) = design.outcome() else panic("there's a row to spare")
+  design = design.with_earlier(trees)
+  design.nets.insert(last, left_out)
+  outcome = design.outcome()
+  expect outcome is :routed(_)
+  if n < 16 { audit(design, outcome) }
+}
+
+type Past = half_the_nets | still_tangled | other_nets | no_wall | wandering
+
+fn earlier_routes(edit rng: Rng, past: Past, design: Design) -> List<Tree> {
+  match past {
+    :half_the_nets => design.with_nets(design.nets[..design.nets.size / 2]).trees()
+    :still_tangled => design.trees(rng.between(1, 40))
+    :other_nets => design.trees().reversed()
+    :no_wall => {
+      var open = copy design
+      for edit node in open.nodes { node.capacity = 1 }
+      open.trees()
+    }
+    :wandering => design.nets.flat_map(net => {
+      edges = design.edges.map(edge => Edge { ..edge, cost: 1 << rng.below(30) })
+      Design { ..design, edges, nets: [net] }.trees()
+    })
+  }
+}
+
+test "a bus that fits is routed, whatever its earlier routes" {
+  set_time_limit(120s)
+  (past, count) = (each(Past.all), each(3..=10))
+  plan = Plan { height: 3 * count, margin: count + 5, length: 10, lanes: count, tops: [count] }
+  var design = plan.with_tracks(every_third_row(count)), rng = random.new(count)
+  rng.shuffle(edit design.nets)
+  expect design.with_earlier(earlier_routes(edit rng, past, design)).outcome() is :routed(_)
+}
+
+test "adding a track to one bus leaves the others on the board as they were" {
+  set_time_limit(120s)
+  var design = stacked_buses(4)
+  design.nets.swap(each(15..20), 19)
+  :routed(before) = design.with_nets(design.nets[..19]).outcome() else panic("there's room")
+  expect design.with_earlier(before).outcome() is :routed(after) and after[..15] == before[..15]
 }

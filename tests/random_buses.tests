@@ -1,11 +1,86 @@
-// Buses of many shapes, each of which is known to fit.
+// Buses whose shape or numbering is drawn at random. Those whose shape is given are in buses.tests.
 
 import graph { Network }
 import random { Rng }
-import wireroute { Edge, Net, Tree }
-import ../samples/buses { Corridor, Plan, corridor_grid, every_third_row, stacked_buses, tracks_on }
-import ../samples/designs { Design }
+import wireroute { Edge, Net }
+import ../samples/buses { Corridor, Plan, corridor_grid, drawn_bus, stacked_buses, tracks_on }
+import ../samples/designs { Design, open_grid, straight_runs }
 import ./audit { audit }
+
+test "a bus is routed however far apart its terminals are" {
+  set_time_limit(120s)
+  var rng = random.new(each(0..60))
+  (tracks, height) = (rng.between(3, 8), rng.between(300, 900))
+  expect drawn_bus(edit rng, tracks, 2, height).shuffled(edit rng).outcome() is :routed(_)
+}
+
+test "a bus is routed whether its walls are obstacles or are barred to all of its nets" {
+  set_time_limit(120s)
+  var rng = random.new(each(0..30))
+  tracks = rng.between(3, 12)
+  design = drawn_bus(edit rng, tracks, 2, tracks * rng.between(2, 12)).shuffled(edit rng)
+  expect design.outcome() is :routed(_)
+
+  // It makes no difference how the nodes are listed, or whether a net's own terminals are there.
+  var barred = design.with_walls_barred()
+  for edit net in barred.nets {
+    net.barred.extend(net.terminals)
+    rng.shuffle(edit net.barred)
+  }
+
+  expect barred.outcome() is :routed(_)
+}
+
+type Stops = passed_through | shared | between_barred_walls | on_pins
+
+// Moves each terminal to a new node, whose only edge leads to where it was.
+fn on_pins(take design: Design) -> Design {
+  for edit net in design.nets {
+    for edit terminal in net.terminals {
+      design.edges.push(Edge { from: terminal, to: design.nodes.size })
+      design.nodes.push(design.nodes[terminal])
+      terminal = design.nodes.size - 1
+    }
+  }
+
+  design
+}
+
+test "a bus is routed however many rows of terminals it stops at" {
+  set_time_limit(120s)
+  stops = each(Stops.all)
+  var rng = random.new(each(0..12))
+  tracks = rng.between(3, 9)
+  plain = drawn_bus(edit rng, tracks, rng.between(3, 5), tracks * rng.between(2, 8))
+  design = match stops {
+    :passed_through => plain
+    :shared => plain.split()
+    :between_barred_walls => plain.with_walls_barred()
+    :on_pins => on_pins(plain)
+  }
+
+  expect design.shuffled(edit rng).outcome() is :routed(_)
+}
+
+test "a bus is routed when it stops at a third row and its terminals are far apart" {
+  set_time_limit(120s)
+  var rng = random.new(each(0..16))
+  (tracks, height) = (rng.between(3, 6), rng.between(100, 400))
+  expect drawn_bus(edit rng, tracks, 3, height).shuffled(edit rng).outcome() is :routed(_)
+}
+
+test "a bus whose terminals are far apart is routed when its wall is a locked route" {
+  set_time_limit(120s)
+  var rng = random.new(each(0..16))
+  (tracks, height) = (rng.between(3, 6), rng.between(200, 500))
+  var rows = List.filled_by(height / 2, at => 2 * at)
+  rng.shuffle(edit rows)
+  var nets = tracks_on(rows[..tracks], 31)
+
+  // It leaves a row for each track at the bottom.
+  nets.push(Net { terminals: [], locked: straight_runs(31, [(15, 0), (15, height - tracks - 1)]) })
+  expect open_grid(31, height).with_nets(nets).outcome() is :routed(_)
+}
 
 // Hides what a design is, by changing all that shouldn't matter, and routes it.
 fn is_routed(edit rng: Rng, design: Design) -> Bool {
@@ -163,56 +238,4 @@ test "nets that were rerouted together keep the rules, and have no loose ends" {
   }
 
   audit(design, design.outcome())
-}
-
-test "a bus that fits isn't blamed for one beside it that doesn't" {
-  set_time_limit(120s)
-
-  // A wall runs along row 24. The corridor above it is a row short.
-  var design = corridor_grid(60, 49, [
-    Corridor { left: 20, length: 20, top: 8, lanes: 7 },
-    Corridor { left: 20, length: 20, top: 33, lanes: 8 },
-  ])
-
-  for x in 0..60 { design.nodes[24 * 60 + x].capacity = 0 }
-  design.nets = tracks_on(List.filled_by(16, i => 3 * i + 1 + i / 8), 60)
-  outcome = design.in_order(:shuffled, each(0..5)).outcome()
-  :stuck(stuck) = outcome else panic("eight nets have seven rows")
-  expect stuck.hot_spots.all(spot => spot.node / 60 < 24)
-}
-
-type Past = half_the_nets | still_tangled | other_nets | no_wall | wandering
-
-fn earlier_routes(edit rng: Rng, past: Past, design: Design) -> List<Tree> {
-  match past {
-    :half_the_nets => design.with_nets(design.nets[..design.nets.size / 2]).trees()
-    :still_tangled => design.trees(rng.between(1, 40))
-    :other_nets => design.trees().reversed()
-    :no_wall => {
-      var open = copy design
-      for edit node in open.nodes { node.capacity = 1 }
-      open.trees()
-    }
-    :wandering => design.nets.flat_map(net => {
-      edges = design.edges.map(edge => Edge { ..edge, cost: 1 << rng.below(30) })
-      Design { ..design, edges, nets: [net] }.trees()
-    })
-  }
-}
-
-test "a bus that fits is routed, whatever its earlier routes" {
-  set_time_limit(120s)
-  (past, count) = (each(Past.all), each(3..=10))
-  plan = Plan { height: 3 * count, margin: count + 5, length: 10, lanes: count, tops: [count] }
-  var design = plan.with_tracks(every_third_row(count)), rng = random.new(count)
-  rng.shuffle(edit design.nets)
-  expect design.with_earlier(earlier_routes(edit rng, past, design)).outcome() is :routed(_)
-}
-
-test "adding a track to one bus leaves the others on the board as they were" {
-  set_time_limit(120s)
-  var design = stacked_buses(4)
-  design.nets.swap(each(15..20), 19)
-  :routed(before) = design.with_nets(design.nets[..19]).outcome() else panic("there's room")
-  expect design.with_earlier(before).outcome() is :routed(after) and after[..15] == before[..15]
 }
