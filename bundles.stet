@@ -11,7 +11,7 @@
 
 import ./flows { Arc, Flow }
 import ./market { Market }
-import ./narrows { Site, are_in, can_move }
+import ./narrows { Site, can_move }
 import ./strands { Strand, StrandId }
 import ./trees { Link, Tree }
 
@@ -192,8 +192,8 @@ fn Draft.arcs_of(
   ignores_costs: Bool,
 ) -> List<Arc> {
   proved require market.rooms().size == site.graph.nodes.size
-  proved require every strand in bundle { are_in(site.graph, strand.nodes) }
-  proved require every node, _ in area { site.graph.has_node(node) }
+  proved require every strand in bundle { site.graph.has_nodes(strand.nodes) }
+  proved require site.graph.has_nodes(area.keys())
   claim never panics
 
   clearance = 2 * bundle.size

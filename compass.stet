@@ -97,7 +97,7 @@ fn toll_of(graph: Graph, rate: F64, terminal: Int) -> F64 {
 
 // Gets ready for a net's searches.
 internal fn Compass.start_net(edit self, graph: Graph, terminals: [Int], take discount: Discount) {
-  proved require every terminal in terminals { graph.has_node(terminal) }
+  proved require graph.has_nodes(terminals)
   claim @size() == (old self).size()
   claim never panics
 

@@ -10,6 +10,11 @@ pub data HotSpot { node: Int, capacity: Int, nets: List<Int> }
 // How many of the trees use the node.
 pub spec fn load(trees: [Tree], node: Int) -> Int { trees.count(tree => tree.nodes.has(node)) }
 
+// No node is over capacity.
+pub spec fn fits(graph: Graph, trees: [Tree]) -> Bool {
+  every number, node in graph.nodes { load(trees, number) <= node.capacity }
+}
+
 // The numbers of the trees that use the node, lowest first.
 pub spec fn users(trees: [Tree], node: Int) -> [Int] {
   claim result.size == load(trees, node)
@@ -37,19 +42,13 @@ pub spec fn is_hot_spot(graph: Graph, trees: [Tree], spot: HotSpot) -> Bool {
     and load(trees, spot.node) > spot.capacity
 }
 
-spec fn are_within(node_count: Int, trees: [Tree]) -> Bool {
-  every tree in trees {
-    every node in tree.nodes { 0 <= node < node_count }
-  }
-}
-
 internal fn find_hot_spots(graph: Graph, trees: [Tree]) -> List<HotSpot> {
-  proved require are_within(graph.nodes.size, trees)
+  proved require every tree in trees { graph.has_nodes(tree.nodes) }
   claim matches_recount(graph, trees, result)
   claim never panics
 
   var spots = List<HotSpot>()
-  for node, nets in users_by_node(graph.nodes.size, trees) {
+  for node, nets in users_by_node(graph, trees) {
     capacity = graph.nodes[node].capacity
     if nets.size > capacity { spots.push(HotSpot { node, capacity, nets }) }
   }
@@ -57,16 +56,16 @@ internal fn find_hot_spots(graph: Graph, trees: [Tree]) -> List<HotSpot> {
   spots
 }
 
-fn users_by_node(node_count: Size, trees: [Tree]) -> List<List<Int>> {
-  proved require are_within(node_count, trees)
+fn users_by_node(graph: Graph, trees: [Tree]) -> List<List<Int>> {
+  proved require every tree in trees { graph.has_nodes(tree.nodes) }
   claim never panics
-  claim result.size == node_count
-  claim every node in 0..node_count { result[node] == users(trees, node) }
+  claim result.size == graph.nodes.size
+  claim every node in 0..graph.nodes.size { result[node] == users(trees, node) }
 
-  var found = List.filled(node_count, List<Int>())
+  var found = List.filled(graph.nodes.size, List<Int>())
   for net, tree in trees {
     for at, used in tree.nodes {
-      invariant every node in 0..node_count {
+      invariant every node in 0..graph.nodes.size {
         earlier = users(trees[..net], node)
         found[node] == if tree.nodes[..at].has(node) { earlier + [net] } else { earlier }
       }

@@ -103,6 +103,10 @@ pub fn Graph.has_node(self, node: Int) -> Bool {
   0 <= node < @nodes.size
 }
 
+internal spec fn Graph.has_nodes(self, nodes: [Int]) -> Bool {
+  every node in nodes { 0 <= node < @nodes.size }
+}
+
 pub fn Graph.has_edge(self, a: Int, b: Int) -> Bool {
   claim result == @is_edge(a, b)
   claim never panics

@@ -32,7 +32,7 @@ pub spec fn has_free_room(graph: Graph, nets: [Net]) -> Bool {
   opaque
 
   kept = kept_routes(graph, nets)
-  has_room(graph, kept) and every own in 0..nets.size {
+  fits(graph, kept) and every own in 0..nets.size {
     if needs_route(graph, nets, own) {
       (every other in 0..nets.size { other == own or not needs_route(graph, nets, other) })
         and (any net in nets { net.locked is none and net.earlier is not none })
@@ -104,9 +104,7 @@ fn move_to_free_room(
     and is_route(graph, nets, own, trees[own])
 
   spec others = (old trees).with_item_at(own, Tree.empty())
-  claim if has_room(graph, others) and can_fit_beside(graph, nets, own, others) {
-    has_room(graph, trees)
-  }
+  claim if fits(graph, others) and can_fit_beside(graph, nets, own, others) { fits(graph, trees) }
 
   claim market.excess < old market.excess
     or (market.excess == old market.excess
@@ -211,8 +209,8 @@ fn has_room_to_move(market: Market, from: Tree, to: Tree) -> Bool {
 // Goes back to the trees of an earlier round.
 fn return_to(graph: Graph, round: [Tree], edit market: Market, edit trees: [Tree]) {
   proved require counts(graph, market, trees), round.size == trees.size
-  proved require every tree in trees { are_in(graph, tree.nodes) }
-  proved require every tree in round { are_in(graph, tree.nodes) }
+  proved require every tree in trees { graph.has_nodes(tree.nodes) }
+  proved require every tree in round { graph.has_nodes(tree.nodes) }
   claim counts(graph, market, trees) and trees == round
   claim never panics
 

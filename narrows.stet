@@ -32,13 +32,9 @@ internal spec fn can_move(nets: [Net], trees: [Tree], own: Int) -> Bool {
   is_unlocked(nets, own) and own < trees.size and trees[own].nodes.size > 0
 }
 
-internal spec fn are_in(graph: Graph, nodes: [Int]) -> Bool {
-  every node in nodes { 0 <= node < graph.nodes.size }
-}
-
 internal fn filled_by_locks(graph: Graph, nets: [Net]) -> Set<Int> {
   proved require every own in 0..nets.size { is_acceptable(graph, nets, own) }
-  claim every node in result { graph.has_node(node) }
+  claim graph.has_nodes(result.keys())
   claim never panics
 
   var rooms = Map<Int, Size>(), filled = Set<Int>()
@@ -107,11 +103,11 @@ internal data Site {
 }
 
 internal spec fn Site.is_sound(self) -> Bool {
-  @trees.size == @roster.nets.size and every tree in @trees { are_in(@graph, tree.nodes) }
+  @trees.size == @roster.nets.size and every tree in @trees { @graph.has_nodes(tree.nodes) }
 }
 
 internal spec fn Site.has(self, strand: Strand) -> Bool {
-  can_move(@roster.nets, @trees, strand.net) and are_in(@graph, strand.nodes)
+  can_move(@roster.nets, @trees, strand.net) and @graph.has_nodes(strand.nodes)
 }
 
 internal fn Site.can_pass(self, node: Int) -> Bool {
@@ -144,9 +140,9 @@ internal fn Site.strands_near(self, nodes: [Int]) -> List<Strand> {
 
 // Returns the nodes that are within `reach` steps of the starts, nearest first, with their steps.
 internal fn Site.spread(self, starts: [Int], reach: Int) -> Map<Int, Size> {
-  proved require are_in(@graph, starts)
+  proved require @graph.has_nodes(starts)
   claim every node in starts { result.has(node) }
-  claim every node, _ in result { @graph.has_node(node) }
+  claim @graph.has_nodes(result.keys())
   claim never panics
 
   var found = Map<Int, Size>(), ring = List<Int>()
@@ -157,7 +153,7 @@ internal fn Site.spread(self, starts: [Int], reach: Int) -> Map<Int, Size> {
   for steps in 1..=min(reach, @graph.nodes.size) {
     for from in replace(edit ring, []) {
       for to in @graph.network.successors(from) {
-        invariant are_in(@graph, ring)
+        invariant @graph.has_nodes(ring)
 
         if found.has(to) { continue }
         if @can_pass(to) { ring.push(to) } else if not @owners.has(to) { continue }
@@ -172,7 +168,7 @@ internal fn Site.spread(self, starts: [Int], reach: Int) -> Map<Int, Size> {
 // Gives levels to the nodes around the leader. No step changes the level by more than one.
 fn Site.levels_along(self, leader: Strand) -> Map<Int, Int> {
   proved require @has(leader)
-  claim every node, _ in result { @graph.has_node(node) }
+  claim @graph.has_nodes(result.keys())
   claim never panics
 
   reach = 2 * leader.nodes.size + 8
@@ -217,7 +213,7 @@ internal fn Site.bundle_of(self, leader: Strand, is_local: Bool) -> Bundle {
 }
 
 fn Site.narrowest_bundle(self, levels: Map<Int, Int>) -> Bundle {
-  proved require @is_sound(), every node, _ in levels { @graph.has_node(node) }
+  proved require @is_sound(), @graph.has_nodes(levels.keys())
   claim every strand in result.strands { @has(strand) }
   claim never panics
 

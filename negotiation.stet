@@ -3,11 +3,11 @@
 import graph { UnionFind }
 import random
 import ./bundles { Move, Tactics, propose }
-import ./crowding { load }
+import ./crowding { fits, load }
 import ./discounts { Discount }
 import ./graphs { Graph, max_size }
 import ./market { Market, is_shifted }
-import ./narrows { Roster, Site, are_in, can_move, filled_by_locks }
+import ./narrows { Roster, Site, can_move, filled_by_locks }
 import ./nets {
   Net, Owners, find_fault, good_route, has_route, is_acceptable, is_foreign, is_route, links_at,
   lists_terminals,
@@ -86,7 +86,7 @@ internal fn negotiate(graph: Graph, nets: [Net], owners: Owners, max_rounds: Int
   claim keeps_good_routes(graph, nets, result)
   claim if max_rounds >= default_rounds { leaves_no_easy_hot_spot(graph, nets, result) }
   claim if has_free_room(graph, nets) {
-    has_room(graph, result) and are_on_good_routes(graph, nets, result)
+    fits(graph, result) and are_on_good_routes(graph, nets, result)
   }
 
   claim never panics
@@ -174,7 +174,7 @@ fn first_round(
   proved require counts(graph, market, []), lists_good_routes(graph, nets, good_routes)
   claim is_round(graph, nets, owners, market, search, result)
   claim are_on_good_routes(graph, nets, result)
-  claim if has_free_room(graph, nets) { has_room(graph, result) }
+  claim if has_free_room(graph, nets) { fits(graph, result) }
   claim never panics
   claim terminates
 
@@ -210,7 +210,7 @@ fn first_round(
     }
 
     // The one net that needs a route finds the free room, so nothing is ever crowded.
-    invariant if has_free_room(graph, nets) { has_room(graph, trees) }
+    invariant if has_free_room(graph, nets) { fits(graph, trees) }
 
     net = nets[index]
     if net.locked is not none or good_routes[index] is not none { continue }
@@ -325,16 +325,14 @@ fn shorten(
   proved require lists_good_routes(graph, nets, good_routes), keeps_good_routes(graph, nets, trees)
   claim keeps_good_routes(graph, nets, trees)
   claim if are_on_good_routes(graph, nets, old trees) { are_on_good_routes(graph, nets, trees) }
-  claim keeps_locks(nets, trees)
-    and routes_all_it_can(graph, nets, trees)
-    and has_room(graph, trees)
+  claim keeps_locks(nets, trees) and routes_all_it_can(graph, nets, trees) and fits(graph, trees)
   claim never panics
   claim terminates
 
   proof market.explain()
   var has_moved = true
   while replace(edit has_moved, false) {
-    invariant is_round(graph, nets, owners, market, search, trees) and has_room(graph, trees)
+    invariant is_round(graph, nets, owners, market, search, trees) and fits(graph, trees)
     invariant keeps_good_routes(graph, nets, trees)
     invariant if are_on_good_routes(graph, nets, old trees) {
       are_on_good_routes(graph, nets, trees)
@@ -373,11 +371,9 @@ fn move_if_cheaper(
   edit search: Search,
   edit trees: [Tree],
 ) -> Bool {
-  proved require is_round(graph, nets, search.job.owners, market, search, trees),
-    has_room(graph, trees)
+  proved require is_round(graph, nets, search.job.owners, market, search, trees), fits(graph, trees)
   proved require own < nets.size, nets[own].locked is none, trees[own].nodes.size > 0
-  claim is_round(graph, nets, old search.job.owners, market, search, trees)
-    and has_room(graph, trees)
+  claim is_round(graph, nets, old search.job.owners, market, search, trees) and fits(graph, trees)
   claim trees == (old trees).with_item_at(own, trees[own]) and (result or trees == old trees)
   claim total_cost(graph, nets, trees) + Int(result) <= total_cost(graph, nets, old trees)
   claim never panics
@@ -442,9 +438,7 @@ fn find_route(
 
 // Takes a net's tree off the graph, and returns it.
 fn lift(graph: Graph, edit market: Market, edit trees: [Tree], own: Size) -> Tree {
-  proved require counts(graph, market, trees),
-    own < trees.size,
-    every node in trees[own].nodes { graph.has_node(node) }
+  proved require counts(graph, market, trees), own < trees.size, graph.has_nodes(trees[own].nodes)
   claim counts(graph, market, trees) and result == (old trees)[own]
   claim trees == (old trees).with_item_at(own, Tree.empty())
   claim is_shifted((old market).rooms(), market.rooms(), result.nodes, 1)
@@ -459,7 +453,7 @@ fn lay(graph: Graph, edit market: Market, edit trees: [Tree], own: Size, take tr
   proved require counts(graph, market, trees),
     own < trees.size,
     trees[own].nodes.size == 0,
-    every node in tree.nodes { graph.has_node(node) }
+    graph.has_nodes(tree.nodes)
   claim counts(graph, market, trees) and trees == (old trees).with_item_at(own, tree)
   claim is_shifted((old market).rooms(), market.rooms(), tree.nodes, -1)
   claim never panics
@@ -470,7 +464,7 @@ fn lay(graph: Graph, edit market: Market, edit trees: [Tree], own: Size, take tr
 
 // What the nodes and links cost that aren't in the net's earlier route.
 fn cost_of(graph: Graph, net: Net, tree: Tree) -> i128 {
-  proved require every node in tree.nodes { graph.has_node(node) }
+  proved require graph.has_nodes(tree.nodes)
   proved require every link in tree.links { graph.is_edge(link.from, link.to) }
   claim result == tree_cost(graph, net, tree)
   claim never panics
@@ -495,7 +489,7 @@ fn cost_of(graph: Graph, net: Net, tree: Tree) -> i128 {
 
 // The tree's cost and its surcharges, apart from those on terminals, which no route can avoid.
 fn price_of(graph: Graph, market: Market, owners: Owners, net: Net, tree: Tree) -> F64 {
-  proved require every node in tree.nodes { graph.has_node(node) and node < market.prices.size }
+  proved require graph.has_nodes(tree.nodes), market.prices.size == graph.nodes.size
   proved require every link in tree.links { graph.is_edge(link.from, link.to) }
   claim never panics
 
@@ -510,7 +504,7 @@ fn price_of(graph: Graph, market: Market, owners: Owners, net: Net, tree: Tree) 
 // A search looks at every edge of the terminal that it starts from, so that shouldn't be a hub.
 // Nor can the compass lead it to an earlier route, so it starts on that if it can.
 fn quietest_first(graph: Graph, net: Net) -> List<Int> {
-  proved require every terminal in net.terminals { graph.has_node(terminal) }
+  proved require graph.has_nodes(net.terminals)
   claim every node: Int { result.has(node) == net.terminals.has(node) }
   claim never panics
 

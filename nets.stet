@@ -42,7 +42,7 @@ BadNet is Shown {
 // The tree reaches all of the net's terminals, and is made of the graph's nodes and edges.
 pub spec fn is_joined(graph: Graph, net: Net, tree: Tree) -> Bool {
   (every terminal in net.terminals { tree.nodes.has(terminal) })
-    and (every node in tree.nodes { 0 <= node < graph.nodes.size })
+    and graph.has_nodes(tree.nodes)
     and every link in tree.links { graph.is_edge(link.from, link.to) }
 }
 
@@ -108,8 +108,8 @@ pub spec fn is_foreign(nets: [Net], own: Int, node: Int) -> Bool {
 // The net names only nodes of the graph, and if it has a locked route, that keeps the rules.
 pub spec fn is_acceptable(graph: Graph, nets: [Net], own: Int) -> Bool {
   0 <= own < nets.size
-    and (every terminal in nets[own].terminals { 0 <= terminal < graph.nodes.size })
-    and (every node in nets[own].barred { 0 <= node < graph.nodes.size })
+    and graph.has_nodes(nets[own].terminals)
+    and graph.has_nodes(nets[own].barred)
     and if nets[own].locked is some(tree) {
       is_joined(graph, nets[own], tree)
         and respects_terminals(nets, own, tree)

@@ -36,7 +36,7 @@ internal fn Regions.new(graph: Graph, owners: Owners) -> Regions {
 // Returns true only if the net has no route. It misses those that only shared terminals cut off.
 internal fn Regions.is_cut_off(self, graph: Graph, nets: [Net], owners: Owners, own: Size) -> Bool {
   proved require @are_of(graph, owners), lists_terminals(owners, nets), own < nets.size
-  proved require every terminal in nets[own].terminals { graph.has_node(terminal) }
+  proved require graph.has_nodes(nets[own].terminals)
   claim if result { not has_route(graph, nets, own) }
   claim never panics
   claim terminates
@@ -60,7 +60,7 @@ internal fn Regions.is_cut_off(self, graph: Graph, nets: [Net], owners: Owners, 
 // A terminal that only one net has is a region by itself, and that net can cross it to any region
 // beside it. This returns those links between labels.
 fn Regions.bridges(self, graph: Graph, owners: Owners, own: Size, terminals: [Int]) -> List<Link> {
-  proved require @are_of(graph, owners), every terminal in terminals { graph.has_node(terminal) }
+  proved require @are_of(graph, owners), graph.has_nodes(terminals)
   claim every terminal in terminals { @has_bridges(graph, owners, own, terminal, result) }
   claim never panics
 

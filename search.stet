@@ -58,8 +58,8 @@ internal spec fn Job.is_shared(self, node: Int) -> Bool { @owners.get(node) is s
 internal spec fn Job.is_well_formed(self) -> Bool {
   @prices.size == @graph.nodes.size
     and (every price in @prices { is_price(price) })
-    and (every terminal in @terminals { 0 <= terminal < @graph.nodes.size })
-    and every node in @barred { 0 <= node < @graph.nodes.size }
+    and @graph.has_nodes(@terminals)
+    and @graph.has_nodes(@barred)
 }
 
 type Cell {
@@ -117,7 +117,7 @@ internal spec fn Search.is_ready(self, graph: Graph, owners: Owners) -> Bool {
 }
 
 internal fn Search.new(graph: Graph, owners: Owners) -> Search {
-  proved require every terminal, _ in owners { graph.has_node(terminal) }
+  proved require graph.has_nodes(owners.keys())
   claim result.is_ready(graph, owners)
   claim never panics
 
@@ -171,7 +171,7 @@ internal fn Search.join(
   @compass.start_net(graph, ends, discount)
   @set_own(ends, true)
   @set_barred(barred, true)
-  prove @is_on(graph, prices, ends) and every end in ends { graph.has_node(end) }
+  prove @is_on(graph, prices, ends) and graph.has_nodes(ends)
   has_branches = ends.size > 2
   root = ends.first_where(end => not (has_branches and @cells[end].is_shared)) else ends[0]
   links = if has_branches and @cells[root].is_shared {
@@ -398,7 +398,7 @@ fn Search.add_visited(self, edit dead_ends: Set<Int>) {
 
 // Heads for the terminals that the tree lacks, which changes the order of the queue.
 fn Search.aim(edit self, graph: Graph, ends: [Int]) {
-  proved require identical(@job.graph, graph), every end in ends { graph.has_node(end) }
+  proved require identical(@job.graph, graph), graph.has_nodes(ends)
   claim if (old self).is_queued() { @is_queued() }
   claim @queue.size <= old @queue.size
   claim never panics

@@ -39,7 +39,7 @@ internal fn strands_of(
   net: Size,
   tree: Tree,
 ) -> List<Strand> {
-  proved require every node in tree.nodes { graph.has_node(node) }
+  proved require graph.has_nodes(tree.nodes)
   claim every strand in result { strand.is_of(net, tree) }
   claim never panics
 
@@ -55,7 +55,7 @@ internal fn strands_of(
 }
 
 fn ways_to_ends(graph: Graph, owners: Owners, narrows: Set<Int>, tree: Tree) -> Map<Int, Way> {
-  proved require every node in tree.nodes { graph.has_node(node) }
+  proved require graph.has_nodes(tree.nodes)
   claim stay_on(result, tree)
   claim never panics
 

@@ -175,7 +175,7 @@ fn try_moves(
   if market.excess < former_excess { return }
   proof trees_are_in_graph(graph, nets, trees)
   for at, move in moves {
-    invariant every tree in trees { are_in(graph, tree.nodes) }
+    invariant every tree in trees { graph.has_nodes(tree.nodes) }
     invariant differ_only_by(moves[at..], trees, old trees)
 
     prove former[at] == (old trees)[move.net]
@@ -238,8 +238,8 @@ fn can_take(graph: Graph, nets: [Net], owners: Owners, own: Size, tree: Tree) ->
 
 fn replace_tree(graph: Graph, edit market: Market, edit trees: [Tree], own: Size, tree: Tree) {
   proved require counts(graph, market, trees), own < trees.size
-  proved require every node in trees[own].nodes { graph.has_node(node) }
-  proved require every node in tree.nodes { graph.has_node(node) }
+  proved require graph.has_nodes(trees[own].nodes)
+  proved require graph.has_nodes(tree.nodes)
   claim counts(graph, market, trees) and trees == (old trees).with_item_at(own, tree)
   claim never panics
 

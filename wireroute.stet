@@ -5,7 +5,7 @@
 
 pub module
 
-import ./crowding { find_hot_spots, load, matches_recount }
+import ./crowding { find_hot_spots, matches_recount }
 import ./graphs
 import ./negotiation {
   are_on_good_routes, default_rounds, has_free_room, is_problem, keeps_good_routes, keeps_locks,
@@ -140,6 +140,4 @@ pub spec fn is_legal(graph: Graph, nets: [Net], trees: [Tree], unjoined: [Int]) 
 }
 
 // No node is over capacity.
-pub spec fn fits(graph: Graph, trees: [Tree]) -> Bool {
-  every number, node in graph.nodes { load(trees, number) <= node.capacity }
-}
+pub spec fn fits(graph: Graph, trees: [Tree]) -> Bool { crowding.fits(graph, trees) }

@@ -38,7 +38,7 @@ proof fn excess_matches(graph: Graph, market: Market, trees: [Tree]) {
 proof fn trees_are_in_graph(graph: Graph, nets: [Net], trees: [Tree]) {
   require keeps_locks(nets, trees), routes_all_it_can(graph, nets, trees)
   require every own in 0..nets.size { is_acceptable(graph, nets, own) }
-  claim every tree in trees { are_in(graph, tree.nodes) }
+  claim every tree in trees { graph.has_nodes(tree.nodes) }
 }
 
 // The net isn't locked, and a search will find it a route.
@@ -55,13 +55,9 @@ spec fn differ_only_by(moves: [Move], trees: [Tree], before: [Tree]) -> Bool {
     and every own, tree in trees { tree == before[own] or is_moved(moves, own) }
 }
 
-spec fn has_room(graph: Graph, trees: [Tree]) -> Bool {
-  every number, node in graph.nodes { load(trees, number) <= node.capacity }
-}
-
 // The prover only finds this by itself in a long search.
 proof fn room_leaves_no_hot_spot(graph: Graph, nets: [Net], trees: [Tree]) {
-  require has_room(graph, trees), keeps_locks(nets, trees), routes_all_it_can(graph, nets, trees)
+  require fits(graph, trees), keeps_locks(nets, trees), routes_all_it_can(graph, nets, trees)
   claim leaves_no_easy_hot_spot(graph, nets, trees)
 }
 
@@ -74,9 +70,7 @@ spec fn meets(terms: Terms, market: Market, net: Net, tree: Tree) -> Bool {
 }
 
 proof fn can_occupy(graph: Graph, market: Market, trees: [Tree], tree: Tree) {
-  require counts(graph, market, trees),
-    trees.size < 1 << 56,
-    every node in tree.nodes { graph.has_node(node) }
+  require counts(graph, market, trees), trees.size < 1 << 56, graph.has_nodes(tree.nodes)
   claim every node in tree.nodes { market.rooms().get(node) is some(room) and room > -(1 << 56) }
 }
 

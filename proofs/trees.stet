@@ -31,9 +31,7 @@ proof fn uses_each_link_once(root: Int, walk: [Link], links: [Link]) {
     every link in links { connects(walk, link.from, link.to) }
   }
 
-  keys = links.map(link => ends_of(link))
-  pigeonhole(walk, link => ends_of(link), keys)
-  if walk.size < links.size { return }
+  pigeonhole(walk, link => ends_of(link), links.map(link => ends_of(link)))
 }
 
 // A walk along a tree's links reaches each of its nodes once.
