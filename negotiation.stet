@@ -2,18 +2,19 @@
 
 import graph { UnionFind }
 import random
-import ./bundles { Move, Tactics, propose }
+import ./bundles { bundle_of }
 import ./crowding { fits, load }
 import ./discounts { Discount }
+import ./drafts { Move, Tactics, propose }
 import ./graphs { Graph, max_size }
 import ./market { Market, is_shifted }
-import ./narrows { Roster, Site, can_move, filled_by_locks }
 import ./nets {
-  Net, Owners, find_fault, good_route, has_route, is_acceptable, is_foreign, is_route, links_at,
-  lists_terminals,
+  Net, Owners, filled_by_locks, find_fault, good_route, has_route, is_acceptable, is_foreign,
+  is_route, links_at, lists_terminals,
 }
 import ./regions { Regions }
 import ./search { Job, Search }
+import ./sites { Roster, Site }
 import ./strands { StrandId }
 import ./trees { Link, Tree, connects }
 

@@ -200,6 +200,24 @@ internal fn check_nets(graph: Graph, nets: [Net], owners: Owners) fails BadNet {
   }
 }
 
+// Returns the nodes where locked routes leave no room.
+internal fn filled_by_locks(graph: Graph, nets: [Net]) -> Set<Int> {
+  proved require every own in 0..nets.size { is_acceptable(graph, nets, own) }
+  claim graph.has_nodes(result.keys())
+  claim never panics
+
+  var rooms = Map<Int, Size>(), filled = Set<Int>()
+  for net in nets {
+    tree = net.locked else continue
+    for node in tree.nodes {
+      edit room = rooms.get_or_insert(node, graph.nodes[node].capacity)
+      if room > 1 { room -= 1 } else { filled.add(node) }
+    }
+  }
+
+  filled
+}
+
 // Returns a reason why the tree can't be the route of the net whose number is `own`.
 internal fn find_fault(graph: Graph, nets: [Net], owners: Owners, own: Size, tree: Tree) -> Fault? {
   require own < nets.size

@@ -84,7 +84,7 @@ fn untangle(
         not tried.has(strand.id()) and strand.nodes.any(node => may_be_tangle(site, market, node))
       }) else break
 
-      bundle = site.bundle_of(leader, tactics.is_local)
+      bundle = bundle_of(site, leader, tactics.is_local)
       tried.extend([leader.id()] + bundle.strands.map(strand => strand.id()))
       moves = propose(site, market, bundle.strands, tactics)
       narrows.extend(bundle.narrows)
