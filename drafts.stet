@@ -12,7 +12,8 @@
 import ./bundles { bundle_of }
 import ./flows { Arc, Flow }
 import ./market { Market }
-import ./sites { Site, can_move }
+import ./nets { can_move }
+import ./sites { Site }
 import ./strands { Strand, StrandId }
 import ./trees { Link, Tree }
 
@@ -38,7 +39,7 @@ type Draft {
 }
 
 spec fn Draft.is_for(self, site: Site) -> Bool {
-  every id, _ in @paths { can_move(site.roster.nets, site.trees, id.0) }
+  every id, _ in @paths { can_move(site.graph, site.nets, id.0) }
 }
 
 // A strand that goes by way of a fork may be this many steps from its best path.
@@ -48,7 +49,7 @@ const elbow_room = 16
 internal fn propose(site: Site, market: Market, first: [Strand], tactics: Tactics) -> List<Move> {
   proved require site.is_sound(), market.rooms().size == site.graph.nodes.size
   proved require every strand in first { site.has(strand) }
-  claim every move in result { can_move(site.roster.nets, site.trees, move.net) }
+  claim every move in result { can_move(site.graph, site.nets, move.net) }
   claim never panics
   claim terminates
 
@@ -227,12 +228,12 @@ fn Draft.arcs_of(
 // Puts the trees together again, with the new paths in place of their strands.
 fn Draft.moves(self, site: Site) -> List<Move> {
   proved require site.is_sound(), @is_for(site)
-  claim every move in result { can_move(site.roster.nets, site.trees, move.net) }
+  claim every move in result { can_move(site.graph, site.nets, move.net) }
   claim never panics
   claim terminates
 
   nets = Set.of(@paths.keys().map(id => id.0)).keys()
-  prove every net in nets { can_move(site.roster.nets, site.trees, net) }
+  prove every net in nets { can_move(site.graph, site.nets, net) }
   nets.map(net => {
     paths = site.strands(net).map(strand => @paths.get(strand.id()) else strand.nodes)
     Move { net, tree: tree_of(site, paths) }

@@ -9,8 +9,9 @@ import ./drafts { Move, Tactics, propose }
 import ./graphs { Graph, max_size }
 import ./market { Market, is_shifted }
 import ./nets {
-  Net, Owners, filled_by_locks, find_fault, good_route, has_route, is_acceptable, is_foreign,
-  is_route, links_at, lists_terminals,
+  Net, Owners, can_move, filled_by_locks, find_fault, good_route, has_route, is_acceptable,
+  is_best_effort, is_foreign, is_problem, keeps_locks, routes_all_it_can, is_route, links_at,
+  lists_terminals,
 }
 import ./regions { Regions }
 import ./search { Job, Search }
@@ -22,25 +23,6 @@ part keeping, settling, untangling, proofs/keeping, proofs/negotiation
 
 // With fewer rounds than this, a caller wants a quick answer, or to see where nets would overlap.
 internal const default_rounds = 200
-
-// There's a tree for each net, and a locked net's tree is the one that it came with.
-pub spec fn keeps_locks(nets: [Net], trees: [Tree]) -> Bool {
-  trees.size == nets.size and every index, net in nets {
-    if net.locked is some(locked) { trees[index] == locked }
-  }
-}
-
-// Each net that isn't locked has a route, unless there is none, and then its tree is empty.
-pub spec fn routes_all_it_can(graph: Graph, nets: [Net], trees: [Tree]) -> Bool {
-  trees.size == nets.size and every own, tree in trees { is_best_effort(graph, nets, own, tree) }
-}
-
-pub spec fn is_best_effort(graph: Graph, nets: [Net], own: Int, tree: Tree) -> Bool {
-  0 <= own < nets.size
-    and if nets[own].locked is none {
-      is_route(graph, nets, own, tree) or (tree.nodes.size == 0 and not has_route(graph, nets, own))
-    }
-}
 
 // No round was less crowded than these trees, and each one before them was more so.
 spec fn is_least_crowded(graph: Graph, rounds: [[Tree]], trees: [Tree]) -> Bool {
@@ -71,11 +53,6 @@ spec fn excess_of(graph: Graph, trees: [Tree]) -> Int {
 
   range_list(0, graph.nodes.size)
     .sum(node => max(load(trees, node) - (graph.nodes.get(node)?.capacity else 0), 0))
-}
-
-// The nets have been checked, and `owners` was made from them.
-internal spec fn is_problem(graph: Graph, nets: [Net], owners: Owners) -> Bool {
-  lists_terminals(owners, nets) and every own in 0..nets.size { is_acceptable(graph, nets, own) }
 }
 
 // Returns the trees of the least crowded round, with nets put back on their good routes wherever

@@ -1,4 +1,4 @@
-// Nets, and the rules that a net's tree has to keep whatever the other trees do.
+// Nets, and the rules that each net's tree has to keep whatever the other trees do.
 
 import ./graphs { Graph }
 import ./trees { Link, Tree }
@@ -83,6 +83,30 @@ pub spec fn has_route(graph: Graph, nets: [Net], own: Int) -> Bool {
   any tree: Tree { is_route(graph, nets, own, tree) }
 }
 
+// The net isn't locked, and a search will find it a route.
+internal spec fn can_move(graph: Graph, nets: [Net], own: Int) -> Bool {
+  0 <= own < nets.size and nets[own].locked is none and has_route(graph, nets, own)
+}
+
+// There's a tree for each net, and a locked net's tree is the one that it came with.
+pub spec fn keeps_locks(nets: [Net], trees: [Tree]) -> Bool {
+  trees.size == nets.size and every index, net in nets {
+    if net.locked is some(locked) { trees[index] == locked }
+  }
+}
+
+// Each net that isn't locked has a route, unless there is none, and then its tree is empty.
+pub spec fn routes_all_it_can(graph: Graph, nets: [Net], trees: [Tree]) -> Bool {
+  trees.size == nets.size and every own, tree in trees { is_best_effort(graph, nets, own, tree) }
+}
+
+pub spec fn is_best_effort(graph: Graph, nets: [Net], own: Int, tree: Tree) -> Bool {
+  0 <= own < nets.size
+    and if nets[own].locked is none {
+      is_route(graph, nets, own, tree) or (tree.nodes.size == 0 and not has_route(graph, nets, own))
+    }
+}
+
 // What the net needs of its earlier route, if that's still a way to join it.
 pub spec fn good_route(graph: Graph, nets: [Net], own: Int) -> Tree? {
   opaque
@@ -159,6 +183,11 @@ spec fn is_owner(nets: [Net], node: Int, owner: Owner) -> Bool {
 
 spec fn is_listed(owners: Owners, net: Int, terminal: Int) -> Bool {
   owners.get(terminal) is some(owner) and (owner is :several or owner == :net(net))
+}
+
+// The nets have been checked, and `owners` was made from them.
+internal spec fn is_problem(graph: Graph, nets: [Net], owners: Owners) -> Bool {
+  lists_terminals(owners, nets) and every own in 0..nets.size { is_acceptable(graph, nets, own) }
 }
 
 internal fn owners_of(nets: [Net]) -> Owners {

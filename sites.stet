@@ -1,55 +1,49 @@
 // What a net has around it: the room, the other routes and their strands.
 
 import ./graphs { Graph }
-import ./nets { Net, Owners, filled_by_locks, is_acceptable }
+import ./nets { Net, Owners, can_move, filled_by_locks, is_acceptable, routes_all_it_can }
 import ./strands { Strand, strands_of }
 import ./trees { Tree }
 
 internal type Roster {
-  // The nets that aren't locked, by the nodes that they pass through, or once did.
+  // The nets that can move, by the nodes that they pass through, or once did.
   by_node: Map<Int, List<Size>>,
   // The nodes where locked routes leave no room.
   filled: Set<Int>,
+  internal readonly graph: ProofOnly<Graph>,
   internal readonly nets: ProofOnly<[Net]>,
 }
-  claim lists_unlocked(@by_node, @nets)
-
-internal spec fn is_unlocked(nets: [Net], own: Int) -> Bool {
-  0 <= own < nets.size and nets[own].locked is none
-}
-
-spec fn lists_unlocked(by_node: Map<Int, List<Size>>, nets: [Net]) -> Bool {
-  every _, listed in by_node {
-    every own in listed { is_unlocked(nets, own) }
+  claim every _, listed in @by_node {
+    every own in listed { can_move(@graph, @nets, own) }
   }
-}
 
-internal spec fn can_move(nets: [Net], trees: [Tree], own: Int) -> Bool {
-  is_unlocked(nets, own) and own < trees.size and trees[own].nodes.size > 0
+internal spec fn Roster.is_for(self, graph: Graph, nets: [Net]) -> Bool {
+  identical(@graph, graph) and identical(@nets, nets)
 }
 
 internal fn Roster.new(graph: Graph, nets: [Net], owners: Owners, trees: [Tree]) -> Roster {
-  proved require trees.size == nets.size,
+  proved require routes_all_it_can(graph, nets, trees),
     every own in 0..nets.size { is_acceptable(graph, nets, own) }
-  claim identical(result.nets, nets)
+  claim result.is_for(graph, nets)
   claim never panics
 
   var roster = Roster {
     by_node: Map(),
     filled: filled_by_locks(graph, nets),
+    graph: proof_only(graph),
     nets: proof_only(nets),
   }
 
   for own, net in nets {
-    if net.locked is none { roster.add(owners, own, trees[own]) }
+    if net.locked is none and not trees[own].is_empty() { roster.add(owners, own, trees[own]) }
   }
 
   roster
 }
 
 internal fn Roster.add(edit self, owners: Owners, own: Size, tree: Tree) {
-  proved require is_unlocked(@nets, own)
-  claim identical(@nets, old @nets)
+  proved require can_move(@graph, @nets, own)
+  claim @is_for(old @graph, old @nets)
   claim never panics
 
   for node in tree.nodes {
@@ -58,7 +52,7 @@ internal fn Roster.add(edit self, owners: Owners, own: Size, tree: Tree) {
 }
 
 internal fn Roster.nets_on(self, nodes: [Int]) -> List<Size> {
-  claim every own in result { is_unlocked(@nets, own) }
+  claim every own in result { can_move(@graph, @nets, own) }
   claim never panics
 
   var found = Set<Size>()
@@ -72,6 +66,7 @@ internal fn Roster.nets_on(self, nodes: [Int]) -> List<Size> {
 // The routes as they stand, and the space that they're in, as one net sees it.
 internal data Site {
   graph: read Graph,
+  nets: [Net],
   owners: read Owners,
   roster: read Roster,
   // The tight places that earlier bundles went through.
@@ -82,11 +77,13 @@ internal data Site {
 }
 
 internal spec fn Site.is_sound(self) -> Bool {
-  @trees.size == @roster.nets.size and every tree in @trees { @graph.has_nodes(tree.nodes) }
+  @roster.is_for(@graph, @nets)
+    and @trees.size == @nets.size
+    and every tree in @trees { @graph.has_nodes(tree.nodes) }
 }
 
 internal spec fn Site.has(self, strand: Strand) -> Bool {
-  can_move(@roster.nets, @trees, strand.net) and @graph.has_nodes(strand.nodes)
+  can_move(@graph, @nets, strand.net) and @graph.has_nodes(strand.nodes)
 }
 
 internal fn Site.can_pass(self, node: Int) -> Bool {
@@ -99,7 +96,7 @@ internal fn Site.can_pass(self, node: Int) -> Bool {
 }
 
 internal fn Site.strands(self, own: Size) -> List<Strand> {
-  proved require @is_sound(), is_unlocked(@roster.nets, own)
+  proved require @is_sound(), can_move(@graph, @nets, own)
   claim every strand in result { @has(strand) and strand.net == own }
   claim never panics
 

@@ -74,11 +74,11 @@ fn untangle(
     for _ in 0..trees[own].nodes.size {
       // Each try leaves trees that keep the rules, whether it helps or not.
       invariant is_round(graph, nets, owners, market, search, trees)
-      invariant identical(roster.nets, nets) and market.excess <= old market.excess
+      invariant roster.is_for(graph, nets) and market.excess <= old market.excess
 
       proof trees_are_in_graph(graph, nets, trees)
       if worst_crowding(market, owners, trees[own]) is none { break }
-      site = Site { graph, owners, roster, narrows, trees, barred: Set.of(nets[own].barred) }
+      site = Site { graph, nets, owners, roster, narrows, trees, barred: Set.of(nets[own].barred) }
       strands = site.strands(own)
       leader = strands.first_where(strand => {
         not tried.has(strand.id()) and strand.nodes.any(node => may_be_tangle(site, market, node))
@@ -88,7 +88,6 @@ fn untangle(
       tried.extend([leader.id()] + bundle.strands.map(strand => strand.id()))
       moves = propose(site, market, bundle.strands, tactics)
       narrows.extend(bundle.narrows)
-      prove every move in moves { is_best_effort(graph, nets, move.net, trees[move.net]) }
       try_apart(graph, nets, owners, moves, edit market, edit search, edit trees)
       for move in moves { roster.add(owners, move.net, trees[move.net]) }
     }
@@ -117,7 +116,7 @@ fn try_apart(
   edit trees: [Tree],
 ) {
   proved require is_round(graph, nets, owners, market, search, trees)
-  proved require every move in moves { has_choice(graph, nets, move.net) }
+  proved require every move in moves { can_move(graph, nets, move.net) }
   claim is_round(graph, nets, owners, market, search, trees) and market.excess <= old market.excess
   claim never panics
   claim terminates
@@ -163,7 +162,7 @@ fn try_moves(
   edit trees: [Tree],
 ) {
   proved require is_round(graph, nets, owners, market, search, trees)
-  proved require every move in moves { has_choice(graph, nets, move.net) }
+  proved require every move in moves { can_move(graph, nets, move.net) }
   claim is_round(graph, nets, owners, market, search, trees) and market.excess <= old market.excess
   claim never panics
   claim terminates
@@ -198,7 +197,7 @@ fn make_moves(
   edit trees: [Tree],
 ) {
   proved require is_round(graph, nets, owners, market, search, trees)
-  proved require every move in moves { has_choice(graph, nets, move.net) }
+  proved require every move in moves { can_move(graph, nets, move.net) }
   claim is_round(graph, nets, owners, market, search, trees)
     and differ_only_by(moves, trees, old trees)
   claim never panics
@@ -208,7 +207,7 @@ fn make_moves(
   for move in moves {
     invariant is_round(graph, nets, owners, market, search, trees)
     invariant differ_only_by(moves, trees, old trees)
-    invariant every own in astray { has_choice(graph, nets, own) and is_moved(moves, own) }
+    invariant every own in astray { can_move(graph, nets, own) and is_moved(moves, own) }
 
     if move.tree is some(tree) and can_take(graph, nets, owners, move.net, tree) {
       replace_tree(graph, edit market, edit trees, move.net, tree)

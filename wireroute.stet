@@ -8,8 +8,8 @@ pub module
 import ./crowding { find_hot_spots, matches_recount }
 import ./graphs
 import ./negotiation {
-  are_on_good_routes, default_rounds, has_free_room, is_problem, keeps_good_routes, keeps_locks,
-  leaves_no_easy_hot_spot, negotiate, routes_all_it_can,
+  are_on_good_routes, default_rounds, has_free_room, keeps_good_routes, leaves_no_easy_hot_spot,
+  negotiate,
 }
 import ./nets as rules
 import ./trees as shapes
@@ -93,9 +93,9 @@ pub fn route(graph: Graph, nets: [Net], max_rounds: Rounds = default_rounds) -> 
 // Returns the nets that have no tree, and checks the others' trees. That check is proved to pass,
 // but it's cheap, and keeps the main rules safe while the search is being changed.
 fn review_trees(graph: Graph, nets: [Net], owners: rules.Owners, trees: [Tree]) -> List<Int> {
-  proved require is_problem(graph, nets, owners),
-    keeps_locks(nets, trees),
-    routes_all_it_can(graph, nets, trees)
+  proved require rules.is_problem(graph, nets, owners),
+    rules.keeps_locks(nets, trees),
+    rules.routes_all_it_can(graph, nets, trees)
   claim is_legal(graph, nets, trees, result)
   claim never panics
 
@@ -125,8 +125,8 @@ fn review_trees(graph: Graph, nets: [Net], owners: rules.Owners, trees: [Tree]) 
 // another's terminal or a node that's barred to it. Every net is joined apart from those that are
 // listed, which have no tree at all, because there's no way to join them.
 pub spec fn is_legal(graph: Graph, nets: [Net], trees: [Tree], unjoined: [Int]) -> Bool {
-  keeps_locks(nets, trees)
-    and routes_all_it_can(graph, nets, trees)
+  rules.keeps_locks(nets, trees)
+    and rules.routes_all_it_can(graph, nets, trees)
     and (every net in unjoined {
       0 <= net < nets.size and not rules.has_route(graph, nets, net)
     })

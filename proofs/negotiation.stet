@@ -41,11 +41,6 @@ proof fn trees_are_in_graph(graph: Graph, nets: [Net], trees: [Tree]) {
   claim every tree in trees { graph.has_nodes(tree.nodes) }
 }
 
-// The net isn't locked, and a search will find it a route.
-spec fn has_choice(graph: Graph, nets: [Net], own: Int) -> Bool {
-  0 <= own < nets.size and nets[own].locked is none and has_route(graph, nets, own)
-}
-
 spec fn is_moved(moves: [Move], own: Int) -> Bool {
   any move in moves { move.net == own }
 }
