@@ -28,13 +28,19 @@ internal fn bundle_of(site: Site, leader: Strand, is_local: Bool) -> Bundle {
   narrowest_bundle(site, levels.filter((node, _) => beside.has(node)))
 }
 
+// Even a very short leader has to see a few steps to each side, where its neighbors are.
+const least_sideways_reach = 8
+
 // Gives levels to the nodes around the leader. No step changes the level by more than one.
 fn levels_along(site: Site, leader: Strand) -> Map<Int, Int> {
   proved require site.has(leader)
   claim site.graph.has_nodes(result.keys())
   claim never panics
 
-  reach = 2 * leader.nodes.size + 8
+  // A node needs its distance from both ends. The leader's length gets from either end to any part
+  // of it, and the rest looks to the side, further for a long leader, whose bus may spread wider.
+  sideways = leader.nodes.size + least_sideways_reach
+  reach = leader.nodes.size + sideways
   from_last = site.spread([leader.last()], reach)
   var levels = Map<Int, Int>()
   for node, steps in site.spread([leader.first()], reach) {

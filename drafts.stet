@@ -30,11 +30,11 @@ internal data Tactics {
 internal data Move { net: Size, tree: Tree? }
 
 type Draft {
-  // The new path for each strand that has been drawn. It's empty if there was no room for one.
+  // The new path for each strand that has been drawn. It's empty if the strand was given up.
   paths: Map<StrandId, List<Int>> = Map(),
   // The nets that may be drawn over.
-  lifted: Set<Size> = Set(),
-  // The room that lifting those has made at each node, less what the new paths take.
+  yielding: Set<Size> = Set(),
+  // The room that those take up at each node, less what the new paths take.
   freed: Map<Int, F64> = Map(),
 }
 
@@ -55,9 +55,13 @@ internal fn propose(site: Site, market: Market, first: [Strand], tactics: Tactic
 
   if first.size < 2 or not might_be_bus(site, market, first, tactics) { return [] }
 
-  // Each pass draws a bundle, and a strand is drawn only once.
+  // Each pass draws a bundle, and the next takes up a strand that it was drawn over. A real bus
+  // ends long before this limit. But where many nets share a few roomy nodes, there can be more
+  // displaced strands than nodes. The rest are then given up, so changing the limit would change
+  // answers.
+  max_passes = site.graph.nodes.size
   var draft = Draft {}, bundle = copy first, displaced = List<Strand>()
-  for _ in site.graph.nodes {
+  for _ in 0..max_passes {
     invariant draft.is_for(site) and every strand in bundle { site.has(strand) }
     invariant every strand in displaced { site.has(strand) }
 
@@ -74,10 +78,13 @@ internal fn propose(site: Site, market: Market, first: [Strand], tactics: Tactic
     bundle.retain(strand => not draft.paths.has(strand.id()))
   }
 
-  _ = draft.draw(site, displaced, [])
+  draft.give_up(displaced)
   draft.moves(site)
 }
 
+// The small sample turns most bundles away at little cost, and the larger one catches those whose
+// first few strands came out right by luck. The sizes are only a trade: a larger sample costs more
+// to draw, and lets fewer hopeless bundles through.
 const sample_sizes = [4, 10]
 
 // On an overfull board, many strands pass any level, and nearly all would go astray. Drawing a few
@@ -89,8 +96,9 @@ fn might_be_bus(site: Site, market: Market, bundle: [Strand], tactics: Tactics) 
   claim terminates
 
   var draft = Draft {}
-  draft.lift(site, bundle.map(strand => strand.net))
+  draft.count_as_free(site, bundle.map(strand => strand.net))
   for size in sample_sizes {
+    // A sample of half the bundle or more would save too little.
     if bundle.size <= 2 * size { break }
     paths = draft.paths_for(site, market, bundle[..size], tactics, 0)
     if count_astray(bundle[..size], paths) > 0 { return false }
@@ -104,17 +112,26 @@ fn count_astray(bundle: [Strand], paths: [List<Int>]) -> Int {
   List.filled_by(bundle.size, at => at).count(at => paths.get(at)?.last() != bundle[at].last())
 }
 
-fn Draft.lift(edit self, site: Site, nets: [Size]) {
+// Counts the room that these nets take up as free to draw in. Their trees stay where they are.
+fn Draft.count_as_free(edit self, site: Site, nets: [Size]) {
   proved require every own in nets { own < site.trees.size }
   claim never panics
 
   for own in nets {
-    if not @lifted.add(own) { continue }
+    if not @yielding.add(own) { continue }
     for node in site.trees[own].nodes { @freed.get_or_insert(node, 0.0) += 1.0 }
   }
 }
 
-// Puts the paths in place of the first strands, and returns the strands that they were drawn over.
+// Leaves the strands with no path, so that their nets are rerouted by a search instead.
+fn Draft.give_up(edit self, strands: [Strand]) {
+  claim never panics
+
+  for strand in strands { @paths[strand.id()] = [] }
+}
+
+// Puts the paths in place of the first strands, and gives up any that are left. Returns the strands
+// that the paths were drawn over.
 fn Draft.draw(edit self, site: Site, bundle: [Strand], paths: [List<Int>]) -> List<Strand> {
   proved require site.is_sound(), @is_for(site), every strand in bundle { site.has(strand) }
   claim @is_for(site) and every strand in result { site.has(strand) }
@@ -122,7 +139,11 @@ fn Draft.draw(edit self, site: Site, bundle: [Strand], paths: [List<Int>]) -> Li
 
   var taken = Set<Int>()
   for at, strand in bundle {
-    path = paths.get(at) else []
+    path = paths.get(at) else {
+      @give_up(bundle[at..])
+      break
+    }
+
     @paths[strand.id()] = path
     for step in 1..path.size - 1 {
       @freed.get_or_insert(path[step], 0.0) -= 1.0
@@ -131,7 +152,7 @@ fn Draft.draw(edit self, site: Site, bundle: [Strand], paths: [List<Int>]) -> Li
   }
 
   site.strands_near(taken.keys()).filter(strand => {
-    @lifted.has(strand.net) and strand.nodes.any(node => taken.has(node))
+    @yielding.has(strand.net) and strand.nodes.any(node => taken.has(node))
   })
 }
 
@@ -154,8 +175,8 @@ fn Draft.paths_for(
   // A strand may have to make way for all of the others, which takes two steps each at a corner.
   area = site.spread(bundle.flat_map(strand => strand.nodes), 2 * bundle.size + extra_reach)
   nodes = area.keys()
-  @lift(site, bundle.map(strand => strand.net))
-  if tactics.displaces_others { @lift(site, site.roster.nets_on(nodes)) }
+  @count_as_free(site, bundle.map(strand => strand.net))
+  if tactics.displaces_others { @count_as_free(site, site.roster.nets_on(nodes)) }
 
   arcs = @arcs_of(site, market, bundle, area, tactics.ignores_costs)
   var flow = Flow.of(2 * area.size, arcs) else return []
