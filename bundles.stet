@@ -58,7 +58,7 @@ fn course_of(levels: Map<Int, Int>, strand: Strand) -> (Set<Int>, Bool) {
 }
 
 // How many nets pass a level, and how many could.
-type Cut { level: Int, nets: F64, width: F64 }
+type Cut { level: Int, net_count: F64, width: F64 }
 
 fn narrowest_bundle(site: Site, levels: Map<Int, Int>) -> Bundle {
   proved require site.is_sound(), site.graph.has_nodes(levels.keys())
@@ -73,17 +73,17 @@ fn narrowest_bundle(site: Site, levels: Map<Int, Int>) -> Bundle {
   }
 
   for at, (passed, _) in courses {
-    for level in passed { traffic.get_or_insert(level, Set()).add(near[at].net) }
+    for level in passed { traffic.get_or_insert(level, Set()).add(near[at].net_id) }
   }
 
   // The count is squared, or one net would fill the way out of its own terminal as well as any bus.
-  cuts = traffic.map((level, nets) => Cut {
+  cuts = traffic.map((level, net_ids) => Cut {
     level,
-    nets: F64(nets.size),
+    net_count: F64(net_ids.size),
     width: widths.get(level) else 0.0,
   })
 
-  narrowest = cuts.max_by(cut => cut.nets * cut.nets / cut.width) else return Bundle {}
+  narrowest = cuts.max_by(cut => cut.net_count * cut.net_count / cut.width) else return Bundle {}
 
   var strands = List<Strand>()
   for at, (passed, is_forward) in courses {
@@ -93,7 +93,7 @@ fn narrowest_bundle(site: Site, levels: Map<Int, Int>) -> Bundle {
     )
   }
 
-  is_tight = 2.0 * narrowest.nets > narrowest.width
+  is_tight = 2.0 * narrowest.net_count > narrowest.width
   Bundle {
     strands,
     narrows: levels.filter((_, level) => is_tight and level == narrowest.level).keys(),

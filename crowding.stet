@@ -63,14 +63,14 @@ fn users_by_node(graph: Graph, trees: [Tree]) -> List<List<Int>> {
   claim every node in 0..graph.nodes.size { result[node] == users(trees, node) }
 
   var found = List.filled(graph.nodes.size, List<Int>())
-  for net, tree in trees {
+  for net_id, tree in trees {
     for at, used in tree.nodes {
       invariant every node in 0..graph.nodes.size {
-        earlier = users(trees[..net], node)
-        found[node] == if tree.nodes[..at].has(node) { earlier + [net] } else { earlier }
+        earlier = users(trees[..net_id], node)
+        found[node] == if tree.nodes[..at].has(node) { earlier + [net_id] } else { earlier }
       }
 
-      found[used].push(net)
+      found[used].push(net_id)
     }
   }
 

@@ -27,7 +27,7 @@ internal data Tactics {
 }
 
 // A net that has to move. If its paths came out wrong, it has no tree, or one that isn't a route.
-internal data Move { net: Size, tree: Tree? }
+internal data Move { net_id: Size, tree: Tree? }
 
 type Draft {
   // The new path for each strand that has been drawn. It's empty if the strand was given up.
@@ -49,7 +49,7 @@ const elbow_room = 16
 internal fn propose(site: Site, market: Market, first: [Strand], tactics: Tactics) -> List<Move> {
   proved require site.is_sound(), market.rooms().size == site.graph.nodes.size
   proved require every strand in first { site.has(strand) }
-  claim every move in result { can_move(site.graph, site.nets, move.net) }
+  claim every move in result { can_move(site.graph, site.nets, move.net_id) }
   claim never panics
   claim terminates
 
@@ -96,7 +96,7 @@ fn might_be_bus(site: Site, market: Market, bundle: [Strand], tactics: Tactics) 
   claim terminates
 
   var draft = Draft {}
-  draft.count_as_free(site, bundle.map(strand => strand.net))
+  draft.count_as_free(site, bundle.map(strand => strand.net_id))
   for size in sample_sizes {
     // A sample of half the bundle or more would save too little.
     if bundle.size <= 2 * size { break }
@@ -113,13 +113,13 @@ fn count_astray(bundle: [Strand], paths: [List<Int>]) -> Int {
 }
 
 // Counts the room that these nets take up as free to draw in. Their trees stay where they are.
-fn Draft.count_as_free(edit self, site: Site, nets: [Size]) {
-  proved require every own in nets { own < site.trees.size }
+fn Draft.count_as_free(edit self, site: Site, net_ids: [Size]) {
+  proved require every net_id in net_ids { net_id < site.trees.size }
   claim never panics
 
-  for own in nets {
-    if not @yielding.add(own) { continue }
-    for node in site.trees[own].nodes { @freed.get_or_insert(node, 0.0) += 1.0 }
+  for net_id in net_ids {
+    if not @yielding.add(net_id) { continue }
+    for node in site.trees[net_id].nodes { @freed.get_or_insert(node, 0.0) += 1.0 }
   }
 }
 
@@ -152,7 +152,7 @@ fn Draft.draw(edit self, site: Site, bundle: [Strand], paths: [List<Int>]) -> Li
   }
 
   site.strands_near(taken.keys()).filter(strand => {
-    @yielding.has(strand.net) and strand.nodes.any(node => taken.has(node))
+    @yielding.has(strand.net_id) and strand.nodes.any(node => taken.has(node))
   })
 }
 
@@ -175,7 +175,7 @@ fn Draft.paths_for(
   // A strand may have to make way for all of the others, which takes two steps each at a corner.
   area = site.spread(bundle.flat_map(strand => strand.nodes), 2 * bundle.size + extra_reach)
   nodes = area.keys()
-  @count_as_free(site, bundle.map(strand => strand.net))
+  @count_as_free(site, bundle.map(strand => strand.net_id))
   if tactics.displaces_others { @count_as_free(site, site.roster.nets_on(nodes)) }
 
   arcs = @arcs_of(site, market, bundle, area, tactics.ignores_costs)
@@ -249,15 +249,15 @@ fn Draft.arcs_of(
 // Puts the trees together again, with the new paths in place of their strands.
 fn Draft.moves(self, site: Site) -> List<Move> {
   proved require site.is_sound(), @is_for(site)
-  claim every move in result { can_move(site.graph, site.nets, move.net) }
+  claim every move in result { can_move(site.graph, site.nets, move.net_id) }
   claim never panics
   claim terminates
 
-  nets = Set.of(@paths.keys().map(id => id.0)).keys()
-  prove every net in nets { can_move(site.graph, site.nets, net) }
-  nets.map(net => {
-    paths = site.strands(net).map(strand => @paths.get(strand.id()) else strand.nodes)
-    Move { net, tree: tree_of(site, paths) }
+  net_ids = Set.of(@paths.keys().map(id => id.0)).keys()
+  prove every net_id in net_ids { can_move(site.graph, site.nets, net_id) }
+  net_ids.map(net_id => {
+    paths = site.strands(net_id).map(strand => @paths.get(strand.id()) else strand.nodes)
+    Move { net_id, tree: tree_of(site, paths) }
   })
 }
 

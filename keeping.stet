@@ -4,16 +4,16 @@ part of negotiation
 
 // Each net that has a good route is on it, unless the other nets leave it no room there.
 pub spec fn keeps_good_routes(graph: Graph, nets: [Net], trees: [Tree]) -> Bool {
-  every own in 0..nets.size { is_kept_if_room(graph, nets, trees, own) }
+  every net_id in 0..nets.size { is_kept_if_room(graph, nets, trees, net_id) }
 }
 
-pub spec fn is_kept_if_room(graph: Graph, nets: [Net], trees: [Tree], own: Int) -> Bool {
-  0 <= own < nets.size
-    and own < trees.size
-    and if good_route(graph, nets, own) is some(good) {
-      trees[own] == good or any node in good.nodes {
-        others = load(trees, node) - Int(trees[own].nodes.has(node))
-        not nets[own].terminals.has(node)
+pub spec fn is_kept_if_room(graph: Graph, nets: [Net], trees: [Tree], net_id: Int) -> Bool {
+  0 <= net_id < nets.size
+    and net_id < trees.size
+    and if good_route(graph, nets, net_id) is some(good) {
+      trees[net_id] == good or any node in good.nodes {
+        others = load(trees, node) - Int(trees[net_id].nodes.has(node))
+        not nets[net_id].terminals.has(node)
           and graph.nodes.get(node) is some(place)
           and others >= place.capacity
       }
@@ -21,8 +21,8 @@ pub spec fn is_kept_if_room(graph: Graph, nets: [Net], trees: [Tree], own: Int) 
 }
 
 pub spec fn are_on_good_routes(graph: Graph, nets: [Net], trees: [Tree]) -> Bool {
-  every own, tree in trees {
-    if good_route(graph, nets, own) is some(good) { tree == good }
+  every net_id, tree in trees {
+    if good_route(graph, nets, net_id) is some(good) { tree == good }
   }
 }
 
@@ -32,11 +32,11 @@ pub spec fn has_free_room(graph: Graph, nets: [Net]) -> Bool {
   opaque
 
   kept = kept_routes(graph, nets)
-  fits(graph, kept) and every own in 0..nets.size {
-    if needs_route(graph, nets, own) {
-      (every other in 0..nets.size { other == own or not needs_route(graph, nets, other) })
+  fits(graph, kept) and every net_id in 0..nets.size {
+    if needs_route(graph, nets, net_id) {
+      (every other in 0..nets.size { other == net_id or not needs_route(graph, nets, other) })
         and (any net in nets { net.locked is none and net.earlier is not none })
-        and can_fit_beside(graph, nets, own, kept)
+        and can_fit_beside(graph, nets, net_id, kept)
     }
   }
 }
@@ -44,16 +44,18 @@ pub spec fn has_free_room(graph: Graph, nets: [Net]) -> Bool {
 // Each net's locked or good route, or an empty tree if it has neither.
 spec fn kept_routes(graph: Graph, nets: [Net]) -> [Tree] {
   range_list(0, nets.size)
-    .map(own => nets.get(own)?.locked else good_route(graph, nets, own) else Tree.empty())
+    .map(net_id => nets.get(net_id)?.locked else good_route(graph, nets, net_id) else Tree.empty())
 }
 
-spec fn needs_route(graph: Graph, nets: [Net], own: Int) -> Bool {
-  0 <= own < nets.size and nets[own].locked is none and good_route(graph, nets, own) is none
+spec fn needs_route(graph: Graph, nets: [Net], net_id: Int) -> Bool {
+  0 <= net_id < nets.size
+    and nets[net_id].locked is none
+    and good_route(graph, nets, net_id) is none
 }
 
-spec fn can_fit_beside(graph: Graph, nets: [Net], own: Int, others: [Tree]) -> Bool {
+spec fn can_fit_beside(graph: Graph, nets: [Net], net_id: Int, others: [Tree]) -> Bool {
   any tree: Tree {
-    is_route(graph, nets, own, tree) and fits_beside(graph, others, tree)
+    is_route(graph, nets, net_id, tree) and fits_beside(graph, others, tree)
   }
 }
 
@@ -69,19 +71,19 @@ fn find_good_routes(graph: Graph, nets: [Net], owners: Owners) -> List<Tree?> {
   claim never panics
   claim terminates
 
-  List.filled_by(nets.size, own => find_good_route(graph, nets, owners, own))
+  List.filled_by(nets.size, net_id => find_good_route(graph, nets, owners, net_id))
 }
 
-fn find_good_route(graph: Graph, nets: [Net], owners: Owners, own: Size) -> Tree? {
-  proved require lists_terminals(owners, nets), own < nets.size
-  claim result == good_route(graph, nets, own)
+fn find_good_route(graph: Graph, nets: [Net], owners: Owners, net_id: Size) -> Tree? {
+  proved require lists_terminals(owners, nets), net_id < nets.size
+  claim result == good_route(graph, nets, net_id)
   claim never panics
   claim terminates
 
-  net = nets[own]
+  net = nets[net_id]
   if net.locked is not none { return none }
   tree = (try net.earlier).trimmed(net.terminals)
-  if can_take(graph, nets, owners, own, tree) { tree } else { none }
+  if can_take(graph, nets, owners, net_id, tree) { tree } else { none }
 }
 
 // If the net is crowded, moves it to the room that's left, however long its way round. Then no
@@ -90,7 +92,7 @@ fn move_to_free_room(
   graph: Graph,
   nets: [Net],
   owners: Owners,
-  own: Size,
+  net_id: Size,
   edit market: Market,
   edit search: Search,
   edit trees: [Tree],
@@ -98,41 +100,45 @@ fn move_to_free_room(
   proved require is_problem(graph, nets, owners),
     search.is_ready(graph, owners),
     counts(graph, market, trees)
-  proved require own < nets.size, own < trees.size, is_route(graph, nets, own, trees[own])
+  proved require net_id < nets.size,
+    net_id < trees.size,
+    is_route(graph, nets, net_id, trees[net_id])
   claim search.is_ready(graph, owners) and counts(graph, market, trees)
-  claim trees == (old trees).with_item_at(own, trees[own])
-    and is_route(graph, nets, own, trees[own])
+  claim trees == (old trees).with_item_at(net_id, trees[net_id])
+    and is_route(graph, nets, net_id, trees[net_id])
 
-  spec others = (old trees).with_item_at(own, Tree.empty())
-  claim if fits(graph, others) and can_fit_beside(graph, nets, own, others) { fits(graph, trees) }
+  spec others = (old trees).with_item_at(net_id, Tree.empty())
+  claim if fits(graph, others) and can_fit_beside(graph, nets, net_id, others) {
+    fits(graph, trees)
+  }
 
   claim market.excess < old market.excess
     or (market.excess == old market.excess
       and trees == old trees
-      and is_clear_if_room(graph, nets, trees, own))
+      and is_clear_if_room(graph, nets, trees, net_id))
   claim never panics
   claim terminates
 
-  worst = worst_crowding(market, owners, trees[own]) else return
-  prove market.rooms()[worst] < 0 and not nets[own].terminals.has(worst)
-  terminals = terminals_from(worst, nets[own], trees[own])
-  former = lift(graph, edit market, edit trees, own)
+  worst = worst_crowding(market, owners, trees[net_id]) else return
+  prove market.rooms()[worst] < 0 and not nets[net_id].terminals.has(worst)
+  terminals = terminals_from(worst, nets[net_id], trees[net_id])
+  former = lift(graph, edit market, edit trees, net_id)
   prove every tree: Tree {
-    if fits_beside(graph, others, tree) { meets(:must_fit, market, nets[own], tree) }
+    if fits_beside(graph, others, tree) { meets(:must_fit, market, nets[net_id], tree) }
   }
 
-  prove if can_fit_beside(graph, nets, own, others) {
-    every terminal in nets[own].terminals { market.rooms()[terminal] > 0 }
+  prove if can_fit_beside(graph, nets, net_id, others) {
+    every terminal in nets[net_id].terminals { market.rooms()[terminal] > 0 }
   }
 
-  fitting = find_route(graph, nets, own, terminals, market, :must_fit, edit search)
-  prove if can_fit_beside(graph, nets, own, others) {
+  fitting = find_route(graph, nets, net_id, terminals, market, :must_fit, edit search)
+  prove if can_fit_beside(graph, nets, net_id, others) {
     fitting is some(tree) and every node in tree.nodes { market.rooms()[node] > 0 }
   }
 
   spec has_moved = fitting is not none
   prove if fitting is some(tree) { not tree.nodes.has(worst) }
-  lay(graph, edit market, edit trees, own, fitting else former)
+  lay(graph, edit market, edit trees, net_id, fitting else former)
   prove if has_moved {
     graph.nodes.get(worst) is some(place)
       and load(trees, worst) < load(old trees, worst)
@@ -172,22 +178,23 @@ fn put_back(
     decreases count_displaced(good_routes, trees) + Int(has_moved)
 
     spec before = trees
-    for own in 0..nets.size {
+    for net_id in 0..nets.size {
       invariant is_layout(graph, nets, market, trees)
         and is_no_more_crowded(graph, trees, old trees)
       invariant if are_on_good_routes(graph, nets, old trees) { not has_moved }
       invariant if has_moved {
         count_displaced(good_routes, trees) < count_displaced(good_routes, before)
       } else {
-        trees == before and every done in 0..own { is_kept_if_room(graph, nets, trees, done) }
+        trees == before and every done in 0..net_id { is_kept_if_room(graph, nets, trees, done) }
       }
 
-      good = good_routes[own] else continue
-      prove is_best_effort(graph, nets, own, trees[own]) and is_route(graph, nets, own, good)
-      prove is_route(graph, nets, own, trees[own])
-      if trees[own] == good or not has_room_to_move(market, trees[own], good) { continue }
-      proof one_net_moves(good_routes, trees, own, good)
-      replace_tree(graph, edit market, edit trees, own, good)
+      good = good_routes[net_id] else continue
+      prove is_best_effort(graph, nets, net_id, trees[net_id])
+        and is_route(graph, nets, net_id, good)
+      prove is_route(graph, nets, net_id, trees[net_id])
+      if trees[net_id] == good or not has_room_to_move(market, trees[net_id], good) { continue }
+      proof one_net_moves(good_routes, trees, net_id, good)
+      replace_tree(graph, edit market, edit trees, net_id, good)
       has_moved = true
     }
   }
@@ -214,7 +221,7 @@ fn return_to(graph: Graph, round: [Tree], edit market: Market, edit trees: [Tree
   claim counts(graph, market, trees) and trees == round
   claim never panics
 
-  for own, tree in round {
-    if trees[own] != tree { replace_tree(graph, edit market, edit trees, own, tree) }
+  for net_id, tree in round {
+    if trees[net_id] != tree { replace_tree(graph, edit market, edit trees, net_id, tree) }
   }
 }

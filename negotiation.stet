@@ -35,8 +35,8 @@ spec fn is_least_crowded(graph: Graph, rounds: [[Tree]], trees: [Tree]) -> Bool 
 
 // If any node is crowded, it's a terminal, or only locked routes are on it.
 spec fn is_past_negotiating(graph: Graph, nets: [Net], trees: [Tree]) -> Bool {
-  trees.size == nets.size and every own, net in nets {
-    net.locked is not none or is_crowded_only_at_terminals(graph, nets, trees, trees[own])
+  trees.size == nets.size and every net_id, net in nets {
+    net.locked is not none or is_crowded_only_at_terminals(graph, nets, trees, trees[net_id])
   }
 }
 
@@ -156,8 +156,10 @@ fn first_round(
   claim never panics
   claim terminates
 
-  var trees =
-    List.filled_by(nets.size, own => nets[own].locked else good_routes[own] else Tree.empty())
+  var trees = List.filled_by(
+    nets.size,
+    net_id => nets[net_id].locked else good_routes[net_id] else Tree.empty(),
+  )
   for at, tree in trees {
     invariant counts(graph, market, trees[..at])
 
@@ -171,45 +173,46 @@ fn first_round(
   is_edit = nets.any(net => net.locked is none and net.earlier is not none)
 
   // Repairs go first, or a new net might take the part of an earlier route that's still of use.
-  var order = List.filled_by(nets.size, own => own)
-  if is_edit { order.sort_by(own => nets[own].earlier is none) }
-  prove order.all_distinct(own => own)
-  for at, index in order {
+  var order = List.filled_by(nets.size, net_id => net_id)
+  if is_edit { order.sort_by(net_id => nets[net_id].earlier is none) }
+  prove order.all_distinct(net_id => net_id)
+  for at, net_id in order {
     invariant keeps_locks(nets, trees)
       and search.is_ready(graph, owners)
       and counts(graph, market, trees)
-    invariant every own in 0..nets.size {
-      is_best_effort(graph, nets, own, trees[own])
-        or (trees[own].nodes.size == 0 and not order[..at].has(own))
+    invariant every net_id in 0..nets.size {
+      is_best_effort(graph, nets, net_id, trees[net_id])
+        or (trees[net_id].nodes.size == 0 and not order[..at].has(net_id))
     }
 
-    invariant every own in 0..nets.size {
-      trees[own] == kept[own] or (needs_route(graph, nets, own) and order[..at].has(own))
+    invariant every net_id in 0..nets.size {
+      trees[net_id] == kept[net_id]
+        or (needs_route(graph, nets, net_id) and order[..at].has(net_id))
     }
 
     // The one net that needs a route finds the free room, so nothing is ever crowded.
     invariant if has_free_room(graph, nets) { fits(graph, trees) }
 
-    net = nets[index]
-    if net.locked is not none or good_routes[index] is not none { continue }
-    prove needs_route(graph, nets, index) and not order[..at].has(index)
+    net = nets[net_id]
+    if net.locked is not none or good_routes[net_id] is not none { continue }
+    prove needs_route(graph, nets, net_id) and not order[..at].has(net_id)
     prove if has_free_room(graph, nets) {
-      trees == kept and is_edit and can_fit_beside(graph, nets, index, kept)
+      trees == kept and is_edit and can_fit_beside(graph, nets, net_id, kept)
     }
 
-    if regions.is_cut_off(graph, nets, owners, index) { continue }
+    if regions.is_cut_off(graph, nets, owners, net_id) { continue }
     tree = find_route(
       graph,
       nets,
-      index,
+      net_id,
       quietest_first(graph, net),
       market,
       :may_overlap,
       edit search,
     ) else continue
-    lay(graph, edit market, edit trees, index, tree)
+    lay(graph, edit market, edit trees, net_id, tree)
     if is_edit {
-      move_to_free_room(graph, nets, owners, index, edit market, edit search, edit trees)
+      move_to_free_room(graph, nets, owners, net_id, edit market, edit search, edit trees)
     }
   }
 
@@ -233,19 +236,19 @@ fn reroute_crowded(
   claim terminates
 
   var has_rerouted = false
-  for index, net in nets {
+  for net_id, net in nets {
     invariant is_round(graph, nets, owners, market, search, trees)
-    invariant has_rerouted or every own in 0..index {
-      nets[own].locked is not none or is_crowded_only_at_terminals(graph, nets, trees, trees[own])
+    invariant has_rerouted or every done in 0..net_id {
+      nets[done].locked is not none or is_crowded_only_at_terminals(graph, nets, trees, trees[done])
     }
 
     if net.locked is not none { continue }
-    prove is_best_effort(graph, nets, index, trees[index])
-    worst = worst_crowding(market, owners, trees[index]) else continue
-    terminals = terminals_from(worst, net, trees[index])
-    _ = lift(graph, edit market, edit trees, index)
-    tree = find_new_route(graph, nets, owners, index, terminals, market, edit search)
-    lay(graph, edit market, edit trees, index, tree)
+    prove is_best_effort(graph, nets, net_id, trees[net_id])
+    worst = worst_crowding(market, owners, trees[net_id]) else continue
+    terminals = terminals_from(worst, net, trees[net_id])
+    _ = lift(graph, edit market, edit trees, net_id)
+    tree = find_new_route(graph, nets, owners, net_id, terminals, market, edit search)
+    lay(graph, edit market, edit trees, net_id, tree)
     has_rerouted = true
   }
 
@@ -257,21 +260,21 @@ fn find_new_route(
   graph: Graph,
   nets: [Net],
   owners: Owners,
-  own: Size,
+  net_id: Size,
   terminals: [Int],
   market: Market,
   edit search: Search,
 ) -> Tree {
   proved require is_problem(graph, nets, owners), search.is_ready(graph, owners)
   proved require market.is_current(), market.rooms().size == graph.nodes.size
-  proved require own < nets.size,
-    has_route(graph, nets, own),
-    every node: Int { terminals.has(node) == nets[own].terminals.has(node) }
-  claim search.is_ready(graph, owners) and is_route(graph, nets, own, result)
+  proved require net_id < nets.size,
+    has_route(graph, nets, net_id),
+    every node: Int { terminals.has(node) == nets[net_id].terminals.has(node) }
+  claim search.is_ready(graph, owners) and is_route(graph, nets, net_id, result)
   claim never panics
   claim terminates
 
-  tree = find_route(graph, nets, own, terminals, market, :may_overlap, edit search)
+  tree = find_route(graph, nets, net_id, terminals, market, :may_overlap, edit search)
     else panic("no price is infinite, so a net that was joined can be joined again")
 
   // If a net has to branch and can't at any terminal, the search chooses its first link by the way
@@ -281,9 +284,10 @@ fn find_new_route(
     return tree
   }
 
-  fitting = find_route(graph, nets, own, terminals, market, :must_fit, edit search) else return tree
-  is_cheaper = price_of(graph, market, owners, nets[own], fitting)
-    < price_of(graph, market, owners, nets[own], tree)
+  fitting =
+    find_route(graph, nets, net_id, terminals, market, :must_fit, edit search) else return tree
+  is_cheaper = price_of(graph, market, owners, nets[net_id], fitting)
+    < price_of(graph, market, owners, nets[net_id], tree)
   if is_cheaper { fitting } else { tree }
 }
 
@@ -319,7 +323,7 @@ fn shorten(
     decreases (count_displaced(good_routes, trees), total_cost(graph, nets, trees) + Int(has_moved))
 
     spec before = trees
-    for index, net in nets {
+    for net_id, net in nets {
       invariant total_cost(graph, nets, trees) + Int(has_moved) <= total_cost(graph, nets, before)
       invariant count_displaced(good_routes, trees) <= count_displaced(good_routes, before)
       invariant has_moved or trees == before
@@ -327,14 +331,14 @@ fn shorten(
         are_on_good_routes(graph, nets, trees)
       }
 
-      if net.locked is not none or trees[index].is_empty() { continue }
-      if good_routes[index] == trees[index] { continue }
+      if net.locked is not none or trees[net_id].is_empty() { continue }
+      if good_routes[net_id] == trees[net_id] { continue }
       spec former = trees
-      if move_if_cheaper(graph, nets, index, edit market, edit search, edit trees) {
+      if move_if_cheaper(graph, nets, net_id, edit market, edit search, edit trees) {
         has_moved = true
       }
 
-      proof one_net_moves(good_routes, former, index, trees[index])
+      proof one_net_moves(good_routes, former, net_id, trees[net_id])
     }
 
     if has_moved { put_back(graph, nets, good_routes, edit market, edit trees) }
@@ -344,45 +348,45 @@ fn shorten(
 fn move_if_cheaper(
   graph: Graph,
   nets: [Net],
-  own: Size,
+  net_id: Size,
   edit market: Market,
   edit search: Search,
   edit trees: [Tree],
 ) -> Bool {
   proved require is_round(graph, nets, search.job.owners, market, search, trees), fits(graph, trees)
-  proved require own < nets.size, nets[own].locked is none, trees[own].nodes.size > 0
+  proved require net_id < nets.size, nets[net_id].locked is none, trees[net_id].nodes.size > 0
   claim is_round(graph, nets, old search.job.owners, market, search, trees) and fits(graph, trees)
-  claim trees == (old trees).with_item_at(own, trees[own]) and (result or trees == old trees)
+  claim trees == (old trees).with_item_at(net_id, trees[net_id]) and (result or trees == old trees)
   claim total_cost(graph, nets, trees) + Int(result) <= total_cost(graph, nets, old trees)
   claim never panics
   claim terminates
 
-  prove is_route(graph, nets, own, trees[own])
-  former = lift(graph, edit market, edit trees, own)
+  prove is_route(graph, nets, net_id, trees[net_id])
+  former = lift(graph, edit market, edit trees, net_id)
   found = find_route(
     graph,
     nets,
-    own,
-    quietest_first(graph, nets[own]),
+    net_id,
+    quietest_first(graph, nets[net_id]),
     market,
     :must_fit,
     edit search,
   ) else panic("the net's own tree is still open to it")
 
   prove every node in found.nodes { market.rooms()[node] > 0 }
-  is_cheaper = cost_of(graph, nets[own], found) < cost_of(graph, nets[own], former)
-  lay(graph, edit market, edit trees, own, if is_cheaper { found } else { former })
-  proof one_cost_changes(graph, nets, old trees, own, trees[own])
+  is_cheaper = cost_of(graph, nets[net_id], found) < cost_of(graph, nets[net_id], former)
+  lay(graph, edit market, edit trees, net_id, if is_cheaper { found } else { former })
+  proof one_cost_changes(graph, nets, old trees, net_id, trees[net_id])
   is_cheaper
 }
 
 type Terms = may_overlap | must_fit
 
-// Returns a route for the net whose number is `own`, starting from the first of `terminals`.
+// Returns a route for the net, starting from the first of `terminals`.
 fn find_route(
   graph: Graph,
   nets: [Net],
-  own: Size,
+  net_id: Size,
   terminals: [Int],
   market: Market,
   terms: Terms,
@@ -391,14 +395,14 @@ fn find_route(
   proved require is_problem(graph, nets, search.job.owners),
     search.is_ready(graph, search.job.owners)
   proved require market.is_current(), market.rooms().size == graph.nodes.size
-  proved require own < nets.size,
-    every node: Int { terminals.has(node) == nets[own].terminals.has(node) }
+  proved require net_id < nets.size,
+    every node: Int { terminals.has(node) == nets[net_id].terminals.has(node) }
   claim search.is_ready(graph, old search.job.owners)
   claim if result is some(tree) {
-    is_route(graph, nets, own, tree) and meets(terms, market, nets[own], tree)
+    is_route(graph, nets, net_id, tree) and meets(terms, market, nets[net_id], tree)
   } else {
     every tree: Tree {
-      not (is_route(graph, nets, own, tree) and meets(terms, market, nets[own], tree))
+      not (is_route(graph, nets, net_id, tree) and meets(terms, market, nets[net_id], tree))
     }
   }
 
@@ -410,34 +414,40 @@ fn find_route(
     :must_fit => market.prices_to_fit[..]
   }
 
-  proof job_matches(Job { ..search.job, prices, terminals, barred: nets[own].barred }, nets, own)
-  search.join(graph, prices, terminals, Discount(nets[own].earlier), nets[own].barred)
+  proof job_matches(
+    Job { ..search.job, prices, terminals, barred: nets[net_id].barred },
+    nets,
+    net_id,
+  )
+  search.join(graph, prices, terminals, Discount(nets[net_id].earlier), nets[net_id].barred)
 }
 
 // Takes a net's tree off the graph, and returns it.
-fn lift(graph: Graph, edit market: Market, edit trees: [Tree], own: Size) -> Tree {
-  proved require counts(graph, market, trees), own < trees.size, graph.has_nodes(trees[own].nodes)
-  claim counts(graph, market, trees) and result == (old trees)[own]
-  claim trees == (old trees).with_item_at(own, Tree.empty())
+fn lift(graph: Graph, edit market: Market, edit trees: [Tree], net_id: Size) -> Tree {
+  proved require counts(graph, market, trees),
+    net_id < trees.size,
+    graph.has_nodes(trees[net_id].nodes)
+  claim counts(graph, market, trees) and result == (old trees)[net_id]
+  claim trees == (old trees).with_item_at(net_id, Tree.empty())
   claim is_shifted((old market).rooms(), market.rooms(), result.nodes, 1)
   claim never panics
 
-  market.vacate(trees[own])
-  replace(edit trees[own], Tree.empty())
+  market.vacate(trees[net_id])
+  replace(edit trees[net_id], Tree.empty())
 }
 
 // Gives a tree to a net that has none.
-fn lay(graph: Graph, edit market: Market, edit trees: [Tree], own: Size, take tree: Tree) {
+fn lay(graph: Graph, edit market: Market, edit trees: [Tree], net_id: Size, take tree: Tree) {
   proved require counts(graph, market, trees),
-    own < trees.size,
-    trees[own].nodes.size == 0,
+    net_id < trees.size,
+    trees[net_id].nodes.size == 0,
     graph.has_nodes(tree.nodes)
-  claim counts(graph, market, trees) and trees == (old trees).with_item_at(own, tree)
+  claim counts(graph, market, trees) and trees == (old trees).with_item_at(net_id, tree)
   claim is_shifted((old market).rooms(), market.rooms(), tree.nodes, -1)
   claim never panics
 
   market.occupy(tree)
-  trees[own] = tree
+  trees[net_id] = tree
 }
 
 // What the nodes and links cost that aren't in the net's earlier route.

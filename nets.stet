@@ -23,7 +23,7 @@ pub type Fault =
   | passes_terminal(Int)
   | passes_barred(Int)
 
-// A net's number is its position in the list of nets.
+// A net's number is its position in the list of nets. Inside the package, that's called `net_id`.
 pub data BadNet { net: Int, fault: Fault }
 
 BadNet is Shown {
@@ -47,11 +47,11 @@ pub spec fn is_joined(graph: Graph, net: Net, tree: Tree) -> Bool {
 }
 
 // The tree touches another net's terminal only if that's its own net's too, and then it ends there.
-pub spec fn respects_terminals(nets: [Net], own: Int, tree: Tree) -> Bool {
-  0 <= own < nets.size and every other, net in nets {
+pub spec fn respects_terminals(nets: [Net], net_id: Int, tree: Tree) -> Bool {
+  0 <= net_id < nets.size and every other, net in nets {
     every terminal in net.terminals {
-      if other != own and tree.nodes.has(terminal) {
-        nets[own].terminals.has(terminal) and links_at(tree.links, terminal) <= 1
+      if other != net_id and tree.nodes.has(terminal) {
+        nets[net_id].terminals.has(terminal) and links_at(tree.links, terminal) <= 1
       }
     }
   }
@@ -69,75 +69,77 @@ pub spec fn avoids_barred(net: Net, tree: Tree) -> Bool {
   every node in tree.nodes { not net.barred.has(node) or net.terminals.has(node) }
 }
 
-// The tree is a way to join the net whose number is `own`, however much it overlaps the others.
-pub spec fn is_route(graph: Graph, nets: [Net], own: Int, tree: Tree) -> Bool {
+// The tree is a way to join the net, however much it overlaps the others.
+pub spec fn is_route(graph: Graph, nets: [Net], net_id: Int, tree: Tree) -> Bool {
   opaque
 
-  respects_terminals(nets, own, tree)
-    and is_joined(graph, nets[own], tree)
-    and avoids_obstacles(graph, nets[own], tree)
-    and avoids_barred(nets[own], tree)
+  respects_terminals(nets, net_id, tree)
+    and is_joined(graph, nets[net_id], tree)
+    and avoids_obstacles(graph, nets[net_id], tree)
+    and avoids_barred(nets[net_id], tree)
 }
 
-pub spec fn has_route(graph: Graph, nets: [Net], own: Int) -> Bool {
-  any tree: Tree { is_route(graph, nets, own, tree) }
+pub spec fn has_route(graph: Graph, nets: [Net], net_id: Int) -> Bool {
+  any tree: Tree { is_route(graph, nets, net_id, tree) }
 }
 
 // The net isn't locked, and a search will find it a route.
-internal spec fn can_move(graph: Graph, nets: [Net], own: Int) -> Bool {
-  0 <= own < nets.size and nets[own].locked is none and has_route(graph, nets, own)
+internal spec fn can_move(graph: Graph, nets: [Net], net_id: Int) -> Bool {
+  0 <= net_id < nets.size and nets[net_id].locked is none and has_route(graph, nets, net_id)
 }
 
 // There's a tree for each net, and a locked net's tree is the one that it came with.
 pub spec fn keeps_locks(nets: [Net], trees: [Tree]) -> Bool {
-  trees.size == nets.size and every index, net in nets {
-    if net.locked is some(locked) { trees[index] == locked }
+  trees.size == nets.size and every net_id, net in nets {
+    if net.locked is some(locked) { trees[net_id] == locked }
   }
 }
 
 // Each net that isn't locked has a route, unless there is none, and then its tree is empty.
 pub spec fn routes_all_it_can(graph: Graph, nets: [Net], trees: [Tree]) -> Bool {
-  trees.size == nets.size and every own, tree in trees { is_best_effort(graph, nets, own, tree) }
+  trees.size == nets.size
+    and every net_id, tree in trees { is_best_effort(graph, nets, net_id, tree) }
 }
 
-pub spec fn is_best_effort(graph: Graph, nets: [Net], own: Int, tree: Tree) -> Bool {
-  0 <= own < nets.size
-    and if nets[own].locked is none {
-      is_route(graph, nets, own, tree) or (tree.nodes.size == 0 and not has_route(graph, nets, own))
+pub spec fn is_best_effort(graph: Graph, nets: [Net], net_id: Int, tree: Tree) -> Bool {
+  0 <= net_id < nets.size
+    and if nets[net_id].locked is none {
+      is_route(graph, nets, net_id, tree)
+        or (tree.nodes.size == 0 and not has_route(graph, nets, net_id))
     }
 }
 
 // What the net needs of its earlier route, if that's still a way to join it.
-pub spec fn good_route(graph: Graph, nets: [Net], own: Int) -> Tree? {
+pub spec fn good_route(graph: Graph, nets: [Net], net_id: Int) -> Tree? {
   opaque
 
   claim if result is some(tree) {
-    0 <= own < nets.size and nets[own].locked is none and is_route(graph, nets, own, tree)
+    0 <= net_id < nets.size and nets[net_id].locked is none and is_route(graph, nets, net_id, tree)
   }
 
-  net = try nets.get(own)
+  net = try nets.get(net_id)
   tree = (try net.earlier).trimmed(net.terminals)
-  if net.locked is none and is_route(graph, nets, own, tree) { tree } else { none }
+  if net.locked is none and is_route(graph, nets, net_id, tree) { tree } else { none }
 }
 
 pub spec fn links_at(links: [Link], node: Int) -> Int {
   links.count(link => link.from == node or link.to == node)
 }
 
-// The node is a terminal of some net other than the one whose number is `own`.
-pub spec fn is_foreign(nets: [Net], own: Int, node: Int) -> Bool {
-  any other, net in nets { other != own and net.terminals.has(node) }
+// The node is a terminal of some net other than this one.
+pub spec fn is_foreign(nets: [Net], net_id: Int, node: Int) -> Bool {
+  any other, net in nets { other != net_id and net.terminals.has(node) }
 }
 
 // The net names only nodes of the graph, and if it has a locked route, that keeps the rules.
-pub spec fn is_acceptable(graph: Graph, nets: [Net], own: Int) -> Bool {
-  0 <= own < nets.size
-    and graph.has_nodes(nets[own].terminals)
-    and graph.has_nodes(nets[own].barred)
-    and if nets[own].locked is some(tree) {
-      is_joined(graph, nets[own], tree)
-        and respects_terminals(nets, own, tree)
-        and avoids_barred(nets[own], tree)
+pub spec fn is_acceptable(graph: Graph, nets: [Net], net_id: Int) -> Bool {
+  0 <= net_id < nets.size
+    and graph.has_nodes(nets[net_id].terminals)
+    and graph.has_nodes(nets[net_id].barred)
+    and if nets[net_id].locked is some(tree) {
+      is_joined(graph, nets[net_id], tree)
+        and respects_terminals(nets, net_id, tree)
+        and avoids_barred(nets[net_id], tree)
     }
 }
 
@@ -151,16 +153,17 @@ pub spec fn is_fair_refusal(graph: Graph, nets: [Net], bad: BadNet) -> Bool {
       or (nets[bad.net].locked is some(tree) and has_fault(graph, nets, bad.net, tree, bad.fault)))
 }
 
-pub spec fn has_fault(graph: Graph, nets: [Net], own: Int, tree: Tree, fault: Fault) -> Bool {
-  0 <= own < nets.size and match fault {
+pub spec fn has_fault(graph: Graph, nets: [Net], net_id: Int, tree: Tree, fault: Fault) -> Bool {
+  0 <= net_id < nets.size and match fault {
     :unknown_node(node) => tree.nodes.has(node) and not 0 <= node < graph.nodes.size
     :no_such_edge(link) => tree.links.has(link) and not graph.is_edge(link.from, link.to)
-    :misses_terminal(node) => nets[own].terminals.has(node) and not tree.nodes.has(node)
+    :misses_terminal(node) => nets[net_id].terminals.has(node) and not tree.nodes.has(node)
     :passes_terminal(node) => tree.nodes.has(node)
-      and is_foreign(nets, own, node)
-      and (not nets[own].terminals.has(node) or links_at(tree.links, node) > 1)
-    :passes_barred(node) =>
-      tree.nodes.has(node) and nets[own].barred.has(node) and not nets[own].terminals.has(node)
+      and is_foreign(nets, net_id, node)
+      and (not nets[net_id].terminals.has(node) or links_at(tree.links, node) > 1)
+    :passes_barred(node) => tree.nodes.has(node)
+      and nets[net_id].barred.has(node)
+      and not nets[net_id].terminals.has(node)
   }
 }
 
@@ -169,25 +172,28 @@ internal type Owner = net(Int) | several
 internal type Owners = Map<Int, Owner>
 
 internal spec fn lists_terminals(owners: Owners, nets: [Net]) -> Bool {
-  (every index, net in nets {
-    every terminal in net.terminals { is_listed(owners, index, terminal) }
+  (every net_id, net in nets {
+    every terminal in net.terminals { is_listed(owners, net_id, terminal) }
   }) and every node, owner in owners { is_owner(nets, node, owner) }
 }
 
 spec fn is_owner(nets: [Net], node: Int, owner: Owner) -> Bool {
   match owner {
-    :net(index) => 0 <= index < nets.size and nets[index].terminals.has(node)
-    :several => any index, net in nets { net.terminals.has(node) and is_foreign(nets, index, node) }
+    :net(net_id) => 0 <= net_id < nets.size and nets[net_id].terminals.has(node)
+    :several => any net_id, net in nets {
+      net.terminals.has(node) and is_foreign(nets, net_id, node)
+    }
   }
 }
 
-spec fn is_listed(owners: Owners, net: Int, terminal: Int) -> Bool {
-  owners.get(terminal) is some(owner) and (owner is :several or owner == :net(net))
+spec fn is_listed(owners: Owners, net_id: Int, terminal: Int) -> Bool {
+  owners.get(terminal) is some(owner) and (owner is :several or owner == :net(net_id))
 }
 
 // The nets have been checked, and `owners` was made from them.
 internal spec fn is_problem(graph: Graph, nets: [Net], owners: Owners) -> Bool {
-  lists_terminals(owners, nets) and every own in 0..nets.size { is_acceptable(graph, nets, own) }
+  lists_terminals(owners, nets)
+    and every net_id in 0..nets.size { is_acceptable(graph, nets, net_id) }
 }
 
 internal fn owners_of(nets: [Net]) -> Owners {
@@ -195,10 +201,10 @@ internal fn owners_of(nets: [Net]) -> Owners {
   claim never panics
 
   var owners = Owners()
-  for index, net in nets {
+  for net_id, net in nets {
     for terminal in net.terminals {
-      edit owner = owners.get_or_insert(terminal, :net(index))
-      if owner != :net(index) { owner = :several }
+      edit owner = owners.get_or_insert(terminal, :net(net_id))
+      if owner != :net(net_id) { owner = :several }
     }
   }
 
@@ -209,29 +215,29 @@ internal fn owners_of(nets: [Net]) -> Owners {
 // rule. Moving such a route would break its lock.
 internal fn check_nets(graph: Graph, nets: [Net], owners: Owners) fails BadNet {
   proved require lists_terminals(owners, nets)
-  claim succeeds == every own in 0..nets.size { is_acceptable(graph, nets, own) }
+  claim succeeds == every net_id in 0..nets.size { is_acceptable(graph, nets, net_id) }
   claim if fails BadNet(bad) { is_fair_refusal(graph, nets, bad) }
   claim never panics
 
-  for index, net in nets {
+  for net_id, net in nets {
     if net.terminals.first_where(node => not graph.has_node(node)) is some(node) {
-      fail BadNet { net: index, fault: :unknown_node(node) }
+      fail BadNet { net: net_id, fault: :unknown_node(node) }
     }
 
     // This names the lowest, so that the list's order doesn't matter.
     if net.barred.filter(node => not graph.has_node(node)).min() is some(node) {
-      fail BadNet { net: index, fault: :unknown_node(node) }
+      fail BadNet { net: net_id, fault: :unknown_node(node) }
     }
 
-    if net.locked is some(tree) and find_fault(graph, nets, owners, index, tree) is some(fault) {
-      fail BadNet { net: index, fault }
+    if net.locked is some(tree) and find_fault(graph, nets, owners, net_id, tree) is some(fault) {
+      fail BadNet { net: net_id, fault }
     }
   }
 }
 
 // Returns the nodes where locked routes leave no room.
 internal fn filled_by_locks(graph: Graph, nets: [Net]) -> Set<Int> {
-  proved require every own in 0..nets.size { is_acceptable(graph, nets, own) }
+  proved require every net_id in 0..nets.size { is_acceptable(graph, nets, net_id) }
   claim graph.has_nodes(result.keys())
   claim never panics
 
@@ -247,15 +253,21 @@ internal fn filled_by_locks(graph: Graph, nets: [Net]) -> Set<Int> {
   filled
 }
 
-// Returns a reason why the tree can't be the route of the net whose number is `own`.
-internal fn find_fault(graph: Graph, nets: [Net], owners: Owners, own: Size, tree: Tree) -> Fault? {
-  require own < nets.size
+// Returns a reason why the tree can't be the route of the net.
+internal fn find_fault(
+  graph: Graph,
+  nets: [Net],
+  owners: Owners,
+  net_id: Size,
+  tree: Tree,
+) -> Fault? {
+  require net_id < nets.size
   proved require lists_terminals(owners, nets)
   claim (result is none)
-    == (is_joined(graph, nets[own], tree)
-      and respects_terminals(nets, own, tree)
-      and avoids_barred(nets[own], tree))
-  claim if result is some(fault) { has_fault(graph, nets, own, tree, fault) }
+    == (is_joined(graph, nets[net_id], tree)
+      and respects_terminals(nets, net_id, tree)
+      and avoids_barred(nets[net_id], tree))
+  claim if result is some(fault) { has_fault(graph, nets, net_id, tree, fault) }
   claim never panics
 
   if tree.nodes.first_where(node => not graph.has_node(node)) is some(node) {
@@ -267,18 +279,18 @@ internal fn find_fault(graph: Graph, nets: [Net], owners: Owners, own: Size, tre
   }
 
   degrees = degrees_of(tree)
-  if nets[own].terminals.first_where(node => not degrees.has(node)) is some(node) {
+  if nets[net_id].terminals.first_where(node => not degrees.has(node)) is some(node) {
     return :misses_terminal(node)
   }
 
-  terminals = Set.of(nets[own].terminals)
+  terminals = Set.of(nets[net_id].terminals)
   for node in tree.nodes {
     owner = owners.get(node) else continue
     ends_here = terminals.has(node) and degrees[node] <= 1
-    if owner != :net(own) and not ends_here { return :passes_terminal(node) }
+    if owner != :net(net_id) and not ends_here { return :passes_terminal(node) }
   }
 
-  trespasses = nets[own].barred.filter(node => degrees.has(node) and not terminals.has(node))
+  trespasses = nets[net_id].barred.filter(node => degrees.has(node) and not terminals.has(node))
   :passes_barred(try trespasses.min())
 }
 

@@ -21,18 +21,18 @@ pub fn no_short_circuit(graph: Graph, nets: [Net], a: Size, b: Size, node: Size)
 
 // After a success, no net is in two pieces. However the nodes are divided, a net that has a
 // terminal on each side has a link that crosses.
-pub fn no_open_circuit(graph: Graph, nets: [Net], own: Size, side: Set<Int>) -> Tree? {
-  require own < nets.size
+pub fn no_open_circuit(graph: Graph, nets: [Net], net_id: Size, side: Set<Int>) -> Tree? {
+  require net_id < nets.size
   claim if succeeds and result is some(tree) {
-    terminals = nets[own].terminals
+    terminals = nets[net_id].terminals
     if terminals.any(node => side.has(node)) and terminals.any(node => not side.has(node)) {
       tree.links.any(link => side.has(link.from) != side.has(link.to))
     }
   }
 
   :routed(trees) = route(graph, nets) else return none
-  proof stays_on_one_side(trees[own], side, trees[own].nodes.size)
-  trees[own]
+  proof stays_on_one_side(trees[net_id], side, trees[net_id].nodes.size)
+  trees[net_id]
 }
 
 proof fn stays_on_one_side(tree: Tree, side: Set<Int>, count: Int) {
@@ -45,13 +45,13 @@ proof fn stays_on_one_side(tree: Tree, side: Set<Int>, count: Int) {
 }
 
 // Even when routing gets stuck, a net that was free to move isn't laid across an obstacle.
-pub fn no_wire_in_a_wall(graph: Graph, nets: [Net], own: Size, wall: Size) -> Stuck? {
-  require own < nets.size, wall < graph.nodes.size
+pub fn no_wire_in_a_wall(graph: Graph, nets: [Net], net_id: Size, wall: Size) -> Stuck? {
+  require net_id < nets.size, wall < graph.nodes.size
   require graph.nodes[wall].capacity == 0,
-    nets[own].locked is none,
-    not nets[own].terminals.has(wall)
+    nets[net_id].locked is none,
+    not nets[net_id].terminals.has(wall)
   claim if succeeds and result is some(stuck) {
-    stuck.trees.size == nets.size and not stuck.trees[own].nodes.has(wall)
+    stuck.trees.size == nets.size and not stuck.trees[net_id].nodes.has(wall)
   }
 
   :stuck(stuck) = route(graph, nets) else return none
@@ -60,10 +60,16 @@ pub fn no_wire_in_a_wall(graph: Graph, nets: [Net], own: Size, wall: Size) -> St
 
 // No clock track ends up under the antenna, whether it was locked, kept or routed, and even when
 // routing gets stuck.
-pub fn no_trespass(graph: Graph, nets: [Net], own: Size, place: Int, rounds: Rounds) -> List<Tree> {
-  require own < nets.size, nets[own].barred.has(place), not nets[own].terminals.has(place)
+pub fn no_trespass(
+  graph: Graph,
+  nets: [Net],
+  net_id: Size,
+  place: Int,
+  rounds: Rounds,
+) -> List<Tree> {
+  require net_id < nets.size, nets[net_id].barred.has(place), not nets[net_id].terminals.has(place)
   claim if succeeds {
-    result.size == nets.size and not result[own].nodes.has(place)
+    result.size == nets.size and not result[net_id].nodes.has(place)
   }
 
   match route(graph, nets, rounds) {
@@ -75,49 +81,49 @@ pub fn no_trespass(graph: Graph, nets: [Net], own: Size, place: Int, rounds: Rou
 // Nobody is told to give up on a net that they could wire by hand, along a path through its
 // terminals that keeps off obstacles, other nets' terminals and its own barred nodes. What's barred
 // to the other nets doesn't come into it.
-pub fn no_false_alarm(graph: Graph, nets: [Net], own: Size, path: [Int]) -> Stuck? {
-  require own < nets.size
-  proved require path.all_distinct(node => node), nets[own].terminals.all(node => path.has(node))
+pub fn no_false_alarm(graph: Graph, nets: [Net], net_id: Size, path: [Int]) -> Stuck? {
+  require net_id < nets.size
+  proved require path.all_distinct(node => node), nets[net_id].terminals.all(node => path.has(node))
   proved require every i in 1..path.size { graph.has_edge(path[i - 1], path[i]) }
   proved require every node in path {
     graph.nodes.get(node) is some(place)
       and place.capacity > 0
-      and (nets[own].terminals.has(node) or not nets[own].barred.has(node))
-      and every other, net in nets { other == own or not net.terminals.has(node) }
+      and (nets[net_id].terminals.has(node) or not nets[net_id].barred.has(node))
+      and every other, net in nets { other == net_id or not net.terminals.has(node) }
   }
 
-  claim if succeeds and result is some(stuck) { not stuck.unjoined.has(own) }
+  claim if succeeds and result is some(stuck) { not stuck.unjoined.has(net_id) }
   claim never panics
 
   by_hand = Tree.of_path(path) catch _ { panic("no node is repeated") }
-  prove rules.is_route(graph, nets, own, by_hand)
+  prove rules.is_route(graph, nets, net_id, by_hand)
   :stuck(stuck) = route(graph, nets) else return none
   stuck
 }
 
 // Nobody is told that a net is fighting over a node when they could move it by hand, to a sound
 // route that no other net touches.
-pub fn no_needless_fight(graph: Graph, nets: [Net], own: Size, by_hand: Tree) -> Stuck? {
-  require own < nets.size, nets[own].locked is none
-  proved require rules.is_route(graph, nets, own, by_hand)
+pub fn no_needless_fight(graph: Graph, nets: [Net], net_id: Size, by_hand: Tree) -> Stuck? {
+  require net_id < nets.size, nets[net_id].locked is none
+  proved require rules.is_route(graph, nets, net_id, by_hand)
   claim if succeeds and result is some(stuck) {
     (every spot in stuck.hot_spots {
-      if stuck.trees[own].nodes.has(spot.node) { nets[own].terminals.has(spot.node) }
+      if stuck.trees[net_id].nodes.has(spot.node) { nets[net_id].terminals.has(spot.node) }
     })
       or any other, tree in stuck.trees {
-        other != own and tree.nodes.any(node => by_hand.nodes.has(node))
+        other != net_id and tree.nodes.any(node => by_hand.nodes.has(node))
       }
   }
 
   :stuck(stuck) = route(graph, nets) else return none
   spec trees = stuck.trees
   spec is_free = every other, tree in trees {
-    other == own or every node in tree.nodes { not by_hand.nodes.has(node) }
+    other == net_id or every node in tree.nodes { not by_hand.nodes.has(node) }
   }
 
-  prove is_clear_if_room(graph, nets, trees, own)
+  prove is_clear_if_room(graph, nets, trees, net_id)
   prove if is_free {
-    every node in by_hand.nodes { load(trees, node) == Int(trees[own].nodes.has(node)) }
+    every node in by_hand.nodes { load(trees, node) == Int(trees[net_id].nodes.has(node)) }
   }
 
   stuck
@@ -125,18 +131,18 @@ pub fn no_needless_fight(graph: Graph, nets: [Net], own: Size, by_hand: Tree) ->
 
 // Nobody has to check a net again if its route is still sound and no other net has come near it,
 // even when routing gets stuck elsewhere. `trimmed` returns unless memory runs out.
-pub fn no_needless_move(graph: Graph, nets: [Net], own: Size, checked: Tree) -> List<Tree> {
-  require own < nets.size, nets[own].locked is none, nets[own].earlier == checked
-  proved require rules.is_route(graph, nets, own, checked),
-    checked.has_no_loose_ends(nets[own].terminals)
-  claim if succeeds and checked.trimmed(nets[own].terminals) returns _ {
-    result.get(own) == checked or any other, tree in result {
-      other != own and tree.nodes.any(node => checked.nodes.has(node))
+pub fn no_needless_move(graph: Graph, nets: [Net], net_id: Size, checked: Tree) -> List<Tree> {
+  require net_id < nets.size, nets[net_id].locked is none, nets[net_id].earlier == checked
+  proved require rules.is_route(graph, nets, net_id, checked),
+    checked.has_no_loose_ends(nets[net_id].terminals)
+  claim if succeeds and checked.trimmed(nets[net_id].terminals) returns _ {
+    result.get(net_id) == checked or any other, tree in result {
+      other != net_id and tree.nodes.any(node => checked.nodes.has(node))
     }
   }
 
-  prove if checked.trimmed(nets[own].terminals) returns _ {
-    rules.good_route(graph, nets, own) == checked
+  prove if checked.trimmed(nets[net_id].terminals) returns _ {
+    rules.good_route(graph, nets, net_id) == checked
   }
 
   match route(graph, nets) {

@@ -34,21 +34,27 @@ internal fn Regions.new(graph: Graph, owners: Owners) -> Regions {
 }
 
 // Returns true only if the net has no route. It misses those that only shared terminals cut off.
-internal fn Regions.is_cut_off(self, graph: Graph, nets: [Net], owners: Owners, own: Size) -> Bool {
-  proved require @are_of(graph, owners), lists_terminals(owners, nets), own < nets.size
-  proved require graph.has_nodes(nets[own].terminals)
-  claim if result { not has_route(graph, nets, own) }
+internal fn Regions.is_cut_off(
+  self,
+  graph: Graph,
+  nets: [Net],
+  owners: Owners,
+  net_id: Size,
+) -> Bool {
+  proved require @are_of(graph, owners), lists_terminals(owners, nets), net_id < nets.size
+  proved require graph.has_nodes(nets[net_id].terminals)
+  claim if result { not has_route(graph, nets, net_id) }
   claim never panics
   claim terminates
 
-  terminals = Set.of(nets[own].terminals).keys()
+  terminals = Set.of(nets[net_id].terminals).keys()
   first = terminals.first() else return false
-  bridges = @bridges(graph, owners, own, terminals)
+  bridges = @bridges(graph, owners, net_id, terminals)
   reached = reached_from(@labels[first], bridges)
   missed = terminals.first_where(terminal => not reached.has(@labels[terminal])) else return false
-  prove every tree: Tree { not is_route(graph, nets, own, tree) } by {
-    if is_route(graph, nets, own, tree) {
-      route_follows_bridges(self, graph, nets, owners, own, tree, bridges)
+  prove every tree: Tree { not is_route(graph, nets, net_id, tree) } by {
+    if is_route(graph, nets, net_id, tree) {
+      route_follows_bridges(self, graph, nets, owners, net_id, tree, bridges)
       stays_on_one_side(self, tree, reached, tree.nodes.size)
       prove tree.nodes.has(first) and tree.nodes.has(missed)
     }
@@ -59,9 +65,15 @@ internal fn Regions.is_cut_off(self, graph: Graph, nets: [Net], owners: Owners, 
 
 // A terminal that only one net has is a region by itself, and that net can cross it to any region
 // beside it. This returns those links between labels.
-fn Regions.bridges(self, graph: Graph, owners: Owners, own: Size, terminals: [Int]) -> List<Link> {
+fn Regions.bridges(
+  self,
+  graph: Graph,
+  owners: Owners,
+  net_id: Size,
+  terminals: [Int],
+) -> List<Link> {
   proved require @are_of(graph, owners), graph.has_nodes(terminals)
-  claim every terminal in terminals { @has_bridges(graph, owners, own, terminal, result) }
+  claim every terminal in terminals { @has_bridges(graph, owners, net_id, terminal, result) }
   claim never panics
 
   var links = List<Link>()
@@ -69,12 +81,12 @@ fn Regions.bridges(self, graph: Graph, owners: Owners, own: Size, terminals: [In
     if is_open(graph, owners, terminal) { continue }
     neighbors = graph.network.successors(terminal)
     for at, to in neighbors {
-      invariant every i in 0..index { @has_bridges(graph, owners, own, terminals[i], links) }
+      invariant every i in 0..index { @has_bridges(graph, owners, net_id, terminals[i], links) }
       invariant every i in 0..at {
-        @has_bridge(graph, owners, own, terminal, neighbors[i], links)
+        @has_bridge(graph, owners, net_id, terminal, neighbors[i], links)
       }
 
-      if is_open(graph, owners, to) or owners.get(to) == :net(own) {
+      if is_open(graph, owners, to) or owners.get(to) == :net(net_id) {
         links.push(Link { from: @labels[terminal], to: @labels[to] })
       }
     }

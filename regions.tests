@@ -13,9 +13,9 @@ test "a net is found to be cut off whenever it is, unless terminals are shared" 
 
   (graph, owners) = (design.graph(), owners_of(nets))
   regions = Regions(graph, owners)
-  for own in 0..nets.size {
-    is_cut_off = regions.is_cut_off(graph, nets, owners, own)
-    if audit.has_route(design, own) {
+  for net_id in 0..nets.size {
+    is_cut_off = regions.is_cut_off(graph, nets, owners, net_id)
+    if audit.has_route(design, net_id) {
       expect not is_cut_off
     } else {
       expect is_cut_off or owners.any((_, owner) => owner is :several)

@@ -7,17 +7,17 @@ part of negotiation
 
 // If a net that isn't locked could be joined in the room that the others leave, it's in that room.
 pub spec fn leaves_no_easy_hot_spot(graph: Graph, nets: [Net], trees: [Tree]) -> Bool {
-  every own in 0..nets.size { is_clear_if_room(graph, nets, trees, own) }
+  every net_id in 0..nets.size { is_clear_if_room(graph, nets, trees, net_id) }
 }
 
-pub spec fn is_clear_if_room(graph: Graph, nets: [Net], trees: [Tree], own: Int) -> Bool {
-  0 <= own < nets.size
-    and own < trees.size
-    and (nets[own].locked is not none
-      or is_clear(graph, nets[own], trees, trees[own], trees[own])
+pub spec fn is_clear_if_room(graph: Graph, nets: [Net], trees: [Tree], net_id: Int) -> Bool {
+  0 <= net_id < nets.size
+    and net_id < trees.size
+    and (nets[net_id].locked is not none
+      or is_clear(graph, nets[net_id], trees, trees[net_id], trees[net_id])
       or every tree: Tree {
-        not (is_route(graph, nets, own, tree)
-          and is_clear(graph, nets[own], trees, trees[own], tree))
+        not (is_route(graph, nets, net_id, tree)
+          and is_clear(graph, nets[net_id], trees, trees[net_id], tree))
       })
 }
 
@@ -47,9 +47,9 @@ fn catch_up(
   claim terminates
 
   var moves = List<Move>()
-  for net, tree in last_round {
-    if nets[net].locked is not none or trees[net].is_empty() { continue }
-    if tree != trees[net] { moves.push(Move { net, tree }) }
+  for net_id, tree in last_round {
+    if nets[net_id].locked is not none or trees[net_id].is_empty() { continue }
+    if tree != trees[net_id] { moves.push(Move { net_id, tree }) }
   }
 
   try_apart(graph, nets, owners, moves, edit market, edit search, edit trees)
@@ -83,15 +83,15 @@ fn settle(
 
     former_excess = market.excess
     spec before = trees
-    for own, net in nets {
+    for net_id, net in nets {
       invariant is_round(graph, nets, owners, market, search, trees)
       invariant market.excess < former_excess
         or (market.excess == former_excess
           and trees == before
-          and every done in 0..own { is_clear_if_room(graph, nets, trees, done) })
+          and every done in 0..net_id { is_clear_if_room(graph, nets, trees, done) })
 
-      if net.locked is not none or trees[own].is_empty() { continue }
-      move_to_free_room(graph, nets, owners, own, edit market, edit search, edit trees)
+      if net.locked is not none or trees[net_id].is_empty() { continue }
+      move_to_free_room(graph, nets, owners, net_id, edit market, edit search, edit trees)
     }
 
     if market.excess == former_excess { return }

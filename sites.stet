@@ -14,7 +14,7 @@ internal type Roster {
   internal readonly nets: ProofOnly<[Net]>,
 }
   claim every _, listed in @by_node {
-    every own in listed { can_move(@graph, @nets, own) }
+    every net_id in listed { can_move(@graph, @nets, net_id) }
   }
 
 internal spec fn Roster.is_for(self, graph: Graph, nets: [Net]) -> Bool {
@@ -23,7 +23,7 @@ internal spec fn Roster.is_for(self, graph: Graph, nets: [Net]) -> Bool {
 
 internal fn Roster.new(graph: Graph, nets: [Net], owners: Owners, trees: [Tree]) -> Roster {
   proved require routes_all_it_can(graph, nets, trees),
-    every own in 0..nets.size { is_acceptable(graph, nets, own) }
+    every net_id in 0..nets.size { is_acceptable(graph, nets, net_id) }
   claim result.is_for(graph, nets)
   claim never panics
 
@@ -34,25 +34,27 @@ internal fn Roster.new(graph: Graph, nets: [Net], owners: Owners, trees: [Tree])
     nets: proof_only(nets),
   }
 
-  for own, net in nets {
-    if net.locked is none and not trees[own].is_empty() { roster.add(owners, own, trees[own]) }
+  for net_id, net in nets {
+    if net.locked is none and not trees[net_id].is_empty() {
+      roster.add(owners, net_id, trees[net_id])
+    }
   }
 
   roster
 }
 
-internal fn Roster.add(edit self, owners: Owners, own: Size, tree: Tree) {
-  proved require can_move(@graph, @nets, own)
+internal fn Roster.add(edit self, owners: Owners, net_id: Size, tree: Tree) {
+  proved require can_move(@graph, @nets, net_id)
   claim @is_for(old @graph, old @nets)
   claim never panics
 
   for node in tree.nodes {
-    if not owners.has(node) { @by_node.get_or_insert(node, []).push(own) }
+    if not owners.has(node) { @by_node.get_or_insert(node, []).push(net_id) }
   }
 }
 
 internal fn Roster.nets_on(self, nodes: [Int]) -> List<Size> {
-  claim every own in result { can_move(@graph, @nets, own) }
+  claim every net_id in result { can_move(@graph, @nets, net_id) }
   claim never panics
 
   var found = Set<Size>()
@@ -83,7 +85,7 @@ internal spec fn Site.is_sound(self) -> Bool {
 }
 
 internal spec fn Site.has(self, strand: Strand) -> Bool {
-  can_move(@graph, @nets, strand.net) and @graph.has_nodes(strand.nodes)
+  can_move(@graph, @nets, strand.net_id) and @graph.has_nodes(strand.nodes)
 }
 
 internal fn Site.can_pass(self, node: Int) -> Bool {
@@ -95,12 +97,12 @@ internal fn Site.can_pass(self, node: Int) -> Bool {
     and not @roster.filled.has(node)
 }
 
-internal fn Site.strands(self, own: Size) -> List<Strand> {
-  proved require @is_sound(), can_move(@graph, @nets, own)
-  claim every strand in result { @has(strand) and strand.net == own }
+internal fn Site.strands(self, net_id: Size) -> List<Strand> {
+  proved require @is_sound(), can_move(@graph, @nets, net_id)
+  claim every strand in result { @has(strand) and strand.net_id == net_id }
   claim never panics
 
-  strands_of(@graph, @owners, @narrows, own, @trees[own])
+  strands_of(@graph, @owners, @narrows, net_id, @trees[net_id])
 }
 
 // Returns every strand of the nets that pass through these nodes.
@@ -110,7 +112,7 @@ internal fn Site.strands_near(self, nodes: [Int]) -> List<Strand> {
   claim never panics
 
   var found = List<Strand>()
-  for own in @roster.nets_on(nodes) { found.append(@strands(own)) }
+  for net_id in @roster.nets_on(nodes) { found.append(@strands(net_id)) }
   found
 }
 

@@ -7,20 +7,22 @@ import ./graphs { Graph }
 import ./nets { Owners }
 import ./trees { Link, Tree }
 
-internal data Strand { net: Size, nodes: List<Int> } where nodes.size > 0
+internal data Strand { net_id: Size, nodes: List<Int> } where nodes.size > 0
 
 // Tells strands apart, whichever way they run.
 internal type StrandId = (Size, Int, Int)
 
-internal spec fn Strand.is_of(self, net: Int, tree: Tree) -> Bool {
-  @net == net and every node in @nodes { tree.nodes.has(node) }
+internal spec fn Strand.is_of(self, net_id: Int, tree: Tree) -> Bool {
+  @net_id == net_id and every node in @nodes { tree.nodes.has(node) }
 }
 
 internal fn Strand.first(self) -> Int { @nodes[0] }
 
 internal fn Strand.last(self) -> Int { @nodes[@nodes.size - 1] }
 
-internal fn Strand.id(self) -> StrandId { (@net, min(@first(), @last()), max(@first(), @last())) }
+internal fn Strand.id(self) -> StrandId {
+  (@net_id, min(@first(), @last()), max(@first(), @last()))
+}
 
 // Which node comes next on the way to the nearest end, and how far that end is.
 type Way { next: Int?, length: F64 }
@@ -36,11 +38,11 @@ internal fn strands_of(
   graph: Graph,
   owners: Owners,
   narrows: Set<Int>,
-  net: Size,
+  net_id: Size,
   tree: Tree,
 ) -> List<Strand> {
   proved require graph.has_nodes(tree.nodes)
-  claim every strand in result { strand.is_of(net, tree) }
+  claim every strand in result { strand.is_of(net_id, tree) }
   claim never panics
 
   ways = ways_to_ends(graph, owners, narrows, tree)
@@ -48,7 +50,7 @@ internal fn strands_of(
   for link in tree.links {
     if ways.get(link.from)?.next == link.to or ways.get(link.to)?.next == link.from { continue }
     nodes = follow(ways, tree, link.from).reversed() + follow(ways, tree, link.to)
-    strands.push(Strand { net, nodes })
+    strands.push(Strand { net_id, nodes })
   }
 
   strands

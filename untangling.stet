@@ -31,16 +31,16 @@ fn steer_off_locks(
   claim terminates
 
   filled = filled_by_locks(graph, nets)
-  for own, net in nets {
+  for net_id, net in nets {
     invariant is_round(graph, nets, owners, market, search, trees)
 
-    is_on_lock = trees[own].nodes.any(node => filled.has(node) and not owners.has(node))
+    is_on_lock = trees[net_id].nodes.any(node => filled.has(node) and not owners.has(node))
     if net.locked is not none or not is_on_lock { continue }
     proof trees_are_in_graph(graph, nets, trees)
     (terminals, barred) = (quietest_first(graph, net), filled.keys() + net.barred)
     tree = search.join(graph, market.prices, terminals, Discount(net.earlier), barred) else continue
-    if can_take(graph, nets, owners, own, tree) {
-      replace_tree(graph, edit market, edit trees, own, tree)
+    if can_take(graph, nets, owners, net_id, tree) {
+      replace_tree(graph, edit market, edit trees, net_id, tree)
     }
   }
 }
@@ -62,24 +62,33 @@ fn untangle(
   claim terminates
 
   // The order differs each time, so that a bundle isn't always found from the same leader.
-  var order = List.filled_by(nets.size, own => own), rng = random.new(turn)
+  var order = List.filled_by(nets.size, net_id => net_id), rng = random.new(turn)
   rng.shuffle(edit order)
 
   tactics = tactics_for(turn)
   var roster = Roster(graph, nets, owners, trees), tried = Set<StrandId>()
-  for own in order {
-    if nets[own].locked is not none { continue }
+  for net_id in order {
+    if nets[net_id].locked is not none { continue }
 
     // A net has fewer strands than it has nodes.
-    for _ in 0..trees[own].nodes.size {
+    for _ in 0..trees[net_id].nodes.size {
       // Each try leaves trees that keep the rules, whether it helps or not.
       invariant is_round(graph, nets, owners, market, search, trees)
       invariant roster.is_for(graph, nets) and market.excess <= old market.excess
 
       proof trees_are_in_graph(graph, nets, trees)
-      if worst_crowding(market, owners, trees[own]) is none { break }
-      site = Site { graph, nets, owners, roster, narrows, trees, barred: Set.of(nets[own].barred) }
-      strands = site.strands(own)
+      if worst_crowding(market, owners, trees[net_id]) is none { break }
+      site = Site {
+        graph,
+        nets,
+        owners,
+        roster,
+        narrows,
+        trees,
+        barred: Set.of(nets[net_id].barred),
+      }
+
+      strands = site.strands(net_id)
       leader = strands.first_where(strand => {
         not tried.has(strand.id()) and strand.nodes.any(node => may_be_tangle(site, market, node))
       }) else break
@@ -89,7 +98,7 @@ fn untangle(
       moves = propose(site, market, bundle.strands, tactics)
       narrows.extend(bundle.narrows)
       try_apart(graph, nets, owners, moves, edit market, edit search, edit trees)
-      for move in moves { roster.add(owners, move.net, trees[move.net]) }
+      for move in moves { roster.add(owners, move.net_id, trees[move.net_id]) }
     }
   }
 }
@@ -116,7 +125,7 @@ fn try_apart(
   edit trees: [Tree],
 ) {
   proved require is_round(graph, nets, owners, market, search, trees)
-  proved require every move in moves { can_move(graph, nets, move.net) }
+  proved require every move in moves { can_move(graph, nets, move.net_id) }
   claim is_round(graph, nets, owners, market, search, trees) and market.excess <= old market.excess
   claim never panics
   claim terminates
@@ -128,7 +137,7 @@ fn try_apart(
 
 // Two moves are in the same group if their nets meet, before or after they move.
 fn groups_of(owners: Owners, trees: [Tree], moves: [Move]) -> List<List<Move>> {
-  proved require every move in moves { move.net < trees.size }
+  proved require every move in moves { move.net_id < trees.size }
   claim every group in result {
     every move in group { moves.has(move) }
   }
@@ -139,7 +148,7 @@ fn groups_of(owners: Owners, trees: [Tree], moves: [Move]) -> List<List<Move>> {
   if moves.size > max_size { return [moves] }  // That's too many to index.
   var sets = UnionFind(), first_at = Map<Int, Size>()
   for at, move in moves {
-    for node in copy trees[move.net].nodes + (move.tree?.nodes else []) {
+    for node in copy trees[move.net_id].nodes + (move.tree?.nodes else []) {
       invariant every _, first in first_at { first < moves.size }
 
       if not owners.has(node) { _ = sets.union(at, first_at.get_or_insert(node, at)) }
@@ -162,12 +171,12 @@ fn try_moves(
   edit trees: [Tree],
 ) {
   proved require is_round(graph, nets, owners, market, search, trees)
-  proved require every move in moves { can_move(graph, nets, move.net) }
+  proved require every move in moves { can_move(graph, nets, move.net_id) }
   claim is_round(graph, nets, owners, market, search, trees) and market.excess <= old market.excess
   claim never panics
   claim terminates
 
-  former = moves.map(move => trees[move.net])
+  former = moves.map(move => trees[move.net_id])
   former_excess = market.excess
   proof trees_are_in_graph(graph, nets, trees)
   make_moves(graph, nets, owners, moves, edit market, edit search, edit trees)
@@ -177,8 +186,8 @@ fn try_moves(
     invariant every tree in trees { graph.has_nodes(tree.nodes) }
     invariant differ_only_by(moves[at..], trees, old trees)
 
-    prove former[at] == (old trees)[move.net]
-    replace_tree(graph, edit market, edit trees, move.net, former[at])
+    prove former[at] == (old trees)[move.net_id]
+    replace_tree(graph, edit market, edit trees, move.net_id, former[at])
   }
 
   prove trees == old trees
@@ -197,7 +206,7 @@ fn make_moves(
   edit trees: [Tree],
 ) {
   proved require is_round(graph, nets, owners, market, search, trees)
-  proved require every move in moves { can_move(graph, nets, move.net) }
+  proved require every move in moves { can_move(graph, nets, move.net_id) }
   claim is_round(graph, nets, owners, market, search, trees)
     and differ_only_by(moves, trees, old trees)
   claim never panics
@@ -207,41 +216,41 @@ fn make_moves(
   for move in moves {
     invariant is_round(graph, nets, owners, market, search, trees)
     invariant differ_only_by(moves, trees, old trees)
-    invariant every own in astray { can_move(graph, nets, own) and is_moved(moves, own) }
+    invariant every net_id in astray { can_move(graph, nets, net_id) and is_moved(moves, net_id) }
 
-    if move.tree is some(tree) and can_take(graph, nets, owners, move.net, tree) {
-      replace_tree(graph, edit market, edit trees, move.net, tree)
+    if move.tree is some(tree) and can_take(graph, nets, owners, move.net_id, tree) {
+      replace_tree(graph, edit market, edit trees, move.net_id, tree)
     } else {
-      astray.push(move.net)
+      astray.push(move.net_id)
     }
   }
 
-  for own in astray {
+  for net_id in astray {
     invariant differ_only_by(moves, trees, old trees)
 
-    terminals = quietest_first(graph, nets[own])
-    _ = lift(graph, edit market, edit trees, own)
-    tree = find_new_route(graph, nets, owners, own, terminals, market, edit search)
-    lay(graph, edit market, edit trees, own, tree)
+    terminals = quietest_first(graph, nets[net_id])
+    _ = lift(graph, edit market, edit trees, net_id)
+    tree = find_new_route(graph, nets, owners, net_id, terminals, market, edit search)
+    lay(graph, edit market, edit trees, net_id, tree)
   }
 }
 
-fn can_take(graph: Graph, nets: [Net], owners: Owners, own: Size, tree: Tree) -> Bool {
-  proved require lists_terminals(owners, nets), own < nets.size
-  claim result == is_route(graph, nets, own, tree)
+fn can_take(graph: Graph, nets: [Net], owners: Owners, net_id: Size, tree: Tree) -> Bool {
+  proved require lists_terminals(owners, nets), net_id < nets.size
+  claim result == is_route(graph, nets, net_id, tree)
   claim never panics
 
-  find_fault(graph, nets, owners, own, tree) is none
+  find_fault(graph, nets, owners, net_id, tree) is none
     and tree.nodes.all(node => graph.nodes[node].capacity > 0 or owners.has(node))
 }
 
-fn replace_tree(graph: Graph, edit market: Market, edit trees: [Tree], own: Size, tree: Tree) {
-  proved require counts(graph, market, trees), own < trees.size
-  proved require graph.has_nodes(trees[own].nodes)
+fn replace_tree(graph: Graph, edit market: Market, edit trees: [Tree], net_id: Size, tree: Tree) {
+  proved require counts(graph, market, trees), net_id < trees.size
+  proved require graph.has_nodes(trees[net_id].nodes)
   proved require graph.has_nodes(tree.nodes)
-  claim counts(graph, market, trees) and trees == (old trees).with_item_at(own, tree)
+  claim counts(graph, market, trees) and trees == (old trees).with_item_at(net_id, tree)
   claim never panics
 
-  _ = lift(graph, edit market, edit trees, own)
-  lay(graph, edit market, edit trees, own, tree)
+  _ = lift(graph, edit market, edit trees, net_id)
+  lay(graph, edit market, edit trees, net_id, tree)
 }

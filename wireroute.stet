@@ -76,7 +76,7 @@ pub fn route(graph: Graph, nets: [Net], max_rounds: Rounds = default_rounds) -> 
   }
 
   // Good input is never refused, and a refusal blames the right net for the right thing.
-  claim succeeds == every own in 0..nets.size { rules.is_acceptable(graph, nets, own) }
+  claim succeeds == every net_id in 0..nets.size { rules.is_acceptable(graph, nets, net_id) }
   claim if fails BadNet(bad) { rules.is_fair_refusal(graph, nets, bad) }
   claim never panics
   claim terminates
@@ -100,20 +100,22 @@ fn review_trees(graph: Graph, nets: [Net], owners: rules.Owners, trees: [Tree]) 
   claim never panics
 
   var unjoined = List<Int>()
-  for index, tree in trees {
-    invariant every net in unjoined { 0 <= net < index and not rules.has_route(graph, nets, net) }
-
-    // The trees so far keep the rules.
-    invariant every own in 0..index {
-      rules.respects_terminals(nets, own, trees[own])
-        and rules.avoids_barred(nets[own], trees[own])
-        and rules.is_joined(graph, nets[own], trees[own]) != unjoined.has(own)
-        and if unjoined.has(own) { trees[own].nodes.size == 0 }
+  for net_id, tree in trees {
+    invariant every done in unjoined {
+      0 <= done < net_id and not rules.has_route(graph, nets, done)
     }
 
-    if tree.is_empty() and not nets[index].terminals.is_empty() {
-      unjoined.push(index)
-    } else if rules.find_fault(graph, nets, owners, index, tree) is not none {
+    // The trees so far keep the rules.
+    invariant every done in 0..net_id {
+      rules.respects_terminals(nets, done, trees[done])
+        and rules.avoids_barred(nets[done], trees[done])
+        and rules.is_joined(graph, nets[done], trees[done]) != unjoined.has(done)
+        and if unjoined.has(done) { trees[done].nodes.size == 0 }
+    }
+
+    if tree.is_empty() and not nets[net_id].terminals.is_empty() {
+      unjoined.push(net_id)
+    } else if rules.find_fault(graph, nets, owners, net_id, tree) is not none {
       panic("the search found a tree that breaks a rule")
     }
   }
@@ -127,15 +129,15 @@ fn review_trees(graph: Graph, nets: [Net], owners: rules.Owners, trees: [Tree]) 
 pub spec fn is_legal(graph: Graph, nets: [Net], trees: [Tree], unjoined: [Int]) -> Bool {
   rules.keeps_locks(nets, trees)
     and rules.routes_all_it_can(graph, nets, trees)
-    and (every net in unjoined {
-      0 <= net < nets.size and not rules.has_route(graph, nets, net)
+    and (every net_id in unjoined {
+      0 <= net_id < nets.size and not rules.has_route(graph, nets, net_id)
     })
     and (every i in 1..unjoined.size { unjoined[i - 1] < unjoined[i] })
-    and every index, tree in trees {
-      rules.respects_terminals(nets, index, tree)
-        and rules.avoids_barred(nets[index], tree)
-        and rules.is_joined(graph, nets[index], tree) != unjoined.has(index)
-        and if unjoined.has(index) { tree.nodes.size == 0 }
+    and every net_id, tree in trees {
+      rules.respects_terminals(nets, net_id, tree)
+        and rules.avoids_barred(nets[net_id], tree)
+        and rules.is_joined(graph, nets[net_id], tree) != unjoined.has(net_id)
+        and if unjoined.has(net_id) { tree.nodes.size == 0 }
     }
 }
 

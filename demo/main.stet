@@ -46,7 +46,7 @@ fn nets_of(rows: [Str]) -> List<Net> {
   nets
 }
 
-fn name_of(net: Int) -> Text { "{Char(u8('A' + net))}" }
+fn name_of(net_id: Int) -> Text { "{Char(u8('A' + net_id))}" }
 
 fn show(title: Str, rows: [Str], outcome: Outcome) {
   Console.print(title)
@@ -59,7 +59,7 @@ fn show(title: Str, rows: [Str], outcome: Outcome) {
         Console.print("  {spot.nets.map(name_of).join(" and ")} fight over {place}")
       }
 
-      for net in stuck.unjoined { Console.print("  {name_of(net)} is cut off") }
+      for net_id in stuck.unjoined { Console.print("  {name_of(net_id)} is cut off") }
     }
   }
 

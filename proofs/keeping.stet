@@ -2,7 +2,7 @@ part of negotiation
 
 spec fn lists_good_routes(graph: Graph, nets: [Net], good_routes: [Tree?]) -> Bool {
   good_routes.size == nets.size
-    and every own, good in good_routes { good == good_route(graph, nets, own) }
+    and every net_id, good in good_routes { good == good_route(graph, nets, net_id) }
 }
 
 spec fn is_no_more_crowded(graph: Graph, trees: [Tree], before: [Tree]) -> Bool {
@@ -27,22 +27,22 @@ spec fn count_displaced(good_routes: [Tree?], trees: [Tree]) -> Int {
 
   claim result >= 0
 
-  range_list(0, trees.size).count(own => is_displaced(good_routes, trees, own))
+  range_list(0, trees.size).count(net_id => is_displaced(good_routes, trees, net_id))
 }
 
-spec fn is_displaced(good_routes: [Tree?], trees: [Tree], own: Int) -> Bool {
-  0 <= own < trees.size and own < good_routes.size and good_routes[own] != trees[own]
+spec fn is_displaced(good_routes: [Tree?], trees: [Tree], net_id: Int) -> Bool {
+  0 <= net_id < trees.size and net_id < good_routes.size and good_routes[net_id] != trees[net_id]
 }
 
-proof fn one_net_moves(good_routes: [Tree?], trees: [Tree], own: Int, tree: Tree) {
-  require is_displaced(good_routes, trees, own)
-  claim count_displaced(good_routes, trees.with_item_at(own, tree))
-    == count_displaced(good_routes, trees) - Int(good_routes[own] == tree)
+proof fn one_net_moves(good_routes: [Tree?], trees: [Tree], net_id: Int, tree: Tree) {
+  require is_displaced(good_routes, trees, net_id)
+  claim count_displaced(good_routes, trees.with_item_at(net_id, tree))
+    == count_displaced(good_routes, trees) - Int(good_routes[net_id] == tree)
 
   count_differs_at(
     range_list(0, trees.size),
-    own,
-    net => is_displaced(good_routes, trees, net),
-    net => is_displaced(good_routes, trees.with_item_at(own, tree), net),
+    net_id,
+    other => is_displaced(good_routes, trees, other),
+    other => is_displaced(good_routes, trees.with_item_at(other, tree), other),
   )
 }

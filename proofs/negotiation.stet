@@ -37,17 +37,17 @@ proof fn excess_matches(graph: Graph, market: Market, trees: [Tree]) {
 // The prover only finds this by itself in a long search.
 proof fn trees_are_in_graph(graph: Graph, nets: [Net], trees: [Tree]) {
   require keeps_locks(nets, trees), routes_all_it_can(graph, nets, trees)
-  require every own in 0..nets.size { is_acceptable(graph, nets, own) }
+  require every net_id in 0..nets.size { is_acceptable(graph, nets, net_id) }
   claim every tree in trees { graph.has_nodes(tree.nodes) }
 }
 
-spec fn is_moved(moves: [Move], own: Int) -> Bool {
-  any move in moves { move.net == own }
+spec fn is_moved(moves: [Move], net_id: Int) -> Bool {
+  any move in moves { move.net_id == net_id }
 }
 
 spec fn differ_only_by(moves: [Move], trees: [Tree], before: [Tree]) -> Bool {
   trees.size == before.size
-    and every own, tree in trees { tree == before[own] or is_moved(moves, own) }
+    and every net_id, tree in trees { tree == before[net_id] or is_moved(moves, net_id) }
 }
 
 // The prover only finds this by itself in a long search.
@@ -79,13 +79,14 @@ spec fn total_cost(graph: Graph, nets: [Net], trees: [Tree]) -> Int {
     + if nets.get(trees.size - 1) is some(net) { tree_cost(graph, net, last) } else { 0 }
 }
 
-proof fn one_cost_changes(graph: Graph, nets: [Net], trees: [Tree], own: Int, tree: Tree) {
-  require 0 <= own < trees.size <= nets.size
-  claim total_cost(graph, nets, trees.with_item_at(own, tree)) - tree_cost(graph, nets[own], tree)
-    == total_cost(graph, nets, trees) - tree_cost(graph, nets[own], trees[own])
+proof fn one_cost_changes(graph: Graph, nets: [Net], trees: [Tree], net_id: Int, tree: Tree) {
+  require 0 <= net_id < trees.size <= nets.size
+  claim total_cost(graph, nets, trees.with_item_at(net_id, tree))
+      - tree_cost(graph, nets[net_id], tree)
+    == total_cost(graph, nets, trees) - tree_cost(graph, nets[net_id], trees[net_id])
 
-  if own < trees.size - 1 {
-    one_cost_changes(graph, nets, trees[..trees.size - 1], own, tree)
+  if net_id < trees.size - 1 {
+    one_cost_changes(graph, nets, trees[..trees.size - 1], net_id, tree)
   }
 }
 
@@ -123,25 +124,25 @@ spec fn is_affordable(job: Job, tree: Tree) -> Bool {
 }
 
 // The search's idea of a tree that would do is the same as the rules' idea of a route.
-proof fn job_matches(job: Job, nets: [Net], own: Int) {
-  require 0 <= own < nets.size, lists_terminals(job.owners, nets), job.is_well_formed()
-  require every node: Int { job.terminals.has(node) == nets[own].terminals.has(node) }
-  require job.barred == nets[own].barred
+proof fn job_matches(job: Job, nets: [Net], net_id: Int) {
+  require 0 <= net_id < nets.size, lists_terminals(job.owners, nets), job.is_well_formed()
+  require every node: Int { job.terminals.has(node) == nets[net_id].terminals.has(node) }
+  require job.barred == nets[net_id].barred
   claim every tree: Tree {
-    job.allows(tree) == (is_route(job.graph, nets, own, tree) and is_affordable(job, tree))
+    job.allows(tree) == (is_route(job.graph, nets, net_id, tree) and is_affordable(job, tree))
   } by {
-    tree_matches(job, nets, own, tree)
+    tree_matches(job, nets, net_id, tree)
   }
 }
 
-proof fn tree_matches(job: Job, nets: [Net], own: Int, tree: Tree) {
-  require 0 <= own < nets.size, lists_terminals(job.owners, nets), job.is_well_formed()
-  require every node: Int { job.terminals.has(node) == nets[own].terminals.has(node) }
-  require job.barred == nets[own].barred
-  claim job.allows(tree) == (is_route(job.graph, nets, own, tree) and is_affordable(job, tree))
+proof fn tree_matches(job: Job, nets: [Net], net_id: Int, tree: Tree) {
+  require 0 <= net_id < nets.size, lists_terminals(job.owners, nets), job.is_well_formed()
+  require every node: Int { job.terminals.has(node) == nets[net_id].terminals.has(node) }
+  require job.barred == nets[net_id].barred
+  claim job.allows(tree) == (is_route(job.graph, nets, net_id, tree) and is_affordable(job, tree))
 
   prove every node in tree.nodes {
-    is_foreign(nets, own, node)
+    is_foreign(nets, net_id, node)
       == if job.terminals.has(node) { job.is_shared(node) } else { job.owners.has(node) }
   }
 

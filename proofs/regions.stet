@@ -12,33 +12,34 @@ internal spec fn Regions.are_of(self, graph: Graph, owners: Owners) -> Bool {
 
 spec fn Regions.label(self, node: Int) -> Int { @labels.get(node) else -1 }
 
-spec fn can_use(graph: Graph, owners: Owners, own: Int, node: Int) -> Bool {
-  0 <= node < graph.nodes.size and (is_open(graph, owners, node) or owners.get(node) == :net(own))
+spec fn can_use(graph: Graph, owners: Owners, net_id: Int, node: Int) -> Bool {
+  0 <= node < graph.nodes.size
+    and (is_open(graph, owners, node) or owners.get(node) == :net(net_id))
 }
 
 spec fn Regions.has_bridge(
   self,
   graph: Graph,
   owners: Owners,
-  own: Int,
+  net_id: Int,
   from: Int,
   to: Int,
   links: [Link],
 ) -> Bool {
-  if can_use(graph, owners, own, to) { links.has(Link { from: @label(from), to: @label(to) }) }
+  if can_use(graph, owners, net_id, to) { links.has(Link { from: @label(from), to: @label(to) }) }
 }
 
 spec fn Regions.has_bridges(
   self,
   graph: Graph,
   owners: Owners,
-  own: Int,
+  net_id: Int,
   from: Int,
   links: [Link],
 ) -> Bool {
-  if owners.get(from) == :net(own) {
+  if owners.get(from) == :net(net_id) {
     every to: Int {
-      if graph.is_edge(from, to) { @has_bridge(graph, owners, own, from, to, links) }
+      if graph.is_edge(from, to) { @has_bridge(graph, owners, net_id, from, to, links) }
     }
   }
 }
@@ -49,16 +50,16 @@ proof fn route_follows_bridges(
   graph: Graph,
   nets: [Net],
   owners: Owners,
-  own: Int,
+  net_id: Int,
   tree: Tree,
   bridges: [Link],
 ) {
   require regions.are_of(graph, owners),
     lists_terminals(owners, nets),
-    is_route(graph, nets, own, tree),
-    0 <= own < nets.size
-  require every terminal in nets[own].terminals {
-    regions.has_bridges(graph, owners, own, terminal, bridges)
+    is_route(graph, nets, net_id, tree),
+    0 <= net_id < nets.size
+  require every terminal in nets[net_id].terminals {
+    regions.has_bridges(graph, owners, net_id, terminal, bridges)
   }
 
   claim every link in tree.links {
@@ -66,7 +67,7 @@ proof fn route_follows_bridges(
     from == to or connects(bridges, from, to)
   }
 
-  prove every node in tree.nodes { can_use(graph, owners, own, node) }
+  prove every node in tree.nodes { can_use(graph, owners, net_id, node) }
   prove every link in tree.links { tree.nodes.has(link.from) and tree.nodes.has(link.to) }
   prove every link in tree.links {
     graph.is_edge(link.from, link.to) and graph.is_edge(link.to, link.from)

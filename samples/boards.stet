@@ -67,8 +67,8 @@ pub fn plain_board(side: Size) -> Design {
 pub fn pad_board(side: Size, has_third_pad: Bool) -> Design {
   places: List<(Int, Int)> = [(2, 2), (7, 6), (2, 7)]
   across = side / 10
-  nets = List.filled_by(across * across, net => {
-    corner = 10 * (net / across * side + net % across)
+  nets = List.filled_by(across * across, net_id => {
+    corner = 10 * (net_id / across * side + net_id % across)
     Net { terminals: places[..2 + Int(has_third_pad)].map(((x, y)) => corner + y * side + x) }
   })
 
@@ -108,8 +108,8 @@ pub fn spaced_board(side: Size, count: Size, spread: Size, seed: Int) -> Design 
 
 pub fn count_moved(nets: [Net], trees: [Tree]) -> Int {
   var moved = 0
-  for own, net in nets {
-    moved += Int(net.earlier is some(earlier) and earlier != trees[own])
+  for net_id, net in nets {
+    moved += Int(net.earlier is some(earlier) and earlier != trees[net_id])
   }
 
   moved

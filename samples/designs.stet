@@ -99,7 +99,7 @@ pub fn Design.joining(take self, nets: List<List<Int>>) -> Design {
 
 // Gives the first of the nets these trees as their earlier routes.
 pub fn Design.with_earlier(take self, trees: [Tree]) -> Design {
-  for own, tree in trees { @nets[own].earlier = tree }
+  for net_id, tree in trees { @nets[net_id].earlier = tree }
   self
 }
 

@@ -43,8 +43,8 @@ const side = 500
 
 // Each of these nets joins two nodes of the top layer, one on each half of the board.
 fn crossing_nets() -> List<Net> {
-  List.filled_by(4000, net => {
-    left = (net / 40 * 4 + 2) * side + net % 40 * 4 + 2
+  List.filled_by(4000, net_id => {
+    left = (net_id / 40 * 4 + 2) * side + net_id % 40 * 4 + 2
     Net { terminals: [left, left + side / 2] }
   })
 }
@@ -125,8 +125,8 @@ fn check_barred_nodes() {
 
   // Each net goes down, across half of the board, and up.
   top_layer = List.filled_by(side * side, node => node)
-  nets = List.filled_by(100, net => {
-    Net { terminals: [4 * net * side, 4 * net * side + side / 2], barred: top_layer }
+  nets = List.filled_by(100, net_id => {
+    Net { terminals: [4 * net_id * side, 4 * net_id * side + side / 2], barred: top_layer }
   })
 
   check("a layer that's barred to many nets", () => {

@@ -17,20 +17,20 @@ fn form_a_tree(links: [Link]) -> Bool {
 }
 
 // Whether the links could be the route of this net, if no other net took up any room.
-pub fn is_route(design: Design, own: Int, links: [Link]) -> Bool {
-  terminals = Set.of(design.nets[own].terminals)
+pub fn is_route(design: Design, net_id: Int, links: [Link]) -> Bool {
+  terminals = Set.of(design.nets[net_id].terminals)
   if links.is_empty() { return terminals.size <= 1 }
 
   nodes = nodes_of(links)
   if not nodes.has_all(terminals) or not form_a_tree(links) { return false }
-  if design.nets[own].barred.any(node => nodes.has(node) and not terminals.has(node)) {
+  if design.nets[net_id].barred.any(node => nodes.has(node) and not terminals.has(node)) {
     return false
   }
 
   for other, net in design.nets {
     for node in net.terminals {
       uses = links.count(link => link.from == node or link.to == node)
-      if other != own and uses > Int(terminals.has(node)) { return false }
+      if other != net_id and uses > Int(terminals.has(node)) { return false }
     }
   }
 
@@ -41,18 +41,18 @@ pub fn is_route(design: Design, own: Int, links: [Link]) -> Bool {
 
 // Whether the net could be joined, if no other net took up any room. This floods the graph from
 // each node that the net may pass through.
-pub fn has_route(design: Design, own: Int) -> Bool {
-  terminals = Set.of(design.nets[own].terminals)
+pub fn has_route(design: Design, net_id: Int) -> Bool {
+  terminals = Set.of(design.nets[net_id].terminals)
   if terminals.size <= 1 { return true }
 
   var can_pass = List.filled_by(design.nodes.size, node => {
-    (design.nodes[node].capacity > 0 and not design.nets[own].barred.has(node))
+    (design.nodes[node].capacity > 0 and not design.nets[net_id].barred.has(node))
       or terminals.has(node)
   })
 
   for other, net in design.nets {
     for node in net.terminals {
-      if other != own { can_pass[node] = false }
+      if other != net_id { can_pass[node] = false }
     }
   }
 
@@ -77,8 +77,8 @@ pub fn has_route(design: Design, own: Int) -> Bool {
 }
 
 // Returns the links of the net's good route, if it has one.
-pub fn good_links(design: Design, own: Int) -> List<Link>? {
-  (net, earlier) = (design.nets[own], try design.nets[own].earlier)
+pub fn good_links(design: Design, net_id: Int) -> List<Link>? {
+  (net, earlier) = (design.nets[net_id], try design.nets[net_id].earlier)
   if net.locked is not none or not Set.of(earlier.nodes).has_all(Set.of(net.terminals)) {
     return none
   }
@@ -94,28 +94,30 @@ pub fn good_links(design: Design, own: Int) -> List<Link>? {
     net.terminals.has(node) or (design.nodes.get(node) is some(place) and place.capacity > 0)
   })
 
-  if is_open and is_route(design, own, links) { links } else { none }
+  if is_open and is_route(design, net_id, links) { links } else { none }
 }
 
 // A net is on its good route, unless the others leave it no room there.
-fn audit_keeping(design: Design, trees: [Tree], own: Int) {
-  good = good_links(design, own) else return
+fn audit_keeping(design: Design, trees: [Tree], net_id: Int) {
+  good = good_links(design, net_id) else return
   is_free = nodes_of(good).all(node => {
-    others = trees.count(tree => tree.nodes.has(node)) - Int(trees[own].nodes.has(node))
-    design.nets[own].terminals.has(node) or others < design.nodes[node].capacity
+    others = trees.count(tree => tree.nodes.has(node)) - Int(trees[net_id].nodes.has(node))
+    design.nets[net_id].terminals.has(node) or others < design.nodes[node].capacity
   })
 
   if not is_free { return }
-  expect trees[own].links == good
-  if design.nets[own].earlier is some(earlier) and earlier.links == good and not good.is_empty() {
-    expect trees[own] == earlier
+  expect trees[net_id].links == good
+  if design.nets[net_id].earlier is some(earlier)
+      and earlier.links == good
+      and not good.is_empty() {
+    expect trees[net_id] == earlier
   }
 }
 
 fn recount(design: Design, trees: [Tree]) -> List<HotSpot> {
   var spots = List<HotSpot>()
   for number, node in design.nodes {
-    nets = List.filled_by(trees.size, net => net).filter(net => trees[net].nodes.has(number))
+    nets = List.filled_by(trees.size, at => at).filter(net_id => trees[net_id].nodes.has(number))
     if nets.size > node.capacity {
       spots.push(HotSpot { node: number, capacity: node.capacity, nets })
     }
@@ -129,17 +131,17 @@ pub fn audit(design: Design, outcome: Outcome) {
   expect trees.size == design.nets.size
 
   var unjoined = List<Int>()
-  for index, tree in trees {
-    net = design.nets[index]
+  for net_id, tree in trees {
+    net = design.nets[net_id]
     if net.locked is some(locked) { expect tree == locked }
-    audit_keeping(design, trees, index)
+    audit_keeping(design, trees, net_id)
     if tree.nodes.is_empty() and not net.terminals.is_empty() {
-      expect not has_route(design, index)
-      unjoined.push(index)
+      expect not has_route(design, net_id)
+      unjoined.push(net_id)
       continue
     }
 
-    expect is_route(design, index, tree.links)
+    expect is_route(design, net_id, tree.links)
     expect Set.of(tree.nodes) == nodes_of(tree.links).union(Set.of(net.terminals))
     if net.locked is not none { continue }
 
@@ -161,18 +163,19 @@ pub fn audit(design: Design, outcome: Outcome) {
 // way.
 pub fn audit_blame(design: Design, outcome: Outcome) {
   :stuck(stuck) = outcome else return
-  for own, net in design.nets {
-    is_blamed = stuck.hot_spots.any(spot => spot.nets.has(own) and not net.terminals.has(spot.node))
+  for net_id, net in design.nets {
+    is_blamed =
+      stuck.hot_spots.any(spot => spot.nets.has(net_id) and not net.terminals.has(spot.node))
     if net.locked is not none or not is_blamed { continue }
 
     var nodes = copy design.nodes
     for other, tree in stuck.trees {
       for node in tree.nodes {
-        if other != own and nodes[node].capacity > 0 { nodes[node].capacity -= 1 }
+        if other != net_id and nodes[node].capacity > 0 { nodes[node].capacity -= 1 }
       }
     }
 
-    expect not has_route(Design { ..design, nodes }, own)
+    expect not has_route(Design { ..design, nodes }, net_id)
   }
 }
 

@@ -162,13 +162,13 @@ test "nets that give way in a late round aren't blamed for an overfull bus besid
 
   // The last net has only one bridge, so each of the others has to push the one before it aside.
   var chain = Design { nodes: List.filled(3 * length + 3, Node {}) }
-  for net in 0..=length {
-    terminals = [3 * net + 1, 3 * net + 2]
+  for net_id in 0..=length {
+    terminals = [3 * net_id + 1, 3 * net_id + 2]
     chain.nets.push(Net { terminals })
     for from in terminals {
-      chain.edges.push(Edge { from, to: 3 * min(net + 1, length) })
-      if net < length {
-        chain.edges.push(Edge { from, to: 3 * net, cost: 1 << rng.between(10, 20) })
+      chain.edges.push(Edge { from, to: 3 * min(net_id + 1, length) })
+      if net_id < length {
+        chain.edges.push(Edge { from, to: 3 * net_id, cost: 1 << rng.between(10, 20) })
       }
     }
   }

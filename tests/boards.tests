@@ -49,15 +49,15 @@ test "a later round is returned only if it's less crowded" {
 test "once all is routed, no path could be cheaper unless another net moved" {
   design = scattered_board(24, Scatter { nets: 30, terminals: 2, spread: 16 }, each(0..5))
   :routed(trees) = design.outcome() else panic("there's room")
-  for own, tree in trees {
+  for net_id, tree in trees {
     // Close the nodes that the others use, and route this net by itself.
     var nodes = copy design.nodes
     for other in 0..trees.size {
-      if other == own { continue }
+      if other == net_id { continue }
       for node in trees[other].nodes { nodes[node].capacity = 0 }
     }
 
-    alone = Design { ..design, nodes, nets: [design.nets[own]] }.trees()[0]
+    alone = Design { ..design, nodes, nets: [design.nets[net_id]] }.trees()[0]
     expect cost_of(design, tree.links) == cost_of(design, alone.links)
   }
 }
@@ -98,14 +98,14 @@ test "once an edit is routed, no path's new parts could cost less unless another
   design = scattered_board(24, Scatter { nets: 30, terminals: 2, spread: 16 }, each(0..5))
   earlier = design.trees(1)
   :routed(trees) = design.with_earlier(earlier).outcome() else panic("there's room")
-  for own, tree in trees {
-    as_seen = discounted(design, earlier[own])
+  for net_id, tree in trees {
+    as_seen = discounted(design, earlier[net_id])
     var nodes = copy as_seen.nodes
     for node in trees.flat_map(other => other.nodes) {
       nodes[node].capacity = Int(tree.nodes.has(node))
     }
 
-    alone = Design { ..as_seen, nodes, nets: [design.nets[own]] }.trees()[0]
+    alone = Design { ..as_seen, nodes, nets: [design.nets[net_id]] }.trees()[0]
     expect cost_of(as_seen, tree.links) == cost_of(as_seen, alone.links)
   }
 }

@@ -119,10 +119,13 @@ test "a locked route through another's terminal is refused" {
 }
 
 test "a refusal names the first net that's at fault, wherever it is in the list" {
-  own = each(0..6)
+  net_id = each(0..6)
   var design = star().with_nets(List.filled(6, locked([0, 5, 1])) + [net([9])])
-  design.nets[own] = locked([0, 1])
-  expect design.outcome() fails BadNet { net: own, fault: :no_such_edge(Link { from: 0, to: 1 }) }
+  design.nets[net_id] = locked([0, 1])
+  expect design.outcome() fails BadNet {
+    net: net_id,
+    fault: :no_such_edge(Link { from: 0, to: 1 }),
+  }
 }
 
 test "a net that's cut off by another's terminal is unjoined, and the rest are routed" {

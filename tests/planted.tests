@@ -9,10 +9,10 @@ import ./audit { audit }
 // that other nets want too, so every bridge has to end up with exactly one net.
 fn bridges(count: Size, seed: Int) -> Design {
   var rng = random.new(seed), edges = List<Edge>(), nets = List<Net>()
-  for own in 0..count {
-    terminals: List<Int> = [count + 2 * own, count + 2 * own + 1]
-    for bridge in [own, rng.below(count), rng.below(count)] {
-      cost = if bridge == own { 50 } else { 1 + rng.below(5) }
+  for net_id in 0..count {
+    terminals: List<Int> = [count + 2 * net_id, count + 2 * net_id + 1]
+    for bridge in [net_id, rng.below(count), rng.below(count)] {
+      cost = if bridge == net_id { 50 } else { 1 + rng.below(5) }
       for from in terminals { edges.push(Edge { from, to: bridge, cost }) }
     }
 

@@ -40,11 +40,11 @@ fn links_of(edges: [Edge]) -> List<Link> {
 }
 
 // Every set of edges that the net could use, if it were the only one that took up room.
-fn all_routes(design: Design, own: Int) -> List<List<Edge>> {
+fn all_routes(design: Design, net_id: Int) -> List<List<Edge>> {
   List.filled_by(1 << design.edges.size, choice => chosen_edges(design, choice)).filter(edges => {
     links = links_of(edges)
-    is_route(design, own, links) and nodes_of(links).all(node => {
-      design.nodes[node].capacity > 0 or design.nets[own].terminals.has(node)
+    is_route(design, net_id, links) and nodes_of(links).all(node => {
+      design.nodes[node].capacity > 0 or design.nets[net_id].terminals.has(node)
     })
   })
 }
@@ -68,10 +68,10 @@ test "the rules hold after any number of rounds" (seed: Int, rounds: u8) {
 test "a net is unjoined exactly when it has no route" (seed: Int) {
   design = world(seed)
   outcome = design.outcome()
-  for own in 0..design.nets.size {
-    is_unjoined = outcome is :stuck(stuck) and stuck.unjoined.has(own)
-    expect is_unjoined == all_routes(design, own).is_empty()
-    expect is_unjoined == not has_route(design, own)
+  for net_id in 0..design.nets.size {
+    is_unjoined = outcome is :stuck(stuck) and stuck.unjoined.has(net_id)
+    expect is_unjoined == all_routes(design, net_id).is_empty()
+    expect is_unjoined == not has_route(design, net_id)
   }
 }
 
@@ -79,7 +79,7 @@ test "a net is unjoined exactly when it has no route" (seed: Int) {
 test "each of these worlds is routed if it can be" {
   for seed in 0..300 {
     design = world(seed)
-    routes = List.filled_by(design.nets.size, own => all_routes(design, own))
+    routes = List.filled_by(design.nets.size, net_id => all_routes(design, net_id))
     room: List<Int> = design.nodes.map(node => node.capacity)
     expect (design.outcome() is :routed(_)) == can_all_fit(room, design.nets, routes)
   }
@@ -90,14 +90,14 @@ fn try_every_lock(unlocked: Design) {
     links = links_of(chosen_edges(unlocked, choice))
     tree = Tree.of_links(links) catch _ { continue }
     var design = copy unlocked
-    own = choice % design.nets.size
-    design.nets[own].locked = tree
-    if is_route(design, own, links) {
+    net_id = choice % design.nets.size
+    design.nets[net_id].locked = tree
+    if is_route(design, net_id, links) {
       outcome = design.outcome(5)
       audit(design, outcome)
-      expect trees_of(outcome)[own] == tree
+      expect trees_of(outcome)[net_id] == tree
     } else {
-      expect design.outcome() fails BadNet { net: own, .. }
+      expect design.outcome() fails BadNet { net: net_id, .. }
     }
   }
 }
@@ -135,8 +135,8 @@ fn any_tree(edit rng: Rng, design: Design) -> Tree {
 // The first net has an earlier route, and so do most of the others.
 fn edited_world(seed: Int) -> Design {
   var design = world(seed), rng = random.new(~seed)
-  for own in 0..design.nets.size {
-    if own == 0 or rng.below(4) > 0 { design.nets[own].earlier = any_tree(edit rng, design) }
+  for net_id in 0..design.nets.size {
+    if net_id == 0 or rng.below(4) > 0 { design.nets[net_id].earlier = any_tree(edit rng, design) }
   }
 
   design
@@ -200,8 +200,8 @@ test "with room for all, each net takes the cheapest path that its own barred no
     var design = barred_world(seed)
     for edit node in design.nodes { node.capacity = 3 }
     design.nets = design.nets.map(net => Net { terminals: [0, 1], barred: net.barred })
-    for own, tree in design.trees() {
-      alone = design.with_nets([design.nets[own]])
+    for net_id, tree in design.trees() {
+      alone = design.with_nets([design.nets[net_id]])
       least = all_routes(alone, 0).map(edges => cost_of(design, links_of(edges))).min()
       expect least == if tree.is_empty() { none } else { cost_of(design, tree.links) }
     }
