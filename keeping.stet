@@ -86,70 +86,6 @@ fn find_good_route(graph: Graph, nets: [Net], owners: Owners, net_id: Size) -> T
   if can_take(graph, nets, owners, net_id, tree) { tree } else { none }
 }
 
-// If the net is crowded, moves it to the room that's left, however long its way round. Then no
-// other net has to give way to it.
-fn move_to_free_room(
-  graph: Graph,
-  nets: [Net],
-  owners: Owners,
-  net_id: Size,
-  edit market: Market,
-  edit search: Search,
-  edit trees: [Tree],
-) {
-  proved require is_problem(graph, nets, owners),
-    search.is_ready(graph, owners),
-    counts(graph, market, trees)
-  proved require net_id < nets.size,
-    net_id < trees.size,
-    is_route(graph, nets, net_id, trees[net_id])
-  claim search.is_ready(graph, owners) and counts(graph, market, trees)
-  claim trees == (old trees).with_item_at(net_id, trees[net_id])
-    and is_route(graph, nets, net_id, trees[net_id])
-
-  spec others = (old trees).with_item_at(net_id, Tree.empty())
-  claim if fits(graph, others) and can_fit_beside(graph, nets, net_id, others) {
-    fits(graph, trees)
-  }
-
-  claim market.excess < old market.excess
-    or (market.excess == old market.excess
-      and trees == old trees
-      and is_clear_if_room(graph, nets, trees, net_id))
-  claim never panics
-  claim terminates
-
-  worst = worst_crowding(market, owners, trees[net_id]) else return
-  prove market.rooms()[worst] < 0 and not nets[net_id].terminals.has(worst)
-  terminals = terminals_from(worst, nets[net_id], trees[net_id])
-  former = lift(graph, edit market, edit trees, net_id)
-  prove every tree: Tree {
-    if fits_beside(graph, others, tree) { meets(:must_fit, market, nets[net_id], tree) }
-  }
-
-  prove if can_fit_beside(graph, nets, net_id, others) {
-    every terminal in nets[net_id].terminals { market.rooms()[terminal] > 0 }
-  }
-
-  fitting = find_route(graph, nets, net_id, terminals, market, :must_fit, edit search)
-  prove if can_fit_beside(graph, nets, net_id, others) {
-    fitting is some(tree) and every node in tree.nodes { market.rooms()[node] > 0 }
-  }
-
-  spec has_moved = fitting is not none
-  prove if fitting is some(tree) { not tree.nodes.has(worst) }
-  lay(graph, edit market, edit trees, net_id, fitting else former)
-  prove if has_moved {
-    graph.nodes.get(worst) is some(place)
-      and load(trees, worst) < load(old trees, worst)
-      and place.capacity < load(old trees, worst)
-  }
-
-  proof excess_matches(graph, old market, old trees)
-  proof excess_matches(graph, market, trees)
-  proof excess_falls(graph, trees, old trees, worst)
-}
-
 // Moves nets back to their good routes until there's room for no more, since each may make room for
 // another. No node ends up more crowded than it was.
 fn put_back(
@@ -211,17 +147,4 @@ fn has_room_to_move(market: Market, from: Tree, to: Tree) -> Bool {
 
   held = Set.of(from.nodes)
   to.nodes.all(node => market.has_room(node) or held.has(node))
-}
-
-// Goes back to the trees of an earlier round.
-fn return_to(graph: Graph, round: [Tree], edit market: Market, edit trees: [Tree]) {
-  proved require counts(graph, market, trees), round.size == trees.size
-  proved require every tree in trees { graph.has_nodes(tree.nodes) }
-  proved require every tree in round { graph.has_nodes(tree.nodes) }
-  claim counts(graph, market, trees) and trees == round
-  claim never panics
-
-  for net_id, tree in round {
-    if trees[net_id] != tree { replace_tree(graph, edit market, edit trees, net_id, tree) }
-  }
 }

@@ -294,6 +294,16 @@ internal fn find_fault(
   :passes_barred(try trespasses.min())
 }
 
+// Whether the tree is a route that the net could be given.
+internal fn can_take(graph: Graph, nets: [Net], owners: Owners, net_id: Size, tree: Tree) -> Bool {
+  proved require lists_terminals(owners, nets), net_id < nets.size
+  claim result == is_route(graph, nets, net_id, tree)
+  claim never panics
+
+  find_fault(graph, nets, owners, net_id, tree) is none
+    and tree.nodes.all(node => graph.nodes[node].capacity > 0 or owners.has(node))
+}
+
 // Returns the number of links at each of the tree's nodes.
 fn degrees_of(tree: Tree) -> Map<Int, Int> {
   claim every node: Int { result.has(node) == tree.nodes.has(node) }

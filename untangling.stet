@@ -113,144 +113,3 @@ fn may_be_tangle(site: Site, market: Market, node: Int) -> Bool {
     and not site.owners.has(node)
     and site.graph.network.successors(node).size <= max_edges_at_tangle
 }
-
-// Tries each group of the moves by itself, so that trouble in one doesn't hold the others back.
-fn try_apart(
-  graph: Graph,
-  nets: [Net],
-  owners: Owners,
-  moves: [Move],
-  edit market: Market,
-  edit search: Search,
-  edit trees: [Tree],
-) {
-  proved require is_round(graph, nets, owners, market, search, trees)
-  proved require every move in moves { can_move(graph, nets, move.net_id) }
-  claim is_round(graph, nets, owners, market, search, trees) and market.excess <= old market.excess
-  claim never panics
-  claim terminates
-
-  for group in groups_of(owners, trees, moves) {
-    try_moves(graph, nets, owners, group, edit market, edit search, edit trees)
-  }
-}
-
-// Two moves are in the same group if their nets meet, before or after they move.
-fn groups_of(owners: Owners, trees: [Tree], moves: [Move]) -> List<List<Move>> {
-  proved require every move in moves { move.net_id < trees.size }
-  claim every group in result {
-    every move in group { moves.has(move) }
-  }
-
-  claim never panics
-  claim terminates
-
-  if moves.size > max_size { return [moves] }  // That's too many to index.
-  var sets = UnionFind(), first_at = Map<Int, Size>()
-  for at, move in moves {
-    for node in copy trees[move.net_id].nodes + (move.tree?.nodes else []) {
-      invariant every _, first in first_at { first < moves.size }
-
-      if not owners.has(node) { _ = sets.union(at, first_at.get_or_insert(node, at)) }
-    }
-  }
-
-  var groups = Map<Size, List<Move>>()
-  for at, move in moves { groups.get_or_insert(sets.find(at), []).push(move) }
-  groups.values()
-}
-
-// Makes the moves, and takes them back unless they leave less crowding.
-fn try_moves(
-  graph: Graph,
-  nets: [Net],
-  owners: Owners,
-  moves: [Move],
-  edit market: Market,
-  edit search: Search,
-  edit trees: [Tree],
-) {
-  proved require is_round(graph, nets, owners, market, search, trees)
-  proved require every move in moves { can_move(graph, nets, move.net_id) }
-  claim is_round(graph, nets, owners, market, search, trees) and market.excess <= old market.excess
-  claim never panics
-  claim terminates
-
-  former = moves.map(move => trees[move.net_id])
-  former_excess = market.excess
-  proof trees_are_in_graph(graph, nets, trees)
-  make_moves(graph, nets, owners, moves, edit market, edit search, edit trees)
-  if market.excess < former_excess { return }
-  proof trees_are_in_graph(graph, nets, trees)
-  for at, move in moves {
-    invariant every tree in trees { graph.has_nodes(tree.nodes) }
-    invariant differ_only_by(moves[at..], trees, old trees)
-
-    prove former[at] == (old trees)[move.net_id]
-    replace_tree(graph, edit market, edit trees, move.net_id, former[at])
-  }
-
-  prove trees == old trees
-  proof excess_matches(graph, old market, old trees)
-  proof excess_matches(graph, market, trees)
-}
-
-// A net that wasn't given a route is rerouted in the usual way, once the others are in place.
-fn make_moves(
-  graph: Graph,
-  nets: [Net],
-  owners: Owners,
-  moves: [Move],
-  edit market: Market,
-  edit search: Search,
-  edit trees: [Tree],
-) {
-  proved require is_round(graph, nets, owners, market, search, trees)
-  proved require every move in moves { can_move(graph, nets, move.net_id) }
-  claim is_round(graph, nets, owners, market, search, trees)
-    and differ_only_by(moves, trees, old trees)
-  claim never panics
-  claim terminates
-
-  var astray = List<Size>()
-  for move in moves {
-    invariant is_round(graph, nets, owners, market, search, trees)
-    invariant differ_only_by(moves, trees, old trees)
-    invariant every net_id in astray { can_move(graph, nets, net_id) and is_moved(moves, net_id) }
-
-    if move.tree is some(tree) and can_take(graph, nets, owners, move.net_id, tree) {
-      replace_tree(graph, edit market, edit trees, move.net_id, tree)
-    } else {
-      astray.push(move.net_id)
-    }
-  }
-
-  for net_id in astray {
-    invariant differ_only_by(moves, trees, old trees)
-
-    terminals = quietest_first(graph, nets[net_id])
-    _ = lift(graph, edit market, edit trees, net_id)
-    tree = find_new_route(graph, nets, owners, net_id, terminals, market, edit search)
-    lay(graph, edit market, edit trees, net_id, tree)
-  }
-}
-
-fn can_take(graph: Graph, nets: [Net], owners: Owners, net_id: Size, tree: Tree) -> Bool {
-  proved require lists_terminals(owners, nets), net_id < nets.size
-  claim result == is_route(graph, nets, net_id, tree)
-  claim never panics
-
-  find_fault(graph, nets, owners, net_id, tree) is none
-    and tree.nodes.all(node => graph.nodes[node].capacity > 0 or owners.has(node))
-}
-
-fn replace_tree(graph: Graph, edit market: Market, edit trees: [Tree], net_id: Size, tree: Tree) {
-  proved require counts(graph, market, trees), net_id < trees.size
-  proved require graph.has_nodes(trees[net_id].nodes)
-  proved require graph.has_nodes(tree.nodes)
-  claim counts(graph, market, trees) and trees == (old trees).with_item_at(net_id, tree)
-  claim never panics
-
-  _ = lift(graph, edit market, edit trees, net_id)
-  lay(graph, edit market, edit trees, net_id, tree)
-}

@@ -1,4 +1,4 @@
-// Clears the hot spots that a stuck design needn't have.
+// Once the rounds are over, clears the hot spots that a design needn't have, and takes out detours.
 //
 // The least crowded round of the whole design may be an early one for some of its parts, in which
 // a bus is still tangled, or a net has yet to take the long way round.
@@ -97,4 +97,93 @@ fn settle(
     if market.excess == former_excess { return }
     put_back(graph, nets, good_routes, edit market, edit trees)
   }
+}
+
+// Takes out the detours around places that were fought over and then left empty. Each net that
+// isn't on its good route may move to a cheaper tree in the room that the others leave it, until
+// none can.
+fn shorten(
+  graph: Graph,
+  nets: [Net],
+  good_routes: [Tree?],
+  edit market: Market,
+  edit search: Search,
+  edit trees: [Tree],
+) {
+  spec owners = old search.job.owners
+  proved require is_round(graph, nets, search.job.owners, market, search, trees), market.excess == 0
+  proved require lists_good_routes(graph, nets, good_routes), keeps_good_routes(graph, nets, trees)
+  claim keeps_good_routes(graph, nets, trees)
+  claim if are_on_good_routes(graph, nets, old trees) { are_on_good_routes(graph, nets, trees) }
+  claim keeps_locks(nets, trees) and routes_all_it_can(graph, nets, trees) and fits(graph, trees)
+  claim never panics
+  claim terminates
+
+  proof market.explain()
+  var has_moved = true
+  while replace(edit has_moved, false) {
+    invariant is_round(graph, nets, owners, market, search, trees) and fits(graph, trees)
+    invariant keeps_good_routes(graph, nets, trees)
+    invariant if are_on_good_routes(graph, nets, old trees) {
+      are_on_good_routes(graph, nets, trees)
+    }
+
+    decreases (count_displaced(good_routes, trees), total_cost(graph, nets, trees) + Int(has_moved))
+
+    spec before = trees
+    for net_id, net in nets {
+      invariant total_cost(graph, nets, trees) + Int(has_moved) <= total_cost(graph, nets, before)
+      invariant count_displaced(good_routes, trees) <= count_displaced(good_routes, before)
+      invariant has_moved or trees == before
+      invariant if are_on_good_routes(graph, nets, before) {
+        are_on_good_routes(graph, nets, trees)
+      }
+
+      if net.locked is not none or trees[net_id].is_empty() { continue }
+      if good_routes[net_id] == trees[net_id] { continue }
+      spec former = trees
+      if move_if_cheaper(graph, nets, net_id, edit market, edit search, edit trees) {
+        has_moved = true
+      }
+
+      proof one_net_moves(good_routes, former, net_id, trees[net_id])
+    }
+
+    if has_moved { put_back(graph, nets, good_routes, edit market, edit trees) }
+  }
+}
+
+fn move_if_cheaper(
+  graph: Graph,
+  nets: [Net],
+  net_id: Size,
+  edit market: Market,
+  edit search: Search,
+  edit trees: [Tree],
+) -> Bool {
+  proved require is_round(graph, nets, search.job.owners, market, search, trees), fits(graph, trees)
+  proved require net_id < nets.size, nets[net_id].locked is none, trees[net_id].nodes.size > 0
+  claim is_round(graph, nets, old search.job.owners, market, search, trees) and fits(graph, trees)
+  claim trees == (old trees).with_item_at(net_id, trees[net_id]) and (result or trees == old trees)
+  claim total_cost(graph, nets, trees) + Int(result) <= total_cost(graph, nets, old trees)
+  claim never panics
+  claim terminates
+
+  prove is_route(graph, nets, net_id, trees[net_id])
+  former = lift(graph, edit market, edit trees, net_id)
+  found = find_route(
+    graph,
+    nets,
+    net_id,
+    quietest_first(graph, nets[net_id]),
+    market,
+    :must_fit,
+    edit search,
+  ) else panic("the net's own tree is still open to it")
+
+  prove every node in found.nodes { market.rooms()[node] > 0 }
+  is_cheaper = cost_of(graph, nets[net_id], found) < cost_of(graph, nets[net_id], former)
+  lay(graph, edit market, edit trees, net_id, if is_cheaper { found } else { former })
+  proof one_cost_changes(graph, nets, old trees, net_id, trees[net_id])
+  is_cheaper
 }
