@@ -88,56 +88,50 @@ fn find_good_route(graph: Graph, nets: [Net], owners: Owners, net_id: Size) -> T
 
 // Moves nets back to their good routes until there's room for no more, since each may make room for
 // another. No node ends up more crowded than it was.
-fn put_back(
-  graph: Graph,
-  nets: [Net],
-  good_routes: [Tree?],
-  edit market: Market,
-  edit trees: [Tree],
-) {
-  proved require lists_good_routes(graph, nets, good_routes), is_layout(graph, nets, market, trees)
-  claim is_layout(graph, nets, market, trees) and keeps_good_routes(graph, nets, trees)
-  claim is_no_more_crowded(graph, trees, old trees) and market.excess <= old market.excess
-  claim if are_on_good_routes(graph, nets, old trees) { trees == old trees }
-  claim trees == old trees
-    or count_displaced(good_routes, trees) < count_displaced(good_routes, old trees)
+fn Layout.put_back(edit self) {
+  proved require @is_complete()
+  claim @is_complete() and keeps_good_routes(@graph, @nets, @trees)
+  claim is_no_more_crowded(@graph, @trees, old @trees) and @market.excess <= old @market.excess
+  claim if are_on_good_routes(@graph, @nets, old @trees) { @trees == old @trees }
+  claim @trees == old @trees
+    or count_displaced(@good_routes, @trees) < count_displaced(@good_routes, old @trees)
   claim never panics
   claim terminates
 
   var has_moved = true
   while replace(edit has_moved, false) {
-    invariant is_layout(graph, nets, market, trees) and is_no_more_crowded(graph, trees, old trees)
-    invariant if are_on_good_routes(graph, nets, old trees) { trees == old trees }
+    invariant @is_complete() and is_no_more_crowded(@graph, @trees, old @trees)
+    invariant if are_on_good_routes(@graph, @nets, old @trees) { @trees == old @trees }
 
     // A pass that moved no net has found that none has room.
-    invariant has_moved or keeps_good_routes(graph, nets, trees)
-    decreases count_displaced(good_routes, trees) + Int(has_moved)
+    invariant has_moved or keeps_good_routes(@graph, @nets, @trees)
+    decreases count_displaced(@good_routes, @trees) + Int(has_moved)
 
-    spec before = trees
-    for net_id in 0..nets.size {
-      invariant is_layout(graph, nets, market, trees)
-        and is_no_more_crowded(graph, trees, old trees)
-      invariant if are_on_good_routes(graph, nets, old trees) { not has_moved }
+    spec before = @trees
+    for net_id in 0..@nets.size {
+      invariant @is_complete() and is_no_more_crowded(@graph, @trees, old @trees)
+      invariant if are_on_good_routes(@graph, @nets, old @trees) { not has_moved }
       invariant if has_moved {
-        count_displaced(good_routes, trees) < count_displaced(good_routes, before)
+        count_displaced(@good_routes, @trees) < count_displaced(@good_routes, before)
       } else {
-        trees == before and every done in 0..net_id { is_kept_if_room(graph, nets, trees, done) }
+        @trees == before
+          and every done in 0..net_id { is_kept_if_room(@graph, @nets, @trees, done) }
       }
 
-      good = good_routes[net_id] else continue
-      prove is_best_effort(graph, nets, net_id, trees[net_id])
-        and is_route(graph, nets, net_id, good)
-      prove is_route(graph, nets, net_id, trees[net_id])
-      if trees[net_id] == good or not has_room_to_move(market, trees[net_id], good) { continue }
-      proof one_net_moves(good_routes, trees, net_id, good)
-      replace_tree(graph, edit market, edit trees, net_id, good)
+      good = @good_routes[net_id] else continue
+      prove is_best_effort(@graph, @nets, net_id, @trees[net_id])
+        and is_route(@graph, @nets, net_id, good)
+      prove is_route(@graph, @nets, net_id, @trees[net_id])
+      if @trees[net_id] == good or not has_room_to_move(@market, @trees[net_id], good) { continue }
+      proof one_net_moves(@good_routes, @trees, net_id, good)
+      @replace_tree(net_id, good)
       has_moved = true
     }
   }
 
-  proof excess_matches(graph, old market, old trees)
-  proof excess_matches(graph, market, trees)
-  proof excess_falls(graph, trees, old trees, 0)
+  proof excess_matches(@graph, old @market, old @trees)
+  proof excess_matches(@graph, @market, @trees)
+  proof excess_falls(@graph, @trees, old @trees, 0)
 }
 
 fn has_room_to_move(market: Market, from: Tree, to: Tree) -> Bool {

@@ -55,41 +55,41 @@ internal fn negotiate(graph: Graph, nets: [Net], owners: Owners, max_rounds: Int
   claim never panics
   claim terminates
 
-  var market = Market(graph), search = Search(graph, owners)
-  good_routes = find_good_routes(graph, nets, owners)
-  var trees = first_round(graph, nets, owners, good_routes, edit market, edit search)
-  var best = copy trees, least_excess = market.excess, narrows = Set<Int>()
-  spec var rounds: [[Tree]] = [trees]
+  var layout = Layout(graph, nets, owners)
+  layout.first_round()
+  var best = copy layout.trees, least_excess = layout.market.excess
+  spec var rounds: [[Tree]] = [layout.trees]
   for done in 1..max_rounds {
     // Both this round and the best one keep the rules.
-    invariant is_round(graph, nets, owners, market, search, trees)
+    invariant layout.is_complete()
       and keeps_locks(nets, best)
       and routes_all_it_can(graph, nets, best)
-    invariant if least_excess == 0 { best == trees and market.excess == 0 }
+    invariant if least_excess == 0 { best == layout.trees and layout.market.excess == 0 }
     invariant if has_free_room(graph, nets) {
-      least_excess == 0 and are_on_good_routes(graph, nets, trees)
+      least_excess == 0 and are_on_good_routes(graph, nets, layout.trees)
     }
 
     // These are the rules about how many rounds are run and which is returned, so they have to
     // stay.
-    invariant rounds.size == done and rounds[done - 1] == trees
+    invariant rounds.size == done and rounds[done - 1] == layout.trees
     invariant is_least_crowded(graph, rounds, best) and least_excess == excess_of(graph, best)
 
-    proof market.explain()
+    proof layout.market.explain()
     if least_excess == 0 { break }
-    market.raise_prices()
+    layout.market.raise_prices()
 
     // What's left is between locked routes, or on terminals, and no price can change that.
-    if not reroute_crowded(graph, nets, owners, edit market, edit search, edit trees) { break }
+    if not layout.reroute_crowded() { break }
     if is_time_to_untangle(done) {
-      steer_off_locks(graph, nets, owners, edit market, edit search, edit trees)
-      turn = done / rounds_between_untangling
-      untangle(graph, nets, owners, turn, edit narrows, edit market, edit search, edit trees)
+      layout.steer_off_locks()
+      layout.untangle(done / rounds_between_untangling)
     }
 
-    spec rounds += [trees]
-    proof excess_matches(graph, market, trees)
-    if market.excess < least_excess { (best, least_excess) = (trees, market.excess) }
+    spec rounds += [layout.trees]
+    proof excess_matches(graph, layout.market, layout.trees)
+    if layout.market.excess < least_excess {
+      (best, least_excess) = (layout.trees, layout.market.excess)
+    }
   }
 
   // Those rules hold however the loop ended.
@@ -97,29 +97,23 @@ internal fn negotiate(graph: Graph, nets: [Net], owners: Owners, max_rounds: Int
     and (rounds.size == max_rounds or is_past_negotiating(graph, nets, rounds[rounds.size - 1]))
     and is_least_crowded(graph, rounds, best)
     and least_excess == excess_of(graph, best)
-  proof trees_are_in_graph(graph, nets, trees)
-  proof trees_are_in_graph(graph, nets, best)
   if least_excess != 0 {
-    last_round = copy trees
-    return_to(graph, best, edit market, edit trees)
-    proof excess_matches(graph, market, trees)
-    if max_rounds >= default_rounds {
-      catch_up(graph, nets, owners, last_round, edit narrows, edit market, edit search, edit trees)
-    }
+    last_round = copy layout.trees
+    layout.return_to(best)
+    proof excess_matches(graph, layout.market, layout.trees)
+    if max_rounds >= default_rounds { layout.catch_up(last_round) }
   }
 
-  put_back(graph, nets, good_routes, edit market, edit trees)
-  if market.excess != 0 and max_rounds >= default_rounds {
-    settle(graph, nets, owners, good_routes, edit market, edit search, edit trees)
-  }
+  layout.put_back()
+  if layout.market.excess != 0 and max_rounds >= default_rounds { layout.settle() }
 
   // This is the rule that an outcome is never more crowded than that round, so it has to stay.
-  proof excess_matches(graph, market, trees)
-  prove excess_of(graph, trees) <= excess_of(graph, best)
-  if market.excess == 0 {
-    shorten(graph, nets, good_routes, edit market, edit search, edit trees)
-    proof room_leaves_no_hot_spot(graph, nets, trees)
+  proof excess_matches(graph, layout.market, layout.trees)
+  prove excess_of(graph, layout.trees) <= excess_of(graph, best)
+  if layout.market.excess == 0 {
+    layout.shorten()
+    proof room_leaves_no_hot_spot(graph, nets, layout.trees)
   }
 
-  trees
+  take layout.trees
 }

@@ -5,26 +5,14 @@ part of negotiation
 type Terms = may_overlap | must_fit
 
 // Returns a route for the net, starting from the first of `terminals`.
-fn find_route(
-  graph: Graph,
-  nets: [Net],
-  net_id: Size,
-  terminals: [Int],
-  market: Market,
-  terms: Terms,
-  edit search: Search,
-) -> Tree? {
-  proved require is_problem(graph, nets, search.job.owners),
-    search.is_ready(graph, search.job.owners)
-  proved require market.is_current(), market.rooms().size == graph.nodes.size
-  proved require net_id < nets.size,
-    every node: Int { terminals.has(node) == nets[net_id].terminals.has(node) }
-  claim search.is_ready(graph, old search.job.owners)
+fn Layout.find_route(edit self, net_id: Size, terminals: [Int], terms: Terms) -> Tree? {
+  proved require net_id < @nets.size,
+    every node: Int { terminals.has(node) == @nets[net_id].terminals.has(node) }
   claim if result is some(tree) {
-    is_route(graph, nets, net_id, tree) and meets(terms, market, nets[net_id], tree)
+    is_route(@graph, @nets, net_id, tree) and meets(terms, @market, @nets[net_id], tree)
   } else {
     every tree: Tree {
-      not (is_route(graph, nets, net_id, tree) and meets(terms, market, nets[net_id], tree))
+      not (is_route(@graph, @nets, net_id, tree) and meets(terms, @market, @nets[net_id], tree))
     }
   }
 
@@ -32,116 +20,91 @@ fn find_route(
   claim terminates
 
   prices = match terms {
-    :may_overlap => market.prices[..]
-    :must_fit => market.prices_to_fit[..]
+    :may_overlap => @market.prices[..]
+    :must_fit => @market.prices_to_fit[..]
   }
 
   proof job_matches(
-    Job { ..search.job, prices, terminals, barred: nets[net_id].barred },
-    nets,
+    Job { ..@search.job, prices, terminals, barred: @nets[net_id].barred },
+    @nets,
     net_id,
   )
-  search.join(graph, prices, terminals, Discount(nets[net_id].earlier), nets[net_id].barred)
+  @search.join(@graph, prices, terminals, Discount(@nets[net_id].earlier), @nets[net_id].barred)
 }
 
 // Returns a route at the current prices, for a net that's known to have one.
-fn find_new_route(
-  graph: Graph,
-  nets: [Net],
-  owners: Owners,
-  net_id: Size,
-  terminals: [Int],
-  market: Market,
-  edit search: Search,
-) -> Tree {
-  proved require is_problem(graph, nets, owners), search.is_ready(graph, owners)
-  proved require market.is_current(), market.rooms().size == graph.nodes.size
-  proved require net_id < nets.size,
-    has_route(graph, nets, net_id),
-    every node: Int { terminals.has(node) == nets[net_id].terminals.has(node) }
-  claim search.is_ready(graph, owners) and is_route(graph, nets, net_id, result)
+fn Layout.find_new_route(edit self, net_id: Size, terminals: [Int]) -> Tree {
+  proved require net_id < @nets.size,
+    has_route(@graph, @nets, net_id),
+    every node: Int { terminals.has(node) == @nets[net_id].terminals.has(node) }
+  claim is_route(@graph, @nets, net_id, result)
   claim never panics
   claim terminates
 
-  tree = find_route(graph, nets, net_id, terminals, market, :may_overlap, edit search)
+  tree = @find_route(net_id, terminals, :may_overlap)
     else panic("no price is infinite, so a net that was joined can be joined again")
 
   // If a net has to branch and can't at any terminal, the search chooses its first link by the way
   // to just one of the others. That may lead it onto a full node at any price, so it looks again.
-  is_all_shared = terminals.size > 2 and terminals.all(node => owners.get(node) is some(:several))
-  if not is_all_shared or tree.nodes.all(node => market.has_room(node) or owners.has(node)) {
+  is_all_shared = terminals.size > 2 and terminals.all(node => @owners.get(node) is some(:several))
+  if not is_all_shared or tree.nodes.all(node => @market.has_room(node) or @owners.has(node)) {
     return tree
   }
 
-  fitting =
-    find_route(graph, nets, net_id, terminals, market, :must_fit, edit search) else return tree
-  is_cheaper = price_of(graph, market, owners, nets[net_id], fitting)
-    < price_of(graph, market, owners, nets[net_id], tree)
+  fitting = @find_route(net_id, terminals, :must_fit) else return tree
+  is_cheaper = @price_of(@nets[net_id], fitting) < @price_of(@nets[net_id], tree)
   if is_cheaper { fitting } else { tree }
 }
 
 // If the net is crowded, moves it to the room that's left, however long its way round. Then no
 // other net has to give way to it.
-fn move_to_free_room(
-  graph: Graph,
-  nets: [Net],
-  owners: Owners,
-  net_id: Size,
-  edit market: Market,
-  edit search: Search,
-  edit trees: [Tree],
-) {
-  proved require is_problem(graph, nets, owners),
-    search.is_ready(graph, owners),
-    counts(graph, market, trees)
-  proved require net_id < nets.size,
-    net_id < trees.size,
-    is_route(graph, nets, net_id, trees[net_id])
-  claim search.is_ready(graph, owners) and counts(graph, market, trees)
-  claim trees == (old trees).with_item_at(net_id, trees[net_id])
-    and is_route(graph, nets, net_id, trees[net_id])
+fn Layout.move_to_free_room(edit self, net_id: Size) {
+  proved require net_id < @nets.size, @nets[net_id].locked is none
+  proved require is_route(@graph, @nets, net_id, @trees[net_id])
+  claim @trees == (old @trees).with_item_at(net_id, @trees[net_id])
+    and is_route(@graph, @nets, net_id, @trees[net_id])
 
-  spec others = (old trees).with_item_at(net_id, Tree.empty())
-  claim if fits(graph, others) and can_fit_beside(graph, nets, net_id, others) {
-    fits(graph, trees)
+  spec others = (old @trees).with_item_at(net_id, Tree.empty())
+  claim if fits(@graph, others) and can_fit_beside(@graph, @nets, net_id, others) {
+    fits(@graph, @trees)
   }
 
-  claim market.excess < old market.excess
-    or (market.excess == old market.excess
-      and trees == old trees
-      and is_clear_if_room(graph, nets, trees, net_id))
+  claim @market.excess < old @market.excess
+    or (@market.excess == old @market.excess
+      and @trees == old @trees
+      and is_clear_if_room(@graph, @nets, @trees, net_id))
   claim never panics
   claim terminates
 
-  worst = worst_crowding(market, owners, trees[net_id]) else return
-  prove market.rooms()[worst] < 0 and not nets[net_id].terminals.has(worst)
-  terminals = terminals_from(worst, nets[net_id], trees[net_id])
-  former = lift(graph, edit market, edit trees, net_id)
+  worst = @worst_crowding(net_id) else return
+  prove @market.rooms()[worst] < 0 and not @nets[net_id].terminals.has(worst)
+  terminals = terminals_from(worst, @nets[net_id], @trees[net_id])
+  former = @lift(net_id)
   prove every tree: Tree {
-    if fits_beside(graph, others, tree) { meets(:must_fit, market, nets[net_id], tree) }
+    if fits_beside(@graph, others, tree) { meets(:must_fit, @market, @nets[net_id], tree) }
   }
 
-  prove if can_fit_beside(graph, nets, net_id, others) {
-    every terminal in nets[net_id].terminals { market.rooms()[terminal] > 0 }
+  prove if can_fit_beside(@graph, @nets, net_id, others) {
+    every terminal in @nets[net_id].terminals { @market.rooms()[terminal] > 0 }
   }
 
-  fitting = find_route(graph, nets, net_id, terminals, market, :must_fit, edit search)
-  prove if can_fit_beside(graph, nets, net_id, others) {
-    fitting is some(tree) and every node in tree.nodes { market.rooms()[node] > 0 }
+  fitting = @find_route(net_id, terminals, :must_fit)
+  prove if can_fit_beside(@graph, @nets, net_id, others) {
+    fitting is some(tree) and every node in tree.nodes { @market.rooms()[node] > 0 }
   }
 
   spec has_moved = fitting is not none
   prove if fitting is some(tree) { not tree.nodes.has(worst) }
-  lay(graph, edit market, edit trees, net_id, fitting else former)
+  @lay(net_id, fitting else former)
   prove if has_moved {
-    graph.nodes.get(worst) is some(place)
-      and load(trees, worst) < load(old trees, worst)
-      and place.capacity < load(old trees, worst)
+    @graph.nodes.get(worst) is some(place)
+      and load(@trees, worst) < load(old @trees, worst)
+      and place.capacity < load(old @trees, worst)
   }
 
-  proof excess_matches(graph, old market, old trees)
-  proof excess_matches(graph, market, trees)
-  proof excess_falls(graph, trees, old trees, worst)
+  proof excess_matches(@graph, old @market, old @trees)
+  proof excess_matches(@graph, @market, @trees)
+  proof excess_falls(@graph, @trees, old @trees, worst)
 }
 
 // A search looks at every edge of the terminal that it starts from, so that shouldn't be a hub.
@@ -159,18 +122,18 @@ fn quietest_first(graph: Graph, net: Net) -> List<Int> {
 }
 
 // Returns the dearest of the crowded nodes that the net might get off, which leaves out terminals.
-fn worst_crowding(market: Market, owners: Owners, tree: Tree) -> Int? {
-  proved require every node in tree.nodes { 0 <= node < market.prices.size }
+fn Layout.worst_crowding(self, net_id: Size) -> Int? {
+  proved require net_id < @nets.size
   claim if result is some(node) {
-    tree.nodes.has(node) and market.rooms()[node] < 0 and not owners.has(node)
+    @trees[net_id].nodes.has(node) and @market.rooms()[node] < 0 and not @owners.has(node)
   } else {
-    every node in tree.nodes { market.rooms()[node] >= 0 or owners.has(node) }
+    every node in @trees[net_id].nodes { @market.rooms()[node] >= 0 or @owners.has(node) }
   }
 
   claim never panics
 
-  crowded = tree.nodes.filter(node => market.is_crowded(node) and not owners.has(node))
-  crowded.max_by(node => market.prices[node])
+  crowded = @trees[net_id].nodes.filter(node => @market.is_crowded(node) and not @owners.has(node))
+  crowded.max_by(node => @market.prices[node])
 }
 
 // A search looks at all that's cheaper before it pays for a crowded node. From a terminal that's
@@ -211,14 +174,14 @@ fn cost_of(graph: Graph, net: Net, tree: Tree) -> i128 {
 }
 
 // The tree's cost and its surcharges, apart from those on terminals, which no route can avoid.
-fn price_of(graph: Graph, market: Market, owners: Owners, net: Net, tree: Tree) -> F64 {
-  proved require graph.has_nodes(tree.nodes), market.prices.size == graph.nodes.size
-  proved require every link in tree.links { graph.is_edge(link.from, link.to) }
+fn Layout.price_of(self, net: Net, tree: Tree) -> F64 {
+  proved require @graph.has_nodes(tree.nodes)
+  proved require every link in tree.links { @graph.is_edge(link.from, link.to) }
   claim never panics
 
-  var price = F64(cost_of(graph, net, tree))
+  var price = F64(cost_of(@graph, net, tree))
   for node in tree.nodes {
-    if not owners.has(node) { price += market.prices[node] - F64(graph.nodes[node].cost) }
+    if not @owners.has(node) { price += @market.prices[node] - F64(@graph.nodes[node].cost) }
   }
 
   price

@@ -3,24 +3,14 @@
 part of negotiation
 
 // Tries each group of the moves by itself, so that trouble in one doesn't hold the others back.
-fn try_apart(
-  graph: Graph,
-  nets: [Net],
-  owners: Owners,
-  moves: [Move],
-  edit market: Market,
-  edit search: Search,
-  edit trees: [Tree],
-) {
-  proved require is_round(graph, nets, owners, market, search, trees)
-  proved require every move in moves { can_move(graph, nets, move.net_id) }
-  claim is_round(graph, nets, owners, market, search, trees) and market.excess <= old market.excess
+fn Layout.try_apart(edit self, moves: [Move]) {
+  proved require @is_complete()
+  proved require every move in moves { can_move(@graph, @nets, move.net_id) }
+  claim @is_complete() and @market.excess <= old @market.excess
   claim never panics
   claim terminates
 
-  for group in groups_of(owners, trees, moves) {
-    try_moves(graph, nets, owners, group, edit market, edit search, edit trees)
-  }
+  for group in groups_of(@owners, @trees, moves) { @try_moves(group) }
 }
 
 // Two moves are in the same group if their nets meet, before or after they move.
@@ -49,76 +39,56 @@ fn groups_of(owners: Owners, trees: [Tree], moves: [Move]) -> List<List<Move>> {
 }
 
 // Makes the moves, and takes them back unless they leave less crowding.
-fn try_moves(
-  graph: Graph,
-  nets: [Net],
-  owners: Owners,
-  moves: [Move],
-  edit market: Market,
-  edit search: Search,
-  edit trees: [Tree],
-) {
-  proved require is_round(graph, nets, owners, market, search, trees)
-  proved require every move in moves { can_move(graph, nets, move.net_id) }
-  claim is_round(graph, nets, owners, market, search, trees) and market.excess <= old market.excess
+fn Layout.try_moves(edit self, moves: [Move]) {
+  proved require @is_complete()
+  proved require every move in moves { can_move(@graph, @nets, move.net_id) }
+  claim @is_complete() and @market.excess <= old @market.excess
   claim never panics
   claim terminates
 
-  former = moves.map(move => trees[move.net_id])
-  former_excess = market.excess
-  proof trees_are_in_graph(graph, nets, trees)
-  make_moves(graph, nets, owners, moves, edit market, edit search, edit trees)
-  if market.excess < former_excess { return }
-  proof trees_are_in_graph(graph, nets, trees)
+  former = moves.map(move => @trees[move.net_id])
+  former_excess = @market.excess
+  @make_moves(moves)
+  if @market.excess < former_excess { return }
   for at, move in moves {
-    invariant every tree in trees { graph.has_nodes(tree.nodes) }
-    invariant differ_only_by(moves[at..], trees, old trees)
+    invariant differ_only_by(moves[at..], @trees, old @trees)
 
-    prove former[at] == (old trees)[move.net_id]
-    replace_tree(graph, edit market, edit trees, move.net_id, former[at])
+    prove former[at] == (old @trees)[move.net_id]
+    @replace_tree(move.net_id, former[at])
   }
 
-  prove trees == old trees
-  proof excess_matches(graph, old market, old trees)
-  proof excess_matches(graph, market, trees)
+  prove @trees == old @trees
+  proof excess_matches(@graph, old @market, old @trees)
+  proof excess_matches(@graph, @market, @trees)
 }
 
 // A net that wasn't given a route is rerouted in the usual way, once the others are in place.
-fn make_moves(
-  graph: Graph,
-  nets: [Net],
-  owners: Owners,
-  moves: [Move],
-  edit market: Market,
-  edit search: Search,
-  edit trees: [Tree],
-) {
-  proved require is_round(graph, nets, owners, market, search, trees)
-  proved require every move in moves { can_move(graph, nets, move.net_id) }
-  claim is_round(graph, nets, owners, market, search, trees)
-    and differ_only_by(moves, trees, old trees)
+fn Layout.make_moves(edit self, moves: [Move]) {
+  proved require @is_complete()
+  proved require every move in moves { can_move(@graph, @nets, move.net_id) }
+  claim @is_complete() and differ_only_by(moves, @trees, old @trees)
   claim never panics
   claim terminates
 
   var astray = List<Size>()
   for move in moves {
-    invariant is_round(graph, nets, owners, market, search, trees)
-    invariant differ_only_by(moves, trees, old trees)
-    invariant every net_id in astray { can_move(graph, nets, net_id) and is_moved(moves, net_id) }
+    invariant @is_complete()
+    invariant differ_only_by(moves, @trees, old @trees)
+    invariant every net_id in astray { can_move(@graph, @nets, net_id) and is_moved(moves, net_id) }
 
-    if move.tree is some(tree) and can_take(graph, nets, owners, move.net_id, tree) {
-      replace_tree(graph, edit market, edit trees, move.net_id, tree)
+    if move.tree is some(tree) and can_take(@graph, @nets, @owners, move.net_id, tree) {
+      @replace_tree(move.net_id, tree)
     } else {
       astray.push(move.net_id)
     }
   }
 
   for net_id in astray {
-    invariant differ_only_by(moves, trees, old trees)
+    invariant differ_only_by(moves, @trees, old @trees)
 
-    terminals = quietest_first(graph, nets[net_id])
-    _ = lift(graph, edit market, edit trees, net_id)
-    tree = find_new_route(graph, nets, owners, net_id, terminals, market, edit search)
-    lay(graph, edit market, edit trees, net_id, tree)
+    terminals = quietest_first(@graph, @nets[net_id])
+    _ = @lift(net_id)
+    tree = @find_new_route(net_id, terminals)
+    @lay(net_id, tree)
   }
 }

@@ -17,89 +17,76 @@ fn tactics_for(turn: Int) -> Tactics {
 
 // A net may find it cheaper to cross a locked route than to go a long way round into a tangle, but
 // only the tangle can be mended. So this sends it round, however crowded that is.
-fn steer_off_locks(
-  graph: Graph,
-  nets: [Net],
-  owners: Owners,
-  edit market: Market,
-  edit search: Search,
-  edit trees: [Tree],
-) {
-  proved require is_round(graph, nets, owners, market, search, trees)
-  claim is_round(graph, nets, owners, market, search, trees)
+fn Layout.steer_off_locks(edit self) {
+  proved require @is_complete()
+  claim @is_complete()
   claim never panics
   claim terminates
 
-  filled = filled_by_locks(graph, nets)
-  for net_id, net in nets {
-    invariant is_round(graph, nets, owners, market, search, trees)
+  filled = filled_by_locks(@graph, @nets)
+  for net_id, net in @nets {
+    invariant @is_complete()
 
-    is_on_lock = trees[net_id].nodes.any(node => filled.has(node) and not owners.has(node))
+    is_on_lock = @trees[net_id].nodes.any(node => filled.has(node) and not @owners.has(node))
     if net.locked is not none or not is_on_lock { continue }
-    proof trees_are_in_graph(graph, nets, trees)
-    (terminals, barred) = (quietest_first(graph, net), filled.keys() + net.barred)
-    tree = search.join(graph, market.prices, terminals, Discount(net.earlier), barred) else continue
-    if can_take(graph, nets, owners, net_id, tree) {
-      replace_tree(graph, edit market, edit trees, net_id, tree)
-    }
+    (terminals, barred) = (quietest_first(@graph, net), filled.keys() + net.barred)
+    tree =
+      @search.join(@graph, @market.prices, terminals, Discount(net.earlier), barred) else continue
+    if can_take(@graph, @nets, @owners, net_id, tree) { @replace_tree(net_id, tree) }
   }
 }
 
 // Gives each crowded strand one try, so what's stuck elsewhere makes no difference to it.
-fn untangle(
-  graph: Graph,
-  nets: [Net],
-  owners: Owners,
-  turn: Int,
-  edit narrows: Set<Int>,
-  edit market: Market,
-  edit search: Search,
-  edit trees: [Tree],
-) {
-  proved require is_round(graph, nets, owners, market, search, trees), turn >= 0
-  claim is_round(graph, nets, owners, market, search, trees) and market.excess <= old market.excess
+fn Layout.untangle(edit self, turn: Int) {
+  proved require @is_complete(), turn >= 0
+  claim @is_complete() and @market.excess <= old @market.excess
   claim never panics
   claim terminates
 
   // The order differs each time, so that a bundle isn't always found from the same leader.
-  var order = List.filled_by(nets.size, net_id => net_id), rng = random.new(turn)
+  var order = List.filled_by(@nets.size, net_id => net_id), rng = random.new(turn)
   rng.shuffle(edit order)
 
   tactics = tactics_for(turn)
-  var roster = Roster(graph, nets, owners, trees), tried = Set<StrandId>()
+  var roster = Roster(@graph, @nets, @owners, @trees), tried = Set<StrandId>()
   for net_id in order {
-    if nets[net_id].locked is not none { continue }
+    if @nets[net_id].locked is not none { continue }
 
     // A net has fewer strands than it has nodes.
-    for _ in 0..trees[net_id].nodes.size {
+    for _ in 0..@trees[net_id].nodes.size {
       // Each try leaves trees that keep the rules, whether it helps or not.
-      invariant is_round(graph, nets, owners, market, search, trees)
-      invariant roster.is_for(graph, nets) and market.excess <= old market.excess
+      invariant @is_complete()
+      invariant roster.is_for(@graph, @nets) and @market.excess <= old @market.excess
 
-      proof trees_are_in_graph(graph, nets, trees)
-      if worst_crowding(market, owners, trees[net_id]) is none { break }
-      site = Site {
-        graph,
-        nets,
-        owners,
-        roster,
-        narrows,
-        trees,
-        barred: Set.of(nets[net_id].barred),
-      }
-
+      if @worst_crowding(net_id) is none { break }
+      site = @site_of(net_id, roster)
       strands = site.strands(net_id)
       leader = strands.first_where(strand => {
-        not tried.has(strand.id()) and strand.nodes.any(node => may_be_tangle(site, market, node))
+        not tried.has(strand.id()) and strand.nodes.any(node => may_be_tangle(site, @market, node))
       }) else break
 
       bundle = bundle_of(site, leader, tactics.is_local)
       tried.extend([leader.id()] + bundle.strands.map(strand => strand.id()))
-      moves = propose(site, market, bundle.strands, tactics)
-      narrows.extend(bundle.narrows)
-      try_apart(graph, nets, owners, moves, edit market, edit search, edit trees)
-      for move in moves { roster.add(owners, move.net_id, trees[move.net_id]) }
+      moves = propose(site, @market, bundle.strands, tactics)
+      @narrows.extend(bundle.narrows)
+      @try_apart(moves)
+      for move in moves { roster.add(@owners, move.net_id, @trees[move.net_id]) }
     }
+  }
+}
+
+fn Layout.site_of(self, net_id: Size, roster: Roster) -> Site {
+  proved require net_id < @nets.size
+
+  barred = Set.of(@nets[net_id].barred)
+  Site {
+    graph: @graph,
+    nets: @nets,
+    owners: @owners,
+    roster,
+    narrows: @narrows,
+    trees: @trees,
+    barred,
   }
 }
 

@@ -1,25 +1,5 @@
 part of negotiation
 
-// What holds between one net's turn and the next.
-spec fn is_round(
-  graph: Graph,
-  nets: [Net],
-  owners: Owners,
-  market: Market,
-  search: Search,
-  trees: [Tree],
-) -> Bool {
-  is_problem(graph, nets, owners)
-    and search.is_ready(graph, owners)
-    and is_layout(graph, nets, market, trees)
-}
-
-spec fn is_layout(graph: Graph, nets: [Net], market: Market, trees: [Tree]) -> Bool {
-  counts(graph, market, trees)
-    and keeps_locks(nets, trees)
-    and routes_all_it_can(graph, nets, trees)
-}
-
 // The market's running totals match a recount of the trees.
 spec fn counts(graph: Graph, market: Market, trees: [Tree]) -> Bool {
   market.is_current()
