@@ -1,7 +1,4 @@
 // Once the rounds are over, clears the hot spots that a design needn't have, and takes out detours.
-//
-// The least crowded round of the whole design may be an early one for some of its parts, in which
-// a bus is still tangled, or a net has yet to take the long way round.
 
 part of negotiation
 
@@ -27,6 +24,24 @@ pub spec fn is_clear(graph: Graph, net: Net, trees: [Tree], current: Tree, tree:
     others = load(trees, node) - Int(current.nodes.has(node))
     net.terminals.has(node) or (graph.nodes.get(node) is some(place) and others < place.capacity)
   }
+}
+
+// Goes back from the last round to the least crowded one, and clears what it can of that crowding.
+// That round may be an early one for some parts of the design, in which a bus is still tangled, or
+// a net has yet to take the long way round.
+fn Layout.clear_hot_spots(edit self, best: [Tree]) {
+  proved require keeps_locks(@nets, best), routes_all_it_can(@graph, @nets, best)
+  claim @is_complete() and @market.excess <= excess_of(@graph, best)
+  claim keeps_good_routes(@graph, @nets, @trees) and leaves_no_easy_hot_spot(@graph, @nets, @trees)
+  claim never panics
+  claim terminates
+
+  last_round = copy @trees
+  @return_to(best)
+  proof excess_matches(@graph, @market, @trees)
+  @catch_up(last_round)
+  @put_back()
+  @settle()
 }
 
 // Takes the parts of the design that were less crowded in the last round from there. Other nets may

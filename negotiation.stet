@@ -1,4 +1,8 @@
-// Lets the nets overlap, and then reroutes those on crowded nodes while the prices rise.
+// Finds a tree for each net, by running rounds in which they compete, and then finishing off.
+//
+// layout.stet has the state, which the other parts change by its methods. rerouting.stet moves one
+// net, trials.stet tries moving several, and keeping.stet puts nets back on their good routes. The
+// stages are built from those: rounds.stet, with untangling.stet for buses, and finishing.stet.
 
 import graph { UnionFind }
 import random
@@ -40,9 +44,9 @@ spec fn excess_of(graph: Graph, trees: [Tree]) -> Int {
     .sum(node => max(load(trees, node) - (graph.nodes.get(node)?.capacity else 0), 0))
 }
 
-// Returns the trees of the least crowded round, with nets put back on their good routes wherever
-// there's room. With the default rounds or more, it clears what it can of the crowding that's left.
-// A net that can't be joined has an empty tree.
+// Starts from the least crowded round, and puts nets back on their good routes wherever there's
+// room. With the default rounds or more, it clears what it can of the crowding that's left. If
+// there is none, it takes out detours. A net that can't be joined has an empty tree.
 internal fn negotiate(graph: Graph, nets: [Net], owners: Owners, max_rounds: Int) -> List<Tree> {
   proved require is_problem(graph, nets, owners), max_rounds >= 1
   claim keeps_locks(nets, result) and routes_all_it_can(graph, nets, result)
@@ -57,59 +61,19 @@ internal fn negotiate(graph: Graph, nets: [Net], owners: Owners, max_rounds: Int
 
   var layout = Layout(graph, nets, owners)
   layout.first_round()
-  var best = copy layout.trees, least_excess = layout.market.excess
-  spec var rounds: [[Tree]] = [layout.trees]
-  for done in 1..max_rounds {
-    // Both this round and the best one keep the rules.
-    invariant layout.is_complete()
-      and keeps_locks(nets, best)
-      and routes_all_it_can(graph, nets, best)
-    invariant if least_excess == 0 { best == layout.trees and layout.market.excess == 0 }
-    invariant if has_free_room(graph, nets) {
-      least_excess == 0 and are_on_good_routes(graph, nets, layout.trees)
-    }
-
-    // These are the rules about how many rounds are run and which is returned, so they have to
-    // stay.
-    invariant rounds.size == done and rounds[done - 1] == layout.trees
-    invariant is_least_crowded(graph, rounds, best) and least_excess == excess_of(graph, best)
-
-    proof layout.market.explain()
-    if least_excess == 0 { break }
-    layout.market.raise_prices()
-
-    // What's left is between locked routes, or on terminals, and no price can change that.
-    if not layout.reroute_crowded() { break }
-    if is_time_to_untangle(done) {
-      layout.steer_off_locks()
-      layout.untangle(done / rounds_between_untangling)
-    }
-
-    spec rounds += [layout.trees]
+  record = layout.later_rounds(max_rounds)
+  if layout.market.excess != 0 and max_rounds >= default_rounds {
+    layout.clear_hot_spots(record.best)
+  } else {
+    layout.return_to(record.best)
     proof excess_matches(graph, layout.market, layout.trees)
-    if layout.market.excess < least_excess {
-      (best, least_excess) = (layout.trees, layout.market.excess)
-    }
+    layout.put_back()
   }
 
-  // Those rules hold however the loop ended.
-  prove rounds.size <= max_rounds
-    and (rounds.size == max_rounds or is_past_negotiating(graph, nets, rounds[rounds.size - 1]))
-    and is_least_crowded(graph, rounds, best)
-    and least_excess == excess_of(graph, best)
-  if least_excess != 0 {
-    last_round = copy layout.trees
-    layout.return_to(best)
-    proof excess_matches(graph, layout.market, layout.trees)
-    if max_rounds >= default_rounds { layout.catch_up(last_round) }
-  }
-
-  layout.put_back()
-  if layout.market.excess != 0 and max_rounds >= default_rounds { layout.settle() }
-
-  // This is the rule that an outcome is never more crowded than that round, so it has to stay.
+  // This is the rule that an outcome is never more crowded than any round, so it has to stay.
   proof excess_matches(graph, layout.market, layout.trees)
-  prove excess_of(graph, layout.trees) <= excess_of(graph, best)
+  prove is_least_crowded(graph, record.rounds, record.best)
+    and excess_of(graph, layout.trees) <= excess_of(graph, record.best)
   if layout.market.excess == 0 {
     layout.shorten()
     proof room_leaves_no_hot_spot(graph, nets, layout.trees)

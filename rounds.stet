@@ -68,6 +68,56 @@ fn Layout.first_round(edit self) {
   }
 }
 
+// The trees of the least crowded round. Those of every round are there for the claims.
+type Record { best: List<Tree>, rounds: ProofOnly<[[Tree]]> }
+
+// Runs the rounds that follow the first, and leaves the trees as they were after the last of them.
+fn Layout.later_rounds(edit self, max_rounds: Int) -> Record {
+  proved require @is_complete(), max_rounds >= 1
+  claim @is_complete()
+  claim keeps_locks(@nets, result.best) and routes_all_it_can(@graph, @nets, result.best)
+  claim if old @market.excess == 0 { @trees == old @trees and @market.excess == 0 }
+  claim if @market.excess == 0 { result.best == @trees }
+
+  // These are the rules about how many rounds are run, and which is remembered.
+  claim result.rounds.last() == @trees and result.rounds.size <= max_rounds
+  claim result.rounds.size == max_rounds or is_past_negotiating(@graph, @nets, @trees)
+  claim is_least_crowded(@graph, result.rounds, result.best)
+  claim never panics
+  claim terminates
+
+  var best = copy @trees, least_excess = @market.excess
+  spec var rounds: [[Tree]] = [@trees]
+  for done in 1..max_rounds {
+    // Both this round and the best one keep the rules.
+    invariant @is_complete() and keeps_locks(@nets, best) and routes_all_it_can(@graph, @nets, best)
+    invariant least_excess <= @market.excess
+    invariant if least_excess == 0 { best == @trees and @market.excess == 0 }
+    invariant if old @market.excess == 0 { least_excess == 0 and @trees == old @trees }
+
+    // Each round is recorded once, which the rules above depend on, so these have to stay.
+    invariant rounds.size == done and rounds[done - 1] == @trees
+    invariant is_least_crowded(@graph, rounds, best) and least_excess == excess_of(@graph, best)
+
+    proof @market.explain()
+    if least_excess == 0 { break }
+    @market.raise_prices()
+
+    // What's left is between locked routes, or on terminals, and no price can change that.
+    if not @reroute_crowded() { break }
+    if is_time_to_untangle(done) {
+      @steer_off_locks()
+      @untangle(done / rounds_between_untangling)
+    }
+
+    spec rounds += [@trees]
+    proof excess_matches(@graph, @market, @trees)
+    if @market.excess < least_excess { (best, least_excess) = (@trees, @market.excess) }
+  }
+
+  Record { best, rounds: proof_only(rounds) }
+}
+
 // Reroutes each net that's on a crowded node, and returns false if none could get off one.
 fn Layout.reroute_crowded(edit self) -> Bool {
   proved require @is_complete()
