@@ -2,12 +2,16 @@
 
 part of negotiation
 
-type Terms = may_overlap | must_fit
+// Whether a route may overlap the others, has to fit in the room that they leave, or may overlap
+// them anywhere but at these nodes.
+type Terms = may_overlap | must_fit | must_avoid(List<Int>)
 
-// Returns a route for the net, starting from the first of `terminals`.
+// Returns a route for the net on these terms, or none if there isn't one. The search prefers to
+// start from the first of `terminals`.
 fn Layout.find_route(edit self, net_id: Size, terminals: [Int], terms: Terms) -> Tree? {
   proved require net_id < @nets.size,
     every node: Int { terminals.has(node) == @nets[net_id].terminals.has(node) }
+  proved require if terms is :must_avoid(nodes) { @graph.has_nodes(nodes) }
   claim if result is some(tree) {
     is_route(@graph, @nets, net_id, tree) and meets(terms, @market, @nets[net_id], tree)
   } else {
@@ -19,17 +23,14 @@ fn Layout.find_route(edit self, net_id: Size, terminals: [Int], terms: Terms) ->
   claim never panics
   claim terminates
 
-  prices = match terms {
-    :may_overlap => @market.prices[..]
-    :must_fit => @market.prices_to_fit[..]
-  }
+  net = @nets[net_id]
+  prices = if terms is :must_fit { @market.prices_to_fit[..] } else { @market.prices[..] }
 
-  proof job_matches(
-    Job { ..@search.job, prices, terminals, barred: @nets[net_id].barred },
-    @nets,
-    net_id,
-  )
-  @search.join(@graph, prices, terminals, Discount(@nets[net_id].earlier), @nets[net_id].barred)
+  // A net's own list may be very long, so it's copied only to add to it.
+  longer = if terms is :must_avoid(nodes) { copy nodes + net.barred } else { [] }
+  barred = if terms is :must_avoid(_) { longer[..] } else { net.barred[..] }
+  proof job_matches(Job { ..@search.job, prices, terminals, barred }, @nets, net_id)
+  @search.join(@graph, prices, terminals, Discount(net.earlier), barred)
 }
 
 // Returns a route at the current prices, for a net that's known to have one.

@@ -29,10 +29,9 @@ fn Layout.steer_off_locks(edit self) {
 
     is_on_lock = @trees[net_id].nodes.any(node => filled.has(node) and not @owners.has(node))
     if net.locked is not none or not is_on_lock { continue }
-    (terminals, barred) = (quietest_first(@graph, net), filled.keys() + net.barred)
     tree =
-      @search.join(@graph, @market.prices, terminals, Discount(net.earlier), barred) else continue
-    if can_take(@graph, @nets, @owners, net_id, tree) { @replace_tree(net_id, tree) }
+      @find_route(net_id, quietest_first(@graph, net), :must_avoid(filled.keys())) else continue
+    @replace_tree(net_id, tree)
   }
 }
 

@@ -37,9 +37,11 @@ proof fn room_leaves_no_hot_spot(graph: Graph, nets: [Net], trees: [Tree]) {
 }
 
 spec fn meets(terms: Terms, market: Market, net: Net, tree: Tree) -> Bool {
-  if terms is :must_fit {
-    every node in tree.nodes {
-      net.terminals.has(node) or (market.rooms().get(node) is some(room) and room > 0)
+  every node in tree.nodes {
+    net.terminals.has(node) or match terms {
+      :may_overlap => true
+      :must_fit => market.rooms().get(node) is some(room) and room > 0
+      :must_avoid(nodes) => not nodes.has(node)
     }
   }
 }
@@ -97,9 +99,9 @@ spec fn link_cost(graph: Graph, net: Net, link: Link) -> Int {
   }
 }
 
-spec fn is_affordable(job: Job, tree: Tree) -> Bool {
+spec fn is_open_to(job: Job, tree: Tree) -> Bool {
   every node in tree.nodes {
-    job.terminals.has(node) or job.prices.get(node) != F64.infinity()
+    job.terminals.has(node) or (job.prices.get(node) != F64.infinity() and not job.barred.has(node))
   }
 }
 
@@ -107,9 +109,9 @@ spec fn is_affordable(job: Job, tree: Tree) -> Bool {
 proof fn job_matches(job: Job, nets: [Net], net_id: Int) {
   require 0 <= net_id < nets.size, lists_terminals(job.owners, nets), job.is_well_formed()
   require every node: Int { job.terminals.has(node) == nets[net_id].terminals.has(node) }
-  require job.barred == nets[net_id].barred
+  require every node in nets[net_id].barred { job.barred.has(node) }
   claim every tree: Tree {
-    job.allows(tree) == (is_route(job.graph, nets, net_id, tree) and is_affordable(job, tree))
+    job.allows(tree) == (is_route(job.graph, nets, net_id, tree) and is_open_to(job, tree))
   } by {
     tree_matches(job, nets, net_id, tree)
   }
@@ -118,8 +120,8 @@ proof fn job_matches(job: Job, nets: [Net], net_id: Int) {
 proof fn tree_matches(job: Job, nets: [Net], net_id: Int, tree: Tree) {
   require 0 <= net_id < nets.size, lists_terminals(job.owners, nets), job.is_well_formed()
   require every node: Int { job.terminals.has(node) == nets[net_id].terminals.has(node) }
-  require job.barred == nets[net_id].barred
-  claim job.allows(tree) == (is_route(job.graph, nets, net_id, tree) and is_affordable(job, tree))
+  require every node in nets[net_id].barred { job.barred.has(node) }
+  claim job.allows(tree) == (is_route(job.graph, nets, net_id, tree) and is_open_to(job, tree))
 
   prove every node in tree.nodes {
     is_foreign(nets, net_id, node)
