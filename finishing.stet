@@ -59,7 +59,9 @@ fn Layout.catch_up(edit self, last_round: [Tree]) {
   }
 
   @try_apart(moves)
-  for turn in 0..2 { @untangle(turn) }
+  for seed, ignores_costs in [true, false] {
+    @untangle(Tactics { ignores_costs, displaces_others: true, is_local: false }, seed)
+  }
 }
 
 // Moves crowded nets to free room. Each move may make room for another, or for a good route.

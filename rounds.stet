@@ -107,7 +107,8 @@ fn Layout.later_rounds(edit self, max_rounds: Int) -> Record {
     if not @reroute_crowded() { break }
     if is_time_to_untangle(done) {
       @steer_off_locks()
-      @untangle(done / rounds_between_untangling)
+      turn = done / rounds_between_untangling
+      @untangle(tactics_for(turn), seed: turn)
     }
 
     spec rounds += [@trees]

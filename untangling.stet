@@ -36,17 +36,16 @@ fn Layout.steer_off_locks(edit self) {
 }
 
 // Gives each crowded strand one try, so what's stuck elsewhere makes no difference to it.
-fn Layout.untangle(edit self, turn: Int) {
-  proved require @is_complete(), turn >= 0
+fn Layout.untangle(edit self, tactics: Tactics, seed: Int) {
+  proved require @is_complete()
   claim @is_complete() and @market.excess <= old @market.excess
   claim never panics
   claim terminates
 
-  // The order differs each time, so that a bundle isn't always found from the same leader.
-  var order = List.filled_by(@nets.size, net_id => net_id), rng = random.new(turn)
+  // The order differs with the seed, so that a bundle isn't always found from the same leader.
+  var order = List.filled_by(@nets.size, net_id => net_id), rng = random.new(seed)
   rng.shuffle(edit order)
 
-  tactics = tactics_for(turn)
   var roster = Roster(@graph, @nets, @owners, @trees), tried = Set<StrandId>()
   for net_id in order {
     if @nets[net_id].locked is not none { continue }
