@@ -38,7 +38,6 @@ fn Layout.clear_hot_spots(edit self, best: [Tree]) {
 
   last_round = copy @trees
   @return_to(best)
-  proof excess_matches(@graph, @market, @trees)
   @catch_up(last_round)
   @put_back()
   @settle()

@@ -86,11 +86,13 @@ fn Layout.replace_tree(edit self, net_id: Size, take tree: Tree) {
 // Goes back to the trees of an earlier round.
 fn Layout.return_to(edit self, round: [Tree]) {
   proved require keeps_locks(@nets, round), routes_all_it_can(@graph, @nets, round)
-  claim @trees == round
+  claim @trees == round and @market.excess == excess_of(@graph, round)
   claim never panics
 
   proof trees_are_in_graph(@graph, @nets, round)
   for net_id, tree in round {
     if @trees[net_id] != tree { @replace_tree(net_id, tree) }
   }
+
+  proof excess_matches(@graph, @market, @trees)
 }

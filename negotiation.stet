@@ -40,6 +40,8 @@ internal const default_rounds = 200
 spec fn excess_of(graph: Graph, trees: [Tree]) -> Int {
   opaque
 
+  claim result >= 0
+
   range_list(0, graph.nodes.size)
     .sum(node => max(load(trees, node) - (graph.nodes.get(node)?.capacity else 0), 0))
 }
@@ -66,12 +68,19 @@ internal fn negotiate(graph: Graph, nets: [Net], owners: Owners, max_rounds: Int
     layout.clear_hot_spots(record.best)
   } else {
     layout.return_to(record.best)
-    proof excess_matches(graph, layout.market, layout.trees)
     layout.put_back()
   }
 
-  // This is the rule that an outcome is never more crowded than any round, so it has to stay.
   proof excess_matches(graph, layout.market, layout.trees)
+  prove if layout.market.excess != 0 and max_rounds >= default_rounds {
+    leaves_no_easy_hot_spot(graph, nets, layout.trees)
+  }
+
+  prove if has_free_room(graph, nets) {
+    layout.market.excess == 0 and are_on_good_routes(graph, nets, layout.trees)
+  }
+
+  // This is the rule that an outcome is never more crowded than any round, so it has to stay.
   prove is_least_crowded(graph, record.rounds, record.best)
     and excess_of(graph, layout.trees) <= excess_of(graph, record.best)
   if layout.market.excess == 0 {

@@ -29,7 +29,7 @@ spec fn is_crowded_only_at_terminals(graph: Graph, nets: [Net], trees: [Tree], t
 fn Layout.first_round(edit self) {
   proved require @trees == kept_routes(@graph, @nets)
   claim @is_complete() and are_on_good_routes(@graph, @nets, @trees)
-  claim if has_free_room(@graph, @nets) { fits(@graph, @trees) }
+  claim if has_free_room(@graph, @nets) { @market.excess == 0 }
   claim never panics
   claim terminates
 
@@ -66,6 +66,8 @@ fn Layout.first_round(edit self) {
     @lay(net_id, tree)
     if is_edit { @move_to_free_room(net_id) }
   }
+
+  proof @market.explain()
 }
 
 // The trees of the least crowded round. Those of every round are there for the claims.
@@ -77,7 +79,7 @@ fn Layout.later_rounds(edit self, max_rounds: Int) -> Record {
   claim @is_complete()
   claim keeps_locks(@nets, result.best) and routes_all_it_can(@graph, @nets, result.best)
   claim if old @market.excess == 0 { @trees == old @trees and @market.excess == 0 }
-  claim if @market.excess == 0 { result.best == @trees }
+  claim if @market.excess == 0 { result.best == @trees and excess_of(@graph, result.best) == 0 }
 
   // These are the rules about how many rounds are run, and which is remembered.
   claim result.rounds.last() == @trees and result.rounds.size <= max_rounds

@@ -43,6 +43,6 @@ proof fn one_net_moves(good_routes: [Tree?], trees: [Tree], net_id: Int, tree: T
     range_list(0, trees.size),
     net_id,
     other => is_displaced(good_routes, trees, other),
-    other => is_displaced(good_routes, trees.with_item_at(other, tree), other),
+    other => is_displaced(good_routes, trees.with_item_at(net_id, tree), other),
   )
 }
