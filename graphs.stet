@@ -6,7 +6,7 @@ import graph { Network }
 pub const max_size = 1 << 30
 
 pub data Node {
-  // How many nets may use the node. No net is routed through a node whose capacity is 0.
+  // How many nets may use the node. A node whose capacity is 0 is an obstacle.
   capacity: Size = 1,
   // What a net pays to use the node when nothing else wants it.
   cost: Size = 0,

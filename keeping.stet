@@ -26,8 +26,8 @@ pub spec fn are_on_good_routes(graph: Graph, nets: [Net], trees: [Tree]) -> Bool
   }
 }
 
-// The locked and good routes fit together. If a net has neither, it's the only one, the design has
-// been edited, and the net can be joined in the room that's left.
+// The locked and good routes fit together. If a net has neither, it's the only one, some unlocked
+// net has an earlier route, and the net can be joined in the room that's left.
 pub spec fn has_free_room(graph: Graph, nets: [Net]) -> Bool {
   opaque
 

@@ -46,9 +46,10 @@ spec fn excess_of(graph: Graph, trees: [Tree]) -> Int {
     .sum(node => max(load(trees, node) - (graph.nodes.get(node)?.capacity else 0), 0))
 }
 
-// Starts from the least crowded round, and puts nets back on their good routes wherever there's
-// room. With the default rounds or more, it clears what it can of the crowding that's left. If
-// there is none, it takes out detours. A net that can't be joined has an empty tree.
+// Runs the rounds, goes back to the least crowded one, and puts nets back on their good routes
+// wherever there's room. With the default rounds or more, it also clears what it can of the
+// crowding. Once nothing is crowded, it takes out detours. A net that can't be joined has an empty
+// tree.
 internal fn negotiate(graph: Graph, nets: [Net], owners: Owners, max_rounds: Int) -> List<Tree> {
   proved require is_problem(graph, nets, owners), max_rounds >= 1
   claim keeps_locks(nets, result) and routes_all_it_can(graph, nets, result)

@@ -253,7 +253,7 @@ internal fn filled_by_locks(graph: Graph, nets: [Net]) -> Set<Int> {
   filled
 }
 
-// Returns a reason why the tree can't be the route of the net.
+// Returns a reason why the tree can't be the net's locked route. Crossing an obstacle isn't one.
 internal fn find_fault(
   graph: Graph,
   nets: [Net],
@@ -294,7 +294,7 @@ internal fn find_fault(
   :passes_barred(try trespasses.min())
 }
 
-// Whether the tree is a route that the net could be given.
+// Whether the tree could be the net's route if it isn't locked, which rules out obstacles too.
 internal fn can_take(graph: Graph, nets: [Net], owners: Owners, net_id: Size, tree: Tree) -> Bool {
   proved require lists_terminals(owners, nets), net_id < nets.size
   claim result == is_route(graph, nets, net_id, tree)

@@ -1,5 +1,6 @@
-// Harms that must never happen, worded without the definitions that route's own claims use. This
-// file is only here for its proofs, and the package's users can't import it.
+// Harms that must never happen. Each is worded without the definitions that route's own claims use,
+// though some use those to say what they're given. This file is only here for its proofs, and the
+// package's users can't import it.
 
 import ./crowding { load }
 import ./negotiation { is_clear, is_clear_if_room }

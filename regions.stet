@@ -33,7 +33,8 @@ internal fn Regions.new(graph: Graph, owners: Owners) -> Regions {
   Regions { labels: sets.labels(graph.nodes.size) }
 }
 
-// Returns true only if the net has no route. It misses those that only shared terminals cut off.
+// Returns true only if the net has no route. It misses a net that would have one if it could pass
+// through shared terminals and the nodes that are barred to it.
 internal fn Regions.is_cut_off(
   self,
   graph: Graph,

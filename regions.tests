@@ -4,7 +4,7 @@ import ./nets { owners_of }
 import ./samples/designs { Design }
 import ./tests/audit
 
-test "a net is found to be cut off whenever it is, unless terminals are shared" (seed: Int) {
+test "with nothing barred or shared, a net is found to be cut off whenever it is" (seed: Int) {
   var rng = random.new(seed)
   nodes = List.filled_by(12, _ => Node { capacity: rng.below(4) })
   edges = List.filled_by(18, _ => Edge { from: rng.below(12), to: rng.below(12) })

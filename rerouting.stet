@@ -57,8 +57,8 @@ fn Layout.find_new_route(edit self, net_id: Size, terminals: [Int]) -> Tree {
   if is_cheaper { fitting } else { tree }
 }
 
-// If the net is crowded, moves it to the room that's left, however long its way round. Then no
-// other net has to give way to it.
+// If the net is crowded and there's a way through the room that's left, moves it there, however
+// long that is. Then no other net has to give way to it.
 fn Layout.move_to_free_room(edit self, net_id: Size) {
   proved require net_id < @nets.size, @nets[net_id].locked is none
   proved require is_route(@graph, @nets, net_id, @trees[net_id])

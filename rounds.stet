@@ -79,7 +79,9 @@ fn Layout.later_rounds(edit self, max_rounds: Int) -> Record {
   claim @is_complete()
   claim keeps_locks(@nets, result.best) and routes_all_it_can(@graph, @nets, result.best)
   claim if old @market.excess == 0 { @trees == old @trees and @market.excess == 0 }
-  claim if @market.excess == 0 { result.best == @trees and excess_of(@graph, result.best) == 0 }
+  claim if @market.excess == 0 {
+    result.best == @trees and excess_of(@graph, result.best) == 0
+  }
 
   // These are the rules about how many rounds are run, and which is remembered.
   claim result.rounds.last() == @trees and result.rounds.size <= max_rounds
@@ -121,7 +123,8 @@ fn Layout.later_rounds(edit self, max_rounds: Int) -> Record {
   Record { best, rounds: proof_only(rounds) }
 }
 
-// Reroutes each net that's on a crowded node, and returns false if none could get off one.
+// Reroutes each unlocked net that's on a crowded node other than a terminal, and returns false if
+// there was no such net.
 fn Layout.reroute_crowded(edit self) -> Bool {
   proved require @is_complete()
   claim @is_complete()

@@ -1,4 +1,4 @@
-// Finds a cheap tree for one net, at the current prices.
+// Finds a cheap tree for one net, at the prices that it's given.
 //
 // The tree grows from one terminal, each time by the cheapest path to a terminal that it lacks. A
 // single A* search finds all of those paths: the nodes that join the tree go back into the queue
@@ -145,9 +145,9 @@ internal fn Search.new(graph: Graph, owners: Owners) -> Search {
 }
 
 // Returns a tree that joins the terminals, or none if there's no way to. Entering any other node
-// costs its price, on top of the edge's cost, and one that's barred or has an infinite price is
-// never entered. The tree grows from the first terminal, or if that's shared, from the first that
-// it can branch at.
+// costs its price, on top of the edge's cost, less the discount. An obstacle, another net's
+// terminal, and a node that's barred or has an infinite price are never entered. The tree grows
+// from the first terminal, or if it has to branch, from the first that isn't shared.
 internal fn Search.join(
   edit self,
   graph: Graph,

@@ -47,7 +47,7 @@ test "a search keeps off barred nodes, and the next finds every node as it was" 
   expect search.join(graph, prices, [0, 3])?.nodes == [0, 1, 3]
 }
 
-test "a net with less than two different terminals needs no links" {
+test "a net with fewer than two different terminals needs no links" {
   terminals: List<Int> = each([], [2], [2, 2])
   expect first_net(diamond(), [terminals]) == []
 }

@@ -5,6 +5,7 @@ import ./nets { Net, Owners, can_move, filled_by_locks, is_acceptable, routes_al
 import ./strands { Strand, strands_of }
 import ./trees { Tree }
 
+// Says which nets are near a place, without looking at every tree.
 internal type Roster {
   // The nets that can move, by the nodes that they pass through, or once did.
   by_node: Map<Int, List<Size>>,

@@ -1,7 +1,8 @@
 // Takes a tree apart into paths that each lead from one of its terminals to another.
 //
 // A fork may be in a bad place, so no strand ends at one. It goes to its nearest terminal instead,
-// and each strand that comes to the fork goes on to there. So strands may overlap.
+// and each strand that comes to the fork goes on to there. So strands may overlap. At a terminal
+// that has only one edge, they end at the node beside it, and that edge is a strand by itself.
 
 import ./graphs { Graph }
 import ./nets { Owners }

@@ -35,7 +35,8 @@ fn Layout.steer_off_locks(edit self) {
   }
 }
 
-// Gives each crowded strand one try, so what's stuck elsewhere makes no difference to it.
+// Gives one try to each strand that may be in a tangle, so what's stuck elsewhere makes no
+// difference to it.
 fn Layout.untangle(edit self, tactics: Tactics, seed: Int) {
   proved require @is_complete()
   claim @is_complete() and @market.excess <= old @market.excess

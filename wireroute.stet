@@ -44,8 +44,12 @@ pub data Stuck {
   unjoined: List<Int>,
 }
 
-// Routes every net that isn't locked. The first round routes them all, and each later one reroutes
-// those on crowded nodes. The same input always gives the same outcome.
+// Routes every net that isn't locked. The same input always gives the same outcome.
+//
+// The first round keeps the good earlier routes, and routes the other nets. Each later one reroutes
+// the nets on crowded nodes, and now and then whole buses. Afterward, nets go back to their good
+// routes where there's room. With the default rounds or more, those that are still crowded move to
+// any free room. If nothing is crowded by then, needless detours are taken out.
 pub fn route(graph: Graph, nets: [Net], max_rounds: Rounds = default_rounds) -> Outcome
     fails BadNet {
   claim if succeeds {
@@ -91,7 +95,7 @@ pub fn route(graph: Graph, nets: [Net], max_rounds: Rounds = default_rounds) -> 
 }
 
 // Returns the nets that have no tree, and checks the others' trees. That check is proved to pass,
-// but it's cheap, and keeps the main rules safe while the search is being changed.
+// but it's cheap, and so is kept as a second defense of the main rules.
 fn review_trees(graph: Graph, nets: [Net], owners: rules.Owners, trees: [Tree]) -> List<Int> {
   proved require rules.is_problem(graph, nets, owners),
     rules.keeps_locks(nets, trees),
@@ -116,7 +120,7 @@ fn review_trees(graph: Graph, nets: [Net], owners: rules.Owners, trees: [Tree]) 
     if tree.is_empty() and not nets[net_id].terminals.is_empty() {
       unjoined.push(net_id)
     } else if rules.find_fault(graph, nets, owners, net_id, tree) is not none {
-      panic("the search found a tree that breaks a rule")
+      panic("the negotiation returned a tree that breaks a rule")
     }
   }
 

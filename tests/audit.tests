@@ -1,4 +1,4 @@
-// The spec's rules, written slowly from its words. None of this calls the package's own checks.
+// The rules, written slowly from their words. None of this calls the package's own checks.
 
 import wireroute { HotSpot, Link, Outcome, Rounds, Stuck, Tree }
 import ../samples/designs { Design, trees_of }
@@ -145,7 +145,7 @@ pub fn audit(design: Design, outcome: Outcome) {
     expect Set.of(tree.nodes) == nodes_of(tree.links).union(Set.of(net.terminals))
     if net.locked is not none { continue }
 
-    // The package's own routes have no loose ends, and stay off closed nodes.
+    // The package's own routes have no loose ends, and stay off obstacles.
     for node in tree.nodes.filter(each_node => not net.terminals.has(each_node)) {
       expect tree.links.count(link => link.from == node or link.to == node) >= 2
       expect design.nodes[node].capacity > 0

@@ -1,4 +1,4 @@
-// When one part of a design is stuck, the hot spots are there and nowhere else.
+// When one part of a design is stuck, the parts that fit aren't blamed for it.
 
 import random { Rng }
 import wireroute { Edge, HotSpot, Net, Node, Tree }

@@ -1,4 +1,4 @@
-// Two-layer boards that have many nets, and are busy or overfull.
+// Two-layer boards that have many nets.
 
 import random
 import wireroute { Outcome }
@@ -23,7 +23,7 @@ test "a busy board that starts with overlaps is routed" {
   audit(design, outcome)
 }
 
-test "on an overfull board, more rounds never give a more crowded answer" {
+test "on an overfull board, each of the first rounds gives an answer that's no more crowded" {
   design = scattered_board(16, Scatter { nets: 20, terminals: 3, spread: 16 }, 1)
   var least = Int.max_value()
   for rounds in 1..=30 {
@@ -36,7 +36,7 @@ test "on an overfull board, more rounds never give a more crowded answer" {
   expect least < excess(design.outcome(1))
 }
 
-test "a later round is returned only if it's less crowded" {
+test "with few rounds, a later one is returned only if it's less crowded" {
   design = scattered_board(16, Scatter { nets: 20, terminals: 3, spread: 16 }, each(1..=3))
   var earlier = design.outcome(1)
   for rounds in 2..=20 {

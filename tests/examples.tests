@@ -81,7 +81,7 @@ test "the last round that's allowed is run" {
   expect sorted_nodes(routed(star(1000), 25)) == [[0, 1, 5], [2, 3, 4]]
 }
 
-test "of equally crowded rounds, the earliest is returned" {
+test "with few rounds, the earliest of the equally crowded ones is returned" {
   second = stuck(two_bridges(), 2)
   expect second.hot_spots.map(spot => spot.nets.size) == [2]
   expect stuck(two_bridges(), each(3..20)) == second

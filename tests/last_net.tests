@@ -1,5 +1,5 @@
-// One net is added to a finished layout, whose routes are all locked or good. There's no need to
-// negotiate, so whether it fits has an exact answer.
+// One net is added to a finished layout, whose routes are all locked or good. No other net has to
+// move, so whether it fits has an exact answer.
 
 import random
 import wireroute { Edge, Net, Node, Tree }

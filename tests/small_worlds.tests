@@ -5,7 +5,7 @@ import wireroute { BadNet, Edge, Link, Net, Node, Tree }
 import ../samples/designs { Design, trees_of }
 import ./audit { audit, cost_of, discounted, has_route, is_route, nodes_of }
 
-// The graph may have loops, doubled edges, free edges and closed nodes, and be in pieces. The nets
+// The graph may have loops, doubled edges, free edges and obstacles, and be in pieces. The nets
 // may repeat and share terminals.
 fn world(seed: Int) -> Design {
   var rng = random.new(seed)
