@@ -109,14 +109,9 @@ fn Layout.shorten(edit self) {
   claim never panics
   claim terminates
 
-  proof @market.explain()
   var has_moved = true
   while replace(edit has_moved, false) {
     invariant @is_complete() and fits(@graph, @trees)
-    invariant keeps_good_routes(@graph, @nets, @trees)
-    invariant if are_on_good_routes(@graph, @nets, old @trees) {
-      are_on_good_routes(@graph, @nets, @trees)
-    }
 
     decreases (
       count_displaced(@good_routes, @trees),

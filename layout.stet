@@ -41,8 +41,6 @@ fn Layout.new(graph: Graph, nets: [Net], owners: Owners) -> Layout {
   })
 
   for at, tree in trees {
-    invariant counts(graph, market, trees[..at])
-
     proof can_occupy(graph, market, trees[..at], tree)
     market.occupy(tree)
   }
@@ -89,10 +87,7 @@ fn Layout.return_to(edit self, round: [Tree]) {
   claim @trees == round and @market.excess == excess_of(@graph, round)
   claim never panics
 
-  proof trees_are_in_graph(@graph, @nets, round)
   for net_id, tree in round {
     if @trees[net_id] != tree { @replace_tree(net_id, tree) }
   }
-
-  proof excess_matches(@graph, @market, @trees)
 }

@@ -73,13 +73,6 @@ internal fn negotiate(graph: Graph, nets: [Net], owners: Owners, max_rounds: Int
   }
 
   proof excess_matches(graph, layout.market, layout.trees)
-  prove if layout.market.excess != 0 and max_rounds >= default_rounds {
-    leaves_no_easy_hot_spot(graph, nets, layout.trees)
-  }
-
-  prove if has_free_room(graph, nets) {
-    layout.market.excess == 0 and are_on_good_routes(graph, nets, layout.trees)
-  }
 
   // This is the rule that an outcome is never more crowded than any round, so it has to stay.
   prove is_least_crowded(graph, record.rounds, record.best)

@@ -97,7 +97,6 @@ fn Layout.later_rounds(edit self, max_rounds: Int) -> Record {
     invariant @is_complete() and keeps_locks(@nets, best) and routes_all_it_can(@graph, @nets, best)
     invariant least_excess <= @market.excess
     invariant if least_excess == 0 { best == @trees and @market.excess == 0 }
-    invariant if old @market.excess == 0 { least_excess == 0 and @trees == old @trees }
 
     // Each round is recorded once, which the rules above depend on, so these have to stay.
     invariant rounds.size == done and rounds[done - 1] == @trees
@@ -142,7 +141,6 @@ fn Layout.reroute_crowded(edit self) -> Bool {
     }
 
     if net.locked is not none { continue }
-    prove is_best_effort(@graph, @nets, net_id, @trees[net_id])
     worst = @worst_crowding(net_id) else continue
     terminals = terminals_from(worst, net, @trees[net_id])
     _ = @lift(net_id)

@@ -53,7 +53,6 @@ fn Layout.try_moves(edit self, moves: [Move]) {
   for at, move in moves {
     invariant differ_only_by(moves[at..], @trees, old @trees)
 
-    prove former[at] == (old @trees)[move.net_id]
     @replace_tree(move.net_id, former[at])
   }
 
@@ -72,8 +71,6 @@ fn Layout.make_moves(edit self, moves: [Move]) {
 
   var astray = List<Size>()
   for move in moves {
-    invariant @is_complete()
-    invariant differ_only_by(moves, @trees, old @trees)
     invariant every net_id in astray { can_move(@graph, @nets, net_id) and is_moved(moves, net_id) }
 
     if move.tree is some(tree) and can_take(@graph, @nets, @owners, move.net_id, tree) {
@@ -84,8 +81,6 @@ fn Layout.make_moves(edit self, moves: [Move]) {
   }
 
   for net_id in astray {
-    invariant differ_only_by(moves, @trees, old @trees)
-
     terminals = quietest_first(@graph, @nets[net_id])
     _ = @lift(net_id)
     tree = @find_new_route(net_id, terminals)

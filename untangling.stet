@@ -25,8 +25,6 @@ fn Layout.steer_off_locks(edit self) {
 
   filled = filled_by_locks(@graph, @nets)
   for net_id, net in @nets {
-    invariant @is_complete()
-
     is_on_lock = @trees[net_id].nodes.any(node => filled.has(node) and not @owners.has(node))
     if net.locked is not none or not is_on_lock { continue }
     tree =

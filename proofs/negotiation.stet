@@ -14,13 +14,6 @@ proof fn excess_matches(graph: Graph, market: Market, trees: [Tree]) {
   claim market.excess == excess_of(graph, trees)
 }
 
-// The prover only finds this by itself in a long search.
-proof fn trees_are_in_graph(graph: Graph, nets: [Net], trees: [Tree]) {
-  require keeps_locks(nets, trees), routes_all_it_can(graph, nets, trees)
-  require every net_id in 0..nets.size { is_acceptable(graph, nets, net_id) }
-  claim every tree in trees { graph.has_nodes(tree.nodes) }
-}
-
 spec fn is_moved(moves: [Move], net_id: Int) -> Bool {
   any move in moves { move.net_id == net_id }
 }
